@@ -1,0 +1,122 @@
+// Reads and writes the program's audio: WAV files of 16-bit mono samples, 8,000 to the second.
+// A file that's too long for WAV's 32-bit sizes uses RF64, the broadcasters' extension of it.
+import io
+
+pub const sample_rate = 8000
+
+pub table Problem | message: Str {
+  not_wav         | "it isn't a WAV file"
+  wrong_format    | "it isn't 16-bit mono PCM at 8,000 samples a second"
+  truncated       | "it ends before its audio does"
+}
+
+pub data BadAudio { path: Text, problem: Problem }
+
+const pcm_tag = 1
+const extensible_tag = 0xfffe
+const size_is_in_ds64 = 0xffff_ffff
+
+// An open file of `size` samples. Any number of threads may read it at once.
+pub type Audio { file: io.File, data_at: Size, pub readonly size: Size }
+
+pub fn open(path: Path) -> Audio {
+  file = io.open(path)
+  (data_at, data_bytes) = find_data(file)
+  if data_bytes > file.size() - data_at { fail bad(file, :truncated) }
+  Audio { file, data_at, size: data_bytes / 2 }
+}
+
+fn bad(file: io.File, problem: Problem) -> BadAudio { BadAudio { path: file.name, problem } }
+
+fn read_bytes(file: io.File, at: Int, size: Int) -> List<u8> {
+  file.read_exact(at, size) else fail bad(file, :truncated)
+}
+
+// Checks the format, and returns where the samples start and how many bytes they take.
+fn find_data(file: io.File) -> (Size, Size) {
+  start = file.read_exact(0, 12) else fail bad(file, :not_wav)
+  if not (start.starts_with("RIFF") or start.starts_with("RF64")) or not start.ends_with("WAVE") {
+    fail bad(file, :not_wav)
+  }
+
+  var at = 12, has_format = false, long_size: Size? = none
+  loop {
+    heading = read_bytes(file, at, 8)
+    size = Int(heading.load_le32(4))
+    at += 8
+    if heading.starts_with("ds64") {
+      declared = read_bytes(file, at, 16).load_le64(8)
+      long_size = Size.of(declared) else fail bad(file, :truncated)
+    } else if heading.starts_with("fmt ") {
+      if not is_supported(read_bytes(file, at, min(size, 26))) { fail bad(file, :wrong_format) }
+      has_format = true
+    } else if heading.starts_with("data") {
+      if not has_format { fail bad(file, :not_wav) }
+      return (at, if size == size_is_in_ds64 and long_size is some(long) { long } else { size })
+    }
+
+    at += size.round_up(2)
+  }
+}
+
+fn is_supported(format: [u8]) -> Bool {
+  if format.size < 16 { return false }
+  tag = format.load_le16(0)
+  is_pcm = tag == pcm_tag or (tag == extensible_tag and format.le16(24) == pcm_tag)
+  (channels, rate, bits) = (format.load_le16(2), format.load_le32(4), format.load_le16(14))
+  is_pcm and channels == 1 and rate == sample_rate and bits == 16
+}
+
+// Returns the samples from `start` up to `end`. There's silence before and after the file.
+pub fn Audio.read(self, start: Int, end: Int) -> List<i16> {
+  require start <= end
+
+  var bytes = List.filled(2 * (end - start), u8(0))
+  (first, last) = (max(start, 0), min(end, @size))
+  if first < last {
+    edit part = bytes[2 * (first - start)..2 * (last - start)]
+    if @file.read_at(@data_at + 2 * first, edit part) < part.size { fail bad(@file, :truncated) }
+  }
+
+  bytes.load_le16s(bits => i16.wrap(bits))
+}
+
+// Returns what comes before the samples in a file that has `size` of them.
+pub fn header(size: Size) -> List<u8> {
+  data_bytes = 2 * size
+  is_long = data_bytes + 36 >= size_is_in_ds64
+  var out = List<u8>()
+  if is_long {
+    out.extend("RF64")
+    out.put_le32(size_is_in_ds64)
+    out.extend("WAVEds64")
+    out.put_le32(28)
+    for n in [data_bytes + 72, data_bytes, size] { out.put_le64(u64(n)) }
+    out.put_le32(0)  // No other part of the file is long.
+  } else {
+    out.extend("RIFF")
+    out.put_le32(u32(data_bytes + 36))
+    out.extend("WAVE")
+  }
+
+  out.extend("fmt ")
+  out.put_le32(16)
+  out.put_le16(pcm_tag)
+  out.put_le16(1)  // channels
+  out.put_le32(sample_rate)
+  out.put_le32(2 * sample_rate)  // bytes in a second
+  out.put_le16(2)                // bytes in a sample
+  out.put_le16(16)               // bits in a sample
+  out.extend("data")
+  out.put_le32(if is_long { size_is_in_ds64 } else { u32(data_bytes) })
+  out
+}
+
+pub fn encode(samples: [i16]) -> List<u8> {
+  var bytes = List.filled(2 * samples.size, u8(0))
+  for i, sample in samples { bytes.store_le16(2 * i, u16.wrap(sample)) }
+  bytes
+}
+
+// Returns a whole file.
+pub fn file_of(samples: [i16]) -> List<u8> { header(samples.size) + encode(samples) }

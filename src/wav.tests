@@ -1,0 +1,52 @@
+import system { FakeDisk }
+
+with Fs, Disk, FileInfo, FileControl = FakeDisk.new()
+
+fn open_bytes(take bytes: List<u8>) -> Audio {
+  Fs.files["a.wav"] = bytes
+  open("a.wav")
+}
+
+test "samples read back as they were written, between silences" (samples: List<i16>) {
+  audio = open_bytes(file_of(samples))
+  expect audio.size == samples.size
+  expect audio.read(0, samples.size) == samples
+  expect audio.read(-2, samples.size + 1) == [i16(0), 0].list() + samples + [0]
+  expect audio.read(samples.size + 5, samples.size + 7) == [0, 0]
+}
+
+test "a week's header is RF64, and gives the week's size" {
+  week = 7 * 24 * 3600 * sample_rate
+  expect header(week).starts_with("RF64")
+  Fs.files["a.wav"] = header(week)
+  expect find_data(io.open("a.wav")) == (80, 2 * week)
+}
+
+test "other parts of the file are skipped, with their padding" {
+  plain = file_of([7, -7])
+  audio = open_bytes(concat([plain[..36], "LIST", [3, 0, 0, 0, 1, 2, 3, 0], plain[36..], "more"]))
+  expect audio.read(0, 3) == [7, -7, 0]
+}
+
+test "another encoding, number of channels, rate or depth is refused" {
+  var bytes = file_of([1, 2])
+  bytes[each(20, 22, 24, 34)] += 1
+  expect open_bytes(bytes) fails BadAudio { problem: :wrong_format, .. }
+}
+
+test "a file that's cut anywhere is refused" {
+  bytes = file_of([1, 2])
+  expect open_bytes(copy bytes[..each(0..12)]) fails BadAudio { problem: :not_wav, .. }
+  expect open_bytes(copy bytes[..each(12..48)]) fails BadAudio { problem: :truncated, .. }
+}
+
+test "a damaged header is refused, or its audio can be read" (
+  position: u8,
+  byte: u8,
+  is_long: Bool,
+) {
+  var bytes = header(if is_long { 1 << 32 } else { 2 }) + encode([1, 2])
+  bytes[Int(position) % bytes.size] = byte
+  audio = open_bytes(bytes) catch BadAudio(_) { return }
+  expect audio.read(0, audio.size).size <= 2
+}
