@@ -47,6 +47,8 @@ pub fn Sound.render(self) -> List<F32> {
   }
 }
 
+pub fn Track.samples(self) -> List<i16> { sounds.quantize(@sound.render()) }
+
 fn random_sound(edit rng: random.Rng, kind: Kind, shortest: Size, longest: Size) -> Sound {
   Sound { kind, seed: rng.below(1 << 62), size: rng.between(shortest, longest) }
 }
