@@ -1,0 +1,17 @@
+// What several modules' tests share.
+import ./peaks { Peak }
+import ./sounds
+
+pub const second = 8000
+
+pub fn jingle(seed: Int, size: Size) -> List<i16> { sounds.quantize(sounds.jingle(seed, size)) }
+
+// Returns the samples from `start` up to `end`, with silence before and after the audio.
+pub fn padded(samples: [i16], start: Int, end: Int) -> List<i16> {
+  List.filled_by(end - start, i => samples.get(start + i) else 0)
+}
+
+pub fn peaks_of(samples: [i16], first: Int, end: Int) -> List<Peak> {
+  (start, stop) = peaks.samples_for(first, end)
+  peaks.find(padded(samples, start, stop), first, end)
+}
