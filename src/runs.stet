@@ -1,0 +1,42 @@
+// A run is the sightings of one candidate, with no long gap between them. Each chunk of the
+// recording gives partial runs, and one rule joins them, both inside a chunk and across chunks.
+import ./votes { Candidate, Sighting }
+
+pub type Run { pub readonly sightings: List<Sighting> } where sightings.size > 0
+
+pub fn Run.candidate(self) -> Candidate { @sightings[0].candidate }
+pub fn Run.votes(self) -> Int { @sightings.sum(each => each.votes) }
+
+// The frames of its first and last votes.
+pub fn Run.first(self) -> Int { @sightings[0].first() }
+pub fn Run.last(self) -> Int { @sightings[@sightings.size - 1].last() }
+
+// A replay of a track has another origin, so it never continues the play before it.
+fn continues(earlier: Sighting, later: Sighting, max_gap: Int) -> Bool {
+  earlier.candidate == later.candidate and later.first() - earlier.last() <= max_gap
+}
+
+// Returns the runs in some sightings. `max_gap` is the most frames from one vote to the next.
+pub fn of(sightings: [Sighting], max_gap: Int) -> List<Run> {
+  join(sightings.map(each => Run { sightings: [each] }), max_gap)
+}
+
+// Joins the partial runs of different chunks. They may come in any order.
+pub fn join(take parts: List<Run>, max_gap: Int) -> List<Run> {
+  parts.sort_by(part => (part.candidate(), part.sightings[0].window))
+  join_neighbors(parts, max_gap)
+}
+
+fn join_neighbors(take parts: List<Run>, max_gap: Int) -> List<Run> {
+  var runs = List<Run>()
+  for part in take parts {
+    if edit runs.last() is some(run)
+        and continues(run.sightings[run.sightings.size - 1], part.sightings[0], max_gap) {
+      run.sightings.extend(part.sightings)
+    } else {
+      runs.push(part)
+    }
+  }
+
+  runs
+}
