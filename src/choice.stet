@@ -1,0 +1,103 @@
+// Decides which runs are plays. Most aren't: a chorus also votes for the times at which the song
+// would have started if it were one of the other choruses, and like tunes vote for each other.
+//
+// Runs are taken strongest first, and each uses up the moments that voted for it. So two tracks may
+// overlap, as in a crossfade, if each has votes of its own.
+import ./runs { Run }
+import ./votes { Sighting, window_frames }
+
+// A play needs this many votes within two windows. A total wouldn't do, since a long stretch of
+// similar music can collect any number by chance.
+pub const quorum = 50
+
+// A run is whole if its votes come this near to both ends of its track. That's about a second.
+const edge_frames = 32
+
+data Contender { run: Run, priority: Int }
+
+// What the plays so far have used up, as a bit for each frame of a window. A play uses the frames
+// of its votes. It also uses all the frames between them, but only for its own track.
+type Used { voted: Map<Int, u64> = Map(), spanned: Map<(Int, Int), u64> = Map() }
+
+fn Used.has(self, sighting: Sighting) -> Bool {
+  spanned = @spanned.get((sighting.candidate.track, sighting.window)) else 0
+  sighting.is_mostly_in(spanned | (@voted.get(sighting.window) else 0))
+}
+
+fn Used.add(edit self, run: Run) {
+  for sighting in run.sightings { @voted.get_or_insert(sighting.window, 0) |= sighting.frames }
+  for window in run.first() / window_frames..=run.last() / window_frames {
+    before = max(run.first() - window * window_frames, 0)
+    after = max((window + 1) * window_frames - 1 - run.last(), 0)
+    frames = (u64.max_value() <<% before) & (u64.max_value() >> after)
+    @spanned.get_or_insert((run.candidate().track, window), 0) |= frames
+  }
+}
+
+fn has_quorum(run: Run) -> Bool {
+  for at, sighting in run.sightings {
+    var votes = Int(sighting.votes)
+    if run.sightings.get(at + 1) is some(next) and next.window == sighting.window + 1 {
+      votes += next.votes
+    }
+
+    if votes >= quorum { return true }
+  }
+
+  false
+}
+
+// Returns the runs that are plays, by track and then by origin. `all` has to be in that order too,
+// and `track_frames` has each track's length.
+pub fn plays(all: [Run], track_frames: [Size], max_gap: Int) -> List<Run> {
+  var contenders = all.filter(has_quorum).map(run => Contender { run, priority: run.votes() })
+  favor_first_of_a_loop(edit contenders, track_frames)
+
+  var queue = Heap.of(contenders, goes_before), used = Used {}, chosen = List<Run>()
+  while queue.pop(goes_before) is some(next) {
+    unused = next.run.sightings.filter(each => not used.has(each))
+    if unused.size == next.run.sightings.size {
+      used.add(next.run)
+      chosen.push(next.run)
+    } else {
+      for run in runs.of(unused, max_gap).filter(has_quorum) {
+        queue.push(Contender { run, priority: run.votes() }, goes_before)
+      }
+    }
+  }
+
+  chosen.sorted_by(run => (run.candidate(), run.first()))
+}
+
+fn goes_before(a: Contender, b: Contender) -> Bool {
+  if a.priority != b.priority { return a.priority > b.priority }
+  (b.run.votes(), a.run.first(), a.run.candidate())
+    < (a.run.votes(), b.run.first(), b.run.candidate())
+}
+
+// If a jingle is one phrase twice, and airs twice in a row, the middle two phrases look just like a
+// third play. To take that first would leave two halves. So where whole runs of one track overlap,
+// and have about as many votes, the earlier goes first.
+fn favor_first_of_a_loop(edit contenders: [Contender], track_frames: [Size]) {
+  whole = List
+    .filled_by(contenders.size, at => at)
+    .filter(at => { is_whole(contenders[at].run, track_frames) })
+
+  for rank, at in reverse whole {
+    (earlier, votes) = (contenders[at].run.candidate(), contenders[at].run.votes())
+    for other in whole[rank + 1..] {
+      later = contenders[other].run.candidate()
+      shift = later.origin - earlier.origin
+      if later.track != earlier.track or shift >= track_frames[later.track] { break }
+      if shift > 2 and 4 * votes >= 3 * contenders[other].run.votes() {
+        contenders[at].priority = max(contenders[at].priority, contenders[other].priority + 1)
+      }
+    }
+  }
+}
+
+fn is_whole(run: Run, track_frames: [Size]) -> Bool {
+  candidate = run.candidate()
+  run.first() - candidate.origin <= edge_frames
+    and candidate.origin + track_frames[candidate.track] - run.last() <= edge_frames
+}

@@ -1,0 +1,52 @@
+import ./votes { Candidate }
+
+const beats: u64 = 0x1111_1111_1111_1111
+const offbeats: u64 = beats << 2
+const max_gap = 5 * window_frames
+
+// A candidate is seen from window `from` up to `to`, with the same votes in each. All tracks are
+// ten windows long.
+data Seen { track: Size = 0, origin: Int, from: Size, to: Size, votes: Size, frames: u64 = beats }
+
+// Returns each play's track, and its origin, first window and end in windows.
+fn chosen(all: [Seen]) -> List<(Int, Int, Int, Int)> {
+  sightings = all.flat_map(seen => List.filled_by(seen.to - seen.from, i => {
+    candidate = Candidate { track: seen.track, origin: seen.origin * window_frames }
+    Sighting { candidate, window: seen.from + i, frames: seen.frames, votes: seen.votes }
+  }))
+
+  plays(runs.of(sightings, max_gap), [640, 640], max_gap).map(run => {
+    (run.candidate().track, run.candidate().origin / 64, run.first() / 64, run.last() / 64 + 1)
+  })
+}
+
+const play = Seen { origin: 0, from: 0, to: 10, votes: 100 }
+
+test "too few votes aren't a play, however long they go on" {
+  expect chosen([Seen { ..play, votes: quorum / 2 - 1 }]).is_empty()
+  expect chosen([Seen { ..play, votes: quorum / 2 }]) == [(0, 0, 0, 10)]
+}
+
+test "a repeated chorus isn't another play" {
+  echo = Seen { origin: 4, from: 6, to: 9, votes: 150, frames: each(beats, offbeats) }
+  expect chosen([play, echo]) == [(0, 0, 0, 10)]
+}
+
+test "another track is only a play if it has moments of its own" {
+  other = Seen { track: 1, origin: 3, from: 3, to: 6, votes: 80 }
+  expect chosen([play, other]) == [(0, 0, 0, 10)]
+  expect chosen([play, Seen { ..other, frames: offbeats }]) == [(0, 0, 0, 10), (1, 3, 3, 6)]
+}
+
+test "a false start keeps what the real play doesn't use" {
+  false_start = Seen { origin: 0, from: 0, to: 5, votes: 100 }
+  real = Seen { origin: 3, from: 3, to: 13, votes: 100 }
+  expect chosen([false_start, real]) == [(0, 0, 0, 3), (0, 3, 3, 13)]
+}
+
+test "a loop that airs twice in a row is two whole plays" {
+  again = Seen { origin: 10, from: 10, to: 20, votes: 100 }
+  middle = Seen { origin: 5, from: 5, to: 15, votes: each(20, 100, 120) }
+  halves = [Seen { ..play, origin: -5, to: 5 }, Seen { ..again, origin: 15, from: 15 }]
+  expect chosen([play, middle, again, halves[0], halves[1]]) == [(0, 0, 0, 10), (0, 10, 10, 20)]
+}
