@@ -3,6 +3,7 @@
 //
 // Runs are taken strongest first, and each uses up the moments that voted for it. So two tracks may
 // overlap, as in a crossfade, if each has votes of its own.
+import ./fingerprints
 import ./runs { Run }
 import ./votes { Sighting, window_frames }
 
@@ -10,10 +11,21 @@ import ./votes { Sighting, window_frames }
 // similar music can collect any number by chance.
 pub const quorum = 50
 
-// A run is whole if its votes come this near to both ends of its track. That's about a second.
-const edge_frames = 32
+// A run is whole if its votes come this near to both ends of its track. A vote is dated by its
+// pair's first peak, so the votes stop well before the end.
+const head_frames = 32
+const tail_frames = fingerprints.reach
 
 data Contender { run: Run, priority: Int }
+
+// Runs are ranked by how many moments they explain, and not by their votes. A run gets up to twice
+// the votes if its frames happen to line up with the track's, which could put an echo ahead of the
+// real play. A whole run gets a quarter more, so that it beats its own echoes in a long loop.
+fn Contender.new(take run: Run, track_frames: [Size]) -> Contender {
+  Contender { priority: moments(run) * if is_whole(run, track_frames) { 5 } else { 4 }, run }
+}
+
+fn moments(run: Run) -> Int { run.sightings.sum(each => each.frames.count_ones()) }
 
 // What the plays so far have used up, as a bit for each frame of a window. A play uses the frames
 // of its votes. It also uses all the frames between them, but only for its own track.
@@ -50,7 +62,7 @@ fn has_quorum(run: Run) -> Bool {
 // Returns the runs that are plays, by track and then by origin. `all` has to be in that order too,
 // and `track_frames` has each track's length.
 pub fn plays(all: [Run], track_frames: [Size], max_gap: Int) -> List<Run> {
-  var contenders = all.filter(has_quorum).map(run => Contender { run, priority: run.votes() })
+  var contenders = all.filter(has_quorum).map(run => Contender(run, track_frames))
   favor_first_of_a_loop(edit contenders, track_frames)
 
   var queue = Heap.of(contenders, goes_before), used = Used {}, chosen = List<Run>()
@@ -61,7 +73,7 @@ pub fn plays(all: [Run], track_frames: [Size], max_gap: Int) -> List<Run> {
       chosen.push(next.run)
     } else {
       for run in runs.of(unused, max_gap).filter(has_quorum) {
-        queue.push(Contender { run, priority: run.votes() }, goes_before)
+        queue.push(Contender(run, track_frames), goes_before)
       }
     }
   }
@@ -77,19 +89,19 @@ fn goes_before(a: Contender, b: Contender) -> Bool {
 
 // If a jingle is one phrase twice, and airs twice in a row, the middle two phrases look just like a
 // third play. To take that first would leave two halves. So where whole runs of one track overlap,
-// and have about as many votes, the earlier goes first.
+// and explain about as much, the earlier goes first.
 fn favor_first_of_a_loop(edit contenders: [Contender], track_frames: [Size]) {
   whole = List
     .filled_by(contenders.size, at => at)
     .filter(at => { is_whole(contenders[at].run, track_frames) })
 
   for rank, at in reverse whole {
-    (earlier, votes) = (contenders[at].run.candidate(), contenders[at].run.votes())
+    (earlier, explained) = (contenders[at].run.candidate(), moments(contenders[at].run))
     for other in whole[rank + 1..] {
       later = contenders[other].run.candidate()
       shift = later.origin - earlier.origin
       if later.track != earlier.track or shift >= track_frames[later.track] { break }
-      if shift > 2 and 4 * votes >= 3 * contenders[other].run.votes() {
+      if shift > 2 and 3 * explained >= 2 * moments(contenders[other].run) {
         contenders[at].priority = max(contenders[at].priority, contenders[other].priority + 1)
       }
     }
@@ -98,6 +110,6 @@ fn favor_first_of_a_loop(edit contenders: [Contender], track_frames: [Size]) {
 
 fn is_whole(run: Run, track_frames: [Size]) -> Bool {
   candidate = run.candidate()
-  run.first() - candidate.origin <= edge_frames
-    and candidate.origin + track_frames[candidate.track] - run.last() <= edge_frames
+  run.first() - candidate.origin <= head_frames
+    and candidate.origin + track_frames[candidate.track] - run.last() <= tail_frames
 }

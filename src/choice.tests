@@ -32,6 +32,10 @@ test "a repeated chorus isn't another play" {
   expect chosen([play, echo]) == [(0, 0, 0, 10)]
 }
 
+test "an echo with more votes loses to the play that explains more" {
+  expect chosen([play, Seen { origin: 1, from: 1, to: 10, votes: 200 }]) == [(0, 0, 0, 10)]
+}
+
 test "another track is only a play if it has moments of its own" {
   other = Seen { track: 1, origin: 3, from: 3, to: 6, votes: 80 }
   expect chosen([play, other]) == [(0, 0, 0, 10)]
@@ -46,7 +50,7 @@ test "a false start keeps what the real play doesn't use" {
 
 test "a loop that airs twice in a row is two whole plays" {
   again = Seen { origin: 10, from: 10, to: 20, votes: 100 }
-  middle = Seen { origin: 5, from: 5, to: 15, votes: each(20, 100, 120) }
+  middle = Seen { origin: 5, from: 5, to: 15, votes: each(30, 100, 200) }
   halves = [Seen { ..play, origin: -5, to: 5 }, Seen { ..again, origin: 15, from: 15 }]
   expect chosen([play, middle, again, halves[0], halves[1]]) == [(0, 0, 0, 10), (0, 10, 10, 20)]
 }

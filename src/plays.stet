@@ -1,0 +1,76 @@
+// Turns a run into a play, with its start and end in samples.
+import ./choice
+import ./runs { Run }
+import ./spectrum { hop }
+import ./wav { Audio, sample_rate }
+import ./waveform
+
+// A track was on air from sample `start` of the recording up to `end`. Its first sample aired at
+// `origin`, or would have, and its last would end at `full_end`.
+pub data Play { track: Size, origin: Int, full_end: Int, start: Size, end: Size, votes: Int }
+  where start < end
+
+// How many of the track's samples didn't air.
+pub fn Play.cut(self) -> Int { (@start - @origin) + (@full_end - @end) }
+
+// How far from the votes' origin the exact one is looked for.
+const search_radius = 3 * hop / 2
+
+// Where a track explains less of the air than this even at its clearest, its waveform is no guide
+// to its edges. Then they come from the votes, and this near to the track's own, they're those.
+const trusted_share = 0.8
+const vote_slack = 2 * sample_rate
+
+// `patience` is for how many samples the track may be lost under a voice.
+pub fn measure(run: Run, air: Audio, track: Audio, patience: Int) -> Play {
+  clearest = run.sightings.max_by(each => each.votes) else panic("a run has a sighting")
+  guess = run.candidate().origin * hop + hop / 2
+  (from, to) = ((clearest.first() - 1) * hop, (clearest.last() + 2) * hop)
+  around = air.read(from - search_radius, to + search_radius)
+  fitted = waveform.fit(around, track.read(from - guess, to - guess))
+  origin = guess - search_radius + fitted.lag
+  full_end = origin + track.size
+
+  var start = run.first() * hop, end = (run.last() + 1) * hop
+  if fitted.share >= trusted_share {
+    // The outermost votes may be chance, so each search sets out from inside a strong sighting.
+    strong = run.sightings.filter(each => 2 * each.votes >= choice.quorum)
+    early = (strong[0].last() * hop).clamp(origin, full_end)
+    late = (strong[strong.size - 1].first() * hop).clamp(origin, full_end)
+    (head, head_air) = (track.read(0, early - origin), air.read(origin, early))
+    (tail, tail_air) = (track.read(late - origin, track.size), air.read(late, full_end))
+    start =
+      min(early - waveform.extent(head_air.reversed(), head.reversed(), fitted, patience), late)
+    end = max(late + waveform.extent(tail_air, tail, fitted, patience), early)
+  } else {
+    if start - origin <= vote_slack { start = origin }
+    if full_end - end <= vote_slack { end = full_end }
+  }
+
+  // A play may run past either end of the recording.
+  start = start.clamp(0, air.size - 1)
+  end = end.clamp(start + 1, air.size)
+  Play { track: run.candidate().track, origin, full_end, start, end, votes: run.votes() }
+}
+
+// Returns the plays in order of their starts. Two runs can turn out to be one play, when a voice
+// hid the track's pitches for long but not its waveform. Those become one.
+pub fn in_order(take all: List<Play>) -> List<Play> {
+  all.sort_by(play => (play.track, play.start))
+  var out = List<Play>()
+  for play in all {
+    if edit out.last() is some(last) and is_same_play(last, play) {
+      last = Play { ..last, end: max(last.end, play.end), votes: last.votes + play.votes }
+    } else {
+      out.push(play)
+    }
+  }
+
+  out.sorted_by(play => play.start)
+}
+
+fn is_same_play(earlier: Play, later: Play) -> Bool {
+  earlier.track == later.track
+    and (earlier.origin - later.origin).abs() <= hop
+    and later.start <= earlier.end
+}

@@ -1,0 +1,14 @@
+fn play(track: Size, origin: Int, start: Size, end: Size) -> Play {
+  Play { track, origin, full_end: origin + 9000, start, end, votes: 1 }
+}
+
+test "overlapping parts of one play become one" {
+  expect in_order([play(0, 0, 3000, 9000), play(0, 0, 0, 5000)])
+    == [Play { ..play(0, 0, 0, 9000), votes: 2 }]
+}
+
+test "another track, a replay and a part after a break stay apart" {
+  first = play(1, 0, 0, 5000)
+  other = each(play(0, 0, 3000, 9000), play(1, 4000, 4000, 9000), play(1, 0, 6000, 9000))
+  expect in_order([other, first]) == [first, other]
+}

@@ -1,0 +1,70 @@
+import system { FakeDisk }
+import ./helpers { jingle, second }
+import ./sounds
+
+with Fs, Disk, FileInfo, FileControl = FakeDisk.new()
+
+const usual = Settings { chunk: 60 * second, talk_over: 3 * second }
+
+fn talk(size: Size) -> List<i16> { sounds.quantize(sounds.talk(1, size)) }
+
+fn scanned(tracks: [List<i16>], air: [i16], settings: Settings = usual) -> List<Play> {
+  for n, track in tracks { Fs.files["library/{n}.wav"] = wav.file_of(track) }
+  Fs.files["air.wav"] = wav.file_of(air)
+  find_plays(Library.open("library"), wav.open("air.wav"), settings)
+}
+
+// Returns each play's track, start and end.
+fn spans(found: [Play]) -> List<(Int, Int, Int)> {
+  found.map(play => (play.track, play.start, play.end))
+}
+
+test "a play across chunk boundaries is logged once, and the same at any chunk size" {
+  tracks = [jingle(1, 3 * second), jingle(2, 7 * second)]
+  air = talk(10_001) + tracks[1] + talk(second)
+  found = scanned(tracks, air, Settings { ..usual, chunk: each(1, 4 * second) })
+  expect spans(found) == [(1, 10_001, 66_001)]
+  expect found == scanned(tracks, air)
+}
+
+test "back-to-back plays stay separate" {
+  track = jingle(1, 20_001)
+  expect spans(scanned([track], track.repeat(3)))
+    == [(0, 0, 20_001), (0, 20_001, 40_002), (0, 40_002, 60_003)]
+}
+
+test "so do those of a jingle that's one phrase twice" {
+  track = jingle(each(1, 2), 20_100).repeat(2)
+  expect spans(scanned([track], talk(100) + track.repeat(2)))
+    == [(0, 100, 40_300), (0, 40_300, 80_500)]
+}
+
+test "a talk-over is bridged if it's brief, even if it drowns the track" {
+  track = jingle(1, 16 * second)
+  air = track[..4 * second].list() + talk(8 * second) + track[12 * second..].list()
+  expect spans(scanned([track], air, Settings { ..usual, talk_over: 8 * second }))
+    == [(0, 0, 16 * second)]
+
+  [before, after] = scanned([track], air) else panic("a long talk-over should split the play")
+  expect before.start == 0 and (before.end - 4 * second).abs() <= 8
+  expect (after.start - 12 * second).abs() <= 8 and after.end == 16 * second
+}
+
+test "talk, silence and music that isn't in the library aren't plays" {
+  air = talk(3 * second) + List.filled(3 * second, i16(0)) + jingle(3, 6 * second)
+  expect scanned([jingle(1, 5 * second), jingle(2, 5 * second)], air).is_empty()
+}
+
+test "a play that the recording cuts into says how much is missing" {
+  track = jingle(1, 8 * second)
+  [play] = scanned([track], track[second..6 * second]) else panic("there should be one play")
+  expect (play.origin, play.start, play.end, play.cut()) == (-second, 0, 5 * second, 3 * second)
+}
+
+test "a jingle over a song is logged as well as the song" {
+  tracks = [jingle(1, 10 * second), jingle(2, 4 * second)]
+  air = List.filled_by(10 * second, i => tracks[0][i] + (tracks[1].get(i - 25_000) else 0))
+  expect spans(scanned(tracks, air)) == [(0, 0, 80_000), (1, 25_000, 57_000)]
+}
+
+test "empty audio has no plays" { expect scanned([[], jingle(1, second)], []).is_empty() }

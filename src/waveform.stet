@@ -1,0 +1,103 @@
+// Votes place a play to within a few frames. Comparing the recording's samples with the track's
+// then places it exactly, and shows where it was cut.
+import ./wav { sample_rate }
+
+// How an excerpt of a track best fits the air: it's `gain` times as loud, and begins `lag` samples
+// in. `share` is how much of the air's energy it explains there, from 0 to 1. `power` is its own.
+pub data Fit { lag: Size, gain: F64, share: F64, power: F64 }
+
+pub fn fit(air: [i16], excerpt: [i16]) -> Fit {
+  require 0 < excerpt.size <= air.size
+
+  (heard, known) = (air.map(each => F32(each)), excerpt.map(each => F32(each)))
+  excerpt_energy = F64(energy(excerpt))
+  var best = Fit { lag: 0, gain: 0.0, share: 0.0, power: excerpt_energy / F64(excerpt.size) }
+  var air_energy = energy(air[..excerpt.size - 1])
+  for lag in 0..=air.size - excerpt.size {
+    air_energy += square(air[lag + excerpt.size - 1])
+    product = F64(dot(heard[lag..lag + known.size], known))
+    if product != 0.0 {
+      share = product * product / (F64(air_energy) * excerpt_energy)
+      if share > best.share {
+        best = Fit { ..best, lag, gain: product / excerpt_energy, share }
+      }
+    }
+
+    air_energy -= square(air[lag])
+  }
+
+  best
+}
+
+fn square(sample: i16) -> Int { Int(sample) * Int(sample) }
+fn energy(samples: [i16]) -> Int { samples.sum(square) }
+
+simd fn dot(a: [F32], b: [F32]) -> F32 {
+  require a.size == b.size
+
+  var sums = [F32(0); 32], at: Size = 0
+  while at + 32 <= a.size {
+    for k in 0..32 { sums[k] += a[at + k] * b[at + k] }
+    at += 32
+  }
+
+  var total = sums.sum()
+  for rest in at..a.size { total += a[rest] * b[rest] }
+  total
+}
+
+// A track that's turned down to this share of its level is taken to be off the air.
+const faintest_gain = 0.125
+
+// If what follows a cut shares a few notes with the track, the track can seem to last this long.
+const rough_error = 2 * sample_rate
+
+// Returns how many of these samples of a track aired, given that the first did. The track may be
+// lost for `patience` samples and come back. To search backward, reverse both lists.
+pub fn extent(air: [i16], track: [i16], fitted: Fit, patience: Int) -> Size {
+  require air.size == track.size
+
+  // This follows a track even under a voice, but only roughly.
+  rough = best_prefix(air, track, fitted.gain, patience, (heard, known) => {
+    known * (heard - faintest_gain * known)
+  })
+
+  if is_negligible(track[rough..], fitted.power) { return track.size }
+
+  // This finds a cut to a few samples, but only if the track was alone on the air until then.
+  (from, to) = (max(rough - rough_error - sample_rate, 0), min(rough + sample_rate, air.size))
+  clean = best_prefix(air[from..to], track[from..to], fitted.gain, to - from, (heard, known) => {
+    error = 2.0 * (heard - known)
+    (heard * heard - error * error) / (heard * heard + error * error + 1.0)
+  })
+
+  end = if from + clean >= rough - rough_error { from + clean } else { rough }
+  if is_negligible(track[end..], fitted.power) { track.size } else { end }
+}
+
+// Returns the size of the prefix with the most evidence that the track is in the air.
+inline fn best_prefix(
+  air: [i16],
+  track: [i16],
+  gain: F64,
+  patience: Int,
+  evidence: fn(F64, F64) -> F64,
+) -> Size {
+  require air.size == track.size
+
+  var total = 0.0, best = 0.0, size: Size = 0
+  for at, heard in air {
+    total += evidence(F64(heard), gain * F64(track[at]))
+    if total > best { (best, size) = (total, at + 1) }
+    if at - size > patience { break }
+  }
+
+  size
+}
+
+// Says whether so little of a track is left that its loss can't be told from a fade under the next
+// one: a quarter of a second's worth of sound in the last five seconds, or near silence.
+fn is_negligible(rest: [i16], power: F64) -> Bool {
+  allowed = if rest.size <= 5 * sample_rate { sample_rate / 4 } else { rest.size / 1000 }
+  F64(energy(rest)) <= power * F64(allowed)
+}

@@ -1,0 +1,58 @@
+import ./helpers { jingle, padded, second }
+import ./sounds
+
+const full_level = Fit { lag: 0, gain: 1.0, share: 1.0, power: 4_000_000.0 }
+
+test "a fit gives the lag and the gain" {
+  excerpt = jingle(1, 4000)
+  (lag, divisor) = (each(0, 37, 100), each(2, -2))
+  air = padded(excerpt, -lag, 4100 - lag).map(sample => i16(sample / divisor))
+  found = fit(air, excerpt)
+  expect found.lag == lag and found.share > 0.999
+  expect found.gain.is_near(1.0 / F64(divisor), 0.001)
+}
+
+test "silence and other music don't fit" {
+  expect fit(List.filled(4100, i16(0)), jingle(1, 4000)).share == 0.0
+  expect fit(jingle(1, 4100), List.filled(4000, i16(0))).share == 0.0
+  expect fit(jingle(2, 4100), jingle(1, 4000)).share < 0.5
+}
+
+test "the vector product is the plain one" (pairs: List<(i8, i8)>) {
+  repeated = pairs.first_items(100).repeat(7)
+  expect dot(repeated.map(pair => F32(pair.0)), repeated.map(pair => F32(pair.1)))
+    == F32(repeated.sum(pair => Int(pair.0) * pair.1))
+}
+
+test "a cut is found to a millisecond, whatever follows it" {
+  track = jingle(1, 4 * second)
+  cut = each(5000, 12_345, 20_001)
+  next: List<i16> = if each(true, false) {
+    jingle(2, track.size - cut)
+  } else {
+    List.filled(track.size - cut, 0)
+  }
+
+  expect (extent(track[..cut].list() + next, track, full_level, second) - cut).abs() <= 8
+}
+
+test "a track lasts to its end under a voice, and doesn't if the voice replaces it" {
+  track = jingle(1, 4 * second)
+  voice = sounds.quantize(sounds.talk(1, 3 * second))
+  ducked = List.filled_by(voice.size, i => voice[i] + track[second + i] / 4)
+  expect extent(track[..second].list() + ducked, track, full_level, second) == track.size
+  expect (extent(track[..second].list() + voice, track, full_level, second) - second).abs() <= 8
+}
+
+test "a track that's lost for too long has ended" {
+  track = jingle(1, 6 * second)
+  var air = copy track
+  air[second..3 * second].fill(0)
+  expect extent(air, track, full_level, 3 * second) == track.size
+  expect (extent(air, track, full_level, second) - second).abs() <= 8
+}
+
+test "silence at a track's end isn't a cut" {
+  track = padded(jingle(1, second), 0, 8 * second)
+  expect extent(jingle(1, second) + jingle(2, 7 * second), track, full_level, second) == track.size
+}
