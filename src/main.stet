@@ -3,6 +3,8 @@ import cli
 import cores
 import io
 import system
+import ./log
+import ./scan { Library }
 import ./station { Station }
 import ./timecode
 import ./wav
@@ -14,7 +16,13 @@ data Options {
 }
 
 type Command =
+  | scan(library: cli.File, recording: cli.File, Scan)  // print the play log of RECORDING, as CSV
   | synth(folder: cli.File, Synth)  // make up a library, a plan and a recording in FOLDER
+
+data Scan {
+  talk_over: Length = 15s,  // how long a voice may hide a track without ending its play
+  chunk: Chunk = 5m,        // how much of the recording a thread takes at a time
+}
 
 data Synth {
   length: Length = 1h,  // how long the recording is, such as 168h for a week
@@ -25,9 +33,27 @@ data Synth {
 
 type Count = Int where it >= 1, "must be at least 1"
 type Length = Duration where it >= 0s, "can't be negative"
+type Chunk = Duration where it >= 1ms, "must be at least 1ms"
+
+type NoTracks {}
 
 Options is cli.Cli { threads as "-j --threads N", command as "COMMAND" }
+Scan is cli.Cli
 Synth is cli.Cli
+
+fn print_log(folder: Path, recording: Path, options: Scan) {
+  (library, air) = (Library.open(folder), wav.open(recording))
+  names = library.names()
+  if names.is_empty() { fail NoTracks {} }
+
+  settings = scan.Settings {
+    chunk: timecode.samples_in(options.chunk),
+    talk_over: timecode.samples_in(options.talk_over),
+  }
+
+  found = scan.find_plays(library, air, settings)
+  io.write_stdout(log.to_csv(log.rows(found, air.size), names))
+}
 
 // How many blocks are rendered before they're written. This bounds the memory that synth uses.
 const blocks_per_batch = 8
@@ -57,6 +83,7 @@ fn synth(folder: Path, options: Synth) {
 fn run(options: Options) {
   if options.threads is some(threads) { cores.at_most(threads) }
   match options.command {
+    :scan(library, recording, settings) => print_log(library.path(), recording.path(), settings)
     :synth(folder, settings) => synth(folder.path(), settings)
   }
 }
@@ -64,7 +91,13 @@ fn run(options: Options) {
 fn main() -> u8 {
   options = cli.read<Options>("aired") catch e { return cli.report(e) }
   run(options) catch e {
-    return io.report(1, "aired: {system.unquoted_line(e.unquoted())}")
+    message: Text = match e {
+      io.Error(error) => error.unquoted()
+      wav.BadAudio(bad) => "{bad.path}: {bad.problem.message}"
+      NoTracks(_) => "the library has no .wav files"
+    }
+
+    return io.report(1, "aired: {system.unquoted_line(message)}")
   }
 
   0

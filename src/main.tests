@@ -1,10 +1,54 @@
 // These tests run the real main on a simulated machine.
 import server/scenarios { CommandResult, read_file, read_file_bytes, run_command, write_file }
+import ./helpers { jingle, second }
 
 fn with_tool(scene: fn()) { scenarios.run(main, autostart: false, scene) }
 
 fn failure(message: Str) -> CommandResult {
   CommandResult { exit_code: 1, stderr: "aired: {message}\n" }
+}
+
+// The station airs "one", a jingle that isn't in its library, and then most of "two".
+fn with_station(scene: fn()) {
+  (one, two) = (jingle(1, 3 * second), jingle(2, 4 * second))
+  with_tool(() => {
+    write_file("library/one.wav", wav.file_of(one))
+    write_file("library/two.WAV", wav.file_of(two))
+    write_file("library/notes.txt", "not a track")
+    write_file("air.wav", wav.file_of(one + jingle(3, second) + two[..3 * second].list()))
+    scene()
+  })
+}
+
+// Returns the status, track, start and end of each row that a command prints.
+fn logged(arguments: Str) -> List<Text> {
+  result = run_command(arguments)
+  expect result.exit_code == 0 and result.stderr == ""
+  result.stdout.lines()[1..].map(line => line.split(',').list()[..4].join(" "))
+}
+
+test "scan prints the log, at any thread count" with scenarios {
+  options = each("", "--threads 1", "--threads 3 --chunk 2s")
+  with_station(() => {
+    expect logged("scan library air.wav {options}")
+      == ["ok one 0 24000", "unknown  24000 32000", "shortened two 32000 56000"]
+  })
+}
+
+test "scan says which input it can't use, and prints no log" with scenarios {
+  with_station(() => {
+    expect run_command("scan library x") == failure("x: no such file or folder")
+    expect run_command("scan x air.wav") == failure("x: no such file or folder")
+    expect run_command("scan library library/notes.txt")
+      == failure("library/notes.txt: it isn't a WAV file")
+
+    write_file("empty/notes.txt", "")
+    expect run_command("scan empty air.wav") == failure("the library has no .wav files")
+
+    write_file("library/cut.wav", wav.header(5))
+    expect run_command("scan library air.wav")
+      == failure("library/cut.wav: it ends before its audio does")
+  })
 }
 
 test "synth writes a library, a plan, the truth and a recording" with scenarios {
@@ -27,6 +71,13 @@ test "synth leaves a folder that's in use alone" with scenarios {
 }
 
 test "a wrong option exits with 2" with scenarios {
-  arguments = each("", "synth", "synth s --songs 0", "synth s --length -1s", "synth s -j 0")
+  arguments = each(
+    "",
+    "synth",
+    "synth s --songs 0",
+    "synth s --length -1s",
+    "scan a b -j 0",
+    "scan a b --chunk 0s",
+  )
   with_tool(() => { expect run_command(arguments).exit_code == 2 })
 }

@@ -1,0 +1,27 @@
+fn whole(track: Size, start: Size, end: Size) -> Play {
+  Play { track, origin: start, full_end: end, start, end, votes: 99 }
+}
+
+test "the log marks shortened plays and unknown stretches, but not pauses" {
+  cut_short = Play { ..whole(1, 27_999, 40_000), full_end: 52_000 }
+  expect to_csv(rows([whole(0, 4000, 24_000), cut_short], 48_000), ["a, b", "c"]).lines() == [
+    "status,track,start_sample,end_sample,time,length,cut,votes",
+    "unknown,,0,4000,0:00:00.000,0:00:00.500,,",
+    `ok,"a, b",4000,24000,0:00:00.500,0:00:02.500,,99`,
+    "shortened,c,27999,40000,0:00:03.499,0:00:01.500,0:00:01.500,99",
+    "unknown,,40000,48000,0:00:05.000,0:00:01.000,,",
+  ]
+}
+
+test "a play that's joined late is shortened" {
+  expect Row.aired(Play { ..whole(0, 10, 20), origin: 9 }).status() == :shortened
+}
+
+test "a sample is in one gap if it's in no play, and otherwise in none" (spans: List<(u8, u8)>) {
+  all = spans.sorted().map(((start, length)) => whole(0, start, Int(start) + length / 8 + 1))
+  found = gaps(all, 300)
+  for sample in 0..300 {
+    is_played = all.any(play => play.start <= sample < play.end)
+    expect found.count(gap => gap.start <= sample < gap.end) == if is_played { 0 } else { 1 }
+  }
+}
