@@ -5,7 +5,7 @@
 // overlap, as in a crossfade, if each has votes of its own.
 import ./fingerprints
 import ./runs { Run }
-import ./votes { Sighting, window_frames }
+import ./votes { Candidate, Sighting, window_frames }
 
 // A play needs this many votes within two windows. A total wouldn't do, since a long stretch of
 // similar music can collect any number by chance.
@@ -16,16 +16,15 @@ pub const quorum = 50
 const head_frames = 32
 const tail_frames = fingerprints.reach
 
+// The same audio gets up to this many times the votes if its frames line up with the track's.
+const luck = 2
+
 data Contender { run: Run, priority: Int }
 
-// Runs are ranked by how many moments they explain, and not by their votes. A run gets up to twice
-// the votes if its frames happen to line up with the track's, which could put an echo ahead of the
-// real play. A whole run gets a quarter more, so that it beats its own echoes in a long loop.
+// A whole run gets half as much again, so that a jingle beats the song that it was taken from.
 fn Contender.new(take run: Run, track_frames: [Size]) -> Contender {
-  Contender { priority: moments(run) * if is_whole(run, track_frames) { 5 } else { 4 }, run }
+  Contender { priority: run.votes() * if is_whole(run, track_frames) { 3 } else { 2 }, run }
 }
-
-fn moments(run: Run) -> Int { run.sightings.sum(each => each.frames.count_ones()) }
 
 // What the plays so far have used up, as a bit for each frame of a window. A play uses the frames
 // of its votes. It also uses all the frames between them, but only for its own track.
@@ -62,7 +61,8 @@ fn has_quorum(run: Run) -> Bool {
 // Returns the runs that are plays, by track and then by origin. `all` has to be in that order too,
 // and `track_frames` has each track's length.
 pub fn plays(all: [Run], track_frames: [Size], max_gap: Int) -> List<Run> {
-  var contenders = all.filter(has_quorum).map(run => Contender(run, track_frames))
+  var contenders =
+    without_echoes(all.filter(has_quorum), track_frames).map(run => Contender(run, track_frames))
   favor_first_of_a_loop(edit contenders, track_frames)
 
   var queue = Heap.of(contenders, goes_before), used = Used {}, chosen = List<Run>()
@@ -81,6 +81,39 @@ pub fn plays(all: [Run], track_frames: [Size], max_gap: Int) -> List<Run> {
   chosen.sorted_by(run => (run.candidate(), run.first()))
 }
 
+// With luck, an echo has more votes than the real play. But the real one is heard wherever the echo
+// is, and for longer. So a run is dropped if it's inside a longer one of its track, whose votes are
+// comparably dense.
+fn without_echoes(all: [Run], track_frames: [Size]) -> List<Run> {
+  outlines = all.map(Outline.of)
+  var kept = List<Run>()
+  for at, run in all {
+    // Runs of a track can only overlap if their origins are less than its length apart.
+    Candidate { track, origin } = run.candidate()
+    (from, to) = (origin - track_frames[track], origin + track_frames[track])
+    low = all.partition_point(other => other.candidate() < Candidate { track, origin: from })
+    high = all.partition_point(other => other.candidate() <= Candidate { track, origin: to })
+    if not outlines[low..high].any(other => outlines[at].is_echo_of(other)) { kept.push(run) }
+  }
+
+  kept
+}
+
+// `heard` counts the half seconds that have a vote.
+data Outline { first: Int, last: Int, heard: Int, votes: Int }
+
+fn Outline.of(run: Run) -> Outline {
+  heard = run.sightings.sum(each => [0, 16, 32, 48].count(at => u16.wrap(each.frames >> at) != 0))
+  Outline { first: run.first(), last: run.last(), heard, votes: run.votes() }
+}
+
+fn Outline.is_echo_of(self, other: Outline) -> Bool {
+  other.first - window_frames <= @first
+    and @last <= other.last + window_frames
+    and @heard + 2 < other.heard
+    and luck * other.votes * @heard >= @votes * other.heard
+}
+
 fn goes_before(a: Contender, b: Contender) -> Bool {
   if a.priority != b.priority { return a.priority > b.priority }
   (b.run.votes(), a.run.first(), a.run.candidate())
@@ -89,19 +122,19 @@ fn goes_before(a: Contender, b: Contender) -> Bool {
 
 // If a jingle is one phrase twice, and airs twice in a row, the middle two phrases look just like a
 // third play. To take that first would leave two halves. So where whole runs of one track overlap,
-// and explain about as much, the earlier goes first.
+// and have comparable votes, the earlier goes first.
 fn favor_first_of_a_loop(edit contenders: [Contender], track_frames: [Size]) {
   whole = List
     .filled_by(contenders.size, at => at)
     .filter(at => { is_whole(contenders[at].run, track_frames) })
 
   for rank, at in reverse whole {
-    (earlier, explained) = (contenders[at].run.candidate(), moments(contenders[at].run))
+    (earlier, votes) = (contenders[at].run.candidate(), contenders[at].run.votes())
     for other in whole[rank + 1..] {
       later = contenders[other].run.candidate()
       shift = later.origin - earlier.origin
       if later.track != earlier.track or shift >= track_frames[later.track] { break }
-      if shift > 2 and 3 * explained >= 2 * moments(contenders[other].run) {
+      if shift > 2 and luck * votes >= contenders[other].run.votes() {
         contenders[at].priority = max(contenders[at].priority, contenders[other].priority + 1)
       }
     }

@@ -1,5 +1,3 @@
-import ./votes { Candidate }
-
 const beats: u64 = 0x1111_1111_1111_1111
 const offbeats: u64 = beats << 2
 const max_gap = 5 * window_frames
@@ -34,6 +32,14 @@ test "a repeated chorus isn't another play" {
 
 test "an echo with more votes loses to the play that explains more" {
   expect chosen([play, Seen { origin: 1, from: 1, to: 10, votes: 200 }]) == [(0, 0, 0, 10)]
+
+  cut_short = Seen { ..play, to: 8 }
+  expect chosen([cut_short, Seen { origin: -2, from: 1, to: 8, votes: 200 }]) == [(0, 0, 0, 8)]
+}
+
+test "a whole track beats a part of another that sounds the same" {
+  part = Seen { track: 1, origin: -3, from: 0, to: 10, votes: 140 }
+  expect chosen([play, part]) == [(0, 0, 0, 10)]
 }
 
 test "another track is only a play if it has moments of its own" {
