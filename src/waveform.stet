@@ -30,7 +30,15 @@ pub fn fit(air: [i16], excerpt: [i16]) -> Fit {
 }
 
 fn square(sample: i16) -> Int { Int(sample) * Int(sample) }
-fn energy(samples: [i16]) -> Int { samples.sum(square) }
+fn energy(samples: [i16]) -> Int { exact_dot(samples, samples) }
+
+fn exact_dot(a: [i16], b: [i16]) -> Int {
+  require a.size == b.size
+
+  var total = 0
+  for at, sample in a { total += Int(sample) * Int(b[at]) }
+  total
+}
 
 simd fn dot(a: [F32], b: [F32]) -> F32 {
   require a.size == b.size
@@ -52,44 +60,58 @@ const faintest_gain = 0.125
 // If what follows a cut shares a few notes with the track, the track can seem to last this long.
 const rough_error = 2 * sample_rate
 
+const block_size = 128
+
 // Returns how many of these samples of a track aired, given that the first did. The track may be
 // lost for `patience` samples and come back. To search backward, reverse both lists.
 pub fn extent(air: [i16], track: [i16], fitted: Fit, patience: Int) -> Size {
-  require air.size == track.size
+  require air.size == track.size, fitted.share > 0.0
 
-  // This follows a track even under a voice, but only roughly.
-  rough = best_prefix(air, track, fitted.gain, patience, (heard, known) => {
-    known * (heard - faintest_gain * known)
-  })
-
+  rough = rough_extent(air, track, fitted.gain, patience)
   if is_negligible(track[rough..], fitted.power) { return track.size }
 
-  // This finds a cut to a few samples, but only if the track was alone on the air until then.
   (from, to) = (max(rough - rough_error - sample_rate, 0), min(rough + sample_rate, air.size))
-  clean = best_prefix(air[from..to], track[from..to], fitted.gain, to - from, (heard, known) => {
-    error = 2.0 * (heard - known)
-    (heard * heard - error * error) / (heard * heard + error * error + 1.0)
-  })
+  clean = from + clean_extent(air[from..to], track[from..to], fitted)
+  if clean < rough - rough_error {
+    // It ended under a voice, where a cut of less than a second could just be noise.
+    return if track.size - rough < sample_rate { track.size } else { rough }
+  }
 
-  end = if from + clean >= rough - rough_error { from + clean } else { rough }
-  if is_negligible(track[end..], fitted.power) { track.size } else { end }
+  if is_negligible(track[clean..], fitted.power) { track.size } else { clean }
 }
 
-// Returns the size of the prefix with the most evidence that the track is in the air.
-inline fn best_prefix(
-  air: [i16],
-  track: [i16],
-  gain: F64,
-  patience: Int,
-  evidence: fn(F64, F64) -> F64,
-) -> Size {
-  require air.size == track.size
+// Follows a track even under a voice, but only roughly. Each block is evidence of how loud the
+// track is, and counts for more the quieter the air is, as between syllables.
+fn rough_extent(air: [i16], track: [i16], gain: F64, patience: Int) -> Size {
+  // While the total keeps reaching new lows after its best, the track is lost.
+  var total = 0.0, best = 0.0, worst = 0.0, size: Size = 0
+  for from in 0..air.size by block_size {
+    to = min(from + block_size, air.size)
+    (heard, known) = (air[from..to], track[from..to])
+    expected = gain * gain * F64(energy(known))
+    excess = gain * F64(exact_dot(heard, known)) - faintest_gain * expected
+    total += excess / (F64(energy(heard)) + faintest_gain * expected + 1.0)
+    if total > best {
+      (best, worst, size) = (total, total, to)
+    } else if total <= worst {
+      if to - size > patience { break }
+      worst = total
+    }
+  }
 
+  size
+}
+
+// Finds a cut to a few samples, but only if the track was alone on the air until then. A sample is
+// evidence for the track if taking the track away leaves little more than the usual noise.
+fn clean_extent(air: [i16], track: [i16], fitted: Fit) -> Size {
+  noise = fitted.gain * fitted.gain * fitted.power * (1.0 - fitted.share) / fitted.share
   var total = 0.0, best = 0.0, size: Size = 0
-  for at, heard in air {
-    total += evidence(F64(heard), gain * F64(track[at]))
+  for at, sample in air {
+    rest = F64(sample) - fitted.gain * F64(track[at])
+    (allowed, left) = (F64(square(sample)) + 8.0 * noise + 1.0, 4.0 * rest * rest)
+    total += (allowed - left) / (allowed + left)
     if total > best { (best, size) = (total, at + 1) }
-    if at - size > patience { break }
   }
 
   size

@@ -44,6 +44,19 @@ test "a track lasts to its end under a voice, and doesn't if the voice replaces 
   expect (extent(track[..second].list() + voice, track, full_level, second) - second).abs() <= 8
 }
 
+test "a cut under a voice is found roughly" {
+  (track, voice) = (jingle(1, 8 * second), sounds.quantize(sounds.talk(each(1..4), 8 * second)))
+  air = List.filled_by(track.size, i => {
+    if i < second {
+      track[i]
+    } else {
+      voice[i] + if i < 5 * second { track[i] / 4 } else { 0 }
+    }
+  })
+
+  expect (extent(air, track, full_level, 2 * second) - 5 * second).abs() < second / 4
+}
+
 test "a track that's lost for too long has ended" {
   track = jingle(1, 6 * second)
   var air = copy track
