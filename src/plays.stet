@@ -21,8 +21,13 @@ const search_radius = 3 * hop / 2
 const trusted_share = 0.8
 const vote_slack = 2 * sample_rate
 
-// `patience` is for how many samples the track may be lost under a voice.
-pub fn measure(run: Run, air: Audio, track: Audio, patience: Int) -> Play {
+// In a week, some unknown song shares a couple of seconds of notes with a known one, and just makes
+// the quorum. So a part of a track that its waveform doesn't bear out needs this many votes in all.
+const votes_for_a_doubtful_part = 4 * choice.quorum
+
+// Returns none if the run is too doubtful. `patience` is for how many samples the track may be lost
+// under a voice.
+pub fn measure(run: Run, air: Audio, track: Audio, patience: Int) -> Play? {
   clearest = run.sightings.max_by(each => each.votes) else panic("a run has a sighting")
   guess = run.candidate().origin * hop + hop / 2
   (from, to) = ((clearest.first() - 1) * hop, (clearest.last() + 2) * hop)
@@ -45,6 +50,7 @@ pub fn measure(run: Run, air: Audio, track: Audio, patience: Int) -> Play {
   } else {
     if start - origin <= vote_slack { start = origin }
     if full_end - end <= vote_slack { end = full_end }
+    if end - start < track.size and run.votes() < votes_for_a_doubtful_part { return none }
   }
 
   // A play may run past either end of the recording.

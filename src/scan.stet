@@ -63,8 +63,10 @@ pub fn find_plays(library: Library, air: Audio, settings: Settings) -> List<Play
     cores.map(firsts, first => scan_chunk(index, air, first, min(first + step, frames), max_gap))
 
   chosen = choice.plays(runs.join(parts.flatten(), max_gap), track_frames, max_gap)
-  plays.in_order(cores.map(chosen, run => {
+  measured = cores.map(chosen, run => {
     track = library.audio(library.files[run.candidate().track])
     plays.measure(run, air, track, max_gap * hop)
-  }))
+  })
+
+  plays.in_order(measured.filter_map(play => play))
 }

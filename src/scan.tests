@@ -67,4 +67,20 @@ test "a jingle over a song is logged as well as the song" {
   expect spans(scanned(tracks, air)) == [(0, 0, 80_000), (1, 25_000, 57_000)]
 }
 
+// Adds an echo, which leaves the pitches alone but changes the waveform.
+fn reverberant(samples: [i16]) -> List<i16> {
+  List.filled_by(samples.size, i => samples[i] / 2 + (samples.get(i - 101) else 0) / 2)
+}
+
+test "without a waveform to go by, a whole play is found, and a scrap is unknown" {
+  track = jingle(1, 10 * second)
+  [play] =
+    scanned([track], talk(second) + reverberant(track)) else panic("there should be one play")
+  expect (play.start - second).abs() < hop and play.cut() == 0
+
+  scrap = track[3 * second..6 * second]
+  expect spans(scanned([track], scrap)) == [(0, 0, 3 * second)]
+  expect scanned([track], reverberant(scrap)).is_empty()
+}
+
 test "empty audio has no plays" { expect scanned([[], jingle(1, second)], []).is_empty() }
