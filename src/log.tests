@@ -4,12 +4,29 @@ fn whole(track: Size, start: Size, end: Size) -> Play {
 
 test "the log marks shortened plays and unknown stretches, but not pauses" {
   cut_short = Play { ..whole(1, 27_999, 40_000), full_end: 52_000 }
-  expect to_csv(rows([whole(0, 4000, 24_000), cut_short], 48_000), ["a, b", "c"]).lines() == [
-    "status,track,start_sample,end_sample,time,length,cut,votes",
-    "unknown,,0,4000,0:00:00.000,0:00:00.500,,",
-    `ok,"a, b",4000,24000,0:00:00.500,0:00:02.500,,99`,
-    "shortened,c,27999,40000,0:00:03.499,0:00:01.500,0:00:01.500,99",
-    "unknown,,40000,48000,0:00:05.000,0:00:01.000,,",
+  log = rows([whole(0, 4000, 24_000), cut_short], none, 0, 48_000)
+  expect to_csv(log, ["a, b", "c"]).lines() == [
+    "status,track,start_sample,end_sample,time,planned,length,cut,votes",
+    "unknown,,0,4000,0:00:00.000,,0:00:00.500,,",
+    `ok,"a, b",4000,24000,0:00:00.500,,0:00:02.500,,99`,
+    "shortened,c,27999,40000,0:00:03.499,,0:00:01.500,0:00:01.500,99",
+    "unknown,,40000,48000,0:00:05.000,,0:00:01.000,,",
+  ]
+}
+
+test "with a plan, it marks what's missed and extra too" {
+  all = [whole(0, 0, 8000), whole(1, 8000, 16_000), Play { ..whole(1, 16_000, 24_000), origin: 0 }]
+  items: List<Item> = [
+    Item { track: 0, time: 800 },
+    Item { track: 0, time: 12_000 },
+    Item { track: 1, time: 24_000 },
+  ]
+  expect to_csv(rows(all, items, 4000, 24_000), ["a", "b"]).lines()[1..] == [
+    "ok,a,0,8000,0:00:00.000,0:00:00.100,0:00:01.000,,99",
+    "extra,b,8000,16000,0:00:01.000,,0:00:01.000,,99",
+    "missed,a,,,,0:00:01.500,,,",
+    "extra_shortened,b,16000,24000,0:00:02.000,,0:00:01.000,0:00:02.000,99",
+    "unrecorded,b,,,,0:00:03.000,,,",
   ]
 }
 

@@ -4,6 +4,7 @@ import cores
 import io
 import system
 import ./log
+import ./plan
 import ./scan { Library }
 import ./station { Station }
 import ./timecode
@@ -20,6 +21,8 @@ type Command =
   | synth(folder: cli.File, Synth)  // make up a library, a plan and a recording in FOLDER
 
 data Scan {
+  plan: cli.File?,          // mark what differs from this CSV file of times and tracks
+  tolerance: Length = 5m,   // how far from its planned time a play may start
   talk_over: Length = 15s,  // how long a voice may hide a track without ending its play
   chunk: Chunk = 5m,        // how much of the recording a thread takes at a time
 }
@@ -46,13 +49,15 @@ fn print_log(folder: Path, recording: Path, options: Scan) {
   names = library.names()
   if names.is_empty() { fail NoTracks {} }
 
+  planned = options.plan.map(file => plan.parse(io.read_text(file.path()), names))
   settings = scan.Settings {
     chunk: timecode.samples_in(options.chunk),
     talk_over: timecode.samples_in(options.talk_over),
   }
 
   found = scan.find_plays(library, air, settings)
-  io.write_stdout(log.to_csv(log.rows(found, air.size), names))
+  rows = log.rows(found, planned, timecode.samples_in(options.tolerance), air.size)
+  io.write_stdout(log.to_csv(rows, names))
 }
 
 // How many blocks are rendered before they're written. This bounds the memory that synth uses.
@@ -94,6 +99,7 @@ fn main() -> u8 {
     message: Text = match e {
       io.Error(error) => error.unquoted()
       wav.BadAudio(bad) => "{bad.path}: {bad.problem.message}"
+      plan.BadPlan(bad) => "line {bad.line} of the plan: {bad.message}"
       NoTracks(_) => "the library has no .wav files"
     }
 

@@ -35,12 +35,30 @@ test "scan prints the log, at any thread count" with scenarios {
   })
 }
 
+test "scan checks the log against a plan" with scenarios {
+  with_station(() => {
+    write_file("plan.csv", "time,track\n0:00:02,two\n")
+    expect logged("scan library air.wav --plan plan.csv")
+      == ["extra one 0 24000", "unknown  24000 32000", "shortened two 32000 56000"]
+    expect logged("scan library air.wav --plan plan.csv --tolerance 1s") == [
+      "extra one 0 24000",
+      "missed two  ",
+      "unknown  24000 32000",
+      "extra_shortened two 32000 56000",
+    ]
+  })
+}
+
 test "scan says which input it can't use, and prints no log" with scenarios {
   with_station(() => {
     expect run_command("scan library x") == failure("x: no such file or folder")
     expect run_command("scan x air.wav") == failure("x: no such file or folder")
     expect run_command("scan library library/notes.txt")
       == failure("library/notes.txt: it isn't a WAV file")
+
+    write_file("plan.csv", "time,track\n0:00:02,three\n")
+    expect run_command("scan library air.wav --plan plan.csv")
+      == failure("line 2 of the plan: \"three\" isn't in the library")
 
     write_file("empty/notes.txt", "")
     expect run_command("scan empty air.wav") == failure("the library has no .wav files")
