@@ -11,6 +11,17 @@ import ./votes { Candidate, Sighting, window_frames }
 // similar music can collect any number by chance.
 pub const quorum = 50
 
+// A track with few notes can't get that many, and needs half of what it could get, down to this.
+const lowest_quorum = 12
+
+// How many frames and fingerprints a track has.
+pub data Track { frames: Size, pairs: Size }
+
+fn Track.quorum(self) -> Int {
+  possible = @pairs * 2 * window_frames / max(@frames, 2 * window_frames)
+  (possible / 2).clamp(lowest_quorum, quorum)
+}
+
 // A run is whole if its votes come this near to both ends of its track. A vote is dated by its
 // pair's first peak, so the votes stop well before the end.
 const head_frames = 32
@@ -22,8 +33,8 @@ const luck = 2
 data Contender { run: Run, priority: Int }
 
 // A whole run gets half as much again, so that a jingle beats the song that it was taken from.
-fn Contender.new(take run: Run, track_frames: [Size]) -> Contender {
-  Contender { priority: run.votes() * if is_whole(run, track_frames) { 3 } else { 2 }, run }
+fn Contender.new(take run: Run, tracks: [Track]) -> Contender {
+  Contender { priority: run.votes() * if is_whole(run, tracks) { 3 } else { 2 }, run }
 }
 
 // What the plays so far have used up, as a bit for each frame of a window. A play uses the frames
@@ -45,25 +56,25 @@ fn Used.add(edit self, run: Run) {
   }
 }
 
-fn has_quorum(run: Run) -> Bool {
+fn has_quorum(run: Run, tracks: [Track]) -> Bool {
+  needed = tracks[run.candidate().track].quorum()
   for at, sighting in run.sightings {
     var votes = Int(sighting.votes)
     if run.sightings.get(at + 1) is some(next) and next.window == sighting.window + 1 {
       votes += next.votes
     }
 
-    if votes >= quorum { return true }
+    if votes >= needed { return true }
   }
 
   false
 }
 
-// Returns the runs that are plays, by track and then by origin. `all` has to be in that order too,
-// and `track_frames` has each track's length.
-pub fn plays(all: [Run], track_frames: [Size], max_gap: Int) -> List<Run> {
-  var contenders =
-    without_echoes(all.filter(has_quorum), track_frames).map(run => Contender(run, track_frames))
-  favor_first_of_a_loop(edit contenders, track_frames)
+// Returns the runs that are plays, by track and then by origin. `all` has to be in that order too.
+pub fn plays(all: [Run], tracks: [Track], max_gap: Int) -> List<Run> {
+  strong = all.filter(run => has_quorum(run, tracks))
+  var contenders = without_echoes(strong, tracks).map(run => Contender(run, tracks))
+  favor_first_of_a_loop(edit contenders, tracks)
 
   var queue = Heap.of(contenders, goes_before), used = Used {}, chosen = List<Run>()
   while queue.pop(goes_before) is some(next) {
@@ -72,8 +83,8 @@ pub fn plays(all: [Run], track_frames: [Size], max_gap: Int) -> List<Run> {
       used.add(next.run)
       chosen.push(next.run)
     } else {
-      for run in runs.of(unused, max_gap).filter(has_quorum) {
-        queue.push(Contender(run, track_frames), goes_before)
+      for run in runs.of(unused, max_gap).filter(each => has_quorum(each, tracks)) {
+        queue.push(Contender(run, tracks), goes_before)
       }
     }
   }
@@ -84,13 +95,13 @@ pub fn plays(all: [Run], track_frames: [Size], max_gap: Int) -> List<Run> {
 // With luck, an echo has more votes than the real play. But the real one is heard wherever the echo
 // is, and for longer. So a run is dropped if it's inside a longer one of its track, whose votes are
 // comparably dense.
-fn without_echoes(all: [Run], track_frames: [Size]) -> List<Run> {
+fn without_echoes(all: [Run], tracks: [Track]) -> List<Run> {
   outlines = all.map(Outline.of)
   var kept = List<Run>()
   for at, run in all {
     // Runs of a track can only overlap if their origins are less than its length apart.
     Candidate { track, origin } = run.candidate()
-    (from, to) = (origin - track_frames[track], origin + track_frames[track])
+    (from, to) = (origin - tracks[track].frames, origin + tracks[track].frames)
     low = all.partition_point(other => other.candidate() < Candidate { track, origin: from })
     high = all.partition_point(other => other.candidate() <= Candidate { track, origin: to })
     if not outlines[low..high].any(other => outlines[at].is_echo_of(other)) { kept.push(run) }
@@ -123,17 +134,16 @@ fn goes_before(a: Contender, b: Contender) -> Bool {
 // If a jingle is one phrase twice, and airs twice in a row, the middle two phrases look just like a
 // third play. To take that first would leave two halves. So where whole runs of one track overlap,
 // and have comparable votes, the earlier goes first.
-fn favor_first_of_a_loop(edit contenders: [Contender], track_frames: [Size]) {
-  whole = List
-    .filled_by(contenders.size, at => at)
-    .filter(at => { is_whole(contenders[at].run, track_frames) })
+fn favor_first_of_a_loop(edit contenders: [Contender], tracks: [Track]) {
+  whole =
+    List.filled_by(contenders.size, at => at).filter(at => { is_whole(contenders[at].run, tracks) })
 
   for rank, at in reverse whole {
     (earlier, votes) = (contenders[at].run.candidate(), contenders[at].run.votes())
     for other in whole[rank + 1..] {
       later = contenders[other].run.candidate()
       shift = later.origin - earlier.origin
-      if later.track != earlier.track or shift >= track_frames[later.track] { break }
+      if later.track != earlier.track or shift >= tracks[later.track].frames { break }
       if shift > 2 and luck * votes >= contenders[other].run.votes() {
         contenders[at].priority = max(contenders[at].priority, contenders[other].priority + 1)
       }
@@ -141,8 +151,8 @@ fn favor_first_of_a_loop(edit contenders: [Contender], track_frames: [Size]) {
   }
 }
 
-fn is_whole(run: Run, track_frames: [Size]) -> Bool {
+fn is_whole(run: Run, tracks: [Track]) -> Bool {
   candidate = run.candidate()
   run.first() - candidate.origin <= head_frames
-    and candidate.origin + track_frames[candidate.track] - run.last() <= tail_frames
+    and candidate.origin + tracks[candidate.track].frames - run.last() <= tail_frames
 }

@@ -7,13 +7,13 @@ const max_gap = 5 * window_frames
 data Seen { track: Size = 0, origin: Int, from: Size, to: Size, votes: Size, frames: u64 = beats }
 
 // Returns each play's track, and its origin, first window and end in windows.
-fn chosen(all: [Seen]) -> List<(Int, Int, Int, Int)> {
+fn chosen(all: [Seen], pairs: Size = 1000) -> List<(Int, Int, Int, Int)> {
   sightings = all.flat_map(seen => List.filled_by(seen.to - seen.from, i => {
     candidate = Candidate { track: seen.track, origin: seen.origin * window_frames }
     Sighting { candidate, window: seen.from + i, frames: seen.frames, votes: seen.votes }
   }))
 
-  plays(runs.of(sightings, max_gap), [640, 640], max_gap).map(run => {
+  plays(runs.of(sightings, max_gap), [Track { frames: 640, pairs }; 2], max_gap).map(run => {
     (run.candidate().track, run.candidate().origin / 64, run.first() / 64, run.last() / 64 + 1)
   })
 }
@@ -23,6 +23,12 @@ const play = Seen { origin: 0, from: 0, to: 10, votes: 100 }
 test "too few votes aren't a play, however long they go on" {
   expect chosen([Seen { ..play, votes: quorum / 2 - 1 }]).is_empty()
   expect chosen([Seen { ..play, votes: quorum / 2 }]) == [(0, 0, 0, 10)]
+}
+
+test "a track with few notes needs half of its votes" {
+  expect chosen([Seen { ..play, votes: 9 }], pairs: 200).is_empty()
+  expect chosen([Seen { ..play, votes: 10 }], pairs: 200) == [(0, 0, 0, 10)]
+  expect chosen([Seen { ..play, votes: 5 }], pairs: 50).is_empty()
 }
 
 test "a repeated chorus isn't another play" {

@@ -108,8 +108,8 @@ type Status = ok | shortened | extra | extra_shortened | missed | unrecorded | u
 
 fn Row.status(self) -> Status {
   match self {
-    :aired(play) | :planned(play, _) => if play.cut() > 0 { :shortened } else { :ok }
-    :extra(play) => if play.cut() > 0 { :extra_shortened } else { :extra }
+    :aired(play) | :planned(play, _) => if play.is_shortened() { :shortened } else { :ok }
+    :extra(play) => if play.is_shortened() { :extra_shortened } else { :extra }
     :missed(_) => :missed
     :unrecorded(_) => :unrecorded
     :unknown(_) => :unknown
@@ -146,7 +146,7 @@ fn Row.line(self, names: [Text]) -> Line {
   if @play() is some(play) {
     line.set_span(play.start, play.end)
     (line.track, line.votes) = (names[play.track], play.votes)
-    if play.cut() > 0 { line.cut = timecode.format(play.cut()) }
+    if play.is_shortened() { line.cut = timecode.format(play.cut()) }
   }
 
   line

@@ -30,8 +30,9 @@ test "with a plan, it marks what's missed and extra too" {
   ]
 }
 
-test "a play that's joined late is shortened" {
-  expect Row.aired(Play { ..whole(0, 10, 20), origin: 9 }).status() == :shortened
+test "a play that's joined a tenth of a second late is shortened" {
+  expect Row.aired(Play { ..whole(0, 1000, 9000), origin: 200 }).status() == :shortened
+  expect Row.aired(Play { ..whole(0, 1000, 9000), origin: 201 }).status() == :ok
 }
 
 test "a sample is in one gap if it's in no play, and otherwise in none" (spans: List<(u8, u8)>) {

@@ -66,7 +66,7 @@ fn best_for_track(times: [Size], aired: [Play], tolerance: Size) -> List<(Size, 
 fn Score.with_pair(self, time: Size, play: Play) -> Score {
   Score {
     pairs: @pairs + 1,
-    whole: @whole + Int(play.cut() == 0),
+    whole: @whole + Int(not play.is_shortened()),
     closeness: @closeness - (play.start - time).abs(),
   }
 }

@@ -1,5 +1,12 @@
 fn play_at(start: Size, track: Size = 0, is_cut: Bool = false) -> Play {
-  Play { track, origin: start, full_end: start + 1 + Int(is_cut), start, end: start + 1, votes: 1 }
+  Play {
+    track,
+    origin: start,
+    full_end: start + 1 + 8000 * Int(is_cut),
+    start,
+    end: start + 1,
+    votes: 1,
+  }
 }
 
 fn items_at(times: [Size]) -> List<Item> { times.map(time => Item { track: 0, time }) }

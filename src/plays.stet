@@ -13,6 +13,9 @@ pub data Play { track: Size, origin: Int, full_end: Int, start: Size, end: Size,
 // How many of the track's samples didn't air.
 pub fn Play.cut(self) -> Int { (@start - @origin) + (@full_end - @end) }
 
+// A loss of under a tenth of a second doesn't count.
+pub fn Play.is_shortened(self) -> Bool { @cut() >= sample_rate / 10 }
+
 // How far from the votes' origin the exact one is looked for.
 const search_radius = 3 * hop / 2
 
@@ -21,9 +24,9 @@ const search_radius = 3 * hop / 2
 const trusted_share = 0.8
 const vote_slack = 2 * sample_rate
 
-// In a week, some unknown song shares a couple of seconds of notes with a known one, and just makes
-// the quorum. So a part of a track that its waveform doesn't bear out needs this many votes in all.
-const votes_for_a_doubtful_part = 4 * choice.quorum
+// In a week, some unknown song shares a couple of seconds of notes with a known one. So a part of a
+// track needs this many votes in all, and twice as many if its waveform doesn't bear it out.
+const votes_for_a_part = choice.quorum
 
 // Returns none if the run is too doubtful. `patience` is for how many samples the track may be lost
 // under a voice.
@@ -37,9 +40,10 @@ pub fn measure(run: Run, air: Audio, track: Audio, patience: Int) -> Play? {
   full_end = origin + track.size
 
   var start = run.first() * hop, end = (run.last() + 1) * hop
-  if fitted.share >= trusted_share {
+  is_trusted = fitted.share >= trusted_share
+  if is_trusted {
     // The outermost votes may be chance, so each search sets out from inside a strong sighting.
-    strong = run.sightings.filter(each => 2 * each.votes >= choice.quorum)
+    strong = run.sightings.filter(each => 2 * each.votes >= min(clearest.votes, choice.quorum))
     early = (strong[0].last() * hop).clamp(origin, full_end)
     late = (strong[strong.size - 1].first() * hop).clamp(origin, full_end)
     (head, head_air) = (track.read(0, early - origin), air.read(origin, early))
@@ -50,12 +54,15 @@ pub fn measure(run: Run, air: Audio, track: Audio, patience: Int) -> Play? {
   } else {
     if start - origin <= vote_slack { start = origin }
     if full_end - end <= vote_slack { end = full_end }
-    if end - start < track.size and run.votes() < votes_for_a_doubtful_part { return none }
   }
 
+  needed = if is_trusted { votes_for_a_part } else { 2 * votes_for_a_part }
+  if end - start < track.size and run.votes() < needed { return none }
+
   // A play may run past either end of the recording.
-  start = start.clamp(0, air.size - 1)
-  end = end.clamp(start + 1, air.size)
+  (start, end) = (max(start, 0), min(end, air.size))
+  if start >= end { return none }
+
   Play { track: run.candidate().track, origin, full_end, start, end, votes: run.votes() }
 }
 

@@ -53,7 +53,8 @@ fn scan_chunk(index: Index, air: Audio, first: Int, end: Int, max_gap: Int) -> L
 // Returns the plays in order of their starts.
 pub fn find_plays(library: Library, air: Audio, settings: Settings) -> List<Play> {
   prints = cores.map(library.files, file => fingerprint(library.audio(file)))
-  (index, track_frames) = (Index(prints), prints.map(print => print.frames))
+  tracks = prints.map(print => choice.Track { frames: print.frames, pairs: print.pairs.size })
+  index = Index(prints)
 
   // A talk-over can spoil the votes of a whole window on each side of it.
   max_gap = settings.talk_over.ceil_div(hop) + 2 * window_frames
@@ -62,7 +63,7 @@ pub fn find_plays(library: Library, air: Audio, settings: Settings) -> List<Play
   parts =
     cores.map(firsts, first => scan_chunk(index, air, first, min(first + step, frames), max_gap))
 
-  chosen = choice.plays(runs.join(parts.flatten(), max_gap), track_frames, max_gap)
+  chosen = choice.plays(runs.join(parts.flatten(), max_gap), tracks, max_gap)
   measured = cores.map(chosen, run => {
     track = library.audio(library.files[run.candidate().track])
     plays.measure(run, air, track, max_gap * hop)
