@@ -30,11 +30,12 @@ const tail_frames = fingerprints.reach
 // The same audio gets up to this many times the votes if its frames line up with the track's.
 const luck = 2
 
-data Contender { run: Run, priority: Int }
+data Contender { run: Run, votes: Int, priority: Int }
 
 // A whole run gets half as much again, so that a jingle beats the song that it was taken from.
 fn Contender.new(take run: Run, tracks: [Track]) -> Contender {
-  Contender { priority: run.votes() * if is_whole(run, tracks) { 3 } else { 2 }, run }
+  votes = run.votes()
+  Contender { priority: votes * if is_whole(run, tracks) { 3 } else { 2 }, votes, run }
 }
 
 // What the plays so far have used up, as a bit for each frame of a window. A play uses the frames
@@ -127,8 +128,7 @@ fn Outline.is_echo_of(self, other: Outline) -> Bool {
 
 fn goes_before(a: Contender, b: Contender) -> Bool {
   if a.priority != b.priority { return a.priority > b.priority }
-  (b.run.votes(), a.run.first(), a.run.candidate())
-    < (a.run.votes(), b.run.first(), b.run.candidate())
+  (b.votes, a.run.first(), a.run.candidate()) < (a.votes, b.run.first(), b.run.candidate())
 }
 
 // If a jingle is one phrase twice, and airs twice in a row, the middle two phrases look just like a
@@ -136,15 +136,15 @@ fn goes_before(a: Contender, b: Contender) -> Bool {
 // and have comparable votes, the earlier goes first.
 fn favor_first_of_a_loop(edit contenders: [Contender], tracks: [Track]) {
   whole =
-    List.filled_by(contenders.size, at => at).filter(at => { is_whole(contenders[at].run, tracks) })
+    List.filled_by(contenders.size, at => at).filter(at => is_whole(contenders[at].run, tracks))
 
   for rank, at in reverse whole {
-    (earlier, votes) = (contenders[at].run.candidate(), contenders[at].run.votes())
+    (earlier, votes) = (contenders[at].run.candidate(), contenders[at].votes)
     for other in whole[rank + 1..] {
       later = contenders[other].run.candidate()
       shift = later.origin - earlier.origin
       if later.track != earlier.track or shift >= tracks[later.track].frames { break }
-      if shift > 2 and luck * votes >= contenders[other].run.votes() {
+      if shift > 2 and luck * votes >= contenders[other].votes {
         contenders[at].priority = max(contenders[at].priority, contenders[other].priority + 1)
       }
     }

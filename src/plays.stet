@@ -67,13 +67,16 @@ pub fn measure(run: Run, air: Audio, track: Audio, patience: Int) -> Play? {
 }
 
 // Returns the plays in order of their starts. Two runs can turn out to be one play, when a voice
-// hid the track's pitches for long but not its waveform. Those become one.
+// hid the track's pitches for long but not its waveform. Those become one. And in a loop, a scrap
+// of an echo can grow to cover the real play, so of two plays that mostly coincide, one is dropped.
 pub fn in_order(take all: List<Play>) -> List<Play> {
   all.sort_by(play => (play.track, play.start))
   var out = List<Play>()
   for play in all {
     if edit out.last() is some(last) and is_same_play(last, play) {
       last = Play { ..last, end: max(last.end, play.end), votes: last.votes + play.votes }
+    } else if edit out.last() is some(last) and mostly_coincide(last, play) {
+      if play.votes > last.votes { last = play }
     } else {
       out.push(play)
     }
@@ -86,4 +89,10 @@ fn is_same_play(earlier: Play, later: Play) -> Bool {
   earlier.track == later.track
     and (earlier.origin - later.origin).abs() <= hop
     and later.start <= earlier.end
+}
+
+fn mostly_coincide(earlier: Play, later: Play) -> Bool {
+  shared = min(earlier.end, later.end) - later.start
+  earlier.track == later.track
+    and 2 * shared > min(earlier.end - earlier.start, later.end - later.start)
 }

@@ -9,6 +9,12 @@ test "overlapping parts of one play become one" {
 
 test "another track, a replay and a part after a break stay apart" {
   first = play(1, 0, 0, 5000)
-  other = each(play(0, 0, 3000, 9000), play(1, 4000, 4000, 9000), play(1, 0, 6000, 9000))
+  other = each(play(0, 0, 3000, 9000), play(1, 2500, 2500, 9000), play(1, 0, 6000, 9000))
   expect in_order([other, first]) == [first, other]
+}
+
+test "of two plays of a track that mostly coincide, the stronger stays" {
+  (first, second) = (play(0, 0, 0, 9000), play(0, 4000, 4000, 13_000))
+  expect in_order([Play { ..first, votes: 5 }, second]) == [Play { ..first, votes: 5 }]
+  expect in_order([first, Play { ..second, votes: 5 }]) == [Play { ..second, votes: 5 }]
 }
