@@ -23,6 +23,17 @@ pub type Row =
 // Returns the stretches of a recording in which no play is on air. The plays are in order of their
 // starts, and may overlap.
 fn gaps(all: [Play], size: Size) -> List<Stretch> {
+  require all.is_sorted_by(play => play.start), all.all(play => play.end <= size)
+
+  // No moment is both in a play and in a gap, and every moment is in one or the other.
+  claim every gap in result {
+    every play in all { play.end <= gap.start or gap.end <= play.start }
+  }
+
+  claim every at in 0..size {
+    all.any(play => play.start <= at < play.end) or result.any(gap => gap.start <= at < gap.end)
+  }
+
   var out = List<Stretch>(), covered = 0
   for play in all {
     if play.start > covered { out.push(Stretch { start: covered, end: play.start }) }
@@ -31,6 +42,16 @@ fn gaps(all: [Play], size: Size) -> List<Stretch> {
 
   if size > covered { out.push(Stretch { start: covered, end: size }) }
   out
+}
+
+// A play is either extra, or stands for an item of the same track at about the same time.
+spec fn is_checked(row: Row, tolerance: Int) -> Bool {
+  match row {
+    :aired(_) => false
+    :planned(play, item) =>
+      play.track == item.track and item.time - tolerance <= play.start <= item.time + tolerance
+    else => true
+  }
 }
 
 // Returns a row for each play, and one for each item that has no play. `proposed` has the position
@@ -44,21 +65,48 @@ fn against_plan(
 ) -> List<Row> {
   require proposed.size == all.size
 
-  var out = List<Row>(), is_paired = List.filled(items.size, false)
+  // Each play has one row, and each item is in as many rows as the plan has it.
+  claim every play: Play {
+    result.count(row => row.play() == play) == all.count(each => each == play)
+  }
+
+  claim every item: Item {
+    result.count(row => row.item() == item) == items.count(each => each == item)
+  }
+
+  claim every row in result { is_checked(row, tolerance) and row is not :unknown(_) }
+
+  var out = List<Row>(), waiting = List<Item?>()
+  for item in items { waiting.push(item) }
   for at, play in all {
+    invariant every one: Play {
+      out.count(row => row.play() == one) == all[..at].count(each => each == one)
+    }
+
+    invariant every item: Item {
+      out.count(row => row.item() == item) + waiting.count(each => each == item)
+        == items.count(each => each == item)
+    }
+
     if proposed[at] is some(number) {
-      item = items[number]
-      fits = item.track == play.track and (item.time - play.start).abs() <= tolerance
-      if is_paired[number] or not fits { panic("a play was paired with the wrong item") }
-      is_paired[number] = true
+      item = waiting[number].take() else panic("two plays were paired with one item")
+      if item.track != play.track or (item.time - play.start).abs() > tolerance {
+        panic("a play was paired with an item that it doesn't fit")
+      }
+
       out.push(:planned(play, item))
     } else {
       out.push(:extra(play))
     }
   }
 
-  for number, item in items {
-    if not is_paired[number] {
+  for at, left in waiting {
+    invariant every item: Item {
+      out.count(row => row.item() == item) + waiting[at..].count(each => each == item)
+        == items.count(each => each == item)
+    }
+
+    if left is some(item) {
       out.push(if item.time < size { :missed(item) } else { :unrecorded(item) })
     }
   }
@@ -66,16 +114,57 @@ fn against_plan(
   out
 }
 
+fn unchecked(all: [Play]) -> List<Row> {
+  claim every play: Play {
+    result.count(row => row.play() == play) == all.count(each => each == play)
+  }
+
+  claim every row in result { row is :aired(_) }
+
+  all.map(play => Row.aired(play))
+}
+
 // Returns the log of a recording of `size` samples, in order of time. The plays and the plan's
 // items have to be in that order too.
 pub fn rows(all: [Play], planned: List<Item>?, tolerance: Size, size: Size) -> List<Row> {
+  // The log has each play once, and each of the plan's items once.
+  claim every play: Play {
+    result.count(row => row.play() == play) == all.count(each => each == play)
+  }
+
+  claim if planned is some(items) {
+    every item: Item {
+      result.count(row => row.item() == item) == items.count(each => each == item)
+    }
+  }
+
+  claim if planned is not none {
+    every row in result { is_checked(row, tolerance) }
+  }
+
+  // Each gap of half a second is marked unknown, and no moment of a play is.
+  claim every gap in gaps(all, size) {
+    if gap.end - gap.start >= 4000 { result.has(:unknown(gap)) }
+  }
+
+  claim every row in result {
+    if row is :unknown(gap) {
+      every play in all { play.end <= gap.start or gap.end <= play.start }
+    }
+  }
+
   var out = if planned is some(items) {
     against_plan(all, items, pairing.best(items, all, tolerance), tolerance, size)
   } else {
-    all.map(play => Row.aired(play))
+    unchecked(all)
   }
 
-  for gap in gaps(all, size) {
+  between = gaps(all, size)
+  for at, gap in between {
+    invariant every done in between[..at] {
+      if done.end - done.start >= shortest_unknown { out.has(:unknown(done)) }
+    }
+
     if gap.end - gap.start >= shortest_unknown { out.push(:unknown(gap)) }
   }
 
@@ -107,6 +196,14 @@ fn Row.time(self) -> Int {
 type Status = ok | shortened | extra | extra_shortened | missed | unrecorded | unknown
 
 fn Row.status(self) -> Status {
+  // A play is marked shortened just when it lasts at least a tenth of a second less than its track.
+  claim if @play() is some(play) {
+    (result is :shortened | :extra_shortened)
+      == (play.end - play.start + 800 <= play.full_end - play.origin)
+  }
+
+  claim (result is :extra | :extra_shortened) == (self is :extra(_))
+
   match self {
     :aired(play) | :planned(play, _) => if play.is_shortened() { :shortened } else { :ok }
     :extra(play) => if play.is_shortened() { :extra_shortened } else { :extra }

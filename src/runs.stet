@@ -3,6 +3,8 @@
 import ./votes { Candidate, Sighting }
 
 pub type Run { pub readonly sightings: List<Sighting> } where sightings.size > 0
+  // No run mixes two tracks, or two plays of one track.
+  claim every each in @sightings { each.candidate == @sightings[0].candidate }
 
 pub fn Run.candidate(self) -> Candidate { @sightings[0].candidate }
 pub fn Run.votes(self) -> Int { @sightings.sum(each => each.votes) }
@@ -23,13 +25,18 @@ pub fn of(sightings: [Sighting], max_gap: Int) -> List<Run> {
 
 // Joins the partial runs of different chunks. They may come in any order.
 pub fn join(take parts: List<Run>, max_gap: Int) -> List<Run> {
-  parts.sort_by(part => (part.candidate(), part.sightings[0].window))
-  join_neighbors(parts, max_gap)
-}
+  // No vote is lost or counted twice.
+  claim result.sum(run => vote_total(run)) == (old parts).sum(part => vote_total(part))
 
-fn join_neighbors(take parts: List<Run>, max_gap: Int) -> List<Run> {
+  // Each candidate's runs are together, and no run stops where the next could have carried it on.
+  claim every at in 1..result.size { result[at - 1].candidate() <= result[at].candidate() }
+  claim every at in 1..result.size { is_break(result[at - 1], result[at], max_gap) }
+
+  parts.sort_by(part => (part.candidate(), part.sightings[0].window))
   var runs = List<Run>()
-  for part in take parts {
+  for at, part in parts {
+    invariant runs.sum(run => vote_total(run)) == parts[..at].sum(each => vote_total(each))
+
     if edit runs.last() is some(run)
         and continues(run.sightings[run.sightings.size - 1], part.sightings[0], max_gap) {
       run.sightings.extend(part.sightings)
@@ -39,4 +46,10 @@ fn join_neighbors(take parts: List<Run>, max_gap: Int) -> List<Run> {
   }
 
   runs
+}
+
+spec fn vote_total(run: Run) -> Int { run.sightings.sum(each => each.votes) }
+
+spec fn is_break(earlier: Run, later: Run, max_gap: Int) -> Bool {
+  earlier.candidate() != later.candidate() or later.first() - earlier.last() > max_gap
 }
