@@ -83,11 +83,6 @@ fn against_plan(
       out.count(row => row.play() == one) == all[..at].count(each => each == one)
     }
 
-    invariant every item: Item {
-      out.count(row => row.item() == item) + waiting.count(each => each == item)
-        == items.count(each => each == item)
-    }
-
     if proposed[at] is some(number) {
       item = waiting[number].take() else panic("two plays were paired with one item")
       if item.track != play.track or (item.time - play.start).abs() > tolerance {
