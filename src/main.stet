@@ -45,6 +45,9 @@ Scan is cli.Cli
 Synth is cli.Cli
 
 fn print_log(folder: Path, recording: Path, options: Scan) {
+  // A scan changes no file.
+  claim never uses files except [files.read]
+
   (library, air) = (Library.open(folder), wav.open(recording))
   names = library.names()
   if names.is_empty() { fail NoTracks {} }
