@@ -4,7 +4,8 @@
 SPEC.md leaves these open. Each has the answer that the program goes by.
 - **What is the audio?** WAV files, 16-bit mono at 8,000 samples a second. A week is 9.7 GB, which a plain WAV can't hold, so RF64 is read too. Other formats are refused.
 - **Where does the synthetic audio come from?** The command makes it, along with a library, a plan and a list of what it really aired.
-- **How brief is a brief talk-over?** Up to 15 seconds in which the track can't be heard, unless the user says otherwise.
+- **How brief is a brief talk-over?** Up to 15 seconds in which the track can't be heard, unless the user says otherwise. A gap up to four seconds longer may be bridged too.
+- **Is a brief dropout a talk-over?** Yes. If a track comes back in step, it's one play and isn't marked shortened, whatever filled the gap.
 - **How far may a play be from its planned time?** Five minutes either way, unless the user says otherwise.
 
 ## Rules that always hold
@@ -12,5 +13,19 @@ SPEC.md leaves these open. Each has the answer that the program goes by.
 2. Back-to-back plays of one track are logged as separate plays.
 3. A stretch with too few agreeing votes is marked unknown, and never given a track's name.
 4. The log is the same, to the sample, at any thread count.
-5. Every item of my plan is in the log once, as aired or as missed, and no play stands for two items.
+5. Every item of my plan is in the log once, as aired, missed or unrecorded, and no play stands for two items.
 6. A play that wasn't planned is marked extra, and one that was cut is marked shortened.
+
+## Other rules
+- Plays may overlap, as in a crossfade, or a jingle over a song. Two plays of one track that mostly coincide are logged as one.
+- A talk-over at a track's start or end is part of the play, as long as the track is under it at an eighth of its level or more.
+- A track that's lost for longer than a talk-over, and comes back, is two shortened plays.
+- A play needs 50 agreeing votes within about four seconds. A track with few notes needs half of those that it could get, and at least 12. One with about a note a second, or just a steady tone or noise, is never recognized.
+- A part of a track needs 50 votes in all, or 100 if its waveform doesn't match the air.
+- If the waveform doesn't match, as under heavy noise, a play's edges are only good to about two seconds.
+- A loss that amounts to less than a quarter second of the track's usual sound, such as the end of a fade, isn't a cut. Under a voice, nor is one of less than a second.
+- A play that the recording's start or end cuts into is marked shortened.
+- A gap of less than half a second between plays gets no row.
+- If only a repeated part of a track airs, any of its repeats may be the one that's reported. Back-to-back plays of a track that's one short loop throughout can be a few seconds off.
+- Plays are paired with the plan so as to miss the fewest items, then to prefer whole plays, and then to be nearest in time. The order of different tracks isn't checked.
+- A plan that names a track that isn't in the library is refused, and so is a library with no tracks or with a .wav file that can't be read. Other files there, and hidden ones, are ignored.
