@@ -34,6 +34,12 @@ fn gaps(all: [Play], size: Size) -> List<Stretch> {
     all.any(play => play.start <= at < play.end) or result.any(gap => gap.start <= at < gap.end)
   }
 
+  // A gap reaches from one play to the next, so a long one is never split into pauses.
+  claim every gap in result {
+    (gap.start == 0 or all.any(play => play.end == gap.start))
+      and (gap.end == size or all.any(play => play.start == gap.end))
+  }
+
   var out = List<Stretch>(), covered = 0
   for play in all {
     if play.start > covered { out.push(Stretch { start: covered, end: play.start }) }
