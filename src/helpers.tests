@@ -1,6 +1,7 @@
 // What several modules' tests share.
 import ./peaks { Peak }
 import ./sounds
+import ./wav
 
 pub const second = 8000
 
@@ -12,6 +13,7 @@ pub fn padded(samples: [i16], start: Int, end: Int) -> List<i16> {
 }
 
 pub fn peaks_of(samples: [i16], first: Int, end: Int) -> List<Peak> {
-  (start, stop) = peaks.samples_for(first, end)
-  peaks.find(padded(samples, start, stop), first, end)
+  peaks.find(first, end, (start, edit bytes) => {
+    bytes.copy_from(wav.encode(padded(samples, start, start + bytes.size / 2)))
+  })
 }

@@ -3,7 +3,12 @@
 //
 // Frame n is centered on sample n * hop. Its peaks depend only on the samples around it, so they're
 // the same however the audio is divided up.
-import ./spectrum { Analyzer, Row, bins, hop, lanes, rows }
+import hint
+import masks
+import cpu/simd512
+import ./spectrum {
+  Analyzer, Bin, Row, Spectrum, Stream, bins, hop, hop_bytes, magnitude, row_of, rows, streams,
+}
 
 // A peak is timed more finely than by its frame, because a recording's frames don't line up with a
 // track's.
@@ -26,129 +31,203 @@ const times_the_mean: F32 = 2.5  // Noise seldom rises this far.
 
 // How many hops of audio it takes, on each side of some frames, to find their peaks.
 const margin = near_frames + 2
-const history = 2 * near_frames + 1
 
-// Returns the samples that `find` needs for the frames from `first` up to `end`.
-pub fn samples_for(first: Int, end: Int) -> (Int, Int) {
-  ((first - margin) * hop, (end + margin - 1) * hop)
+// A frame's rise is from the spectrum before it to the one after, so its peaks depend on this many.
+const history = 2 * near_frames + 3
+type History = [Spectrum; history]
+
+// A stream's audio is read this many hops at a time, so that it's still in the cache when it's
+// used.
+const hops_per_read = 129
+
+// Returns the peaks of the frames from `first` up to `end`, by frame and then by pitch. `fill` has
+// to give the audio's bytes, from some sample on.
+//
+// The frames are split into a stretch for each stream, and the streams step through them together.
+pub fn find<E>(first: Int, end: Int, fill: fn(Int, edit [u8]) fails E) -> List<Peak> {
+  require first <= end
+
+  var search = Search { first, stretch: (end - first).ceil_div(streams) }
+  steps = search.stretch + history
+  var bytes = List.filled(streams * min(steps, hops_per_read) * hop_bytes, u8(0))
+  while search.step < steps {
+    size = min(steps - search.step, hops_per_read) * hop_bytes
+    for stream in 0..streams {
+      start = first + stream * search.stretch + search.step - margin
+      fill(start * hop, edit bytes.chunk(stream, size))
+    }
+
+    search.add(bytes, size)
+  }
+
+  var found = search.found.flatten()
+  found.truncate(found.partition_point(peak => peak.frame < end))
+  found
 }
 
-// Returns the peaks of the frames from `first` up to `end`, by frame and then by pitch.
-//
-// The frames are split into a stretch for each lane, and the lanes step through them together.
-pub simd fn find(samples: [i16], first: Int, end: Int) -> List<Peak> {
-  require first <= end, samples.size == (end - first + 2 * margin - 1) * hop
+// `step` counts the hops that each stream has taken, and picks the oldest of the spectra.
+type Search {
+  spectra: History = [spectrum.silence; history],
+  analyzer: Analyzer = Analyzer(),
+  first: Int,
+  stretch: Size,
+  step: Size = 0,
+  found: List<List<Peak>> = List.filled(streams, List<Peak>()),
+}
 
-  stretch = (end - first).ceil_div(lanes)
-  var analyzer = Analyzer(), older = rows(hop), newer = rows(hop)
-  var magnitudes = List.filled(3, rows(bins))
-  var rises = List.filled(history, rows(bins)), floors = rows(history)
-  var found = List.filled(lanes, List<Peak>())
-  for step in 0..stretch + 2 * margin - 1 {
-    swap(edit older, edit newer)
-    load_hop(samples, step * hop, stretch * hop, edit newer)
-    analyzer.magnitudes(older, newer, edit magnitudes[step % 3])
+// Takes `size` more bytes of each stream.
+simd fn Search.add(edit self, bytes: [u8], size: Size) {
+  simd512.enable()
+  for at in 0..size by hop_bytes {
+    @analyzer.advance(bytes[at..], size, edit @spectra[@step % history])
+    @step += 1
+    if @step <= history { continue }
 
-    // The frame that was just transformed gives the rise of the one before it.
-    slot = step % history
-    floors[slot] = measure_rises(magnitudes[(step + 1) % 3], magnitudes[step % 3], edit rises[slot])
-
-    offset = step - (2 * margin - 1)
-    if offset < 0 { continue }
-    middle = step - near_frames
-    for_each_peak(rises, middle, floors[middle % history], (lane, bin) => {
-      frame = first + lane * stretch + offset
-      if frame < end { found[lane].push(peak_at(rises, middle, lane, bin, frame)) }
+    for_each_peak(@spectra, @step % history, (stream, bin, rises) => {
+      frame = @first + stream * @stretch + @step - history - 1
+      insert_in_order(edit @found[stream], peak_at(frame, bin, rises))
     })
   }
-
-  found.flatten()
 }
 
-// Gives each lane its next hop. The last lanes may have run out of frames, and keep what they had.
-inline fn load_hop(samples: [i16], at: Size, spacing: Size, edit out: [Row]) {
-  require out.size == hop
-
-  for lane in 0..lanes {
-    start = at + lane * spacing
-    if samples.slice(start, start + hop) is some(part) {
-      for i, sample in part { out[i][lane] = F32(sample) }
-    }
+// A frame's peaks are found in the order of the spectrum's rows.
+inline fn insert_in_order(edit found: List<Peak>, peak: Peak) {
+  found.push(peak)
+  for at in reverse 1..found.size {
+    if (found[at - 1].frame < peak.frame) | (found[at - 1].bin < peak.bin) { break }
+    found.swap(at - 1, at)
   }
 }
 
-// Works out how much each pitch rose, and returns the floor that a peak has to pass.
-inline fn measure_rises(before: [Row], after: [Row], edit rises: [Row]) -> Row {
-  require before.size == bins, after.size == bins, rises.size == bins
+// How much a pitch rose in the frames around a peak's, which is in the middle.
+type Rises = [F32; 2 * near_frames + 1]
 
-  var loudest: Row = [0.0; lanes], total: Row = [0.0; lanes]
-  for bin in lowest_bin - near_bins..bins {
-    var rise = after[bin]
-    for k in 0..lanes {
-      loudest[k] = larger(loudest[k], rise[k])
-      total[k] += rise[k]
-      rise[k] -= before[bin][k]
+inline fn rises_at(spectra: History, order: [Slot; history], stream: Stream, bin: Bin) -> Rises {
+  var rises: Rises = [0.0; 2 * near_frames + 1]
+  for n in 0..rises.size {
+    rises[n] =
+      magnitude(spectra[order[n + 2]], stream, bin) - magnitude(spectra[order[n]], stream, bin)
+  }
+
+  rises
+}
+
+type Slot = Int where 0 <= it < history
+
+// Finds the peaks of the middle frame. Two sieves leave few places that need the whole test.
+inline fn for_each_peak(spectra: History, oldest: Slot, visit: fn(Stream, Bin, Rises)) {
+  var order: [Slot; history] = [0; history]
+  for n in 0..history { order[n] = (oldest + n) % history }
+  before = spectra[order[2]]
+  during = spectra[order[3]]
+  after = spectra[order[4]]
+  floor = lowest_floor(after)
+
+  var above = [u16(0); rows]
+  for row in 0..rows {
+    above[row] = lanes_above(spectrum.minus(after[row], before[row]), floor)
+  }
+
+  var standing: u64 = 0
+  for_each_bit(masks.bitmask_x64(row => above[row] != 0), row => {
+    // At a band's edge, the next bin is in another lane, so this makes do with the other side.
+    lower = (row - 1 + 3 * Int(row % 16 == 0)) & (rows - 1)
+    higher = (row + 1 - 3 * Int(row % 16 == 15)) & (rows - 1)
+    bar = row_of(
+      k => larger(
+        larger(
+          floor[k],
+          larger(after[lower][k] - before[lower][k], after[higher][k] - before[higher][k]),
+        ),
+        larger(
+          during[row][k] - spectra[order[1]][row][k],
+          spectra[order[5]][row][k] - during[row][k],
+        ),
+      )
+    )
+
+    above[row] = lanes_above(spectrum.minus(after[row], before[row]), bar)
+    standing |= u64(above[row] != 0) << row
+  })
+
+  for_each_bit(standing, row => for_each_bit(above[row], lane => {
+    (stream, bin) = (lane / 4, spectrum.bin_at(row, lane))
+    if bin < lowest_bin or bin > highest_bin { return }
+
+    rises = rises_at(spectra, order, stream, bin)
+    var bar = larger(rises[0], rises[4])
+    for other in [-3, -2, -1, 1, 2, 3] {
+      rivals = rises_at(spectra, order, stream, bin + other)
+      bar = larger(
+        bar,
+        larger(rivals[2], larger(larger(rivals[0], rivals[1]), larger(rivals[3], rivals[4]))),
+      )
     }
 
-    rises[bin] = rise
+    if rises[2] <= bar { return }
+    if rises[2] > floor[lane] * (1.0 + 3.0 * sum_error) or rises[2] > mean_floor(after, stream) {
+      visit(stream, bin, rises)
+    }
+  }))
+}
+
+inline fn for_each_bit(mask: u64, visit: fn(masks.Lane64)) {
+  var left = mask
+  while left != 0 {
+    visit(left.trailing_zeros())
+    left &= left - 1
+  }
+}
+
+// The floor is worked out from this bin up.
+const first_rival = lowest_bin - near_bins
+
+// Two sums of a frame's magnitudes, in any orders, differ by less than this share.
+const sum_error: F32 = F32(bins) * F32.epsilon()
+
+fn mean_floor(after: Spectrum, stream: Stream) -> F32 {
+  hint.no_inline()
+  var total: F32 = 0.0
+  for bin in first_rival..bins { total += magnitude(after, stream, bin) }
+  total * (times_the_mean / F32(bins))
+}
+
+// Returns the floor that a peak has to pass, or very slightly less, since it adds in another order
+// than `mean_floor` does.
+inline fn lowest_floor(after: Spectrum) -> Row {
+  var loudest = [spectrum.zero; 4], totals = [spectrum.zero; 4]
+  for row in 0..rows {
+    counted = row_of(k => if row < first_rival and k % 4 == 0 { 0.0 } else { after[row][k] })
+    loudest[row % 4] = row_of(k => larger(loudest[row % 4][k], counted[k]))
+    totals[row % 4] = spectrum.plus(totals[row % 4], counted)
   }
 
-  var floor: Row = [faintest_rise; lanes]
-  for k in 0..lanes {
-    floor[k] = larger(floor[k], loudest[k] * share_of_loudest)
-    floor[k] = larger(floor[k], total[k] * (times_the_mean / F32(bins)))
-  }
+  (top, total) = (by_stream(loudest, larger), by_stream(totals, (a, b) => a + b))
+  row_of(
+    k => larger(
+      larger(faintest_rise, top[k] * share_of_loudest),
+      total[k] * ((1.0 - sum_error) * times_the_mean / F32(bins)),
+    )
+  )
+}
 
-  floor
+// Joins all of each stream's numbers, and gives the result to each of its lanes.
+inline fn by_stream(parts: [Row; 4], join: fn(F32, F32) -> F32) -> Row {
+  one = row_of(k => join(join(parts[0][k], parts[1][k]), join(parts[2][k], parts[3][k])))
+  two = row_of(k => join(one[k], one[k ^ 1]))
+  row_of(k => join(two[k], two[k ^ 2]))
 }
 
 inline fn larger(a: F32, b: F32) -> F32 {
   if a > b { a } else { b }
 }
 
-// Returns a bit for each lane in which `rise` is above `bar`.
-inline fn lanes_above(rise: Row, bar: Row) -> u32 {
-  var mask: u32 = 0
-  for k in 0..lanes {
-    mask |= if rise[k] > bar[k] { u32(1) << k } else { 0 }
-  }
-
-  mask
-}
-
-inline fn for_each_peak(rises: [List<Row>], middle: Size, floor: Row, visit: fn(Int, Int)) {
-  require rises.size == history, middle >= near_frames
-
-  here = rises[middle % history][..bins]
-  for bin in lowest_bin..=highest_bin {
-    var bar = floor
-    for k in 0..lanes {
-      bar[k] = larger(bar[k], larger(here[bin - 1][k], here[bin + 1][k]))
-    }
-
-    if lanes_above(here[bin], bar) == 0 { continue }
-
-    for slot, frame in rises {
-      for other in bin - near_bins..=bin + near_bins {
-        if other == bin and slot == middle % history { continue }
-        rival = frame[other]
-        for k in 0..lanes { bar[k] = larger(bar[k], rival[k]) }
-      }
-    }
-
-    var winners = lanes_above(here[bin], bar)
-    while winners != 0 {
-      visit(winners.trailing_zeros(), bin)
-      winners &= winners - 1
-    }
-  }
-}
+inline fn lanes_above(rise: Row, bar: Row) -> u16 { masks.bitmask_x16(k => rise[k] > bar[k]) }
 
 // Times a peak by the top of a parabola through its rise and the rises on each side.
-fn peak_at(rises: [List<Row>], middle: Size, lane: Int, bin: Int, frame: Int) -> Peak {
-  strength = rises[middle % history][bin][lane]
-  climb = strength - rises[(middle - 1) % history][bin][lane]
-  drop = strength - rises[(middle + 1) % history][bin][lane]
+inline fn peak_at(frame: Int, bin: Bin, rises: Rises) -> Peak {
+  strength = rises[near_frames]
+  (climb, drop) = (strength - rises[near_frames - 1], strength - rises[near_frames + 1])
   ticks = (F32(ticks_per_frame) * 0.5 * (climb - drop) / (climb + drop)).round()
   shift = ticks.to_int() else panic("a peak is above its neighbors")
   Peak { frame, tick: frame * ticks_per_frame + shift, bin: u8(bin), strength }

@@ -1,41 +1,30 @@
 import math { tau }
 import ./helpers { jingle, padded, peaks_of, second }
+import ./plain
+import ./sounds
 
-fn plain_spectrum(samples: [i16], frame: Int) -> List<F32> {
-  input = padded(samples, (frame - 1) * hop, (frame + 1) * hop).map(each => [F32(each); lanes])
-  var out = rows(bins), analyzer = Analyzer()
-  analyzer.magnitudes(input[..hop], input[hop..], edit out)
-  out.map(row => row[0])
-}
-
-// Returns each peak's frame and bin, by trying one place at a time.
-fn plain_peaks(samples: [i16], frames: Size) -> List<(Int, Int)> {
-  spectra = List.filled_by(frames + 6, i => plain_spectrum(samples, i - 3))
-  var found = List<(Int, Int)>()
-  for frame in 0..frames {
-    after = spectra[frame + 4][5..]
-    floor = max(1000.0, max((after.max() else 0.0) * 0.2, after.sum() * (2.5 / 256.0)))
-    for bin in 8..253 {
-      rise = spectra[frame + 4][bin] - spectra[frame + 2][bin]
-      var as_high = 0
-      for near in frame - 2..=frame + 2 {
-        for other in bin - 3..=bin + 3 {
-          if spectra[near + 4][other] - spectra[near + 2][other] >= rise { as_high += 1 }
-        }
-      }
-
-      if rise > floor and as_high == 1 { found.push((frame, bin)) }
-    }
+test "the streams find what a plain search does" {
+  samples = if each(true, false) {
+    jingle(each(1..3), 2 * second)
+  } else {
+    sounds.quantize(sounds.talk(1, 2 * second))
   }
 
-  found
+  found = peaks_of(samples, 0, 70)
+  expect found.size > 20
+  expect found == plain.find_peaks(samples, 70)
 }
 
-test "the lanes find what a plain search does" {
-  samples = jingle(each(1..3), 2 * second)
-  found = peaks_of(samples, 0, 70).map(peak => (peak.frame, Int(peak.bin)))
-  expect found.size > 20
-  expect found == plain_peaks(samples, 70)
+test "a rise that's within rounding of the mean's floor is judged exactly" {
+  var spectra = [spectrum.silence; history]
+  for row in 0..rows { spectra[4][row] = row_of(k => 9000.0 + F32(row * k) / 7.0) }
+  spectra[4][20][5] = 30_000.0
+  floor = mean_floor(spectra[4], 1)
+  rise = each(floor, floor.nextafter(30_000.0))
+  spectra[2][20][5] = 30_000.0 - rise
+  var count = 0
+  for_each_peak(spectra, 0, (_, _, _) => { count += 1 })
+  expect count == Int(rise > floor)
 }
 
 test "peaks are the same however the frames are divided" {

@@ -36,8 +36,7 @@ fn Library.audio(self, file: Str) -> Audio { wav.open("{@folder}/{file}") }
 fn frames_in(audio: Audio) -> Size { audio.size.ceil_div(hop) }
 
 fn peaks_in(audio: Audio, first: Int, end: Int) -> List<Peak> {
-  (start, stop) = peaks.samples_for(first, end)
-  peaks.find(audio.read(start, stop), first, end)
+  peaks.find(first, end, (start, edit bytes) => audio.read_into(start, edit bytes))
 }
 
 fn fingerprint(track: Audio) -> Print {

@@ -1,112 +1,279 @@
-// How strong each pitch is in a frame of 64 ms, for 16 frames at once, one in each vector lane.
-// Every lane does the same arithmetic, so a frame's spectrum doesn't depend on which lane it's in.
+// How strong each pitch is in a frame of 64 ms, in four streams of audio at once.
+// A vector holds four numbers of each stream, so that all the work fits in the first cache.
+//
+// A real frame is transformed as 256 complex points, with a sample in each of their parts, by four
+// radix-4 passes. Every number is rounded just as in plain_spectrum.tests, whatever stream it's in.
+// Another order of sums, or a fused multiply-add, would change some votes.
+import arrays
+import hint
 import math { tau }
 
+pub const streams = 4
 pub const lanes = 16
 pub const hop = 256   // Samples from one frame to the next. A frame is two hops long.
 pub const bins = 256  // Bin k is the pitch of k * 15.625 Hz.
+pub const hop_bytes = 2 * hop
 
+// Lanes 4 * s up to 4 * s + 4 belong to stream s.
 pub type Row = [F32; lanes]
 
+// Each stream's magnitudes, where the transform leaves them. There are four bands of 16 lines, and
+// bin 64 * band + 16 * k + line is in row 16 * band + line, in the stream's kth lane.
+pub const rows = 64
+pub type Spectrum = [Row; rows]
+pub type Stream = Int where 0 <= it < streams
+pub type Bin = Int where 0 <= it < bins
+
+pub const silence: Spectrum = [zero; rows]
+
+pub fn bin_at(row: Size, lane: Size) -> Int { row / 16 * 64 + lane % 4 * 16 + row % 16 }
+
+pub inline fn magnitude(of: Spectrum, stream: Stream, bin: Bin) -> F32 {
+  of[bin / 64 * 16 + bin % 16][4 * stream + bin / 16 % 4]
+}
+
 data Complex { re: Row, im: Row }
-data Turn { cos: F32, sin: F32 }
+type Four = [Complex; 4]
 
-const zero: Row = [0.0; lanes]
-const hann: List<F32> = List.filled_by(2 * hop, i => F32(0.5 - 0.5 * angle(i).cos()))
+// A factor that's the same for all streams.
+data Factor { re: [F32; 4], im: [F32; 4] }
 
-const turns: List<Turn> =
-  List.filled_by(2 * hop, i => Turn { cos: F32(angle(i).cos()), sin: F32(-angle(i).sin()) })
+pub const zero: Row = [0.0; lanes]
+const nothing = Complex { re: zero, im: zero }
 
 fn angle(step: Int) -> F64 { tau * F64(step) / F64(2 * hop) }
+fn hann(sample: Int) -> F32 { F32(0.5 - 0.5 * angle(sample).cos()) }
 
-// A real frame is transformed as half as many complex points, with a sample in each of their parts.
-pub type Analyzer { points: List<Complex> } where points.size == bins
-
-pub fn Analyzer.new() -> Analyzer {
-  Analyzer { points: List.filled(bins, Complex { re: zero, im: zero }) }
-}
-
-// Transforms the frames whose halves are `older` and `newer`. A sine wave of amplitude 1 in the
-// middle of a bin has a magnitude of 256.
-pub simd fn Analyzer.magnitudes(edit self, older: [Row], newer: [Row], edit out: [Row]) {
-  require older.size == hop, newer.size == hop, out.size == bins
-
-  load(older, 0, edit @points)
-  load(newer, hop, edit @points)
-  for span in [1, 4, 16, 64] { butterflies(edit @points, span) }
-  separate(@points, edit out)
-}
-
-// Reverses the four base-4 digits of a point's index.
-fn digit_reversed(n: Int) -> Int {
-  ((n & 3) << 6) | ((n & 12) << 2) | ((n >> 2) & 12) | ((n >> 6) & 3)
-}
-
-inline fn load(half: [Row], first: Size, edit points: [Complex]) {
-  for at in 0..hop by 2 {
-    (even, odd) = (hann[first + at], hann[first + at + 1])
-    var point = Complex { re: half[at], im: half[at + 1] }
-    for k in 0..lanes {
-      (point.re[k], point.im[k]) = (point.re[k] * even, point.im[k] * odd)
-    }
-
-    points[digit_reversed((first + at) / 2)] = point
+fn turns(first: Int, stride: Int) -> Factor {
+  steps = [first, first + stride, first + 2 * stride, first + 3 * stride]
+  Factor {
+    re: arrays.map(steps, step => F32(angle(step).cos())),
+    im: arrays.map(steps, step => F32(-angle(step).sin())),
   }
 }
 
-inline fn turned(point: Complex, turn: Turn) -> Complex {
-  var out = point
-  for k in 0..lanes {
-    out.re[k] = point.re[k] * turn.cos - point.im[k] * turn.sin
-    out.im[k] = point.re[k] * turn.sin + point.im[k] * turn.cos
+fn powers(first: Int, stride: Int) -> [Factor; 3] {
+  arrays.map([1, 2, 3], power => turns(power * first, power * stride))
+}
+
+// `load` leaves each even sample in the top half of a word, and this scales it back exactly.
+const taper: List<Factor> = List.filled_by(64, n => Factor {
+  re: arrays.map([0, 2, 4, 6], k => hann(8 * n + k) / 65536.0),
+  im: arrays.map([1, 3, 5, 7], k => hann(8 * n + k)),
+})
+
+const second_turns: List<[Factor; 3]> = List.filled_by(4, n => powers(32 * n, 0))
+const third_turns: List<[Factor; 3]> = List.filled_by(16, line => powers(8 * line, 0))
+
+// Lines above 8 are worked out with each stream's lanes backward, to face their mirrors.
+const fourth_turns: List<[Factor; 3]> = List.filled_by(16, line => {
+  if line <= 8 { powers(2 * line, 32) } else { powers(2 * line + 96, -32) }
+})
+
+const bin_turns: List<Factor> = List.filled_by(36, n => turns(n % 4 * 64 + n / 4, 16))
+
+// `hops` has the last two hops' samples, four points to a row. `newest` says which came last.
+pub type Analyzer {
+  hops: [[Complex; 32]; 2] = [[nothing; 32]; 2],
+  points: [Four; 16] = [[nothing; 4]; 16],
+  newest: Size = 0,
+} where newest < 2
+
+pub fn Analyzer.new() -> Analyzer { Analyzer {} }
+
+// Takes each stream's next hop from `bytes`, where they're `spacing` apart, and transforms the
+// frames that end with those. A sine wave of amplitude 1 in the middle of a bin has a magnitude of
+// 256.
+//
+// The passes are kept out of line. Inlined, their factors get spread into rows on the stack, which
+// overflows the cache.
+pub simd fn Analyzer.advance(edit self, bytes: [u8], spacing: Size, edit out: Spectrum) {
+  require bytes.size >= (streams - 1) * spacing + hop_bytes
+
+  hint.no_inline()
+  @newest = 1 - @newest
+  load(bytes, spacing, edit @hops[@newest])
+  for part in 0..4 {
+    first_passes(@hops[1 - @newest], @hops[@newest], part, edit @points)
+  }
+
+  for line in 1..8 { finish_with_mirror(@points, line, edit out) }
+  finish_own_mirrors(@points, edit out)
+}
+
+// Gives each row four points of each stream. A word is a point's two samples.
+inline fn load(bytes: [u8], spacing: Size, edit out: [Complex; 32]) {
+  for part in 0..8 {
+    var words = [[u32(0); lanes]; streams]
+    for stream in 0..streams {
+      for k in 0..lanes {
+        words[stream][k] = bytes.load_le32(stream * spacing + 64 * part + 4 * k)
+      }
+    }
+
+    var halves = [[u32(0); lanes]; 4], mixed = [[u32(0); lanes]; 4]
+    for n in 0..4 {
+      for k in 0..lanes { halves[n][k] = words[n / 2 * 2 + k / 8][n % 2 * 8 + k % 8] }
+    }
+
+    for n in 0..4 {
+      for k in 0..lanes {
+        mixed[n][k] = halves[k / 8 * 2 + n / 2][k / 4 % 2 * 8 + n % 2 * 4 + k % 4]
+      }
+    }
+
+    for n in 0..4 {
+      out[4 * part + n].re = row_of(k => F32(i32.wrap(mixed[n][k] <<% 16)))
+      out[4 * part + n].im = row_of(k => F32(i32.wrap(mixed[n][k]) >> 16))
+    }
+  }
+}
+
+// Tapers a quarter of the points, and takes them through two passes.
+simd fn first_passes(
+  older: [Complex; 32],
+  newer: [Complex; 32],
+  part: Size,
+  edit points: [Four; 16],
+) {
+  require part < 4
+
+  hint.no_inline()
+  var once = [[nothing; 4]; 4]
+  for n in 0..4 {
+    at = 4 * n + part
+    once[n] = butterfly([
+      tapered(older[at], taper[at]),
+      tapered(older[at + 16], taper[at + 16]),
+      tapered(newer[at], taper[at + 32]),
+      tapered(newer[at + 16], taper[at + 48]),
+    ])
+  }
+
+  for n in 0..4 {
+    inputs = [once[0][n], once[1][n], once[2][n], once[3][n]]
+    twice = if n == 0 { butterfly(inputs) } else { turned_butterfly(inputs, second_turns[n]) }
+    for k in 0..4 { points[4 * k + n][part] = twice[k] }
+  }
+}
+
+// A bin's mirror is as far below 256 as it's above 0, so line n's are in line 16 - n.
+simd fn finish_with_mirror(all: [Four; 16], line: Size, edit out: Spectrum) {
+  require 0 < line < 8
+
+  hint.no_inline()
+  points = last_pass(turned_butterfly(all[line], third_turns[line]), line)
+  other = turned_butterfly(all[16 - line], third_turns[16 - line])
+  mirrors = last_pass([other[3], other[2], other[1], other[0]], 16 - line)
+  for band in 0..4 {
+    (low, high) = separate(points[band], mirrors[3 - band], bin_turns[4 * line + band])
+    out[16 * band + line] = low
+    out[rows - 16 * band - line] = backward(high)
+  }
+}
+
+// Lines 0 and 8 have their own mirrors.
+inline fn finish_own_mirrors(all: [Four; 16], edit out: Spectrum) {
+  first = last_pass(butterfly(all[0]), 0)
+  for band in 0..4 {
+    (most, rest) = (first[3 - band], first[(4 - band) % 4])
+    mirror = Complex { re: facing(most.re, rest.re), im: facing(most.im, rest.im) }
+    out[16 * band] = separate(first[band], mirror, bin_turns[band]).0
+  }
+
+  middle = last_pass(turned_butterfly(all[8], third_turns[8]), 8)
+  for band in 0..2 {
+    mirror = Complex { re: backward(middle[3 - band].re), im: backward(middle[3 - band].im) }
+    (low, high) = separate(middle[band], mirror, bin_turns[4 * 8 + band])
+    out[16 * band + 8] = low
+    out[rows - 16 * band - 8] = backward(high)
+  }
+}
+
+// The first three passes join rows. This one joins each stream's four lanes.
+inline fn last_pass(points: Four, line: Size) -> Four {
+  re = transposed([points[0].re, points[1].re, points[2].re, points[3].re])
+  im = transposed([points[0].im, points[1].im, points[2].im, points[3].im])
+  var inputs = [nothing; 4]
+  for n in 0..4 { inputs[n] = Complex { re: re[n], im: im[n] } }
+  turned_butterfly(inputs, fourth_turns[line])
+}
+
+// Recovers the real frame's magnitudes, at some bins and at their mirrors, from the spectra of its
+// even and its odd samples.
+inline fn separate(point: Complex, mirror: Complex, turn: Factor) -> (Row, Row) {
+  even = Complex { re: plus(point.re, mirror.re), im: minus(point.im, mirror.im) }
+  odd = turned(Complex { re: plus(point.im, mirror.im), im: minus(mirror.re, point.re) }, turn)
+  (even.plus(odd).magnitude(), even.minus(odd).magnitude())
+}
+
+inline fn turned_butterfly(points: Four, by: [Factor; 3]) -> Four {
+  butterfly([
+    points[0],
+    turned(points[1], by[0]),
+    turned(points[2], by[1]),
+    turned(points[3], by[2]),
+  ])
+}
+
+inline fn butterfly(points: Four) -> Four {
+  (even_sum, even) = (points[0].plus(points[2]), points[0].minus(points[2]))
+  (odd_sum, odd) = (points[1].plus(points[3]), points[1].minus(points[3]))
+  [
+    even_sum.plus(odd_sum),
+    Complex { re: plus(even.re, odd.im), im: minus(even.im, odd.re) },
+    even_sum.minus(odd_sum),
+    Complex { re: minus(even.re, odd.im), im: plus(even.im, odd.re) },
+  ]
+}
+
+inline fn tapered(point: Complex, by: Factor) -> Complex {
+  Complex { re: times(point.re, by.re), im: times(point.im, by.im) }
+}
+
+inline fn turned(point: Complex, by: Factor) -> Complex {
+  Complex {
+    re: minus(times(point.re, by.re), times(point.im, by.im)),
+    im: plus(times(point.re, by.im), times(point.im, by.re)),
+  }
+}
+
+inline fn Complex.plus(self, other: Complex) -> Complex {
+  Complex { re: plus(@re, other.re), im: plus(@im, other.im) }
+}
+
+inline fn Complex.minus(self, other: Complex) -> Complex {
+  Complex { re: minus(@re, other.re), im: minus(@im, other.im) }
+}
+
+inline fn Complex.magnitude(self) -> Row { row_of(k => (@re[k] * @re[k] + @im[k] * @im[k]).sqrt()) }
+
+pub inline fn row_of(lane: fn(Size) -> F32) -> Row {
+  var row = zero
+  for k in 0..lanes { row[k] = lane(k) }
+  row
+}
+
+pub inline fn plus(a: Row, b: Row) -> Row { row_of(k => a[k] + b[k]) }
+pub inline fn minus(a: Row, b: Row) -> Row { row_of(k => a[k] - b[k]) }
+
+inline fn times(row: Row, by: [F32; 4]) -> Row {
+  spread = row_of(k => by[k % 4])
+  row_of(k => row[k] * spread[k])
+}
+
+// These move numbers within each stream's four lanes.
+inline fn backward(row: Row) -> Row { row_of(k => row[k ^ 3]) }
+
+inline fn facing(most: Row, rest: Row) -> Row {
+  row_of(k => if k % 4 == 0 { rest[k] } else { most[k / 4 * 4 + (4 - k % 4) % 4] })
+}
+
+inline fn transposed(four: [Row; 4]) -> [Row; 4] {
+  var out = [zero; 4]
+  for n in 0..4 {
+    for k in 0..lanes { out[n][k] = four[k % 4][k / 4 * 4 + n] }
   }
 
   out
 }
-
-// One radix-4 pass, which joins each four transforms of `span` points into one.
-inline fn butterflies(edit points: [Complex], span: Size) {
-  stride = hop / (2 * span)
-  for group in 0..bins / (4 * span) {
-    for j in 0..span {
-      at = 4 * span * group + j
-      var a = points[at]
-      var b = turned(points[at + span], turns[j * stride])
-      var c = turned(points[at + 2 * span], turns[2 * j * stride])
-      var d = turned(points[at + 3 * span], turns[3 * j * stride])
-      for k in 0..lanes {
-        (ac_re, ac_im) = (a.re[k] + c.re[k], a.im[k] + c.im[k])
-        (bd_re, bd_im) = (b.re[k] + d.re[k], b.im[k] + d.im[k])
-        (a_c_re, a_c_im) = (a.re[k] - c.re[k], a.im[k] - c.im[k])
-        (b_d_re, b_d_im) = (b.re[k] - d.re[k], b.im[k] - d.im[k])
-        (a.re[k], a.im[k]) = (ac_re + bd_re, ac_im + bd_im)
-        (b.re[k], b.im[k]) = (a_c_re + b_d_im, a_c_im - b_d_re)
-        (c.re[k], c.im[k]) = (ac_re - bd_re, ac_im - bd_im)
-        (d.re[k], d.im[k]) = (a_c_re - b_d_im, a_c_im + b_d_re)
-      }
-
-      points[at] = a
-      points[at + span] = b
-      points[at + 2 * span] = c
-      points[at + 3 * span] = d
-    }
-  }
-}
-
-// Recovers the real frame's spectrum from those of its even and its odd samples.
-inline fn separate(points: [Complex], edit out: [Row]) {
-  for bin in 0..bins {
-    (point, mirror, turn) = (points[bin], points[(bins - bin) % bins], turns[bin])
-    var row = zero
-    for k in 0..lanes {
-      (odd_re, odd_im) = (point.im[k] + mirror.im[k], mirror.re[k] - point.re[k])
-      re = point.re[k] + mirror.re[k] + (odd_re * turn.cos - odd_im * turn.sin)
-      im = point.im[k] - mirror.im[k] + (odd_re * turn.sin + odd_im * turn.cos)
-      row[k] = (re * re + im * im).sqrt()
-    }
-
-    out[bin] = row
-  }
-}
-
-pub fn rows(count: Size) -> List<Row> { List.filled(count, zero) }

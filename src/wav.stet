@@ -72,13 +72,19 @@ pub fn Audio.read(self, start: Int, end: Int) -> List<i16> {
   require start <= end
 
   var bytes = List.filled(2 * (end - start), u8(0))
-  (first, last) = (max(start, 0), min(end, @size))
-  if first < last {
-    edit part = bytes[2 * (first - start)..2 * (last - start)]
-    if @file.read_at(@data_at + 2 * first, edit part) < part.size { fail bad(@file, :truncated) }
-  }
-
+  @read_into(start, edit bytes)
   bytes.load_le16s(bits => i16.wrap(bits))
+}
+
+// Does the same from `start` on, but leaves each sample as two bytes, with the low one first.
+pub fn Audio.read_into(self, start: Int, edit bytes: [u8]) {
+  from = (-2 * start).clamp(0, bytes.size)
+  to = (2 * (@size - start)).clamp(from, bytes.size)
+  bytes[..from].fill(0)
+  bytes[to..].fill(0)
+  if from < to and @file.read_at(@data_at + 2 * start + from, edit bytes[from..to]) < to - from {
+    fail bad(@file, :truncated)
+  }
 }
 
 // Returns what comes before the samples in a file that has `size` of them.

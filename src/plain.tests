@@ -1,0 +1,40 @@
+// The scan's steps, written plainly. The program has to give just the same answers.
+import ./helpers { padded }
+import ./peaks { Peak }
+import ./plain_spectrum
+
+// Tries one place at a time.
+pub fn find_peaks(samples: [i16], frames: Size) -> List<Peak> {
+  spectra = List.filled_by(frames + 6, i => {
+    plain_spectrum.magnitudes(padded(samples, (i - 4) * 256, (i - 2) * 256))
+  })
+
+  var found = List<Peak>()
+  for frame in 0..frames {
+    after = spectra[frame + 4][5..]
+    floor = max(1000.0, max((after.max() else 0.0) * 0.2, after.sum() * (2.5 / 256.0)))
+    for bin in 8..253 {
+      strength = rise(spectra, frame, bin)
+      if strength <= floor { continue }
+
+      var as_high = 0
+      for near in frame - 2..=frame + 2 {
+        for other in bin - 3..=bin + 3 {
+          if rise(spectra, near, other) >= strength { as_high += 1 }
+        }
+      }
+
+      if as_high > 1 { continue }
+      climb = strength - rise(spectra, frame - 1, bin)
+      drop = strength - rise(spectra, frame + 1, bin)
+      shift = (4.0 * (climb - drop) / (climb + drop)).round().to_int() else panic("it's a peak")
+      found.push(Peak { frame, tick: 8 * frame + shift, bin: u8(bin), strength })
+    }
+  }
+
+  found
+}
+
+fn rise(spectra: [List<F32>], frame: Int, bin: Int) -> F32 {
+  spectra[frame + 4][bin] - spectra[frame + 2][bin]
+}
