@@ -3,9 +3,9 @@
 //
 // Runs are taken strongest first, and each uses up the moments that voted for it. So two tracks may
 // overlap, as in a crossfade, if each has votes of its own.
-import ./fingerprints
+import ./pairs { reach, window_frames }
 import ./runs { Run }
-import ./votes { Candidate, Sighting, window_frames }
+import ./votes { Candidate, Sighting }
 
 // A play needs this many votes within two windows. A total wouldn't do, since a long stretch of
 // similar music can collect any number by chance.
@@ -25,7 +25,7 @@ fn Track.quorum(self) -> Int {
 // A run is whole if its votes come this near to both ends of its track. A vote is dated by its
 // pair's first peak, so the votes stop well before the end.
 const head_frames = 32
-const tail_frames = fingerprints.reach
+const tail_frames = reach
 
 // The same audio gets up to this many times the votes if its frames line up with the track's.
 const luck = 2

@@ -1,46 +1,21 @@
 // A fingerprint is a pair of prominent pitches and the time between them. The index says where in
 // the library each one occurs.
-import ./peaks { Peak, ticks_per_frame }
+import ./pairs { gap_step, longest_gap, window_frames }
+import ./peaks { Peak }
 
-// Gaps are in ticks. A pair's second peak is past the chord that its first is in.
-const shortest_gap = 12
-const longest_gap = 500
-const gap_step = 4  // The index rounds gaps to this.
 const gap_steps = longest_gap / gap_step + 2
-
-// A pair's second peak is less than this many frames after its first.
-pub const reach = longest_gap / ticks_per_frame + 2
-
-// A recording's peaks get more partners than a track's, so that the true ones are still among them
-// when a voice adds stronger peaks.
-const track_partners = 3
-const recording_partners = 6
 
 // `frame` is that of the first peak, and `pitches` has both bins.
 pub data Pair { frame: Int, pitches: u16, gap: u16 }
 
-// Pairs each of the first `count` peaks with its best partners, which are strong and come soon.
-fn pairs(all: [Peak], count: Size, partners: Size) -> List<Pair> {
-  var out = List<Pair>(), best = List<(F32, Pair)>()
-  for at, first in all[..count] {
-    best.clear()
-    for second in all[at + 1..] {
-      if second.frame - first.frame >= reach { break }
-      gap = second.tick - first.tick
-      if gap < shortest_gap or gap > longest_gap { continue }
-
-      nearness = F32(longest_gap + 1 - gap)
-      score = second.strength * nearness * nearness
-      var rank = best.size
-      while rank > 0 and best[rank - 1].0 < score { rank -= 1 }
-      if rank < partners {
-        pitches = (u16(first.bin) << 8) | u16(second.bin)
-        best.insert(rank, (score, Pair { frame: first.frame, pitches, gap: u16(gap) }))
-        best.truncate(partners)
-      }
+fn unpacked(all: [Peak], end: Int, kind: pairs.Source) -> List<Pair> {
+  first = (all.first()?.frame else 0).round_down(window_frames)
+  var out = List<Pair>()
+  for n, window in pairs.by_window(all, first, max(first, end), kind) {
+    for pair in window {
+      frame = first + n * window_frames + pairs.frame(pair)
+      out.push(Pair { frame, pitches: u16(pair >> 15), gap: u16((pair >> 6) & 511) })
     }
-
-    for (_, pair) in best { out.push(pair) }
   }
 
   out
@@ -48,15 +23,13 @@ fn pairs(all: [Peak], count: Size, partners: Size) -> List<Pair> {
 
 // Returns a recording's pairs that start before frame `end`, in order. The peaks have to go on for
 // `reach` frames after that.
-pub fn recording_pairs(all: [Peak], end: Int) -> List<Pair> {
-  pairs(all, all.partition_point(peak => peak.frame < end), recording_partners)
-}
+pub fn recording_pairs(all: [Peak], end: Int) -> List<Pair> { unpacked(all, end, :recording) }
 
 // The fingerprints of a track that's `frames` long.
 pub data Print { frames: Size, pairs: List<Pair> }
 
 pub fn Print.of(all: [Peak], frames: Size) -> Print {
-  Print { frames, pairs: pairs(all, all.size, track_partners) }
+  Print { frames, pairs: unpacked(all, frames, :track) }
 }
 
 // The index lays the tracks end to end, and a place is a frame of that. This many places are left

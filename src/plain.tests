@@ -38,3 +38,26 @@ pub fn find_peaks(samples: [i16], frames: Size) -> List<Peak> {
 fn rise(spectra: [List<F32>], frame: Int, bin: Int) -> F32 {
   spectra[frame + 4][bin] - spectra[frame + 2][bin]
 }
+
+pub data Pair { frame: Int, pitches: u16, gap: Size }
+
+// Pairs each peak before frame `end` with its best partners.
+pub fn find_pairs(all: [Peak], end: Int, partners: Size) -> List<Pair> {
+  var out = List<Pair>()
+  for at, first in all.filter(peak => peak.frame < end) {
+    var options = List<(F32, Pair)>()
+    for second in all[at + 1..] {
+      if second.frame - first.frame >= 64 { break }
+      gap = second.tick - first.tick
+      if gap < 12 or gap > 500 { continue }
+
+      pair = Pair { frame: first.frame, pitches: (u16(first.bin) << 8) | u16(second.bin), gap }
+      options.push((second.strength * F32(501 - gap) * F32(501 - gap), pair))
+    }
+
+    options.sort_by(option => -option.0)
+    for (_, pair) in options.first_items(partners) { out.push(pair) }
+  }
+
+  out
+}

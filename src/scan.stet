@@ -8,9 +8,10 @@ import ./choice
 import ./fingerprints { Index, Print }
 import ./peaks { Peak }
 import ./plays { Play }
+import ./pairs { reach, window_frames }
 import ./runs { Run }
 import ./spectrum { hop }
-import ./votes { window_frames }
+import ./votes
 import ./wav { Audio }
 
 // Both are in samples. A chunk is rounded up to whole windows.
@@ -45,8 +46,8 @@ fn fingerprint(track: Audio) -> Print {
 
 // Returns the partial runs whose votes come from the frames from `first` up to `end`.
 fn scan_chunk(index: Index, air: Audio, first: Int, end: Int, max_gap: Int) -> List<Run> {
-  pairs = fingerprints.recording_pairs(peaks_in(air, first, end + fingerprints.reach), end)
-  runs.of(votes.count(index, pairs), max_gap)
+  heard = fingerprints.recording_pairs(peaks_in(air, first, end + reach), end)
+  runs.of(votes.count(index, heard), max_gap)
 }
 
 // Returns the plays in order of their starts.

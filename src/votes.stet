@@ -2,8 +2,7 @@
 // which it started. Votes are counted for one window of the recording at a time. The windows are
 // fixed from the recording's start, so the counts don't depend on how it's divided into chunks.
 import ./fingerprints { Index, Pair }
-
-pub const window_frames = 64  // About two seconds, and one bit of a u64 for each frame.
+import ./pairs { window_frames }
 
 // Fewer votes than this in a window are taken for chance.
 const fewest_votes = 6
