@@ -31,6 +31,19 @@ pub fn pack(pitches: u16, gap: Size, frame_in_window: Size) -> Pair {
 
 pub fn frame(pair: Pair) -> masks.Lane64 { Int(pair) % window_frames }
 
+// A pair is looked up by its pitches and its rounded gap. The next longer gap has the next key.
+pub const key_count = (1 << (16 + gap_bits)) / gap_step
+pub type PairKey = Int where 0 <= it < key_count
+
+// The pitches are scrambled one to one, which spreads the keys evenly.
+pub fn key_below(pair: Pair) -> PairKey {
+  (pitches, gap) =
+    (u16.wrap(pair >> (gap_bits + frame_bits)), Int(pair >> frame_bits) % (1 << gap_bits))
+  ((Int(pitches *% 40_503) << gap_bits) + gap) / gap_step
+}
+
+pub fn nearest_key(pair: Pair) -> PairKey { key_below(pair + ((gap_step / 2) << frame_bits)) }
+
 // A recording's peaks get more partners than a track's, so that the true ones are still among them
 // when a voice adds stronger peaks.
 pub type Source = track | recording

@@ -1,0 +1,101 @@
+// A track's fingerprints, arranged so that those that match a pair can be looked up. A track of
+// over eight minutes is cut into several sections, so that all their numbers fit in 16 bits.
+import masks
+import ./pairs { Pair, window_frames }
+
+pub const most_frames = 1 << 14
+const most_pairs = 32_000  // Peaks are so far apart that two windows never have this many.
+
+// Keys are grouped by their top bits, and a section keeps only the rest of each.
+pub const groups = 256
+pub const keys_per_group = pairs.key_count / groups
+
+// A section has `size` frames of its track, from frame `first` on. It shares a window with each
+// neighbor, so whichever way a window of the recording lines up with the track, one section has all
+// of its votes. The first and the last have an empty window there.
+//
+// `keys` are sorted, and `group_starts` says where each group's begin. `starts` says where each
+// key's `frames` begin, which are in order and count from `first`.
+pub type Section {
+  pub readonly track: Size,
+  pub readonly first: Int,
+  pub readonly size: Size,
+  pub readonly group_starts: [u16; groups + 1],
+  pub readonly keys: List<u16>,
+  pub readonly starts: List<u16>,
+  pub readonly frames: List<u16>,
+}
+
+// Vectors read this far past the ends of `keys` and `frames`.
+pub const overhang = 32
+
+// `windows` has the pairs of each window of the track.
+pub fn of(track: Size, take windows: List<List<Pair>>) -> List<Section> {
+  windows.insert(0, [])
+  windows.push([])
+
+  var out = List<Section>(), from = 0
+  while from < windows.size - 1 {
+    var to = from + 2, count = windows[from].size + windows[from + 1].size
+    for window in windows[to..min(from + most_frames / window_frames, windows.size)] {
+      if count + window.size > most_pairs { break }
+      (to, count) = (to + 1, count + window.size)
+    }
+
+    out.push(Section(track, (from - 1) * window_frames, windows[from..to]))
+    from = to - 1
+  }
+
+  out
+}
+
+fn Section.new(track: Size, first: Int, windows: [List<Pair>]) -> Section {
+  var entries = List<(u32, u16)>()
+  for n, window in windows {
+    for pair in window {
+      entries.push((u32(pairs.nearest_key(pair)), u16(n * window_frames + pairs.frame(pair))))
+    }
+  }
+
+  entries.sort_by_int(entry => entry.0)
+
+  var group_starts = [u16(0); groups + 1], keys = List<u16>(), starts = List<u16>()
+  var frames = List.filled(entries.size + overhang, u16(0))
+  for at, (key, frame) in entries {
+    frames[at] = frame
+    if at == 0 or entries[at - 1].0 != key {
+      keys.push(u16(key % keys_per_group))
+      starts.push(u16(at))
+      group_starts[key / keys_per_group + 1] += 1
+    }
+  }
+
+  for group in 0..groups { group_starts[group + 1] += group_starts[group] }
+  starts.push(u16(entries.size))
+  keys.grow_by(overhang, 0)
+  keys.shrink_to_fit()
+  starts.shrink_to_fit()
+  Section { track, first, size: windows.size * window_frames, group_starts, keys, starts, frames }
+}
+
+// Says whether it counts the votes of a window that starts at this frame of the track.
+pub fn Section.counts(self, position: Int) -> Bool {
+  @first < position <= @first + @size - window_frames
+}
+
+// Returns which of `frames` have a pair's pitches with nearly its gap. It takes the keys on both
+// sides of the gap, so that no match is lost to rounding.
+pub inline fn Section.matches(self, pair: Pair) -> (u16, u16) {
+  key = pairs.key_below(pair)
+  (group, wanted) = (key / keys_per_group, u16(key % keys_per_group))
+  (start, end) = (Int(@group_starts[group]), Int(@group_starts[group + 1]))
+  var low = start, high = start
+  for at in start..end by overhang {
+    keys = @keys[at..at + overhang]
+    in_group = u32((1 << min(end - at, overhang)) - 1)
+    low += (masks.bitmask_x32(k => keys[k] < wanted) & in_group).count_ones()
+    high += (masks.bitmask_x32(k => keys[k] < wanted + 2) & in_group).count_ones()
+  }
+
+  (@starts[low], @starts[high])
+}
