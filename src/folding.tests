@@ -1,0 +1,9 @@
+// A track with a pair in each frame, whose pitches come again after `period` frames.
+fn tune(period: Int) -> Section {
+  sections.of(0, List.filled_by(64, window => List.filled_by(64, frame => {
+    pairs.pack(u16((64 * window + frame) % period), 40, frame)
+  })))[0]
+}
+
+test "repeats are kept about once" { expect 1000 <= fold(tune(1000)).places.size < 1600 }
+test "a track with no repeats doesn't grow" { expect fold(tune(5000)).places.size == 64 * 64 }
