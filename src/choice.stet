@@ -17,7 +17,7 @@ const lowest_quorum = 12
 // How many frames and fingerprints a track has.
 pub data Track { frames: Size, pairs: Size }
 
-fn Track.quorum(self) -> Int {
+pub fn Track.quorum(self) -> Int {
   possible = @pairs * 2 * window_frames / max(@frames, 2 * window_frames)
   (possible / 2).clamp(lowest_quorum, quorum)
 }

@@ -54,7 +54,7 @@ fn choose_moves(section: Section) -> List<Int> {
     frames = section.frames[section.starts[key - 1]..section.starts[key]]
     for frame in frames {
       piece = max(Int(frame) - window_frames / 2, 0) / piece_frames
-      edit tally = tallies[piece * width + (frame - frames[0])]
+      edit tally = tallies[piece * width + (Int(frame) - frames[0]).abs()]
       tally = tally.saturating_add(1)
       sizes[piece] += 1
     }

@@ -7,3 +7,7 @@ fn tune(period: Int) -> Section {
 
 test "repeats are kept about once" { expect 1000 <= fold(tune(1000)).places.size < 1600 }
 test "a track with no repeats doesn't grow" { expect fold(tune(5000)).places.size == 64 * 64 }
+
+test "a window's pairs may come in any order" {
+  expect fold(sections.of(0, [[pairs.pack(1, 40, 30), pairs.pack(1, 40, 10)]])[0]).places.size == 2
+}

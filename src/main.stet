@@ -24,7 +24,7 @@ data Scan {
   plan: cli.File?,          // mark what differs from this CSV file of times and tracks
   tolerance: Length = 5m,   // how far from its planned time a play may start
   talk_over: Length = 15s,  // how long a voice may hide a track without ending its play
-  chunk: Chunk = 5m,        // how much of the recording a thread takes at a time
+  chunk: Chunk = 30m,       // how much of the recording a thread takes at a time
 }
 
 data Synth {

@@ -1,7 +1,9 @@
 // The scan's steps, written plainly. The program has to give just the same answers.
 import ./helpers { padded }
+import ./pairs
 import ./peaks { Peak }
 import ./plain_spectrum
+import ./votes { Candidate, Sighting }
 
 // Tries one place at a time.
 pub fn find_peaks(samples: [i16], frames: Size) -> List<Peak> {
@@ -57,6 +59,57 @@ pub fn find_pairs(all: [Peak], end: Int, partners: Size) -> List<Pair> {
 
     options.sort_by(option => -option.0)
     for (_, pair) in options.first_items(partners) { out.push(pair) }
+  }
+
+  out
+}
+
+// The fingerprints of a track or a recording that's `frames` long.
+pub data Print { frames: Size, pairs: List<Pair> }
+
+// These two put pairs in the program's form.
+pub fn Pair.packed(self) -> u32 { pairs.pack(@pitches, @gap, @frame % 64) }
+
+pub fn Print.windows(self) -> List<List<u32>> {
+  var out = List.filled(@frames.ceil_div(64), List<u32>())
+  for pair in @pairs { out[pair.frame / 64].push(pair.packed()) }
+  out
+}
+
+// Compares every pair of a window with every pair of the library.
+pub fn count_window(prints: [Print], in_window: [Pair], window: Size) -> List<Sighting> {
+  by_pitches = in_window.group_by(pair => pair.pitches)
+  var found = Map<Candidate, Sighting>()
+  for track, print in prints {
+    for known in print.pairs {
+      alike = by_pitches.get(known.pitches) else continue
+      for heard in alike {
+        if (known.gap + 2) / 4 - heard.gap / 4 is not 0..=1 { continue }
+        for origin in [heard.frame - known.frame - 1, heard.frame - known.frame] {
+          candidate = Candidate { track, origin }
+          empty = Sighting { candidate, window, frames: 0, votes: 0 }
+          edit sighting = found.get_or_insert(candidate, empty)
+          sighting.votes += 1
+          sighting.frames |= u64(1) << (heard.frame - 64 * window)
+        }
+      }
+    }
+  }
+
+  found.values()
+    .filter(each => each.votes >= 6)
+    .sorted_by(each => (each.candidate.track, -each.candidate.origin))
+}
+
+// Returns all of a recording's sightings that aren't outvoted.
+pub fn find_sightings(prints: [Print], air: Print) -> List<Sighting> {
+  var out = List<Sighting>()
+  for window, in_window in air.pairs.group_by(pair => pair.frame / 64) {
+    all = count_window(prints, in_window, window)
+    winner = all.max_by(each => each.votes) else continue
+    out.append(
+      all.filter(each => each.votes * 4 > winner.votes or not each.is_mostly_in(winner.frames))
+    )
   }
 
   out

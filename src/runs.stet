@@ -6,6 +6,13 @@ pub type Run { pub readonly sightings: List<Sighting> } where sightings.size > 0
   // No run mixes two tracks, or two plays of one track.
   claim every each in @sightings { each.candidate == @sightings[0].candidate }
 
+// The sightings have to be in order, and each has to continue the one before.
+pub fn Run.new(take sightings: List<Sighting>) -> Run {
+  require sightings.size > 0, sightings.all(each => each.candidate == sightings[0].candidate)
+
+  Run { sightings }
+}
+
 pub fn Run.candidate(self) -> Candidate { @sightings[0].candidate }
 pub fn Run.votes(self) -> Int { @sightings.sum(each => each.votes) }
 

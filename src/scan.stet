@@ -5,13 +5,13 @@
 import cores
 import io
 import ./choice
-import ./fingerprints { Index, Print }
+import ./chunks { Chunk }
+import ./index { Index, Print }
 import ./peaks { Peak }
 import ./plays { Play }
 import ./pairs { reach, window_frames }
 import ./runs { Run }
 import ./spectrum { hop }
-import ./votes
 import ./wav { Audio }
 
 // Both are in samples. A chunk is rounded up to whole windows.
@@ -40,30 +40,33 @@ fn peaks_in(audio: Audio, first: Int, end: Int) -> List<Peak> {
   peaks.find(first, end, (start, edit bytes) => audio.read_into(start, edit bytes))
 }
 
-fn fingerprint(track: Audio) -> Print {
-  Print.of(peaks_in(track, 0, frames_in(track)), frames_in(track))
+fn fingerprint(number: Size, track: Audio) -> Print {
+  frames = frames_in(track)
+  Print(number, frames, pairs.by_window(peaks_in(track, 0, frames), 0, frames, :track))
 }
 
-// Returns the partial runs whose votes come from the frames from `first` up to `end`.
-fn scan_chunk(index: Index, air: Audio, first: Int, end: Int, max_gap: Int) -> List<Run> {
-  heard = fingerprints.recording_pairs(peaks_in(air, first, end + reach), end)
-  runs.of(votes.count(index, heard), max_gap)
+fn scan_chunk(known: Index, air: Audio, chunk: Chunk) -> List<Run> {
+  chunks.partial_runs(known, chunk, (from, to) => {
+    (first, end) = (from * window_frames, min(to * window_frames, frames_in(air)))
+    pairs.by_window(peaks_in(air, first, end + reach), first, end, :recording)
+  })
 }
 
 // Returns the plays in order of their starts.
 pub fn find_plays(library: Library, air: Audio, settings: Settings) -> List<Play> {
-  prints = cores.map(library.files, file => fingerprint(library.audio(file)))
-  tracks = prints.map(print => choice.Track { frames: print.frames, pairs: print.pairs.size })
-  index = Index(prints)
+  numbers = List.filled_by(library.files.size, n => n)
+  known = Index(cores.map(numbers, n => fingerprint(n, library.audio(library.files[n]))))
 
   // A talk-over can spoil the votes of a whole window on each side of it.
   max_gap = settings.talk_over.ceil_div(hop) + 2 * window_frames
-  (frames, step) = (frames_in(air), settings.chunk.ceil_div(hop).round_up(window_frames))
-  firsts = List.filled_by(frames.ceil_div(step), n => n * step)
-  parts =
-    cores.map(firsts, first => scan_chunk(index, air, first, min(first + step, frames), max_gap))
+  (total, step) =
+    (frames_in(air).ceil_div(window_frames), settings.chunk.ceil_div(hop * window_frames))
+  all = List.filled_by(total.ceil_div(step), n => {
+    Chunk { first: n * step, end: min((n + 1) * step, total), total, max_gap }
+  })
 
-  chosen = choice.plays(runs.join(parts.flatten(), max_gap), tracks, max_gap)
+  parts = cores.map(all, chunk => scan_chunk(known, air, chunk))
+  chosen = choice.plays(runs.join(parts.flatten(), max_gap), known.tracks, max_gap)
   measured = cores.map(chosen, run => {
     track = library.audio(library.files[run.candidate().track])
     plays.measure(run, air, track, max_gap * hop)

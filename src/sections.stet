@@ -6,6 +6,8 @@ import ./pairs { Pair, window_frames }
 pub const most_frames = 1 << 14
 const most_pairs = 32_000  // Peaks are so far apart that two windows never have this many.
 
+pub type Frame = u16 where it < most_frames
+
 // Keys are grouped by their top bits, and a section keeps only the rest of each.
 pub const groups = 256
 pub const keys_per_group = pairs.key_count / groups
@@ -15,7 +17,7 @@ pub const keys_per_group = pairs.key_count / groups
 // of its votes. The first and the last have an empty window there.
 //
 // `keys` are sorted, and `group_starts` says where each group's begin. `starts` says where each
-// key's `frames` begin, which are in order and count from `first`.
+// key's `frames` begin, which go by window and count from `first`.
 pub type Section {
   pub readonly track: Size,
   pub readonly first: Int,
@@ -23,7 +25,7 @@ pub type Section {
   pub readonly group_starts: [u16; groups + 1],
   pub readonly keys: List<u16>,
   pub readonly starts: List<u16>,
-  pub readonly frames: List<u16>,
+  pub readonly frames: List<Frame>,
 }
 
 // Vectors read this far past the ends of `keys` and `frames`.
@@ -60,7 +62,7 @@ fn Section.new(track: Size, first: Int, windows: [List<Pair>]) -> Section {
   entries.sort_by_int(entry => entry.0)
 
   var group_starts = [u16(0); groups + 1], keys = List<u16>(), starts = List<u16>()
-  var frames = List.filled(entries.size + overhang, u16(0))
+  var frames = List<Frame>.filled(entries.size + overhang, 0)
   for at, (key, frame) in entries {
     frames[at] = frame
     if at == 0 or entries[at - 1].0 != key {

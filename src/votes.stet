@@ -1,14 +1,19 @@
 // Each fingerprint that a recording shares with the library is a vote for a track and the time at
 // which it started. Votes are counted for one window of the recording at a time. The windows are
 // fixed from the recording's start, so the counts don't depend on how it's divided into chunks.
-import ./fingerprints { Index, Pair }
-import ./pairs { window_frames }
+import masks
+import cpu/simd512
+import ./pairs { Pair, window_frames }
+import ./sections { Section, overhang }
 
 // Fewer votes than this in a window are taken for chance.
 const fewest_votes = 6
 
 // So are votes from moments that another candidate explains with this many times as many.
 const landslide = 4
+
+// So a window's winner only matters if it has this many.
+pub const fewest_for_a_landslide = landslide * fewest_votes
 
 // A guess that a track's first frame aired at frame `origin` of the recording, or in the next.
 // Votes for those two are counted together, since a track seldom starts right on a frame.
@@ -27,57 +32,109 @@ pub fn Sighting.is_mostly_in(self, frames: u64) -> Bool {
   2 * (@frames & frames).count_ones() > @frames.count_ones()
 }
 
-// Returns the sightings in a recording's pairs, by window. The pairs have to be in order.
-pub fn count(index: Index, pairs: [Pair]) -> List<Sighting> {
-  var tally = List.filled(index.place_count, u8(0)), out = List<Sighting>()
-  for in_window in pairs.chunks_by(pair => pair.frame / window_frames) {
-    sightings = count_window(index, in_window, edit tally)
-    out.append(without_outvoted(sightings))
-  }
-
-  out
+// Says whether its frames are better explained by its window's winner.
+pub fn Sighting.is_outvoted_by(self, winner: Sighting) -> Bool {
+  (@votes * landslide <= winner.votes) & @is_mostly_in(winner.frames)
 }
 
-// A vote is tallied at the place in the library that it lines up with the window's first frame.
-// Nearly all votes are chance and stand alone, so the tally is only a sieve, and the few that get
-// through it are counted exactly. It's all zeros before and after.
-fn count_window(index: Index, pairs: [Pair], edit tally: [u8]) -> List<Sighting> {
-  for_each_vote(index, pairs, (place, _) => { tally[place] = tally[place].saturating_add(1) })
+// The frame of its window that a vote came from.
+type Source = u8 where it < window_frames
 
-  // Each of these has a place and a frame, so that sorting them groups them by place.
-  var agreeing = List<Int>()
-  for_each_vote(index, pairs, (place, frame) => {
-    (before, here, after) = (Int(tally[place - 1]), Int(tally[place]), Int(tally[place + 1]))
-    if here + max(before, after) >= fewest_votes {
-      if here + before >= fewest_votes { agreeing.push(place * window_frames + frame) }
-      if here + after >= fewest_votes { agreeing.push((place + 1) * window_frames + frame) }
+// Room to count in. A vote is for the frame of a section that it lines up with the end of the
+// window, which is its place. Each place has its `counts` of votes and the `frames` that they came
+// from, which are all zeros between windows.
+pub type Tally {
+  spans: List<(u16, u16)> = [],
+  places: List<u16> = [],
+  sources: List<Source> = [],
+  counts: List<u16> = List.filled(sections.most_frames + 2 * window_frames, 0),
+  frames: List<u64> = List.filled(sections.most_frames + 2 * window_frames, 0),
+}
+
+pub fn Tally.new() -> Tally { Tally {} }
+
+// Adds the sightings of one section in a window to `out`, with the latest origin first.
+pub simd fn Tally.count(
+  edit self,
+  section: Section,
+  heard: [Pair],
+  window: Size,
+  edit out: List<Sighting>,
+) {
+  simd512.enable()
+  total = @look_up(section, heard)
+  if total < fewest_votes { return }
+
+  @places.grow_to(total + overhang, 0)
+  @sources.grow_to(total + overhang, 0)
+  cast_votes(section.frames, @spans, heard, edit @places, edit @sources)
+  add_up(@places[..total], @sources[..total], edit @counts, edit @frames)
+
+  for start in 0..section.size + window_frames by 32 {
+    counts = @counts[start..start + 33]
+    var enough = masks.bitmask_x32(k => counts[k].saturating_add(counts[k + 1]) >= fewest_votes)
+    while enough != 0 {
+      place = start + enough.trailing_zeros() + 1
+      enough &= enough - 1
+      position = section.first + place - window_frames
+      if not section.counts(position) { continue }
+
+      out.push(Sighting {
+        candidate: Candidate { track: section.track, origin: window * window_frames - position },
+        window,
+        frames: @frames[place - 1] | @frames[place],
+        votes: Int(@counts[place - 1]) + @counts[place],
+      })
     }
-  })
+  }
 
-  for_each_vote(index, pairs, (place, _) => { tally[place] = 0 })
-
-  agreeing.sort_by_int(vote => vote)
-  window = pairs[0].frame / window_frames
-  agreeing.chunks_by(vote => vote / window_frames).map(votes => {
-    (track, frame_in_track) = index.locate(votes[0] / window_frames)
-    candidate = Candidate { track, origin: window * window_frames - frame_in_track }
-    var frames: u64 = 0
-    for vote in votes { frames |= u64(1) << (vote % window_frames) }
-    Sighting { candidate, window, frames, votes: votes.size }
-  })
+  @counts[..section.size + window_frames].fill(0)
+  for place in @places[..total] { @frames[place] = 0 }
 }
 
-inline fn for_each_vote(index: Index, pairs: [Pair], visit: fn(Int, Int)) {
-  for pair in pairs {
-    frame = pair.frame % window_frames
-    for place in index.places_of(pair) { visit(Int(place) - frame, frame) }
+// Finds each pair's matches, and returns how many there are in all.
+inline fn Tally.look_up(edit self, section: Section, heard: [Pair]) -> Int {
+  @spans.grow_to(heard.size, (0, 0))
+  var total = 0
+  for at, pair in heard {
+    (from, to) = section.matches(pair)
+    section.frames.prefetch(from)
+    @spans[at] = (from, to)
+    total += Int(to) - from
+  }
+
+  total
+}
+
+// Most pairs have a few matches or none, so it's quicker to copy a whole vector than to ask.
+inline fn cast_votes(
+  frames: [sections.Frame],
+  spans: [(u16, u16)],
+  heard: [Pair],
+  edit places: [u16],
+  edit sources: [Source],
+) {
+  var count = 0
+  for at, pair in heard {
+    (from, size) = (Int(spans[at].0), Int(spans[at].1) - spans[at].0)
+    (source, to_end) = (u8(pairs.frame(pair)), u16(window_frames - pairs.frame(pair)))
+    for done in 0..size + 1 by overhang {
+      known = frames[from + done..from + done + overhang]
+      edit some_places = places[count + done..count + done + overhang]
+      edit some_sources = sources[count + done..count + done + overhang]
+      for k in 0..overhang { some_places[k] = known[k] + to_end }
+      for k in 0..overhang { some_sources[k] = source }
+    }
+
+    count += size
   }
 }
 
-// Leaves out each of a window's sightings whose frames are better explained by the winner.
-fn without_outvoted(sightings: [Sighting]) -> List<Sighting> {
-  winner = sightings.max_by(each => each.votes) else return []
-  sightings.filter(each => {
-    each.votes * landslide > winner.votes or not each.is_mostly_in(winner.frames)
-  })
+inline fn add_up(places: [u16], sources: [Source], edit counts: [u16], edit frames: [u64]) {
+  require sources.size == places.size, counts.size == frames.size
+
+  for at, place in places {
+    counts[place] += 1
+    frames[place] |= u64(1) << sources[at]
+  }
 }

@@ -1,0 +1,102 @@
+// Finds a chunk's partial runs, by following each of its seeds in both directions.
+//
+// A run may go on faintly into a chunk that has no seed for it, so it's followed past the chunk's
+// edges. Each sighting still ends up in just one partial run: that of the last seed before it, or
+// else that of its run's first seed.
+import ./index { Counter, Index, Window }
+import ./pairs { Pair, window_frames }
+import ./runs { Run }
+import ./votes { Sighting }
+
+// The windows from `first` up to `end`, of a recording that has `total` of them. `max_gap` is the
+// most frames from one vote of a run to the next.
+pub data Chunk { first: Size, end: Size, total: Size, max_gap: Size }
+
+// `windows` are those that have been opened, from number `first` on.
+type Follower { counter: Counter = Counter(), first: Size, windows: List<Window> = [] }
+
+// `hear` has to give the pairs of each window from one up to another.
+pub fn partial_runs<E>(
+  library: Index,
+  chunk: Chunk,
+  hear: fn(Size, Size) -> List<List<Pair>> fails E,
+) -> List<Run> {
+  var follower = Follower { first: chunk.first }, out = List<Run>()
+  follower.windows = follower.open(library, chunk.first, hear(chunk.first, chunk.end))
+  for number in chunk.first..chunk.end {
+    // A seed that an earlier one led to has been taken out of its window by now.
+    seeds =
+      follower.windows[number - follower.first].sightings.filter(each => library.is_seed(each))
+    for seed in seeds {
+      var trail: List<Sighting> = [seed]
+      while follower.next(library, chunk, trail[trail.size - 1], -1, hear) is some(earlier) {
+        if library.is_seed(earlier) {
+          trail.truncate(1)
+          break
+        }
+
+        trail.push(earlier)
+      }
+
+      trail.reverse()
+      while follower.next(library, chunk, trail[trail.size - 1], 1, hear) is some(later) {
+        if later.window >= chunk.end and library.is_seed(later) { break }
+        trail.push(later)
+      }
+
+      trail.shrink_to_fit()
+      out.push(Run(trail))
+    }
+  }
+
+  out
+}
+
+fn Follower.open(
+  edit self,
+  library: Index,
+  first: Size,
+  take heard: List<List<Pair>>,
+) -> List<Window> {
+  List.filled_by(heard.size, n => @counter.open(library, first + n, heard[n].take()))
+}
+
+// Takes the sighting that comes after another in its run, or before it if `step` is -1.
+fn Follower.next<E>(
+  edit self,
+  library: Index,
+  chunk: Chunk,
+  from: Sighting,
+  step: Int,
+  hear: fn(Size, Size) -> List<List<Pair>> fails E,
+) -> Sighting? {
+  (earliest, latest) = (from.first() - chunk.max_gap, from.last() + chunk.max_gap)
+  (lowest, end) = (max(earliest, 0) / window_frames, min(latest / window_frames + 1, chunk.total))
+  var number = from.window + step
+  while lowest <= number < end {
+    section = try library.section_of(from.candidate, number)
+    if number < @first {
+      start = max(@first - windows_at_a_time, 0)
+      @windows.replace_range(0, 0, @open(library, start, hear(start, @first)))
+      @first = start
+    } else if number == @first + @windows.size {
+      @windows.append(
+        @open(library, number, hear(number, min(number + windows_at_a_time, chunk.total)))
+      )
+    }
+
+    edit window = @windows[number - @first]
+    @counter.include(library, section, edit window)
+    if window.sightings.find_where(each => each.candidate == from.candidate) is some(at) {
+      is_near = earliest <= window.sightings[at].last() and window.sightings[at].first() <= latest
+      return if is_near { window.sightings.swap_remove(at) } else { none }
+    }
+
+    number += step
+  }
+
+  none
+}
+
+// How many windows are opened at once beyond the chunk. Hearing any takes the peaks of one more.
+const windows_at_a_time = 5

@@ -1,0 +1,66 @@
+import random
+import ./plain { Print }
+
+// A phrase that comes several times. It may have few notes, and so a low quorum.
+fn any_track(edit rng: random.Rng) -> Print {
+  (frames, period, density) = (rng.between(100, 900), rng.between(20, 120), rng.between(1, 4))
+  phrase = List.filled_by(period * density, _ => (u16(rng.below(60)), rng.between(40, 47)))
+  notes = List.filled_by(frames / 4 * density, n => {
+    (pitches, gap) = phrase[n % phrase.size]
+    plain.Pair {
+      frame: n / density * 4 + rng.below(2),
+      pitches: 4 * pitches + u16(n % density),
+      gap,
+    }
+  })
+
+  Print { frames, pairs: notes }
+}
+
+// Plays that may overlap, and each of which comes and goes.
+fn any_air(edit rng: random.Rng, tracks: [Print]) -> Print {
+  var air = Print { frames: 1500, pairs: [] }
+  for _ in 0..5 {
+    (track, origin) = (tracks[rng.below(tracks.size)], rng.between(-200, 1400))
+    clarity = List.filled_by(9, _ => [0.0, 0.15, 0.25, 0.4, 1.0][rng.below(5)])
+    for pair in track.pairs {
+      frame = origin + pair.frame + rng.below(2)
+      if 0 <= frame < air.frames and rng.chance(clarity[pair.frame / 100]) {
+        air.pairs.push(plain.Pair { ..pair, frame })
+      }
+    }
+  }
+
+  air
+}
+
+test "any chunks give the runs with a seed that a count of every vote does" (seed: Int) {
+  var rng = random.new(seed)
+  tracks = List.filled_by(3, _ => any_track(edit rng))
+  air = any_air(edit rng, tracks)
+  library = Index(List.filled_by(3, n => index.Print(n, tracks[n].frames, tracks[n].windows())))
+  (heard, step, max_gap) = (air.windows(), rng.between(1, 24), rng.between(128, 600))
+  var parts = List<Run>()
+  for first in 0..heard.size by step {
+    chunk = Chunk { first, end: min(first + step, heard.size), total: heard.size, max_gap }
+    parts.append(partial_runs(library, chunk, (from, to) => heard[from..to].list()))
+  }
+
+  expected = runs.of(plain.find_sightings(tracks, air), max_gap).filter(run => {
+    run.sightings.any(each => 2 * each.votes >= library.tracks[run.candidate().track].quorum())
+  })
+
+  expect runs.join(parts, max_gap) == expected
+}
+
+test "a seed that's just too far from a run starts the next one" {
+  notes = List.filled_by(24, n => plain.Pair { frame: n / 12 * 150, pitches: u16(n), gap: 40 })
+  heard = Print { frames: 1000, pairs: notes }.windows()
+  library = Index([index.Print(0, 1000, heard)])
+
+  // Each vote is for two origins.
+  for (max_gap, count) in [(149, 4), (150, 2)] {
+    chunk = Chunk { first: 0, end: heard.size, total: heard.size, max_gap }
+    expect partial_runs(library, chunk, (from, to) => heard[from..to].list()).size == count
+  }
+}

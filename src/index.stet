@@ -1,0 +1,122 @@
+// Says which candidates a window of the recording has, while counting as few votes as it can.
+//
+// Most sightings are chance, and make no difference to the log. The only ones that can are a
+// window's winner by a landslide, and those in a run that has a quorum. A quorum is in two windows,
+// so one of them has half of it, and that sighting is a *seed*. The sieve finds the sections with
+// winners and seeds at once. Any other section is only counted if a run is followed into the
+// window.
+import ./choice { Track }
+import ./folding { Folded }
+import ./pairs { Pair, window_frames }
+import ./sections { Section }
+import ./sieve { Sieve }
+import ./votes { Candidate, Sighting, Tally }
+
+// The fingerprints of a track.
+pub type Print { track: Track, sections: List<Section>, folded: List<Folded> }
+
+// `windows` has the pairs of each window of the track that has this `number`.
+pub fn Print.new(number: Size, frames: Size, take windows: List<List<Pair>>) -> Print {
+  track = Track { frames, pairs: windows.sum(window => window.size) }
+  parts = sections.of(number, windows)
+  Print { track, folded: parts.map(folding.fold), sections: parts }
+}
+
+// `first_sections` says where each track's sections begin, and `seed_votes` how many votes its
+// seeds have.
+pub type Index {
+  pub readonly tracks: List<Track>,
+  seed_votes: List<Int>,
+  first_sections: List<Size>,
+  sections: List<Section>,
+  sieve: Sieve,
+}
+
+pub fn Index.new(take prints: List<Print>) -> Index {
+  tracks = prints.map(print => print.track)
+  var all = List<Section>(), folded = List<Folded>(), first_sections: List<Size> = [0]
+  for print in take prints {
+    all.append(print.sections)
+    folded.append(print.folded)
+    first_sections.push(all.size)
+  }
+
+  seed_votes = tracks.map(track => track.quorum().ceil_div(2))
+  thresholds = all.map(
+    section => sieve.Threshold(min(seed_votes[section.track], votes.fewest_for_a_landslide))
+  )
+  Index { sieve: Sieve(all, folded, thresholds), tracks, seed_votes, first_sections, sections: all }
+}
+
+pub fn Index.is_seed(self, sighting: Sighting) -> Bool {
+  sighting.votes >= @seed_votes[sighting.candidate.track]
+}
+
+// Returns the section that has a candidate's votes in a window, unless its track isn't on by then
+// or is over.
+pub fn Index.section_of(self, candidate: Candidate, window: Size) -> Size? {
+  for n in @first_sections[candidate.track]..@first_sections[candidate.track + 1] {
+    if @sections[n].counts(window * window_frames - candidate.origin) { return n }
+  }
+
+  none
+}
+
+// `sightings` has those that aren't outvoted, of the sections that have been `counted`.
+pub type Window {
+  number: Size,
+  heard: List<Pair>,
+  counted: List<Size>,
+  winner: Sighting?,
+  pub sightings: List<Sighting> = [],
+}
+
+// What a thread needs to count windows. `on_air` is a guess that saves time and changes no answer.
+pub type Counter {
+  scratch: sieve.Scratch = sieve.Scratch(),
+  tally: Tally = Tally(),
+  found: List<Sighting> = [],
+  on_air: Size? = none,
+}
+
+pub fn Counter.new() -> Counter { Counter {} }
+
+// Returns a window with all of its seeds.
+pub fn Counter.open(edit self, index: Index, number: Size, take heard: List<Pair>) -> Window {
+  var counted = index.sieve.suspects(heard, @on_air, edit @scratch)
+  if @on_air is some(section) {
+    counted.insert(counted.partition_point(n => n < section), section)
+  }
+
+  // A tie goes by the order of the sections.
+  @found.clear()
+  for section in counted {
+    @tally.count(index.sections[section], heard, number, edit @found)
+  }
+
+  var window = Window { number, heard, counted, winner: @found.max_by(each => each.votes) }
+  window.add(@found)
+  @on_air = if window.winner is some(winner) and 2 * winner.votes >= sieve.mesh {
+    index.section_of(winner.candidate, number)
+  } else {
+    none
+  }
+
+  window
+}
+
+simd fn Window.add(edit self, found: [Sighting]) {
+  for each in found {
+    if not (@winner is some(winner) and each.is_outvoted_by(winner)) { @sightings.push(each) }
+  }
+}
+
+// Adds a section's sightings to a window, unless it has them.
+pub fn Counter.include(edit self, index: Index, section: Size, edit window: Window) {
+  if window.counted.has(section) { return }
+
+  window.counted.push(section)
+  @found.clear()
+  @tally.count(index.sections[section], window.heard, window.number, edit @found)
+  window.add(@found)
+}
