@@ -6,39 +6,79 @@ import ./wav { sample_rate }
 // in. `share` is how much of the air's energy it explains there, from 0 to 1. `power` is its own.
 pub data Fit { lag: Size, gain: F64, share: F64, power: F64 }
 
-pub fn fit(air: [i16], excerpt: [i16]) -> Fit {
+// Of the lags that fit equally well, this takes the first.
+//
+// Most lags can be ruled out from the excerpt's first samples, since even a perfect match of the
+// rest wouldn't make up for those. So it takes in twice as much at each round, tries the most
+// promising lag in full, and keeps only the lags that could still do as well as the best.
+pub simd fn fit(air: [i16], excerpt: [i16]) -> Fit {
   require 0 < excerpt.size <= air.size
 
   (heard, known) = (air.map(each => F32(each)), excerpt.map(each => F32(each)))
-  excerpt_energy = F64(energy(excerpt))
+  (air_energies, excerpt_energy) = (energies(air, excerpt.size), F64(energy(excerpt)))
   var best = Fit { lag: 0, gain: 0.0, share: 0.0, power: excerpt_energy / F64(excerpt.size) }
-  var air_energy = energy(air[..excerpt.size - 1])
-  for lag in 0..=air.size - excerpt.size {
-    air_energy += square(air[lag + excerpt.size - 1])
-    product = F64(dot(heard[lag..lag + known.size], known))
-    if product != 0.0 {
-      share = product * product / (F64(air_energy) * excerpt_energy)
-      if share > best.share {
-        best = Fit { ..best, lag, gain: product / excerpt_energy, share }
-      }
+  var trials = List<Trial>(), done = 0
+  for lag, air_energy in air_energies {
+    if air_energy * excerpt_energy > 0.0 {
+      trials.push(Trial { lag, scale: (air_energy * excerpt_energy).sqrt() })
+    }
+  }
+
+  while not trials.is_empty() {
+    end = min(max(2 * done, first_round), excerpt.size)
+    (air_left, left) = (energies(air[end..], excerpt.size - end), F64(energy(excerpt[end..])))
+    for edit trial in trials {
+      trial.product += F64(dot(heard[trial.lag + done..trial.lag + end], known[done..end]))
+      trial.ceiling = (trial.product.abs() + (air_left[trial.lag] * left).sqrt()) / trial.scale
     }
 
-    air_energy -= square(air[lag])
+    lag = trials.swap_remove(
+      trials.find_max_by(trial => trial.ceiling) else panic("there's a trial")
+    ).lag
+    product = F64(dot(heard[lag..lag + known.size], known))
+    share = product * product / (air_energies[lag] * excerpt_energy)
+    if share > best.share or (share == best.share and lag < best.lag) {
+      best = Fit { ..best, lag, gain: product / excerpt_energy, share }
+    }
+
+    bar = best.share.sqrt() - 2.0 * dot_error(excerpt.size)
+    trials.retain(trial => trial.ceiling >= bar)
+    done = end
   }
 
   best
 }
 
+const first_round = 256
+
+// `product` is over the samples so far. The whole product is at most `ceiling` times `scale`.
+data Trial { lag: Size, scale: F64, product: F64 = 0.0, ceiling: F64 = 1.0 }
+
+// Returns the energy of each `size` samples in a row.
+simd fn energies(samples: [i16], size: Size) -> List<F64> {
+  var total = energy(samples[..size])
+  List.filled_by(samples.size - size + 1, at => {
+    if at > 0 {
+      total += square(samples[at + size - 1]) - square(samples[at - 1])
+    }
+
+    F64(total)
+  })
+}
+
 fn square(sample: i16) -> Int { Int(sample) * Int(sample) }
 fn energy(samples: [i16]) -> Int { exact_dot(samples, samples) }
 
-fn exact_dot(a: [i16], b: [i16]) -> Int {
+simd fn exact_dot(a: [i16], b: [i16]) -> Int {
   require a.size == b.size
 
   var total = 0
-  for at, sample in a { total += Int(sample) * Int(b[at]) }
+  for at, sample in a { total += Int(i32(sample) * i32(b[at])) }
   total
 }
+
+// Rounding puts `dot` off by less than this, as a share of the most that it could be.
+fn dot_error(size: Size) -> F64 { F64(size / 32 + 64) * F64(F32.epsilon()) }
 
 simd fn dot(a: [F32], b: [F32]) -> F32 {
   require a.size == b.size

@@ -1,3 +1,4 @@
+import random
 import ./helpers { jingle, padded, second }
 import ./sounds
 
@@ -10,6 +11,46 @@ test "a fit gives the lag and the gain" {
   found = fit(air, excerpt)
   expect found.lag == lag and found.share > 0.999
   expect found.gain.is_near(1.0 / F64(divisor), 0.001)
+}
+
+// Tries every lag in full.
+fn plain_fit(air: [i16], excerpt: [i16]) -> Fit {
+  (heard, known) = (air.map(each => F32(each)), excerpt.map(each => F32(each)))
+  excerpt_energy = F64(energy(excerpt))
+  var best = Fit { lag: 0, gain: 0.0, share: 0.0, power: excerpt_energy / F64(excerpt.size) }
+  var air_energy = energy(air[..excerpt.size - 1])
+  for lag in 0..=air.size - excerpt.size {
+    air_energy += square(air[lag + excerpt.size - 1])
+    product = F64(dot(heard[lag..lag + known.size], known))
+    if product != 0.0 {
+      share = product * product / (F64(air_energy) * excerpt_energy)
+      if share > best.share {
+        best = Fit { ..best, lag, gain: product / excerpt_energy, share }
+      }
+    }
+
+    air_energy -= square(air[lag])
+  }
+
+  best
+}
+
+test "ruling lags out never changes the fit" (seed: Int) {
+  var rng = random.new(seed)
+
+  // A short period makes ties, and a late start leaves the first rounds with nothing to go by.
+  (size, lag, start) = (rng.between(1, 2000), rng.below(40), rng.below(2) * rng.below(1000))
+  wave = List.filled_by([1, 7, 2000][rng.below(3)], _ => i16(rng.between(-16_000, 16_000)))
+  excerpt = List.filled_by(size, at => if at < start { i16(0) } else { wave[at % wave.size] })
+  noise = [0, 1, 300, 16_000][rng.below(4)]
+  air = padded(excerpt, -lag, size + 40 - lag).map(each => each + i16(rng.between(-noise, noise)))
+  part = excerpt[..rng.between(max(size - 30, 1), size)]
+  expect fit(air, part) == plain_fit(air, part)
+}
+
+test "nor does it on any samples" (excerpt: List<i16>, more: List<i16>) {
+  air = more + excerpt.reversed()
+  if not excerpt.is_empty() { expect fit(air, excerpt) == plain_fit(air, excerpt) }
 }
 
 test "silence and other music don't fit" {
