@@ -27,6 +27,9 @@ pub fn Track.quorum(self) -> Int {
 const head_frames = 32
 const tail_frames = reach
 
+// Runs with more than this between them have no bearing on each other, even as echoes or in a loop.
+pub const independent_frames = max(window_frames, head_frames + tail_frames)
+
 // The same audio gets up to this many times the votes if its frames line up with the track's.
 const luck = 2
 
@@ -72,9 +75,9 @@ fn has_quorum(run: Run, tracks: [Track]) -> Bool {
 }
 
 // Returns the runs that are plays, by track and then by origin. `all` has to be in that order too.
-pub fn plays(all: [Run], tracks: [Track], max_gap: Int) -> List<Run> {
-  strong = all.filter(run => has_quorum(run, tracks))
-  var contenders = without_echoes(strong, tracks).map(run => Contender(run, tracks))
+pub fn plays(take all: List<Run>, tracks: [Track], max_gap: Int) -> List<Run> {
+  all.retain(run => has_quorum(run, tracks))
+  var contenders = without_echoes(all, tracks).map(run => Contender(run, tracks))
   favor_first_of_a_loop(edit contenders, tracks)
 
   var queue = Heap.of(contenders, goes_before), used = Used {}, chosen = List<Run>()

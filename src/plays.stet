@@ -2,6 +2,7 @@
 import ./choice
 import ./runs { Run }
 import ./spectrum { hop }
+import ./votes { Sighting }
 import ./wav { Audio, sample_rate }
 import ./waveform
 
@@ -28,24 +29,34 @@ const vote_slack = 2 * sample_rate
 // track needs this many votes in all, and twice as many if its waveform doesn't bear it out.
 const votes_for_a_part = choice.quorum
 
+// What it takes to place a run that was chosen as a play. `first` and `last` are the frames of its
+// outermost votes. Those may be chance, so the searches for its edges set out from `early` and
+// `late`, which are inside strong sightings.
+pub data Chosen { clearest: Sighting, votes: Int, first: Int, last: Int, early: Int, late: Int }
+
+pub fn Chosen.of(run: Run) -> Chosen {
+  clearest = run.sightings.max_by(each => each.votes) else panic("a run has a sighting")
+  strong = run.sightings.filter(each => 2 * each.votes >= min(clearest.votes, choice.quorum))
+  (early, late) = (strong[0].last(), strong[strong.size - 1].first())
+  Chosen { clearest, votes: run.votes(), first: run.first(), last: run.last(), early, late }
+}
+
 // Returns none if the run is too doubtful. `patience` is for how many samples the track may be lost
 // under a voice.
-pub fn measure(run: Run, air: Audio, track: Audio, patience: Int) -> Play? {
-  clearest = run.sightings.max_by(each => each.votes) else panic("a run has a sighting")
-  guess = run.candidate().origin * hop + hop / 2
+pub fn measure(run: Chosen, air: Audio, track: Audio, patience: Int) -> Play? {
+  clearest = run.clearest
+  guess = clearest.candidate.origin * hop + hop / 2
   (from, to) = ((clearest.first() - 1) * hop, (clearest.last() + 2) * hop)
   around = air.read(from - search_radius, to + search_radius)
   fitted = waveform.fit(around, track.read(from - guess, to - guess))
   origin = guess - search_radius + fitted.lag
   full_end = origin + track.size
 
-  var start = run.first() * hop, end = (run.last() + 1) * hop
+  var start = run.first * hop, end = (run.last + 1) * hop
   is_trusted = fitted.share >= trusted_share
   if is_trusted {
-    // The outermost votes may be chance, so each search sets out from inside a strong sighting.
-    strong = run.sightings.filter(each => 2 * each.votes >= min(clearest.votes, choice.quorum))
-    early = (strong[0].last() * hop).clamp(origin, full_end)
-    late = (strong[strong.size - 1].first() * hop).clamp(origin, full_end)
+    early = (run.early * hop).clamp(origin, full_end)
+    late = (run.late * hop).clamp(origin, full_end)
     (head, head_air) = (track.read(0, early - origin), air.read(origin, early))
     (tail, tail_air) = (track.read(late - origin, track.size), air.read(late, full_end))
     start =
@@ -57,13 +68,13 @@ pub fn measure(run: Run, air: Audio, track: Audio, patience: Int) -> Play? {
   }
 
   needed = if is_trusted { votes_for_a_part } else { 2 * votes_for_a_part }
-  if end - start < track.size and run.votes() < needed { return none }
+  if end - start < track.size and run.votes < needed { return none }
 
   // A play may run past either end of the recording.
   (start, end) = (max(start, 0), min(end, air.size))
   if start >= end { return none }
 
-  Play { track: run.candidate().track, origin, full_end, start, end, votes: run.votes() }
+  Play { track: clearest.candidate.track, origin, full_end, start, end, votes: run.votes }
 }
 
 // Returns the plays in order of their starts. Two runs can turn out to be one play, when a voice

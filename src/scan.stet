@@ -4,7 +4,6 @@
 // audio alone and the results are put together in order, so the thread count can't change them.
 import cores
 import io
-import ./choice
 import ./chunks { Chunk }
 import ./index { Index, Print }
 import ./peaks { Peak }
@@ -12,6 +11,7 @@ import ./plays { Play }
 import ./pairs { reach, window_frames }
 import ./runs { Run }
 import ./spectrum { hop }
+import ./stitching { Stitcher }
 import ./wav { Audio }
 
 // Both are in samples. A chunk is rounded up to whole windows.
@@ -65,10 +65,16 @@ pub fn find_plays(library: Library, air: Audio, settings: Settings) -> List<Play
     Chunk { first: n * step, end: min((n + 1) * step, total), total, max_gap }
   })
 
-  parts = cores.map(all, chunk => scan_chunk(known, air, chunk))
-  chosen = choice.plays(runs.join(parts.flatten(), max_gap), known.tracks, max_gap)
-  measured = cores.map(chosen, run => {
-    track = library.audio(library.files[run.candidate().track])
+  stitcher = cores.fold(
+    all,
+    :in_order,
+    Stitcher(known.tracks, max_gap),
+    chunk => (scan_chunk(known, air, chunk), chunk.end * window_frames),
+    (edit so_far, take found) => so_far.add(found.0, found.1),
+  )
+
+  measured = cores.map(stitcher.finish(), run => {
+    track = library.audio(library.files[run.clearest.candidate.track])
     plays.measure(run, air, track, max_gap * hop)
   })
 
