@@ -2,6 +2,7 @@
 import cli
 import cores
 import io
+import parallel
 import system
 import ./log
 import ./plan
@@ -83,7 +84,7 @@ fn synth(folder: Path, options: Synth) {
   io.save_with("{folder}/air.wav", durable: false, fill: add => {
     add(wav.header(size))
     for batch in List.filled_by(made.block_count(), n => n).chunks(blocks_per_batch) {
-      for bytes in cores.map(batch, n => wav.encode(made.render_block(n))) { add(bytes) }
+      for bytes in parallel.map(batch, n => wav.encode(made.render_block(n))) { add(bytes) }
     }
   })
 }

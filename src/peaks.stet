@@ -34,7 +34,6 @@ const margin = near_frames + 2
 
 // A frame's rise is from the spectrum before it to the one after, so its peaks depend on this many.
 const history = 2 * near_frames + 3
-type History = [Spectrum; history]
 
 // A stream's audio is read this many hops at a time, so that it's still in the cache when it's
 // used.
@@ -47,7 +46,8 @@ const hops_per_read = 129
 pub fn find<E>(first: Int, end: Int, fill: fn(Int, edit [u8]) fails E) -> List<Peak> {
   require first <= end
 
-  var search = Search { first, stretch: (end - first).ceil_div(streams) }
+  // The box puts its rows on cache lines. On the stack, each would straddle two.
+  var search = Box.of(Search { first, stretch: (end - first).ceil_div(streams) })
   steps = search.stretch + history
   var bytes = List.filled(streams * min(steps, hops_per_read) * hop_bytes, u8(0))
   while search.step < steps {
@@ -65,9 +65,18 @@ pub fn find<E>(first: Int, end: Int, fill: fn(Int, edit [u8]) fails E) -> List<P
   found
 }
 
-// `step` counts the hops that each stream has taken, and picks the oldest of the spectra.
+// Four bins in a row are all near each other, so only the one that rose most can be a peak. The
+// search begins with those *tops*, which take a quarter of the rows.
+const top_rows = rows / 4
+const near_slots = 2 * near_frames + 1
+type Tops = [Row; top_rows]
+
+// `step` counts the hops that each stream has taken, and picks the oldest slot in each of the
+// rings.
 type Search {
-  spectra: History = [spectrum.silence; history],
+  spectra: [Spectrum; history] = [spectrum.silence; history],
+  tops: [Tops; near_slots] = [[spectrum.zero; top_rows]; near_slots],
+  floors: [Row; near_slots] = [spectrum.zero; near_slots],
   analyzer: Analyzer = Analyzer(),
   first: Int,
   stretch: Size,
@@ -80,14 +89,84 @@ simd fn Search.add(edit self, bytes: [u8], size: Size) {
   simd512.enable()
   for at in 0..size by hop_bytes {
     @analyzer.advance(bytes[at..], size, edit @spectra[@step % history])
-    @step += 1
-    if @step <= history { continue }
-
-    for_each_peak(@spectra, @step % history, (stream, bin, rises) => {
-      frame = @first + stream * @stretch + @step - history - 1
-      insert_in_order(edit @found[stream], peak_at(frame, bin, rises))
-    })
+    @take_step()
   }
+}
+
+// The newest spectrum gives the rises of the frame before it, and so the peaks of an earlier one.
+inline fn Search.take_step(edit self) {
+  (before, after, slot) = ((@step + history - 2) % history, @step % history, @step % near_slots)
+  @floors[slot] = measure(@spectra[before], @spectra[after], edit @tops[slot])
+  @step += 1
+  if @step <= history { return }
+
+  middle = (@step + near_frames) % near_slots
+  floor = copy @floors[middle]
+  var winners = [u16(0); top_rows]
+  for row in 0..top_rows {
+    var bar = floor
+    for n in 1..near_slots {
+      bar = row_of(k => larger(bar[k], @tops[(middle + n) % near_slots][row][k]))
+    }
+
+    winners[row] = masks.bitmask_x16(k => @tops[middle][row][k] > bar[k])
+  }
+
+  // One loop over all the rows' bits has just one branch to guess.
+  var left = masks.bitmask_x16(row => winners[row] != 0)
+  while left != 0 {
+    row = left.trailing_zeros()
+    lane = winners[row].trailing_zeros()
+    winners[row] &= winners[row] - 1
+    left ^= u16(winners[row] == 0) << row
+    if @peak_at(4 * row, lane, @tops[middle][row][lane], @floors[middle][lane]) is some(peak) {
+      insert_in_order(edit @found[lane / 4], peak)
+    }
+  }
+}
+
+// The spectrum that's some frames after the one whose peaks are being found.
+inline fn Search.spectrum(self, offset: Int) -> read Spectrum {
+  @spectra[(@step % history + history / 2 + offset) % history]
+}
+
+inline fn Search.rise(self, offset: Int, stream: Stream, bin: Bin) -> F32 {
+  magnitude(@spectrum(offset + 1), stream, bin) - magnitude(@spectrum(offset - 1), stream, bin)
+}
+
+// Gives the whole test to a top of this `strength`, which has beaten those of the nearby frames.
+inline fn Search.peak_at(self, row: Size, lane: Size, strength: F32, floor: F32) -> Peak? {
+  // A tie may give any of the four bins, but then there's no peak.
+  var line = 0
+  for n in 1..4 {
+    line |= n * Int(@spectrum(1)[row + n][lane] - @spectrum(-1)[row + n][lane] >= strength)
+  }
+
+  (stream, bin) = (lane / 4, spectrum.bin_at(row, lane) + line)
+  if bin < lowest_bin or bin > highest_bin { return none }
+
+  var bar = floor
+  for other in -near_bins..=near_bins {
+    if other == 0 { continue }
+    var highest = @rise(-near_frames, stream, bin + other)
+    for offset in 1 - near_frames..=near_frames {
+      highest = larger(highest, @rise(offset, stream, bin + other))
+    }
+
+    bar = larger(bar, highest)
+  }
+
+  if strength <= bar { return none }
+  if strength <= floor * (1.0 + 3.0 * sum_error) and strength <= mean_floor(@spectrum(1), stream) {
+    return none
+  }
+
+  // It's timed by the top of a parabola through its rise and the rises on each side.
+  (climb, drop) = (strength - @rise(-1, stream, bin), strength - @rise(1, stream, bin))
+  ticks = (F32(ticks_per_frame) * 0.5 * (climb - drop) / (climb + drop)).round()
+  shift = ticks.to_int() else panic("a peak is above its neighbors")
+  frame = @first + stream * @stretch + @step - history - 1
+  Peak { frame, tick: frame * ticks_per_frame + shift, bin: u8(bin), strength }
 }
 
 // A frame's peaks are found in the order of the spectrum's rows.
@@ -96,86 +175,6 @@ inline fn insert_in_order(edit found: List<Peak>, peak: Peak) {
   for at in reverse 1..found.size {
     if (found[at - 1].frame < peak.frame) | (found[at - 1].bin < peak.bin) { break }
     found.swap(at - 1, at)
-  }
-}
-
-// How much a pitch rose in the frames around a peak's, which is in the middle.
-type Rises = [F32; 2 * near_frames + 1]
-
-inline fn rises_at(spectra: History, order: [Slot; history], stream: Stream, bin: Bin) -> Rises {
-  var rises: Rises = [0.0; 2 * near_frames + 1]
-  for n in 0..rises.size {
-    rises[n] =
-      magnitude(spectra[order[n + 2]], stream, bin) - magnitude(spectra[order[n]], stream, bin)
-  }
-
-  rises
-}
-
-type Slot = Int where 0 <= it < history
-
-// Finds the peaks of the middle frame. Two sieves leave few places that need the whole test.
-inline fn for_each_peak(spectra: History, oldest: Slot, visit: fn(Stream, Bin, Rises)) {
-  var order: [Slot; history] = [0; history]
-  for n in 0..history { order[n] = (oldest + n) % history }
-  before = spectra[order[2]]
-  during = spectra[order[3]]
-  after = spectra[order[4]]
-  floor = lowest_floor(after)
-
-  var above = [u16(0); rows]
-  for row in 0..rows {
-    above[row] = lanes_above(spectrum.minus(after[row], before[row]), floor)
-  }
-
-  var standing: u64 = 0
-  for_each_bit(masks.bitmask_x64(row => above[row] != 0), row => {
-    // At a band's edge, the next bin is in another lane, so this makes do with the other side.
-    lower = (row - 1 + 3 * Int(row % 16 == 0)) & (rows - 1)
-    higher = (row + 1 - 3 * Int(row % 16 == 15)) & (rows - 1)
-    bar = row_of(
-      k => larger(
-        larger(
-          floor[k],
-          larger(after[lower][k] - before[lower][k], after[higher][k] - before[higher][k]),
-        ),
-        larger(
-          during[row][k] - spectra[order[1]][row][k],
-          spectra[order[5]][row][k] - during[row][k],
-        ),
-      )
-    )
-
-    above[row] = lanes_above(spectrum.minus(after[row], before[row]), bar)
-    standing |= u64(above[row] != 0) << row
-  })
-
-  for_each_bit(standing, row => for_each_bit(above[row], lane => {
-    (stream, bin) = (lane / 4, spectrum.bin_at(row, lane))
-    if bin < lowest_bin or bin > highest_bin { return }
-
-    rises = rises_at(spectra, order, stream, bin)
-    var bar = larger(rises[0], rises[4])
-    for other in [-3, -2, -1, 1, 2, 3] {
-      rivals = rises_at(spectra, order, stream, bin + other)
-      bar = larger(
-        bar,
-        larger(rivals[2], larger(larger(rivals[0], rivals[1]), larger(rivals[3], rivals[4]))),
-      )
-    }
-
-    if rises[2] <= bar { return }
-    if rises[2] > floor[lane] * (1.0 + 3.0 * sum_error) or rises[2] > mean_floor(after, stream) {
-      visit(stream, bin, rises)
-    }
-  }))
-}
-
-inline fn for_each_bit(mask: u64, visit: fn(masks.Lane64)) {
-  var left = mask
-  while left != 0 {
-    visit(left.trailing_zeros())
-    left &= left - 1
   }
 }
 
@@ -192,11 +191,17 @@ fn mean_floor(after: Spectrum, stream: Stream) -> F32 {
   total * (times_the_mean / F32(bins))
 }
 
-// Returns the floor that a peak has to pass, or very slightly less, since it adds in another order
-// than `mean_floor` does.
-inline fn lowest_floor(after: Spectrum) -> Row {
-  var loudest = [spectrum.zero; 4], totals = [spectrum.zero; 4]
+// Finds a frame's tops. Returns the floor that its peaks have to pass, or very slightly less, since
+// it adds in another order than `mean_floor` does.
+simd fn measure(before: Spectrum, after: Spectrum, edit tops: Tops) -> Row {
+  hint.no_inline()
+  simd512.enable()
+  var highest = spectrum.zero, loudest = [spectrum.zero; 4], totals = [spectrum.zero; 4]
   for row in 0..rows {
+    rise = spectrum.minus(after[row], before[row])
+    highest = if row % 4 == 0 { rise } else { row_of(k => larger(highest[k], rise[k])) }
+    if row % 4 == 3 { tops[row / 4] = highest }
+
     counted = row_of(k => if row < first_rival and k % 4 == 0 { 0.0 } else { after[row][k] })
     loudest[row % 4] = row_of(k => larger(loudest[row % 4][k], counted[k]))
     totals[row % 4] = spectrum.plus(totals[row % 4], counted)
@@ -220,15 +225,4 @@ inline fn by_stream(parts: [Row; 4], join: fn(F32, F32) -> F32) -> Row {
 
 inline fn larger(a: F32, b: F32) -> F32 {
   if a > b { a } else { b }
-}
-
-inline fn lanes_above(rise: Row, bar: Row) -> u16 { masks.bitmask_x16(k => rise[k] > bar[k]) }
-
-// Times a peak by the top of a parabola through its rise and the rises on each side.
-inline fn peak_at(frame: Int, bin: Bin, rises: Rises) -> Peak {
-  strength = rises[near_frames]
-  (climb, drop) = (strength - rises[near_frames - 1], strength - rises[near_frames + 1])
-  ticks = (F32(ticks_per_frame) * 0.5 * (climb - drop) / (climb + drop)).round()
-  shift = ticks.to_int() else panic("a peak is above its neighbors")
-  Peak { frame, tick: frame * ticks_per_frame + shift, bin: u8(bin), strength }
 }

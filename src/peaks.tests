@@ -22,9 +22,13 @@ test "a rise that's within rounding of the mean's floor is judged exactly" {
   floor = mean_floor(spectra[4], 1)
   rise = each(floor, floor.nextafter(30_000.0))
   spectra[2][20][5] = 30_000.0 - rise
-  var count = 0
-  for_each_peak(spectra, 0, (_, _, _) => { count += 1 })
-  expect count == Int(rise > floor)
+  var search = Search { first: 0, stretch: 1, step: 1 }
+  for next in spectra {
+    search.spectra[search.step % history] = next
+    search.take_step()
+  }
+
+  expect search.found[1].size == Int(rise > floor)
 }
 
 test "peaks are the same however the frames are divided" {

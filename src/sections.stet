@@ -1,6 +1,8 @@
 // A track's fingerprints, arranged so that those that match a pair can be looked up. A track of
 // over eight minutes is cut into several sections, so that all their numbers fit in 16 bits.
+import hint
 import masks
+import cpu/simd512
 import ./pairs { Pair, window_frames }
 
 pub const most_frames = 1 << 14
@@ -85,19 +87,36 @@ pub fn Section.counts(self, position: Int) -> Bool {
   @first < position <= @first + @size - window_frames
 }
 
-// Returns which of `frames` have a pair's pitches with nearly its gap. It takes the keys on both
-// sides of the gap, so that no match is lost to rounding.
-pub inline fn Section.matches(self, pair: Pair) -> (u16, u16) {
-  key = pairs.key_below(pair)
-  (group, wanted) = (key / keys_per_group, u16(key % keys_per_group))
-  (start, end) = (Int(@group_starts[group]), Int(@group_starts[group + 1]))
-  var low = start, high = start
-  for at in start..end by overhang {
-    keys = @keys[at..at + overhang]
-    in_group = u32((1 << min(end - at, overhang)) - 1)
-    low += (masks.bitmask_x32(k => keys[k] < wanted) & in_group).count_ones()
-    high += (masks.bitmask_x32(k => keys[k] < wanted + 2) & in_group).count_ones()
+// Finds which of `frames` have each pair's pitches with nearly its gap. It takes the keys on both
+// sides of the gap, so that no match is lost to rounding. Each loop fetches for the next.
+pub simd fn Section.look_up(self, heard: [Pair], edit out: [Matches]) {
+  require out.size == heard.size
+
+  hint.no_inline()
+  simd512.enable()
+  for at, pair in heard {
+    key = pairs.key_below(pair)
+    (from, to) = (@group_starts[key / keys_per_group], @group_starts[key / keys_per_group + 1])
+    out[at] = Matches { from, to, key: u16(key % keys_per_group) }
+    @keys.prefetch(from)
+    @starts.prefetch(from)
   }
 
-  (@starts[low], @starts[high])
+  for edit each in out {
+    var from = Int(each.from)
+    while Int(each.to) - from >= overhang and @keys[from + overhang - 3] < each.key {
+      hint.cold_path()
+      from += overhang - 2
+    }
+
+    keys = @keys[from..from + overhang]
+    in_group = u32((1 << (Int(each.to) - from).clamp(0, overhang)) - 1)
+    low = from + (masks.bitmask_x32(k => keys[k] < each.key) & in_group).count_ones()
+    high = from + (masks.bitmask_x32(k => keys[k] < each.key + 2) & in_group).count_ones()
+    (each.from, each.to) = (@starts[low], @starts[high])
+    @frames.prefetch(each.from)
+  }
 }
+
+pub data Matches { from: u16 = 0, to: u16 = 0, key: ShortKey = 0 }
+pub type ShortKey = u16 where it < keys_per_group

@@ -6,8 +6,9 @@ data Entry { frame: u8, pitches: Pitches, gap: Gap }
 fn Entry.pair(self) -> Pair { pairs.pack(@pitches, @gap, @frame % 64) }
 
 fn frames_like(section: Section, pair: Pair) -> List<Int> {
-  (from, to) = section.matches(pair)
-  section.frames[from..to].map(frame => section.first + frame)
+  var found = [Matches {}]
+  section.look_up([pair], edit found)
+  section.frames[found[0].from..found[0].to].map(frame => section.first + frame)
 }
 
 test "a lookup finds every near match, and nothing far off" (entries: List<Entry>, wanted: Entry) {
@@ -26,7 +27,7 @@ test "a lookup finds every near match, and nothing far off" (entries: List<Entry
 
 test "a group may have more keys than a vector holds" {
   section = of(0, List.filled_by(100, n => [pairs.pack(7, 12 + 4 * n, 1)].list()))[0]
-  n = each(0, 31, 32, 63, 98)
+  n = each(0..99)
   expect frames_like(section, pairs.pack(7, 12 + 4 * n, 0)) == [64 * n + 1, 64 * n + 65]
 }
 

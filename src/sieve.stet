@@ -225,9 +225,22 @@ simd fn cast_votes(places: [u32], blocks: [u64], from: u32, to: u32, edit votes:
   count
 }
 
+// A cell that's full stays so. That seldom happens, so it's quicker to let cells wrap, see from
+// their total whether any did, and only then count again with care.
 simd fn add_up(votes: [u32], edit tally: [u8]) {
   require tally.size.is_power_of_two()
 
+  simd512.enable()
+  for vote in votes {
+    edit cell = tally[Int(vote) & (tally.size - 1)]
+    cell = cell +% 1
+  }
+
+  var total: u64 = 0
+  for cell in tally { total += u64(cell) }
+  if total == u64(votes.size) { return }
+
+  tally.fill(0)
   for vote in votes {
     edit cell = tally[Int(vote) & (tally.size - 1)]
     cell = cell.saturating_add(1)

@@ -28,8 +28,16 @@ pub const silence: Spectrum = [zero; rows]
 
 pub fn bin_at(row: Size, lane: Size) -> Int { row / 16 * 64 + lane % 4 * 16 + row % 16 }
 
+// Each bin's row, and its lane in the first stream.
+data Place { row: RowNumber, lane: LaneInStream }
+type RowNumber = u8 where it < rows
+type LaneInStream = u8 where it < 4
+
+const places: List<Place> =
+  List.filled_by(bins, bin => Place { row: u8(bin / 64 * 16 + bin % 16), lane: u8(bin / 16 % 4) })
+
 pub inline fn magnitude(of: Spectrum, stream: Stream, bin: Bin) -> F32 {
-  of[bin / 64 * 16 + bin % 16][4 * stream + bin / 16 % 4]
+  of[places[bin].row][4 * stream + places[bin].lane]
 }
 
 data Complex { re: Row, im: Row }
@@ -56,10 +64,18 @@ fn powers(first: Int, stride: Int) -> [Factor; 3] {
   arrays.map([1, 2, 3], power => turns(power * first, power * stride))
 }
 
-// `load` leaves each even sample in the top half of a word, and this scales it back exactly.
-const taper: List<Factor> = List.filled_by(64, n => Factor {
-  re: arrays.map([0, 2, 4, 6], k => hann(8 * n + k) / 65536.0),
-  im: arrays.map([1, 3, 5, 7], k => hann(8 * n + k)),
+// Part n of a frame is every fourth row of its points, from row n on. `unpacked` leaves each even
+// sample in the top half of a word, and this scales it back exactly.
+const tapers: List<[Factor; 16]> = List.filled_by(4, part => {
+  var factors = [Factor { re: [0.0; 4], im: [0.0; 4] }; 16]
+  for n, edit factor in factors {
+    for k in 0..4 {
+      sample = 8 * (4 * n + part) + 2 * k
+      (factor.re[k], factor.im[k]) = (hann(sample) / 65_536.0, hann(sample + 1))
+    }
+  }
+
+  factors
 })
 
 const second_turns: List<[Factor; 3]> = List.filled_by(4, n => powers(32 * n, 0))
@@ -72,12 +88,15 @@ const fourth_turns: List<[Factor; 3]> = List.filled_by(16, line => {
 
 const bin_turns: List<Factor> = List.filled_by(36, n => turns(n % 4 * 64 + n / 4, 16))
 
-// `hops` has the last two hops' samples, four points to a row. `newest` says which came last.
+// Four points of each stream. A word has a point's two samples.
+type Words = [u32; lanes]
+
+// `older` and `newer` are the frame's two hops, in parts.
 pub type Analyzer {
-  hops: [[Complex; 32]; 2] = [[nothing; 32]; 2],
+  older: [[Complex; 8]; 4] = [[nothing; 8]; 4],
+  newer: [[Words; 8]; 4] = [[[0; lanes]; 8]; 4],
   points: [Four; 16] = [[nothing; 4]; 16],
-  newest: Size = 0,
-} where newest < 2
+}
 
 pub fn Analyzer.new() -> Analyzer { Analyzer {} }
 
@@ -91,18 +110,20 @@ pub simd fn Analyzer.advance(edit self, bytes: [u8], spacing: Size, edit out: Sp
   require bytes.size >= (streams - 1) * spacing + hop_bytes
 
   hint.no_inline()
-  @newest = 1 - @newest
-  load(bytes, spacing, edit @hops[@newest])
+  load(bytes, spacing, edit @newer)
   for part in 0..4 {
-    first_passes(@hops[1 - @newest], @hops[@newest], part, edit @points)
+    first_passes(edit @older[part], @newer[part], tapers[part], part, edit @points)
   }
 
-  for line in 1..8 { finish_with_mirror(@points, line, edit out) }
   finish_own_mirrors(@points, edit out)
+  for line in 1..8 { finish_with_mirror(@points, line, edit out) }
+  for band in 0..4 {
+    root(edit out[16 * band + 7])
+    root(edit out[16 * band + 9])
+  }
 }
 
-// Gives each row four points of each stream. A word is a point's two samples.
-inline fn load(bytes: [u8], spacing: Size, edit out: [Complex; 32]) {
+inline fn load(bytes: [u8], spacing: Size, edit out: [[Words; 8]; 4]) {
   for part in 0..8 {
     var words = [[u32(0); lanes]; streams]
     for stream in 0..streams {
@@ -122,17 +143,23 @@ inline fn load(bytes: [u8], spacing: Size, edit out: [Complex; 32]) {
       }
     }
 
-    for n in 0..4 {
-      out[4 * part + n].re = row_of(k => F32(i32.wrap(mixed[n][k] <<% 16)))
-      out[4 * part + n].im = row_of(k => F32(i32.wrap(mixed[n][k]) >> 16))
-    }
+    for n in 0..4 { out[n][part] = mixed[n] }
   }
 }
 
-// Tapers a quarter of the points, and takes them through two passes.
+inline fn unpacked(words: Words) -> Complex {
+  Complex {
+    re: row_of(k => F32(i32.wrap(words[k] <<% 16))),
+    im: row_of(k => F32(i32.wrap(words[k]) >> 16)),
+  }
+}
+
+// Tapers one part of the points, and takes them through two passes. The newer hop becomes the
+// older.
 simd fn first_passes(
-  older: [Complex; 32],
-  newer: [Complex; 32],
+  edit older: [Complex; 8],
+  newer: [Words; 8],
+  by: [Factor; 16],
   part: Size,
   edit points: [Four; 16],
 ) {
@@ -141,13 +168,11 @@ simd fn first_passes(
   hint.no_inline()
   var once = [[nothing; 4]; 4]
   for n in 0..4 {
-    at = 4 * n + part
-    once[n] = butterfly([
-      tapered(older[at], taper[at]),
-      tapered(older[at + 16], taper[at + 16]),
-      tapered(newer[at], taper[at + 32]),
-      tapered(newer[at + 16], taper[at + 48]),
-    ])
+    (a, b) = (tapered(older[n], by[n]), tapered(older[n + 4], by[n + 4]))
+    (c, d) = (unpacked(newer[n]), unpacked(newer[n + 4]))
+    older[n] = c
+    older[n + 4] = d
+    once[n] = butterfly([a, b, tapered(c, by[n + 8]), tapered(d, by[n + 12])])
   }
 
   for n in 0..4 {
@@ -158,19 +183,34 @@ simd fn first_passes(
 }
 
 // A bin's mirror is as far below 256 as it's above 0, so line n's are in line 16 - n.
+//
+// This leaves the squares of its magnitudes. Square roots are slow in a row, so it takes those of
+// the two lines before it, here and there among its other work.
 simd fn finish_with_mirror(all: [Four; 16], line: Size, edit out: Spectrum) {
   require 0 < line < 8
 
   hint.no_inline()
-  points = last_pass(turned_butterfly(all[line], third_turns[line]), line)
+  (one, two) = (line - 1, if line == 1 { 8 } else { 17 - line })
+  root(edit out[one])
+  own = turned_butterfly(all[line], third_turns[line])
+  root(edit out[two])
   other = turned_butterfly(all[16 - line], third_turns[16 - line])
+  root(edit out[16 + one])
+  points = last_pass(own, line)
+  root(edit out[16 + two])
+  root(edit out[32 + one])
   mirrors = last_pass([other[3], other[2], other[1], other[0]], 16 - line)
+  root(edit out[32 + two])
   for band in 0..4 {
+    if band == 1 { root(edit out[48 + one]) }
+    if band == 3 { root(edit out[48 + two]) }
     (low, high) = separate(points[band], mirrors[3 - band], bin_turns[4 * line + band])
     out[16 * band + line] = low
     out[rows - 16 * band - line] = backward(high)
   }
 }
+
+inline fn root(edit row: Row) { row = row_of(k => row[k].sqrt()) }
 
 // Lines 0 and 8 have their own mirrors.
 inline fn finish_own_mirrors(all: [Four; 16], edit out: Spectrum) {
@@ -199,12 +239,12 @@ inline fn last_pass(points: Four, line: Size) -> Four {
   turned_butterfly(inputs, fourth_turns[line])
 }
 
-// Recovers the real frame's magnitudes, at some bins and at their mirrors, from the spectra of its
-// even and its odd samples.
+// Recovers the real frame's squared magnitudes, at some bins and at their mirrors, from the spectra
+// of its even and its odd samples.
 inline fn separate(point: Complex, mirror: Complex, turn: Factor) -> (Row, Row) {
   even = Complex { re: plus(point.re, mirror.re), im: minus(point.im, mirror.im) }
   odd = turned(Complex { re: plus(point.im, mirror.im), im: minus(mirror.re, point.re) }, turn)
-  (even.plus(odd).magnitude(), even.minus(odd).magnitude())
+  (even.plus(odd).squared(), even.minus(odd).squared())
 }
 
 inline fn turned_butterfly(points: Four, by: [Factor; 3]) -> Four {
@@ -246,7 +286,7 @@ inline fn Complex.minus(self, other: Complex) -> Complex {
   Complex { re: minus(@re, other.re), im: minus(@im, other.im) }
 }
 
-inline fn Complex.magnitude(self) -> Row { row_of(k => (@re[k] * @re[k] + @im[k] * @im[k]).sqrt()) }
+inline fn Complex.squared(self) -> Row { row_of(k => @re[k] * @re[k] + @im[k] * @im[k]) }
 
 pub inline fn row_of(lane: fn(Size) -> F32) -> Row {
   var row = zero

@@ -1,10 +1,11 @@
 // Each fingerprint that a recording shares with the library is a vote for a track and the time at
 // which it started. Votes are counted for one window of the recording at a time. The windows are
 // fixed from the recording's start, so the counts don't depend on how it's divided into chunks.
+import hint
 import masks
 import cpu/simd512
 import ./pairs { Pair, window_frames }
-import ./sections { Section, overhang }
+import ./sections { Matches, Section, overhang }
 
 // Fewer votes than this in a window are taken for chance.
 const fewest_votes = 6
@@ -37,16 +38,13 @@ pub fn Sighting.is_outvoted_by(self, winner: Sighting) -> Bool {
   (@votes * landslide <= winner.votes) & @is_mostly_in(winner.frames)
 }
 
-// The frame of its window that a vote came from.
-type Source = u8 where it < window_frames
-
 // Room to count in. A vote is for the frame of a section that it lines up with the end of the
-// window, which is its place. Each place has its `counts` of votes and the `frames` that they came
-// from, which are all zeros between windows.
+// window, which is its place. It has that in its low half, and its own frame in its high half. Each
+// place has its `counts` of votes, which are all zeros between windows, and if it has any, the
+// `frames` that they came from.
 pub type Tally {
-  spans: List<(u16, u16)> = [],
-  places: List<u16> = [],
-  sources: List<Source> = [],
+  matches: List<Matches> = [],
+  votes: List<u32> = [],
   counts: List<u16> = List.filled(sections.most_frames + 2 * window_frames, 0),
   frames: List<u64> = List.filled(sections.most_frames + 2 * window_frames, 0),
 }
@@ -62,13 +60,14 @@ pub simd fn Tally.count(
   edit out: List<Sighting>,
 ) {
   simd512.enable()
-  total = @look_up(section, heard)
+  @matches.grow_to(heard.size, Matches {})
+  section.look_up(heard, edit @matches[..heard.size])
+  total = @matches[..heard.size].sum(each => Int(each.to) - each.from)
   if total < fewest_votes { return }
 
-  @places.grow_to(total + overhang, 0)
-  @sources.grow_to(total + overhang, 0)
-  cast_votes(section.frames, @spans, heard, edit @places, edit @sources)
-  add_up(@places[..total], @sources[..total], edit @counts, edit @frames)
+  @votes.grow_to(total + overhang, 0)
+  cast_votes(section.frames, @matches[..heard.size], heard, edit @votes)
+  add_up(@votes[..total], edit @counts, edit @frames)
 
   for start in 0..section.size + window_frames by 32 {
     counts = @counts[start..start + 33]
@@ -82,59 +81,48 @@ pub simd fn Tally.count(
       out.push(Sighting {
         candidate: Candidate { track: section.track, origin: window * window_frames - position },
         window,
-        frames: @frames[place - 1] | @frames[place],
+        frames: frames_of(@counts[place - 1], @frames[place - 1])
+          | frames_of(@counts[place], @frames[place]),
         votes: Int(@counts[place - 1]) + @counts[place],
       })
     }
   }
 
   @counts[..section.size + window_frames].fill(0)
-  for place in @places[..total] { @frames[place] = 0 }
-}
-
-// Finds each pair's matches, and returns how many there are in all.
-inline fn Tally.look_up(edit self, section: Section, heard: [Pair]) -> Int {
-  @spans.grow_to(heard.size, (0, 0))
-  var total = 0
-  for at, pair in heard {
-    (from, to) = section.matches(pair)
-    section.frames.prefetch(from)
-    @spans[at] = (from, to)
-    total += Int(to) - from
-  }
-
-  total
 }
 
 // Most pairs have a few matches or none, so it's quicker to copy a whole vector than to ask.
-inline fn cast_votes(
-  frames: [sections.Frame],
-  spans: [(u16, u16)],
-  heard: [Pair],
-  edit places: [u16],
-  edit sources: [Source],
-) {
-  var count = 0
+simd fn cast_votes(frames: [sections.Frame], matches: [Matches], heard: [Pair], edit votes: [u32]) {
+  require matches.size == heard.size
+
+  hint.no_inline()
+  simd512.enable()
+  var count: Size = 0
   for at, pair in heard {
-    (from, size) = (Int(spans[at].0), Int(spans[at].1) - spans[at].0)
-    (source, to_end) = (u8(pairs.frame(pair)), u16(window_frames - pairs.frame(pair)))
-    for done in 0..size + 1 by overhang {
-      known = frames[from + done..from + done + overhang]
-      edit some_places = places[count + done..count + done + overhang]
-      edit some_sources = sources[count + done..count + done + overhang]
-      for k in 0..overhang { some_places[k] = known[k] + to_end }
-      for k in 0..overhang { some_sources[k] = source }
+    (source, to) = (pairs.frame(pair), Int(matches[at].to))
+    added = u32((source << 16) + window_frames - source)
+    var from = Int(matches[at].from)
+    loop {
+      known = frames[from..from + 16]
+      edit some_votes = votes[count..count + 16]
+      for k in 0..16 { some_votes[k] = u32(known[k]) + added }
+      if to - from <= 16 { break }
+      (from, count) = (from + 16, count + 16)
     }
 
-    count += size
+    count += to - from
   }
 }
 
-inline fn add_up(places: [u16], sources: [Source], edit counts: [u16], edit frames: [u64]) {
-  require sources.size == places.size, counts.size == frames.size
+simd fn add_up(votes: [u32], edit counts: [u16], edit frames: [u64]) {
+  require counts.size == frames.size
 
-  for at, place in places {
+  hint.no_inline()
+  for vote in votes {
+    (place, source) = (u16.wrap(vote), Int(vote >> 16) % window_frames)
+    frames[place] = frames_of(counts[place], frames[place]) | (u64(1) << source)
     counts[place] += 1
-    frames[place] |= u64(1) << sources[at]
   }
 }
+
+inline fn frames_of(count: u16, frames: u64) -> u64 { frames & u64.wrap(-Int(count) >> 63) }

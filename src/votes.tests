@@ -14,7 +14,7 @@ fn count(prints: [Print], heard: [plain.Pair]) -> List<Sighting> {
     }
   }
 
-  expect tally.counts.all(votes => votes == 0) and tally.frames.all(bits => bits == 0)
+  expect tally.counts.all(votes => votes == 0)
   found
 }
 
