@@ -57,11 +57,21 @@ pub fn measure(run: Chosen, air: Audio, track: Audio, patience: Int) -> Play? {
   if is_trusted {
     early = (run.early * hop).clamp(origin, full_end)
     late = (run.late * hop).clamp(origin, full_end)
-    (head, head_air) = (track.read(0, early - origin), air.read(origin, early))
-    (tail, tail_air) = (track.read(late - origin, track.size), air.read(late, full_end))
-    start =
-      min(early - waveform.extent(head_air.reversed(), head.reversed(), fitted, patience), late)
-    end = max(late + waveform.extent(tail_air, tail, fitted, patience), early)
+    head = waveform.extent(
+      early - origin,
+      fitted,
+      patience,
+      (near, far) => air.read(early - far, early - near).reversed(),
+      (near, far) => track.read(early - origin - far, early - origin - near).reversed(),
+    )
+    tail = waveform.extent(
+      full_end - late,
+      fitted,
+      patience,
+      (near, far) => air.read(late + near, late + far),
+      (near, far) => track.read(late - origin + near, late - origin + far),
+    )
+    (start, end) = (min(early - head, late), max(late + tail, early))
   } else {
     if start - origin <= vote_slack { start = origin }
     if full_end - end <= vote_slack { end = full_end }

@@ -1,5 +1,7 @@
 // Votes place a play to within a few frames. Comparing the recording's samples with the track's
 // then places it exactly, and shows where it was cut.
+import math
+import cpu/simd512
 import ./wav { sample_rate }
 
 // How an excerpt of a track best fits the air: it's `gain` times as loud, and begins `lag` samples
@@ -17,19 +19,21 @@ pub simd fn fit(air: [i16], excerpt: [i16]) -> Fit {
   (heard, known) = (air.map(each => F32(each)), excerpt.map(each => F32(each)))
   (air_energies, excerpt_energy) = (energies(air, excerpt.size), F64(energy(excerpt)))
   var best = Fit { lag: 0, gain: 0.0, share: 0.0, power: excerpt_energy / F64(excerpt.size) }
-  var trials = List<Trial>(), done = 0
+  var trials = List<Trial>(), done = 0, left = excerpt_energy
   for lag, air_energy in air_energies {
     if air_energy * excerpt_energy > 0.0 {
-      trials.push(Trial { lag, scale: (air_energy * excerpt_energy).sqrt() })
+      trials.push(Trial { lag, air_left: air_energy, scale: (air_energy * excerpt_energy).sqrt() })
     }
   }
 
   while not trials.is_empty() {
     end = min(max(2 * done, first_round), excerpt.size)
-    (air_left, left) = (energies(air[end..], excerpt.size - end), F64(energy(excerpt[end..])))
+    air_taken = energies(air[done..air.size - excerpt.size + end], end - done)
+    left -= F64(energy(excerpt[done..end]))
     for edit trial in trials {
-      trial.product += F64(dot(heard[trial.lag + done..trial.lag + end], known[done..end]))
-      trial.ceiling = (trial.product.abs() + (air_left[trial.lag] * left).sqrt()) / trial.scale
+      trial.product += F64(math.dot(heard[trial.lag + done..trial.lag + end], known[done..end]))
+      trial.air_left -= air_taken[trial.lag]
+      trial.ceiling = (trial.product.abs() + (trial.air_left * left).sqrt()) / trial.scale
     }
 
     lag = trials.swap_remove(
@@ -41,7 +45,7 @@ pub simd fn fit(air: [i16], excerpt: [i16]) -> Fit {
       best = Fit { ..best, lag, gain: product / excerpt_energy, share }
     }
 
-    bar = best.share.sqrt() - 2.0 * dot_error(excerpt.size)
+    bar = best.share.sqrt() - dot_error(excerpt.size / 32 + 64) - dot_error(end)
     trials.retain(trial => trial.ceiling >= bar)
     done = end
   }
@@ -51,8 +55,9 @@ pub simd fn fit(air: [i16], excerpt: [i16]) -> Fit {
 
 const first_round = 256
 
-// `product` is over the samples so far. The whole product is at most `ceiling` times `scale`.
-data Trial { lag: Size, scale: F64, product: F64 = 0.0, ceiling: F64 = 1.0 }
+// `product` is over the samples so far, and `air_left` is the energy of the rest. The whole product
+// is at most `ceiling` times `scale`.
+data Trial { lag: Size, scale: F64, air_left: F64, product: F64 = 0.0, ceiling: F64 = 1.0 }
 
 // Returns the energy of each `size` samples in a row.
 simd fn energies(samples: [i16], size: Size) -> List<F64> {
@@ -72,13 +77,23 @@ fn energy(samples: [i16]) -> Int { exact_dot(samples, samples) }
 simd fn exact_dot(a: [i16], b: [i16]) -> Int {
   require a.size == b.size
 
-  var total = 0
-  for at, sample in a { total += Int(i32(sample) * i32(b[at])) }
+  simd512.enable()
+  var total = 0, at: Size = 0
+  while at + block_size <= a.size {
+    // A block's sum can't overflow, so it needs no guard.
+    var sum = 0
+    for k in 0..block_size { sum += Int(i32(a[at + k]) * i32(b[at + k])) }
+    (total, at) = (total + sum, at + block_size)
+  }
+
+  for rest in at..a.size { total += Int(a[rest]) * Int(b[rest]) }
   total
 }
 
-// Rounding puts `dot` off by less than this, as a share of the most that it could be.
-fn dot_error(size: Size) -> F64 { F64(size / 32 + 64) * F64(F32.epsilon()) }
+// If each term of a product goes through this many sums, rounding puts it off by less than this
+// share of the most that it could be. `dot` has 32 running sums, and any order has at most one for
+// each term.
+fn dot_error(sums: Size) -> F64 { F64(sums + 1) * F64(F32.epsilon()) }
 
 simd fn dot(a: [F32], b: [F32]) -> F32 {
   require a.size == b.size
@@ -102,44 +117,72 @@ const rough_error = 2 * sample_rate
 
 const block_size = 128
 
-// Returns how many of these samples of a track aired, given that the first did. The track may be
-// lost for `patience` samples and come back. To search backward, reverse both lists.
-pub fn extent(air: [i16], track: [i16], fitted: Fit, patience: Int) -> Size {
-  require air.size == track.size, fitted.share > 0.0
+// The audio is read this many samples at a time, since a search often ends early.
+const read_size = 256 * block_size
 
-  rough = rough_extent(air, track, fitted.gain, patience)
-  if is_negligible(track[rough..], fitted.power) { return track.size }
+// Returns how many of `size` samples of a track aired, given that the first did. The track may be
+// lost for `patience` samples and come back. `air` and `track` have to give the samples from one up
+// to another. To search backward, reverse both.
+pub fn extent<E>(
+  size: Size,
+  fitted: Fit,
+  patience: Int,
+  air: fn(Size, Size) -> List<i16> fails E,
+  track: fn(Size, Size) -> List<i16> fails E,
+) -> Size {
+  require fitted.share > 0.0
 
-  (from, to) = (max(rough - rough_error - sample_rate, 0), min(rough + sample_rate, air.size))
-  clean = from + clean_extent(air[from..to], track[from..to], fitted)
-  if clean < rough - rough_error {
-    // It ended under a voice, where a cut of less than a second could just be noise.
-    return if track.size - rough < sample_rate { track.size } else { rough }
+  var evidence = Evidence {}
+  for from in 0..size by read_size {
+    to = min(from + read_size, size)
+    if not evidence.follow(from, air(from, to), track(from, to), fitted.gain, patience) { break }
   }
 
-  if is_negligible(track[clean..], fitted.power) { track.size } else { clean }
+  rough = evidence.size
+  if is_negligible(rough, size, fitted.power, track) { return size }
+
+  (from, to) = (max(rough - rough_error - sample_rate, 0), min(rough + sample_rate, size))
+  clean = from + clean_extent(air(from, to), track(from, to), fitted)
+  if clean < rough - rough_error {
+    // It ended under a voice, where a cut of less than a second could just be noise.
+    return if size - rough < sample_rate { size } else { rough }
+  }
+
+  if is_negligible(clean, size, fitted.power, track) { size } else { clean }
 }
 
+// The evidence that a track is on air was at its `best` after `size` samples. While the total keeps
+// reaching new lows after that, the track is lost.
+type Evidence { total: F64 = 0.0, best: F64 = 0.0, worst: F64 = 0.0, size: Size = 0 }
+
 // Follows a track even under a voice, but only roughly. Each block is evidence of how loud the
-// track is, and counts for more the quieter the air is, as between syllables.
-fn rough_extent(air: [i16], track: [i16], gain: F64, patience: Int) -> Size {
-  // While the total keeps reaching new lows after its best, the track is lost.
-  var total = 0.0, best = 0.0, worst = 0.0, size: Size = 0
+// track is, and counts for more the quieter the air is, as between syllables. These samples come
+// after `done` others. Returns false once the track has been lost for too long.
+simd fn Evidence.follow(
+  edit self,
+  done: Size,
+  air: [i16],
+  track: [i16],
+  gain: F64,
+  patience: Int,
+) -> Bool {
+  require air.size == track.size
+
   for from in 0..air.size by block_size {
     to = min(from + block_size, air.size)
     (heard, known) = (air[from..to], track[from..to])
     expected = gain * gain * F64(energy(known))
     excess = gain * F64(exact_dot(heard, known)) - faintest_gain * expected
-    total += excess / (F64(energy(heard)) + faintest_gain * expected + 1.0)
-    if total > best {
-      (best, worst, size) = (total, total, to)
-    } else if total <= worst {
-      if to - size > patience { break }
-      worst = total
+    @total += excess / (F64(energy(heard)) + faintest_gain * expected + 1.0)
+    if @total > @best {
+      (@best, @worst, @size) = (@total, @total, done + to)
+    } else if @total <= @worst {
+      if done + to - @size > patience { return false }
+      @worst = @total
     }
   }
 
-  size
+  true
 }
 
 // Finds a cut to a few samples, but only if the track was alone on the air until then. A sample is
@@ -159,7 +202,18 @@ fn clean_extent(air: [i16], track: [i16], fitted: Fit) -> Size {
 
 // Says whether so little of a track is left that its loss can't be told from a fade under the next
 // one: a quarter of a second's worth of sound in the last five seconds, or near silence.
-fn is_negligible(rest: [i16], power: F64) -> Bool {
-  allowed = if rest.size <= 5 * sample_rate { sample_rate / 4 } else { rest.size / 1000 }
-  F64(energy(rest)) <= power * F64(allowed)
+fn is_negligible<E>(
+  start: Size,
+  end: Size,
+  power: F64,
+  track: fn(Size, Size) -> List<i16> fails E,
+) -> Bool {
+  allowed = if end - start <= 5 * sample_rate { sample_rate / 4 } else { (end - start) / 1000 }
+  var total = 0
+  for from in start..end by read_size {
+    total += energy(track(from, min(from + read_size, end)))
+    if F64(total) > power * F64(allowed) { return false }
+  }
+
+  true
 }

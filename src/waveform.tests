@@ -65,6 +65,16 @@ test "the vector product is the plain one" (pairs: List<(i8, i8)>) {
     == F32(repeated.sum(pair => Int(pair.0) * pair.1))
 }
 
+fn extent_of(air: [i16], track: [i16], fitted: Fit, patience: Int) -> Size {
+  extent(
+    track.size,
+    fitted,
+    patience,
+    (from, to) => air[from..to].list(),
+    (from, to) => track[from..to].list(),
+  )
+}
+
 test "a cut is found to a millisecond, whatever follows it" {
   track = jingle(1, 4 * second)
   cut = each(5000, 12_345, 20_001)
@@ -74,15 +84,15 @@ test "a cut is found to a millisecond, whatever follows it" {
     List.filled(track.size - cut, 0)
   }
 
-  expect (extent(track[..cut].list() + next, track, full_level, second) - cut).abs() <= 8
+  expect (extent_of(track[..cut].list() + next, track, full_level, second) - cut).abs() <= 8
 }
 
 test "a track lasts to its end under a voice, and doesn't if the voice replaces it" {
   track = jingle(1, 4 * second)
   voice = sounds.quantize(sounds.talk(1, 3 * second))
   ducked = List.filled_by(voice.size, i => voice[i] + track[second + i] / 4)
-  expect extent(track[..second].list() + ducked, track, full_level, second) == track.size
-  expect (extent(track[..second].list() + voice, track, full_level, second) - second).abs() <= 8
+  expect extent_of(track[..second].list() + ducked, track, full_level, second) == track.size
+  expect (extent_of(track[..second].list() + voice, track, full_level, second) - second).abs() <= 8
 }
 
 test "a cut under a voice is found roughly" {
@@ -95,18 +105,19 @@ test "a cut under a voice is found roughly" {
     }
   })
 
-  expect (extent(air, track, full_level, 2 * second) - 5 * second).abs() < second / 4
+  expect (extent_of(air, track, full_level, 2 * second) - 5 * second).abs() < second / 4
 }
 
 test "a track that's lost for too long has ended" {
   track = jingle(1, 6 * second)
   var air = copy track
   air[second..3 * second].fill(0)
-  expect extent(air, track, full_level, 3 * second) == track.size
-  expect (extent(air, track, full_level, second) - second).abs() <= 8
+  expect extent_of(air, track, full_level, 3 * second) == track.size
+  expect (extent_of(air, track, full_level, second) - second).abs() <= 8
 }
 
 test "silence at a track's end isn't a cut" {
   track = padded(jingle(1, second), 0, 8 * second)
-  expect extent(jingle(1, second) + jingle(2, 7 * second), track, full_level, second) == track.size
+  expect extent_of(jingle(1, second) + jingle(2, 7 * second), track, full_level, second)
+    == track.size
 }
