@@ -89,7 +89,8 @@ pub fn Section.counts(self, position: Int) -> Bool {
 
 // Finds which of `frames` have each pair's pitches with nearly its gap. It takes the keys on both
 // sides of the gap, so that no match is lost to rounding. Each loop fetches for the next.
-pub simd fn Section.look_up(self, heard: [Pair], edit out: [Matches]) {
+// It leaves out the pairs that have no match, and returns how many are left.
+pub simd fn Section.look_up(self, heard: [Pair], edit out: [Matches]) -> Size {
   require out.size == heard.size
 
   hint.no_inline()
@@ -97,12 +98,14 @@ pub simd fn Section.look_up(self, heard: [Pair], edit out: [Matches]) {
   for at, pair in heard {
     key = pairs.key_below(pair)
     (from, to) = (@group_starts[key / keys_per_group], @group_starts[key / keys_per_group + 1])
-    out[at] = Matches { from, to, key: u16(key % keys_per_group) }
+    out[at] = Matches { from, to, key: u16(key % keys_per_group), frame: u8(pairs.frame(pair)) }
     @keys.prefetch(from)
     @starts.prefetch(from)
   }
 
-  for edit each in out {
+  var count: Size = 0
+  for at in 0..out.size {
+    each = copy out[at]
     var from = Int(each.from)
     while Int(each.to) - from >= overhang and @keys[from + overhang - 3] < each.key {
       hint.cold_path()
@@ -113,10 +116,15 @@ pub simd fn Section.look_up(self, heard: [Pair], edit out: [Matches]) {
     in_group = u32((1 << (Int(each.to) - from).clamp(0, overhang)) - 1)
     low = from + (masks.bitmask_x32(k => keys[k] < each.key) & in_group).count_ones()
     high = from + (masks.bitmask_x32(k => keys[k] < each.key + 2) & in_group).count_ones()
-    (each.from, each.to) = (@starts[low], @starts[high])
-    @frames.prefetch(each.from)
+    out[count] = Matches { ..each, from: @starts[low], to: @starts[high] }
+    @frames.prefetch(@starts[low])
+    count += Int(low < high)
   }
+
+  count
 }
 
-pub data Matches { from: u16 = 0, to: u16 = 0, key: ShortKey = 0 }
+// The span of a section's frames that match a pair from this `frame` of a window.
+pub data Matches { from: u16 = 0, to: u16 = 0, key: ShortKey = 0, frame: WindowFrame = 0 }
 pub type ShortKey = u16 where it < keys_per_group
+pub type WindowFrame = u8 where it < window_frames

@@ -7,7 +7,7 @@ fn Entry.pair(self) -> Pair { pairs.pack(@pitches, @gap, @frame % 64) }
 
 fn frames_like(section: Section, pair: Pair) -> List<Int> {
   var found = [Matches {}]
-  section.look_up([pair], edit found)
+  if section.look_up([pair], edit found) == 0 { return [] }
   section.frames[found[0].from..found[0].to].map(frame => section.first + frame)
 }
 

@@ -121,19 +121,18 @@ pub fn Scratch.new() -> Scratch { Scratch {} }
 pub fn Sieve.suspects(self, heard: [Pair], known: Size?, edit scratch: Scratch) -> List<Size> {
   total = @look_up(heard, edit scratch.spans)
   scratch.blocks.grow_to(total / lanes + heard.size + blocks_ahead, 0)
-  scratch.votes.grow_to(total + lanes, 0)
+  scratch.votes.grow_to(total + 64, 0)
   blocks = cut_into_blocks(scratch.spans, heard, edit scratch.blocks)
   (from, to) = if known is some(n) { (@bounds[n], @bounds[n + 1]) } else { (u32(0), u32(0)) }
   count = cast_votes(@places, scratch.blocks[..blocks + blocks_ahead], from, to, edit scratch.votes)
 
   // With more cells than votes, few get through just by sharing their cells.
-  cells = 1 << max(count + count / 4, 63).bit_width()
+  cells = 1 << max(count + count * 3 / 4, 63).bit_width()
   scratch.tally.grow_to(cells + spread, 0)
   edit tally = scratch.tally[..cells + spread]
   add_up(scratch.votes[..count], edit tally[..cells])
   tally.copy_items(0, cells, spread)
-  var agreeing = votes_in(find_crowds(tally), scratch.votes[..count + lanes], cells)
-  tally.fill(0)
+  var agreeing = votes_in(take_crowds(edit tally), scratch.votes[..count + 64], cells)
 
   numbers.sort_u32s(edit agreeing)
   var found = List<Size>()
@@ -189,13 +188,9 @@ simd fn cut_into_blocks(spans: [(u32, u32)], heard: [Pair], edit blocks: [u64]) 
     (start, end) = spans[at]
     (whole, rest) = (Int(end - start) / lanes, Int(end - start) % lanes)
     first = (u64(start) << 32) | (u64(pairs.frame(pair)) << 16) | 0xffff
-    for done in 0..whole + 1 by 8 {
-      edit eight = blocks[count + done..count + done + 8]
-      for k in 0..8 {
-        eight[k] = first +% (u64(done * lanes) <<% 32) +% (u64(k * lanes) << 32)
-      }
-    }
-
+    edit most = blocks[count..count + 16]
+    for k in 0..16 { most[k] = first +% (u64(k * lanes) << 32) }  // Those past the span may wrap.
+    for n in 16..whole { blocks[count + n] = first + (u64(n * lanes) << 32) }
     blocks[count + whole] = first + (u64(whole * lanes) << 32) - 0xffff + ((u64(1) << rest) - 1)
     count += whole + Int(rest > 0)
   }
@@ -250,17 +245,19 @@ simd fn add_up(votes: [u32], edit tally: [u8]) {
 // `width` cells in a row, which may wrap around the tally's end.
 data Crowd { first: u32, width: u32 }
 
-// Finds the cells that have enough votes between them. `tally` ends with its first cells again.
-simd fn find_crowds(tally: [u8]) -> List<Crowd> {
+// Finds the cells that have enough votes between them, and clears the tally. It ends with its first
+// cells again.
+simd fn take_crowds(edit tally: [u8]) -> List<Crowd> {
   simd512.enable()
   var out = List<Crowd>()
   for start in 0..tally.size - spread by 64 {
-    near = tally[start..start + 64 + spread]
+    edit near = tally[start..start + 64 + spread]
     var sums = [u8(0); 64]
     for offset in 0..spread {
       for k in 0..64 { sums[k] = sums[k].saturating_add(near[offset + k]) }
     }
 
+    for k in 0..64 { near[k] = 0 }
     enough = masks.bitmask_x64(k => sums[k] >= mesh)
     if enough != 0 {
       skipped = enough.trailing_zeros()
@@ -271,13 +268,14 @@ simd fn find_crowds(tally: [u8]) -> List<Crowd> {
     }
   }
 
+  tally.last_items(spread).fill(0)
   out
 }
 
-// Returns the votes that are in the crowds. `votes` ends with a spare vector.
+// Returns the votes that are in the crowds. `votes` ends with 64 spare ones.
 simd fn votes_in(crowds: [Crowd], votes: [u32], cells: Size) -> List<u32> {
   simd512.enable()
-  (count, mask) = (votes.size - lanes, u32(cells - 1))
+  (count, mask) = (votes.size - 64, u32(cells - 1))
   if crowds.size > lanes {
     var is_crowded = List.filled(cells, false)
     for crowd in crowds {
@@ -287,15 +285,23 @@ simd fn votes_in(crowds: [Crowd], votes: [u32], cells: Size) -> List<u32> {
     return votes[..count].filter(vote => is_crowded[vote & mask])
   }
 
-  var out = List<u32>()
+  // Few votes are in a crowd, and gathering the rows that have one takes no branch.
+  var out = List<u32>(), rows = List.filled(count / 64 + 1, (0, u64(0)))
   for crowd in crowds {
-    for at in 0..count by lanes {
-      row = votes[at..at + lanes]
-      var inside = masks.bitmask_x16(k => (row[k] -% crowd.first) & mask < crowd.width)
-      while inside != 0 {
-        lane = inside.trailing_zeros()
-        if at + lane < count { out.push(row[lane]) }
-        inside &= inside - 1
+    var found = 0
+    Crowd { first, width } = copy crowd
+    for at in 0..count by 64 {
+      row = votes[at..at + 64]
+      inside = masks.bitmask_x64(k => (row[k] -% first) & mask < width)
+      rows[found] = (at, inside)
+      found += Int(inside != 0)
+    }
+
+    for (at, inside) in rows[..found] {
+      var left = inside
+      while left != 0 and at + left.trailing_zeros() < count {
+        out.push(votes[at + left.trailing_zeros()])
+        left &= left - 1
       }
     }
   }

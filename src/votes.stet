@@ -61,17 +61,17 @@ pub simd fn Tally.count(
 ) {
   simd512.enable()
   @matches.grow_to(heard.size, Matches {})
-  section.look_up(heard, edit @matches[..heard.size])
-  total = @matches[..heard.size].sum(each => Int(each.to) - each.from)
+  matched = section.look_up(heard, edit @matches[..heard.size])
+  total = @matches[..matched].sum(each => Int(each.to) - each.from)
   if total < fewest_votes { return }
 
   @votes.grow_to(total + overhang, 0)
-  cast_votes(section.frames, @matches[..heard.size], heard, edit @votes)
+  cast_votes(section.frames, @matches[..matched], edit @votes)
   add_up(@votes[..total], edit @counts, edit @frames)
 
-  for start in 0..section.size + window_frames by 32 {
-    counts = @counts[start..start + 33]
-    var enough = masks.bitmask_x32(k => counts[k].saturating_add(counts[k + 1]) >= fewest_votes)
+  for start in 0..section.size + window_frames by 64 {
+    counts = @counts[start..start + 65]
+    var enough = masks.bitmask_x64(k => counts[k].saturating_add(counts[k + 1]) >= fewest_votes)
     while enough != 0 {
       place = start + enough.trailing_zeros() + 1
       enough &= enough - 1
@@ -92,16 +92,14 @@ pub simd fn Tally.count(
 }
 
 // Most pairs have a few matches or none, so it's quicker to copy a whole vector than to ask.
-simd fn cast_votes(frames: [sections.Frame], matches: [Matches], heard: [Pair], edit votes: [u32]) {
-  require matches.size == heard.size
-
+simd fn cast_votes(frames: [sections.Frame], matches: [Matches], edit votes: [u32]) {
   hint.no_inline()
   simd512.enable()
   var count: Size = 0
-  for at, pair in heard {
-    (source, to) = (pairs.frame(pair), Int(matches[at].to))
+  for each in matches {
+    (source, to) = (Int(each.frame), Int(each.to))
     added = u32((source << 16) + window_frames - source)
-    var from = Int(matches[at].from)
+    var from = Int(each.from)
     loop {
       known = frames[from..from + 16]
       edit some_votes = votes[count..count + 16]
