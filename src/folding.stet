@@ -17,30 +17,58 @@ pub const slack = 1
 // Places start this far up, so that neither a move nor a vote takes one out of its section's room.
 pub const margin = piece_frames + 2 * window_frames
 
-// `starts` says where the `places` of each of a section's keys begin.
-pub data Folded { starts: List<u16>, places: List<u16> }
+// `kept` has two bits for each of a section's pairs. They say whether it's kept where the piece
+// before its own `moves` it, and where its own does. `counts` has how many are kept before each
+// group of keys.
+pub type Folded {
+  moves: List<Int>,
+  kept: List<u8>,
+  pub readonly counts: [u16; sections.groups + 1],
+}
 
 pub fn fold(section: Section) -> Folded {
   moves = choose_moves(section)
-  var starts = List.filled(section.starts.size, u16(0)), size = 0
-  var places = List.filled(2 * section.frames.size, u16(0))
-  var taken_by = List.filled(margin + section.size + slack, u16(0))
-  for key in 1..section.starts.size {
-    for frame in section.frames[section.starts[key - 1]..section.starts[key]] {
-      for piece in max(Int(frame) - window_frames, 0) / piece_frames..=Int(frame) / piece_frames {
-        place = margin + Int(frame) + moves[piece]
-        if taken_by[place] == key { continue }
+  var kept = List.filled(section.frames.size / 4, u8(0)), counts = [u16(0); sections.groups + 1]
+  var taken_by = List.filled(margin + section.size + slack, u16(0)), count = 0
+  for group in 0..sections.groups {
+    for key in section.group_starts[group]..section.group_starts[group + 1] {
+      for at in Int(section.starts[key])..Int(section.starts[key + 1]) {
+        frame = Int(section.frames[at])
+        is_shared = (frame >= piece_frames) & (frame % piece_frames < window_frames)
+        for own in Int(not is_shared)..2 {
+          place = place_of(moves, frame, own)
+          if taken_by[place] == key + 1 { continue }
 
-        for near in -slack..=slack { taken_by[place + near] = u16(key) }
-        places[size] = u16(place)
-        size += 1
+          for near in -slack..=slack { taken_by[place + near] = key + 1 }
+          kept[at / 4] |= u8(1) << (2 * (at % 4) + own)
+          count += 1
+        }
       }
     }
 
-    starts[key] = u16(size)
+    counts[group + 1] = u16(count)
   }
 
-  Folded { starts, places: copy places[..size] }
+  Folded { moves, kept, counts }
+}
+
+fn place_of(moves: [Int], frame: Int, own: Int) -> Int {
+  margin + frame + moves[frame / piece_frames - 1 + own]
+}
+
+// Visits the places that are kept of one group's keys.
+pub inline fn Folded.for_each_place(self, section: Section, group: Size, visit: fn(u16, Int)) {
+  for key in section.group_starts[group]..section.group_starts[group + 1] {
+    end = 2 * Int(section.starts[key + 1])
+    for from in 2 * Int(section.starts[key])..end by 56 {
+      var bits = (@kept.load_le64(from / 8) >> (from % 8)) & ((u64(1) << min(end - from, 56)) - 1)
+      while bits != 0 {
+        bit = from + bits.trailing_zeros()
+        visit(section.keys[key], place_of(@moves, section.frames[bit / 2], bit % 2))
+        bits &= bits - 1
+      }
+    }
+  }
 }
 
 // A piece is taken for a repeat if one in this many of its pairs agree on how far back it's from.

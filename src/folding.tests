@@ -5,9 +5,16 @@ fn tune(period: Int) -> Section {
   })))[0]
 }
 
-test "repeats are kept about once" { expect 1000 <= fold(tune(1000)).places.size < 1600 }
-test "a track with no repeats doesn't grow" { expect fold(tune(5000)).places.size == 64 * 64 }
+test "repeats are kept about once" {
+  expect 1000 <= fold(tune(1000)).counts[sections.groups] < 1600
+}
+
+test "a track with no repeats doesn't grow" {
+  expect fold(tune(5000)).counts[sections.groups] == 64 * 64
+}
 
 test "a window's pairs may come in any order" {
-  expect fold(sections.of(0, [[pairs.pack(1, 40, 30), pairs.pack(1, 40, 10)]])[0]).places.size == 2
+  expect fold(
+    sections.of(0, [[pairs.pack(1, 40, 30), pairs.pack(1, 40, 10)]])[0]
+  ).counts[sections.groups] == 2
 }

@@ -39,42 +39,26 @@ pub fn Sieve.new(all: [Section], folded: [Folded], thresholds: [Threshold]) -> S
   var bounds: List<u32> = [0], group_bounds = List.filled(groups + 1, 0)
   for n, section in all {
     bounds.push(bounds[n] + u32(folding.margin + section.size))
-    for group, key in section.group_starts {
-      group_bounds[group] += copies[n] * folded[n].starts[key]
-    }
+    for group, count in folded[n].counts { group_bounds[group] += copies[n] * count }
   }
 
   // Vectors read past the last place.
-  var places = List.filled(group_bounds[groups] + lanes, u32(0))
-  filled = parallel.map_parts(
-    edit places[..group_bounds[groups]],
-    group_bounds,
-    (group, edit part) => {
-      // Each count becomes its key's end, and moves back to its start as the places are filled in.
-      var ends = List.filled(keys_per_group, u32(0)), present = List<u16>(), total: u32 = 0
-      for_each_key(all, folded, group, (n, key, some_places) => {
-        ends[key] += u32(copies[n] * some_places.size)
+  total = group_bounds[groups]
+  var places = List.filled(total + lanes, u32(0))
+  filled = parallel.map_parts(edit places[..total], group_bounds, (group, edit part) => {
+    var entries = List<(u16, u32)>()
+    entries.reserve_exact(part.size)
+    for n, section in all {
+      folded[n].for_each_place(section, group, (key, place) => {
+        for _ in 0..copies[n] { entries.push((key, bounds[n] + u32(place))) }
       })
+    }
 
-      for key, edit end in ends {
-        if end == 0 { continue }
-        present.push(u16(key))
-        total += end
-        end = total
-      }
-
-      for_each_key(all, folded, group, (n, key, some_places) => {
-        for _ in 0..copies[n] {
-          ends[key] -= u32(some_places.size)
-          for at, place in some_places { part[ends[key] + at] = bounds[n] + place }
-        }
-      })
-
-      present.map(key => (key, ends[key]))
-    },
-  )
+    sort_into(entries, edit part)
+  })
 
   var keys = List.filled(pairs.key_count / 32, Keys {}), starts = List<u32>()
+  starts.reserve_exact(filled.sum(present => present.size) + 1)
   for group, present in filled {
     for (key, start) in present {
       keys[(group * keys_per_group + key) / 32].present |= u32(1) << (key % 32)
@@ -82,7 +66,7 @@ pub fn Sieve.new(all: [Section], folded: [Folded], thresholds: [Threshold]) -> S
     }
   }
 
-  starts.push(u32(group_bounds[groups]))
+  starts.push(u32(total))
   for at in 1..keys.size {
     keys[at].before = keys[at - 1].before + u32(keys[at - 1].present.count_ones())
   }
@@ -96,13 +80,24 @@ pub fn Sieve.new(all: [Section], folded: [Folded], thresholds: [Threshold]) -> S
   }
 }
 
-inline fn for_each_key(all: [Section], folded: [Folded], group: Int, visit: fn(Size, u16, [u16])) {
-  for n, section in all {
-    Folded { starts, places } = folded[n]
-    for at in Int(section.group_starts[group])..Int(section.group_starts[group + 1]) {
-      visit(n, section.keys[at], places[starts[at]..starts[at + 1]])
-    }
+// Puts one group's places in order of their keys, and returns each key with where its places start.
+fn sort_into(entries: [(u16, u32)], edit places: [u32]) -> List<(u16, u32)> {
+  // Each count becomes its key's end, and moves back to its start as the places are filled in.
+  var ends = List.filled(keys_per_group, u32(0)), present = List<u16>(), total: u32 = 0
+  for (key, _) in entries { ends[key] += 1 }
+  for key, edit end in ends {
+    if end == 0 { continue }
+    present.push(u16(key))
+    total += end
+    end = total
   }
+
+  for (key, place) in entries {
+    ends[key] -= 1
+    places[ends[key]] = place
+  }
+
+  present.map(key => (key, ends[key]))
 }
 
 // Room to work in. A vote is the place that it lines up with the window's first frame. `tally`
