@@ -24,7 +24,7 @@ pub fn partial_runs<E>(
   var follower = Follower { first: chunk.first }, out = List<Run>()
   follower.windows = follower.open(library, chunk.first, hear(chunk.first, chunk.end))
   for number in chunk.first..chunk.end {
-    // A seed that an earlier one led to has been taken out of its window by now.
+    // A seed that an earlier one led to has had its votes taken by now.
     seeds =
       follower.windows[number - follower.first].sightings.filter(each => library.is_seed(each))
     for seed in seeds {
@@ -87,9 +87,10 @@ fn Follower.next<E>(
 
     edit window = @windows[number - @first]
     @counter.include(library, section, edit window)
-    if window.sightings.find_where(each => each.candidate == from.candidate) is some(at) {
-      is_near = earliest <= window.sightings[at].last() and window.sightings[at].first() <= latest
-      return if is_near { window.sightings.swap_remove(at) } else { none }
+    at = window.position_of(from.candidate)
+    if edit window.sightings.get(at) is some(found) and found.candidate == from.candidate {
+      if found.last() < earliest or latest < found.first() { return none }
+      return replace(edit found, Sighting { ..found, votes: 0 })
     }
 
     number += step

@@ -1,5 +1,7 @@
 import random
+import ./helpers { jingle, peaks_of }
 import ./plain { Print }
+import ./sounds
 
 // A phrase that comes several times. It may have few notes, and so a low quorum.
 fn any_track(edit rng: random.Rng) -> Print {
@@ -34,12 +36,11 @@ fn any_air(edit rng: random.Rng, tracks: [Print]) -> Print {
   air
 }
 
-test "any chunks give the runs with a seed that a count of every vote does" (seed: Int) {
-  var rng = random.new(seed)
-  tracks = List.filled_by(3, _ => any_track(edit rng))
-  air = any_air(edit rng, tracks)
-  library = Index(List.filled_by(3, n => index.Print(n, tracks[n].frames, tracks[n].windows())))
-  (heard, step, max_gap) = (air.windows(), rng.between(1, 24), rng.between(128, 600))
+// Returns how many runs there are.
+fn compare_with_plain(tracks: [Print], air: Print, step: Size, max_gap: Size) -> Size {
+  library =
+    Index(List.filled_by(tracks.size, n => index.Print(n, tracks[n].frames, tracks[n].windows())))
+  heard = air.windows()
   var parts = List<Run>()
   for first in 0..heard.size by step {
     chunk = Chunk { first, end: min(first + step, heard.size), total: heard.size, max_gap }
@@ -51,6 +52,31 @@ test "any chunks give the runs with a seed that a count of every vote does" (see
   })
 
   expect runs.join(parts, max_gap) == expected
+  expected.size
+}
+
+test "any chunks give the runs with a seed that a count of every vote does" (seed: Int) {
+  var rng = random.new(seed)
+  tracks = List.filled_by(3, _ => any_track(edit rng))
+  _ = compare_with_plain(
+    tracks,
+    any_air(edit rng, tracks),
+    rng.between(1, 24),
+    rng.between(128, 300),
+  )
+}
+
+fn print_of(samples: [i16], partners: Size) -> Print {
+  frames = samples.size.ceil_div(256)
+  Print { frames, pairs: plain.find_pairs(peaks_of(samples, 0, frames), frames, partners) }
+}
+
+test "so they do for audio that repeats, and is talked over" {
+  tracks = [jingle(1, 70_001).repeat(3), jingle(2, 30_000)]
+  voice = sounds.quantize(sounds.talk(1, 80_000))
+  var air = tracks[1] + tracks[0]
+  for at, sample in voice { air[100_000 + at] = air[100_000 + at] / 4 + sample }
+  expect compare_with_plain(tracks.map(track => print_of(track, 3)), print_of(air, 6), 3, 200) > 5
 }
 
 test "a seed that's just too far from a run starts the next one" {

@@ -62,7 +62,8 @@ pub fn Index.section_of(self, candidate: Candidate, window: Size) -> Size? {
   none
 }
 
-// `sightings` has those that aren't outvoted, of the sections that have been `counted`.
+// `sightings` has those that aren't outvoted, of the sections that have been `counted`. They go
+// by track, with the latest origin first.
 pub type Window {
   number: Size,
   heard: List<Pair>,
@@ -95,7 +96,7 @@ pub fn Counter.open(edit self, index: Index, number: Size, take heard: List<Pair
   }
 
   var window = Window { number, heard, counted, winner: @found.max_by(each => each.votes) }
-  window.add(@found)
+  window.sightings = window.not_outvoted(edit @found)
   @on_air = if window.winner is some(winner) and 2 * winner.votes >= sieve.mesh {
     index.section_of(winner.candidate, number)
   } else {
@@ -105,10 +106,17 @@ pub fn Counter.open(edit self, index: Index, number: Size, take heard: List<Pair
   window
 }
 
-simd fn Window.add(edit self, found: [Sighting]) {
-  for each in found {
-    if not (@winner is some(winner) and each.is_outvoted_by(winner)) { @sightings.push(each) }
-  }
+simd fn Window.not_outvoted(self, edit found: List<Sighting>) -> List<Sighting> {
+  if @winner is some(winner) { found.retain(each => not each.is_outvoted_by(winner)) }
+  found.list()
+}
+
+// Returns where a candidate's sighting is, or would be.
+pub fn Window.position_of(self, candidate: Candidate) -> Size {
+  @sightings.partition_point(each => {
+    Candidate { track, origin } = each.candidate
+    (track < candidate.track) | ((track == candidate.track) & (origin > candidate.origin))
+  })
 }
 
 // Adds a section's sightings to a window, unless it has them.
@@ -118,5 +126,9 @@ pub fn Counter.include(edit self, index: Index, section: Size, edit window: Wind
   window.counted.push(section)
   @found.clear()
   @tally.count(index.sections[section], window.heard, window.number, edit @found)
-  window.add(@found)
+  more = window.not_outvoted(edit @found)
+  if more.first() is some(first) {
+    at = window.position_of(first.candidate)
+    window.sightings.replace_range(at, at, more)
+  }
 }
