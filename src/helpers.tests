@@ -17,3 +17,8 @@ pub fn peaks_of(samples: [i16], first: Int, end: Int) -> List<Peak> {
     bytes.copy_from(wav.encode(padded(samples, start, start + bytes.size / 2)))
   })
 }
+
+// Returns a pair as the program holds it.
+pub fn pack(pitches: u16, gap: Size, frame_in_window: Size) -> u32 {
+  u32((Int(pitches) << 15) + (gap << 6) + frame_in_window)
+}

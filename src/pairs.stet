@@ -23,12 +23,6 @@ pub type Pair = u32
 const frame_bits = 6
 const gap_bits = 9
 
-pub fn pack(pitches: u16, gap: Size, frame_in_window: Size) -> Pair {
-  require gap <= longest_gap, frame_in_window < window_frames
-
-  u32((((Int(pitches) << gap_bits) + gap) << frame_bits) + frame_in_window)
-}
-
 pub fn frame(pair: Pair) -> masks.Lane64 { Int(pair) % window_frames }
 
 // A pair is looked up by its pitches and its rounded gap. The next longer gap has the next key.

@@ -1,4 +1,5 @@
 import random
+import ./helpers { pack }
 import ./plain
 
 fn peak(at: Int, bin: u8, strength: F32 = 1.0) -> Peak {

@@ -3,7 +3,6 @@
 //
 // Frame n is centered on sample n * hop. Its peaks depend only on the samples around it, so they're
 // the same however the audio is divided up.
-import hint
 import masks
 import cpu/simd512
 import ./spectrum {
@@ -185,7 +184,6 @@ const first_rival = lowest_bin - near_bins
 const sum_error: F32 = F32(bins) * F32.epsilon()
 
 fn mean_floor(after: Spectrum, stream: Stream) -> F32 {
-  hint.no_inline()
   var total: F32 = 0.0
   for bin in first_rival..bins { total += magnitude(after, stream, bin) }
   total * (times_the_mean / F32(bins))
@@ -194,7 +192,6 @@ fn mean_floor(after: Spectrum, stream: Stream) -> F32 {
 // Finds a frame's tops. Returns the floor that its peaks have to pass, or very slightly less, since
 // it adds in another order than `mean_floor` does.
 simd fn measure(before: Spectrum, after: Spectrum, edit tops: Tops) -> Row {
-  hint.no_inline()
   simd512.enable()
   var highest = spectrum.zero, loudest = [spectrum.zero; 4], totals = [spectrum.zero; 4]
   for row in 0..rows {

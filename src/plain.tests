@@ -1,6 +1,5 @@
 // The scan's steps, written plainly. The program has to give just the same answers.
-import ./helpers { padded }
-import ./pairs
+import ./helpers { pack, padded }
 import ./peaks { Peak }
 import ./plain_spectrum
 import ./votes { Candidate, Sighting }
@@ -68,7 +67,7 @@ pub fn find_pairs(all: [Peak], end: Int, partners: Size) -> List<Pair> {
 pub data Print { frames: Size, pairs: List<Pair> }
 
 // These two put pairs in the program's form.
-pub fn Pair.packed(self) -> u32 { pairs.pack(@pitches, @gap, @frame % 64) }
+pub fn Pair.packed(self) -> u32 { pack(@pitches, @gap, @frame % 64) }
 
 pub fn Print.windows(self) -> List<List<u32>> {
   var out = List.filled(@frames.ceil_div(64), List<u32>())

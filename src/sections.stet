@@ -1,6 +1,5 @@
 // A track's fingerprints, arranged so that those that match a pair can be looked up. A track of
 // over eight minutes is cut into several sections, so that all their numbers fit in 16 bits.
-import hint
 import masks
 import cpu/simd512
 import ./pairs { Pair, window_frames }
@@ -93,7 +92,6 @@ pub fn Section.counts(self, position: Int) -> Bool {
 pub simd fn Section.look_up(self, heard: [Pair], edit out: [Matches]) -> Size {
   require out.size == heard.size
 
-  hint.no_inline()
   simd512.enable()
   for at, pair in heard {
     key = pairs.key_below(pair)
@@ -108,7 +106,6 @@ pub simd fn Section.look_up(self, heard: [Pair], edit out: [Matches]) -> Size {
     each = copy out[at]
     var from = Int(each.from)
     while Int(each.to) - from >= overhang and @keys[from + overhang - 3] < each.key {
-      hint.cold_path()
       from += overhang - 2
     }
 

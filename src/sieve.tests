@@ -1,4 +1,5 @@
 import random
+import ./helpers { pack }
 
 // A track with a pair in every fourth frame. Its pitches come again after `period` of those, and
 // each may be a frame late.
@@ -8,9 +9,7 @@ fn tune(edit rng: random.Rng, track: Size, period: Int) -> List<(Int, u16)> {
 
 fn section_of(track: Size, notes: [(Int, u16)]) -> Section {
   var windows = List.filled(25, List<Pair>())
-  for (frame, pitches) in notes {
-    windows[frame / 64].push(pairs.pack(pitches, 40, frame % 64))
-  }
+  for (frame, pitches) in notes { windows[frame / 64].push(pack(pitches, 40, frame % 64)) }
 
   sections.of(track, windows)[0]
 }
@@ -28,7 +27,7 @@ test "a section gets through with its threshold of votes, wherever they are" (
     notes = tunes[1].filter(note => 0 <= note.0 - position < 63)
     heard = List.filled_by(threshold, n => {
       (frame, pitches) = notes[n % notes.size]
-      pairs.pack(pitches, rng.between(36, 43), frame - position + rng.below(2))
+      pack(pitches, rng.between(36, 43), frame - position + rng.below(2))
     })
 
     expect made.suspects(heard, none, edit scratch) == [1]
@@ -44,7 +43,7 @@ test "too few votes don't get through, and more than a cell can count do" {
   var scratch = Scratch()
   made = Sieve(all, all.map(folding.fold), [20])
   for count in [0, 19, 20, 256, 512] {
-    expect made.suspects(List.filled(count, pairs.pack(5, 40, 3)), none, edit scratch).is_empty()
+    expect made.suspects(List.filled(count, pack(5, 40, 3)), none, edit scratch).is_empty()
       == (count < 20)
   }
 }
@@ -53,5 +52,5 @@ test "many copies of a track all get through" {
   all = List.filled_by(each(3, 200), track => section_of(track, [(7 * track, 5)]))
   var scratch = Scratch()
   made = Sieve(all, all.map(folding.fold), List.filled(all.size, mesh))
-  expect made.suspects(List.filled(mesh, pairs.pack(5, 40, 3)), none, edit scratch).size == all.size
+  expect made.suspects(List.filled(mesh, pack(5, 40, 3)), none, edit scratch).size == all.size
 }

@@ -4,8 +4,6 @@
 // A real frame is transformed as 256 complex points, with a sample in each of their parts, by four
 // radix-4 passes. Every number is rounded just as in plain_spectrum.tests, whatever stream it's in.
 // Another order of sums, or a fused multiply-add, would change some votes.
-import arrays
-import hint
 import math { tau }
 
 pub const streams = 4
@@ -44,7 +42,7 @@ data Complex { re: Row, im: Row }
 type Four = [Complex; 4]
 
 // A factor that's the same for all streams.
-data Factor { re: [F32; 4], im: [F32; 4] }
+data Factor { re: [F32; 4] = [0.0; 4], im: [F32; 4] = [0.0; 4] }
 
 pub const zero: Row = [0.0; lanes]
 const nothing = Complex { re: zero, im: zero }
@@ -53,21 +51,23 @@ fn angle(step: Int) -> F64 { tau * F64(step) / F64(2 * hop) }
 fn hann(sample: Int) -> F32 { F32(0.5 - 0.5 * angle(sample).cos()) }
 
 fn turns(first: Int, stride: Int) -> Factor {
-  steps = [first, first + stride, first + 2 * stride, first + 3 * stride]
-  Factor {
-    re: arrays.map(steps, step => F32(angle(step).cos())),
-    im: arrays.map(steps, step => F32(-angle(step).sin())),
+  var factor = Factor {}
+  for k in 0..4 {
+    turn = angle(first + k * stride)
+    (factor.re[k], factor.im[k]) = (F32(turn.cos()), F32(-turn.sin()))
   }
+
+  factor
 }
 
 fn powers(first: Int, stride: Int) -> [Factor; 3] {
-  arrays.map([1, 2, 3], power => turns(power * first, power * stride))
+  [turns(first, stride), turns(2 * first, 2 * stride), turns(3 * first, 3 * stride)]
 }
 
 // Part n of a frame is every fourth row of its points, from row n on. `unpacked` leaves each even
 // sample in the top half of a word, and this scales it back exactly.
 const tapers: List<[Factor; 16]> = List.filled_by(4, part => {
-  var factors = [Factor { re: [0.0; 4], im: [0.0; 4] }; 16]
+  var factors = [Factor {}; 16]
   for n, edit factor in factors {
     for k in 0..4 {
       sample = 8 * (4 * n + part) + 2 * k
@@ -91,9 +91,10 @@ const bin_turns: List<Factor> = List.filled_by(36, n => turns(n % 4 * 64 + n / 4
 // Four points of each stream. A word has a point's two samples.
 type Words = [u32; lanes]
 
-// `older` and `newer` are the frame's two hops, in parts.
+// `older` and `newer` are the frame's two hops, in parts. `older` is a List so that the loop over
+// the parts isn't unrolled, which is slower.
 pub type Analyzer {
-  older: [[Complex; 8]; 4] = [[nothing; 8]; 4],
+  older: List<[Complex; 8]> = List.filled(4, [nothing; 8]),
   newer: [[Words; 8]; 4] = [[[0; lanes]; 8]; 4],
   points: [Four; 16] = [[nothing; 4]; 16],
 }
@@ -103,16 +104,12 @@ pub fn Analyzer.new() -> Analyzer { Analyzer {} }
 // Takes each stream's next hop from `bytes`, where they're `spacing` apart, and transforms the
 // frames that end with those. A sine wave of amplitude 1 in the middle of a bin has a magnitude of
 // 256.
-//
-// The passes are kept out of line. Inlined, their factors get spread into rows on the stack, which
-// overflows the cache.
 pub simd fn Analyzer.advance(edit self, bytes: [u8], spacing: Size, edit out: Spectrum) {
   require bytes.size >= (streams - 1) * spacing + hop_bytes
 
-  hint.no_inline()
   load(bytes, spacing, edit @newer)
-  for part in 0..4 {
-    first_passes(edit @older[part], @newer[part], tapers[part], part, edit @points)
+  for part, edit older in @older {
+    first_passes(edit older, @newer[part], tapers[part], part, edit @points)
   }
 
   finish_own_mirrors(@points, edit out)
@@ -165,7 +162,6 @@ simd fn first_passes(
 ) {
   require part < 4
 
-  hint.no_inline()
   var once = [[nothing; 4]; 4]
   for n in 0..4 {
     (a, b) = (tapered(older[n], by[n]), tapered(older[n + 4], by[n + 4]))
@@ -189,7 +185,6 @@ simd fn first_passes(
 simd fn finish_with_mirror(all: [Four; 16], line: Size, edit out: Spectrum) {
   require 0 < line < 8
 
-  hint.no_inline()
   (one, two) = (line - 1, if line == 1 { 8 } else { 17 - line })
   root(edit out[one])
   own = turned_butterfly(all[line], third_turns[line])

@@ -1,7 +1,6 @@
 // Each fingerprint that a recording shares with the library is a vote for a track and the time at
 // which it started. Votes are counted for one window of the recording at a time. The windows are
 // fixed from the recording's start, so the counts don't depend on how it's divided into chunks.
-import hint
 import masks
 import cpu/simd512
 import ./pairs { Pair, window_frames }
@@ -93,7 +92,6 @@ pub simd fn Tally.count(
 
 // Most pairs have a few matches or none, so it's quicker to copy a whole vector than to ask.
 simd fn cast_votes(frames: [sections.Frame], matches: [Matches], edit votes: [u32]) {
-  hint.no_inline()
   simd512.enable()
   var count: Size = 0
   for each in matches {
@@ -115,7 +113,6 @@ simd fn cast_votes(frames: [sections.Frame], matches: [Matches], edit votes: [u3
 simd fn add_up(votes: [u32], edit counts: [u16], edit frames: [u64]) {
   require counts.size == frames.size
 
-  hint.no_inline()
   for vote in votes {
     (place, source) = (u16.wrap(vote), Int(vote >> 16) % window_frames)
     frames[place] = frames_of(counts[place], frames[place]) | (u64(1) << source)
