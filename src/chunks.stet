@@ -12,6 +12,30 @@ import ./votes { Sighting }
 // most frames from one vote of a run to the next.
 pub data Chunk { first: Size, end: Size, total: Size, max_gap: Size }
 
+// Divides a recording of `total` windows into chunks of `step`.
+pub fn divide(total: Size, step: Size, max_gap: Size) -> List<Chunk> {
+  require step > 0
+
+  // The chunks are in order, and have each window of the recording once.
+  claim every window in 0..total { result.any(chunk => chunk.first <= window < chunk.end) }
+  claim every j in 0..result.size {
+    every i in 0..j { result[i].end <= result[j].first }
+  }
+
+  claim every chunk in result {
+    chunk.first < chunk.end <= total and chunk.total == total and chunk.max_gap == max_gap
+  }
+
+  var out = List<Chunk>(), first = 0
+  while first < total {
+    end = min(first + step, total)
+    out.push(Chunk { first, end, total, max_gap })
+    first = end
+  }
+
+  out
+}
+
 // `windows` are those that have been opened, from number `first` on.
 type Follower { counter: Counter = Counter(), first: Size, windows: List<Window> = [] }
 

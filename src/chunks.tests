@@ -3,6 +3,11 @@ import ./helpers { jingle, peaks_of }
 import ./plain { Print }
 import ./sounds
 
+test "the last chunk has what's left" {
+  expect divide(5, 2, 0).map(chunk => (chunk.first, chunk.end)) == [(0, 2), (2, 4), (4, 5)]
+  expect divide(0, 2, 0).is_empty()
+}
+
 // A phrase that comes several times. It may have few notes, and so a low quorum.
 fn any_track(edit rng: random.Rng) -> Print {
   (frames, period, density) = (rng.between(100, 900), rng.between(20, 120), rng.between(1, 4))
@@ -42,8 +47,7 @@ fn compare_with_plain(tracks: [Print], air: Print, step: Size, max_gap: Size) ->
     Index(List.filled_by(tracks.size, n => index.Print(n, tracks[n].frames, tracks[n].windows())))
   heard = air.windows()
   var parts = List<Run>()
-  for first in 0..heard.size by step {
-    chunk = Chunk { first, end: min(first + step, heard.size), total: heard.size, max_gap }
+  for chunk in divide(heard.size, step, max_gap) {
     parts.append(partial_runs(library, chunk, (from, to) => heard[from..to].list()))
   }
 

@@ -61,12 +61,8 @@ pub fn find_plays(library: Library, air: Audio, settings: Settings) -> List<Play
   max_gap = settings.talk_over.ceil_div(hop) + 2 * window_frames
   (total, step) =
     (frames_in(air).ceil_div(window_frames), settings.chunk.ceil_div(hop * window_frames))
-  all = List.filled_by(total.ceil_div(step), n => {
-    Chunk { first: n * step, end: min((n + 1) * step, total), total, max_gap }
-  })
-
   stitcher = cores.fold(
-    all,
+    chunks.divide(total, step, max_gap),
     :in_order,
     Stitcher(known.tracks, max_gap),
     chunk => (scan_chunk(known, air, chunk), chunk.end * window_frames),
