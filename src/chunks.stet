@@ -38,6 +38,7 @@ pub fn divide(total: Size, step: Size, max_gap: Size) -> List<Chunk> {
 
 // `windows` are those that have been opened, from number `first` on.
 type Follower { counter: Counter = Counter(), first: Size, windows: List<Window> = [] }
+  claim every at, window in @windows { window.number == @first + at }
 
 // `hear` has to give the pairs of each window from one up to another.
 pub fn partial_runs<E>(
@@ -45,44 +46,95 @@ pub fn partial_runs<E>(
   chunk: Chunk,
   hear: fn(Size, Size) -> List<List<Pair>> fails E,
 ) -> List<Run> {
+  claim if succeeds {
+    every run in result { runs.is_unbroken(run.sightings, chunk.max_gap) }
+  }
+
+  // A partial run has a seed, and all of its seeds are in its chunk. So no two chunks share one.
+  claim if succeeds {
+    every run in result { is_owned(run, library, chunk) }
+  }
+
   var follower = Follower { first: chunk.first }, out = List<Run>()
-  follower.windows = follower.open(library, chunk.first, hear(chunk.first, chunk.end))
+  follower.windows = follower.open(library, chunk.first, chunk.end, hear)
   for number in chunk.first..chunk.end {
     // A seed that an earlier one led to has had its votes taken by now.
     seeds =
       follower.windows[number - follower.first].sightings.filter(each => library.is_seed(each))
-    for seed in seeds {
-      var trail: List<Sighting> = [seed]
-      while follower.next(library, chunk, trail[trail.size - 1], -1, hear) is some(earlier) {
-        if library.is_seed(earlier) {
-          trail.truncate(1)
-          break
-        }
-
-        trail.push(earlier)
-      }
-
-      trail.reverse()
-      while follower.next(library, chunk, trail[trail.size - 1], 1, hear) is some(later) {
-        if later.window >= chunk.end and library.is_seed(later) { break }
-        trail.push(later)
-      }
-
-      trail.shrink_to_fit()
-      out.push(Run(trail))
-    }
+    for seed in seeds { out.push(follower.follow(library, chunk, seed, hear)) }
   }
 
   out
 }
 
-fn Follower.open(
+spec fn is_owned(run: Run, library: Index, chunk: Chunk) -> Bool {
+  run.sightings.any(each => library.is_seed(each)) and every each in run.sightings {
+    if library.is_seed(each) { chunk.first <= each.window < chunk.end }
+  }
+}
+
+fn Follower.follow<E>(
+  edit self,
+  library: Index,
+  chunk: Chunk,
+  seed: Sighting,
+  hear: fn(Size, Size) -> List<List<Pair>> fails E,
+) -> Run {
+  proved require library.is_seed(seed) and chunk.first <= seed.window < chunk.end
+  claim if succeeds {
+    runs.is_unbroken(result.sightings, chunk.max_gap) and is_owned(result, library, chunk)
+  }
+
+  var trail: List<Sighting> = [seed]
+  while @next(library, chunk, trail[trail.size - 1], -1, hear) is some(earlier) {
+    invariant trail.size > 0 and trail[0] == seed
+    invariant every at in 1..trail.size {
+      leads_to(trail[at], trail[at - 1], chunk) and not library.is_seed(trail[at])
+    }
+
+    if library.is_seed(earlier) {
+      trail.truncate(1)
+      break
+    }
+
+    trail.push(earlier)
+  }
+
+  trail.reverse()
+  while @next(library, chunk, trail[trail.size - 1], 1, hear) is some(later) {
+    invariant trail.has(seed) and trail[trail.size - 1].window >= seed.window
+    invariant every at in 1..trail.size { leads_to(trail[at - 1], trail[at], chunk) }
+    invariant every each in trail {
+      if library.is_seed(each) { chunk.first <= each.window < chunk.end }
+    }
+
+    if later.window >= chunk.end and library.is_seed(later) { break }
+    trail.push(later)
+  }
+
+  trail.shrink_to_fit()
+  proof runs.in_order_by_steps(trail)
+  Run(trail)
+}
+
+fn Follower.open<E>(
   edit self,
   library: Index,
   first: Size,
-  take heard: List<List<Pair>>,
+  end: Size,
+  hear: fn(Size, Size) -> List<List<Pair>> fails E,
 ) -> List<Window> {
-  List.filled_by(heard.size, n => @counter.open(library, first + n, heard[n].take()))
+  claim @first == old @first and @windows.size == old @windows.size
+  claim if succeeds {
+    result.size == end - first and every at, window in result { window.number == first + at }
+  }
+
+  var heard = hear(first, end)
+  List.filled_by(end - first, n => @counter.open(library, first + n, heard[n].take()))
+}
+
+spec fn leads_to(earlier: Sighting, later: Sighting, chunk: Chunk) -> Bool {
+  runs.precedes(earlier, later) and runs.gap(earlier, later) <= chunk.max_gap
 }
 
 // Takes the sighting that comes after another in its run, or before it if `step` is -1.
@@ -94,27 +146,32 @@ fn Follower.next<E>(
   step: Int,
   hear: fn(Size, Size) -> List<List<Pair>> fails E,
 ) -> Sighting? {
+  proved require step == 1 or step == -1
+  claim if succeeds and result is some(found) {
+    if step == 1 { leads_to(from, found, chunk) } else { leads_to(found, from, chunk) }
+  }
+
   (earliest, latest) = (from.first() - chunk.max_gap, from.last() + chunk.max_gap)
   (lowest, end) = (max(earliest, 0) / window_frames, min(latest / window_frames + 1, chunk.total))
   var number = from.window + step
   while lowest <= number < end {
+    invariant if step == 1 { number > from.window } else { number < from.window }
+
     section = try library.section_of(from.candidate, number)
     if number < @first {
       start = max(@first - windows_at_a_time, 0)
-      @windows.replace_range(0, 0, @open(library, start, hear(start, @first)))
+      @windows.replace_range(0, 0, @open(library, start, @first, hear))
       @first = start
     } else if number == @first + @windows.size {
-      @windows.append(
-        @open(library, number, hear(number, min(number + windows_at_a_time, chunk.total)))
-      )
+      @windows.append(@open(library, number, min(number + windows_at_a_time, chunk.total), hear))
     }
 
     edit window = @windows[number - @first]
     @counter.include(library, section, edit window)
     at = window.position_of(from.candidate)
-    if edit window.sightings.get(at) is some(found) and found.candidate == from.candidate {
+    if window.sightings.get(at) is some(found) and found.candidate == from.candidate {
       if found.last() < earliest or latest < found.first() { return none }
-      return replace(edit found, Sighting { ..found, votes: 0 })
+      return window.take_sighting(at)
     }
 
     number += step

@@ -65,12 +65,13 @@ pub fn Index.section_of(self, candidate: Candidate, window: Size) -> Size? {
 // `sightings` has those that aren't outvoted, of the sections that have been `counted`. They go
 // by track, with the latest origin first.
 pub type Window {
-  number: Size,
+  pub readonly number: Size,
   heard: List<Pair>,
   counted: List<Size>,
   winner: Sighting?,
-  pub sightings: List<Sighting> = [],
+  pub readonly sightings: List<Sighting> = [],
 }
+  claim every each in @sightings { each.window == @number }
 
 // What a thread needs to count windows. `on_air` is a guess that saves time and changes no answer.
 pub type Counter {
@@ -84,6 +85,8 @@ pub fn Counter.new() -> Counter { Counter {} }
 
 // Returns a window with all of its seeds.
 pub fn Counter.open(edit self, index: Index, number: Size, take heard: List<Pair>) -> Window {
+  claim result.number == number
+
   var counted = index.sieve.suspects(heard, @on_air, edit @scratch)
   if @on_air is some(section) {
     counted.insert(counted.partition_point(n => n < section), section)
@@ -111,6 +114,13 @@ simd fn Window.not_outvoted(self, edit found: List<Sighting>) -> List<Sighting> 
   found.list()
 }
 
+// Takes a sighting's votes, so that it's no longer a seed.
+pub fn Window.take_sighting(edit self, at: Size) -> Sighting {
+  claim result == (old @sightings)[at] and @number == old @number
+
+  replace(edit @sightings[at], Sighting { ..@sightings[at], votes: 0 })
+}
+
 // Returns where a candidate's sighting is, or would be.
 pub fn Window.position_of(self, candidate: Candidate) -> Size {
   @sightings.partition_point(each => {
@@ -121,6 +131,8 @@ pub fn Window.position_of(self, candidate: Candidate) -> Size {
 
 // Adds a section's sightings to a window, unless it has them.
 pub fn Counter.include(edit self, index: Index, section: Size, edit window: Window) {
+  claim window.number == old window.number
+
   if window.counted.has(section) { return }
 
   window.counted.push(section)

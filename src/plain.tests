@@ -86,10 +86,11 @@ pub fn count_window(prints: [Print], in_window: [Pair], window: Size) -> List<Si
         if (known.gap + 2) / 4 - heard.gap / 4 is not 0..=1 { continue }
         for origin in [heard.frame - known.frame - 1, heard.frame - known.frame] {
           candidate = Candidate { track, origin }
-          empty = Sighting { candidate, window, frames: 0, votes: 0 }
-          edit sighting = found.get_or_insert(candidate, empty)
+          frames = u64(1) << (heard.frame - 64 * window)
+          edit sighting =
+            found.get_or_insert(candidate, Sighting { candidate, window, frames, votes: 0 })
           sighting.votes += 1
-          sighting.frames |= u64(1) << (heard.frame - 64 * window)
+          sighting.frames |= frames
         }
       }
     }

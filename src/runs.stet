@@ -3,12 +3,37 @@
 import ./votes { Candidate, Sighting }
 
 pub type Run { pub readonly sightings: List<Sighting> } where sightings.size > 0
-  // No run mixes two tracks, or two plays of one track.
-  claim every each in @sightings { each.candidate == @sightings[0].candidate }
+  // No run mixes two tracks, or two plays of one track. It's in order, and has no window twice.
+  claim is_in_order(@sightings)
 
-// The sightings have to be in order, and each has to continue the one before.
+pub spec fn is_in_order(sightings: [Sighting]) -> Bool {
+  every j in 0..sightings.size {
+    every i in 0..j { precedes(sightings[i], sightings[j]) }
+  }
+}
+
+pub spec fn precedes(earlier: Sighting, later: Sighting) -> Bool {
+  earlier.candidate == later.candidate and earlier.window < later.window
+}
+
+pub proof fn in_order_by_steps(sightings: [Sighting]) {
+  require every at in 1..sightings.size { precedes(sightings[at - 1], sightings[at]) }
+  claim is_in_order(sightings)
+
+  if sightings.size > 1 { in_order_by_steps(sightings[..sightings.size - 1]) }
+}
+
+// No sighting is more than `max_gap` frames after the one before it.
+pub spec fn is_unbroken(sightings: [Sighting], max_gap: Int) -> Bool {
+  every at in 1..sightings.size { gap(sightings[at - 1], sightings[at]) <= max_gap }
+}
+
+pub spec fn gap(earlier: Sighting, later: Sighting) -> Int { later.first() - earlier.last() }
+
 pub fn Run.new(take sightings: List<Sighting>) -> Run {
-  require sightings.size > 0, sightings.all(each => each.candidate == sightings[0].candidate)
+  require sightings.size > 0
+  proved require is_in_order(sightings)
+  claim result.sightings == old sightings
 
   Run { sightings }
 }
@@ -19,6 +44,18 @@ pub fn Run.votes(self) -> Int { @sightings.sum(each => each.votes) }
 // The frames of its first and last votes.
 pub fn Run.first(self) -> Int { @sightings[0].first() }
 pub fn Run.last(self) -> Int { @sightings[@sightings.size - 1].last() }
+
+fn Run.is_before(self, later: Run) -> Bool {
+  @sightings[@sightings.size - 1].window < later.sightings[0].window
+}
+
+fn Run.extend(edit self, later: Run) {
+  proved require @candidate() == later.candidate() and @is_before(later)
+  claim @sightings == old @sightings + later.sightings
+  claim vote_total(self) == vote_total(old self) + vote_total(later)
+
+  @sightings.extend(later.sightings)
+}
 
 // A replay of a track has another origin, so it never continues the play before it.
 fn continues(earlier: Sighting, later: Sighting, max_gap: Int) -> Bool {
@@ -44,9 +81,15 @@ pub fn join(take parts: List<Run>, max_gap: Int) -> List<Run> {
   for at, part in parts {
     invariant runs.sum(run => vote_total(run)) == parts[..at].sum(each => vote_total(each))
 
+    if runs.last() is some(run)
+        and run.candidate() == part.candidate()
+        and not run.is_before(part) {
+      panic("two partial runs of one candidate overlap")
+    }
+
     if edit runs.last() is some(run)
         and continues(run.sightings[run.sightings.size - 1], part.sightings[0], max_gap) {
-      run.sightings.extend(part.sightings)
+      run.extend(part)
     } else {
       runs.push(part)
     }

@@ -21,11 +21,20 @@ pub data Candidate { track: Size, origin: Int }
 pub Candidate is Ordered
 
 // A candidate's votes in one window. `frames` has a bit for each frame that one came from.
-pub data Sighting { candidate: Candidate, window: Size, frames: u64, votes: Size }
+pub data Sighting { candidate: Candidate, window: Size, frames: u64, votes: Size } where frames != 0
 
 // The frames of its first and last votes, in the recording.
-pub fn Sighting.first(self) -> Int { @window * window_frames + @frames.trailing_zeros() }
-pub fn Sighting.last(self) -> Int { @window * window_frames + @frames.bit_width() - 1 }
+pub fn Sighting.first(self) -> Int {
+  claim @window * window_frames <= result <= @last()
+
+  @window * window_frames + @frames.trailing_zeros()
+}
+
+pub fn Sighting.last(self) -> Int {
+  claim @window * window_frames <= result < (@window + 1) * window_frames
+
+  @window * window_frames + @frames.bit_width() - 1
+}
 
 // Says whether most of the frames that it's seen in are among these.
 pub fn Sighting.is_mostly_in(self, frames: u64) -> Bool {
@@ -58,6 +67,8 @@ pub simd fn Tally.count(
   window: Size,
   edit out: List<Sighting>,
 ) {
+  claim if (old out).all(each => each.window == window) { out.all(each => each.window == window) }
+
   simd512.enable()
   @matches.grow_to(heard.size, Matches {})
   matched = section.look_up(heard, edit @matches[..heard.size])
