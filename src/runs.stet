@@ -57,49 +57,92 @@ fn Run.extend(edit self, later: Run) {
   @sightings.extend(later.sightings)
 }
 
-// A replay of a track has another origin, so it never continues the play before it.
-fn continues(earlier: Sighting, later: Sighting, max_gap: Int) -> Bool {
-  earlier.candidate == later.candidate and later.first() - earlier.last() <= max_gap
-}
-
 // Returns the runs in some sightings. `max_gap` is the most frames from one vote to the next.
 pub fn of(sightings: [Sighting], max_gap: Int) -> List<Run> {
+  claim every run in result { is_unbroken(run.sightings, max_gap) }
+  claim every run in result {
+    every each in run.sightings { sightings.has(each) }
+  }
+
   join(sightings.map(each => Run { sightings: [each] }), max_gap)
 }
 
 // Joins the partial runs of different chunks. They may come in any order.
 pub fn join(take parts: List<Run>, max_gap: Int) -> List<Run> {
-  // No vote is lost or counted twice.
+  // No vote is lost or counted twice, and no sighting is made up.
   claim result.sum(run => vote_total(run)) == (old parts).sum(part => vote_total(part))
+  claim every one: Sighting { is_in_any(one, result) == is_in_any(one, old parts) }
 
-  // Each candidate's runs are together, and no run stops where the next could have carried it on.
-  claim every at in 1..result.size { result[at - 1].candidate() <= result[at].candidate() }
-  claim every at in 1..result.size { is_break(result[at - 1], result[at], max_gap) }
+  // A candidate's runs are together and in order of time, with a long gap between any two.
+  claim are_apart(result, max_gap)
+
+  // Joining puts no long gap inside a run.
+  claim if (old parts).all(part => is_unbroken(part.sightings, max_gap)) {
+    every run in result { is_unbroken(run.sightings, max_gap) }
+  }
 
   parts.sort_by(part => (part.candidate(), part.sightings[0].window))
   var runs = List<Run>()
   for at, part in parts {
     invariant runs.sum(run => vote_total(run)) == parts[..at].sum(each => vote_total(each))
-
-    if runs.last() is some(run)
-        and run.candidate() == part.candidate()
-        and not run.is_before(part) {
-      panic("two partial runs of one candidate overlap")
+    invariant every one: Sighting { is_in_any(one, runs) == is_in_any(one, parts[..at]) }
+    invariant are_apart(runs, max_gap)
+    invariant (runs.size > 0) == (at > 0)
+    invariant if at > 0 { runs[runs.size - 1].candidate() == parts[at - 1].candidate() }
+    invariant if parts.all(each => is_unbroken(each.sightings, max_gap)) {
+      every run in runs { is_unbroken(run.sightings, max_gap) }
     }
 
-    if edit runs.last() is some(run)
-        and continues(run.sightings[run.sightings.size - 1], part.sightings[0], max_gap) {
-      run.extend(part)
-    } else {
-      runs.push(part)
-    }
+    append(edit runs, part, max_gap)
   }
 
   runs
 }
 
+// Adds a part to the last run if it continues that, and otherwise as a run of its own.
+fn append(edit runs: List<Run>, part: Run, max_gap: Int) {
+  proved require are_apart(runs, max_gap)
+  proved require runs.size == 0 or runs[runs.size - 1].candidate() <= part.candidate()
+  claim runs.size > 0 and runs[runs.size - 1].candidate() == part.candidate()
+  claim runs.sum(run => vote_total(run))
+    == (old runs).sum(run => vote_total(run)) + vote_total(part)
+  claim every one: Sighting {
+    is_in_any(one, runs) == (is_in_any(one, old runs) or part.sightings.has(one))
+  }
+
+  claim are_apart(runs, max_gap)
+  claim if is_unbroken(part.sightings, max_gap)
+      and (old runs).all(run => is_unbroken(run.sightings, max_gap)) {
+    every run in runs { is_unbroken(run.sightings, max_gap) }
+  }
+
+  // A replay of a track has another origin, so it never continues the play before it.
+  if edit runs.last() is some(run) and run.candidate() == part.candidate() {
+    if not run.is_before(part) { panic("two partial runs of one candidate overlap") }
+    if part.first() - run.last() <= max_gap {
+      run.extend(part)
+      return
+    }
+  }
+
+  runs.push(part)
+}
+
 spec fn vote_total(run: Run) -> Int { run.sightings.sum(each => each.votes) }
 
+pub spec fn is_in_any(sighting: Sighting, runs: [Run]) -> Bool {
+  any run in runs { run.sightings.has(sighting) }
+}
+
+spec fn are_apart(runs: [Run], max_gap: Int) -> Bool {
+  every j in 0..runs.size {
+    every i in 0..j { is_break(runs[i], runs[j], max_gap) }
+  }
+}
+
 spec fn is_break(earlier: Run, later: Run, max_gap: Int) -> Bool {
-  earlier.candidate() != later.candidate() or later.first() - earlier.last() > max_gap
+  earlier.candidate() < later.candidate()
+    or (earlier.candidate() == later.candidate()
+      and earlier.is_before(later)
+      and later.first() - earlier.last() > max_gap)
 }
