@@ -18,8 +18,29 @@ const lowest_quorum = 12
 pub data Track { frames: Size, pairs: Size }
 
 pub fn Track.quorum(self) -> Int {
+  claim result == votes_needed(self)
+
   possible = @pairs * 2 * window_frames / max(@frames, 2 * window_frames)
   (possible / 2).clamp(lowest_quorum, quorum)
+}
+
+// Two windows are 128 frames, so a track could get twice this many votes in them.
+pub spec fn votes_needed(track: Track) -> Int {
+  claim 12 <= result <= 50
+
+  max(12, min(50, 64 * track.pairs / max(track.frames, 128)))
+}
+
+// One window has the votes that the run's track needs, or two in a row have them between them.
+pub spec fn is_quorate(run: Run, tracks: [Track]) -> Bool {
+  opaque
+
+  track = tracks.get(run.candidate().track) else return false
+  any one in run.sightings {
+    one.votes >= votes_needed(track) or any next in run.sightings {
+      next.window == one.window + 1 and one.votes + next.votes >= votes_needed(track)
+    }
+  }
 }
 
 // A run is whole if its votes come this near to both ends of its track. A vote is dated by its
@@ -37,6 +58,8 @@ data Contender { run: Run, votes: Int, priority: Int }
 
 // A whole run gets half as much again, so that a jingle beats the song that it was taken from.
 fn Contender.new(take run: Run, tracks: [Track]) -> Contender {
+  claim result.run == old run
+
   votes = run.votes()
   Contender { priority: votes * if is_whole(run, tracks) { 3 } else { 2 }, votes, run }
 }
@@ -61,6 +84,8 @@ fn Used.add(edit self, run: Run) {
 }
 
 fn has_quorum(run: Run, tracks: [Track]) -> Bool {
+  claim result == is_quorate(run, tracks)
+
   needed = tracks[run.candidate().track].quorum()
   for at, sighting in run.sightings {
     var votes = Int(sighting.votes)
@@ -76,33 +101,82 @@ fn has_quorum(run: Run, tracks: [Track]) -> Bool {
 
 // Returns the runs that are plays, by track and then by origin. `all` has to be in that order too.
 pub fn plays(take all: List<Run>, tracks: [Track], max_gap: Int) -> List<Run> {
+  // A play has its quorum, from sightings that were really there.
+  claim every play in result { is_quorate(play, tracks) and is_from(play, old all) }
+
+  // And votes that reach a quorum never come to nothing.
+  claim if (old all).any(run => is_quorate(run, tracks)) { result.size > 0 }
+
   all.retain(run => has_quorum(run, tracks))
-  var contenders = without_echoes(all, tracks).map(run => Contender(run, tracks))
+  strongest_first(without_echoes(all, tracks), tracks, max_gap)
+    .sorted_by(run => (run.candidate(), run.first()))
+}
+
+pub spec fn is_from(run: Run, sources: [Run]) -> Bool {
+  every each in run.sightings { runs.is_in_any(each, sources) }
+}
+
+fn strongest_first(all: [Run], tracks: [Track], max_gap: Int) -> List<Run> {
+  proved require every run in all { is_quorate(run, tracks) }
+  claim every play in result { is_quorate(play, tracks) and is_from(play, all) }
+  claim if all.size > 0 { result.size > 0 }
+
+  var contenders = all.map(run => Contender(run, tracks))
   favor_first_of_a_loop(edit contenders, tracks)
 
   var queue = Heap.of(contenders, goes_before), used = Used {}, chosen = List<Run>()
   while queue.pop(goes_before) is some(next) {
+    invariant every each in queue.items() {
+      is_quorate(each.run, tracks) and is_from(each.run, all)
+    }
+
+    invariant every play in chosen { is_quorate(play, tracks) and is_from(play, all) }
+    invariant chosen.size > 0
+      or (used.voted.is_empty() and used.spanned.is_empty() and queue.items().size == all.size)
+
     unused = next.run.sightings.filter(each => not used.has(each))
     if unused.size == next.run.sightings.size {
       used.add(next.run)
       chosen.push(next.run)
     } else {
-      for run in runs.of(unused, max_gap).filter(each => has_quorum(each, tracks)) {
-        queue.push(Contender(run, tracks), goes_before)
+      for rest in contenders_in(unused, tracks, max_gap) {
+        invariant every each in queue.items() {
+          is_quorate(each.run, tracks) and is_from(each.run, all)
+        }
+
+        queue.push(rest, goes_before)
       }
     }
   }
 
-  chosen.sorted_by(run => (run.candidate(), run.first()))
+  chosen
+}
+
+fn contenders_in(sightings: [Sighting], tracks: [Track], max_gap: Int) -> List<Contender> {
+  claim every each in result { is_quorate(each.run, tracks) }
+  claim every each in result {
+    every one in each.run.sightings { sightings.has(one) }
+  }
+
+  runs.of(sightings, max_gap)
+    .filter(run => has_quorum(run, tracks))
+    .map(run => Contender(run, tracks))
 }
 
 // With luck, an echo has more votes than the real play. But the real one is heard wherever the echo
 // is, and for longer. So a run is dropped if it's inside a longer one of its track, whose votes are
 // comparably dense.
 fn without_echoes(all: [Run], tracks: [Track]) -> List<Run> {
+  claim every run in result { all.has(run) }
+  claim if all.size > 0 { result.size > 0 }
+
   outlines = all.map(Outline.of)
   var kept = List<Run>()
   for at, run in all {
+    // The run that's heard for longest is no echo.
+    invariant kept.size > 0
+      or every done in outlines[..at] { outlines.any(other => other.heard > done.heard) }
+
     // Runs of a track can only overlap if their origins are less than its length apart.
     Candidate { track, origin } = run.candidate()
     (from, to) = (origin - tracks[track].frames, origin + tracks[track].frames)
@@ -111,7 +185,16 @@ fn without_echoes(all: [Run], tracks: [Track]) -> List<Run> {
     if not outlines[low..high].any(other => outlines[at].is_echo_of(other)) { kept.push(run) }
   }
 
+  proof one_is_longest(outlines)
   kept
+}
+
+proof fn one_is_longest(outlines: [Outline]) {
+  claim outlines.size == 0 or any longest in outlines {
+    every other in outlines { other.heard <= longest.heard }
+  }
+
+  if outlines.size > 0 { one_is_longest(outlines[1..]) }
 }
 
 // `heard` counts the half seconds that have a vote.
@@ -138,6 +221,9 @@ fn goes_before(a: Contender, b: Contender) -> Bool {
 // third play. To take that first would leave two halves. So where whole runs of one track overlap,
 // and have comparable votes, the earlier goes first.
 fn favor_first_of_a_loop(edit contenders: [Contender], tracks: [Track]) {
+  claim contenders.size == old contenders.size
+  claim every at, each in contenders { each.run == (old contenders)[at].run }
+
   whole =
     List.filled_by(contenders.size, at => at).filter(at => is_whole(contenders[at].run, tracks))
 
