@@ -43,6 +43,12 @@ pub spec fn is_quorate(run: Run, tracks: [Track]) -> Bool {
   }
 }
 
+pub proof fn quorum_is_in_total(run: Run, tracks: [Track]) {
+  require is_quorate(run, tracks)
+  claim tracks.get(run.candidate().track) is some(track)
+    and runs.vote_total(run) >= votes_needed(track)
+}
+
 // A run is whole if its votes come this near to both ends of its track. A vote is dated by its
 // pair's first peak, so the votes stop well before the end.
 const head_frames = 32
@@ -50,6 +56,22 @@ const tail_frames = reach
 
 // Runs with more than this between them have no bearing on each other, even as echoes or in a loop.
 pub const independent_frames = max(window_frames, head_frames + tail_frames)
+
+pub proof fn far_runs_are_independent(earlier: Run, later: Run, tracks: [Track]) {
+  require later.first() - earlier.last() > independent_frames
+  require earlier.candidate().track < tracks.size and later.candidate().track < tracks.size
+
+  // They have no window in common, so neither uses up the other's moments.
+  claim earlier.last() / window_frames < later.first() / window_frames
+  claim not Outline.of(earlier).is_echo_of(Outline.of(later))
+  claim not Outline.of(later).is_echo_of(Outline.of(earlier))
+
+  // If both are whole, the later begins after the earlier's track is over, so they're no loop.
+  claim if is_whole(earlier, tracks) and is_whole(later, tracks) {
+    later.candidate().origin - earlier.candidate().origin
+      >= tracks[earlier.candidate().track].frames
+  }
+}
 
 // The same audio gets up to this many times the votes if its frames line up with the track's.
 const luck = 2

@@ -35,6 +35,8 @@ const votes_for_a_part = choice.quorum
 pub data Chosen { clearest: Sighting, votes: Int, first: Int, last: Int, early: Int, late: Int }
 
 pub fn Chosen.of(run: Run) -> Chosen {
+  claim result.clearest.candidate == run.candidate() and result.votes == runs.vote_total(run)
+
   clearest = run.sightings.max_by(each => each.votes) else panic("a run has a sighting")
   strong = run.sightings.filter(each => 2 * each.votes >= min(clearest.votes, choice.quorum))
   (early, late) = (strong[0].last(), strong[strong.size - 1].first())

@@ -128,7 +128,7 @@ fn append(edit runs: List<Run>, part: Run, max_gap: Int) {
   runs.push(part)
 }
 
-spec fn vote_total(run: Run) -> Int { run.sightings.sum(each => each.votes) }
+pub spec fn vote_total(run: Run) -> Int { run.sightings.sum(each => each.votes) }
 
 pub spec fn is_in_any(sighting: Sighting, runs: [Run]) -> Bool {
   any run in runs { run.sightings.has(sighting) }
