@@ -8,7 +8,7 @@ import ./waveform
 
 // A track was on air from sample `start` of the recording up to `end`. Its first sample aired at
 // `origin`, or would have, and its last would end at `full_end`.
-pub data Play { track: Size, origin: Int, full_end: Int, start: Size, end: Size, votes: Int }
+pub data Play { track: Size, origin: Int, full_end: Int, start: Size, end: Size, votes: Size }
   where start < end
 
 // How many of the track's samples didn't air.
@@ -94,28 +94,54 @@ pub fn measure(run: Chosen, air: Audio, track: Audio, patience: Int) -> Play? {
 // of an echo can grow to cover the real play, so of two plays that mostly coincide, one is dropped.
 pub fn in_order(take all: List<Play>) -> List<Play> {
   all.sort_by(play => (play.track, play.start))
-  var out = List<Play>()
+  var over = List<Play>(), on_air = List<Play>()
   for play in all {
-    if edit out.last() is some(last) and is_same_play(last, play) {
-      last = Play { ..last, end: max(last.end, play.end), votes: last.votes + play.votes }
-    } else if edit out.last() is some(last) and mostly_coincide(last, play) {
-      if play.votes > last.votes { last = play }
-    } else {
-      out.push(play)
-    }
+    retire(edit over, edit on_air, play)
+    add(edit on_air, play)
   }
 
-  out.sorted_by(play => play.start)
+  (over + on_air).sorted_by(play => play.start)
 }
 
-fn is_same_play(earlier: Play, later: Play) -> Bool {
-  earlier.track == later.track
-    and (earlier.origin - later.origin).abs() <= hop
-    and later.start <= earlier.end
+// Sets aside the plays that neither this one nor a later one can touch.
+fn retire(edit over: List<Play>, edit on_air: List<Play>, play: Play) {
+  over.append(on_air.filter(each => each.is_over_by(play)))
+  on_air.retain(each => not each.is_over_by(play))
 }
 
-fn mostly_coincide(earlier: Play, later: Play) -> Bool {
-  shared = min(earlier.end, later.end) - later.start
-  earlier.track == later.track
-    and 2 * shared > min(earlier.end - earlier.start, later.end - later.start)
+fn Play.is_over_by(self, later: Play) -> Bool {
+  @track < later.track or (@track == later.track and @end < later.start)
+}
+
+// What two plays turn into may in turn be one with a third.
+fn add(edit on_air: List<Play>, play: Play) {
+  var next = copy play
+  while on_air.find_last_where(other => is_same_play(other, next) or mostly_coincide(other, next))
+      is some(at) {
+    next = combined(on_air.remove(at), next)
+  }
+
+  on_air.push(next)
+}
+
+fn combined(a: Play, b: Play) -> Play {
+  (earlier, later) = if a.start <= b.start { (a, b) } else { (b, a) }
+  if is_same_play(a, b) {
+    Play { ..earlier, end: max(a.end, b.end), votes: a.votes + b.votes }
+  } else if later.votes > earlier.votes {
+    later
+  } else {
+    earlier
+  }
+}
+
+// How many samples both plays have. It's negative if there's a gap between them.
+fn shared(a: Play, b: Play) -> Int { min(a.end, b.end) - max(a.start, b.start) }
+
+fn is_same_play(a: Play, b: Play) -> Bool {
+  a.track == b.track and (a.origin - b.origin).abs() <= hop and shared(a, b) >= 0
+}
+
+fn mostly_coincide(a: Play, b: Play) -> Bool {
+  a.track == b.track and 2 * shared(a, b) > min(a.end - a.start, b.end - b.start)
 }

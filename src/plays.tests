@@ -18,3 +18,15 @@ test "of two plays of a track that mostly coincide, the stronger stays" {
   expect in_order([Play { ..first, votes: 5 }, second]) == [Play { ..first, votes: 5 }]
   expect in_order([first, Play { ..second, votes: 5 }]) == [Play { ..second, votes: 5 }]
 }
+
+test "a play that takes another's place is compared with the one before that" {
+  (first, second) = (play(0, 0, 0, 9000), play(0, 6000, 6000, 15_000))
+  inside = Play { ..play(0, 3000, 7000, 9000), votes: 5 }
+  expect in_order([Play { ..first, votes: 9 }, second, inside]) == [Play { ..first, votes: 9 }]
+}
+
+test "the parts of one play become one, even with an echo between them" {
+  echo = play(0, 2000, 4000, 6000)
+  second = Play { ..play(0, 0, each(4500, 5000), 9000), votes: 5 }
+  expect in_order([play(0, 0, 0, 5000), echo, second]) == [Play { ..play(0, 0, 0, 9000), votes: 6 }]
+}
