@@ -93,18 +93,101 @@ pub fn measure(run: Chosen, air: Audio, track: Audio, patience: Int) -> Play? {
 // hid the track's pitches for long but not its waveform. Those become one. And in a loop, a scrap
 // of an echo can grow to cover the real play, so of two plays that mostly coincide, one is dropped.
 pub fn in_order(take all: List<Play>) -> List<Play> {
-  all.sort_by(play => (play.track, play.start))
-  var over = List<Play>(), on_air = List<Play>()
-  for play in all {
-    retire(edit over, edit on_air, play)
-    add(edit on_air, play)
+  claim result.is_sorted_by(play => play.start)
+  claim has_no_double(result)
+
+  // A play that stands apart from the others, as a back-to-back one does, is kept with its edges.
+  claim every one in old all {
+    if stands_apart(one, old all) { has_one_like(one, result) }
   }
 
-  (over + on_air).sorted_by(play => play.start)
+  claim every play in result { is_made_from(play, old all) }
+
+  all.sort_by(play => (play.track, play.start))
+  var over = List<Play>(), on_air = List<Play>()
+  for at, play in all {
+    invariant has_no_double(over) and has_no_double(on_air) and have_no_double(over, on_air)
+    invariant every each in over { is_made_from(each, all) }
+    invariant every each in on_air { is_made_from(each, all) }
+    invariant every each in over { at > 0 and each.is_over_by(all[at - 1]) }
+    invariant every each in on_air { at > 0 and each.is_on_at(all[at - 1]) }
+    invariant every one in all {
+      if stands_apart(one, all) { stands_apart(one, on_air) }
+    }
+
+    invariant every one in all[..at] {
+      if stands_apart(one, all) { has_one_like(one, over) or has_one_like(one, on_air) }
+    }
+
+    retire(edit over, edit on_air, play)
+    add(edit on_air, play, proof_only(over), proof_only(all))
+  }
+
+  kept = over + on_air
+  prove has_no_double(kept)
+  kept.sorted_by(play => play.start)
+}
+
+// Two plays of a track are doubles if they're in step and they meet, or if most of one is in the
+// other.
+spec fn are_doubles(a: Play, b: Play) -> Bool {
+  a.track == b.track
+    and if are_in_step(a, b) { overlap(a, b) >= 0 } else { 2 * overlap(a, b) > shorter(a, b) }
+}
+
+spec fn are_in_step(a: Play, b: Play) -> Bool { -256 <= a.origin - b.origin <= 256 }
+spec fn overlap(a: Play, b: Play) -> Int { min(a.end, b.end) - max(a.start, b.start) }
+spec fn shorter(a: Play, b: Play) -> Int { min(a.end - a.start, b.end - b.start) }
+
+pub spec fn has_no_double(all: [Play]) -> Bool {
+  every j in 0..all.size {
+    every i in 0..j { not are_doubles(all[i], all[j]) }
+  }
+}
+
+spec fn have_no_double(some_plays: [Play], others: [Play]) -> Bool {
+  every a in some_plays {
+    every b in others { not are_doubles(a, b) }
+  }
+}
+
+spec fn stands_apart(one: Play, all: [Play]) -> Bool {
+  every other in all { is_like(other, one) or are_separate(other, one) }
+}
+
+spec fn are_separate(a: Play, b: Play) -> Bool {
+  a.track != b.track or (not are_in_step(a, b) and 2 * overlap(a, b) < shorter(a, b))
+}
+
+spec fn is_like(a: Play, b: Play) -> Bool { begin_alike(a, b) and a.end == b.end }
+spec fn has_one_like(one: Play, all: [Play]) -> Bool { all.any(play => is_like(play, one)) }
+
+spec fn begin_alike(a: Play, b: Play) -> Bool {
+  a.track == b.track and a.origin == b.origin and a.full_end == b.full_end and a.start == b.start
+}
+
+// It begins as one of them does, with at least its votes, and ends where one of its track does.
+pub spec fn is_made_from(play: Play, all: [Play]) -> Bool {
+  all.any(each => begin_alike(each, play) and each.votes <= play.votes)
+    and all.any(each => each.track == play.track and each.end == play.end)
+}
+
+spec fn Play.is_on_at(self, later: Play) -> Bool {
+  @track == later.track and @start <= later.start <= @end
 }
 
 // Sets aside the plays that neither this one nor a later one can touch.
 fn retire(edit over: List<Play>, edit on_air: List<Play>, play: Play) {
+  proved require has_no_double(over) and has_no_double(on_air) and have_no_double(over, on_air)
+  claim has_no_double(over) and has_no_double(on_air) and have_no_double(over, on_air)
+  claim every each in over {
+    (old over).has(each) or ((old on_air).has(each) and each.is_over_by(play))
+  }
+
+  claim every each in on_air { (old on_air).has(each) and not each.is_over_by(play) }
+  claim every each in old over { over.has(each) }
+  claim every each in old on_air { over.has(each) or on_air.has(each) }
+
   over.append(on_air.filter(each => each.is_over_by(play)))
   on_air.retain(each => not each.is_over_by(play))
 }
@@ -114,10 +197,41 @@ fn Play.is_over_by(self, later: Play) -> Bool {
 }
 
 // What two plays turn into may in turn be one with a third.
-fn add(edit on_air: List<Play>, play: Play) {
+fn add(
+  edit on_air: List<Play>,
+  play: Play,
+  over: ProofOnly<List<Play>>,
+  all: ProofOnly<List<Play>>,
+) {
+  proved require all.has(play) and has_no_double(on_air) and have_no_double(over, on_air)
+  proved require every each in over { each.is_over_by(play) }
+  proved require every each in on_air { each.is_on_at(play) and is_made_from(each, all) }
+  claim has_no_double(on_air) and have_no_double(over, on_air)
+  claim every each in on_air { each.is_on_at(play) and is_made_from(each, all) }
+  claim every one in all {
+    if stands_apart(one, all) and stands_apart(one, old on_air) {
+      stands_apart(one, on_air)
+        and if is_like(play, one) or has_one_like(one, old on_air) { has_one_like(one, on_air) }
+    }
+  }
+
   var next = copy play
   while on_air.find_last_where(other => is_same_play(other, next) or mostly_coincide(other, next))
       is some(at) {
+    invariant has_no_double(on_air) and have_no_double(over, on_air)
+    invariant every each in over { not are_doubles(each, next) }
+    invariant every each in on_air { each.is_on_at(play) and is_made_from(each, all) }
+    invariant next.is_on_at(play) and is_made_from(next, all)
+    invariant every one in all {
+      if stands_apart(one, all) and stands_apart(one, old on_air) {
+        stands_apart(one, on_air)
+          and (is_like(next, one) or are_separate(next, one))
+          and if is_like(play, one) or has_one_like(one, old on_air) {
+            is_like(next, one) or has_one_like(one, on_air)
+          }
+      }
+    }
+
     next = combined(on_air.remove(at), next)
   }
 
