@@ -46,6 +46,15 @@ pub fn Chosen.of(run: Run) -> Chosen {
 // Returns none if the run is too doubtful. `patience` is for how many samples the track may be lost
 // under a voice.
 pub fn measure(run: Chosen, air: Audio, track: Audio, patience: Int) -> Play? {
+  claim if succeeds and result is some(play) {
+    play.track == run.clearest.candidate.track and play.votes == run.votes and play.end <= air.size
+  }
+
+  // With under 50 votes, it's only a play if all that was recorded of the track is there.
+  claim if succeeds and result is some(play) and play.votes < 50 {
+    play.start == max(play.origin, 0) and play.end == min(play.full_end, air.size)
+  }
+
   clearest = run.clearest
   guess = clearest.candidate.origin * hop + hop / 2
   (from, to) = ((clearest.first() - 1) * hop, (clearest.last() + 2) * hop)

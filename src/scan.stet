@@ -7,7 +7,7 @@ import io
 import ./chunks { Chunk }
 import ./index { Index, Print }
 import ./peaks { Peak }
-import ./plays { Play }
+import ./plays { Chosen, Play }
 import ./pairs { reach, window_frames }
 import ./runs { Run }
 import ./spectrum { hop }
@@ -52,8 +52,17 @@ fn scan_chunk(known: Index, air: Audio, chunk: Chunk) -> List<Run> {
   })
 }
 
-// Returns the plays in order of their starts.
-pub fn find_plays(library: Library, air: Audio, settings: Settings) -> List<Play> {
+// Returns the plays in order of their starts. They can't depend on the time or on chance.
+pub fn find_plays(library: Library, air: Audio, settings: Settings) -> List<Play>
+    uses files, tasks {
+  claim if succeeds {
+    result.is_sorted_by(play => play.start) and plays.has_no_double(result)
+  }
+
+  claim if succeeds {
+    every play in result { play.end <= air.size and play.votes >= 12 }
+  }
+
   numbers = List.filled_by(library.files.size, n => n)
   known = Index(cores.map(numbers, n => fingerprint(n, library.audio(library.files[n]))))
 
@@ -69,10 +78,19 @@ pub fn find_plays(library: Library, air: Audio, settings: Settings) -> List<Play
     (edit so_far, take found) => so_far.add(found.0, found.1),
   )
 
-  measured = cores.map(stitcher.finish(), run => {
+  plays.in_order(measure_all(stitcher.finish(), library, air, max_gap * hop))
+}
+
+fn measure_all(chosen: [Chosen], library: Library, air: Audio, patience: Int) -> List<Play> {
+  proved require every run in chosen { run.votes >= 12 }
+  claim if succeeds {
+    every play in result { play.end <= air.size and play.votes >= 12 }
+  }
+
+  measured = cores.map(chosen, run => {
     track = library.audio(library.files[run.clearest.candidate.track])
-    plays.measure(run, air, track, max_gap * hop)
+    plays.measure(run, air, track, patience)
   })
 
-  plays.in_order(measured.filter_map(play => play))
+  measured.filter_map(play => play)
 }

@@ -131,6 +131,7 @@ pub fn extent<E>(
   track: fn(Size, Size) -> List<i16> fails E,
 ) -> Size {
   require fitted.share > 0.0
+  claim if succeeds { result <= size }
 
   var evidence = Evidence {}
   for from in 0..size by read_size {
@@ -167,6 +168,7 @@ simd fn Evidence.follow(
   patience: Int,
 ) -> Bool {
   require air.size == track.size
+  claim @size <= max(old @size, done + air.size)
 
   for from in 0..air.size by block_size {
     to = min(from + block_size, air.size)
