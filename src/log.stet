@@ -60,6 +60,16 @@ spec fn is_checked(row: Row, tolerance: Int) -> Bool {
   }
 }
 
+// An item with no play is missed if it was due before the recording's end, and otherwise
+// unrecorded.
+spec fn is_judged(row: Row, size: Int) -> Bool {
+  match row {
+    :missed(item) => item.time < size
+    :unrecorded(item) => item.time >= size
+    else => true
+  }
+}
+
 // Returns a row for each play, and one for each item that has no play. `proposed` has the position
 // of each play's item.
 fn against_plan(
@@ -80,7 +90,9 @@ fn against_plan(
     result.count(row => row.item() == item) == items.count(each => each == item)
   }
 
-  claim every row in result { is_checked(row, tolerance) and row is not :unknown(_) }
+  claim every row in result {
+    is_checked(row, tolerance) and is_judged(row, size) and row is not :unknown(_)
+  }
 
   var out = List<Row>(), waiting = List<Item?>()
   for item in items { waiting.push(item) }
@@ -140,17 +152,25 @@ pub fn rows(all: [Play], planned: List<Item>?, tolerance: Size, size: Size) -> L
   }
 
   claim if planned is not none {
-    every row in result { is_checked(row, tolerance) }
+    every row in result { is_checked(row, tolerance) and is_judged(row, size) }
   }
 
-  // Each gap of half a second is marked unknown, and no moment of a play is.
+  // Without a plan, nothing is marked extra or missed.
+  claim if planned is none {
+    every row in result { row is :aired(_) | :unknown(_) }
+  }
+
+  claim result.is_sorted_by(row => row.time())
+
+  // Each gap of half a second is marked unknown, and no shorter one or moment of a play is.
   claim every gap in gaps(all, size) {
     if gap.end - gap.start >= 4000 { result.has(:unknown(gap)) }
   }
 
   claim every row in result {
     if row is :unknown(gap) {
-      every play in all { play.end <= gap.start or gap.end <= play.start }
+      gap.end - gap.start >= 4000
+        and every play in all { play.end <= gap.start or gap.end <= play.start }
     }
   }
 
@@ -187,6 +207,15 @@ fn Row.item(self) -> Item? {
 }
 
 fn Row.time(self) -> Int {
+  // A row goes by when it aired, or else by when it was planned.
+  claim if @play() is some(play) {
+    result == play.start
+  } else if @item() is some(item) {
+    result == item.time
+  } else {
+    self is :unknown(stretch) and result == stretch.start
+  }
+
   match self {
     :aired(play) | :planned(play, _) | :extra(play) => play.start
     :missed(item) | :unrecorded(item) => item.time
@@ -204,6 +233,9 @@ fn Row.status(self) -> Status {
   }
 
   claim (result is :extra | :extra_shortened) == (self is :extra(_))
+  claim (result == :missed) == (self is :missed(_))
+  claim (result == :unrecorded) == (self is :unrecorded(_))
+  claim (result == :unknown) == (self is :unknown(_))
 
   match self {
     :aired(play) | :planned(play, _) => if play.is_shortened() { :shortened } else { :ok }
@@ -235,6 +267,22 @@ fn Line.set_span(edit self, start: Size, end: Size) {
 }
 
 fn Row.line(self, names: [Text]) -> Line {
+  claim result.status == @status().name
+
+  // A play's line has its track and its samples, and an unknown stretch's has no track.
+  claim if @play() is some(play) {
+    result.track == names[play.track]
+      and result.start_sample == play.start
+      and result.end_sample == play.end
+  } else if @item() is some(item) {
+    result.track == names[item.track] and result.start_sample is none
+  } else {
+    self is :unknown(stretch)
+      and result.track is none
+      and result.start_sample == stretch.start
+      and result.end_sample == stretch.end
+  }
+
   var line = Line { status: @status().name }
   if self is :unknown(stretch) { line.set_span(stretch.start, stretch.end) }
   if @item() is some(item) {
