@@ -140,6 +140,9 @@ fn unchecked(all: [Play]) -> List<Row> {
 // Returns the log of a recording of `size` samples, in order of time. The plays and the plan's
 // items have to be in that order too.
 pub fn rows(all: [Play], planned: List<Item>?, tolerance: Size, size: Size) -> List<Row> {
+  proved require all.is_sorted_by(play => play.start)
+  proved require if planned is some(items) { items.is_sorted_by(item => item.time) }
+
   // The log has each play once, and each of the plan's items once.
   claim every play: Play {
     result.count(row => row.play() == play) == all.count(each => each == play)

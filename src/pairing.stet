@@ -3,6 +3,8 @@
 // To give each item the nearest play, or the first that's near enough, can report a miss and an
 // extra play where the station only ran late, or blame the wrong play. So this finds the best
 // pairing of all: the most pairs, then the most whole plays, and then the least distance in time.
+part pairing_proofs
+
 import ./plan { Item }
 import ./plays { Play }
 
@@ -15,47 +17,275 @@ data Link { item: Size, play: Size, previous: Size, score: Score }
 // Returns the position of each play's item, or none for an extra play. Both lists are in order of
 // time, and a play may start up to `tolerance` samples from its item's time.
 pub fn best(items: [Item], all: [Play], tolerance: Size) -> List<Size?> {
+  proved require items.is_sorted_by(item => item.time) and all.is_sorted_by(play => play.start)
+
+  claim is_assignment(result, items, all, tolerance)
+
+  // No other way of pairing them has more pairs.
+  claim every other: List<Size?> {
+    if is_assignment(other, items, all, tolerance) { paired(other) <= paired(result) }
+  }
+
   var item_of = List<Size?>.filled(all.size, none)
-  plays_of = positions(all.size).group_by(at => all[at].track)
-  for track, planned in positions(items.size).group_by(at => items[at].track) {
-    aired = plays_of.get(track) else continue
-    times = planned.map(at => items[at].time)
-    for (item, play) in best_for_track(times, aired.map(at => all[at]), tolerance) {
-      item_of[aired[play]] = planned[item]
+  items_of = by_track(items.map(item => item.track))
+  plays_of = by_track(all.map(play => play.track))
+  spec var done = SpecSet<Size>()
+  for track, aired in plays_of {
+    invariant is_assignment(item_of, items, all, tolerance)
+    invariant every play in all { done.has(play.track) == not _rest.has(play.track) }
+    invariant every at, play in all { done.has(play.track) or item_of[at] is none }
+    invariant every other: List<Size?> {
+      if is_assignment(other, items, all, tolerance) {
+        paired_in(other, all, done) <= paired(item_of)
+      }
     }
+
+    planned: List<Size> = items_of.get(track) else []
+    prove are_of_track(planned, aired, items, all, track)
+    prove not done.has(track) by { prove all[aired[0]].track == track }
+    pair_track(edit item_of, planned, aired, items, all, tolerance, proof_only(track))
+    prove every other: List<Size?> {
+      if is_assignment(other, items, all, tolerance) {
+        paired_in(other, all, done.with_key(track)) <= paired(item_of)
+      }
+    } by {
+      one_more_track(other, planned, aired, items, all, tolerance, track, done)
+    }
+
+    spec done = done.with_key(track)
+  }
+
+  prove every other: List<Size?> {
+    if is_assignment(other, items, all, tolerance) { paired_in(other, all, done) == paired(other) }
+  } by {
+    all_tracks(other, all, done)
   }
 
   item_of
 }
 
-fn positions(count: Size) -> List<Size> { List.filled_by(count, at => at) }
+// Each play has no item, or one of its own that it fits.
+pub spec fn is_assignment(item_of: [Size?], items: [Item], all: [Play], tolerance: Int) -> Bool {
+  item_of.size == all.size
+    and (every at, choice in item_of {
+      if choice is some(item) { item < items.size and fits(items[item], all[at], tolerance) }
+    })
+    and every j in 0..item_of.size {
+      every i in 0..j { item_of[i] is none or item_of[i] != item_of[j] }
+    }
+}
+
+pub spec fn fits(item: Item, play: Play, tolerance: Int) -> Bool {
+  item.track == play.track and is_near(item.time, play, tolerance)
+}
+
+pub spec fn paired(item_of: [Size?]) -> Int { item_of.count(choice => choice is not none) }
+
+// `planned` and `aired` are the positions of one track's items and plays.
+fn pair_track(
+  edit item_of: [Size?],
+  planned: [Size],
+  aired: [Size],
+  items: [Item],
+  all: [Play],
+  tolerance: Size,
+  track: ProofOnly<Size>,
+) {
+  proved require items.is_sorted_by(item => item.time) and all.is_sorted_by(play => play.start)
+  proved require are_of_track(planned, aired, items, all, track)
+  proved require is_assignment(item_of, items, all, tolerance)
+  proved require every at, play in all { play.track != track or item_of[at] is none }
+  claim is_assignment(item_of, items, all, tolerance)
+  claim every at, play in all { play.track == track or item_of[at] == (old item_of)[at] }
+  claim paired(item_of) >= paired(old item_of) + most_for(planned, aired, items, all, tolerance)
+
+  proof track_is_in_order(planned, aired, items, all, track)
+  pairs = best_for_track(planned.map(at => items[at].time), aired.map(at => all[at]), tolerance)
+  for n, (item, play) in pairs {
+    invariant is_assignment(item_of, items, all, tolerance)
+      and paired(item_of) == paired(old item_of) + n
+    invariant every at, each in all { each.track == track or item_of[at] == (old item_of)[at] }
+    invariant every pair in pairs[n..] {
+      item_of[aired[pair.1]] is none and not item_of.has(planned[pair.0])
+    }
+
+    item_of[aired[play]] = planned[item]
+  }
+}
+
+// Returns the positions at which each track comes.
+fn by_track(tracks: [Size]) -> Map<Size, List<Size>> {
+  claim every track in tracks { result.has(track) }
+  claim every track, group in result { group.size > 0 and is_group(group, tracks, track) }
+
+  positions: List<Size> = List.filled_by(tracks.size, at => at)
+  groups = positions.group_by(at => tracks[at])
+  prove every at, track in tracks { positions[at] == at and groups.has(track) }
+  prove every track, group in groups { is_group(group, tracks, track) } by {
+    filtered_is_group(positions, tracks, track)
+  }
+
+  groups
+}
+
+spec fn is_near(time: Int, play: Play, tolerance: Int) -> Bool {
+  time - tolerance <= play.start <= time + tolerance
+}
+
+// Each pair is the position of a time and of a play that's near it, and no two share either.
+spec fn is_pairing(pairs: [(Size, Size)], times: [Size], aired: [Play], tolerance: Int) -> Bool {
+  (every pair in pairs {
+    pair.0 < times.size and pair.1 < aired.size and is_near(times[pair.0], aired[pair.1], tolerance)
+  })
+    and every j in 0..pairs.size {
+      every i in 0..j { pairs[i].0 != pairs[j].0 and pairs[i].1 != pairs[j].1 }
+    }
+}
 
 // Pairs never need to cross, so this extends the best pairings one item at a time. `best_of[n]` is
 // the best so far that uses only the first n plays.
 fn best_for_track(times: [Size], aired: [Play], tolerance: Size) -> List<(Size, Size)> {
+  proved require are_in_order(times, aired)
+  claim is_pairing(result, times, aired, tolerance)
+
+  // With `none_has_more`, this says that no pairing has more pairs.
+  claim result.size >= most_pairs(times, aired, tolerance, times.size, aired.size)
+
   var links: List<Link> = [Link { item: 0, play: 0, previous: 0, score: Score {} }]
   var best_of: List<Size> = [0]
   for item, time in times {
-    low = aired.partition_point(play => play.start < time - tolerance)
-    high = aired.partition_point(play => play.start <= time + tolerance)
-    best_of.grow_to(high + 1, best_of[best_of.size - 1])
-
-    // Going backward, this only extends pairings that don't have the item yet.
-    for play in reverse low..high {
-      score = links[best_of[play]].score.with_pair(time, aired[play])
-      if score > links[best_of[play + 1]].score {
-        links.push(Link { item, play, previous: best_of[play], score })
-        best_of[play + 1] = links.size - 1
-      }
+    invariant are_linked(links, times, aired, tolerance)
+      and is_table(best_of, links, item)
+      and is_rising(best_of, links)
+    invariant best_of.size <= aired.size + 1
+    invariant best_of.size == 1
+      or (item > 0 and aired[best_of.size - 2].start <= times[item - 1] + tolerance)
+    invariant every n in 0..=aired.size {
+      pairs_in(best_of, links, n) >= most_pairs(times, aired, tolerance, item, n)
     }
 
-    for n in low..high {
-      if links[best_of[n]].score > links[best_of[n + 1]].score { best_of[n + 1] = best_of[n] }
+    low = aired.partition_point(play => play.start < time - tolerance)
+    high = aired.partition_point(play => play.start <= time + tolerance)
+    prove every n in 0..aired.size { is_near(time, aired[n], tolerance) == (low <= n < high) }
+    prove best_of.size <= high + 1 and low <= high
+    spec before = range_list(0, aired.size + 1).map(n => pairs_in(best_of, links, n))
+    best_of.grow_to(high + 1, best_of[best_of.size - 1])
+    prove every n in 0..=aired.size { pairs_in(best_of, links, n) == before[n] }
+    prove is_table(best_of, links, item) and is_rising(best_of, links)
+    extend(edit best_of, edit links, item, low, times, aired, proof_only(tolerance))
+    carry_forward(edit best_of, links, low, proof_only(item + 1))
+    spec after = range_list(0, aired.size + 1).map(n => pairs_in(best_of, links, n))
+    prove every n in 0..=aired.size { after[n] >= before[n] }
+    prove every n in low..high { after[n + 1] > before[n] }
+    prove every n in 0..aired.size { after[n] <= after[n + 1] }
+    prove every n in 0..=aired.size {
+      after[n] >= most_pairs(times, aired, tolerance, item + 1, n)
+    } by {
+      next_row(before, after, times, aired, tolerance, item, n)
     }
   }
 
-  var pairs = List<(Size, Size)>(), at = best_of[best_of.size - 1]
+  pairs_of(
+    best_of[best_of.size - 1],
+    links,
+    proof_only(times),
+    proof_only(aired),
+    proof_only(tolerance),
+  )
+}
+
+// Tries the item with each play from `low` on. Going backward, this only extends pairings that
+// don't have the item yet.
+fn extend(
+  edit best_of: [Size],
+  edit links: List<Link>,
+  item: Size,
+  low: Size,
+  times: [Size],
+  aired: [Play],
+  tolerance: ProofOnly<Size>,
+) {
+  proved require item < times.size and low < best_of.size <= aired.size + 1
+  proved require every n in low..best_of.size - 1 { is_near(times[item], aired[n], tolerance) }
+  proved require are_linked(links, times, aired, tolerance)
+    and is_table(best_of, links, item)
+    and is_rising(best_of, links)
+  claim are_linked(links, times, aired, tolerance) and is_table(best_of, links, item + 1)
+  claim every n in 0..best_of.size {
+    pairs_in(best_of, links, n) >= pairs_in(old best_of, old links, n)
+  }
+
+  claim every n in 0..=low {
+    pairs_in(best_of, links, n) == pairs_in(old best_of, old links, n)
+  }
+
+  claim every n in low..best_of.size - 1 {
+    pairs_in(best_of, links, n + 1) > pairs_in(old best_of, old links, n)
+  }
+
+  for play in reverse low..best_of.size - 1 {
+    invariant are_linked(links, times, aired, tolerance) and is_table(best_of, links, item + 1)
+    invariant links.size >= (old links).size
+      and every k in 0..(old links).size { links[k] == (old links)[k] }
+    invariant every n in 0..=play { best_of[n] == (old best_of)[n] }
+    invariant every n in 0..best_of.size {
+      pairs_in(best_of, links, n) >= pairs_in(old best_of, old links, n)
+    }
+
+    invariant every n in play..best_of.size - 1 {
+      pairs_in(best_of, links, n + 1) > pairs_in(old best_of, old links, n)
+    }
+
+    score = links[best_of[play]].score.with_pair(times[item], aired[play])
+    if score > links[best_of[play + 1]].score {
+      links.push(Link { item, play, previous: best_of[play], score })
+      best_of[play + 1] = links.size - 1
+    }
+  }
+}
+
+// A pairing of some plays is also one of more.
+fn carry_forward(edit best_of: [Size], links: [Link], low: Size, items: ProofOnly<Int>) {
+  proved require low < best_of.size and is_table(best_of, links, items)
+  proved require every n in 0..low {
+    pairs_in(best_of, links, n) <= pairs_in(best_of, links, n + 1)
+  }
+
+  claim is_table(best_of, links, items) and is_rising(best_of, links)
+  claim every n in 0..best_of.size {
+    pairs_in(best_of, links, n) >= pairs_in(old best_of, links, n)
+  }
+
+  for n in low..best_of.size - 1 {
+    invariant is_table(best_of, links, items)
+    invariant every k in 0..n {
+      pairs_in(best_of, links, k) <= pairs_in(best_of, links, k + 1)
+    }
+
+    invariant every k in 0..best_of.size {
+      pairs_in(best_of, links, k) >= pairs_in(old best_of, links, k)
+    }
+
+    if links[best_of[n]].score > links[best_of[n + 1]].score { best_of[n + 1] = best_of[n] }
+  }
+}
+
+fn pairs_of(
+  last: Size,
+  links: [Link],
+  times: ProofOnly<List<Size>>,
+  aired: ProofOnly<List<Play>>,
+  tolerance: ProofOnly<Size>,
+) -> List<(Size, Size)> {
+  proved require last < links.size and are_linked(links, times, aired, tolerance)
+  claim is_pairing(result, times, aired, tolerance) and result.size == links[last].score.pairs
+
+  var pairs = List<(Size, Size)>(), at = last
   while at != 0 {
+    invariant at < links.size and pairs.size + links[at].score.pairs == links[last].score.pairs
+    invariant is_pairing(pairs, times, aired, tolerance)
+    invariant at == 0 or every pair in pairs { links[at].item < pair.0 and links[at].play < pair.1 }
+
     pairs.push((links[at].item, links[at].play))
     at = links[at].previous
   }

@@ -9,6 +9,8 @@ pub data BadPlan { line: Size, message: Text }
 
 // Returns the items in order of time. `names` has the name of each track in the library.
 pub fn parse(text: Str, names: [Text]) -> List<Item> {
+  claim if succeeds { result.is_sorted_by(item => item.time) }
+
   items = read_items(text, names) catch csv.ParseError(e) {
     fail BadPlan { line: e.line, message: "{e.kind.message()}" }
   }
