@@ -70,6 +70,17 @@ spec fn is_judged(row: Row, size: Int) -> Bool {
   }
 }
 
+// No item is reported absent while a play that fits it is reported extra.
+spec fn has_no_false_alarm(log: [Row], tolerance: Int) -> Bool {
+  every one in log {
+    every other in log {
+      if one is :extra(play) and other is :missed(item) | :unrecorded(item) {
+        not pairing.fits(item, play, tolerance)
+      }
+    }
+  }
+}
+
 // Returns a row for each play, and one for each item that has no play. `proposed` has the position
 // of each play's item.
 fn against_plan(
@@ -94,11 +105,26 @@ fn against_plan(
     is_checked(row, tolerance) and is_judged(row, size) and row is not :unknown(_)
   }
 
+  claim result.count(row => row is :planned(_, _)) == pairing.paired(proposed)
+  claim if pairing.leaves_no_pair(proposed, items, all, tolerance) {
+    has_no_false_alarm(result, tolerance)
+  }
+
   var out = List<Row>(), waiting = List<Item?>()
   for item in items { waiting.push(item) }
   for at, play in all {
     invariant every one: Play {
       out.count(row => row.play() == one) == all[..at].count(each => each == one)
+    }
+
+    invariant out.count(row => row is :planned(_, _)) == pairing.paired(proposed[..at])
+    invariant every n, left in waiting {
+      if left is some(item) { item == items[n] and not proposed[..at].has(n) }
+    }
+
+    invariant every row in out {
+      row is :planned(_, _)
+        or (row is :extra(one) and any n in 0..at { all[n] == one and proposed[n] is none })
     }
 
     if proposed[at] is some(number) {
@@ -117,6 +143,10 @@ fn against_plan(
     invariant every item: Item {
       out.count(row => row.item() == item) + waiting[at..].count(each => each == item)
         == items.count(each => each == item)
+    }
+
+    invariant every row in out {
+      if row is :missed(item) | :unrecorded(item) { waiting.has(item) }
     }
 
     if left is some(item) {
@@ -157,6 +187,17 @@ pub fn rows(all: [Play], planned: List<Item>?, tolerance: Size, size: Size) -> L
   claim if planned is not none {
     every row in result { is_checked(row, tolerance) and is_judged(row, size) }
   }
+
+  // No other way of pairing the plays with the items would leave fewer without a partner.
+  claim if planned is some(items) {
+    every other: List<Size?> {
+      if pairing.is_assignment(other, items, all, tolerance) {
+        pairing.paired(other) <= result.count(row => row is :planned(_, _))
+      }
+    }
+  }
+
+  claim has_no_false_alarm(result, tolerance)
 
   // Without a plan, nothing is marked extra or missed.
   claim if planned is none {

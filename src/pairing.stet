@@ -26,6 +26,8 @@ pub fn best(items: [Item], all: [Play], tolerance: Size) -> List<Size?> {
     if is_assignment(other, items, all, tolerance) { paired(other) <= paired(result) }
   }
 
+  claim leaves_no_pair(result, items, all, tolerance)
+
   var item_of = List<Size?>.filled(all.size, none)
   items_of = by_track(items.map(item => item.track))
   plays_of = by_track(all.map(play => play.track))
@@ -61,7 +63,17 @@ pub fn best(items: [Item], all: [Play], tolerance: Size) -> List<Size?> {
     all_tracks(other, all, done)
   }
 
+  proof best_leaves_no_pair(item_of, items, all, tolerance)
   item_of
+}
+
+// No play that's left over fits an item that's left over.
+pub spec fn leaves_no_pair(item_of: [Size?], items: [Item], all: [Play], tolerance: Int) -> Bool {
+  item_of.size == all.size and every at, play in all {
+    every n, item in items {
+      if item_of[at] is none and not item_of.has(n) { not fits(item, play, tolerance) }
+    }
+  }
 }
 
 // Each play has no item, or one of its own that it fits.

@@ -248,3 +248,25 @@ spec fn position_in(numbers: [Size], wanted: Int) -> Size {
 
   Size.of(numbers.find_where(each => each == wanted) else 0) else 0
 }
+
+// A pair that was left over would make a better assignment.
+proof fn best_leaves_no_pair(item_of: [Size?], items: [Item], all: [Play], tolerance: Int) {
+  require is_assignment(item_of, items, all, tolerance)
+    and all.size <= 1 << 48
+    and items.size <= 1 << 48
+  require every other: List<Size?> {
+    if is_assignment(other, items, all, tolerance) { paired(other) <= paired(item_of) }
+  }
+
+  claim leaves_no_pair(item_of, items, all, tolerance)
+
+  prove every at, play in all {
+    every n, item in items {
+      if item_of[at] is none and not item_of.has(n) { not fits(item, play, tolerance) }
+    }
+  } by {
+    more = item_of.with_item_at(at, n)
+    prove paired(more) == paired(item_of) + 1
+    prove if fits(item, play, tolerance) { is_assignment(more, items, all, tolerance) }
+  }
+}
