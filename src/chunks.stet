@@ -3,6 +3,8 @@
 // A run may go on faintly into a chunk that has no seed for it, so it's followed past the chunk's
 // edges. Each sighting still ends up in just one partial run: that of the last seed before it, or
 // else that of its run's first seed.
+part chunks_proofs
+
 import ./index { Counter, Index, Window }
 import ./pairs { Pair, window_frames }
 import ./runs { Run }
@@ -85,11 +87,35 @@ fn Follower.follow<E>(
     runs.is_unbroken(result.sightings, chunk.max_gap) and is_owned(result, library, chunk)
   }
 
+  // Say that `next` goes along a run, and this is that run's first seed in the chunk. Then the
+  // trail has just the sightings whose owners are in the chunk. So each is in the trail of one
+  // chunk.
+  claim every run: List<Sighting> {
+    every at in 0..run.size {
+      if succeeds
+          and run[at] == seed
+          and is_followed(run)
+          and is_first_seed(at, run, library, chunk) {
+        every k in 0..run.size {
+          result.sightings.has(run[k]) == chunk.has(run[owner(k, run, library)])
+        }
+      }
+    }
+  }
+
   var trail: List<Sighting> = [seed]
   while @next(library, chunk, trail[trail.size - 1], -1, hear) is some(earlier) {
     invariant trail.size > 0 and trail[0] == seed
     invariant every at in 1..trail.size {
       leads_to(trail[at], trail[at - 1], chunk) and not library.is_seed(trail[at])
+    }
+
+    invariant every run: List<Sighting> {
+      every at in 0..run.size {
+        if run[at] == seed and is_followed(run) {
+          trail.size <= at + 1 and every k in 0..trail.size { trail[k] == run[at - k] }
+        }
+      }
     }
 
     if library.is_seed(earlier) {
@@ -101,6 +127,13 @@ fn Follower.follow<E>(
   }
 
   trail.reverse()
+  spec lead = trail.size - 1
+  prove every run: List<Sighting> {
+    every at in 0..run.size {
+      if run[at] == seed and is_followed(run) { at - lead == share_start(at, run, library) }
+    }
+  }
+
   while @next(library, chunk, trail[trail.size - 1], 1, hear) is some(later) {
     invariant trail.has(seed) and trail[trail.size - 1].window >= seed.window
     invariant every at in 1..trail.size { leads_to(trail[at - 1], trail[at], chunk) }
@@ -108,13 +141,61 @@ fn Follower.follow<E>(
       if library.is_seed(each) { chunk.first <= each.window < chunk.end }
     }
 
+    invariant trail.size > lead
+    invariant every run: List<Sighting> {
+      every at in 0..run.size {
+        if run[at] == seed and is_followed(run) {
+          at - lead == share_start(at, run, library)
+            and at - lead + trail.size <= run.size
+            and every k in 0..trail.size { trail[k] == run[at - lead + k] }
+        }
+      }
+    }
+
     if later.window >= chunk.end and library.is_seed(later) { break }
     trail.push(later)
+  }
+
+  prove every run: List<Sighting> {
+    every at in 0..run.size {
+      if run[at] == seed and is_followed(run) and is_first_seed(at, run, library, chunk) {
+        every k in 0..run.size { trail.has(run[k]) == chunk.has(run[owner(k, run, library)]) }
+      }
+    }
+  } by {
+    share_is_owned(trail, at, run, library, chunk)
   }
 
   trail.shrink_to_fit()
   proof runs.in_order_by_steps(trail)
   Run(trail)
+}
+
+spec fn Chunk.has(self, sighting: Sighting) -> Bool { @first <= sighting.window < @end }
+
+// So far, each step from one of the run's sightings gave its neighbor, or none at the run's end.
+spec fn is_followed(run: [Sighting]) -> Bool {
+  runs.is_in_order(run)
+    and every Follower.next(from: from, step: step) returned found {
+      every at in 0..run.size {
+        if run[at] == from { found == run.get(at + step) }
+      }
+    }
+}
+
+spec fn is_first_seed(at: Int, run: [Sighting], library: Index, chunk: Chunk) -> Bool {
+  every k, each in run {
+    if k < at and library.is_seed(each) { each.window < chunk.first }
+  }
+}
+
+// A sighting goes with the last seed up to it, or else with its run's first seed.
+spec fn owner(at: Int, run: [Sighting], library: Index) -> Int {
+  require 0 <= at < run.size
+  claim 0 <= result < run.size
+
+  run[..at + 1].find_last_where(each => library.is_seed(each))
+    else (run.find_where(each => library.is_seed(each)) else 0)
 }
 
 fn Follower.open<E>(
