@@ -1,7 +1,10 @@
 import random
-import ./helpers { jingle, peaks_of }
+import ./helpers { default_gap, jingle, peaks_of }
 import ./plain { Print }
 import ./sounds
+import ./choice
+import ./plays { Chosen }
+import ./stitching { Stitcher }
 
 test "the last chunk has what's left" {
   expect divide(5, 2, 0).map(chunk => (chunk.first, chunk.end)) == [(0, 2), (2, 4), (4, 5)]
@@ -9,8 +12,8 @@ test "the last chunk has what's left" {
 }
 
 // A phrase that comes several times. It may have few notes, and so a low quorum.
-fn any_track(edit rng: random.Rng) -> Print {
-  (frames, period, density) = (rng.between(100, 900), rng.between(20, 120), rng.between(1, 4))
+fn any_track(edit rng: random.Rng, longest: Size = 900) -> Print {
+  (frames, period, density) = (rng.between(100, longest), rng.between(20, 120), rng.between(1, 4))
   phrase = List.filled_by(period * density, _ => (u16(rng.below(60)), rng.between(40, 47)))
   notes = List.filled_by(frames / 4 * density, n => {
     (pitches, gap) = phrase[n % phrase.size]
@@ -41,21 +44,41 @@ fn any_air(edit rng: random.Rng, tracks: [Print]) -> Print {
   air
 }
 
+fn index_of(tracks: [Print]) -> Index {
+  Index(List.filled_by(tracks.size, n => index.Print(n, tracks[n].frames, tracks[n].windows())))
+}
+
 // Returns how many runs there are.
 fn compare_with_plain(tracks: [Print], air: Print, step: Size, max_gap: Size) -> Size {
-  library =
-    Index(List.filled_by(tracks.size, n => index.Print(n, tracks[n].frames, tracks[n].windows())))
-  heard = air.windows()
-  var parts = List<Run>()
-  for chunk in divide(heard.size, step, max_gap) {
-    parts.append(partial_runs(library, chunk, (from, to) => heard[from..to].list()))
-  }
+  compare_at_steps(index_of(tracks), tracks, air, [step], max_gap)
+}
 
-  expected = runs.of(plain.find_sightings(tracks, air), max_gap).filter(run => {
+fn compare_at_steps(
+  library: Index,
+  tracks: [Print],
+  air: Print,
+  steps: [Size],
+  max_gap: Size,
+) -> Size {
+  heard = air.windows()
+  all = runs.of(plain.find_sightings(tracks, air), max_gap)
+  expected = all.filter(run => {
     run.sightings.any(each => 2 * each.votes >= library.tracks[run.candidate().track].quorum())
   })
 
-  expect runs.join(parts, max_gap) == expected
+  chosen = choice.plays(all, library.tracks, max_gap).map(Chosen.of)
+  for step in steps {
+    var parts = List<Run>(), stitcher = Stitcher(library.tracks, max_gap)
+    for chunk in divide(heard.size, step, max_gap) {
+      found = partial_runs(library, chunk, (from, to) => heard[from..to].list())
+      parts.extend(found)
+      stitcher.add(found, chunk.end * window_frames)
+    }
+
+    expect runs.join(parts, max_gap) == expected
+    expect stitcher.finish() == chosen
+  }
+
   expected.size
 }
 
@@ -68,6 +91,66 @@ test "any chunks give the runs with a seed that a count of every vote does" (see
     rng.between(1, 24),
     rng.between(128, 300),
   )
+}
+
+// Plays that each vanish for about `max_gap` frames, and may be faint on either side of that.
+fn air_with_holes(edit rng: random.Rng, tracks: [Print], max_gap: Size) -> Print {
+  var air = Print { frames: 5000, pairs: [] }
+  for _ in 0..3 {
+    (track, origin) = (tracks[rng.below(tracks.size)], rng.between(-200, 4000))
+    start = rng.below(max(track.frames - max_gap, 1))
+    end = start + max_gap + rng.between(-70, 20)
+    clarity = List.filled_by(2, _ => [0.25, 0.4, 1.0][rng.below(3)])
+    for pair in track.pairs.filter(each => not (start <= each.frame < end)) {
+      frame = origin + pair.frame + rng.below(2)
+      if 0 <= frame < air.frames and rng.chance(clarity[Int(pair.frame >= end)]) {
+        air.pairs.push(plain.Pair { ..pair, frame })
+      }
+    }
+  }
+
+  air
+}
+
+test "so they do with a talk-over of the default length, or twice that" (seed: Int) {
+  var rng = random.new(seed)
+  max_gap = [default_gap, default_gap, 1066][rng.below(3)]
+  tracks = List.filled_by(2, _ => any_track(edit rng, max_gap + 900))
+  _ = compare_with_plain(
+    tracks,
+    air_with_holes(edit rng, tracks, max_gap),
+    rng.between(1, 24),
+    max_gap,
+  )
+}
+
+test "so they do for every mix of seeds and faint sightings, at gaps on the limit" {
+  // A burst has a pair in 20 frames in a row, all in one window. The last gap is a frame too long.
+  var starts: List<Int> = [2, 88]
+  for gap in [default_gap, default_gap, default_gap + 1] {
+    starts.push(starts[starts.size - 1] + 19 + gap)
+  }
+
+  bursts = starts.map(start => List.filled_by(20, n => {
+    plain.Pair { frame: start + n, pitches: u16(start + n), gap: 40 }
+  }))
+
+  // Pairs that never air make its quorum 25, so that a whole burst is a seed, and half is not.
+  unheard = List.filled_by(700, n => plain.Pair { frame: n, pitches: u16(5000 + n), gap: 40 })
+  tracks = [Print { frames: 2000, pairs: bursts.flatten() + unheard }]
+  library = index_of(tracks)
+  first = each(0..3)
+  for others in 0..81 {
+    var air = Print { frames: 2000, pairs: [] }, mix = 3 * others + first
+    for burst in bursts {
+      if mix % 3 == 1 { air.pairs.extend(burst[..4].list() + burst[16..].list()) }
+      if mix % 3 == 2 { air.pairs.extend(burst) }
+      mix /= 3
+    }
+
+    count = compare_at_steps(library, tracks, air, [1, 11, 21], default_gap)
+    if air.pairs.size == 100 { expect count == 4 }
+  }
 }
 
 fn print_of(samples: [i16], partners: Size) -> Print {

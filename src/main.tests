@@ -1,6 +1,7 @@
 // These tests run the real main on a simulated machine.
 import server/scenarios { CommandResult, read_file, read_file_bytes, run_command, write_file }
 import ./helpers { jingle, second }
+import ./sounds
 
 fn with_tool(scene: fn()) { scenarios.run(main, autostart: false, scene) }
 
@@ -32,6 +33,26 @@ test "scan prints the log, at any thread count" with scenarios {
   with_station(() => {
     expect logged("scan library air.wav {options}")
       == ["ok one 0 24000", "unknown  24000 32000", "shortened two 32000 56000"]
+  })
+}
+
+test "by default, a voice may drown a track for 15 seconds, wherever the chunks end"
+    with scenarios {
+  track = jingle(1, 29 * second)
+  (hidden, options) = (each(15, 21) * second, each("", "--chunk 2s", "--chunk 12s -j 3"))
+  voice = sounds.quantize(sounds.talk(1, hidden))
+  with_tool(() => {
+    write_file("library/one.wav", wav.file_of(track))
+    write_file(
+      "air.wav",
+      wav.file_of(track[..4 * second].list() + voice + track[4 * second + hidden..].list()),
+    )
+    rows = logged("scan library air.wav {options}")
+    if hidden == 15 * second {
+      expect rows == ["ok one 0 232000"]
+    } else {
+      expect rows.map(row => copy row.cut(' ').0) == ["shortened", "unknown", "shortened"]
+    }
   })
 }
 

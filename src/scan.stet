@@ -17,6 +17,9 @@ import ./wav { Audio }
 // Both are in samples. A chunk is rounded up to whole windows.
 pub data Settings { chunk: Size, talk_over: Size } where chunk > 0
 
+// A talk-over can spoil the votes of a whole window on each side of it.
+fn Settings.max_gap(self) -> Size { @talk_over.ceil_div(hop) + 2 * window_frames }
+
 // The tracks are the files NAME.wav in a folder, and are numbered in order of their names.
 pub type Library { folder: Path, files: List<Text> }
 
@@ -66,8 +69,7 @@ pub fn find_plays(library: Library, air: Audio, settings: Settings) -> List<Play
   numbers = List.filled_by(library.files.size, n => n)
   known = Index(cores.map(numbers, n => fingerprint(n, library.audio(library.files[n]))))
 
-  // A talk-over can spoil the votes of a whole window on each side of it.
-  max_gap = settings.talk_over.ceil_div(hop) + 2 * window_frames
+  max_gap = settings.max_gap()
   (total, step) =
     (frames_in(air).ceil_div(window_frames), settings.chunk.ceil_div(hop * window_frames))
   stitcher = cores.fold(

@@ -1,10 +1,12 @@
 import system { FakeDisk }
-import ./helpers { jingle, second }
+import ./helpers { default_gap, jingle, second }
 import ./sounds
 
 with Fs, Disk, FileInfo, FileControl = FakeDisk.new()
 
 const usual = Settings { chunk: 60 * second, talk_over: 3 * second }
+
+expect Settings { ..usual, talk_over: 15 * second }.max_gap() == default_gap
 
 fn talk(size: Size) -> List<i16> { sounds.quantize(sounds.talk(1, size)) }
 
