@@ -8,6 +8,7 @@
 import ./choice { Track }
 import ./folding { Folded }
 import ./pairs { Pair, window_frames }
+import ./runs { Run }
 import ./sections { Section }
 import ./sieve { Sieve }
 import ./votes { Candidate, Sighting, Tally }
@@ -31,6 +32,8 @@ pub type Index {
   sections: List<Section>,
   sieve: Sieve,
 }
+  claim @seed_votes.size == @tracks.size
+  claim every n, track in @tracks { 2 * @seed_votes[n] <= choice.votes_needed(track) + 1 }
 
 pub fn Index.new(take prints: List<Print>) -> Index {
   tracks = prints.map(print => print.track)
@@ -42,10 +45,19 @@ pub fn Index.new(take prints: List<Print>) -> Index {
   }
 
   seed_votes = tracks.map(track => track.quorum().ceil_div(2))
-  thresholds = all.map(
-    section => sieve.Threshold(min(seed_votes[section.track], votes.fewest_for_a_landslide))
-  )
+  thresholds = all.map(section => threshold(seed_votes[section.track]))
   Index { sieve: Sieve(all, folded, thresholds), tracks, seed_votes, first_sections, sections: all }
+}
+
+// How many votes it takes for a sighting to be a seed, or else to win by a landslide.
+fn threshold(seed_votes: Int) -> sieve.Threshold {
+  sieve.Threshold(min(seed_votes, votes.fewest_for_a_landslide))
+}
+
+// So to follow only the seeds leaves out no run that could be a play.
+pub proof fn a_quorum_has_a_seed(run: Run, index: Index) {
+  require choice.is_quorate(run, index.tracks)
+  claim run.sightings.any(each => index.is_seed(each))
 }
 
 pub fn Index.is_seed(self, sighting: Sighting) -> Bool {
@@ -138,6 +150,9 @@ pub fn Counter.include(edit self, index: Index, section: Size, edit window: Wind
   window.counted.push(section)
   @found.clear()
   @tally.count(index.sections[section], window.heard, window.number, edit @found)
+  limit = threshold(index.seed_votes[index.sections[section].track])
+  if @found.any(each => each.votes >= limit) { panic("the sieve missed a strong sighting") }
+
   more = window.not_outvoted(edit @found)
   if more.first() is some(first) {
     at = window.position_of(first.candidate)
