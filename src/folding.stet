@@ -76,6 +76,11 @@ const repeat_share = 8
 
 // Returns how far to move each piece. Each pair votes for the distance back to its key's first use.
 fn choose_moves(section: Section) -> List<Int> {
+  // A piece only moves back, and stays in the margin with a window to spare.
+  claim every piece, move in result {
+    move <= 0 and margin + piece * piece_frames + move >= 2 * window_frames
+  }
+
   (pieces, width) = (section.size.ceil_div(piece_frames), section.size)
   var tallies = List.filled(pieces * width, u8(0)), sizes = List.filled(pieces, 0)
   for key in 1..section.starts.size {

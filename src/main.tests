@@ -70,6 +70,18 @@ test "scan checks the log against a plan" with scenarios {
   })
 }
 
+test "by default, a play may be five minutes from its planned time" with scenarios {
+  with_station(() => {
+    write_file("plan.csv", "time,track\n0:05:00,one\n0:05:04.001,two\n")
+    expect logged("scan library air.wav --plan plan.csv") == [
+      "ok one 0 24000",
+      "unknown  24000 32000",
+      "extra_shortened two 32000 56000",
+      "unrecorded two  ",
+    ]
+  })
+}
+
 test "scan says which input it can't use, and prints no log" with scenarios {
   with_station(() => {
     expect run_command("scan library x") == failure("x: no such file or folder")
