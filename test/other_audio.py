@@ -31,6 +31,11 @@ def muffled(samples):
     return out[1:]
 
 
+def scan(*options):
+    command = [os.environ["PROGRAM"], "scan", "library", "air.wav", *options]
+    return subprocess.check_output(command, text=True)
+
+
 tracks = {
     "song": tune(30),
     "slow": tune(30, note_seconds=0.5),
@@ -63,7 +68,11 @@ for title, samples, slack in [
     ("muffled", muffled(air), 2 * RATE),
 ]:
     write("air.wav", samples)
-    printed = subprocess.check_output([os.environ["PROGRAM"], "scan", "library", "air.wav"], text=True)
+    printed = scan()
+    # Loops and noise leave faint runs at every chunk's edge.
+    for options in ["--threads 1 --chunk 1ms", "--threads 3 --chunk 5s", "--threads 8 --chunk 21s"]:
+        assert scan(*options.split()) == printed, f"{title}: the log differs with {options}"
+
     rows = [(r[0], r[1], int(r[2]), int(r[3])) for r in list(csv.reader(printed.splitlines()))[1:]]
     # An edge that's off may leave a short gap.
     rows = [row for row in rows if row[1] or row[3] - row[2] > slack]
