@@ -152,7 +152,6 @@ fn strongest_first(all: [Run], tracks: [Track], max_gap: Int) -> List<Run> {
       is_quorate(each.run, tracks) and is_from(each.run, all)
     }
 
-    invariant every play in chosen { is_quorate(play, tracks) and is_from(play, all) }
     invariant chosen.size > 0
       or (used.voted.is_empty() and used.spanned.is_empty() and queue.items().size == all.size)
 

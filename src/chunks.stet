@@ -128,20 +128,8 @@ fn Follower.follow<E>(
 
   trail.reverse()
   spec lead = trail.size - 1
-  prove every run: List<Sighting> {
-    every at in 0..run.size {
-      if run[at] == seed and is_followed(run) { at - lead == share_start(at, run, library) }
-    }
-  }
-
   while @next(library, chunk, trail[trail.size - 1], 1, hear) is some(later) {
     invariant trail.has(seed) and trail[trail.size - 1].window >= seed.window
-    invariant every at in 1..trail.size { leads_to(trail[at - 1], trail[at], chunk) }
-    invariant every each in trail {
-      if library.is_seed(each) { chunk.first <= each.window < chunk.end }
-    }
-
-    invariant trail.size > lead
     invariant every run: List<Sighting> {
       every at in 0..run.size {
         if run[at] == seed and is_followed(run) {

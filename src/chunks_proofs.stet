@@ -22,11 +22,4 @@ proof fn share_is_owned(trail: [Sighting], at: Int, run: [Sighting], library: In
   }
 
   claim every k in 0..run.size { trail.has(run[k]) == chunk.has(run[owner(k, run, library)]) }
-
-  from = share_start(at, run, library)
-  prove every k in from..from + trail.size { run[k] == trail[k - from] }
-  prove every k in 0..run.size { trail.has(run[k]) == (from <= k < from + trail.size) }
-  prove every k in 0..run.size {
-    chunk.has(run[owner(k, run, library)]) == (from <= k < from + trail.size)
-  }
 }

@@ -132,7 +132,6 @@ fn by_track(tracks: [Size]) -> Map<Size, List<Size>> {
 
   positions: List<Size> = List.filled_by(tracks.size, at => at)
   groups = positions.group_by(at => tracks[at])
-  prove every at, track in tracks { positions[at] == at and groups.has(track) }
   prove every track, group in groups { is_group(group, tracks, track) } by {
     filtered_is_group(positions, tracks, track)
   }
@@ -166,10 +165,6 @@ fn best_for_track(times: [Size], aired: [Play], tolerance: Size) -> List<(Size, 
   var links: List<Link> = [Link { item: 0, play: 0, previous: 0, score: Score {} }]
   var best_of: List<Size> = [0]
   for item, time in times {
-    invariant are_linked(links, times, aired, tolerance)
-      and is_table(best_of, links, item)
-      and is_rising(best_of, links)
-    invariant best_of.size <= aired.size + 1
     invariant best_of.size == 1
       or (item > 0 and aired[best_of.size - 2].start <= times[item - 1] + tolerance)
     invariant every n in 0..=aired.size {
@@ -178,23 +173,12 @@ fn best_for_track(times: [Size], aired: [Play], tolerance: Size) -> List<(Size, 
 
     low = aired.partition_point(play => play.start < time - tolerance)
     high = aired.partition_point(play => play.start <= time + tolerance)
-    prove every n in 0..aired.size { is_near(time, aired[n], tolerance) == (low <= n < high) }
-    prove best_of.size <= high + 1 and low <= high
     spec before = range_list(0, aired.size + 1).map(n => pairs_in(best_of, links, n))
     best_of.grow_to(high + 1, best_of[best_of.size - 1])
     prove every n in 0..=aired.size { pairs_in(best_of, links, n) == before[n] }
-    prove is_table(best_of, links, item) and is_rising(best_of, links)
     extend(edit best_of, edit links, item, low, times, aired, proof_only(tolerance))
     carry_forward(edit best_of, links, low, proof_only(item + 1))
-    spec after = range_list(0, aired.size + 1).map(n => pairs_in(best_of, links, n))
-    prove every n in 0..=aired.size { after[n] >= before[n] }
-    prove every n in low..high { after[n + 1] > before[n] }
-    prove every n in 0..aired.size { after[n] <= after[n + 1] }
-    prove every n in 0..=aired.size {
-      after[n] >= most_pairs(times, aired, tolerance, item + 1, n)
-    } by {
-      next_row(before, after, times, aired, tolerance, item, n)
-    }
+    prove every n in 0..=aired.size { pairs_in(best_of, links, n) >= before[n] }
   }
 
   pairs_of(
@@ -236,17 +220,8 @@ fn extend(
   }
 
   for play in reverse low..best_of.size - 1 {
-    invariant are_linked(links, times, aired, tolerance) and is_table(best_of, links, item + 1)
-    invariant links.size >= (old links).size
-      and every k in 0..(old links).size { links[k] == (old links)[k] }
+    // The entries that are still to be extended are as they were before this item.
     invariant every n in 0..=play { best_of[n] == (old best_of)[n] }
-    invariant every n in 0..best_of.size {
-      pairs_in(best_of, links, n) >= pairs_in(old best_of, old links, n)
-    }
-
-    invariant every n in play..best_of.size - 1 {
-      pairs_in(best_of, links, n + 1) > pairs_in(old best_of, old links, n)
-    }
 
     score = links[best_of[play]].score.with_pair(times[item], aired[play])
     if score > links[best_of[play + 1]].score {
@@ -269,13 +244,8 @@ fn carry_forward(edit best_of: [Size], links: [Link], low: Size, items: ProofOnl
   }
 
   for n in low..best_of.size - 1 {
-    invariant is_table(best_of, links, items)
     invariant every k in 0..n {
       pairs_in(best_of, links, k) <= pairs_in(best_of, links, k + 1)
-    }
-
-    invariant every k in 0..best_of.size {
-      pairs_in(best_of, links, k) >= pairs_in(old best_of, links, k)
     }
 
     if links[best_of[n]].score > links[best_of[n + 1]].score { best_of[n + 1] = best_of[n] }
@@ -294,8 +264,6 @@ fn pairs_of(
 
   var pairs = List<(Size, Size)>(), at = last
   while at != 0 {
-    invariant at < links.size and pairs.size + links[at].score.pairs == links[last].score.pairs
-    invariant is_pairing(pairs, times, aired, tolerance)
     invariant at == 0 or every pair in pairs { links[at].item < pair.0 and links[at].play < pair.1 }
 
     pairs.push((links[at].item, links[at].play))

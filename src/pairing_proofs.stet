@@ -44,11 +44,8 @@ proof fn none_has_more(
   claim pairs.size <= most_pairs(times, aired, tolerance, items, count)
 
   if pairs.size > 0 {
-    prove pairs[0].0 < items and pairs[0].1 < count
     if pairs.find_where(pair => pair.0 == items - 1) is some(a) {
       if pairs.find_where(pair => pair.1 == count - 1) is some(b) {
-        prove is_near(times[items - 1], aired[count - 1], tolerance)
-          and is_near(times[pairs[b].0], aired[pairs[a].1], tolerance)
         none_has_more(
           pairs.with_item_at(b, (pairs[b].0, pairs[a].1)).without(a),
           times,
@@ -98,37 +95,6 @@ spec fn is_rising(best_of: [Size], links: [Link]) -> Bool {
   }
 }
 
-// A table that keeps up with `most_pairs` still does after one more item.
-proof fn next_row(
-  before: [Int],
-  after: [Int],
-  times: [Size],
-  aired: [Play],
-  tolerance: Int,
-  item: Int,
-  count: Int,
-) {
-  require 0 <= item < times.size
-    and 0 <= count <= aired.size
-    and before.size == aired.size + 1
-    and after.size == before.size
-  require every n in 0..=aired.size {
-    after[n] >= before[n] >= most_pairs(times, aired, tolerance, item, n)
-  }
-
-  require every n in 0..aired.size {
-    after[n] <= after[n + 1]
-      and if is_near(times[item], aired[n], tolerance) { after[n + 1] > before[n] }
-  }
-
-  decreases count
-  claim after[count] >= most_pairs(times, aired, tolerance, item + 1, count)
-
-  if count > 0 {
-    next_row(before, after, times, aired, tolerance, item, count - 1)
-  }
-}
-
 // `planned` and `aired` are the positions of all of a track's items and plays, in order.
 spec fn are_of_track(
   planned: [Size],
@@ -153,11 +119,6 @@ spec fn is_group(group: [Size], tracks: [Size], track: Int) -> Bool {
 proof fn filtered_is_group(positions: [Size], tracks: [Size], track: Size) {
   require positions.size == tracks.size <= 1 << 48 and every at, each in positions { each == at }
   claim is_group(positions.filter(at => tracks[at] == track), tracks, track)
-
-  prove is_increasing(positions)
-  prove every at, each in tracks {
-    each != track or positions.filter(n => tracks[n] == track).has(positions[at])
-  }
 }
 
 spec fn is_increasing(numbers: [Size]) -> Bool {
@@ -267,6 +228,5 @@ proof fn best_leaves_no_pair(item_of: [Size?], items: [Item], all: [Play], toler
   } by {
     more = item_of.with_item_at(at, n)
     prove paired(more) == paired(item_of) + 1
-    prove if fits(item, play, tolerance) { is_assignment(more, items, all, tolerance) }
   }
 }

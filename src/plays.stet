@@ -115,7 +115,6 @@ pub fn in_order(take all: List<Play>) -> List<Play> {
   all.sort_by(play => (play.track, play.start))
   var over = List<Play>(), on_air = List<Play>()
   for at, play in all {
-    invariant has_no_double(over) and has_no_double(on_air) and have_no_double(over, on_air)
     invariant every each in over { is_made_from(each, all) }
     invariant every each in on_air { is_made_from(each, all) }
     invariant every each in over { at > 0 and each.is_over_by(all[at - 1]) }

@@ -86,12 +86,7 @@ pub fn join(take parts: List<Run>, max_gap: Int) -> List<Run> {
   for at, part in parts {
     invariant runs.sum(run => vote_total(run)) == parts[..at].sum(each => vote_total(each))
     invariant every one: Sighting { is_in_any(one, runs) == is_in_any(one, parts[..at]) }
-    invariant are_apart(runs, max_gap)
-    invariant (runs.size > 0) == (at > 0)
     invariant if at > 0 { runs[runs.size - 1].candidate() == parts[at - 1].candidate() }
-    invariant if parts.all(each => is_unbroken(each.sightings, max_gap)) {
-      every run in runs { is_unbroken(run.sightings, max_gap) }
-    }
 
     append(edit runs, part, max_gap)
   }

@@ -73,6 +73,9 @@ fn take_settled(edit waiting: List<Run>, limit: Int, max_gap: Size) -> List<Run>
   var settled = 0, last = 0
   for at, part in waiting {
     invariant settled <= at and every run in waiting[..at] { run.last() <= last }
+
+    // The parts are in order of their starts, so to be clear of the next is to be clear of them
+    // all.
     invariant every run in waiting[..settled] {
       is_clear_of(run, limit, max_gap)
         and (settled == waiting.size or is_clear_of(run, waiting[settled].first(), max_gap))
