@@ -29,3 +29,4 @@ SPEC.md leaves these open. Each has the answer that the program goes by.
 - If only a repeated part of a track airs, any of its repeats may be the one that's reported. Back-to-back plays of a track that's one short loop throughout can be a few seconds off.
 - Plays are paired with the plan so as to miss the fewest items, then to prefer whole plays, and then to be nearest in time. The order of different tracks isn't checked.
 - A plan that names a track that isn't in the library is refused, and so is a library with no tracks or with a .wav file that can't be read. Other files there, and hidden ones, are ignored.
+- `synth` makes at most a million songs and a million jingles.

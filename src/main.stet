@@ -29,13 +29,14 @@ data Scan {
 }
 
 data Synth {
-  length: Length = 1h,  // how long the recording is, such as 168h for a week
-  songs: Count = 40,    // songs in the library
-  jingles: Count = 10,  // jingles in the library
-  seed: Int = 1,        // the same seed makes the same station
+  length: Length = 1h,   // how long the recording is, such as 168h for a week
+  songs: Tracks = 40,    // songs in the library
+  jingles: Tracks = 10,  // jingles in the library
+  seed: Int = 1,         // the same seed makes the same station
 }
 
 type Count = Int where it >= 1, "must be at least 1"
+type Tracks = Int where 1 <= it <= 1_000_000, "must be from 1 to a million"
 type Length = Duration where it >= 0s, "can't be negative"
 type Chunk = Duration where it >= 1ms, "must be at least 1ms"
 

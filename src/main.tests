@@ -126,6 +126,8 @@ test "a wrong option exits with 2" with scenarios {
     "",
     "synth",
     "synth s --songs 0",
+    "synth s --songs 92233720368547758",
+    "synth s --jingles 1000001",
     "synth s --length -1s",
     "scan a b -j 0",
     "scan a b --chunk 0s",
