@@ -86,3 +86,10 @@ test "without a waveform to go by, a whole play is found, and a scrap is unknown
 }
 
 test "empty audio has no plays" { expect scanned([[], jingle(1, second)], []).is_empty() }
+
+fn silence(size: Size) -> List<i16> { List.filled(size, 0) }
+
+test "back-to-back plays stay separate when the station skips a file's closing silence" {
+  sound = jingle(1, 3 * second)
+  expect scanned([sound + silence(5 * second)], sound.repeat(2) + talk(6 * second)).size == 2
+}
