@@ -1,3 +1,4 @@
+import random
 import system { FakeDisk }
 import ./helpers { default_gap, jingle, second }
 import ./sounds
@@ -92,4 +93,35 @@ fn silence(size: Size) -> List<i16> { List.filled(size, 0) }
 test "back-to-back plays stay separate when the station skips a file's closing silence" {
   sound = jingle(1, 3 * second)
   expect scanned([sound + silence(5 * second)], sound.repeat(2) + talk(6 * second)).size == 2
+}
+
+// Expects just these plays, none of them shortened, with each edge right to within `slack` samples.
+fn expect_whole(found: [Play], real: [(Int, Int, Int)], slack: Int = 0) {
+  expect found.size == real.size
+  for at, (track, start, end) in real {
+    play = found[at]
+    expect play.track == track and not play.is_shortened()
+    expect (play.start - start).abs() <= slack and (play.end - end).abs() <= slack
+  }
+}
+
+// Any tune would do, except that some have too few notes to be recognized in a few seconds.
+fn any_tune(edit rng: random.Rng, shortest: Size, longest: Size) -> List<i16> {
+  jingle(rng.between(1, 2), rng.between(shortest * second, longest * second))
+}
+
+test "a play covers its track's sound, whatever silence pads the file" (seed: Int) {
+  var rng = random.new(seed)
+  sound = any_tune(edit rng, 3, 4)
+  padding = List.filled_by(2, _ => silence(rng.below(2) * rng.between(second / 2, 9 * second)))
+  var air = List<i16>(), real = List<(Int, Int, Int)>()
+  for _ in 0..rng.between(1, 3) {
+    if rng.chance(0.3) { air.extend(padding[0]) }
+    real.push((0, air.size, air.size + sound.size))
+    air.extend(sound)
+    if rng.chance(0.3) { air.extend(padding[1]) }
+    if rng.chance(0.3) { air.append(talk(rng.below(3 * second))) }
+  }
+
+  expect_whole(scanned([padding[0] + sound + padding[1]], air), real, 20)
 }
