@@ -12,7 +12,7 @@ import ./pairs { reach, window_frames }
 import ./runs { Run }
 import ./spectrum { hop }
 import ./stitching { Stitcher }
-import ./wav { Audio }
+import ./wav { Audio, sample_rate }
 
 // Both are in samples. A chunk is rounded up to whole windows.
 pub data Settings { chunk: Size, talk_over: Size } where chunk > 0
@@ -35,7 +35,9 @@ pub fn Library.names(self) -> List<Text> {
   @files.map(file => copy file[..file.size - ".wav".size])
 }
 
-fn Library.audio(self, file: Str) -> Audio { wav.open("{@folder}/{file}") }
+// A station may skip the silence that pads a file, and air anything in its place. So padding of
+// half a second or more isn't part of the track.
+fn Library.audio(self, file: Str) -> Audio { wav.open("{@folder}/{file}").trimmed(sample_rate / 2) }
 
 fn frames_in(audio: Audio) -> Size { audio.size.ceil_div(hop) }
 

@@ -87,6 +87,31 @@ pub fn Audio.read_into(self, start: Int, edit bytes: [u8]) {
   }
 }
 
+// A sample that's no louder than this, 60 dB below full scale, is silent.
+const silent_level = 32
+
+// Leaves off the silence at each end where there's at least `shortest` samples of it, unless that's
+// all there is.
+pub fn Audio.trimmed(take self, shortest: Size) -> Audio {
+  head = silence_in(@size, (from, to) => @read(from, to))
+  if head == @size { return self }
+
+  tail = silence_in(@size - head, (from, to) => @read(@size - to, @size - from).reversed())
+  start = if head >= shortest { head } else { 0 }
+  end = if tail >= shortest { @size - tail } else { @size }
+  Audio { file: take @file, data_at: @data_at + 2 * start, size: end - start }
+}
+
+// Returns how many of `size` samples come before the first sound.
+fn silence_in<E>(size: Size, samples: fn(Size, Size) -> List<i16> fails E) -> Size {
+  for from in 0..size by 1024 {
+    block = samples(from, min(from + 1024, size))
+    if block.find_where(each => Int(each).abs() > silent_level) is some(at) { return from + at }
+  }
+
+  size
+}
+
 // Returns what comes before the samples in a file that has `size` of them.
 pub fn header(size: Size) -> List<u8> {
   data_bytes = 2 * size

@@ -50,3 +50,10 @@ test "a damaged header is refused, or its audio can be read" (
   audio = open_bytes(bytes) catch BadAudio(_) { return }
   expect audio.read(0, audio.size).size <= 2
 }
+
+test "trimming leaves off a long silence, but not a short one, or all of the audio" {
+  trimmed = open_bytes(file_of([0, 32, -32, 33, 0, -32_768, 0, 0])).trimmed(3)
+  expect trimmed.size == 5 and trimmed.read(-1, 3) == [0, 33, 0, -32_768]
+  expect open_bytes(file_of([99, 0, 0, 0])).trimmed(3).size == 1
+  expect open_bytes(file_of([1, 2, 3, 4])).trimmed(3).size == 4
+}
