@@ -125,3 +125,13 @@ test "a play covers its track's sound, whatever silence pads the file" (seed: In
 
   expect_whole(scanned([padding[0] + sound + padding[1]], air), real, 20)
 }
+
+const patient = Settings { ..usual, talk_over: 15 * second }
+
+test "a track that's drowned just after it starts isn't shortened" {
+  track = jingle(1, 16 * second)
+  air = track[..second].list() + talk(10 * second) + track[11 * second..].list()
+  for lead in 0..2 * second by second / 4 {
+    expect_whole(scanned([track], talk(lead) + air, patient), [(0, lead, lead + track.size)])
+  }
+}
