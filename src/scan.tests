@@ -135,3 +135,17 @@ test "a track that's drowned just after it starts isn't shortened" {
     expect_whole(scanned([track], talk(lead) + air, patient), [(0, lead, lead + track.size)])
   }
 }
+
+test "a track that comes back in step is whole, wherever the gap is and whatever fills it" (
+  seed: Int,
+) {
+  var rng = random.new(seed)
+  track = any_tune(edit rng, 12, 23)
+  gap = rng.between(second, track.size - 8 * second)
+  (first, last) = (second, track.size - gap - second)
+  at = [first, last, rng.between(first, last)][rng.below(3)]
+  filler = [silence(gap), talk(gap), jingle(3, gap)][rng.below(3)]
+  before = talk(rng.below(3 * second))
+  air = before + track[..at].list() + filler + track[at + gap..].list() + talk(second)
+  expect_whole(scanned([track], air, patient), [(0, before.size, before.size + track.size)])
+}
