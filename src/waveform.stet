@@ -153,8 +153,19 @@ pub fn extent<E>(
 }
 
 // The evidence that a track is on air was at its `best` after `size` samples. While the total keeps
-// reaching new lows after that, the track is lost.
-type Evidence { total: F64 = 0.0, best: F64 = 0.0, worst: F64 = 0.0, size: Size = 0 }
+// reaching new lows after that, the track is lost. `alone` counts up while the track is nearly all
+// that's heard, and down while it isn't.
+type Evidence {
+  total: F64 = 0.0,
+  best: F64 = 0.0,
+  worst: F64 = 0.0,
+  size: Size = 0,
+  alone: Int = 0,
+}
+
+// A track that's alone for this long is back, even if too little is left to outweigh its absence.
+// Other music can match it for a note, but hardly for this long.
+const surely_back = 3 * sample_rate / 4
 
 // Follows a track even under a voice, but only roughly. Each block is evidence of how loud the
 // track is, and counts for more the quieter the air is, as between syllables. These samples come
@@ -174,9 +185,12 @@ simd fn Evidence.follow(
     to = min(from + block_size, air.size)
     (heard, known) = (air[from..to], track[from..to])
     expected = gain * gain * F64(energy(known))
-    excess = gain * F64(exact_dot(heard, known)) - faintest_gain * expected
-    @total += excess / (F64(energy(heard)) + faintest_gain * expected + 1.0)
-    if @total > @best {
+    (product, loudness) = (gain * F64(exact_dot(heard, known)), F64(energy(heard)))
+    @total += (product - faintest_gain * expected) / (loudness + faintest_gain * expected + 1.0)
+
+    is_alone = 4.0 * (loudness - 2.0 * product + expected) < expected
+    @alone = (@alone + if is_alone { block_size } else { -block_size }).clamp(0, surely_back)
+    if @total > @best or @alone == surely_back {
       (@best, @worst, @size) = (@total, @total, done + to)
     } else if @total <= @worst {
       if done + to - @size > patience { return false }
