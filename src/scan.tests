@@ -149,3 +149,8 @@ test "a track that comes back in step is whole, wherever the gap is and whatever
   air = before + track[..at].list() + filler + track[at + gap..].list() + talk(second)
   expect_whole(scanned([track], air, patient), [(0, before.size, before.size + track.size)])
 }
+
+test "a track with a long pause in it is logged once" {
+  track = jingle(1, 4 * second) + silence(12 * second) + jingle(2, 4 * second)
+  expect_whole(scanned([track], track), [(0, 0, track.size)])
+}
