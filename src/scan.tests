@@ -154,3 +154,15 @@ test "a track with a long pause in it is logged once" {
   track = jingle(1, 4 * second) + silence(12 * second) + jingle(2, 4 * second)
   expect_whole(scanned([track], track), [(0, 0, track.size)])
 }
+
+test "a track with a pause is one play, which ends there only if it was cut there" (seed: Int) {
+  var rng = random.new(seed)
+  opening = jingle(1, rng.between(4 * second, 6 * second))
+  track = opening + silence(rng.between(2 * second, 14 * second)) + jingle(2, 6 * second)
+  before = talk(rng.below(2 * second))
+  expect_whole(scanned([track], before + track), [(0, before.size, before.size + track.size)])
+
+  other = jingle(rng.between(3, 1000), track.size - opening.size)
+  [play] = scanned([track], before + opening + other) else panic("there should be one play")
+  expect play.start == before.size and (play.end - before.size - opening.size).abs() <= second
+}
