@@ -115,14 +115,17 @@ const faintest_gain = 0.125
 // If what follows a cut shares a few notes with the track, the track can seem to last this long.
 const rough_error = 2 * sample_rate
 
+// A track is nearly silent where it has this many times less than its usual power.
+const near_silence = 1000
+
 const block_size = 128
 
 // The audio is read this many samples at a time, since a search often ends early.
 const read_size = 256 * block_size
 
 // Returns how many of `size` samples of a track aired, given that the first did. The track may be
-// lost for `patience` samples and come back. `air` and `track` have to give the samples from one up
-// to another. To search backward, reverse both.
+// lost for `patience` samples of its sound and come back. `air` and `track` have to give the
+// samples from one up to another. To search backward, reverse both.
 pub fn extent<E>(
   size: Size,
   fitted: Fit,
@@ -136,11 +139,14 @@ pub fn extent<E>(
   var evidence = Evidence {}
   for from in 0..size by read_size {
     to = min(from + read_size, size)
-    if not evidence.follow(from, air(from, to), track(from, to), fitted.gain, patience) { break }
+    if not evidence.follow(from, air(from, to), track(from, to), fitted, patience) { break }
   }
 
-  rough = evidence.size
-  if is_negligible(rough, size, fitted.power, track) { return size }
+  if is_negligible(evidence.size, size, fitted.power, track) { return size }
+
+  // A few lucky notes after a pause don't show that the track lasted through it.
+  var rough = evidence.size
+  if evidence.pause is some((start, end)) and start < rough < end + rough_error { rough = start }
 
   (from, to) = (max(rough - rough_error - sample_rate, 0), min(rough + sample_rate, size))
   clean = from + clean_extent(air(from, to), track(from, to), fitted)
@@ -154,13 +160,16 @@ pub fn extent<E>(
 
 // The evidence that a track is on air was at its `best` after `size` samples. While the total keeps
 // reaching new lows after that, the track is lost. `alone` counts up while the track is nearly all
-// that's heard, and down while it isn't.
+// that's heard, and down while it isn't. `silent` counts the track's own silence since `size`, and
+// `pause` is the last long silence that the evidence reached across.
 type Evidence {
   total: F64 = 0.0,
   best: F64 = 0.0,
   worst: F64 = 0.0,
   size: Size = 0,
   alone: Int = 0,
+  silent: Int = 0,
+  pause: (Size, Size)? = none,
 }
 
 // A track that's alone for this long is back, even if too little is left to outweigh its absence.
@@ -175,12 +184,14 @@ simd fn Evidence.follow(
   done: Size,
   air: [i16],
   track: [i16],
-  gain: F64,
+  fitted: Fit,
   patience: Int,
 ) -> Bool {
   require air.size == track.size
   claim @size <= max(old @size, done + air.size)
 
+  gain = fitted.gain
+  silence = gain * gain * fitted.power * F64(block_size) / F64(near_silence)
   for from in 0..air.size by block_size {
     to = min(from + block_size, air.size)
     (heard, known) = (air[from..to], track[from..to])
@@ -191,9 +202,12 @@ simd fn Evidence.follow(
     is_alone = 4.0 * (loudness - 2.0 * product + expected) < expected
     @alone = (@alone + if is_alone { block_size } else { -block_size }).clamp(0, surely_back)
     if @total > @best or @alone == surely_back {
-      (@best, @worst, @size) = (@total, @total, done + to)
+      if @silent > sample_rate { @pause = (@size, done + from) }
+      (@best, @worst, @size, @silent) = (@total, @total, done + to, 0)
+    } else if expected <= silence {
+      @silent += to - from
     } else if @total <= @worst {
-      if done + to - @size > patience { return false }
+      if done + to - @size - @silent > patience { return false }
       @worst = @total
     }
   }
@@ -224,7 +238,12 @@ fn is_negligible<E>(
   power: F64,
   track: fn(Size, Size) -> List<i16> fails E,
 ) -> Bool {
-  allowed = if end - start <= 5 * sample_rate { sample_rate / 4 } else { (end - start) / 1000 }
+  allowed = if end - start <= 5 * sample_rate {
+    sample_rate / 4
+  } else {
+    (end - start) / near_silence
+  }
+
   var total = 0
   for from in start..end by read_size {
     total += energy(track(from, min(from + read_size, end)))
