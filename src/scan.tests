@@ -166,3 +166,25 @@ test "a track with a pause is one play, which ends there only if it was cut ther
   [play] = scanned([track], before + opening + other) else panic("there should be one play")
   expect play.start == before.size and (play.end - before.size - opening.size).abs() <= second
 }
+
+// Turns a track down to a quarter, and talks over it.
+fn talked_over(track: [i16], start: Size, size: Size) -> List<i16> {
+  var air = track.list()
+  for at, sample in talk(size) { air[start + at] = air[start + at] / 4 + sample }
+  air
+}
+
+// Takes off the treble, as a cheap receiver would.
+fn muffled(samples: [i16], percent: Int) -> List<i16> {
+  var level = 0
+  samples.map(sample => {
+    level = (percent * level + (100 - percent) * sample) / 100
+    i16(level)
+  })
+}
+
+test "a talk-over at a track's edge doesn't shorten it in a muffled recording" {
+  track = jingle(2, 16 * second)
+  air = muffled(talk(second) + talked_over(track, each(0, 8 * second), 8 * second), 70)
+  expect_whole(scanned([track], air, patient), [(0, second, 17 * second)], hop)
+}
