@@ -188,3 +188,27 @@ test "a talk-over at a track's edge doesn't shorten it in a muffled recording" {
   air = muffled(talk(second) + talked_over(track, each(0, 8 * second), 8 * second), 70)
   expect_whole(scanned([track], air, patient), [(0, second, 17 * second)], hop)
 }
+
+test "at either edge, a talk-over is told from a cut, however the air is filtered" (seed: Int) {
+  check_filtered_edge(seed)
+}
+
+test "so it is if the waveform is lost just before the track's end" { check_filtered_edge(7) }
+
+fn check_filtered_edge(seed: Int) {
+  var rng = random.new(seed)
+  (track, size) = (any_tune(edit rng, 18, 20), rng.between(5 * second, 10 * second))
+  (at, before) = (rng.below(2) * (track.size - size), talk(rng.between(second, 3 * second)))
+  is_cut = rng.chance(0.3)
+  var aired = talked_over(track, at, size)
+  if is_cut { aired[at..at + size].copy_from(talk(size)) }
+
+  air = before + aired + talk(second)
+  heard = if rng.chance(0.3) { reverberant(air) } else { muffled(air, rng.below(80)) }
+  found = scanned([track], heard, patient)
+  if is_cut {
+    expect found.size == 1 and (found[0].cut() - size).abs() <= 2 * second
+  } else {
+    expect_whole(found, [(0, before.size, before.size + track.size)], hop)
+  }
+}
