@@ -23,7 +23,7 @@ SPEC.md leaves these open. Each has the answer that the program goes by.
 - A track that's lost for longer than a talk-over, and comes back, is two shortened plays.
 - A play needs 50 agreeing votes within about four seconds. A track with few notes needs half of those that it could get, and at least 12. One with about a note a second, or just a steady tone or noise, is never recognized.
 - A part of a track needs 50 votes in all, or 100 if its waveform doesn't match the air.
-- If the waveform doesn't match, as under heavy noise, a play's edges are only good to about two seconds.
+- If the waveform doesn't match, as under heavy noise, a play's edges are only good to two or three seconds, and a smaller cut may not be marked. A talk-over at an edge is then now and again taken for a cut.
 - A loss that amounts to less than a quarter second of the track's usual sound, such as the end of a fade, isn't a cut. Under a voice, nor is one of less than a second.
 - A play that the recording's start or end cuts into is marked shortened.
 - A gap of less than half a second between plays gets no row.

@@ -20,10 +20,13 @@ pub fn Play.is_shortened(self) -> Bool { @cut() >= sample_rate / 10 }
 // How far from the votes' origin the exact one is looked for.
 const search_radius = 3 * hop / 2
 
-// Where a track explains less of the air than this even at its clearest, its waveform is no guide
-// to its edges. Then they come from the votes, and this near to the track's own, they're those.
+// Where a track explains less of the air than this even at its clearest, its waveform can't place a
+// cut. Then its edges come from the votes, and this near to the track's own, they're those.
 const trusted_share = 0.8
 const vote_slack = 2 * sample_rate
+
+// Below this, the waveform is no guide at all.
+const helpful_share = 0.2
 
 // In a week, some unknown song shares a couple of seconds of notes with a known one. So a part of a
 // track needs this many votes in all, and twice as many if its waveform doesn't bear it out.
@@ -66,24 +69,15 @@ pub fn measure(run: Chosen, air: Audio, track: Audio, patience: Int) -> Play? {
   var start = run.first * hop, end = (run.last + 1) * hop
   is_trusted = fitted.share >= trusted_share
   if is_trusted {
-    early = (run.early * hop).clamp(origin, full_end)
-    late = (run.late * hop).clamp(origin, full_end)
-    head = waveform.extent(
-      early - origin,
-      fitted,
-      patience,
-      (near, far) => air.read(early - far, early - near).reversed(),
-      (near, far) => track.read(early - origin - far, early - origin - near).reversed(),
-    )
-    tail = waveform.extent(
-      full_end - late,
-      fitted,
-      patience,
-      (near, far) => air.read(late + near, late + far),
-      (near, far) => track.read(late - origin + near, late - origin + far),
-    )
-    (start, end) = (min(early - head, late), max(late + tail, early))
+    (start, end) = edges(run, origin, fitted, air, track, patience)
   } else {
+    // A voice can hide a track's votes for long, while even a poor match follows it there.
+    if fitted.share >= helpful_share {
+      (first, last) = edges(run, origin, fitted, air, track, patience)
+      if first == origin or start - first > vote_slack { start = first }
+      if last == full_end or last - end > vote_slack { end = last }
+    }
+
     if start - origin <= vote_slack { start = origin }
     if full_end - end <= vote_slack { end = full_end }
   }
@@ -96,6 +90,36 @@ pub fn measure(run: Chosen, air: Audio, track: Audio, patience: Int) -> Play? {
   if start >= end { return none }
 
   Play { track: clearest.candidate.track, origin, full_end, start, end, votes: run.votes }
+}
+
+// Follows the waveform out from a run's strong sightings, and returns where it starts and ends.
+fn edges(
+  run: Chosen,
+  origin: Int,
+  fitted: waveform.Fit,
+  air: Audio,
+  track: Audio,
+  patience: Int,
+) -> (Int, Int) {
+  full_end = origin + track.size
+  early = (run.early * hop).clamp(origin, full_end)
+  late = (run.late * hop).clamp(origin, full_end)
+  head = waveform.extent(
+    early - origin,
+    fitted,
+    patience,
+    (near, far) => air.read(early - far, early - near).reversed(),
+    (near, far) => track.read(early - origin - far, early - origin - near).reversed(),
+  )
+  tail = waveform.extent(
+    full_end - late,
+    fitted,
+    patience,
+    (near, far) => air.read(late + near, late + far),
+    (near, far) => track.read(late - origin + near, late - origin + far),
+  )
+
+  (min(early - head, late), max(late + tail, early))
 }
 
 // Returns the plays in order of their starts. Two runs can turn out to be one play, when a voice
