@@ -212,3 +212,14 @@ fn check_filtered_edge(seed: Int) {
     expect_whole(found, [(0, before.size, before.size + track.size)], hop)
   }
 }
+
+test "a jingle that's taken from a song isn't logged when the song airs" {
+  song = jingle(1, 20 * second)
+  for lead in 0..256 by 32 {
+    found = scanned([song, song[40_128..120_000].list()], talk(lead) + song)
+    expect_whole(found, [(0, lead, lead + song.size)])
+  }
+
+  found = scanned([song, song[..10 * second].list()], song[..14 * second])
+  expect spans(found) == [(0, 0, 14 * second)]
+}
