@@ -223,3 +223,18 @@ test "a jingle that's taken from a song isn't logged when the song airs" {
   found = scanned([song, song[..10 * second].list()], song[..14 * second])
   expect spans(found) == [(0, 0, 14 * second)]
 }
+
+test "of two tracks that share their audio, only the one that aired is logged" (seed: Int) {
+  var rng = random.new(seed)
+  long = any_tune(edit rng, 20, 24)
+  short = long[rng.below(4 * second)..rng.between(9 * second, 14 * second)].list()
+  (number, before) = (rng.below(2), talk(rng.below(2 * second)))
+  tracks = if number == 0 { [copy long, copy short] } else { [copy short, copy long] }
+  (track, aired) = match rng.below(3) {
+    0 => (number, copy long)
+    1 => (number, long[..rng.between(18 * second, 20 * second)].list())
+    else => (1 - number, copy short)
+  }
+
+  expect spans(scanned(tracks, before + aired)) == [(track, before.size, before.size + aired.size)]
+}
