@@ -18,12 +18,12 @@ pub fn Play.cut(self) -> Int { (@start - @origin) + (@full_end - @end) }
 pub fn Play.is_shortened(self) -> Bool { @cut() >= sample_rate / 10 }
 
 // How far from the votes' origin the exact one is looked for.
-const search_radius = 3 * hop / 2
+pub const search_radius = 3 * hop / 2
 
 // Where a track explains less of the air than this even at its clearest, its waveform can't place a
 // cut. Then its edges come from the votes, and this near to the track's own, they're those.
-const trusted_share = 0.8
-const vote_slack = 2 * sample_rate
+pub const trusted_share = 0.8
+pub const vote_slack = 2 * sample_rate
 
 // Below this, the waveform is no guide at all.
 const helpful_share = 0.2

@@ -4,6 +4,7 @@
 // audio alone and the results are put together in order, so the thread count can't change them.
 import cores
 import io
+import ./alike
 import ./chunks { Chunk }
 import ./index { Index, Print }
 import ./peaks { Peak }
@@ -82,7 +83,8 @@ pub fn find_plays(library: Library, air: Audio, settings: Settings) -> List<Play
     (edit so_far, take found) => so_far.add(found.0, found.1),
   )
 
-  plays.in_order(measure_all(stitcher.finish(), library, air, max_gap * hop))
+  found = plays.in_order(measure_all(stitcher.finish(), library, air, max_gap * hop))
+  plays.in_order(alike.without_copies(found, n => library.audio(library.files[n])))
 }
 
 fn measure_all(chosen: [Chosen], library: Library, air: Audio, patience: Int) -> List<Play> {
