@@ -66,3 +66,8 @@ test "a loop that airs twice in a row is two whole plays" {
   halves = [Seen { ..play, origin: -5, to: 5 }, Seen { ..again, origin: 15, from: 15 }]
   expect chosen([play, middle, again, halves[0], halves[1]]) == [(0, 0, 0, 10), (0, 10, 10, 20)]
 }
+
+test "an edit that airs whole beats its song, even if the song's frames line up better" {
+  song = Seen { track: 1, origin: -3, from: 0, to: 10, votes: 160 }
+  expect chosen([play, song]) == [(0, 0, 0, 10)]
+}
