@@ -71,3 +71,8 @@ test "an edit that airs whole beats its song, even if the song's frames line up 
   song = Seen { track: 1, origin: -3, from: 0, to: 10, votes: 160 }
   expect chosen([play, song]) == [(0, 0, 0, 10)]
 }
+
+test "so it does at any luck that the same audio can have" {
+  part = Seen { track: 1, origin: -3, from: 0, to: 10, votes: each(50..200) }
+  expect chosen([play, part]) == [(0, 0, 0, 10)]
+}
