@@ -78,12 +78,12 @@ const luck = 2
 
 data Contender { run: Run, votes: Int, priority: Int }
 
-// A whole run gets half as much again, so that a jingle beats the song that it was taken from.
+// A whole run gets the benefit of any luck, so that a jingle beats the song that it was taken from.
 fn Contender.new(take run: Run, tracks: [Track]) -> Contender {
   claim result.run == old run
 
   votes = run.votes()
-  Contender { priority: votes * if is_whole(run, tracks) { 3 } else { 2 }, votes, run }
+  Contender { priority: votes * if is_whole(run, tracks) { luck } else { 1 }, votes, run }
 }
 
 // What the plays so far have used up, as a bit for each frame of a window. A play uses the frames
