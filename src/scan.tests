@@ -238,3 +238,14 @@ test "of two tracks that share their audio, only the one that aired is logged" (
 
   expect spans(scanned(tracks, before + aired)) == [(track, before.size, before.size + aired.size)]
 }
+
+test "a short loop that airs whole isn't shortened" {
+  track = jingle(1, 3001).repeat(20)
+  expect_whole(scanned([track], talk(100) + track + talk(second)), [(0, 100, 60_120)])
+}
+
+test "nor is one that airs three times, just after the recording starts" {
+  track = jingle(each(1, 2), 7030).repeat(7)
+  found = scanned([track], talk(1752) + track.repeat(3) + talk(second))
+  expect_whole(found, [(0, 1752, 50_962), (0, 50_962, 100_172), (0, 100_172, 149_382)])
+}
