@@ -249,3 +249,18 @@ test "nor is one that airs three times, just after the recording starts" {
   found = scanned([track], talk(1752) + track.repeat(3) + talk(second))
   expect_whole(found, [(0, 1752, 50_962), (0, 50_962, 100_172), (0, 100_172, 149_382)])
 }
+
+test "each play of a loop is placed to the sample" (seed: Int) { check_loop(seed) }
+test "so it is if the votes make four plays of three" { check_loop(each(24_001, 2_621_447_999)) }
+
+fn check_loop(seed: Int) {
+  var rng = random.new(seed)
+  turn = jingle(rng.between(1, 2), rng.between(second / 2, 3 * second))
+  track = turn.repeat(rng.between(5 * second, 9 * second).ceil_div(turn.size))
+  (before, times) = (talk(rng.below(2 * second)), rng.between(1, 3))
+  real = List.filled_by(
+    times,
+    n => (0, before.size + n * track.size, before.size + (n + 1) * track.size),
+  )
+  expect_whole(scanned([track], before + track.repeat(times) + talk(second)), real)
+}
