@@ -28,7 +28,7 @@ SPEC.md leaves these open. Each has the answer that the program goes by.
 - A loss that amounts to less than a quarter second of the track's usual sound, such as the end of a fade, isn't a cut. Under a voice, nor is one of less than a second.
 - A play that the recording's start or end cuts into is marked shortened.
 - A gap of less than half a second between plays gets no row.
-- If only a repeated part of a track airs, any of its repeats may be the one that's reported. Back-to-back plays of a track that's one short loop throughout can be a few seconds off.
+- If only a repeated part of a track airs, any of its repeats may be the one that's reported. Plays of a track that's one short loop throughout can be a few turns off, unless its turns are the same to the sample and it airs whole and clean. If one of several in a row lost a few turns, they may all be logged as whole, and overlapping.
 - Plays are paired with the plan so as to miss the fewest items, then to prefer whole plays, and then to be nearest in time. The order of different tracks isn't checked.
 - A plan that names a track that isn't in the library is refused, and so is a library with no tracks or with a .wav file that can't be read. Other files there, and hidden ones, are ignored.
 - `synth` makes at most a million songs and a million jingles.

@@ -65,3 +65,101 @@ fn sound_alike<E>(a: Play, b: Play, open: fn(Size) -> Audio fails E) -> Bool {
 
   matches >= 2
 }
+
+// Votes can put a loop a few turns early or late, if its turns are no longer than this.
+const longest_turn = 4 * sample_rate
+
+// Moves each play of a short loop to the first place nearby where all of its track aired, and
+// that's after its previous play. The plays have to be in order of their starts.
+pub fn with_loops_in_place<E>(
+  all: [Play],
+  air: Audio,
+  open: fn(Size) -> Audio fails E,
+) -> List<Play> {
+  proved require every play in all { play.end <= air.size }
+  claim if succeeds {
+    every play in result { play.end <= air.size and has_votes_from(play, all) }
+  }
+
+  var moves = List<Move>(), turns = Map<Size, Size?>(), last_ends = Map<Size, Size>()
+  for play in all {
+    invariant every move in moves {
+      all.has(move.from) and move.to.end <= air.size and has_votes_from(move.to, all)
+    }
+
+    if not turns.has(play.track) { turns[play.track] = turn_of(open(play.track)) }
+
+    last_end = last_ends.get(play.track) else 0
+    var placed = copy play
+    if turns[play.track] is some(turn) and play.cut() <= longest_turn {
+      placed = moved(play, turn, last_end, air, open(play.track))
+
+      // Plays that were too early left room for this one, but they've now taken all of its turns.
+      if placed.end < last_end + turn / 2 and placed.start < last_end { continue }
+    }
+
+    last_ends[play.track] = placed.end
+    moves.push(Move { from: play, to: placed })
+  }
+
+  // If the next play couldn't make way, there weren't enough turns for both to be whole.
+  var out = List<Play>(), next_starts = Map<Size, Size>()
+  for move in reverse moves {
+    is_blocked =
+      next_starts.get(move.to.track) is some(next) and move.to.end > max(next, move.from.end)
+    play = if is_blocked { move.from } else { move.to }
+    next_starts[play.track] = play.start
+    out.push(play)
+  }
+
+  out.reversed()
+}
+
+spec fn has_votes_from(play: Play, all: [Play]) -> Bool {
+  all.any(each => each.track == play.track and each.votes == play.votes)
+}
+
+data Move { from: Play, to: Play }
+
+// Returns after how many samples a track's opening comes again, if that's soon. A shorter repeat
+// than an eighth of a second is just a tone's.
+fn turn_of(track: Audio) -> Size? {
+  size = min(excerpt_size, track.size / 2)
+  samples = track.read(0, min(longest_turn + size, track.size))
+  for turn in sample_rate / 8..=samples.size - size {
+    if samples[turn..turn + size] == samples[..size] { return turn }
+  }
+
+  none
+}
+
+fn moved(play: Play, turn: Size, earliest: Size, air: Audio, track: Audio) -> Play {
+  claim if succeeds {
+    result.track == play.track
+      and result.votes == play.votes
+      and result.end <= max(play.end, air.size)
+  }
+
+  from = max(earliest, play.origin - longest_turn)
+  last = min(max(earliest, play.origin) + longest_turn, air.size - track.size)
+  for origin in from + (play.origin - from).floor_mod(turn)..=last by turn {
+    if is_all_at(origin, air, track) {
+      end = origin + track.size
+      return Play { ..play, origin, full_end: end, start: origin, end }
+    }
+  }
+
+  play
+}
+
+fn is_all_at(origin: Int, air: Audio, track: Audio) -> Bool {
+  // A short turn that's missing would pass in a longer excerpt.
+  size = min(sample_rate / 2, track.size)
+  for at in 0..track.size by size {
+    from = min(at, track.size - size)
+    heard = air.read(origin + from, origin + from + size)
+    if waveform.fit(heard, track.read(from, from + size)).share < trusted_share { return false }
+  }
+
+  true
+}

@@ -84,7 +84,8 @@ pub fn find_plays(library: Library, air: Audio, settings: Settings) -> List<Play
   )
 
   found = plays.in_order(measure_all(stitcher.finish(), library, air, max_gap * hop))
-  plays.in_order(alike.without_copies(found, n => library.audio(library.files[n])))
+  real = alike.without_copies(found, n => library.audio(library.files[n]))
+  plays.in_order(alike.with_loops_in_place(real, air, n => library.audio(library.files[n])))
 }
 
 fn measure_all(chosen: [Chosen], library: Library, air: Audio, patience: Int) -> List<Play> {
