@@ -264,3 +264,16 @@ fn check_loop(seed: Int) {
   )
   expect_whole(scanned([track], before + track.repeat(times) + talk(second)), real)
 }
+
+// Airs a track up to `cut`, and then again from its start up to `again`.
+fn check_restart(track: [i16], cut: Size, again: Size) {
+  found = scanned([track.list()], track[..cut].list() + track[..again].list(), patient)
+  expect found.map(play => play.start) == [0, cut]
+  expect (found[0].end - cut).abs() < second / 2 and (found[1].end - cut - again).abs() < second / 2
+}
+
+test "a song that's started again is two plays, even if its verse comes back in step" {
+  verse = jingle(2, 6 * second)
+  track = jingle(1, 5 * second) + verse.repeat(4)
+  check_restart(track, 12 * second + 100, 16 * second)
+}
