@@ -277,3 +277,19 @@ test "a song that's started again is two plays, even if its verse comes back in 
   track = jingle(1, 5 * second) + verse.repeat(4)
   check_restart(track, 12 * second + 100, 16 * second)
 }
+
+test "a song that's started again is two plays, wherever it was cut" (seed: Int) {
+  check_any_restart(seed)
+}
+
+test "so it is if the replay starts late in a window" { check_any_restart(1_099_511_627_782) }
+
+fn check_any_restart(seed: Int) {
+  var rng = random.new(seed)
+  opening = jingle(1, rng.between(6 * second, 9 * second))
+  verse = jingle(2, rng.between(6 * second, 8 * second))
+
+  // Most cuts are about where the replay's verses line up with those that would have followed.
+  cut = 2 * verse.size + [0, rng.between(-hop, hop), rng.below(4 * second)][rng.below(3)]
+  check_restart(opening + verse.repeat(5), cut, opening.size + rng.below(2 * verse.size))
+}
