@@ -5,7 +5,7 @@ SPEC.md leaves these open. Each has the answer that the program goes by.
 - **What is the audio?** WAV files, 16-bit mono at 8,000 samples a second. A week is 9.7 GB, which a plain WAV can't hold, so RF64 is read too. Other formats are refused.
 - **Where does the synthetic audio come from?** The command makes it, along with a library, a plan and a list of what it really aired.
 - **How brief is a brief talk-over?** Up to 15 seconds in which the track can't be heard, unless the user says otherwise. A gap up to four seconds longer may be bridged too.
-- **Is a brief dropout a talk-over?** Yes. If a track comes back in step, it's one play and isn't marked shortened, whatever filled the gap. It has to be heard alone for a second on each side.
+- **Is a brief dropout a talk-over?** Yes. If a track comes back in step, it's one play and isn't marked shortened, unless the gap has the track's own opening, which makes it a replay. It has to be heard alone for a second on each side.
 - **Is the silence that pads a file part of its track?** Not if there's half a second or more of it, 60 dB below full scale. The play then starts and ends with the sound, and padding that airs is marked unknown. A pause inside a track is part of it, however long.
 - **Which track aired, if two share their audio,** as a song and its edit or its hook do? The one that explains over two seconds more of the air, or else the one that aired whole. The plan isn't consulted, so of two identical files, the first by name gets every play and the other's items are missed.
 - **How far may a play be from its planned time?** Five minutes either way, unless the user says otherwise.

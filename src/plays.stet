@@ -2,7 +2,7 @@
 import ./choice
 import ./runs { Run }
 import ./spectrum { hop }
-import ./votes { Sighting }
+import ./votes { Candidate, Sighting }
 import ./wav { Audio, sample_rate }
 import ./waveform
 
@@ -46,9 +46,22 @@ pub fn Chosen.of(run: Run) -> Chosen {
   Chosen { clearest, votes: run.votes(), first: run.first(), last: run.last(), early, late }
 }
 
+// The sample at which the votes put the track's start.
+fn Chosen.origin(self) -> Int { @clearest.candidate.origin * hop + hop / 2 }
+
+// Returns about when another run started the track again, if it did so after this one's strong
+// votes.
+fn Chosen.replay_start(self, later: Chosen) -> Int? {
+  Candidate { track, origin } = later.clearest.candidate
+  is_replay = track == @clearest.candidate.track
+    and origin > @late
+    and later.first * hop - later.origin() <= vote_slack
+  if is_replay { later.origin() } else { none }
+}
+
 // Returns none if the run is too doubtful. `patience` is for how many samples the track may be lost
-// under a voice.
-pub fn measure(run: Chosen, air: Audio, track: Audio, patience: Int) -> Play? {
+// under a voice. `next` is the run that comes after it, by track and then by origin.
+pub fn measure(run: Chosen, next: Chosen?, air: Audio, track: Audio, patience: Int) -> Play? {
   claim if succeeds and result is some(play) {
     play.track == run.clearest.candidate.track and play.votes == run.votes and play.end <= air.size
   }
@@ -59,7 +72,7 @@ pub fn measure(run: Chosen, air: Audio, track: Audio, patience: Int) -> Play? {
   }
 
   clearest = run.clearest
-  guess = clearest.candidate.origin * hop + hop / 2
+  guess = run.origin()
   (from, to) = ((clearest.first() - 1) * hop, (clearest.last() + 2) * hop)
   around = air.read(from - search_radius, to + search_radius)
   fitted = waveform.fit(around, track.read(from - guess, to - guess))
@@ -80,6 +93,14 @@ pub fn measure(run: Chosen, air: Audio, track: Audio, patience: Int) -> Play? {
 
     if start - origin <= vote_slack { start = origin }
     if full_end - end <= vote_slack { end = full_end }
+  }
+
+  // A replay that's on the beat matches the waveform well enough to hide a cut.
+  if end < full_end
+      and next is some(later)
+      and run.replay_start(later) is some(at)
+      and end > at + 2 * search_radius {
+    end = at
   }
 
   needed = if is_trusted { votes_for_a_part } else { 2 * votes_for_a_part }

@@ -94,9 +94,10 @@ fn measure_all(chosen: [Chosen], library: Library, air: Audio, patience: Int) ->
     every play in result { play.end <= air.size and play.votes >= 12 }
   }
 
-  measured = cores.map(chosen, run => {
+  measured = cores.map(List.filled_by(chosen.size, at => at), at => {
+    run = chosen[at]
     track = library.audio(library.files[run.clearest.candidate.track])
-    plays.measure(run, air, track, patience)
+    plays.measure(run, chosen.get(at + 1), air, track, patience)
   })
 
   measured.filter_map(play => play)
