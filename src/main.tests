@@ -102,6 +102,14 @@ test "scan says which input it can't use, and prints no log" with scenarios {
   })
 }
 
+test "a library with two tracks of one name is refused" with scenarios {
+  with_station(() => {
+    write_file("library/two.wav", wav.file_of(jingle(4, second)))
+    expect run_command("scan library air.wav")
+      == failure("the library has two tracks named \"two\"")
+  })
+}
+
 test "synth writes a library, a plan, the truth and a recording" with scenarios {
   with_tool(() => {
     expect run_command("synth s --length 2s --songs 1 --jingles 1") == CommandResult {}
