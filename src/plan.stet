@@ -9,6 +9,7 @@ pub data BadPlan { line: Size, message: Text }
 
 // Returns the items in order of time. `names` has the name of each track in the library.
 pub fn parse(text: Str, names: [Text]) -> List<Item> {
+  proved require are_distinct(names)
   claim if succeeds { result.is_sorted_by(item => item.time) }
 
   items = read_items(text, names) catch csv.ParseError(e) {
@@ -16,6 +17,13 @@ pub fn parse(text: Str, names: [Text]) -> List<Item> {
   }
 
   items.sorted_by(item => item.time)
+}
+
+// A plan and a log call tracks by name, so a name has to mean one track.
+pub spec fn are_distinct(names: [Text]) -> Bool {
+  every j in 0..names.size {
+    every i in 0..j { names[i] != names[j] }
+  }
 }
 
 fn read_items(text: Str, names: [Text]) -> List<Item> {
