@@ -105,6 +105,7 @@ fn main() -> u8 {
       io.Error(error) => error.unquoted()
       wav.BadAudio(bad) => "{bad.path}: {bad.problem.message}"
       plan.BadPlan(bad) => "line {bad.line} of the plan: {bad.message}"
+      scan.SameName(same) => "the library has two tracks named \"{same.name}\""
       NoTracks(_) => "the library has no .wav files"
     }
 

@@ -8,6 +8,7 @@ import ./alike
 import ./chunks { Chunk }
 import ./index { Index, Print }
 import ./peaks { Peak }
+import ./plan
 import ./plays { Chosen, Play }
 import ./pairs { reach, window_frames }
 import ./runs { Run }
@@ -32,8 +33,22 @@ pub fn Library.open(folder: Path) -> Library {
   Library { folder, files }
 }
 
+// Two files differ only in their extensions, as a.wav and a.WAV do.
+pub data SameName { name: Text }
+
 pub fn Library.names(self) -> List<Text> {
-  @files.map(file => copy file[..file.size - ".wav".size])
+  claim if succeeds { result.size == @files.size and plan.are_distinct(result) }
+
+  names = @files.map(file => copy file[..file.size - ".wav".size])
+  var seen = Set<Text>()
+  for at, name in names {
+    invariant plan.are_distinct(names[..at]) and every each in names[..at] { seen.has(each) }
+
+    if seen.has(name) { fail SameName { name } }
+    seen.add(name)
+  }
+
+  names
 }
 
 // A station may skip the silence that pads a file, and air anything in its place. So padding of
