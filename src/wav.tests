@@ -57,3 +57,9 @@ test "trimming leaves off a long silence, but not a short one, or all of the aud
   expect open_bytes(file_of([99, 0, 0, 0])).trimmed(3).size == 1
   expect open_bytes(file_of([1, 2, 3, 4])).trimmed(3).size == 4
 }
+
+test "a file whose header was never filled in is refused" {
+  expect open_bytes(header(0) + encode(List.filled(2 * sample_rate, i16(500)))) fails BadAudio {
+    ..,
+  }
+}
