@@ -63,3 +63,25 @@ test "a file whose header was never filled in is refused" {
     ..,
   }
 }
+
+test "whatever size a header gives, a file is refused or read to within a second of its end" (
+  declared: u16,
+  size: u16,
+  pattern: List<i16>,
+) {
+  samples = List.filled_by(size, at => pattern.get(at % (pattern.size + 1)) else 0)
+  audio = open_bytes(header(declared) + encode(samples)) catch BadAudio(_) {
+    expect declared != size
+    return
+  }
+
+  expect 0 <= size - audio.size < sample_rate
+}
+
+test "tags and a little padding after the audio aren't taken for more of it" {
+  picture = List.filled(65_537, u8(7))
+  part = concat(["id3 ", [1, 0, 1, 0], picture, [0]])
+  for rest in [part.repeat(2), concat(["ID3", picture]), List.filled(4096, u8(0))] {
+    expect open_bytes(file_of([1, 2]) + rest).size == 2
+  }
+}
