@@ -31,4 +31,5 @@ SPEC.md leaves these open. Each has the answer that the program goes by.
 - If only a repeated part of a track airs, any of its repeats may be the one that's reported. Plays of a track that's one short loop throughout can be a few turns off, unless its turns are the same to the sample and it airs whole and clean. If one of several in a row lost a few turns, they may all be logged as whole, and overlapping.
 - Plays are paired with the plan so as to miss the fewest items, then to prefer whole plays, and then to be nearest in time. The order of different tracks isn't checked.
 - A plan that names a track that isn't in the library is refused, and so is a library with no tracks, with two of one name, or with a .wav file that can't be read. Other files there, and hidden ones, are ignored.
+- A WAV file is refused if it has a second or more of audio past the size in its header, as when a recorder was killed. Tags after the audio are skipped.
 - `synth` makes at most a million songs and a million jingles.

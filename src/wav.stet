@@ -8,6 +8,7 @@ pub table Problem | message: Str {
   not_wav         | "it isn't a WAV file"
   wrong_format    | "it isn't 16-bit mono PCM at 8,000 samples a second"
   truncated       | "it ends before its audio does"
+  understated     | "it has more audio than its header says"
 }
 
 pub data BadAudio { path: Text, problem: Problem }
@@ -23,7 +24,26 @@ pub fn open(path: Path) -> Audio {
   file = io.open(path)
   (data_at, data_bytes) = find_data(file)
   if data_bytes > file.size() - data_at { fail bad(file, :truncated) }
+  if has_more_audio(file, data_at + data_bytes.round_up(2)) { fail bad(file, :understated) }
   Audio { file, data_at, size: data_bytes / 2 }
+}
+
+// A recorder that's killed, or that passes 4 GB in a plain WAV, leaves too small a size in the
+// header. Says whether a second's worth or more, from byte `start` on, is neither a part of the
+// file nor a tag.
+fn has_more_audio(file: io.File, start: Int) -> Bool {
+  end = file.size()
+  var at = start
+  while end - at >= 2 * sample_rate {
+    heading = read_bytes(file, at, 8)
+    if heading.starts_with("ID3") { return false }
+
+    size = Int(heading.load_le32(4))
+    if size > end - at - 8 or not heading[..4].all(byte => byte is ' '..='~') { return true }
+    at += 8 + size.round_up(2)
+  }
+
+  false
 }
 
 fn bad(file: io.File, problem: Problem) -> BadAudio { BadAudio { path: file.name, problem } }
