@@ -54,3 +54,15 @@ test "many copies of a track all get through" {
   made = Sieve(all, all.map(folding.fold), List.filled(all.size, mesh))
   expect made.suspects(List.filled(mesh, pack(5, 40, 3)), none, edit scratch).size == all.size
 }
+
+// A piece that's folded as far back as it can go lies next to the section before its own.
+test "leaving out the section that's on air loses no vote of its neighbor's" {
+  phrase = List.filled_by(8, n => (4 * n, u16(n)))
+  notes = phrase + [(256, u16(99))] + phrase.map(note => (note.0 + 448, note.1))
+  all = List.filled_by(2, track => section_of(track, notes))
+  made = Sieve(all, all.map(folding.fold), [mesh, mesh])
+  var scratch = Scratch()
+  for frame in 0..64 {
+    expect made.suspects(List.filled(mesh, pack(99, 40, frame)), 0, edit scratch) == [1]
+  }
+}
