@@ -140,6 +140,10 @@ fn moved(play: Play, turn: Size, earliest: Size, air: Audio, track: Audio) -> Pl
       and result.end <= max(play.end, air.size)
   }
 
+  claim if succeeds and result != play {
+    result.end - result.start == track.size and result.cut() == 0 and result.start >= earliest
+  }
+
   from = max(earliest, play.origin - longest_turn)
   last = min(max(earliest, play.origin) + longest_turn, air.size - track.size)
   for origin in from + (play.origin - from).floor_mod(turn)..=last by turn {

@@ -66,6 +66,9 @@ pub fn measure(run: Chosen, next: Chosen?, air: Audio, track: Audio, patience: I
     play.track == run.clearest.candidate.track and play.votes == run.votes and play.end <= air.size
   }
 
+  // What was cut is judged against the track's real length.
+  claim if succeeds and result is some(play) { play.full_end - play.origin == track.size }
+
   // With under 50 votes, it's only a play if all that was recorded of the track is there.
   claim if succeeds and result is some(play) and play.votes < 50 {
     play.start == max(play.origin, 0) and play.end == min(play.full_end, air.size)
