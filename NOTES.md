@@ -20,7 +20,7 @@ SPEC.md leaves these open. Each has the answer that the program goes by.
 
 ## Other rules
 - Plays may overlap, as in a crossfade, or a jingle over a song. Two plays of one track that mostly coincide are logged as one: that with more votes, or both together if they're in step.
-- A talk-over at a track's start or end is part of the play, as long as the track is under it at an eighth of its level or more.
+- A talk-over at a track's start or end is part of the play, as long as the track is under it at a fifth of its level or more. At an eighth or less, it's mostly taken for a cut.
 - A track that's lost for longer than a talk-over, and comes back, is two shortened plays.
 - A play needs 50 agreeing votes within about four seconds. A track with few notes needs half of those that it could get, and at least 12. One with about a note a second, or just a steady tone or noise, is never recognized.
 - A part of a track needs 50 votes in all, or 100 if its waveform doesn't match the air.

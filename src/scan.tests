@@ -293,3 +293,10 @@ fn check_any_restart(seed: Int) {
   cut = 2 * verse.size + [0, rng.between(-hop, hop), rng.below(4 * second)][rng.below(3)]
   check_restart(opening + verse.repeat(5), cut, opening.size + rng.below(2 * verse.size))
 }
+
+test "a track is heard under a voice at a fifth of its level, and not at a twelfth" {
+  (track, divisor) = (jingle(each(1, 2), 16 * second), each(5, 12))
+  var air = copy track
+  for at, sample in talk(8 * second) { air[at] = i16(air[at] / divisor) + sample }
+  expect scanned([track], air, patient).map(play => play.is_shortened()) == [divisor == 12]
+}
