@@ -145,7 +145,10 @@ fn moved(play: Play, turn: Size, earliest: Size, air: Audio, track: Audio) -> Pl
   }
 
   from = max(earliest, play.origin - longest_turn)
-  last = min(max(earliest, play.origin) + longest_turn, air.size - track.size)
+
+  // Any further, and it could take the next play's place.
+  reach = min(longest_turn, track.size / 2)
+  last = min(max(earliest, play.origin) + reach, air.size - track.size)
   for origin in from + (play.origin - from).floor_mod(turn)..=last by turn {
     if is_all_at(origin, air, track) {
       end = origin + track.size

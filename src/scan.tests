@@ -300,3 +300,9 @@ test "a track is heard under a voice at a fifth of its level, and not at a twelf
   for at, sample in talk(8 * second) { air[at] = i16(air[at] / divisor) + sample }
   expect scanned([track], air, patient).map(play => play.is_shortened()) == [divisor == 12]
 }
+
+test "a loop's play that's talked over isn't moved onto the next one" {
+  track = jingle(each(1, 2), each(10_001, 15_001)).repeat(each(2, 3))
+  found = scanned([track], talked_over(track, each(0, track.size - 4000), 4000) + track)
+  expect found.size == 2 and found[0].end == track.size
+}
