@@ -7,12 +7,6 @@ import ./waveform
 // How many samples are compared at a time.
 const excerpt_size = 2 * sample_rate
 
-// Returns where an excerpt is in some audio, if that's near sample `at`.
-fn find_near(audio: Audio, at: Int, excerpt: [i16]) -> Int? {
-  fitted = waveform.fit(audio.read(at - search_radius, at + excerpt.size + search_radius), excerpt)
-  if fitted.share >= trusted_share { at - search_radius + fitted.lag } else { none }
-}
-
 // When a track airs, another with the same audio can be left with enough votes to be a play, and
 // its waveform then matches throughout. This drops such a play. `open` has to give a track's audio.
 pub fn without_copies<E>(all: [Play], open: fn(Size) -> Audio fails E) -> List<Play> {
@@ -60,7 +54,8 @@ fn sound_alike<E>(a: Play, b: Play, open: fn(Size) -> Audio fails E) -> Bool {
   for quarter in 1..=3 {
     at = start + (end - start - size) * quarter / 4
     excerpt = one.read(at - a.origin, at - a.origin + size)
-    if find_near(other, at - b.origin, excerpt) is not none { matches += 1 }
+    around = other.read(at - b.origin - search_radius, at - b.origin + size + search_radius)
+    if waveform.fit(around, excerpt).share >= trusted_share { matches += 1 }
   }
 
   matches >= 2

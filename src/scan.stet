@@ -53,7 +53,9 @@ pub fn Library.names(self) -> List<Text> {
 
 // A station may skip the silence that pads a file, and air anything in its place. So padding of
 // half a second or more isn't part of the track.
-fn Library.audio(self, file: Str) -> Audio { wav.open("{@folder}/{file}").trimmed(sample_rate / 2) }
+fn Library.audio(self, track: Size) -> Audio {
+  wav.open("{@folder}/{@files[track]}").trimmed(sample_rate / 2)
+}
 
 fn frames_in(audio: Audio) -> Size { audio.size.ceil_div(hop) }
 
@@ -85,7 +87,7 @@ pub fn find_plays(library: Library, air: Audio, settings: Settings) -> List<Play
   }
 
   numbers = List.filled_by(library.files.size, n => n)
-  known = Index(cores.map(numbers, n => fingerprint(n, library.audio(library.files[n]))))
+  known = Index(cores.map(numbers, n => fingerprint(n, library.audio(n))))
 
   max_gap = settings.max_gap()
   (total, step) =
@@ -99,8 +101,10 @@ pub fn find_plays(library: Library, air: Audio, settings: Settings) -> List<Play
   )
 
   found = plays.in_order(measure_all(stitcher.finish(), library, air, max_gap * hop))
-  real = alike.without_copies(found, n => library.audio(library.files[n]))
-  plays.in_order(alike.with_loops_in_place(real, air, n => library.audio(library.files[n])))
+  real = alike.without_copies(found, n => library.audio(n))
+
+  // Moving a loop's plays can change their order.
+  plays.in_order(alike.with_loops_in_place(real, air, n => library.audio(n)))
 }
 
 fn measure_all(chosen: [Chosen], library: Library, air: Audio, patience: Int) -> List<Play> {
@@ -111,7 +115,7 @@ fn measure_all(chosen: [Chosen], library: Library, air: Audio, patience: Int) ->
 
   measured = cores.map(List.filled_by(chosen.size, at => at), at => {
     run = chosen[at]
-    track = library.audio(library.files[run.clearest.candidate.track])
+    track = library.audio(run.clearest.candidate.track)
     plays.measure(run, chosen.get(at + 1), air, track, patience)
   })
 
