@@ -8,6 +8,7 @@ SPEC.md leaves these open. Each has the answer that the program goes by.
 - **Is a brief dropout a talk-over?** Yes. If a track comes back in step, it's one play and isn't marked shortened, unless the gap has the track's own opening, which makes it a replay. It has to be heard alone for a second on each side.
 - **Is the silence that pads a file part of its track?** Not if there's half a second or more of it, 60 dB below full scale. The play then starts and ends with the sound, and padding that airs is marked unknown. A pause inside a track is part of it, however long.
 - **Which track aired, if two share their audio,** as a song and its edit or its hook do? The one that explains over two seconds more of the air, or else the one that aired whole. The plan isn't consulted, so of two identical files, the first by name gets every play and the other's items are missed.
+- **Can the recording drift or slip?** It's taken to keep the library's time, to the sample. If it's 50 parts in a million fast, or drops a few samples in a play, the play is still found, but most often marked shortened by a second or two. To allow for that, each end of a play would need its own fit.
 - **How far may a play be from its planned time?** Five minutes either way, unless the user says otherwise.
 
 ## Rules that always hold
@@ -21,15 +22,15 @@ SPEC.md leaves these open. Each has the answer that the program goes by.
 ## Other rules
 - Plays may overlap, as in a crossfade, or a jingle over a song. Two plays of one track that mostly coincide are logged as one: that with more votes, or both together if they're in step.
 - A talk-over at a track's start or end is part of the play, as long as the track is under it at a fifth of its level or more. At an eighth or less, it's mostly taken for a cut.
-- A track that's lost for longer than a talk-over, and comes back, is two shortened plays.
-- A play needs 50 agreeing votes within about four seconds. A track with few notes needs half of those that it could get, and at least 12. One with about a note a second, or just a steady tone or noise, is never recognized.
+- A track that's lost for longer than a talk-over, not counting its own silences, and comes back, is two shortened plays. So is one that skips a part, unless it lands in step with a repeat.
+- A play needs 50 agreeing votes within about four seconds. A track with few notes needs half of those that it could get, and at least 12. One with about a note a second, or just a steady tone or noise, is never recognized. A jingle of under two seconds sometimes falls short, and is unknown.
 - A part of a track needs 50 votes in all, or 100 if its waveform doesn't match the air.
 - If the waveform doesn't match, as under heavy noise, a play's edges are only good to two or three seconds, and a smaller cut may not be marked. A talk-over at an edge is then now and again taken for a cut.
-- A loss that amounts to less than a quarter second of the track's usual sound, such as the end of a fade, isn't a cut. Under a voice, nor is one of less than a second.
+- A loss that amounts to less than a quarter second of the track's usual sound, such as the end of a fade, isn't a cut if it lasts five seconds or less. Under a voice, nor is one of less than a second.
 - A play that the recording's start or end cuts into is marked shortened.
 - A gap of less than half a second between plays gets no row.
-- If only a repeated part of a track airs, any of its repeats may be the one that's reported. Plays of a track that's one short loop throughout can be a few turns off, unless its turns are the same to the sample and it airs whole and clean. If one of several in a row lost a few turns, they may all be logged as whole, and overlapping.
+- If only a repeated part of a track airs, any of its repeats may be the one that's reported. Plays of a track that's one short loop throughout can be a few turns off, unless its turns are the same to the sample and those in a row all air whole and clean. If one of several in a row lost a few turns, they may all be logged as whole, and overlapping.
 - Plays are paired with the plan so as to miss the fewest items, then to prefer whole plays, and then to be nearest in time. The order of different tracks isn't checked.
-- A plan that names a track that isn't in the library is refused, and so is a library with no tracks, with two of one name, or with a .wav file that can't be read. Other files there, and hidden ones, are ignored.
+- A plan that names a track that isn't in the library is refused, and so is a library with no tracks, with two of one name, or with a .wav file that can't be read. A link that leads out of the folder can't be read. Other files there, and hidden ones, are ignored.
 - A WAV file is refused if it has a second or more of audio past the size in its header, as when a recorder was killed. Tags after the audio are skipped.
 - `synth` makes at most a million songs and a million jingles.

@@ -1,5 +1,5 @@
 // Joins the chunks' partial runs as they come, and chooses the plays as soon as later chunks can't
-// change them. So a week's sightings are never all in memory.
+// change them. So it only holds the sightings since the last long break in the music.
 import ./choice { Track }
 import ./plays { Chosen }
 import ./runs { Run }
