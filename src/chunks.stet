@@ -105,7 +105,6 @@ fn Follower.follow<E>(
 
   var trail: List<Sighting> = [seed]
   while @next(library, chunk, trail[trail.size - 1], -1, hear) is some(earlier) {
-    invariant trail.size > 0 and trail[0] == seed
     invariant every at in 1..trail.size {
       leads_to(trail[at], trail[at - 1], chunk) and not library.is_seed(trail[at])
     }

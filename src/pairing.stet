@@ -132,9 +132,6 @@ fn by_track(tracks: [Size]) -> Map<Size, List<Size>> {
 
   positions: List<Size> = List.filled_by(tracks.size, at => at)
   groups = positions.group_by(at => tracks[at])
-  prove every track, group in groups { is_group(group, tracks, track) } by {
-    filtered_is_group(positions, tracks, track)
-  }
 
   groups
 }

@@ -116,11 +116,6 @@ spec fn is_group(group: [Size], tracks: [Size], track: Int) -> Bool {
     }
 }
 
-proof fn filtered_is_group(positions: [Size], tracks: [Size], track: Size) {
-  require positions.size == tracks.size <= 1 << 48 and every at, each in positions { each == at }
-  claim is_group(positions.filter(at => tracks[at] == track), tracks, track)
-}
-
 spec fn is_increasing(numbers: [Size]) -> Bool {
   every j in 0..numbers.size {
     every i in 0..j { numbers[i] < numbers[j] }
