@@ -29,17 +29,25 @@ pub fn open(path: Path) -> Audio {
 }
 
 // A recorder that's killed, or that passes 4 GB in a plain WAV, leaves too small a size in the
-// header. Says whether a second's worth or more, from byte `start` on, is neither a part of the
-// file nor a tag.
+// header. Says whether there's a second's worth or more from byte `start` on, and it isn't just
+// parts of the file, and then a tag or a little padding.
 fn has_more_audio(file: io.File, start: Int) -> Bool {
   end = file.size()
+  if end - start < 2 * sample_rate { return false }
+
   var at = start
-  while end - at >= 2 * sample_rate {
+  while end - at >= 8 {
     heading = read_bytes(file, at, 8)
     if heading.starts_with("ID3") { return false }
 
+    is_ending = heading.starts_with("TAG") or heading.all(byte => byte == 0)
+    if is_ending and end - at < 2 * sample_rate { return false }
+
     size = Int(heading.load_le32(4))
-    if size > end - at - 8 or not heading[..4].all(byte => byte is ' '..='~') { return true }
+    if not (0 < size <= end - at - 8) or not heading[..4].all(byte => byte is ' '..='~') {
+      return true
+    }
+
     at += 8 + size.round_up(2)
   }
 

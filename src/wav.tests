@@ -81,7 +81,18 @@ test "whatever size a header gives, a file is refused or read to within a second
 test "tags and a little padding after the audio aren't taken for more of it" {
   picture = List.filled(65_537, u8(7))
   part = concat(["id3 ", [1, 0, 1, 0], picture, [0]])
-  for rest in [part.repeat(2), concat(["ID3", picture]), List.filled(4096, u8(0))] {
+  for rest in [
+    part.repeat(2),
+    part + List.filled(500, u8(0)),
+    concat(["ID3", picture]),
+    List.filled(4096, u8(0)),
+  ] {
     expect open_bytes(file_of([1, 2]) + rest).size == 2
   }
+}
+
+test "nor is audio that starts like a part of the file taken for one" {
+  samples = List.filled_by(sample_rate, at => [i16(9504), 9504, 0, 0][at % 4] + i16(at / 4))
+  expect open_bytes(header(0) + encode(samples)) fails BadAudio { problem: :understated, .. }
+  expect open_bytes(header(0) + encode([i16(9504), 9504, 0, 0].repeat(2000))) fails BadAudio { .. }
 }
