@@ -1,15 +1,7 @@
 # Notes
 
 ## Open questions
-SPEC.md leaves these open. Each has the answer that the program goes by.
-- **What is the audio?** WAV files, 16-bit mono at 8,000 samples a second. A week is 9.7 GB, which a plain WAV can't hold, so RF64 is read too. Other formats are refused.
-- **Where does the synthetic audio come from?** The command makes it, along with a library, a plan and a list of what it really aired.
-- **How brief is a brief talk-over?** Up to 15 seconds in which the track can't be heard, unless the user says otherwise. A gap up to four seconds longer may be bridged too.
-- **Is a brief dropout a talk-over?** Yes. If a track comes back in step, it's one play and isn't marked shortened, unless the gap has the track's own opening, which makes it a replay. It has to be heard alone for a second on each side.
-- **Is the silence that pads a file part of its track?** Not if there's half a second or more of it, 60 dB below full scale. The play then starts and ends with the sound, and padding that airs is marked unknown. A pause inside a track is part of it, however long.
-- **Which track aired, if two share their audio,** as a song and its edit or its hook do? The one that explains over two seconds more of the air, or else the one that aired whole. The plan isn't consulted, so of two identical files, the first by name gets every play and the other's items are missed.
-- **Can the recording drift or slip?** It's taken to keep the library's time, to the sample. If it's 50 parts in a million fast, or drops a few samples in a play, the play is still found, but most often marked shortened by a second or two. To allow for that, each end of a play would need its own fit.
-- **How far may a play be from its planned time?** Five minutes either way, unless the user says otherwise.
+None.
 
 ## Rules that always hold
 1. A play is logged once, wherever the chunks' boundaries fall, and even if someone briefly talks over it.
@@ -20,6 +12,12 @@ SPEC.md leaves these open. Each has the answer that the program goes by.
 6. A play that wasn't planned is marked extra, and one that was cut is marked shortened.
 
 ## Other rules
+- A talk-over is brief if the track can't be heard for up to 15 seconds, unless the user says otherwise. A gap up to four seconds longer may be bridged too.
+- A brief dropout is a talk-over. If a track comes back in step, it's one play and isn't marked shortened, unless the gap has the track's own opening, which makes it a replay. It has to be heard alone for a second on each side.
+- Silence that pads a file isn't part of its track if there's half a second or more of it, 60 dB below full scale. The play then starts and ends with the sound, and padding that airs is marked unknown. A pause inside a track is part of it, however long.
+- If two tracks share their audio, as a song and its edit or its hook do, the one that aired is the one that explains over two seconds more of the air, or else the one that aired whole. The plan never decides what was heard, so of two identical files, the first by name gets every play and the other's items are missed.
+- A play may be five minutes from its planned time either way, unless the user says otherwise.
+- Audio in any other format than README.md's is refused.
 - Plays may overlap, as in a crossfade, or a jingle over a song. Two plays of one track that mostly coincide are logged as one: that with more votes, or both together if they're in step.
 - A talk-over at a track's start or end is part of the play, as long as the track is under it at a fifth of its level or more. At an eighth or less, it's mostly taken for a cut.
 - A track that's lost for longer than a talk-over, not counting its own silences, and comes back, is two shortened plays. So is one that skips a part, unless it lands in step with a repeat.
