@@ -306,3 +306,36 @@ test "a loop's play that's talked over isn't moved onto the next one" {
   found = scanned([track], talked_over(track, each(0, track.size - 4000), 4000) + track)
   expect found.size == 2 and found[0].end == track.size
 }
+
+// A recording by a clock that gains so many parts in a million, and the places of the plays in it.
+data Recording { air: List<i16>, real: List<(Int, Int, Int)> }
+
+fn Recording.drifted(self, parts: Int) -> Recording {
+  step = 1_000_000 + parts
+  air = List.filled_by(@air.size * 1_000_000 / step, n => {
+    (at, past) = (n * step / 1_000_000, n * step % 1_000_000)
+    i16((@air[at] * (1_000_000 - past) + (@air.get(at + 1) else 0) * past) / 1_000_000)
+  })
+
+  real =
+    @real.map(((track, start, end)) => (track, start * 1_000_000 / step, end * 1_000_000 / step))
+  Recording { air, real }
+}
+
+// Doubles some samples, or loses them if `count` is negative.
+fn Recording.slipped(self, at: Int, count: Int) -> Recording {
+  real = @real.map(((track, start, end)) => {
+    (track, start + count * Int(start > at), end + count * Int(end > at))
+  })
+
+  Recording { air: @air[..at + max(count, 0)].list() + @air[at - min(count, 0)..].list(), real }
+}
+
+const ten_ms = second / 100
+
+test "a whole song is whole if the recorder is 50 parts in a million fast, or loses five samples" {
+  song = sounds.quantize(sounds.song(1, 30 * second))
+  perfect = Recording { air: talk(20_847) + song + talk(20_847), real: [(0, 20_847, 260_847)] }
+  made = if each(true, false) { perfect.drifted(50) } else { perfect.slipped(140_847, -5) }
+  expect_whole(scanned([song], made.air, patient), made.real, ten_ms)
+}
