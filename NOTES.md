@@ -5,9 +5,9 @@ None.
 
 ## Rules that always hold
 1. A play is logged once, wherever the chunks' boundaries fall, and even if someone briefly talks over it.
-2. Back-to-back plays of one track are logged as separate plays.
+2. Back-to-back plays of one track are logged as separate plays, with or without drift.
 3. A stretch with too few agreeing votes is marked unknown, and never given a track's name.
-4. The log is the same, to the sample, at any thread count.
+4. The log is the same, to the sample, at any thread count and chunk size.
 5. Every item of my plan is in the log once, as aired, missed or unrecorded, and no play stands for two items.
 6. A play that wasn't planned is marked extra, and one that was cut is marked shortened.
 
@@ -24,6 +24,7 @@ None.
 - A play needs 50 agreeing votes within about four seconds. A track with few notes needs half of those that it could get, and at least 12. One with about a note a second, or just a steady tone or noise, is never recognized. A jingle of under two seconds sometimes falls short, and is unknown.
 - A part of a track needs 50 votes in all, or 100 if its waveform doesn't match the air.
 - If the waveform doesn't match, as under heavy noise, a play's edges are only good to two or three seconds, and a smaller cut may not be marked. A talk-over at an edge is then now and again taken for a cut.
+- In a recording that drifts or slips, about one talk-over in 200 at a track's edge is taken for a cut, and a cut of under two seconds is now and again hidden by the music beside it.
 - A loss that amounts to less than a quarter second of the track's usual sound, such as the end of a fade, isn't a cut if it lasts five seconds or less. Under a voice, nor is one of less than a second.
 - A play that the recording's start or end cuts into is marked shortened.
 - A gap of less than half a second between plays gets no row.

@@ -1,8 +1,9 @@
 // Votes can't tell apart audio that's the same, as a song and its edit are, or the turns of a loop.
 // Once the plays are placed to the sample, their waveforms can settle what the votes got wrong.
-import ./plays { Play, search_radius, trusted_share, vote_slack }
+import ./drift { search_radius }
+import ./plays { Play, vote_slack }
 import ./wav { Audio, sample_rate }
-import ./waveform
+import ./waveform { trusted_share }
 
 // How many samples are compared at a time.
 const excerpt_size = 2 * sample_rate

@@ -1,10 +1,11 @@
 // Turns a run into a play, with its start and end in samples.
 import ./choice
+import ./drift { View, search_radius }
 import ./runs { Run }
 import ./spectrum { hop }
 import ./votes { Candidate, Sighting }
 import ./wav { Audio, sample_rate }
-import ./waveform
+import ./waveform { trusted_share }
 
 // A track was on air from sample `start` of the recording up to `end`. Its first sample aired at
 // `origin`, or would have, and its last would end at `full_end`.
@@ -17,12 +18,8 @@ pub fn Play.cut(self) -> Int { (@start - @origin) + (@full_end - @end) }
 // A loss of under a tenth of a second doesn't count.
 pub fn Play.is_shortened(self) -> Bool { @cut() >= sample_rate / 10 }
 
-// How far from the votes' origin the exact one is looked for.
-pub const search_radius = 3 * hop / 2
-
-// Where a track explains less of the air than this even at its clearest, its waveform can't place a
-// cut. Then its edges come from the votes, and this near to the track's own, they're those.
-pub const trusted_share = 0.8
+// If a track's waveform isn't trusted, its edges come from the votes, and this near to the track's
+// own, they're those.
 pub const vote_slack = 2 * sample_rate
 
 // Below this, the waveform is no guide at all.
@@ -66,32 +63,28 @@ pub fn measure(run: Chosen, next: Chosen?, air: Audio, track: Audio, patience: I
     play.track == run.clearest.candidate.track and play.votes == run.votes and play.end <= air.size
   }
 
-  // What was cut is judged against the track's real length.
-  claim if succeeds and result is some(play) { play.full_end - play.origin == track.size }
+  // What was cut is judged against the track's real length, give or take the recorder's drift.
+  claim if succeeds and result is some(play) {
+    (play.full_end - play.origin - track.size).abs() <= track.size / 10_000 + 84
+  }
 
   // With under 50 votes, it's only a play if all that was recorded of the track is there.
   claim if succeeds and result is some(play) and play.votes < 50 {
     play.start == max(play.origin, 0) and play.end == min(play.full_end, air.size)
   }
 
-  clearest = run.clearest
-  guess = run.origin()
-  (from, to) = ((clearest.first() - 1) * hop, (clearest.last() + 2) * hop)
-  around = air.read(from - search_radius, to + search_radius)
-  fitted = waveform.fit(around, track.read(from - guess, to - guess))
-  origin = guess - search_radius + fitted.lag
-  full_end = origin + track.size
+  span = follow(run, air, track, patience)
+  (origin, full_end) = (span.origin, span.full_end)
 
   var start = run.first * hop, end = (run.last + 1) * hop
-  is_trusted = fitted.share >= trusted_share
+  is_trusted = span.share >= trusted_share
   if is_trusted {
-    (start, end) = edges(run, origin, fitted, air, track, patience)
+    (start, end) = (span.start, span.end)
   } else {
     // A voice can hide a track's votes for long, while even a poor match follows it there.
-    if fitted.share >= helpful_share {
-      (first, last) = edges(run, origin, fitted, air, track, patience)
-      if first == origin or start - first > vote_slack { start = first }
-      if last == full_end or last - end > vote_slack { end = last }
+    if span.share >= helpful_share {
+      if span.start == origin or start - span.start > vote_slack { start = span.start }
+      if span.end == full_end or span.end - end > vote_slack { end = span.end }
     }
 
     if start - origin <= vote_slack { start = origin }
@@ -107,43 +100,45 @@ pub fn measure(run: Chosen, next: Chosen?, air: Audio, track: Audio, patience: I
   }
 
   needed = if is_trusted { votes_for_a_part } else { 2 * votes_for_a_part }
-  if end - start < track.size and run.votes < needed { return none }
+  if (start > origin or end < full_end) and run.votes < needed { return none }
 
   // A play may run past either end of the recording.
   (start, end) = (max(start, 0), min(end, air.size))
   if start >= end { return none }
 
-  Play { track: clearest.candidate.track, origin, full_end, start, end, votes: run.votes }
+  Play { track: run.clearest.candidate.track, origin, full_end, start, end, votes: run.votes }
 }
 
-// Follows the waveform out from a run's strong sightings, and returns where it starts and ends.
-fn edges(
-  run: Chosen,
-  origin: Int,
-  fitted: waveform.Fit,
-  air: Audio,
-  track: Audio,
-  patience: Int,
-) -> (Int, Int) {
-  full_end = origin + track.size
-  early = (run.early * hop).clamp(origin, full_end)
-  late = (run.late * hop).clamp(origin, full_end)
-  head = waveform.extent(
-    early - origin,
-    fitted,
-    patience,
-    (near, far) => air.read(early - far, early - near).reversed(),
-    (near, far) => track.read(early - origin - far, early - origin - near).reversed(),
-  )
-  tail = waveform.extent(
-    full_end - late,
-    fitted,
-    patience,
-    (near, far) => air.read(late + near, late + far),
-    (near, far) => track.read(late - origin + near, late - origin + far),
-  )
+// Where the waveform puts a play, and the `share` of the air that its track explains at its
+// clearest. If that's no help, `start` and `end` are just the track's.
+data Span { origin: Int, full_end: Int, start: Int, end: Int, share: F64 }
 
-  (min(early - head, late), max(late + tail, early))
+// Fits the waveform at a run's clearest, and follows it out from the run's strong sightings. Each
+// end has its own lag, since the recording may have drifted by then.
+fn follow(run: Chosen, air: Audio, track: Audio, patience: Int) -> Span {
+  guess = run.origin()
+  (from, to) = ((run.clearest.first() - 1) * hop - guess, (run.clearest.last() + 2) * hop - guess)
+  placed = drift.place(View { air, track, origin: guess, start: from, toward: :tail }, to - from)
+  (origin, share) = (guess + placed.lag, placed.fitted.share)
+  full_end = origin + track.size
+  if not (share >= helpful_share) {
+    return Span { origin, full_end, start: origin, end: full_end, share }
+  }
+
+  middle = ((from + to) / 2).clamp(0, track.size)
+  early = (run.early * hop - origin).clamp(0, track.size)
+  late = (run.late * hop - origin).clamp(0, track.size)
+  back = View { air, track, origin, start: early, toward: :head }
+  head = drift.extent(back, early, middle - early, placed, patience)
+  on = View { air, track, origin, start: late, toward: :tail }
+  tail = drift.extent(on, track.size - late, late - middle, placed, patience)
+  Span {
+    origin: origin - head.lag,
+    full_end: full_end + tail.lag,
+    start: origin - head.lag + min(early - head.aired, late),
+    end: origin + tail.lag + max(late + tail.aired, early),
+    share,
+  }
 }
 
 // Returns the plays in order of their starts. Two runs can turn out to be one play, when a voice

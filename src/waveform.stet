@@ -8,6 +8,10 @@ import ./wav { sample_rate }
 // in. `share` is how much of the air's energy it explains there, from 0 to 1. `power` is its own.
 pub data Fit { lag: Size, gain: F64, share: F64, power: F64 }
 
+// Where a track explains less of the air than this even at its clearest, its waveform can't place a
+// cut.
+pub const trusted_share = 0.8
+
 // Of the lags that fit equally well, this takes the first.
 //
 // Most lags can be ruled out from the excerpt's first samples, since even a perfect match of the
@@ -113,7 +117,7 @@ simd fn dot(a: [F32], b: [F32]) -> F32 {
 const faintest_gain = 0.125
 
 // If what follows a cut shares a few notes with the track, the track can seem to last this long.
-const rough_error = 2 * sample_rate
+pub const rough_error = 2 * sample_rate
 
 // A track is nearly silent where it has this many times less than its usual power.
 const near_silence = 1000
@@ -139,7 +143,9 @@ pub fn extent<E>(
   var evidence = Evidence {}
   for from in 0..size by read_size {
     to = min(from + read_size, size)
-    if not evidence.follow(from, air(from, to), track(from, to), fitted, patience) { break }
+    if not evidence.follow(from, air(from, to)[..to - from], track(from, to), fitted, patience) {
+      break
+    }
   }
 
   if is_negligible(evidence.size, size, fitted.power, track) { return size }
@@ -149,7 +155,7 @@ pub fn extent<E>(
   if evidence.pause is some((start, end)) and start < rough < end + rough_error { rough = start }
 
   (from, to) = (max(rough - rough_error - sample_rate, 0), min(rough + sample_rate, size))
-  clean = from + clean_extent(air(from, to), track(from, to), fitted)
+  clean = from + clean_extent(air(from, to)[..to - from], track(from, to), fitted)
   if clean < rough - rough_error {
     // It ended under a voice, where a cut of less than a second could just be noise.
     return if size - rough < sample_rate { size } else { rough }
@@ -174,7 +180,7 @@ type Evidence {
 
 // A track that's alone for this long is back, even if too little is left to outweigh its absence.
 // Other music can match it for a note, but hardly for this long.
-const surely_back = 3 * sample_rate / 4
+pub const surely_back = 3 * sample_rate / 4
 
 // Follows a track even under a voice, but only roughly. Each block is evidence of how loud the
 // track is, and counts for more the quieter the air is, as between syllables. These samples come
@@ -215,9 +221,26 @@ simd fn Evidence.follow(
   true
 }
 
+// Returns how loud a track is on the air. Here too, a block counts for more the quieter the air is.
+pub fn level(air: [i16], track: [i16]) -> F64 {
+  require air.size == track.size
+
+  var product = 0.0, expected = 0.0
+  for from in 0..air.size by block_size {
+    to = min(from + block_size, air.size)
+    loudness = F64(energy(air[from..to])) + 1.0
+    product += F64(exact_dot(air[from..to], track[from..to])) / loudness
+    expected += F64(energy(track[from..to])) / loudness
+  }
+
+  product / expected
+}
+
 // Finds a cut to a few samples, but only if the track was alone on the air until then. A sample is
 // evidence for the track if taking the track away leaves little more than the usual noise.
 fn clean_extent(air: [i16], track: [i16], fitted: Fit) -> Size {
+  claim result <= air.size
+
   noise = fitted.gain * fitted.gain * fitted.power * (1.0 - fitted.share) / fitted.share
   var total = 0.0, best = 0.0, size: Size = 0
   for at, sample in air {
