@@ -394,3 +394,33 @@ test "allowing for drift doesn't let the next tune hide a cut" (seed: Int) {
   made = badly_recorded(edit rng, Recording { air, real: [(0, 0, track.size - size)] })
   expect scanned([track], made.air, patient).map(play => play.is_shortened()) == [true]
 }
+
+// Returns some music with one of many voices over a part of it.
+fn promo(music: [i16], voice: Int, start: Size, size: Size, divisor: Int = 4) -> List<i16> {
+  var out = music.list()
+  for at, sample in sounds.quantize(sounds.talk(voice, size)) {
+    out[start + at] = i16(out[start + at] / divisor) + sample
+  }
+
+  out
+}
+
+// Airs a whole track, which fades in over so many samples of what's before it.
+fn Recording.add(edit self, number: Size, track: [i16], overlap: Size = 0) {
+  start = @air.size - overlap
+  @real.push((number, start, start + track.size))
+  for at in 0..overlap {
+    @air[start + at] = i16((Int(@air[start + at]) + track[at]) / 2)
+  }
+
+  @air.extend(track[overlap..])
+}
+
+test "a promo that never aired isn't logged on top of one with the same music" {
+  tracks = [2, 3].map(voice => promo(jingle(2, 20 * second), voice, 3 * second, 9 * second))
+  (next, overlap) = each((0, 0), (1, second / 2))
+  var made = Recording { air: talk(25_190), real: [] }
+  made.add(0, tracks[0])
+  made.add(next, tracks[next], overlap)
+  expect_whole(scanned(tracks, made.air, patient), made.real)
+}
