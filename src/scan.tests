@@ -424,3 +424,34 @@ test "a promo that never aired isn't logged on top of one with the same music" {
   made.add(next, tracks[next], overlap)
   expect_whole(scanned(tracks, made.air, patient), made.real)
 }
+
+test "of promos on one bed, just those that aired are logged" (seed: Int) {
+  var rng = random.new(seed)
+  music = any_tune(edit rng, 8, 12)
+  size = rng.between(second, music.size - 3 * second)
+  (at, divisor) = (rng.below(music.size - size), [4, 2, 1][rng.below(3)])
+  var tracks = [2, 3].map(voice => promo(music, voice, at, size, divisor))
+  if rng.chance(0.3) { tracks.insert(rng.below(3), music) }
+
+  var made = Recording { air: talk(rng.between(second, 3 * second)), real: [] }
+  for n in 0..2 {
+    number = rng.below(tracks.size)
+    made.add(number, tracks[number], n * rng.below(2) * rng.below(second))
+  }
+
+  expect_whole(scanned(tracks, made.air + talk(second), patient), made.real)
+}
+
+test "a jingle over one of those promos is still logged beside it" {
+  promos = [2, 3].map(voice => promo(jingle(1, 14 * second), voice, second, 4 * second))
+  (tracks, number) = (promos + [jingle(2, 4 * second)], each(0, 1))
+  air = List.filled_by(14 * second, i => tracks[number][i] + (tracks[2].get(i - 57_000) else 0))
+  expect_whole(scanned(tracks, air, patient), [(number, 0, 14 * second), (2, 57_000, 89_000)])
+}
+
+test "of two identical files, the first gets every play" {
+  track = jingle(1, 5 * second)
+  var made = Recording { air: talk(1000), real: [] }
+  for overlap in [0, 0, second / 2] { made.add(0, track, overlap) }
+  expect_whole(scanned([copy track, copy track], made.air), made.real)
+}
