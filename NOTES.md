@@ -10,12 +10,13 @@ None.
 4. The log is the same, to the sample, at any thread count and chunk size.
 5. Every item of my plan is in the log once, as aired, missed or unrecorded, and no play stands for two items.
 6. A play that wasn't planned is marked extra, and one that was cut is marked shortened.
+7. A track that didn't air isn't logged beside one that did, just because they share music.
 
 ## Other rules
 - A talk-over is brief if the track can't be heard for up to 15 seconds, unless the user says otherwise. A gap up to four seconds longer may be bridged too.
 - A brief dropout is a talk-over. If a track comes back in step, it's one play and isn't marked shortened, unless the gap has the track's own opening, which makes it a replay. It has to be heard alone for a second on each side.
 - Silence that pads a file isn't part of its track if there's half a second or more of it, 60 dB below full scale. The play then starts and ends with the sound, and padding that airs is marked unknown. A pause inside a track is part of it, however long.
-- If two tracks share their audio, as a song and its edit or its hook do, the one that aired is the one that explains over two seconds more of the air, or else the one that aired whole. The plan never decides what was heard, so of two identical files, the first by name gets every play and the other's items are missed.
+- If two tracks share their music, as promos on one bed do, the one that aired is the one that fits the air where they differ. If they don't differ, as with a song and its edit or its hook, it's the one that explains over two seconds more of the air, or else the one that aired whole.
 - A play may be five minutes from its planned time either way, unless the user says otherwise.
 - Audio in any other format than README.md's is refused.
 - Plays may overlap, as in a crossfade, or a jingle over a song. Two plays of one track that mostly coincide are logged as one: that with more votes, or both together if they're in step.

@@ -1,65 +1,176 @@
-// Votes can't tell apart audio that's the same, as a song and its edit are, or the turns of a loop.
-// Once the plays are placed to the sample, their waveforms can settle what the votes got wrong.
-import ./drift { search_radius }
+// Votes can't tell apart audio that's the same, as a song and its edit are, or two promos' music,
+// or the turns of a loop. Once the plays are placed to the sample, their waveforms can settle what
+// the votes got wrong.
 import ./plays { Play, vote_slack }
+import ./sounds
 import ./wav { Audio, sample_rate }
 import ./waveform { trusted_share }
 
 // How many samples are compared at a time.
 const excerpt_size = 2 * sample_rate
 
-// When a track airs, another with the same audio can be left with enough votes to be a play, and
-// its waveform then matches throughout. This drops such a play. `open` has to give a track's audio.
-pub fn without_copies<E>(all: [Play], open: fn(Size) -> Audio fails E) -> List<Play> {
+// Luck can give the votes to a track that didn't air, and leave too few for the one that did. This
+// returns the `runners_up` that fit the air better than one of the plays that they share music
+// with. `open` has to give a track's audio.
+pub fn overlooked<E>(
+  runners_up: [Play],
+  all: [Play],
+  air: Audio,
+  open: fn(Size) -> Audio fails E,
+) -> List<Play> {
+  claim if succeeds {
+    every play in result { runners_up.has(play) }
+  }
+
+  longest = all.map(play => play.end - play.start).max() else 0
+  var out = List<Play>()
+  for rival in runners_up {
+    (from, to) = beside(rival, all, longest)
+    for play in all[from..to].filter(each => are_side_by_side(each, rival)) {
+      is_fuller = rival.track != play.track and play.is_shortened() and not rival.is_shortened()
+      if compare(play, [rival], air, open) is :shared
+          and (is_fuller or compare(rival, [play], air, open) is :own) {
+        out.push(rival)
+        break
+      }
+    }
+  }
+
+  out
+}
+
+// When a track airs, another with the same music can be left with enough votes to be a play, and
+// its waveform then matches too. This drops a play if the others explain all that it does.
+pub fn without_copies<E>(all: [Play], air: Audio, open: fn(Size) -> Audio fails E) -> List<Play> {
   proved require all.is_sorted_by(play => play.start)
   claim if succeeds {
     every play in result { all.has(play) }
   }
 
   longest = all.map(play => play.end - play.start).max() else 0
-  var kept = List<Play>()
-  for play in all {
-    from = all.partition_point(other => other.start + longest < play.start)
-    to = all.partition_point(other => other.start < play.end)
-    var is_copy = false
-    for other in all[from..to] {
-      is_copy = is_copy or (gives_way_to(play, other) and sound_alike(play, other, open))
+  numbers = List.filled_by(all.size, at => at)
+  neighbors = all.map(play => {
+    (from, to) = beside(play, all, longest)
+    numbers[from..to].filter(at => are_side_by_side(play, all[at]))
+  })
+
+  // Of plays that explain each other, the last to be tried stays. That's the one that explains more
+  // of the air, or else aired whole, or else had more votes.
+  in_turn = numbers.sorted_by(at => {
+    play = all[at]
+    is_outdone = neighbors[at].any(n => is_within(play, [all[n]]) and not is_within(all[n], [play]))
+    (not is_outdone, not play.is_shortened(), play.votes, -play.track)
+  })
+
+  var is_kept = List.filled(all.size, true)
+  for at in in_turn {
+    others = neighbors[at].filter(n => is_kept[n]).map(n => all[n])
+    is_kept[at] = not is_copy(all[at], others, air, open)
+  }
+
+  numbers.filter(at => is_kept[at]).map(at => all[at])
+}
+
+// Plays of one track have the same music if they're some bars apart on a looped bed. Unless one has
+// a voice to go by, that's left to the rule for loops.
+fn is_copy<E>(play: Play, others: [Play], air: Audio, open: fn(Size) -> Audio fails E) -> Bool {
+  if not is_within(play, others) { return false }
+
+  for other in others {
+    if other.track != play.track or compare(other, [play], air, open) is :own {
+      return compare(play, others, air, open) is :shared
+    }
+  }
+
+  false
+}
+
+// Returns which of the plays, in order of their starts, may overlap this one.
+fn beside(play: Play, all: [Play], longest: Int) -> (Size, Size) {
+  from = all.partition_point(other => other.start + longest < play.start)
+  (from, all.partition_point(other => other.start < play.end))
+}
+
+fn are_side_by_side(a: Play, b: Play) -> Bool {
+  a.start < b.end and b.start < a.end and not plays.is_same_play(a, b)
+}
+
+// Says whether other plays, in order of their starts, leave no long part of this one uncovered.
+fn is_within(play: Play, others: [Play]) -> Bool {
+  var reach = play.start, covered = 0
+  for other in others {
+    if other.start - vote_slack > reach { break }
+
+    covered += max(min(other.end, play.end) - max(other.start, reach), 0)
+    reach = max(reach, other.end)
+  }
+
+  play.end <= reach + vote_slack and 2 * covered > play.end - play.start
+}
+
+// Beside some others, a play may be heard with sound of its `own`, as a promo's voice or a jingle
+// over a song is. If it never is, it may have music that's `shared` with them.
+type Likeness = own | shared | unclear
+
+// Compares a play with the others and with the air, a second at a time.
+fn compare<E>(play: Play, others: [Play], air: Audio, open: fn(Size) -> Audio fails E) -> Likeness {
+  var tracks = List<Audio>(), found = Likeness.unclear
+  for other in others { tracks.push(open(other.track)) }
+
+  (track, size) = (open(play.track), min(sample_rate, (play.end - play.start).ceil_div(2)))
+  for from in play.start..play.end by size {
+    start = min(from, play.end - size)
+    if not others.any(each => each.start - radius <= start and start + size <= each.end + radius) {
+      continue
     }
 
-    if not is_copy { kept.push(play) }
+    (heard, known) = (air.read(start, start + size), around(play, track, start, size))
+    var verdicts = List<Likeness>()
+    for at, other in others {
+      if other.start < start + size and start < other.end {
+        verdicts.push(likeness(heard, known, around(other, tracks[at], start, size)))
+      }
+    }
+
+    if verdicts.all(each => each is :own) { return :own }
+    if verdicts.has(:shared) { found = :shared }
   }
 
-  kept
+  found
 }
 
-// Of two plays of the same audio, the one that explains more of the air is real, or else the one
-// that the votes chose.
-fn gives_way_to(play: Play, other: Play) -> Bool {
-  play.track != other.track
-    and is_within(play, other)
-    and (not is_within(other, play) or (play.votes, other.track) < (other.votes, play.track))
+// How far from its place a part of a play is looked for, which is well over any slip.
+const radius = 128
+
+// Returns the part of a play's track that aired from sample `start` on, and `radius` on each side.
+fn around(play: Play, track: Audio, start: Int, size: Size) -> List<i16> {
+  drift = play.full_end - play.origin - track.size
+  from = start - play.origin - drift * (start - play.start) / (play.end - play.start)
+  track.read(from - radius, from + size + radius)
 }
 
-fn is_within(play: Play, other: Play) -> Bool {
-  other.start - vote_slack <= play.start and play.end <= other.end + vote_slack
-}
+// A track has sound of its own if it fits the air better than the `other` does, or if it fits what
+// the other leaves better than it fits the other.
+fn likeness(heard: [i16], track: [i16], other: [i16]) -> Likeness {
+  if track == other { return :shared }
 
-// Says whether most of play `a` is audio that `b` has too. It compares the tracks as they're
-// placed, so noise or a voice on the air makes no difference.
-fn sound_alike<E>(a: Play, b: Play, open: fn(Size) -> Audio fails E) -> Bool {
-  (start, end) = (max(a.start, b.start), min(a.end, b.end))
-  if 2 * (end - start) <= a.end - a.start { return false }
+  fitted = waveform.fit(other, heard)
+  if waveform.fit(track, heard).share > fitted.share + 0.05 { return :own }
 
-  (one, other, size) = (open(a.track), open(b.track), min(excerpt_size, end - start))
-  var matches = 0
-  for quarter in 1..=3 {
-    at = start + (end - start - size) * quarter / 4
-    excerpt = one.read(at - a.origin, at - a.origin + size)
-    around = other.read(at - b.origin - search_radius, at - b.origin + size + search_radius)
-    if waveform.fit(around, excerpt).share >= trusted_share { matches += 1 }
+  theirs = other[fitted.lag..fitted.lag + heard.size]
+  in_common = waveform.fit(track, theirs).share
+  if in_common >= trusted_share { return :shared }
+
+  level = if fitted.share > 0.0 { fitted.share / fitted.gain } else { 0.0 }
+  rest =
+    sounds.quantize(List.filled_by(heard.size, n => F32(F64(heard[n]) - level * F64(theirs[n]))))
+  if waveform.fit(track, rest).share > in_common + 0.2 {
+    :own
+  } else if in_common >= 0.25 {
+    :shared
+  } else {
+    :unclear
   }
-
-  matches >= 2
 }
 
 // Votes can put a loop a few turns early or late, if its turns are no longer than this.

@@ -134,6 +134,27 @@ pub fn plays(take all: List<Run>, tracks: [Track], max_gap: Int) -> List<Run> {
     .sorted_by(run => (run.candidate(), run.first()))
 }
 
+// Returns the runs that lost their moments to a play, but had votes enough to be the same music.
+// Only the waveform can tell which aired. A play's own track only counts if it's whole there, since
+// any chorus has echoes.
+pub fn runners_up(all: [Run], chosen: [Run], tracks: [Track]) -> List<Run> {
+  claim every run in result { is_quorate(run, tracks) }
+
+  winners = chosen.map(run => (run.candidate(), Outline.of(run))).sorted_by(each => each.1.first)
+  longest = winners.map(each => each.1.last - each.1.first).max() else 0
+  close = all.filter(run => has_quorum(run, tracks)).filter(run => {
+    (Candidate { track, origin }, outline) = (run.candidate(), Outline.of(run))
+    from = winners.partition_point(each => each.1.first + longest < outline.first)
+    to = winners.partition_point(each => each.1.first <= outline.last)
+    beside = winners[from..to].filter(each => each.1.mostly_overlaps(outline))
+    beside.any(each => (luck + 1) * outline.votes >= each.1.votes) and beside.all(each => {
+      each.0.track != track or (is_whole(run, tracks) and (each.0.origin - origin).abs() > 2)
+    })
+  })
+
+  without_echoes(close, tracks)
+}
+
 pub spec fn is_from(run: Run, sources: [Run]) -> Bool {
   every each in run.sightings { runs.is_in_any(each, sources) }
 }
@@ -283,6 +304,11 @@ data Outline { first: Int, last: Int, heard: Int, votes: Int }
 fn Outline.of(run: Run) -> Outline {
   heard = run.sightings.sum(each => [0, 16, 32, 48].count(at => u16.wrap(each.frames >> at) != 0))
   Outline { first: run.first(), last: run.last(), heard, votes: run.votes() }
+}
+
+fn Outline.mostly_overlaps(self, other: Outline) -> Bool {
+  2 * (min(@last, other.last) - max(@first, other.first))
+    > min(@last - @first, other.last - other.first)
 }
 
 fn Outline.is_echo_of(self, other: Outline) -> Bool {

@@ -1,9 +1,7 @@
 import random
-import ./helpers { default_gap, jingle, peaks_of }
+import ./helpers { chosen_at_once, default_gap, jingle, peaks_of }
 import ./plain { Print }
 import ./sounds
-import ./choice
-import ./plays { Chosen }
 import ./stitching { Stitcher }
 
 test "the last chunk has what's left" {
@@ -66,7 +64,7 @@ fn compare_at_steps(
     run.sightings.any(each => 2 * each.votes >= library.tracks[run.candidate().track].quorum())
   })
 
-  chosen = choice.plays(all, library.tracks, max_gap).map(Chosen.of)
+  chosen = chosen_at_once(all, library.tracks, max_gap)
   for step in steps {
     var parts = List<Run>(), stitcher = Stitcher(library.tracks, max_gap)
     for chunk in divide(heard.size, step, max_gap) {

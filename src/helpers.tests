@@ -1,5 +1,8 @@
 // What several modules' tests share.
+import ./choice
 import ./peaks { Peak }
+import ./plays { Chosen }
+import ./runs { Run }
 import ./sounds
 import ./wav
 
@@ -24,4 +27,12 @@ pub fn peaks_of(samples: [i16], first: Int, end: Int) -> List<Peak> {
 // Returns a pair as the program holds it.
 pub fn pack(pitches: u16, gap: Size, frame_in_window: Size) -> u32 {
   u32((Int(pitches) << 15) + (gap << 6) + frame_in_window)
+}
+
+// Returns the plays and the runners-up of a whole recording's runs, in the stitcher's order.
+pub fn chosen_at_once(all: [Run], tracks: [choice.Track], max_gap: Size) -> List<Chosen> {
+  winners = choice.plays(all.list(), tracks, max_gap)
+  rivals = choice.runners_up(all, winners, tracks)
+  both = winners.map(Chosen.of) + rivals.map(run => Chosen { ..Chosen.of(run), is_runner_up: true })
+  both.sorted_by(run => (run.clearest.candidate, run.first))
 }

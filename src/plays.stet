@@ -31,8 +31,16 @@ const votes_for_a_part = choice.quorum
 
 // What it takes to place a run that was chosen as a play. `first` and `last` are the frames of its
 // outermost votes. Those may be chance, so the searches for its edges set out from `early` and
-// `late`, which are inside strong sightings.
-pub data Chosen { clearest: Sighting, votes: Int, first: Int, last: Int, early: Int, late: Int }
+// `late`, which are inside strong sightings. A runner-up is only a play if it fits the air better.
+pub data Chosen {
+  clearest: Sighting,
+  votes: Int,
+  first: Int,
+  last: Int,
+  early: Int,
+  late: Int,
+  is_runner_up: Bool = false,
+}
 
 pub fn Chosen.of(run: Run) -> Chosen {
   claim result.clearest.candidate == run.candidate() and result.votes == runs.vote_total(run)
@@ -303,7 +311,7 @@ fn combined(a: Play, b: Play) -> Play {
 // How many samples both plays have. It's negative if there's a gap between them.
 fn shared(a: Play, b: Play) -> Int { min(a.end, b.end) - max(a.start, b.start) }
 
-fn is_same_play(a: Play, b: Play) -> Bool {
+pub fn is_same_play(a: Play, b: Play) -> Bool {
   a.track == b.track and (a.origin - b.origin).abs() <= hop and shared(a, b) >= 0
 }
 

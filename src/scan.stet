@@ -100,8 +100,14 @@ pub fn find_plays(library: Library, air: Audio, settings: Settings) -> List<Play
     (edit so_far, take found) => so_far.add(found.0, found.1),
   )
 
-  found = plays.in_order(measure_all(stitcher.finish(), library, air, max_gap * hop))
-  real = alike.without_copies(found, n => library.audio(n))
+  (chosen, patience) = (stitcher.finish(), max_gap * hop)
+  found = measure_all(chosen.filter(run => not run.is_runner_up), library, air, patience)
+    .sorted_by(play => play.start)
+  rivals = measure_all(chosen.filter(run => run.is_runner_up), library, air, patience)
+  all = found + alike.overlooked(rivals, found, air, n => library.audio(n))
+  real = plays.in_order(
+    alike.without_copies(all.sorted_by(play => play.start), air, n => library.audio(n))
+  )
 
   // Moving a loop's plays can change their order.
   plays.in_order(alike.with_loops_in_place(real, air, n => library.audio(n)))

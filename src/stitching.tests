@@ -1,5 +1,5 @@
 import random
-import ./helpers { default_gap }
+import ./helpers { chosen_at_once, default_gap }
 import ./votes { Candidate, Sighting }
 
 const tracks: List<Track> = [Track { frames: 640, pairs: 1000 }, Track { frames: 192, pairs: 90 }]
@@ -25,8 +25,8 @@ test "choosing as the chunks come is the same as choosing at the end" (seed: Int
     stitcher.add(all.filter(each => each.1 == window).map(each => each.0), 64 * (window + 1))
   }
 
-  at_once = choice.plays(runs.join(all.map(each => each.0), max_gap), tracks, max_gap)
-  expect stitcher.finish() == at_once.map(Chosen.of)
+  at_once = chosen_at_once(runs.join(all.map(each => each.0), max_gap), tracks, max_gap)
+  expect stitcher.finish() == at_once
 }
 
 test "runs that are long past aren't kept" {
@@ -86,6 +86,6 @@ test "so it is for runs that come in parts, at any talk-over" (seed: Int) {
     )
   }
 
-  at_once = choice.plays(runs.join(all.map(each => each.0), max_gap), library, max_gap)
-  expect stitcher.finish() == at_once.map(Chosen.of)
+  at_once = chosen_at_once(runs.join(all.map(each => each.0), max_gap), library, max_gap)
+  expect stitcher.finish() == at_once
 }
