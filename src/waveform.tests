@@ -121,3 +121,10 @@ test "silence at a track's end isn't a cut" {
   expect extent_of(jingle(1, second) + jingle(2, 7 * second), track, full_level, second)
     == track.size
 }
+
+test "a cut into silence is exact, even if rounding makes the fit a little more than perfect" {
+  track = jingle(1, 4 * second)
+  fitted = Fit { ..full_level, share: 1.000_000_156_251 }
+  air = padded(track[..12_345], 0, track.size)
+  expect (extent_of(air, track, fitted, second) - 12_345).abs() <= 8
+}
