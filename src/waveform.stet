@@ -241,7 +241,7 @@ pub fn level(air: [i16], track: [i16]) -> F64 {
 fn clean_extent(air: [i16], track: [i16], fitted: Fit) -> Size {
   claim result <= air.size
 
-  noise = fitted.gain * fitted.gain * fitted.power * (1.0 - fitted.share) / fitted.share
+  noise = fitted.gain * fitted.gain * fitted.power * max(1.0 - fitted.share, 0.0) / fitted.share
   var total = 0.0, best = 0.0, size: Size = 0
   for at, sample in air {
     rest = F64(sample) - fitted.gain * F64(track[at])
