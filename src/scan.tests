@@ -455,3 +455,37 @@ test "of two identical files, the first gets every play" {
   for overlap in [0, 0, second / 2] { made.add(0, track, overlap) }
   expect_whole(scanned([copy track, copy track], made.air), made.real)
 }
+
+// Airs `size` samples of a loop's turns, as whole plays and then a part of one.
+fn Recording.add_turns(edit self, track: [i16], size: Size) {
+  for at in 0..size by track.size { @add(0, track[..min(track.size, size - at)]) }
+}
+
+// Expects just these plays of a track, each from its start, with no overlap and edges within 10 ms.
+fn expect_laid(track: [i16], made: Recording) {
+  found = scanned([track.list()], made.air, patient)
+  expect found.size == made.real.size
+  for at, (_, start, end) in made.real {
+    play = found[at]
+    expect play.is_shortened() == (end - start < track.size) and play.origin == play.start
+    expect (play.start - start).abs() <= ten_ms and (play.end - end).abs() <= ten_ms
+    expect at == 0 or found[at - 1].end <= play.start
+  }
+}
+
+test "a looped bed's last, partial play is shortened, on the bar or in the middle of one" {
+  bed = jingle(1, 2 * second).repeat(10)
+  var made = Recording { air: talk(20_847), real: [] }
+  made.add_turns(bed, 2 * bed.size + each(14, 9) * second)
+  made.air.append(talk(20_847))
+  expect_laid(bed, made)
+}
+
+test "three whole plays of a loop are three, with talk before the last" {
+  sting = jingle(each(1, 2), 6121).repeat(8)
+  var made = Recording { air: talk(18_840), real: [] }
+  made.add_turns(sting, 2 * sting.size)
+  made.air.append(talk(each(11_921, 12_242, 12_500)))
+  made.add_turns(sting, sting.size)
+  expect_laid(sting, made)
+}
