@@ -489,3 +489,47 @@ test "three whole plays of a loop are three, with talk before the last" {
   made.add_turns(sting, sting.size)
   expect_laid(sting, made)
 }
+
+test "a loop's plays are laid end to end from each break" (seed: Int) {
+  var rng = random.new(seed)
+  turn = jingle(rng.between(1, 2), rng.between(second / 2, 5 * second))
+  track = turn.repeat(max(rng.between(6 * second, 8 * second).ceil_div(turn.size), 2))
+  var made = Recording { air: talk(rng.below(2 * second)), real: [] }
+  for _ in 0..rng.between(1, 2) {
+    // What's left over is long enough to have its votes.
+    (whole, rest) = (rng.below(3), rng.between(5 * second, track.size - second / 2))
+    made.add_turns(track, whole * track.size + if whole > 0 and rng.chance(0.4) { 0 } else { rest })
+    gap = rng.between(second / 2, 2 * second)
+    made.air.append(if rng.chance(0.7) { talk(gap) } else { silence(gap) })
+  }
+
+  expect_laid(track, made)
+}
+
+test "what's left of a loop is unknown if it has too few votes" {
+  track = jingle(1, second).repeat(6)
+  found = scanned([track], talk(999) + track + track[..second / 2].list() + talk(second))
+  expect_whole(found, [(0, 999, 999 + track.size)])
+}
+
+test "a loop that's drowned for a while and comes back in step is still one play" {
+  track = jingle(1, 2 * second).repeat(7)
+  air = track[..5 * second].list() + talk(4 * second) + track[9 * second..].list()
+  expect_whole(scanned([track], air, patient), [(0, 0, track.size)])
+}
+
+test "a loop's plays don't take the turns that a promo on that loop starts or ends with" {
+  bed = jingle(1, 2 * second).repeat(6)
+  tracks = [copy bed, promo(bed, 2, 4 * second, 4 * second)]
+  var made = Recording { air: talk(999), real: [] }
+  for number in [1, 0, 1] { made.add(number, tracks[number]) }
+  expect_whole(scanned(tracks, made.air, patient), made.real)
+}
+
+test "a loop's whole plays stay separate in a recording that drifts and slips" {
+  track = jingle(1, 7001).repeat(8)
+  var perfect = Recording { air: talk(9999), real: [] }
+  perfect.add_turns(track, 3 * track.size)
+  made = perfect.drifted(each(100, -100)).slipped(90_000, each(40, -40))
+  expect_whole(scanned([track], made.air + talk(second), patient), made.real, ten_ms)
+}
