@@ -29,7 +29,8 @@ None.
 - A loss that amounts to less than a quarter second of the track's usual sound, such as the end of a fade, isn't a cut if it lasts five seconds or less. Under a voice, nor is one of less than a second.
 - A play that the recording's start or end cuts into is marked shortened.
 - A gap of less than half a second between plays gets no row.
-- If only a repeated part of a track airs, any of its repeats may be the one that's reported. Plays of a track that's one short loop throughout can be a few turns off, unless its turns are the same to the sample and those in a row all air whole and clean. If one of several in a row lost a few turns, they may all be logged as whole, and overlapping.
+- If only a repeated part of a track airs, any of its repeats may be the one that's reported.
+- A loop that's joined in the middle of a turn has a shortened first play, counted from that turn's start. Turns that another track starts or ends with are that track's. Where a loop breaks off and comes back in step, it's a talk-over, unless the turns on either side make whole plays by themselves.
 - Plays are paired with the plan so as to miss the fewest items, then to prefer whole plays, and then to be nearest in time. The order of different tracks isn't checked.
 - A plan that names a track that isn't in the library is refused, and so is a library with no tracks, with two of one name, or with a .wav file that can't be read. A link that leads out of the folder can't be read. Other files there, and hidden ones, are ignored.
 - A WAV file is refused if it has a second or more of audio past the size in its header, as when a recorder was killed. Tags after the audio are skipped.

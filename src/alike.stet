@@ -1,6 +1,7 @@
 // Votes can't tell apart audio that's the same, as a song and its edit are, or two promos' music,
 // or the turns of a loop. Once the plays are placed to the sample, their waveforms can settle what
 // the votes got wrong.
+import ./loops
 import ./plays { Play, vote_slack }
 import ./sounds
 import ./wav { Audio, sample_rate }
@@ -228,12 +229,11 @@ spec fn has_votes_from(play: Play, all: [Play]) -> Bool {
 
 data Move { from: Play, to: Play }
 
-// Returns after how many samples a track's opening comes again, if that's soon. A shorter repeat
-// than an eighth of a second is just a tone's.
+// Returns after how many samples a track's opening comes again, if that's soon.
 fn turn_of(track: Audio) -> Size? {
   size = min(excerpt_size, track.size / 2)
   samples = track.read(0, min(longest_turn + size, track.size))
-  for turn in sample_rate / 8..=samples.size - size {
+  for turn in loops.shortest_turn..=samples.size - size {
     if samples[turn..turn + size] == samples[..size] { return turn }
   }
 

@@ -105,7 +105,7 @@ fn Used.add(edit self, run: Run) {
   }
 }
 
-fn has_quorum(run: Run, tracks: [Track]) -> Bool {
+pub fn has_quorum(run: Run, tracks: [Track]) -> Bool {
   claim result == is_quorate(run, tracks)
 
   needed = tracks[run.candidate().track].quorum()

@@ -16,18 +16,45 @@ const most_slipped = 40
 pub fn allowance(distance: Size) -> Size { distance / 10_000 + most_slipped + 2 }
 
 // The air beside a track whose first sample is expected at `origin`. Both are counted from the
-// track's sample `start`, toward one of its ends.
-pub data View { air: read Audio, track: read Audio, origin: Int, start: Int, toward: End }
+// track's sample `start`, toward one of its ends. If it has a `turn`, that goes on without end.
+pub data View {
+  air: read Audio,
+  track: read Audio,
+  turn: Size? = none,
+  origin: Int,
+  start: Int,
+  toward: End,
+}
+
 pub type End = head | tail
 
-fn View.heard(self, near: Int, far: Int) -> List<i16> { @read(@air, @origin + @start, near, far) }
-fn View.known(self, near: Int, far: Int) -> List<i16> { @read(@track, @start, near, far) }
+fn View.heard(self, near: Int, far: Int) -> List<i16> {
+  @read(@air, none, @origin + @start, near, far)
+}
 
-fn View.read(self, audio: Audio, start: Int, near: Int, far: Int) -> List<i16> {
-  match @toward {
-    :head => audio.read(start - far, start - near).reversed()
-    :tail => audio.read(start + near, start + far)
+fn View.known(self, near: Int, far: Int) -> List<i16> { @read(@track, @turn, @start, near, far) }
+
+fn View.read(self, audio: Audio, turn: Size?, start: Int, near: Int, far: Int) -> List<i16> {
+  (from, to) = if @toward is :head {
+    (start - far, start - near)
+  } else {
+    (start + near, start + far)
   }
+
+  var samples = if turn is some(size) {
+    audio.read_looped(size, from, to)
+  } else {
+    audio.read(from, to)
+  }
+
+  if @toward is :head { samples.reverse() }
+  samples
+}
+
+// Returns the view from sample `at` on, where it has this lag.
+fn View.moved(self, at: Int, lag: Int) -> View {
+  sign = if @toward is :head { -1 } else { 1 }
+  View { ..self, origin: @origin + sign * lag, start: @start + sign * at }
 }
 
 // Returns the best fit with no drift, and its lag.
@@ -66,8 +93,7 @@ pub fn place(view: View, size: Size) -> Placed {
     if tried.any(each => 2 * (each - lag).abs() < most_slipped) { continue }
 
     tried.push(lag)
-    var course = Course(Anchor { at: 0, lag }, search_radius + allowance(size), rough)
-    course.advance(view, size)
+    course = Course.over(view, size, lag, search_radius + allowance(size), rough)
     fitted = course.fit(view, 0, size)
 
     // A course does a little better on an echo or in noise, too.
@@ -117,6 +143,63 @@ pub fn extent(view: View, size: Size, behind: Int, placed: Placed, patience: Int
   }
 }
 
+// A track is alone on the air for `size` samples, with these `lags` in each whole second. It was
+// `fitted` in one of the last.
+pub data ClearRun { size: Size, lags: List<Int>, fitted: Fit }
+
+// Follows a view for up to `limit` samples, but not under a voice or across a gap. Returns none if
+// the track isn't clear in the first second, anywhere near where it's expected.
+pub fn clear_run(view: View, limit: Int) -> ClearRun? {
+  var (fitted, lag) = view.fit(0, sample_rate, search_radius)
+  if 2.0 * fitted.share < trusted_share { return none }
+
+  var lags = List<Int>()
+  while (lags.size + 1) * sample_rate + lag <= limit {
+    here = view.moved(lags.size * sample_rate, lag)
+    placed = here.clear_second(fitted) else break
+    lag += placed.lag
+    lags.push(lag)
+    if placed.fitted.share >= min(fitted.share, 1.0 - small_share) { fitted = placed.fitted }
+  }
+
+  if lags.is_empty() { return none }
+
+  // The edge is in the last second that was nearly all clear, or in the next. At another lag, a
+  // note of what follows could pass for the track, so a slip there has to last.
+  from = (lags.size - 1) * sample_rate
+  (last, size) = (view.moved(from, lag), min(2 * sample_rate, limit - from - lag))
+  (edge, slipped) =
+    (last.clear_edge(size, nearby, fitted), last.clear_edge(size, allowance(size), fitted))
+  ClearRun { size: from + if slipped - edge > moment { slipped } else { edge }, lags, fitted }
+}
+
+// Returns for how many of `size` samples the track is alone, at lags up to `limit`.
+fn View.clear_edge(self, size: Size, limit: Size, fitted: Fit) -> Size {
+  course = Course.over(self, size, 0, limit, fitted)
+  end = course.lost_by(self, size) else size
+  waveform.clean_extent(course.straightened(self, 0, end), @known(0, end), fitted)
+}
+
+// Drift with no slip changes the lag by less than this in two seconds.
+const nearby = 2
+
+// Returns how the track fits a view's first second, if it's alone there. `usual` is how it fitted
+// just before.
+fn View.clear_second(self, usual: Fit) -> Placed? {
+  steady = Placed { fitted: @fit(0, sample_rate, 0).0, lag: 0, is_steady: true }
+  if steady.fitted.share >= 1.0 - small_share { return steady }
+
+  placed = place(self, sample_rate)
+  if (not placed.is_steady or placed.lag != 0)
+      and placed.fitted.share >= trusted_share
+      and placed.lag.abs() <= allowance(sample_rate) {
+    return placed
+  }
+
+  course = Course.over(self, sample_rate, 0, nearby, usual)
+  if course.lost_by(self, sample_rate) is none { steady } else { none }
+}
+
 // A track had this `lag` from its sample `at`.
 data Anchor { at: Int, lag: Int }
 
@@ -164,6 +247,13 @@ fn Course.new(anchor: Anchor, limit: Size, fitted: Fit) -> Course {
 
   first = Trial { lag: quarters * anchor.lag, since: 0, until: 0 }
   Course { anchor, limit, fitted, trials, leaders: [first] }
+}
+
+// Returns the course of a view's first `size` samples, which sets out with this `lag`.
+fn Course.over(view: View, size: Size, lag: Int, limit: Size, fitted: Fit) -> Course {
+  var course = Course(Anchor { at: 0, lag }, limit, fitted)
+  course.advance(view, size)
+  course
 }
 
 fn Course.leader(self) -> Trial { @leaders[@leaders.size - 1] }
@@ -306,6 +396,17 @@ fn Course.doubt_from(self, view: View, aired: Size) -> Int? {
 // Returns how loud the track is for a moment, as a share of how loud it was where it was fitted.
 fn Course.level(self, view: View, at: Int) -> F64 {
   waveform.level(@straightened(view, at, at + moment), view.known(at, at + moment)) / @fitted.gain
+}
+
+// Returns the end of the first moment in which the track sounds, and isn't alone on the air.
+fn Course.lost_by(self, view: View, size: Size) -> Size? {
+  for at in 0..size by moment {
+    end = min(at + moment, size)
+    found = @fit(view, end - moment, end)
+    if found.share < trusted_share and 20.0 * found.power > @fitted.power { return end }
+  }
+
+  none
 }
 
 fn Course.is_clear(self, found: Fit) -> Bool { found.share >= trusted_share * @fitted.share }

@@ -27,7 +27,7 @@ const helpful_share = 0.2
 
 // In a week, some unknown song shares a couple of seconds of notes with a known one. So a part of a
 // track needs this many votes in all, and twice as many if its waveform doesn't bear it out.
-const votes_for_a_part = choice.quorum
+pub const votes_for_a_part = choice.quorum
 
 // What it takes to place a run that was chosen as a play. `first` and `last` are the frames of its
 // outermost votes. Those may be chance, so the searches for its edges set out from `early` and

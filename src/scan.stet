@@ -5,8 +5,10 @@
 import cores
 import io
 import ./alike
+import ./choice
 import ./chunks { Chunk }
 import ./index { Index, Print }
+import ./loops
 import ./peaks { Peak }
 import ./plan
 import ./plays { Chosen, Play }
@@ -110,7 +112,53 @@ pub fn find_plays(library: Library, air: Audio, settings: Settings) -> List<Play
   )
 
   // Moving a loop's plays can change their order.
-  plays.in_order(alike.with_loops_in_place(real, air, n => library.audio(n)))
+  placed = plays.in_order(alike.with_loops_in_place(real, air, n => library.audio(n)))
+  plays.in_order(with_loops_laid(placed, library, known, air, max_gap))
+}
+
+fn with_loops_laid(
+  all: [Play],
+  library: Library,
+  known: Index,
+  air: Audio,
+  max_gap: Size,
+) -> List<Play> {
+  proved require every play in all { play.end <= air.size and play.votes >= 12 }
+  claim if succeeds {
+    every play in result { play.end <= air.size and play.votes >= 12 }
+  }
+
+  numbers = Set.of(all.map(play => play.track)).keys()
+  by_track = cores.map(numbers, n => laid(n, all, library, known, air, max_gap))
+  prove every each in by_track {
+    every play in each { play.end <= air.size and play.votes >= 12 }
+  }
+
+  var out = List<Play>()
+  for each in by_track { out.extend(each) }
+  out
+}
+
+// Returns the plays of one track, laid end to end if it's a loop.
+fn laid(
+  number: Size,
+  all: [Play],
+  library: Library,
+  known: Index,
+  air: Audio,
+  max_gap: Size,
+) -> List<Play> {
+  proved require every play in all { play.end <= air.size and play.votes >= 12 }
+  claim if succeeds {
+    every play in result { play.end <= air.size and play.votes >= 12 }
+  }
+
+  (track, total) = (library.audio(number), frames_in(air).ceil_div(window_frames))
+  turn = loops.turn_of(track) else return all.filter(play => play.track == number)
+  loops.Loop { number, tracks: known.tracks, track, turn, air }.plays(all, (first, end) => {
+    found = scan_chunk(known, air, Chunk { first, end, total, max_gap })
+    found.flat_map(run => run.sightings).filter(each => first <= each.window < end)
+  })
 }
 
 fn measure_all(chosen: [Chosen], library: Library, air: Audio, patience: Int) -> List<Play> {

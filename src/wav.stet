@@ -104,7 +104,21 @@ pub fn Audio.read(self, start: Int, end: Int) -> List<i16> {
   bytes.load_le16s(bits => i16.wrap(bits))
 }
 
-// Does the same from `start` on, but leaves each sample as two bytes, with the low one first.
+// Does the same as if the first `turn` samples went on over and over, in both directions.
+pub fn Audio.read_looped(self, turn: Size, start: Int, end: Int) -> List<i16> {
+  require turn > 0, start <= end
+
+  var out = List<i16>()
+  while out.size < end - start {
+    from = (start + out.size).floor_mod(turn)
+    out.append(@read(from, min(turn, from + end - start - out.size)))
+  }
+
+  out
+}
+
+// Reads as `read` does from `start` on, but leaves each sample as two bytes, with the low one
+// first.
 pub fn Audio.read_into(self, start: Int, edit bytes: [u8]) {
   from = (-2 * start).clamp(0, bytes.size)
   to = (2 * (@size - start)).clamp(from, bytes.size)
@@ -116,7 +130,7 @@ pub fn Audio.read_into(self, start: Int, edit bytes: [u8]) {
 }
 
 // A sample that's no louder than this, 60 dB below full scale, is silent.
-const silent_level = 32
+pub fn is_silent(sample: i16) -> Bool { Int(sample).abs() <= 32 }
 
 // Leaves off the silence at each end where there's at least `shortest` samples of it, unless that's
 // all there is.
@@ -134,7 +148,7 @@ pub fn Audio.trimmed(take self, shortest: Size) -> Audio {
 fn silence_in<E>(size: Size, samples: fn(Size, Size) -> List<i16> fails E) -> Size {
   for from in 0..size by 1024 {
     block = samples(from, min(from + 1024, size))
-    if block.find_where(each => Int(each).abs() > silent_level) is some(at) { return from + at }
+    if block.find_where(each => not is_silent(each)) is some(at) { return from + at }
   }
 
   size

@@ -114,7 +114,7 @@ simd fn dot(a: [F32], b: [F32]) -> F32 {
 }
 
 // A track that's turned down to this share of its level is taken to be off the air.
-const faintest_gain = 0.125
+pub const faintest_gain = 0.125
 
 // If what follows a cut shares a few notes with the track, the track can seem to last this long.
 pub const rough_error = 2 * sample_rate
@@ -238,7 +238,7 @@ pub fn level(air: [i16], track: [i16]) -> F64 {
 
 // Finds a cut to a few samples, but only if the track was alone on the air until then. A sample is
 // evidence for the track if taking the track away leaves little more than the usual noise.
-fn clean_extent(air: [i16], track: [i16], fitted: Fit) -> Size {
+pub fn clean_extent(air: [i16], track: [i16], fitted: Fit) -> Size {
   claim result <= air.size
 
   noise = fitted.gain * fitted.gain * fitted.power * max(1.0 - fitted.share, 0.0) / fitted.share
