@@ -456,6 +456,19 @@ test "of two identical files, the first gets every play" {
   expect_whole(scanned([copy track, copy track], made.air), made.real)
 }
 
+test "so it does if it's a loop, or fades into itself" (seed: Int) { check_twins(seed) }
+test "so it does if the second is left with more votes" { check_twins(65) }
+
+fn check_twins(seed: Int) {
+  var rng = random.new(seed)
+  turn = any_tune(edit rng, 1, 8)
+  track = turn.repeat((6 * second).ceil_div(turn.size))
+  var made = Recording { air: talk(rng.between(second, 3 * second)), real: [] }
+  for n in 0..2 { made.add(0, track, n * rng.below(2) * rng.below(second)) }
+  expect scanned([copy track, copy track], made.air)
+    == scanned([track, jingle(3, second)], made.air)
+}
+
 // Airs `size` samples of a loop's turns, as whole plays and then a part of one.
 fn Recording.add_turns(edit self, track: [i16], size: Size) {
   for at in 0..size by track.size { @add(0, track[..min(track.size, size - at)]) }
