@@ -14,7 +14,7 @@ import ./sieve { Sieve }
 import ./votes { Candidate, Sighting, Tally }
 
 // The fingerprints of a track.
-pub type Print { track: Track, sections: List<Section>, folded: List<Folded> }
+pub type Print { pub readonly track: Track, sections: List<Section>, folded: List<Folded> }
 
 // `windows` has the pairs of each window of the track that has this `number`.
 pub fn Print.new(number: Size, frames: Size, take windows: List<List<Pair>>) -> Print {

@@ -70,6 +70,28 @@ fn fingerprint(number: Size, track: Audio) -> Print {
   Print(number, frames, pairs.by_window(peaks_in(track, 0, frames), 0, frames, :track))
 }
 
+// Of identical files, the first by name gets the plays, so the others have no fingerprints.
+fn Library.fingerprints(self) -> List<Print> {
+  numbers = List.filled_by(@files.size, n => n)
+  var prints = cores.map(numbers, n => fingerprint(n, @audio(n)))
+  var by_size = Map<(Size, Size), List<Size>>()
+  for n, edit print in prints {
+    edit similar = by_size.get_or_insert((print.track.frames, print.track.pairs), [])
+    if similar.any(earlier => @samples(earlier) == @samples(n)) {
+      print = Print(n, 0, [])
+    } else {
+      similar.push(n)
+    }
+  }
+
+  prints
+}
+
+fn Library.samples(self, track: Size) -> List<i16> {
+  audio = @audio(track)
+  audio.read(0, audio.size)
+}
+
 fn scan_chunk(known: Index, air: Audio, chunk: Chunk) -> List<Run> {
   chunks.partial_runs(known, chunk, (from, to) => {
     (first, end) = (from * window_frames, min(to * window_frames, frames_in(air)))
@@ -88,8 +110,7 @@ pub fn find_plays(library: Library, air: Audio, settings: Settings) -> List<Play
     every play in result { play.end <= air.size and play.votes >= 12 }
   }
 
-  numbers = List.filled_by(library.files.size, n => n)
-  known = Index(cores.map(numbers, n => fingerprint(n, library.audio(n))))
+  known = Index(library.fingerprints())
 
   max_gap = settings.max_gap()
   (total, step) =
