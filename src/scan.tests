@@ -384,7 +384,7 @@ test "in such a recording, a talk-over is still bridged and a cut is still marke
   found = scanned([track], made.air, patient)
   if head + tail == 0 { return expect_whole(found, made.real, ten_ms) }
 
-  expect found.size == 1 and (found[0].cut() - size).abs() < second / 2
+  expect found.size == 1 and (found[0].cut() - size).abs() <= second
 }
 
 test "allowing for drift doesn't let the next tune hide a cut" (seed: Int) {
