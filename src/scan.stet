@@ -124,9 +124,16 @@ pub fn find_plays(library: Library, air: Audio, settings: Settings) -> List<Play
   )
 
   (chosen, patience) = (stitcher.finish(), max_gap * hop)
-  found = measure_all(chosen.filter(run => not run.is_runner_up), library, air, patience)
-    .sorted_by(play => play.start)
-  rivals = measure_all(chosen.filter(run => run.is_runner_up), library, air, patience)
+  (winners, turns) = (chosen.filter(run => not run.is_runner_up), library.turns(chosen))
+  found = measure_all(winners, library, air, patience).sorted_by(play => play.start)
+
+  // Every turn of a loop's own plays starts a runner-up, and none of those fits any better.
+  runners_up = chosen.filter(run => {
+    run.is_runner_up
+      and not (turns.has(run.clearest.candidate.track) and is_beside_its_own(run, winners))
+  })
+
+  rivals = measure_all(runners_up, library, air, patience)
   all = found + alike.overlooked(rivals, found, air, n => library.audio(n))
   real = plays.in_order(
     alike.without_copies(all.sorted_by(play => play.start), air, n => library.audio(n))
@@ -134,11 +141,30 @@ pub fn find_plays(library: Library, air: Audio, settings: Settings) -> List<Play
 
   // Moving a loop's plays can change their order.
   placed = plays.in_order(alike.with_loops_in_place(real, air, n => library.audio(n)))
-  plays.in_order(with_loops_laid(placed, library, known, air, max_gap))
+  plays.in_order(with_loops_laid(placed, turns, library, known, air, max_gap))
+}
+
+// Returns the turn of each loop that has one of these runs.
+fn Library.turns(self, chosen: [Chosen]) -> Map<Size, Size> {
+  numbers = Set.of(chosen.map(run => run.clearest.candidate.track)).keys()
+  found = cores.map(numbers, n => loops.turn_of(@audio(n)).map(turn => (n, turn)))
+  Map.of_pairs(found.filter_map(each => each))
+}
+
+// Says whether a run overlaps a winner of its own track. The winners go by track and then by
+// origin.
+fn is_beside_its_own(run: Chosen, winners: [Chosen]) -> Bool {
+  at = winners.partition_point(each => each.clearest.candidate < run.clearest.candidate)
+  winners[max(at - 1, 0)..].first_items(2).any(each => {
+    each.clearest.candidate.track == run.clearest.candidate.track
+      and each.first < run.last
+      and run.first < each.last
+  })
 }
 
 fn with_loops_laid(
   all: [Play],
+  turns: Map<Size, Size>,
   library: Library,
   known: Index,
   air: Audio,
@@ -149,37 +175,25 @@ fn with_loops_laid(
     every play in result { play.end <= air.size and play.votes >= 12 }
   }
 
-  numbers = Set.of(all.map(play => play.track)).keys()
-  by_track = cores.map(numbers, n => laid(n, all, library, known, air, max_gap))
-  prove every each in by_track {
+  total = frames_in(air).ceil_div(window_frames)
+  by_loop = cores.map(turns.keys(), number => {
+    track = library.audio(number)
+    loops.Loop { number, tracks: known.tracks, track, turn: turns[number], air }.plays(
+      all,
+      (first, end) => {
+        found = scan_chunk(known, air, Chunk { first, end, total, max_gap })
+        found.flat_map(run => run.sightings).filter(each => first <= each.window < end)
+      },
+    )
+  })
+
+  prove every each in by_loop {
     every play in each { play.end <= air.size and play.votes >= 12 }
   }
 
-  var out = List<Play>()
-  for each in by_track { out.extend(each) }
+  var out = all.filter(play => not turns.has(play.track))
+  for each in by_loop { out.extend(each) }
   out
-}
-
-// Returns the plays of one track, laid end to end if it's a loop.
-fn laid(
-  number: Size,
-  all: [Play],
-  library: Library,
-  known: Index,
-  air: Audio,
-  max_gap: Size,
-) -> List<Play> {
-  proved require every play in all { play.end <= air.size and play.votes >= 12 }
-  claim if succeeds {
-    every play in result { play.end <= air.size and play.votes >= 12 }
-  }
-
-  (track, total) = (library.audio(number), frames_in(air).ceil_div(window_frames))
-  turn = loops.turn_of(track) else return all.filter(play => play.track == number)
-  loops.Loop { number, tracks: known.tracks, track, turn, air }.plays(all, (first, end) => {
-    found = scan_chunk(known, air, Chunk { first, end, total, max_gap })
-    found.flat_map(run => run.sightings).filter(each => first <= each.window < end)
-  })
 }
 
 fn measure_all(chosen: [Chosen], library: Library, air: Audio, patience: Int) -> List<Play> {
