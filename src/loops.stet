@@ -31,9 +31,16 @@ pub fn turn_of(track: Audio) -> Size? {
   none
 }
 
-// The track with this `number` in a library of `tracks`, and the recording that it aired in.
-pub data Loop { number: Size, tracks: [Track], track: read Audio, turn: Size, air: read Audio }
-  where turn > 0
+// The track with this `number` in a library of `tracks`, and the recording that it aired in. It may
+// be lost under a voice for `patience` samples.
+pub data Loop {
+  number: Size,
+  tracks: [Track],
+  track: read Audio,
+  turn: Size,
+  air: read Audio,
+  patience: Size,
+} where turn > 0
 
 const window_size = hop * window_frames
 
@@ -50,7 +57,7 @@ pub fn Loop.plays<E>(
   }
 
   own = all.filter(play => play.track == @number)
-  found = @stretches(own, all.filter(play => play.track != @number), count)
+  found = @bridged(@stretches(own, all.filter(play => play.track != @number), count))
 
   // Only clean turns can be counted. A play that goes on under a voice stays as it was measured.
   talked_over = own.filter(play => @goes_on(play, found))
@@ -130,7 +137,8 @@ fn Loop.lay(self, stretch: Stretch, limit: Int) -> List<Play> {
   out
 }
 
-// Counts the votes for a play that was laid. Returns none if they'd be too few for any other play.
+// Counts the votes for a play that was laid, at whichever turn lines up best with the frames.
+// Returns none if they'd be too few for any other play.
 fn Loop.votes_for<E>(self, play: Play, count: fn(Size, Size) -> List<Sighting> fails E) -> Size? {
   claim if succeeds and result is some(votes) {
     votes >= if play.start == play.origin and play.end == play.full_end { 12 } else { 50 }
@@ -138,7 +146,6 @@ fn Loop.votes_for<E>(self, play: Play, count: fn(Size, Size) -> List<Sighting> f
 
   sightings = count(play.start / window_size, play.end.ceil_div(window_size)).filter(each => {
     each.candidate.track == @number
-      and (each.candidate.origin - play.origin.floor_div(hop)).abs() <= 1
       and play.start <= (each.first() + each.last() + 1) * hop / 2 < play.end
   })
 
@@ -149,19 +156,37 @@ fn Loop.votes_for<E>(self, play: Play, count: fn(Size, Size) -> List<Sighting> f
   if is_whole or best.votes() >= plays.votes_for_a_part { best.votes() } else { none }
 }
 
-// Says whether a play goes on past a stretch, under a voice or across a gap. It doesn't if it just
-// strays into other turns, which are out of step with it or make whole plays by themselves.
-fn Loop.goes_on(self, play: Play, all: [Stretch]) -> Bool {
-  met = all.filter(each => each.meets(play))
-  if met.any(each => @is_whole(each) or not @is_in_step(play, each)) { return false }
+// Joins the stretches on either side of a talk-over. Unless the loop is heard under it, a gap is a
+// break if it's long, or if the turns on one side make whole plays by themselves.
+fn Loop.bridged(self, all: [Stretch]) -> List<Stretch> {
+  var out = List<Stretch>()
+  for next in all {
+    if edit out.last() is some(last) and @comes_back(last, next) {
+      (gap, origin) = (next.start() - last.end(), last.end() - last.to)
+      if @is_heard(origin, last.end(), next.start(), last.gain)
+          or (gap <= @patience and not @is_whole(last) and not @is_whole(next)) {
+        shift = (last.to + gap - next.from + @turn / 2).floor_div(@turn) * @turn
+        lags = next.lags.map(((place, lag)) => (place + shift, lag + next.zero - last.zero - shift))
+        last.lags = last.lags.filter(each => each.0 < lags[0].0) + lags
+        last.to = next.to + shift
+        continue
+      }
+    }
 
-  for at in 1..met.size {
-    if not @comes_back(met[at - 1], met[at]) { return false }
+    out.push(next)
   }
 
-  [only] = met else return true
-  @is_heard(play, play.start, only.start(), only.gain)
-    or @is_heard(play, only.end(), play.end, only.gain)
+  out
+}
+
+// Says whether a play goes on past a stretch's edge, under a voice. It doesn't if it just strays
+// into other turns, or if the stretch makes whole plays by itself.
+fn Loop.goes_on(self, play: Play, all: [Stretch]) -> Bool {
+  [only] = all.filter(each => each.meets(play)) else return false
+  not @is_whole(only)
+    and @is_in_step(play, only)
+    and (@is_heard(play.origin, play.start, only.start(), only.gain)
+      or @is_heard(play.origin, only.end(), play.end, only.gain))
 }
 
 fn Loop.is_whole(self, stretch: Stretch) -> Bool {
@@ -185,11 +210,11 @@ fn Loop.is_whole_turns(self, size: Int, error: Int) -> Bool {
   (size + error).floor_mod(@turn) <= 2 * error
 }
 
-// Says whether the loop is on air in a part of a play, even under a voice.
-fn Loop.is_heard(self, play: Play, start: Int, end: Int, gain: F64) -> Bool {
+// Says whether the loop is on air for some samples, even under a voice, in step with `origin`.
+fn Loop.is_heard(self, origin: Int, start: Int, end: Int, gain: F64) -> Bool {
   if end - start <= slack { return false }
 
-  known = @track.read_looped(@turn, start - play.origin, end - play.origin)
+  known = @track.read_looped(@turn, start - origin, end - origin)
   waveform.level(@air.read(start, end), known) / gain > waveform.faintest_gain
 }
 

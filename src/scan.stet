@@ -178,13 +178,17 @@ fn with_loops_laid(
   total = frames_in(air).ceil_div(window_frames)
   by_loop = cores.map(turns.keys(), number => {
     track = library.audio(number)
-    loops.Loop { number, tracks: known.tracks, track, turn: turns[number], air }.plays(
-      all,
-      (first, end) => {
-        found = scan_chunk(known, air, Chunk { first, end, total, max_gap })
-        found.flat_map(run => run.sightings).filter(each => first <= each.window < end)
-      },
-    )
+    loops.Loop {
+      number,
+      tracks: known.tracks,
+      track,
+      turn: turns[number],
+      air,
+      patience: max_gap * hop,
+    }.plays(all, (first, end) => {
+      found = scan_chunk(known, air, Chunk { first, end, total, max_gap })
+      found.flat_map(run => run.sightings).filter(each => first <= each.window < end)
+    })
   })
 
   prove every each in by_loop {

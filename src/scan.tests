@@ -546,3 +546,12 @@ test "a loop's whole plays stay separate in a recording that drifts and slips" {
   made = perfect.drifted(each(100, -100)).slipped(90_000, each(40, -40))
   expect_whole(scanned([track], made.air + talk(second), patient), made.real, ten_ms)
 }
+
+test "a loop's plays are laid across a talk-over, with no overlap" {
+  track = jingle(1, 2 * second).repeat(5)
+  var made = Recording { air: talk(999), real: [] }
+  made.add_turns(track, 2 * track.size + 7 * second)
+  at = 999 + each(3, 13) * second
+  made.air[at..at + 4 * second].copy_from(talk(4 * second))
+  expect_laid(track, made)
+}
