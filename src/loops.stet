@@ -18,17 +18,35 @@ pub const shortest_turn = sample_rate / 8
 // Returns the size of a track's turn, if it has two or more. The second may lack only the silence
 // that was left off as padding.
 pub fn turn_of(track: Audio) -> Size? {
-  (samples, last) = (track.read(0, track.size), track.size - 1)
-  for turn in shortest_turn..=3 * samples.size / 4 {
-    if samples[last - turn] == samples[last]
-        and samples[turn] == samples[0]
-        and samples[turn..] == samples[..samples.size - turn]
-        and samples[min(samples.size - turn, turn)..turn].all(wav.is_silent) {
-      return turn
+  // Few tracks' openings ever come again, so it's quickest to look for that, a piece at a time.
+  (opening, longest) = (track.read(0, min(sample_rate, track.size / 4)), 3 * track.size / 4)
+  for from in shortest_turn..longest by piece_size {
+    size = min(piece_size, longest - from)
+    samples = track.read(from, from + size + opening.size)
+    var at = 0
+    while samples[at..size].find(opening[0]) is some(skipped) {
+      at += skipped
+      if samples[at..at + opening.size] == opening and is_turn(from + at, track) {
+        return from + at
+      }
+
+      at += 1
     }
   }
 
   none
+}
+
+const piece_size = 8 * sample_rate
+
+fn is_turn(turn: Size, track: Audio) -> Bool {
+  rest = track.size - turn
+  for piece in reverse 0..rest.ceil_div(piece_size) {
+    (start, end) = (piece * piece_size, min((piece + 1) * piece_size, rest))
+    if track.read(start, end) != track.read(start + turn, end + turn) { return false }
+  }
+
+  track.read(min(rest, turn), turn).all(wav.is_silent)
 }
 
 // The track with this `number` in a library of `tracks`, and the recording that it aired in. It may
