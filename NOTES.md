@@ -16,7 +16,7 @@ None.
 - A talk-over is brief if the track can't be heard for up to 15 seconds, unless the user says otherwise. A gap up to four seconds longer may be bridged too.
 - A brief dropout is a talk-over. If a track comes back in step, it's one play and isn't marked shortened, unless the gap has the track's own opening, which makes it a replay. It has to be heard alone for a second on each side.
 - Silence that pads a file isn't part of its track if there's half a second or more of it, 60 dB below full scale. The play then starts and ends with the sound, and padding that airs is marked unknown. A pause inside a track is part of it, however long.
-- If two tracks share their music, as promos on one bed do, the one that aired is the one that fits the air where they differ. If they don't differ, as with a song and its edit or its hook, it's the one that explains over two seconds more of the air, or else the one that aired whole.
+- If two tracks share their music, as promos on one bed do, the one that aired is the one that fits the air where they differ. If they don't differ, as with a song and its edit or its hook, it's the one that explains over two seconds more of the air, or else the one that aired whole. If back-to-back promos are on a looped bed, about one row in 200 is still some bars off, or never aired.
 - A play may be five minutes from its planned time either way, unless the user says otherwise.
 - Audio in any other format than README.md's is refused.
 - Plays may overlap, as in a crossfade, or a jingle over a song. Two plays of one track that mostly coincide are logged as one: that with more votes, or both together if they're in step.
@@ -25,7 +25,7 @@ None.
 - A play needs 50 agreeing votes within about four seconds. A track with few notes needs half of those that it could get, and at least 12. One with about a note a second, or just a steady tone or noise, is never recognized. A jingle of under two seconds sometimes falls short, and is unknown.
 - A part of a track needs 50 votes in all, or 100 if its waveform doesn't match the air.
 - If the waveform doesn't match, as under heavy noise, a play's edges are only good to two or three seconds, and a smaller cut may not be marked. A talk-over at an edge is then now and again taken for a cut.
-- In a recording that drifts or slips, about one talk-over in 200 at a track's edge is taken for a cut, and a cut of under two seconds is now and again hidden by the music beside it.
+- In a recording that drifts or slips, about one talk-over in 100 at a track's edge is taken for a cut, and a cut of under two seconds is now and again hidden by the music beside it.
 - A loss that amounts to less than a quarter second of the track's usual sound, such as the end of a fade, isn't a cut if it lasts five seconds or less. Under a voice, nor is one of less than a second.
 - A play that the recording's start or end cuts into is marked shortened.
 - A gap of less than half a second between plays gets no row.
