@@ -7,22 +7,26 @@ None.
 1. A play is logged once, wherever the chunks' boundaries fall, and even if someone briefly talks over it.
 2. Back-to-back plays of one track are logged as separate plays, with or without drift.
 3. A stretch with too few agreeing votes is marked unknown, and never given a track's name.
-4. The log is the same, to the sample, at any thread count and chunk size.
+4. The log is the same, to the sample and with its speeds, at any thread count and chunk size.
 5. Every item of my plan is in the log once, as aired, missed or unrecorded, and no play stands for two items.
 6. A play that wasn't planned is marked extra, and one that was cut is marked shortened.
 7. A track that didn't air isn't logged beside one that did, just because they share music.
+8. Trying more speeds never invents a play: audio that isn't in the library stays unknown.
+9. One airing is one row, however many speeds it nearly fits, and it's marked shortened only if some of it didn't air.
 
 ## Other rules
 - A talk-over is brief if the track can't be heard for up to 15 seconds, unless the user says otherwise. A gap up to four seconds longer may be bridged too.
 - A brief dropout is a talk-over. If a track comes back in step, it's one play and isn't marked shortened, unless the gap has the track's own opening, which makes it a replay. It has to be heard alone for a second on each side.
 - Silence that pads a file isn't part of its track if there's half a second or more of it, 60 dB below full scale. The play then starts and ends with the sound, and padding that airs is marked unknown. A pause inside a track is part of it, however long.
 - If two tracks share their music, as promos on one bed do, the one that aired is the one that fits the air where they differ. If they don't differ, as with a song and its edit or its hook, it's the one that explains over two seconds more of the air, or else the one that aired whole. If back-to-back promos are on a looped bed, about one row in 200 is still some bars off, or never aired.
+- Of a song and its sped-up copy, a play goes to the one whose `speed`, as it's printed, would be nearer to 0, or the first by name in a tie.
+- If everything airs at its own speed, `--varispeed` adds its column and changes nothing else.
 - A play may be five minutes from its planned time either way, unless the user says otherwise.
 - Audio in any other format than README.md's is refused.
 - Plays may overlap, as in a crossfade, or a jingle over a song. Two plays of one track that mostly coincide are logged as one: that with more votes, or both together if they're in step.
 - A talk-over at a track's start or end is part of the play, as long as the track is under it at a fifth of its level or more. At an eighth or less, it's mostly taken for a cut.
 - A track that's lost for longer than a talk-over, not counting its own silences, and comes back, is two shortened plays. So is one that skips a part, unless it lands in step with a repeat.
-- A play needs 50 agreeing votes within about four seconds. A track with few notes needs half of those that it could get, and at least 12. One with about a note a second, or just a steady tone or noise, is never recognized. A jingle of under two seconds sometimes falls short, and is unknown.
+- A play needs 50 agreeing votes within about four seconds, all at one speed. A track with few notes needs half of those that it could get, and at least 12. One with about a note a second, or just a steady tone or noise, is never recognized. A jingle of under two seconds sometimes falls short, and is unknown.
 - A part of a track needs 50 votes in all, or 100 if its waveform doesn't match the air.
 - If the waveform doesn't match, as under heavy noise, a play's edges are only good to two or three seconds, and a smaller cut may not be marked. A talk-over at an edge is then now and again taken for a cut.
 - In a recording that drifts or slips, about one talk-over in 100 at a track's edge is taken for a cut, and a cut of under two seconds is now and again hidden by the music beside it.
@@ -34,4 +38,6 @@ None.
 - Plays are paired with the plan so as to miss the fewest items, then to prefer whole plays, and then to be nearest in time. The order of different tracks isn't checked.
 - A plan that names a track that isn't in the library is refused, and so is a library with no tracks, with two of one name, or with a .wav file that can't be read. A link that leads out of the folder can't be read. Other files there, and hidden ones, are ignored.
 - A WAV file is refused if it has a second or more of audio past the size in its header, as when a recorder was killed. Tags after the audio are skipped.
+- PERCENT is digits with at most one point, which has a digit after it. It has no sign or exponent.
+- `synth --varispeed` draws its speeds in whole hundredths of a percent, for songs that aren't in its library too.
 - `synth` makes at most a million songs and a million jingles.
