@@ -7,6 +7,7 @@ import system
 import ./log
 import ./plan
 import ./scan { Library }
+import ./speeds { Range }
 import ./station { Station }
 import ./timecode
 import ./wav
@@ -33,6 +34,7 @@ data Synth {
   songs: Tracks = 40,    // songs in the library
   jingles: Tracks = 10,  // jingles in the library
   seed: Int = 1,         // the same seed makes the same station
+  varispeed: Range?,     // air about half of the songs and some jingles up to PERCENT fast or slow
 }
 
 type Count = Int where it >= 1, "must be at least 1"
@@ -44,7 +46,7 @@ type NoTracks {}
 
 Options is cli.Cli { threads as "-j --threads N", command as "COMMAND" }
 Scan is cli.Cli
-Synth is cli.Cli
+Synth is cli.Cli { varispeed as "--varispeed PERCENT" }
 
 fn print_log(folder: Path, recording: Path, options: Scan) {
   // A scan changes no file.
@@ -74,7 +76,7 @@ fn synth(folder: Path, options: Synth) {
   if not io.list_names(folder).is_empty() { fail io.error(folder, :not_empty) }
 
   size = timecode.samples_in(options.length)
-  made = Station.new(options.seed, options.songs, options.jingles, size)
+  made = Station.new(options.seed, options.songs, options.jingles, size, options.varispeed)
   io.make_folders("{folder}/library")
   _ = cores.map(made.library, track => {
     io.save("{folder}/library/{track.name}.wav", wav.file_of(track.samples()), durable: false)

@@ -137,6 +137,7 @@ test "a wrong option exits with 2" with scenarios {
     "synth s --songs 92233720368547758",
     "synth s --jingles 1000001",
     "synth s --length -1s",
+    "synth s --varispeed 5",
     "scan a b -j 0",
     "scan a b --chunk 0s",
   )

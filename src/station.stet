@@ -2,6 +2,7 @@
 // knows what it really aired, so that a scan can be checked.
 import random
 import ./sounds
+import ./speeds { Pace, Range, Speed }
 import ./timecode
 import ./wav { sample_rate }
 
@@ -24,16 +25,20 @@ pub data Airing {
   gain: F32 = 1.0,
   duck_start: Int = 0,
   duck_end: Int = 0,
+  pace: Pace = speeds.own_pace,
 }
 
-// `plan` and `truth` are CSV. The truth has the first four columns of a play log.
+// `plan` and `truth` are CSV. The truth has the first four columns of a play log, and its speeds if
+// there's a `range`. Those are drawn apart from the rest, so that a range of 0 changes nothing.
 pub type Station {
   pub readonly library: List<Track>,
   pub readonly plan: Text = "time,track\n",
-  pub readonly truth: Text = "status,track,start_sample,end_sample\n",
+  pub readonly truth: Text,
   airings: List<Airing> = [],
   size: Size,
   rng: random.Rng,
+  range: Range?,
+  speed_rng: random.Rng,
   now: Size = 0,
   lateness: Int = 0,
   last_used: Map<Text, Int> = Map(),
@@ -47,6 +52,15 @@ pub fn Sound.render(self) -> List<F32> {
   }
 }
 
+fn Airing.render(self) -> List<F32> {
+  sound = @sound.render()
+  if @pace == speeds.own_pace { return sound }
+
+  @pace.play(0, @pace.time_for(sound.size), (from, to) => {
+    List.filled_by(to - from, n => sound.get(from + n) else 0.0)
+  })
+}
+
 pub fn Track.samples(self) -> List<i16> { sounds.quantize(@sound.render()) }
 
 fn random_sound(edit rng: random.Rng, kind: Kind, shortest: Size, longest: Size) -> Sound {
@@ -54,7 +68,13 @@ fn random_sound(edit rng: random.Rng, kind: Kind, shortest: Size, longest: Size)
 }
 
 // Schedules `size` samples of airtime.
-pub fn Station.new(seed: Int, songs: Size, jingles: Size, size: Size) -> Station {
+pub fn Station.new(
+  seed: Int,
+  songs: Size,
+  jingles: Size,
+  size: Size,
+  range: Range? = none,
+) -> Station {
   require songs > 0, jingles > 0
 
   var rng = random.new(seed), library = List<Track>()
@@ -68,7 +88,8 @@ pub fn Station.new(seed: Int, songs: Size, jingles: Size, size: Size) -> Station
     library.push(Track { name: "jingle-{n.zero_pad(3)}", sound })
   }
 
-  var station = Station { library, size, rng }
+  truth = "status,track,start_sample,end_sample{if range is none { "" } else { ",speed" }}\n"
+  var station = Station { library, truth, size, rng, range, speed_rng: random.new(~seed) }
   while station.now < size {
     match station.rng.below(100) {
       0..=54 => station.add_item(station.pick(0, songs), 1)
@@ -85,16 +106,39 @@ pub fn Station.new(seed: Int, songs: Size, jingles: Size, size: Size) -> Station
 
 fn Station.pick(edit self, low: Size, high: Size) -> Track { @library[@rng.between(low, high - 1)] }
 
+// How many hundredths of a percent a sound may air fast or slow.
+fn Station.most_hundredths(self) -> Int { ((@range?.most else 0) + 1) * 10_000 / speeds.one }
+
+table share_off_speed(kind: Kind) -> F64 {
+  :song   => 0.5
+  :jingle => 0.25
+  :talk   => 0.0
+}
+
+// Returns all of a sound, from now on.
+fn Station.next_airing(edit self, sound: Sound) -> Airing {
+  most = if @speed_rng.chance(share_off_speed(sound.kind)) { @most_hundredths() } else { 0 }
+  pace = Pace { speed: speeds.from_hundredths(@speed_rng.between(-most, most)) }
+  Airing { sound, origin: @now, start: @now, end: @now + pace.time_for(sound.size), pace }
+}
+
+fn Station.add_to_truth(edit self, row: Str, speed: Speed?) {
+  @truth.add(row)
+  if @range is not none { @truth.add(",{speed.map(speeds.format) else ""}") }
+  @truth.push('\n')
+}
+
 // Airs talk, or a song that isn't in the library.
 fn Station.add_unknown(edit self, kind: Kind, shortest: Size, longest: Size) {
-  sound = random_sound(edit @rng, kind, shortest, longest)
-  @airings.push(Airing { sound, origin: @now, start: @now, end: @now + sound.size })
-  @now += sound.size
+  airing = @next_airing(random_sound(edit @rng, kind, shortest, longest))
+  @airings.push(airing)
+  @now = airing.end
 }
 
 // Airs a track some number of times in a row, unless something goes wrong.
 fn Station.add_item(edit self, track: Track, times: Int) {
-  if @now + times * track.sound.size > @size { return @add_unknown(:talk, minute, minute) }
+  longest = Pace { speed: speeds.from_hundredths(-@most_hundredths()) }.time_for(track.sound.size)
+  if @now + times * longest > @size { return @add_unknown(:talk, minute, minute) }
 
   // A miss and an extra play of one track, close together, would just be a play that was moved.
   is_rested = @last_used.get(track.name) is not some(used) or @now - used > 20 * minute
@@ -102,7 +146,7 @@ fn Station.add_item(edit self, track: Track, times: Int) {
   @lateness = (@lateness + @rng.between(-second, second)).clamp(-30 * second, 30 * second)
   if is_rested and @rng.chance(0.03) {
     @add_to_plan(track)
-    @truth.add("missed,{track.name},,\n")
+    @add_to_truth("missed,{track.name},,", none)
     return
   }
 
@@ -118,13 +162,12 @@ fn Station.add_to_plan(edit self, track: Track) {
 }
 
 fn Station.add_play(edit self, track: Track, is_extra: Bool) {
-  (sound, start) = (track.sound, @now)
-  gain = F32(0.6 + 0.4 * @rng.float())
-  var airing = Airing { sound, origin: start, start, end: start + sound.size, gain }
+  var airing = Airing { ..@next_airing(track.sound), gain: F32(0.6 + 0.4 * @rng.float()) }
+  (start, size) = (airing.start, airing.end - airing.start)
   var crossfade = 0
-  if sound.kind is :song {
+  if track.sound.kind is :song {
     match @rng.below(100) {
-      0..=5 => airing.end -= @rng.between(5 * second, sound.size - 20 * second)
+      0..=5 => airing.end -= @rng.between(5 * second, size - 20 * second)
       6..=7 => {
         skipped = @rng.between(5 * second, minute)
         (airing.origin, airing.end) = (start - skipped, airing.end - skipped)
@@ -133,12 +176,12 @@ fn Station.add_play(edit self, track: Track, is_extra: Bool) {
       33..=52 => crossfade = @rng.below(second)
       else => {}
     }
-  } else if sound.size > 7 * second and @rng.chance(0.05) {
-    airing.end -= @rng.between(2 * second, sound.size - 4 * second)
+  } else if size > 7 * second and @rng.chance(0.05) {
+    airing.end -= @rng.between(2 * second, size - 4 * second)
   }
 
-  status = status_of(is_extra, airing.end - start < sound.size)
-  @truth.add("{status},{track.name},{start},{airing.end}\n")
+  status = status_of(is_extra, airing.end - start < size)
+  @add_to_truth("{status},{track.name},{start},{airing.end}", airing.pace.speed)
   @airings.push(airing)
   @now = airing.end - crossfade
 }
@@ -181,7 +224,7 @@ pub fn mix(airings: [Airing], start: Size, end: Size) -> List<i16> {
     (first, last) = (max(airing.start, start), min(airing.end, end))
     if first >= last { continue }
 
-    sound = airing.sound.render()
+    sound = airing.render()
     for at in first..last {
       duck = if airing.duck_start <= at < airing.duck_end { ducked_gain } else { 1.0 }
       out[at - start] += sound[at - airing.origin] * airing.gain * duck
