@@ -221,7 +221,7 @@ fn find_anchor(view: View, behind: Int, fitted: Fit) -> Anchor {
 }
 
 // Half a sample spoils the match of a high note, so a course's lags are in quarters.
-const quarters = 4
+pub const quarters = 4
 const block_size = 128
 
 // The lag of each block from the `anchor` on, which is at most `limit` samples. Of all paths
@@ -457,7 +457,7 @@ fn Course.straightened(self, view: View, near: Int, far: Int) -> List<i16> {
 }
 
 // A value between two samples is worked out from this many around it.
-const taps = 8
+pub const taps = 8
 
 const weights: List<List<F32>> = List.filled_by(quarters, quarter => {
   List.filled_by(taps, tap => weight(quarters * (tap + 1 - taps / 2) - quarter))
@@ -485,7 +485,7 @@ simd fn between(samples: [i16], quarter: Size) -> List<F32> {
 }
 
 // Returns the sound at every quarter, in order, with the same ends left off.
-fn in_quarters(samples: [i16]) -> List<F32> {
+pub fn in_quarters(samples: [i16]) -> List<F32> {
   var out = List.filled(quarters * (samples.size - taps), F32(0))
   for quarter in 0..quarters {
     for at, value in between(samples, quarter) { out[quarters * at + quarter] = value }

@@ -36,3 +36,13 @@ pub fn chosen_at_once(all: [Run], tracks: [choice.Track], max_gap: Size) -> List
   both = winners.map(Chosen.of) + rivals.map(run => Chosen { ..Chosen.of(run), is_runner_up: true })
   both.sorted_by(run => (run.clearest.candidate, run.first))
 }
+
+// Plays a track so many parts in a million fast, by straight lines between its samples. That dulls
+// the high notes, so it's never quite what the program would make of the track.
+pub fn sped(track: [i16], parts: Int) -> List<i16> {
+  step = 1_000_000 + parts
+  List.filled_by(track.size * 1_000_000 / step, n => {
+    (at, past) = (n * step / 1_000_000, n * step % 1_000_000)
+    i16((track[at] * (1_000_000 - past) + (track.get(at + 1) else 0) * past) / 1_000_000)
+  })
+}

@@ -220,6 +220,6 @@ inline fn by_stream(parts: [Row; 4], join: fn(F32, F32) -> F32) -> Row {
   row_of(k => join(two[k], two[k ^ 2]))
 }
 
-inline fn larger(a: F32, b: F32) -> F32 {
+pub inline fn larger(a: F32, b: F32) -> F32 {
   if a > b { a } else { b }
 }

@@ -1,6 +1,8 @@
 // Reads and writes the program's audio: WAV files of 16-bit mono samples, 8,000 to the second.
 // A file that's too long for WAV's 32-bit sizes uses RF64, the broadcasters' extension of it.
 import io
+import ./sounds
+import ./speeds { Pace }
 
 pub const sample_rate = 8000
 
@@ -17,15 +19,22 @@ const pcm_tag = 1
 const extensible_tag = 0xfffe
 const size_is_in_ds64 = 0xffff_ffff
 
-// An open file of `size` samples. Any number of threads may read it at once.
-pub type Audio { file: io.File, data_at: Size, pub readonly size: Size }
+// An open file of `stored` samples, which is `size` long when it's read at its `pace`. Any number
+// of threads may read it at once.
+pub type Audio {
+  file: io.File,
+  data_at: Size,
+  stored: Size,
+  pace: Pace = speeds.own_pace,
+  pub readonly size: Size,
+}
 
 pub fn open(path: Path) -> Audio {
   file = io.open(path)
   (data_at, data_bytes) = find_data(file)
   if data_bytes > file.size() - data_at { fail bad(file, :truncated) }
   if has_more_audio(file, data_at + data_bytes.round_up(2)) { fail bad(file, :understated) }
-  Audio { file, data_at, size: data_bytes / 2 }
+  Audio { file, data_at, stored: data_bytes / 2, size: data_bytes / 2 }
 }
 
 // A recorder that's killed, or that passes 4 GB in a plain WAV, leaves too small a size in the
@@ -99,8 +108,28 @@ fn is_supported(format: [u8]) -> Bool {
 pub fn Audio.read(self, start: Int, end: Int) -> List<i16> {
   require start <= end
 
+  if @pace == speeds.own_pace {
+    @read_stored(start, end)
+  } else {
+    sounds.quantize(@played(@pace, start, end))
+  }
+}
+
+// Returns the same audio as a station would play it.
+pub fn Audio.at(take self, pace: Pace) -> Audio {
+  Audio { ..self, pace, size: pace.time_for(@stored) }
+}
+
+// Does the same as `read` would at another pace, but doesn't round the samples.
+pub fn Audio.played(self, pace: Pace, start: Int, end: Int) -> List<F32> {
+  pace.play(start, end, (from, to) => @read_stored(from, to).map(sample => F32(sample)))
+}
+
+fn Audio.read_stored(self, start: Int, end: Int) -> List<i16> {
+  require start <= end
+
   var bytes = List.filled(2 * (end - start), u8(0))
-  @read_into(start, edit bytes)
+  @read_stored_into(start, edit bytes)
   bytes.load_le16s(bits => i16.wrap(bits))
 }
 
@@ -120,8 +149,14 @@ pub fn Audio.read_looped(self, turn: Size, start: Int, end: Int) -> List<i16> {
 // Reads as `read` does from `start` on, but leaves each sample as two bytes, with the low one
 // first.
 pub fn Audio.read_into(self, start: Int, edit bytes: [u8]) {
+  if @pace == speeds.own_pace { return @read_stored_into(start, edit bytes) }
+
+  bytes.copy_from(encode(@read(start, start + bytes.size / 2)))
+}
+
+fn Audio.read_stored_into(self, start: Int, edit bytes: [u8]) {
   from = (-2 * start).clamp(0, bytes.size)
-  to = (2 * (@size - start)).clamp(from, bytes.size)
+  to = (2 * (@stored - start)).clamp(from, bytes.size)
   bytes[..from].fill(0)
   bytes[to..].fill(0)
   if from < to and @file.read_at(@data_at + 2 * start + from, edit bytes[from..to]) < to - from {
@@ -135,13 +170,15 @@ pub fn is_silent(sample: i16) -> Bool { Int(sample).abs() <= 32 }
 // Leaves off the silence at each end where there's at least `shortest` samples of it, unless that's
 // all there is.
 pub fn Audio.trimmed(take self, shortest: Size) -> Audio {
+  require @pace == speeds.own_pace
+
   head = silence_in(@size, (from, to) => @read(from, to))
   if head == @size { return self }
 
   tail = silence_in(@size - head, (from, to) => @read(@size - to, @size - from).reversed())
   start = if head >= shortest { head } else { 0 }
   end = if tail >= shortest { @size - tail } else { @size }
-  Audio { file: take @file, data_at: @data_at + 2 * start, size: end - start }
+  Audio { file: take @file, data_at: @data_at + 2 * start, stored: end - start, size: end - start }
 }
 
 // Returns how many of `size` samples come before the first sound.

@@ -1,0 +1,46 @@
+import random
+import system { FakeDisk }
+import ./helpers { jingle, second, sped }
+import ./wav
+
+with Fs, Disk, FileInfo, FileControl = FakeDisk.new()
+
+fn opened(name: Str, samples: [i16]) -> Audio {
+  Fs.files[name] = wav.file_of(samples)
+  wav.open("./{name}")
+}
+
+fn speed_of(parts: Int) -> Speed { parts * one / 1_000_000 }
+
+test "a timing has the track where it was told to" (at: i32, place: Int, speed: Speed) {
+  expect Timing.through(at, place, speed).place_at(at) == place
+}
+
+test "a rough guess leads to the speed, upside down or across a slip" (seed: Int) {
+  var rng = random.new(seed)
+  (track, parts) = (jingle(rng.between(1, 2), 5 * second), rng.between(-40_000, 40_000))
+  (sign, slip) = ([i16(1), -1][rng.below(2)], rng.below(2) * rng.between(10, 40))
+  var air = List.filled(999, i16(0)) + sped(track, parts).map(sample => sign * sample)
+  slip_at = rng.between(second, 4 * second)
+  air.remove_range(slip_at, slip_at + slip)
+
+  at = rng.between(second, 4 * second)
+  real = Timing { origin: 999, pace: Pace { speed: speed_of(parts) } }
+  guess = Timing.through(
+    at + rng.between(-300, 300),
+    real.place_at(at),
+    speed_of(parts + rng.between(-4000, 4000)),
+  )
+
+  found = find(opened("air", air), opened("track", track), guess, at, one / 200)
+    else panic("it's long enough")
+  expect (found.timing.pace.speed - real.pace.speed).abs() <= speed_of(30)
+  expect found.timing.origin == 999 or found.timing.origin == 999 - slip
+}
+
+test "another tune explains little of the air at any speed" {
+  (air, track) =
+    (opened("air", jingle(each(2..6), 3 * second)), opened("track", jingle(1, 3 * second)))
+  found = find(air, track, Timing { origin: 0, pace: Pace {} }, second, one / 200)
+  expect found is some(best) and best.share < 0.2
+}
