@@ -4,6 +4,7 @@
 import ./loops
 import ./plays { Play, vote_slack }
 import ./sounds
+import ./speeds
 import ./wav { Audio, sample_rate }
 import ./waveform { trusted_share }
 
@@ -12,12 +13,12 @@ const excerpt_size = 2 * sample_rate
 
 // Luck can give the votes to a track that didn't air, and leave too few for the one that did. This
 // returns the `runners_up` that fit the air better than one of the plays that they share music
-// with. `open` has to give a track's audio.
+// with. `open` has to give a play's track, at its pace.
 pub fn overlooked<E>(
   runners_up: [Play],
   all: [Play],
   air: Audio,
-  open: fn(Size) -> Audio fails E,
+  open: fn(Play) -> Audio fails E,
 ) -> List<Play> {
   claim if succeeds {
     every play in result { runners_up.has(play) }
@@ -42,7 +43,7 @@ pub fn overlooked<E>(
 
 // When a track airs, another with the same music can be left with enough votes to be a play, and
 // its waveform then matches too. This drops a play if the others explain all that it does.
-pub fn without_copies<E>(all: [Play], air: Audio, open: fn(Size) -> Audio fails E) -> List<Play> {
+pub fn without_copies<E>(all: [Play], air: Audio, open: fn(Play) -> Audio fails E) -> List<Play> {
   proved require all.is_sorted_by(play => play.start)
   claim if succeeds {
     every play in result { all.has(play) }
@@ -74,7 +75,7 @@ pub fn without_copies<E>(all: [Play], air: Audio, open: fn(Size) -> Audio fails 
 
 // Plays of one track have the same music if they're some bars apart on a looped bed. Unless one has
 // a voice to go by, that's left to the rule for loops.
-fn is_copy<E>(play: Play, others: [Play], air: Audio, open: fn(Size) -> Audio fails E) -> Bool {
+fn is_copy<E>(play: Play, others: [Play], air: Audio, open: fn(Play) -> Audio fails E) -> Bool {
   if not is_within(play, others) { return false }
 
   for other in others {
@@ -114,11 +115,11 @@ fn is_within(play: Play, others: [Play]) -> Bool {
 type Likeness = own | shared | unclear
 
 // Compares a play with the others and with the air, a second at a time.
-fn compare<E>(play: Play, others: [Play], air: Audio, open: fn(Size) -> Audio fails E) -> Likeness {
+fn compare<E>(play: Play, others: [Play], air: Audio, open: fn(Play) -> Audio fails E) -> Likeness {
   var tracks = List<Audio>(), found = Likeness.unclear
-  for other in others { tracks.push(open(other.track)) }
+  for other in others { tracks.push(open(other)) }
 
-  (track, size) = (open(play.track), min(sample_rate, (play.end - play.start).ceil_div(2)))
+  (track, size) = (open(play), min(sample_rate, (play.end - play.start).ceil_div(2)))
   for from in play.start..play.end by size {
     start = min(from, play.end - size)
     if not others.any(each => each.start - radius <= start and start + size <= each.end + radius) {
@@ -199,7 +200,9 @@ pub fn with_loops_in_place<E>(
 
     last_end = last_ends.get(play.track) else 0
     var placed = copy play
-    if turns[play.track] is some(turn) and play.cut() <= longest_turn {
+    if turns[play.track] is some(turn)
+        and play.pace == speeds.own_pace
+        and play.cut() <= longest_turn {
       placed = moved(play, turn, last_end, air, open(play.track))
 
       // Plays that were too early left room for this one, but they've now taken all of its turns.

@@ -4,6 +4,7 @@ import csv
 import ./pairing
 import ./plan { Item }
 import ./plays { Play }
+import ./speeds
 import ./timecode
 import ./wav { sample_rate }
 
@@ -301,7 +302,14 @@ data Line {
   length: Text? = none,
   cut: Text? = none,
   votes: Int? = none,
+  speed: Text? = none,
 }
+
+// The last is only printed if speeds were measured.
+const columns: List<Text> = [
+  "status", "track", "start_sample", "end_sample", "time", "planned", "length", "cut", "votes",
+  "speed",
+]
 
 Line is csv.Csv
 
@@ -336,18 +344,23 @@ fn Row.line(self, names: [Text]) -> Line {
   if @play() is some(play) {
     line.set_span(play.start, play.end)
     (line.track, line.votes) = (names[play.track], play.votes)
-    if play.is_shortened() { line.cut = timecode.format(play.cut()) }
+    if play.is_shortened() { line.cut = timecode.format(play.pace.played_in(play.cut())) }
+    line.speed = speeds.format(play.speed)
   }
 
   line
 }
 
 // `names` has the name of each track.
-pub fn to_csv(log: [Row], names: [Text]) -> Text {
+pub fn to_csv(log: [Row], names: [Text], has_speeds: Bool = false) -> Text {
   var writer = csv.Writer.for_programs(',', :lf)
-  writer.write_header<Line>()
+  header = if has_speeds { columns[..] } else { columns[..columns.size - 1] }
+  writer.write_row(header)
+  writer.use_header(header)
   for row in log {
-    writer.write_record(row.line(names)) catch _ { panic("every cell is a text or a number") }
+    var line = row.line(names)
+    if not has_speeds { line.speed = none }
+    writer.write_record(line) catch _ { panic("every cell is a text or a number") }
   }
 
   writer.take_text()

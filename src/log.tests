@@ -43,3 +43,17 @@ test "a sample is in one gap if it's in no play, and otherwise in none" (spans: 
     expect found.count(gap => gap.start <= sample < gap.end) == if is_played { 0 } else { 1 }
   }
 }
+
+test "with speeds, each play has its own, and a cut goes by the track's clock" {
+  speed = speeds.from_hundredths(-250)
+  slow = Play { ..whole(0, 12_000, 20_000), full_end: 100_000, speed, pace: speeds.Pace { speed } }
+  items: List<Item> = [Item { track: 1, time: 0 }]
+  log = rows([Play { ..whole(0, 4000, 12_000), speed: -1 }, slow], items, 0, 20_000)
+  expect to_csv(log, ["a", "b"], has_speeds: true).lines() == [
+    "status,track,start_sample,end_sample,time,planned,length,cut,votes,speed",
+    "missed,b,,,,0:00:00.000,,,,",
+    "unknown,,0,4000,0:00:00.000,,0:00:00.500,,,",
+    "extra,a,4000,12000,0:00:00.500,,0:00:01.000,,99,0.00",
+    "extra_shortened,a,12000,20000,0:00:01.500,,0:00:01.000,0:00:09.750,99,-2.50",
+  ]
+}

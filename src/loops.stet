@@ -8,6 +8,7 @@ import ./pairs { window_frames }
 import ./plays { Play }
 import ./runs
 import ./spectrum { hop }
+import ./speeds
 import ./votes { Sighting }
 import ./wav { Audio, sample_rate }
 import ./waveform
@@ -74,13 +75,15 @@ pub fn Loop.plays<E>(
     every play in result { play.end <= @air.size and play.votes >= 12 }
   }
 
-  own = all.filter(play => play.track == @number)
-  found = @bridged(@stretches(own, all.filter(play => play.track != @number), count))
+  // Plays at another pace stay as they were measured.
+  own = all.filter(play => @is_own(play))
+  found = @bridged(@stretches(own, all.filter(play => not @is_own(play)), count))
 
   // Only clean turns can be counted. A play that goes on under a voice stays as it was measured.
   talked_over = own.filter(play => @goes_on(play, found))
   clean = found.filter(each => not talked_over.any(play => each.meets(play)))
-  var out = own.filter(play => not is_replaced(play, clean))
+  var out =
+    all.filter(play => play.track == @number and not (@is_own(play) and is_replaced(play, clean)))
   for at, stretch in clean {
     invariant every each in out { each.end <= @air.size and each.votes >= 12 }
 
@@ -88,19 +91,23 @@ pub fn Loop.plays<E>(
     next = clean.get(at + 1)?.start() else @air.size
     is_fading = @is_whole(stretch) and stretch.end() - next >= sample_rate / 10
     limit = if is_fading { @air.size } else { min(next, @air.size) }
+    speed = own.first_where(each => stretch.meets(each))?.speed else 0
     for play in @lay(stretch, limit) {
       invariant every each in out { each.end <= @air.size and each.votes >= 12 }
 
-      if own.first_where(each => each == Play { ..play, votes: each.votes }) is some(same) {
+      if own.first_where(each => each == Play { ..play, votes: each.votes, speed: each.speed })
+          is some(same) {
         out.push(same)
       } else if @votes_for(play, count) is some(votes) {
-        out.push(Play { ..play, votes })
+        out.push(Play { ..play, votes, speed })
       }
     }
   }
 
   out
 }
+
+fn Loop.is_own(self, play: Play) -> Bool { play.track == @number and play.pace == speeds.own_pace }
 
 // Turns that air clean and in step, at this `gain`. Places along them count from a turn that starts
 // at sample `zero` of the recording. They go `from` one place `to` another, and the first play's
@@ -163,8 +170,7 @@ fn Loop.votes_for<E>(self, play: Play, count: fn(Size, Size) -> List<Sighting> f
   }
 
   sightings = count(play.start / window_size, play.end.ceil_div(window_size)).filter(each => {
-    each.candidate.track == @number
-      and play.start <= (each.first() + each.last() + 1) * hop / 2 < play.end
+    each.candidate.track == @number and play.start <= each.middle() < play.end
   })
 
   quorate = runs.of(sightings, play.end / hop).filter(run => choice.has_quorum(run, @tracks))

@@ -23,10 +23,11 @@ type Command =
   | synth(folder: cli.File, Synth)  // make up a library, a plan and a recording in FOLDER
 
 data Scan {
-  plan: cli.File?,          // mark what differs from this CSV file of times and tracks
-  tolerance: Length = 5m,   // how far from its planned time a play may start
+  plan: cli.File?,  // mark what differs from this CSV file of times and tracks
+  tolerance: Length = 5m,  // how far from its planned time a play may start
   talk_over: Length = 15s,  // how long a voice may hide a track without ending its play
-  chunk: Chunk = 30m,       // how much of the recording a thread takes at a time
+  chunk: Chunk = 30m,  // how much of the recording a thread takes at a time
+  varispeed: Range?,  // also find tracks that air up to PERCENT fast or slow, and log each speed
 }
 
 data Synth {
@@ -45,7 +46,7 @@ type Chunk = Duration where it >= 1ms, "must be at least 1ms"
 type NoTracks {}
 
 Options is cli.Cli { threads as "-j --threads N", command as "COMMAND" }
-Scan is cli.Cli
+Scan is cli.Cli { varispeed as "--varispeed PERCENT" }
 Synth is cli.Cli { varispeed as "--varispeed PERCENT" }
 
 fn print_log(folder: Path, recording: Path, options: Scan) {
@@ -60,11 +61,12 @@ fn print_log(folder: Path, recording: Path, options: Scan) {
   settings = scan.Settings {
     chunk: timecode.samples_in(options.chunk),
     talk_over: timecode.samples_in(options.talk_over),
+    range: options.varispeed,
   }
 
   found = scan.find_plays(library, air, settings)
   rows = log.rows(found, planned, timecode.samples_in(options.tolerance), air.size)
-  io.write_stdout(log.to_csv(rows, names))
+  io.write_stdout(log.to_csv(rows, names, options.varispeed is not none))
 }
 
 // How many blocks are rendered before they're written. This bounds the memory that synth uses.

@@ -56,6 +56,15 @@ test "by default, a voice may drown a track for 15 seconds, wherever the chunks 
   })
 }
 
+test "where all airs at its own speed, --varispeed only adds a column" with scenarios {
+  range = each("0", "4")
+  with_station(() => {
+    plain = run_command("scan library air.wav").stdout.lines()
+    expect run_command("scan library air.wav --varispeed {range}").stdout.lines()
+      == ["{plain[0]},speed", "{plain[1]},0.00", "{plain[2]},", "{plain[3]},0.00"]
+  })
+}
+
 test "scan checks the log against a plan" with scenarios {
   with_station(() => {
     write_file("plan.csv", "time,track\n0:00:02,two\n")
@@ -138,6 +147,8 @@ test "a wrong option exits with 2" with scenarios {
     "synth s --jingles 1000001",
     "synth s --length -1s",
     "synth s --varispeed 5",
+    "scan a b --varispeed 4.01",
+    "scan a b --varispeed fast",
     "scan a b -j 0",
     "scan a b --chunk 0s",
   )

@@ -3,16 +3,29 @@ import ./choice
 import ./drift { View, search_radius }
 import ./runs { Run }
 import ./spectrum { hop }
+import ./speeds { Pace, Range, Speed }
+import ./timing { Timing }
 import ./votes { Candidate, Sighting }
 import ./wav { Audio, sample_rate }
 import ./waveform { trusted_share }
 
 // A track was on air from sample `start` of the recording up to `end`. Its first sample aired at
 // `origin`, or would have, and its last would end at `full_end`.
-pub data Play { track: Size, origin: Int, full_end: Int, start: Size, end: Size, votes: Size }
-  where start < end
+//
+// It ran at this `speed`, if that was measured. Its track is compared with the air at `pace`, which
+// is the track's own unless that's too far off to be the recorder's drift.
+pub data Play {
+  track: Size,
+  origin: Int,
+  full_end: Int,
+  start: Size,
+  end: Size,
+  votes: Size,
+  speed: Speed = 0,
+  pace: Pace = speeds.own_pace,
+} where start < end
 
-// How many of the track's samples didn't air.
+// For how many more samples of the recording it would have aired, if it had been whole.
 pub fn Play.cut(self) -> Int { (@start - @origin) + (@full_end - @end) }
 
 // A loss of under a tenth of a second doesn't count.
@@ -40,6 +53,8 @@ pub data Chosen {
   early: Int,
   late: Int,
   is_runner_up: Bool = false,
+  speed: Speed = 0,
+  pace: Pace = speeds.own_pace,
 }
 
 pub fn Chosen.of(run: Run) -> Chosen {
@@ -54,6 +69,33 @@ pub fn Chosen.of(run: Run) -> Chosen {
 // The sample at which the votes put the track's start.
 fn Chosen.origin(self) -> Int { @clearest.candidate.origin * hop + hop / 2 }
 
+// Gives a run the speed that its waveform shows, and the pace to go with it, if that's in `range`.
+pub fn Chosen.timed(self, air: Audio, track: Audio, range: Range) -> Chosen {
+  claim if succeeds {
+    result.votes == @votes and result.clearest.candidate.track == @clearest.candidate.track
+  }
+
+  // Votes stay with one origin for only so long at a speed that's off.
+  (at, span) = (@clearest.middle(), (@last + 1 - @first) * hop)
+  doubt = min(4 * hop * speeds.one / span, timing.greatest_doubt)
+  found =
+    timing.find(air, track, Timing { origin: @origin(), pace: @pace }, at, doubt) else return self
+  speed = found.pace.speed
+  run = Chosen { ..self, speed: if timing.is_within(speed, 0, span) { 0 } else { speed } }
+  if not timing.is_in_range(speed, range, span) { return run }
+
+  is_own = timing.is_in_range(speed, Range { most: 0 }, span)
+  if is_own and @pace == speeds.own_pace { return run }
+
+  origin = if is_own { at - Int(found.place_at(at) / speeds.one) } else { found.origin }
+  candidate = Candidate { ..@clearest.candidate, origin: origin.floor_div(hop) }
+  Chosen {
+    ..run,
+    clearest: Sighting { ..@clearest, candidate },
+    pace: if is_own { speeds.own_pace } else { found.pace },
+  }
+}
+
 // Returns about when another run started the track again, if it did so after this one's strong
 // votes.
 fn Chosen.replay_start(self, later: Chosen) -> Int? {
@@ -64,8 +106,9 @@ fn Chosen.replay_start(self, later: Chosen) -> Int? {
   if is_replay { later.origin() } else { none }
 }
 
-// Returns none if the run is too doubtful. `patience` is for how many samples the track may be lost
-// under a voice. `next` is the run that comes after it, by track and then by origin.
+// Returns none if the run is too doubtful. `track` has to be at the run's pace. `patience` is for
+// how many samples the track may be lost under a voice. `next` is the run that comes after it, by
+// track and then by origin.
 pub fn measure(run: Chosen, next: Chosen?, air: Audio, track: Audio, patience: Int) -> Play? {
   claim if succeeds and result is some(play) {
     play.track == run.clearest.candidate.track and play.votes == run.votes and play.end <= air.size
@@ -114,7 +157,16 @@ pub fn measure(run: Chosen, next: Chosen?, air: Audio, track: Audio, patience: I
   (start, end) = (max(start, 0), min(end, air.size))
   if start >= end { return none }
 
-  Play { track: run.clearest.candidate.track, origin, full_end, start, end, votes: run.votes }
+  Play {
+    track: run.clearest.candidate.track,
+    origin,
+    full_end,
+    start,
+    end,
+    votes: run.votes,
+    speed: run.speed,
+    pace: run.pace,
+  }
 }
 
 // Where the waveform puts a play, and the `share` of the air that its track explains at its

@@ -15,11 +15,13 @@ import ./plays { Chosen, Play }
 import ./pairs { reach, window_frames }
 import ./runs { Run }
 import ./spectrum { hop }
+import ./speeds { Range }
 import ./stitching { Stitcher }
 import ./wav { Audio, sample_rate }
 
-// Both are in samples. A chunk is rounded up to whole windows.
-pub data Settings { chunk: Size, talk_over: Size } where chunk > 0
+// The lengths are in samples. A chunk is rounded up to whole windows. With no `range`, speeds
+// aren't measured.
+pub data Settings { chunk: Size, talk_over: Size, range: Range? = none } where chunk > 0
 
 // A talk-over can spoil the votes of a whole window on each side of it.
 fn Settings.max_gap(self) -> Size { @talk_over.ceil_div(hop) + 2 * window_frames }
@@ -58,6 +60,8 @@ pub fn Library.names(self) -> List<Text> {
 fn Library.audio(self, track: Size) -> Audio {
   wav.open("{@folder}/{@files[track]}").trimmed(sample_rate / 2)
 }
+
+fn Library.as_aired(self, play: Play) -> Audio { @audio(play.track).at(play.pace) }
 
 fn frames_in(audio: Audio) -> Size { audio.size.ceil_div(hop) }
 
@@ -123,7 +127,10 @@ pub fn find_plays(library: Library, air: Audio, settings: Settings) -> List<Play
     (edit so_far, take found) => so_far.add(found.0, found.1),
   )
 
-  (chosen, patience) = (stitcher.finish(), max_gap * hop)
+  var chosen = stitcher.finish()
+  if settings.range is some(range) { chosen = timed(chosen, library, air, range) }
+
+  patience = max_gap * hop
   (winners, turns) = (chosen.filter(run => not run.is_runner_up), library.turns(chosen))
   found = measure_all(winners, library, air, patience).sorted_by(play => play.start)
 
@@ -134,14 +141,26 @@ pub fn find_plays(library: Library, air: Audio, settings: Settings) -> List<Play
   })
 
   rivals = measure_all(runners_up, library, air, patience)
-  all = found + alike.overlooked(rivals, found, air, n => library.audio(n))
+  all = found + alike.overlooked(rivals, found, air, play => library.as_aired(play))
   real = plays.in_order(
-    alike.without_copies(all.sorted_by(play => play.start), air, n => library.audio(n))
+    alike.without_copies(all.sorted_by(play => play.start), air, play => library.as_aired(play))
   )
 
   // Moving a loop's plays can change their order.
   placed = plays.in_order(alike.with_loops_in_place(real, air, n => library.audio(n)))
   plays.in_order(with_loops_laid(placed, turns, library, known, air, max_gap))
+}
+
+// Returns the runs with their speeds, by track and then by origin.
+fn timed(chosen: [Chosen], library: Library, air: Audio, range: Range) -> List<Chosen> {
+  proved require every run in chosen { run.votes >= 12 }
+  claim if succeeds {
+    every run in result { run.votes >= 12 }
+  }
+
+  cores
+    .map(chosen, run => run.timed(air, library.audio(run.clearest.candidate.track), range))
+    .sorted_by(run => (run.clearest.candidate, run.first))
 }
 
 // Returns the turn of each loop that has one of these runs.
@@ -208,7 +227,7 @@ fn measure_all(chosen: [Chosen], library: Library, air: Audio, patience: Int) ->
 
   measured = cores.map(List.filled_by(chosen.size, at => at), at => {
     run = chosen[at]
-    track = library.audio(run.clearest.candidate.track)
+    track = library.audio(run.clearest.candidate.track).at(run.pace)
     plays.measure(run, chosen.get(at + 1), air, track, patience)
   })
 

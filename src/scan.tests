@@ -1,6 +1,6 @@
 import random
 import system { FakeDisk }
-import ./helpers { default_gap, jingle, second }
+import ./helpers { default_gap, jingle, second, sped }
 import ./sounds
 
 with Fs, Disk, FileInfo, FileControl = FakeDisk.new()
@@ -554,4 +554,24 @@ test "a loop's plays are laid across a talk-over, with no overlap" {
   at = 999 + each(3, 13) * second
   made.air[at..at + 4 * second].copy_from(talk(4 * second))
   expect_laid(track, made)
+}
+
+fn up_to(percent: Str) -> Settings { Settings { ..patient, range: Range.read(percent) } }
+
+// Expects each play to have run so many parts in a million fast, as nearly as the log promises.
+fn expect_speeds(found: [Play], real: [Int]) {
+  expect found.size == real.size
+  for at, parts in real {
+    slack = if found[at].end - found[at].start >= 10 * second { 200 } else { 1000 }
+    expect (100 * speeds.in_hundredths(found[at].speed) - parts).abs() <= slack
+  }
+}
+
+test "a play that's just too fast or slow to be drift is whole, and has its speed" {
+  (track, parts) = (jingle(1, 20 * second), each(-1000, -300, 130, 600))
+  var made = Recording { air: talk(9999), real: [] }
+  made.add(0, sped(track, parts))
+  found = scanned([track], made.air + talk(second), up_to("0.1"))
+  expect_whole(found, made.real, ten_ms)
+  expect_speeds(found, [parts])
 }

@@ -10,7 +10,7 @@ import cpu/simd512
 import ./drift { quarters, search_radius }
 import ./peaks { larger }
 import ./sounds
-import ./speeds { Pace, Speed, one }
+import ./speeds { Pace, Range, Speed, one }
 import ./wav { Audio, sample_rate }
 
 // A track airs at this `pace` from sample `origin` of the recording.
@@ -27,8 +27,23 @@ pub fn Timing.place_at(self, at: Int) -> i128 {
   i128(at - @origin) * (one + @pace.speed) + @pace.phase
 }
 
-// `share` is how much of the air the track explains at this timing, around where it was looked for.
-pub data Found { timing: Timing, share: F64 }
+// A recorder's clock may be this fast or slow.
+const most_drift = one / 10_000
+
+// Says whether a speed that was measured over `span` samples may really be `most` or less.
+pub fn is_within(speed: Speed, most: Int, span: Int) -> Bool {
+  i128(speed.abs() - most) * span <= 4 * one
+}
+
+pub fn is_in_range(speed: Speed, range: Range, span: Int) -> Bool {
+  is_within(speed, range.most + most_drift + range.most / 10_000, span)
+}
+
+// Votes don't agree at a speed that's much further off than this.
+pub const greatest_doubt = one / 100
+
+// If a track explains less of the air than this, it may not be there at all.
+const least_share = 0.12
 
 const block_size = 512
 const first_span = 2 * sample_rate
@@ -39,7 +54,7 @@ const blocks_per_span = 24
 
 // Finds the timing of a track that's on air around sample `at`. A `guess` has to place it about as
 // well as votes do there, and its speed may be off by `doubt`.
-pub fn find(air: Audio, track: Audio, guess: Timing, at: Int, doubt: Speed) -> Found? {
+pub fn find(air: Audio, track: Audio, guess: Timing, at: Int, doubt: Speed) -> Timing? {
   (start, end) =
     (max(guess.origin, 0), min(guess.origin + guess.pace.time_for(track.size), air.size))
   var span = min(first_span, end - start)
@@ -51,7 +66,8 @@ pub fn find(air: Audio, track: Audio, guess: Timing, at: Int, doubt: Speed) -> F
 
   // A slip can pass for a change of speed, so from here on the line may have steps.
   search.adjust(near_radius, 2, near_radius / 2, :allowed)
-  share = search.share
+  if search.share < least_share { return none }
+
   while span < end - start {
     span = min(growth * span, end - start)
     search.add_blocks((at - span / 2).clamp(start, end - span), span, blocks_per_span)
@@ -59,7 +75,7 @@ pub fn find(air: Audio, track: Audio, guess: Timing, at: Int, doubt: Speed) -> F
   }
 
   search.adjust(near_radius, 1, 1, :allowed)
-  Found { timing: search.timing, share }
+  search.timing
 }
 
 // How far from the line a block is looked for, which is a little over any slip.

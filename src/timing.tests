@@ -32,15 +32,14 @@ test "a rough guess leads to the speed, upside down or across a slip" (seed: Int
     speed_of(parts + rng.between(-4000, 4000)),
   )
 
-  found = find(opened("air", air), opened("track", track), guess, at, one / 200)
-    else panic("it's long enough")
-  expect (found.timing.pace.speed - real.pace.speed).abs() <= speed_of(30)
-  expect found.timing.origin == 999 or found.timing.origin == 999 - slip
+  found =
+    find(opened("air", air), opened("track", track), guess, at, one / 200) else panic("it's on air")
+  expect (found.pace.speed - real.pace.speed).abs() <= speed_of(30)
+  expect found.origin == 999 or found.origin == 999 - slip
 }
 
-test "another tune explains little of the air at any speed" {
+test "another tune has no timing at any speed" {
   (air, track) =
     (opened("air", jingle(each(2..6), 3 * second)), opened("track", jingle(1, 3 * second)))
-  found = find(air, track, Timing { origin: 0, pace: Pace {} }, second, one / 200)
-  expect found is some(best) and best.share < 0.2
+  expect find(air, track, Timing { origin: 0, pace: Pace {} }, second, one / 200) is none
 }

@@ -5,6 +5,7 @@ import masks
 import cpu/simd512
 import ./pairs { Pair, window_frames }
 import ./sections { Matches, Section, overhang }
+import ./spectrum { hop }
 
 // Fewer votes than this in a window are taken for chance.
 const fewest_votes = 6
@@ -35,6 +36,9 @@ pub fn Sighting.last(self) -> Int {
 
   @window * window_frames + @frames.bit_width() - 1
 }
+
+// The sample that's halfway through its votes.
+pub fn Sighting.middle(self) -> Int { (@first() + @last() + 1) * hop / 2 }
 
 // Says whether most of the frames that it's seen in are among these.
 pub fn Sighting.is_mostly_in(self, frames: u64) -> Bool {
