@@ -24,6 +24,9 @@ pub fn Track.quorum(self) -> Int {
   (possible / 2).clamp(lowest_quorum, quorum)
 }
 
+// A long track has many chances to get its votes, and a short one may have just one.
+pub fn Track.is_short(self) -> Bool { @frames <= 4 * window_frames }
+
 // Two windows are 128 frames, so a track could get twice this many votes in them.
 pub spec fn votes_needed(track: Track) -> Int {
   claim 12 <= result <= 50

@@ -35,7 +35,8 @@ pub type Index {
   claim @seed_votes.size == @tracks.size
   claim every n, track in @tracks { 2 * @seed_votes[n] <= choice.votes_needed(track) + 1 }
 
-pub fn Index.new(take prints: List<Print>) -> Index {
+// If `is_keen`, a short track's seeds need fewer votes. That changes no play, but gives more leads.
+pub fn Index.new(take prints: List<Print>, is_keen: Bool = false) -> Index {
   tracks = prints.map(print => print.track)
   var all = List<Section>(), folded = List<Folded>(), first_sections: List<Size> = [0]
   for print in take prints {
@@ -44,7 +45,8 @@ pub fn Index.new(take prints: List<Print>) -> Index {
     first_sections.push(all.size)
   }
 
-  seed_votes = tracks.map(track => track.quorum().ceil_div(2))
+  seed_votes =
+    tracks.map(track => track.quorum().ceil_div(if is_keen and track.is_short() { 3 } else { 2 }))
   thresholds = all.map(section => threshold(seed_votes[section.track]))
   Index { sieve: Sieve(all, folded, thresholds), tracks, seed_votes, first_sections, sections: all }
 }

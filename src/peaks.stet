@@ -13,8 +13,11 @@ import ./spectrum {
 // track's.
 pub const ticks_per_frame = 8
 
-// `tick` is within half a frame of `frame`.
-pub data Peak { frame: Int, tick: Int, bin: u8, strength: F32 }
+// Its pitch is finer than a bin too, so that it can be moved to another speed.
+pub const bends_per_bin = 32
+
+// `tick` is within half a frame of `frame`, and `bend` is how far its pitch is above `bin`.
+pub data Peak { frame: Int, tick: Int, bin: u8, bend: i8 = 0, strength: F32 }
 
 // A peak beats all that's this near it.
 const near_frames = 2
@@ -160,12 +163,18 @@ inline fn Search.peak_at(self, row: Size, lane: Size, strength: F32, floor: F32)
     return none
   }
 
-  // It's timed by the top of a parabola through its rise and the rises on each side.
-  (climb, drop) = (strength - @rise(-1, stream, bin), strength - @rise(1, stream, bin))
-  ticks = (F32(ticks_per_frame) * 0.5 * (climb - drop) / (climb + drop)).round()
-  shift = ticks.to_int() else panic("a peak is above its neighbors")
+  shift = top_between(@rise(-1, stream, bin), strength, @rise(1, stream, bin), ticks_per_frame)
+  bend = top_between(@rise(0, stream, bin - 1), strength, @rise(0, stream, bin + 1), bends_per_bin)
   frame = @first + stream * @stretch + @step - history - 1
-  Peak { frame, tick: frame * ticks_per_frame + shift, bin: u8(bin), strength }
+  Peak { frame, tick: frame * ticks_per_frame + shift, bin: u8(bin), bend: i8(bend), strength }
+}
+
+// Returns how many `parts` of a step past a peak the top of a parabola through it and its neighbors
+// is.
+inline fn top_between(before: F32, peak: F32, after: F32, parts: Int) -> Int {
+  (climb, drop) = (peak - before, peak - after)
+  (F32(parts) * 0.5 * (climb - drop) / (climb + drop)).round().to_int()
+    else panic("a peak is above its neighbors")
 }
 
 // A frame's peaks are found in the order of the spectrum's rows.

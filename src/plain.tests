@@ -29,7 +29,10 @@ pub fn find_peaks(samples: [i16], frames: Size) -> List<Peak> {
       climb = strength - rise(spectra, frame - 1, bin)
       drop = strength - rise(spectra, frame + 1, bin)
       shift = (4.0 * (climb - drop) / (climb + drop)).round().to_int() else panic("it's a peak")
-      found.push(Peak { frame, tick: 8 * frame + shift, bin: u8(bin), strength })
+      (up, down) =
+        (strength - rise(spectra, frame, bin - 1), strength - rise(spectra, frame, bin + 1))
+      bend = (16.0 * (up - down) / (up + down)).round().to_int() else panic("it's a peak")
+      found.push(Peak { frame, tick: 8 * frame + shift, bin: u8(bin), bend: i8(bend), strength })
     }
   }
 

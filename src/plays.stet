@@ -78,8 +78,8 @@ pub fn Chosen.timed(self, air: Audio, track: Audio, range: Range) -> Chosen {
   // Votes stay with one origin for only so long at a speed that's off.
   (at, span) = (@clearest.middle(), (@last + 1 - @first) * hop)
   doubt = min(4 * hop * speeds.one / span, timing.greatest_doubt)
-  found =
-    timing.find(air, track, Timing { origin: @origin(), pace: @pace }, at, doubt) else return self
+  found = timing.find(air, track, Timing { origin: @origin(), pace: @pace }, at, doubt)?.timing
+    else return self
   speed = found.pace.speed
   run = Chosen { ..self, speed: if timing.is_within(speed, 0, span) { 0 } else { speed } }
   if not timing.is_in_range(speed, range, span) { return run }

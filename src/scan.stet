@@ -5,18 +5,21 @@
 import cores
 import io
 import ./alike
-import ./choice
+import ./choice { Track }
 import ./chunks { Chunk }
 import ./index { Index, Print }
+import ./leads
 import ./loops
 import ./peaks { Peak }
 import ./plan
 import ./plays { Chosen, Play }
-import ./pairs { reach, window_frames }
+import ./pairs { Pair, reach, window_frames }
 import ./runs { Run }
+import ./sections
 import ./spectrum { hop }
 import ./speeds { Range }
 import ./stitching { Stitcher }
+import ./versions { Version }
 import ./wav { Audio, sample_rate }
 
 // The lengths are in samples. A chunk is rounded up to whole windows. With no `range`, speeds
@@ -69,9 +72,19 @@ fn peaks_in(audio: Audio, first: Int, end: Int) -> List<Peak> {
   peaks.find(first, end, (start, edit bytes) => audio.read_into(start, edit bytes))
 }
 
-fn fingerprint(number: Size, track: Audio) -> Print {
+fn track_pairs(track: Audio) -> List<List<Pair>> {
   frames = frames_in(track)
-  Print(number, frames, pairs.by_window(peaks_in(track, 0, frames), 0, frames, :track))
+  pairs.by_window(peaks_in(track, 0, frames), 0, frames, :track)
+}
+
+// Returns the pairs of a recording's windows, from one up to another.
+fn air_pairs(air: Audio, from: Size, to: Size) -> List<List<Pair>> {
+  (first, end) = (from * window_frames, min(to * window_frames, frames_in(air)))
+  pairs.by_window(peaks_in(air, first, end + reach), first, end, :recording)
+}
+
+fn fingerprint(number: Size, track: Audio) -> Print {
+  Print(number, frames_in(track), track_pairs(track))
 }
 
 // Of identical files, the first by name gets the plays, so the others have no fingerprints.
@@ -97,10 +110,50 @@ fn Library.samples(self, track: Size) -> List<i16> {
 }
 
 fn scan_chunk(known: Index, air: Audio, chunk: Chunk) -> List<Run> {
-  chunks.partial_runs(known, chunk, (from, to) => {
-    (first, end) = (from * window_frames, min(to * window_frames, frames_in(air)))
-    pairs.by_window(peaks_in(air, first, end + reach), first, end, :recording)
+  chunks.partial_runs(known, chunk, (from, to) => air_pairs(air, from, to))
+}
+
+// Leads are looked for in pieces of this many frames, whatever the size of a chunk.
+const piece_frames = 256 * window_frames
+
+// Returns the versions that may have aired, in order of their starts.
+fn find_versions(
+  library: Library,
+  known: Index,
+  air: Audio,
+  range: Range,
+  max_gap: Size,
+) -> List<Version> {
+  found = cores.map(List.filled_by(frames_in(air).ceil_div(piece_frames), n => n), n => {
+    (first, end) = (n * piece_frames, min((n + 1) * piece_frames, frames_in(air)))
+    all = leads.find(known, peaks_in(air, first, end + leads.reach), first, end, range)
+    versions.from_leads(all, air, range, track => library.audio(track))
   })
+
+  versions.merged(found.flatten(), known.tracks, max_gap * hop)
+}
+
+// Returns the runs of the versions whose first windows are in a chunk. `tracks` ends with those of
+// all the versions.
+fn scan_versions(
+  library: Library,
+  all: [Version],
+  tracks: [Track],
+  air: Audio,
+  chunk: Chunk,
+) -> List<Run> {
+  var out = List<Run>()
+  for at, version in all {
+    number = tracks.size - all.size + at
+    (first, end) = version.windows(min(chunk.max_gap, tracks[number].frames), chunk.total)
+    if not (chunk.first <= first < chunk.end) { continue }
+
+    known = sections.of(number, track_pairs(library.audio(version.track).at(version.pace)))
+    found = versions.runs_in(air_pairs(air, first, end), first, known, chunk.max_gap)
+    out.append(found.filter(run => choice.has_quorum(run, tracks)))
+  }
+
+  out
 }
 
 // Returns the plays in order of their starts. They can't depend on the time or on chance.
@@ -114,21 +167,52 @@ pub fn find_plays(library: Library, air: Audio, settings: Settings) -> List<Play
     every play in result { play.end <= air.size and play.votes >= 12 }
   }
 
-  known = Index(library.fingerprints())
+  range = settings.range else Range { most: 0 }
+  known = Index(library.fingerprints(), is_keen: range.most > 0)
+  if range.most > 0 {
+    others = find_versions(library, known, air, range, settings.max_gap())
+    found = plays_among(library, known, others, air, settings)
+
+    // A version can take votes from a track and then come to nothing.
+    if others.is_empty() or found.any(play => play.pace != speeds.own_pace) { return found }
+  }
+
+  plays_among(library, known, [], air, settings)
+}
+
+// Finds the plays of a library's tracks and of some `others`, which are numbered after them.
+fn plays_among(
+  library: Library,
+  known: Index,
+  others: [Version],
+  air: Audio,
+  settings: Settings,
+) -> List<Play> {
+  claim if succeeds {
+    result.is_sorted_by(play => play.start) and plays.has_no_double(result)
+  }
+
+  claim if succeeds {
+    every play in result { play.end <= air.size and play.votes >= 12 }
+  }
 
   max_gap = settings.max_gap()
+  tracks = known.tracks + others.map(each => each.as_track(known.tracks))
   (total, step) =
     (frames_in(air).ceil_div(window_frames), settings.chunk.ceil_div(hop * window_frames))
   stitcher = cores.fold(
     chunks.divide(total, step, max_gap),
     :in_order,
-    Stitcher(known.tracks, max_gap),
-    chunk => (scan_chunk(known, air, chunk), chunk.end * window_frames),
+    Stitcher(tracks, max_gap),
+    chunk => {
+      found = scan_chunk(known, air, chunk) + scan_versions(library, others, tracks, air, chunk)
+      (found, chunk.end * window_frames)
+    },
     (edit so_far, take found) => so_far.add(found.0, found.1),
   )
 
   var chosen = stitcher.finish()
-  if settings.range is some(range) { chosen = timed(chosen, library, air, range) }
+  if settings.range is some(range) { chosen = timed(chosen, library, others, air, range) }
 
   patience = max_gap * hop
   (winners, turns) = (chosen.filter(run => not run.is_runner_up), library.turns(chosen))
@@ -152,15 +236,24 @@ pub fn find_plays(library: Library, air: Audio, settings: Settings) -> List<Play
 }
 
 // Returns the runs with their speeds, by track and then by origin.
-fn timed(chosen: [Chosen], library: Library, air: Audio, range: Range) -> List<Chosen> {
+fn timed(
+  chosen: [Chosen],
+  library: Library,
+  others: [Version],
+  air: Audio,
+  range: Range,
+) -> List<Chosen> {
   proved require every run in chosen { run.votes >= 12 }
   claim if succeeds {
     every run in result { run.votes >= 12 }
   }
 
-  cores
-    .map(chosen, run => run.timed(air, library.audio(run.clearest.candidate.track), range))
-    .sorted_by(run => (run.clearest.candidate, run.first))
+  all = cores.map(chosen, each => {
+    run = versions.as_its_track(each, others, library.files.size)
+    run.timed(air, library.audio(run.clearest.candidate.track), range)
+  })
+
+  all.sorted_by(run => (run.clearest.candidate, run.first))
 }
 
 // Returns the turn of each loop that has one of these runs.

@@ -575,3 +575,65 @@ test "a play that's just too fast or slow to be drift is whole, and has its spee
   expect_whole(found, made.real, ten_ms)
   expect_speeds(found, [parts])
 }
+
+// Airs a whole track so many parts in a million fast, and returns those.
+fn Recording.add_at_any_speed(edit self, edit rng: random.Rng, number: Size, track: [i16]) -> Int {
+  parts = [0, 40_000, -40_000, rng.between(-3000, 3000), rng.between(-40_000, 40_000)][rng.below(5)]
+  @add(number, sped(track, parts))
+  parts
+}
+
+test "each whole play is one row with its own speed, at any chunk size" (seed: Int) {
+  var rng = random.new(seed)
+  tracks = [
+    jingle(1, rng.between(3 * second, 4 * second)),
+    jingle(2, rng.between(9 * second, 12 * second)),
+  ]
+  var made = Recording { air: talk(rng.below(2 * second)), real: [] }
+  real = [0, rng.below(2)].map(number => made.add_at_any_speed(edit rng, number, tracks[number]))
+  found = scanned(tracks, made.air, up_to("4"))
+  expect_whole(found, made.real, ten_ms)
+  expect_speeds(found, real)
+  if rng.chance(0.2) {
+    expect scanned(tracks, made.air, Settings { ..up_to("4"), chunk: 1 }) == found
+  }
+}
+
+test "a fast or slow play is bridged across a talk-over, and marked if it's cut" {
+  (track, parts) = (jingle(2, 16 * second), each(27_500, -12_345))
+  aired = talked_over(sped(track, parts), each(0, 4 * second), 5 * second)
+  air = talk(999) + aired
+  expect_whole(scanned([track], air + talk(second), up_to("3")), [(0, 999, air.size)], ten_ms)
+
+  [play] = scanned([track], air[..air.size - 3 * second].list() + talk(4 * second), up_to("3"))
+    else panic("there should be one play")
+  expect play.start == 999 and (play.cut() - 3 * second).abs() <= ten_ms
+}
+
+test "a jingle over a fast song is logged at its own speed" {
+  (tracks, parts) = ([jingle(1, 10 * second), jingle(2, 4 * second)], each(0, -20_000))
+  (song, over) = (sped(tracks[0], 30_000), sped(tracks[1], parts))
+  air = List.filled_by(song.size, i => song[i] + (over.get(i - 25_000) else 0))
+  found = scanned(tracks, air, up_to("3"))
+  expect_whole(found, [(0, 0, song.size), (1, 25_000, 25_000 + over.size)], ten_ms)
+  expect_speeds(found, [30_000, parts])
+}
+
+test "of promos on one bed, just the one that aired fast is logged" {
+  tracks = [2, 3].map(voice => promo(jingle(1, 10 * second), voice, 3 * second, 3 * second))
+  number = each(0, 1)
+  var made = Recording { air: talk(9999), real: [] }
+  made.add(number, sped(tracks[number], each(2000, 20_000)))
+  expect_whole(scanned(tracks, made.air, up_to("2")), made.real, ten_ms)
+}
+
+test "a play that's well beyond the range is unknown" {
+  track = jingle(1, 6 * second)
+  expect scanned([track], sped(track, each(30_000, -30_000)), up_to("1")).is_empty()
+}
+
+test "other tunes stay unknown at every speed" (seed: Int) {
+  var rng = random.new(seed)
+  air = sped(jingle(rng.between(3, 1000), 6 * second), rng.between(-40_000, 40_000))
+  expect scanned([jingle(1, 3 * second), jingle(2, 5 * second)], air, up_to("4")).is_empty()
+}

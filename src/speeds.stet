@@ -52,7 +52,7 @@ pub Range is FromText {
 
 // How a track is played. Its first sample on air is `phase` past its own first one.
 pub data Pace { speed: Speed = 0, phase: Phase = 0 }
-pub type Phase = Int where -one <= it <= one
+pub type Phase = Int where -256 * one <= it <= 256 * one
 
 pub const own_pace = Pace {}
 
@@ -98,26 +98,51 @@ pub fn Pace.play<E>(
 
   place = i128(start) * (one + @speed) + @phase + one / steps / 2
   (first, past) = (Int(place >> 32), Int(place & (one - 1)))
-  around = track(first + 1 - taps / 2, first + @played_in(end - start) + 2 + taps / 2)
+  around = track(first + 1 - taps / 2, first + @played_in(end - start) + 2 * lanes + taps / 2 + 1)
   resample(around, past, @speed, end - start)
 }
 
+// How many samples are worked out at once.
+const lanes = 16
+type Row = [F32; lanes]
+
 simd fn resample(around: [F32], past: Int, speed: Speed, size: Size) -> List<F32> {
   simd512.enable()
-  var out = List.filled(size, F32(0)), gained = past
-  for at, edit sample in out {
-    from = at + (gained >> 32)
-    (near, row) = (around[from..from + taps], weights[(gained & (one - 1)) / (one / steps)])
-    var sums = [F32(0); 8]
-    for k in 0..8 {
-      sums[k] = (near[k] * row[k] + near[k + 8] * row[k + 8])
-        + (near[k + 16] * row[k + 16] + near[k + 24] * row[k + 24])
+  var out = List.filled(size.round_up(lanes), F32(0))
+  for start in 0..size by lanes {
+    gained = past + start * speed
+    (first, fraction) = (start + (gained >> 32), gained & (one - 1))
+    nearby = around[first..first + taps + 2 * lanes]
+    var rows = [[F32(0); lanes]; lanes]
+    for n in 0..lanes {
+      place = fraction + n * (one + speed)
+      (near, row) =
+        (nearby[place >> 32..(place >> 32) + taps], weights[place / (one / steps) % steps])
+      for k in 0..lanes {
+        rows[n][k] = near[k] * row[k] + near[k + lanes] * row[k + lanes]
+      }
     }
 
-    sample =
-      ((sums[0] + sums[4]) + (sums[2] + sums[6])) + ((sums[1] + sums[5]) + (sums[3] + sums[7]))
-    gained += speed
+    // Each round halves the rows, until each lane has the sum of one.
+    for n in 0..8 { rows[n] = folded<8>(rows[2 * n], rows[2 * n + 1]) }
+    for n in 0..4 { rows[n] = folded<4>(rows[2 * n], rows[2 * n + 1]) }
+    for n in 0..2 { rows[n] = folded<2>(rows[2 * n], rows[2 * n + 1]) }
+    out[start..start + lanes].copy_from(folded<1>(rows[0], rows[1]))
   }
 
+  out.truncate(size)
+  out
+}
+
+// Adds each `width` lanes of two rows to the next `width`.
+inline fn folded<width>(a: Row, b: Row) -> Row {
+  both = [a, b]
+  var low = [F32(0); lanes], high = [F32(0); lanes], out = [F32(0); lanes]
+  for k in 0..lanes { low[k] = both[k / 8][k % 8 / width * 2 * width + k % width] }
+  for k in 0..lanes {
+    high[k] = both[k / 8][k % 8 / width * 2 * width + k % width + width]
+  }
+
+  for k in 0..lanes { out[k] = low[k] + high[k] }
   out
 }

@@ -45,6 +45,13 @@ pub const greatest_doubt = one / 100
 // If a track explains less of the air than this, it may not be there at all.
 const least_share = 0.12
 
+// Another tune can match a track well for two seconds, but hardly this well in the seconds around.
+const lasting_share = 0.08
+
+// The track explains this `share` of the air for a couple of seconds. `is_lasting` says that it
+// goes on beyond them, or that there's no more of it.
+pub data Found { timing: Timing, share: F64, is_lasting: Bool }
+
 const block_size = 512
 const first_span = 2 * sample_rate
 
@@ -54,7 +61,7 @@ const blocks_per_span = 24
 
 // Finds the timing of a track that's on air around sample `at`. A `guess` has to place it about as
 // well as votes do there, and its speed may be off by `doubt`.
-pub fn find(air: Audio, track: Audio, guess: Timing, at: Int, doubt: Speed) -> Timing? {
+pub fn find(air: Audio, track: Audio, guess: Timing, at: Int, doubt: Speed) -> Found? {
   (start, end) =
     (max(guess.origin, 0), min(guess.origin + guess.pace.time_for(track.size), air.size))
   var span = min(first_span, end - start)
@@ -66,22 +73,30 @@ pub fn find(air: Audio, track: Audio, guess: Timing, at: Int, doubt: Speed) -> T
 
   // A slip can pass for a change of speed, so from here on the line may have steps.
   search.adjust(near_radius, 2, near_radius / 2, :allowed)
-  if search.share < least_share { return none }
+  share = search.total / F64(search.blocks.size)
+  if share < least_share { return none }
 
+  var is_lasting = true
   while span < end - start {
+    before = copy search
     span = min(growth * span, end - start)
     search.add_blocks((at - span / 2).clamp(start, end - span), span, blocks_per_span)
     search.adjust(near_radius, 2, 4 * growth, :allowed)
+    if search.total - before.total < lasting_share * F64(search.blocks.size - before.blocks.size) {
+      (search, is_lasting) = (before, span > growth * first_span)
+      break
+    }
   }
 
   search.adjust(near_radius, 1, 1, :allowed)
-  search.timing
+  Found { timing: search.timing, share, is_lasting }
 }
 
 // How far from the line a block is looked for, which is a little over any slip.
 const near_radius = 48
 
-// `blocks` has where each starts in the recording, in order. `sign` is negative if the recording is
+// `blocks` has where each starts in the recording, in order, and `total` is what they score at the
+// `timing`. `sign` is negative if the recording is
 // upside down.
 type Search {
   air: read Audio,
@@ -89,7 +104,7 @@ type Search {
   timing: Timing,
   blocks: List<Int> = [],
   sign: F32 = 1.0,
-  share: F64 = 0.0,
+  total: F64 = 0.0,
 }
 
 // Spreads blocks over `size` samples from `start`, apart from where it has some.
@@ -140,7 +155,7 @@ fn Search.adjust(edit self, radius: Size, step: Size, most: Size, slips: Slips) 
   speed = @timing.pace.speed - rise * (one + @timing.pace.speed) / (quarters * width)
   center = middle + block_size / 2
   @timing = Timing.through(center, @timing.place_at(center) - lag_parts, speed)
-  @share = F64(sums[peak].abs()) / F64(@blocks.size)
+  @total = F64(sums[peak].abs())
 }
 
 // How many quarters a line has risen by some `distance` from its middle, to the nearest.

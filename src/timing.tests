@@ -32,8 +32,8 @@ test "a rough guess leads to the speed, upside down or across a slip" (seed: Int
     speed_of(parts + rng.between(-4000, 4000)),
   )
 
-  found =
-    find(opened("air", air), opened("track", track), guess, at, one / 200) else panic("it's on air")
+  found = find(opened("air", air), opened("track", track), guess, at, one / 200)?.timing
+    else panic("it's on air")
   expect (found.pace.speed - real.pace.speed).abs() <= speed_of(30)
   expect found.origin == 999 or found.origin == 999 - slip
 }

@@ -1,0 +1,121 @@
+// A *version* is a track as it sounds at one speed. It's listened for only around where a lead
+// showed it, and there its votes are counted and compete just as another track's do.
+import ./choice { Track }
+import ./leads { Lead }
+import ./pairs { Pair, window_frames }
+import ./plays { Chosen }
+import ./runs { Run }
+import ./sections { Section }
+import ./spectrum { hop }
+import ./speeds { Pace, Range, one }
+import ./timing { Timing }
+import ./votes { Sighting, Tally }
+import ./wav { Audio }
+
+// It had leads from sample `start` of the recording up to `end`. Its `pace` has the phase that
+// lines its frames up with the recording's, so that it loses no votes to luck.
+pub data Version { track: Size, pace: Pace, start: Int, end: Int }
+
+pub fn Version.as_track(self, tracks: [Track]) -> Track {
+  Track { ..tracks[@track], frames: @pace.time_for(tracks[@track].frames) }
+}
+
+// Returns the windows in which it's listened for, from one up to another, in a recording that has
+// `total`. A run may go on faintly after a `gap` of some frames.
+pub fn Version.windows(self, gap: Size, total: Size) -> (Size, Size) {
+  (first, last) = ((@start / hop - gap) / window_frames, (@end / hop + gap) / window_frames)
+  (max(first - 1, 0), min(last + 2, total))
+}
+
+// Gives a version's run to its track. The versions are numbered from `first`, after the tracks.
+pub fn as_its_track(take run: Chosen, all: [Version], first: Size) -> Chosen {
+  claim result.votes == old run.votes
+
+  version = all.get(run.clearest.candidate.track - first) else return run
+  run.clearest.candidate.track = version.track
+  Chosen { ..run, speed: version.pace.speed, pace: Pace { speed: version.pace.speed } }
+}
+
+fn in_step_with_frames(found: Timing) -> Pace {
+  Pace { ..found.pace, phase: Int(found.place_at((found.origin + hop / 2).floor_div(hop) * hop)) }
+}
+
+// Times the leads, strongest first, and returns the versions that the waveform bears out. `open`
+// has to give a track's audio.
+pub fn from_leads<E>(
+  take all: List<Lead>,
+  air: Audio,
+  range: Range,
+  open: fn(Size) -> Audio fails E,
+) -> List<Version> {
+  var out = List<Version>()
+  for number, group in all.group_by(lead => lead.track) {
+    track = open(number)
+    var left = group.sorted_by(lead => lead.votes)
+    while left.pop() is some(lead) {
+      found = timing.find(air, track, lead.timing, lead.middle(), leads.doubt) else {
+        left.retain(each => not (overlap(each, lead) and is_on(each, lead.timing)))
+        continue
+      }
+
+      // A lead for the same moments as one of these is just an echo.
+      same = left.filter(each => is_on(each, found.timing)) + [lead]
+      left.retain(each => not same.any(other => overlap(each, other)))
+
+      (start, end) = (
+        same.map(each => each.start).min() else lead.start,
+        same.map(each => each.end).max() else lead.end,
+      )
+      speed = found.timing.pace.speed
+      if (found.is_lasting or found.share >= 0.6 or lead.votes >= choice.quorum)
+          and timing.is_in_range(speed, range, end - start)
+          and not timing.is_in_range(speed, Range { most: 0 }, end - start) {
+        out.push(Version { track: number, pace: in_step_with_frames(found.timing), start, end })
+      }
+    }
+  }
+
+  out
+}
+
+fn overlap(a: Lead, b: Lead) -> Bool { b.start <= a.middle() < b.end }
+
+fn is_on(lead: Lead, line: Timing) -> Bool {
+  (lead.timing.place_at(lead.middle()) - line.place_at(lead.middle())).abs() <= 2 * hop * one
+}
+
+// Makes one of the versions of a track that are within `gap` samples of each other, and whose
+// speeds are too alike for votes to tell. Each play of a short track keeps its own, for the sake of
+// its phase. Returns them in order of their starts.
+pub fn merged(take all: List<Version>, tracks: [Track], gap: Int) -> List<Version> {
+  all.sort_by(each => each.start)
+  var out = List<Version>(), recent = Map<Size, List<Size>>()
+  for next in all {
+    track = tracks[next.track]
+    edit near = recent.get_or_insert(next.track, [])
+    near.retain(at => out[at].end + (if track.is_short() { 0 } else { gap }) > next.start)
+    if near.first_where(
+      at => 4 * (out[at].pace.speed - next.pace.speed).abs() * track.frames <= one
+    ) is some(at) {
+      out[at].end = max(out[at].end, next.end)
+    } else {
+      near.push(out.size)
+      out.push(next)
+    }
+  }
+
+  out
+}
+
+// Returns the runs of one track's sections in the windows that are `heard` from number `first` on.
+pub fn runs_in(heard: [List<Pair>], first: Size, known: [Section], max_gap: Size) -> List<Run> {
+  var tally = Tally(), all = List<Sighting>()
+  for n, window in heard {
+    var found = List<Sighting>()
+    for section in known { tally.count(section, window, first + n, edit found) }
+    winner = found.max_by(each => each.votes) else continue
+    all.append(found.filter(each => not each.is_outvoted_by(winner)))
+  }
+
+  runs.of(all, max_gap)
+}
