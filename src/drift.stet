@@ -10,7 +10,7 @@ import ./wav { Audio, sample_rate }
 import ./waveform { Fit, rough_error, trusted_share }
 
 // A recording may run 100 parts in a million fast or slow, and lose or double 40 samples in a play.
-const most_slipped = 40
+pub const most_slipped = 40
 
 // The greatest lag that can build up over so many samples, with a few to spare for rounding.
 pub fn allowance(distance: Size) -> Size { distance / 10_000 + most_slipped + 2 }

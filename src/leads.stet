@@ -4,8 +4,8 @@
 // That only gives *leads*. It's the votes at a lead's exact speed that can make it a play.
 import ./index { Counter, Index }
 import ./pairs { window_frames }
-import ./peaks { Peak, bends_per_bin, ticks_per_frame }
-import ./spectrum { bins, hop }
+import ./peaks { Peak }
+import ./spectrum { hop }
 import ./speeds { Pace, Range, one }
 import ./timing { Timing }
 import ./votes { Sighting }
@@ -24,8 +24,6 @@ pub fn Lead.middle(self) -> Int { (@start + @end) / 2 }
 // How many frames of peaks it takes after the last that's searched.
 pub const reach = 9 * (window_frames + pairs.reach) / 8
 
-const samples_per_tick = hop / ticks_per_frame
-
 // Returns the leads from frame `first` up to `end`. Some may be a little after that.
 pub fn find(library: Index, heard: [Peak], first: Int, end: Int, range: Range) -> List<Lead> {
   (in_order, rungs) = (heard.sorted_by(peak => peak.tick), range.most.ceil_div(rung))
@@ -35,7 +33,7 @@ pub fn find(library: Index, heard: [Peak], first: Int, end: Int, range: Range) -
     early = step.abs() % 2 * (window_frames + 1) * hop / 2
     clock = Timing { origin: first * hop - early, pace: Pace { speed: step * rung } }
     frames = clock.pace.played_in(end * hop - clock.origin).ceil_div(hop).round_up(window_frames)
-    moved = in_order.filter_map(peak => by_clock(peak, clock))
+    moved = in_order.filter_map(peak => clock.in_track(peak))
     for number, window in take pairs.by_window(moved, 0, frames, :recording) {
       for each in counter.open(library, number, window).sightings {
         if library.is_seed(each) { out.push(Lead.of(each, clock)) }
@@ -52,15 +50,4 @@ fn Lead.of(sighting: Sighting, clock: Timing) -> Lead {
   place = i128(from - sighting.candidate.origin * hop - hop / 2) * one
   timing = Timing.through(start, place, clock.pace.speed)
   Lead { track: sighting.candidate.track, timing, start, end, votes: sighting.votes }
-}
-
-// Returns a peak as it would be in a track that had the `clock`'s timing, unless it's then too
-// high.
-inline fn by_clock(peak: Peak, clock: Timing) -> Peak? {
-  rate = one + clock.pace.speed
-  tick = ((peak.tick - clock.origin / samples_per_tick) * rate + one / 2) >> 32
-  pitch = F32(bends_per_bin * Int(peak.bin) + peak.bend) * (F32(one / bends_per_bin) / F32(rate))
-  bin = try (pitch + 0.5).to_int(0, bins - 1)
-  frame = (tick + ticks_per_frame / 2).floor_div(ticks_per_frame)
-  Peak { frame, tick, bin: u8(bin), strength: peak.strength }
 }

@@ -8,10 +8,12 @@ import cpu/simd512
 import ./spectrum {
   Analyzer, Bin, Row, Spectrum, Stream, bins, hop, hop_bytes, magnitude, row_of, rows, streams,
 }
+import ./wav { Audio }
 
 // A peak is timed more finely than by its frame, because a recording's frames don't line up with a
 // track's.
 pub const ticks_per_frame = 8
+pub const samples_per_tick = hop / ticks_per_frame
 
 // Its pitch is finer than a bin too, so that it can be moved to another speed.
 pub const bends_per_bin = 32
@@ -65,6 +67,10 @@ pub fn find<E>(first: Int, end: Int, fill: fn(Int, edit [u8]) fails E) -> List<P
   var found = search.found.flatten()
   found.truncate(found.partition_point(peak => peak.frame < end))
   found
+}
+
+pub fn of(audio: Audio, first: Int, end: Int) -> List<Peak> {
+  find(first, end, (start, edit bytes) => audio.read_into(start, edit bytes))
 }
 
 // Four bins in a row are all near each other, so only the one that rose most can be a peak. The

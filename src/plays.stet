@@ -78,21 +78,29 @@ pub fn Chosen.timed(self, air: Audio, track: Audio, range: Range) -> Chosen {
   // Votes stay with one origin for only so long at a speed that's off.
   (at, span) = (@clearest.middle(), (@last + 1 - @first) * hop)
   doubt = min(4 * hop * speeds.one / span, timing.greatest_doubt)
-  found = timing.find(air, track, Timing { origin: @origin(), pace: @pace }, at, doubt)?.timing
-    else return self
-  speed = found.pace.speed
-  run = Chosen { ..self, speed: if timing.is_within(speed, 0, span) { 0 } else { speed } }
-  if not timing.is_in_range(speed, range, span) { return run }
+  found =
+    timing.find(air, track, Timing { origin: @origin(), pace: @pace }, at, doubt) else return self
+  if 8 * found.span < span { return self }
 
-  is_own = timing.is_in_range(speed, Range { most: 0 }, span)
-  if is_own and @pace == speeds.own_pace { return run }
+  Timing { origin: paced_origin, pace } = found.timing
 
-  origin = if is_own { at - Int(found.place_at(at) / speeds.one) } else { found.origin }
+  // In a few seconds, small slips can't be told from a small change of speed.
+  least = if track.size < 9 * sample_rate {
+    max(found.doubt, speeds.from_hundredths(5))
+  } else {
+    found.doubt
+  }
+
+  is_own = pace.speed.abs() <= least or found.is_within(0)
+  run = Chosen { ..self, speed: if pace.speed.abs() <= least { 0 } else { pace.speed } }
+  if if is_own { @pace == speeds.own_pace } else { not found.is_within(range.most) } { return run }
+
+  origin = if is_own { at - found.timing.sample_at(at) } else { paced_origin }
   candidate = Candidate { ..@clearest.candidate, origin: origin.floor_div(hop) }
   Chosen {
     ..run,
     clearest: Sighting { ..@clearest, candidate },
-    pace: if is_own { speeds.own_pace } else { found.pace },
+    pace: if is_own { speeds.own_pace } else { pace },
   }
 }
 

@@ -10,7 +10,7 @@ import ./chunks { Chunk }
 import ./index { Index, Print }
 import ./leads
 import ./loops
-import ./peaks { Peak }
+import ./peaks
 import ./plan
 import ./plays { Chosen, Play }
 import ./pairs { Pair, reach, window_frames }
@@ -68,19 +68,15 @@ fn Library.as_aired(self, play: Play) -> Audio { @audio(play.track).at(play.pace
 
 fn frames_in(audio: Audio) -> Size { audio.size.ceil_div(hop) }
 
-fn peaks_in(audio: Audio, first: Int, end: Int) -> List<Peak> {
-  peaks.find(first, end, (start, edit bytes) => audio.read_into(start, edit bytes))
-}
-
 fn track_pairs(track: Audio) -> List<List<Pair>> {
   frames = frames_in(track)
-  pairs.by_window(peaks_in(track, 0, frames), 0, frames, :track)
+  pairs.by_window(peaks.of(track, 0, frames), 0, frames, :track)
 }
 
 // Returns the pairs of a recording's windows, from one up to another.
 fn air_pairs(air: Audio, from: Size, to: Size) -> List<List<Pair>> {
   (first, end) = (from * window_frames, min(to * window_frames, frames_in(air)))
-  pairs.by_window(peaks_in(air, first, end + reach), first, end, :recording)
+  pairs.by_window(peaks.of(air, first, end + reach), first, end, :recording)
 }
 
 fn fingerprint(number: Size, track: Audio) -> Print {
@@ -126,7 +122,7 @@ fn find_versions(
 ) -> List<Version> {
   found = cores.map(List.filled_by(frames_in(air).ceil_div(piece_frames), n => n), n => {
     (first, end) = (n * piece_frames, min((n + 1) * piece_frames, frames_in(air)))
-    all = leads.find(known, peaks_in(air, first, end + leads.reach), first, end, range)
+    all = leads.find(known, peaks.of(air, first, end + leads.reach), first, end, range)
     versions.from_leads(all, air, range, track => library.audio(track))
   })
 

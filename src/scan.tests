@@ -637,3 +637,24 @@ test "other tunes stay unknown at every speed" (seed: Int) {
   air = sped(jingle(rng.between(3, 1000), 6 * second), rng.between(-40_000, 40_000))
   expect scanned([jingle(1, 3 * second), jingle(2, 5 * second)], air, up_to("4")).is_empty()
 }
+
+test "an echo doesn't hide a play's speed, or give it one" {
+  (track, parts) = (jingle(each(1, 2), 30 * second), each(0, 31_400))
+  aired = sped(track, parts)
+  found = scanned([track], reverberant(talk(second) + aired + talk(second)), up_to("4"))
+  expect_whole(found, [(0, second, second + aired.size)], hop)
+  expect_speeds(found, [parts])
+  expect (found[0].speed == 0) == (parts == 0)
+}
+
+test "the option changes no play at its own speed, however the recorder drifts and slips" (
+  seed: Int,
+) {
+  var rng = random.new(seed), made = Recording { air: talk(rng.below(2 * second)), real: [] }
+  track = any_tune(edit rng, 4, 12)
+  made.add(0, track)
+  air = badly_recorded(edit rng, made).air
+  found = scanned([track], air, up_to("1"))
+  expect found.map(play => Play { ..play, speed: 0 }) == scanned([track], air, patient)
+  expect found.all(play => speeds.in_hundredths(play.speed).abs() <= 2)
+}

@@ -8,10 +8,13 @@
 import math
 import cpu/simd512
 import ./drift { quarters, search_radius }
-import ./peaks { larger }
+import ./onsets
+import ./peaks { Peak, bends_per_bin, larger, samples_per_tick, ticks_per_frame }
 import ./sounds
-import ./speeds { Pace, Range, Speed, one }
+import ./spectrum { bins, hop }
+import ./speeds { Pace, Speed, one }
 import ./wav { Audio, sample_rate }
+import ./waveform { trusted_share }
 
 // A track airs at this `pace` from sample `origin` of the recording.
 pub data Timing { origin: Int, pace: Pace }
@@ -27,20 +30,75 @@ pub fn Timing.place_at(self, at: Int) -> i128 {
   i128(at - @origin) * (one + @pace.speed) + @pace.phase
 }
 
-// A recorder's clock may be this fast or slow.
-const most_drift = one / 10_000
+// These are the sample and the frame of the track that air at one of the recording's samples.
+pub fn Timing.sample_at(self, at: Int) -> Int { Int((@place_at(at) + one / 2) >> 32) }
+pub fn Timing.frame_at(self, at: Int) -> Int { @sample_at(at).floor_div(hop) }
 
-// Says whether a speed that was measured over `span` samples may really be `most` or less.
-pub fn is_within(speed: Speed, most: Int, span: Int) -> Bool {
-  i128(speed.abs() - most) * span <= 4 * one
+// Returns a peak of the recording as it would be in the track, unless it's then too high.
+pub inline fn Timing.in_track(self, peak: Peak) -> Peak? {
+  tick =
+    (@sample_at(peak.tick * samples_per_tick) + samples_per_tick / 2).floor_div(samples_per_tick)
+  scale = F32(one / bends_per_bin) / F32(one + @pace.speed)
+  bin = try (F32(bends_per_bin * Int(peak.bin) + peak.bend) * scale + 0.5).to_int(0, bins - 1)
+  frame = (tick + ticks_per_frame / 2).floor_div(ticks_per_frame)
+  Peak { frame, tick, bin: u8(bin), strength: peak.strength }
 }
 
-pub fn is_in_range(speed: Speed, range: Range, span: Int) -> Bool {
-  is_within(speed, range.most + most_drift + range.most / 10_000, span)
+// Each span is this many times as long as the last.
+const growth = 4
+
+// Returns ever longer spans of the recording around sample `at`, from one of `size` samples to all
+// that the track could be on for.
+pub fn Timing.spans(self, air: Audio, track: Audio, at: Int, size: Size) -> List<(Int, Int)> {
+  (start, end) = (max(@origin, 0), min(@origin + @pace.time_for(track.size), air.size))
+  if end - start < 2 * block_size { return [] }
+
+  var sizes: List<Int> = [min(size, end - start)]
+  while sizes.last() is some(last) and last < end - start {
+    sizes.push(min(growth * last, end - start))
+  }
+
+  sizes.map(span => {
+    from = (at - span / 2).clamp(start, end - span)
+    (from, from + span)
+  })
+}
+
+// The timing's speed may be off by `doubt`. The track explains this `share` of the air for a couple
+// of seconds. `is_lasting` says that it goes on beyond them, or that there's no more of it.
+pub data Found { timing: Timing, span: Int, doubt: Int, share: F64, is_lasting: Bool }
+
+// Says whether its speed may be no more than `most` either way, plus what a recorder can drift.
+pub fn Found.is_within(self, most: Speed) -> Bool {
+  @timing.pace.speed.abs() <= most + (one + most) / 10_000 + @doubt
 }
 
 // Votes don't agree at a speed that's much further off than this.
 pub const greatest_doubt = one / 100
+
+// Finds the timing of a track that's on air around sample `at`. A `guess` has to place it about as
+// well as votes do there, and its speed may be off by `doubt`.
+pub fn find(air: Audio, track: Audio, guess: Timing, at: Int, doubt: Speed) -> Found? {
+  exact = by_waveform(air, track, guess, at, doubt) else return onsets.follow(air, track, guess, at)
+  if exact.is_sure() and exact.share >= trusted_share { return exact }
+
+  rough = onsets.follow(air, track, guess, at) else return exact
+
+  // Slips tilt a line through the notes' starts, and in a short play they leave the waveform
+  // unsure.
+  may_slip = exact.is_sure() or rough.span <= 2 * growth * first_span
+  tilt = if may_slip { 2 * drift.most_slipped * one / rough.span } else { 0 }
+  is_wrong = (exact.timing.pace.speed - rough.timing.pace.speed).abs() > rough.doubt + tilt
+  if is_wrong or rough.span > 2 * growth * exact.span { return rough }
+
+  Found {
+    ..exact,
+    doubt: if exact.is_sure() { exact.doubt } else { rough.doubt },
+    is_lasting: exact.is_lasting or rough.is_lasting,
+  }
+}
+
+fn Found.is_sure(self) -> Bool { @is_lasting and @doubt <= sure_error * one / @span }
 
 // If a track explains less of the air than this, it may not be there at all.
 const least_share = 0.12
@@ -48,48 +106,48 @@ const least_share = 0.12
 // Another tune can match a track well for two seconds, but hardly this well in the seconds around.
 const lasting_share = 0.08
 
-// The track explains this `share` of the air for a couple of seconds. `is_lasting` says that it
-// goes on beyond them, or that there's no more of it.
-pub data Found { timing: Timing, share: F64, is_lasting: Bool }
+// An echo moves each note by its own lag. A line is only sure if it has this much of what the
+// blocks would score at their own best lags.
+const sure_share: F32 = 0.8
 
 const block_size = 512
 const first_span = 2 * sample_rate
-
-// Each span is this many times as long as the last, and adds about this many blocks.
-const growth = 4
 const blocks_per_span = 24
 
-// Finds the timing of a track that's on air around sample `at`. A `guess` has to place it about as
-// well as votes do there, and its speed may be off by `doubt`.
-pub fn find(air: Audio, track: Audio, guess: Timing, at: Int, doubt: Speed) -> Found? {
-  (start, end) =
-    (max(guess.origin, 0), min(guess.origin + guess.pace.time_for(track.size), air.size))
-  var span = min(first_span, end - start)
-  if span < 2 * block_size { return none }
+// By how many samples a line may be off over its span, if it's sure and if it isn't.
+const sure_error = 6
+const unsure_error = 100
 
-  var search = Search { air, track, timing: guess }
-  search.add_blocks((at - span / 2).clamp(start, end - span), span, span / block_size)
-  search.adjust(search_radius, 2 * quarters, doubt * span / one + 1, :never)
+fn by_waveform(air: Audio, track: Audio, guess: Timing, at: Int, doubt: Speed) -> Found? {
+  spans = guess.spans(air, track, at, first_span)
+  (start, end) = try spans.first()
+  var search = Search { air, track, timing: guess }, size = end - start
+  search.add_blocks(start, size, size / block_size)
+  search.adjust(search_radius, 2 * quarters, doubt * size / one + 1, :never)
 
   // A slip can pass for a change of speed, so from here on the line may have steps.
   search.adjust(near_radius, 2, near_radius / 2, :allowed)
   share = search.total / F64(search.blocks.size)
   if share < least_share { return none }
 
-  var is_lasting = true
-  while span < end - start {
+  var is_lasting = spans.size == 1, is_sure = search.is_sure
+  for (from, to) in spans[1..] {
     before = copy search
-    span = min(growth * span, end - start)
-    search.add_blocks((at - span / 2).clamp(start, end - span), span, blocks_per_span)
-    search.adjust(near_radius, 2, 4 * growth, :allowed)
+    search.add_blocks(from, to - from, blocks_per_span)
+    search.adjust(near_radius, 2, sure_error * growth, :allowed)
     if search.total - before.total < lasting_share * F64(search.blocks.size - before.blocks.size) {
-      (search, is_lasting) = (before, span > growth * first_span)
+      search = before
       break
     }
+
+    // Further out, more of the blocks may not have aired.
+    if not is_lasting { is_sure = search.is_sure }
+    (size, is_lasting) = (to - from, true)
   }
 
   search.adjust(near_radius, 1, 1, :allowed)
-  Found { timing: search.timing, share, is_lasting }
+  error = if is_sure { sure_error } else { unsure_error }
+  Found { timing: search.timing, span: size, doubt: error * one / size, share, is_lasting }
 }
 
 // How far from the line a block is looked for, which is a little over any slip.
@@ -105,6 +163,7 @@ type Search {
   blocks: List<Int> = [],
   sign: F32 = 1.0,
   total: F64 = 0.0,
+  is_sure: Bool = false,
 }
 
 // Spreads blocks over `size` samples from `start`, apart from where it has some.
@@ -155,7 +214,18 @@ fn Search.adjust(edit self, radius: Size, step: Size, most: Size, slips: Slips) 
   speed = @timing.pace.speed - rise * (one + @timing.pace.speed) / (quarters * width)
   center = middle + block_size / 2
   @timing = Timing.through(center, @timing.place_at(center) - lag_parts, speed)
-  @total = F64(sums[peak].abs())
+  @total = F64(best.0)
+  @is_sure = best.0 >= sure_share * scores.sum(row => largest(row))
+}
+
+simd fn largest(row: [F32]) -> F32 {
+  var tops = [F32(0); lanes]
+  for from in 0..row.size.round_down(lanes) by lanes {
+    part = row[from..from + lanes]
+    for k in 0..lanes { tops[k] = larger(tops[k], part[k].abs()) }
+  }
+
+  top_of(tops)
 }
 
 // How many quarters a line has risen by some `distance` from its middle, to the nearest.
@@ -180,13 +250,7 @@ simd fn add_straight(scores: [List<F32>], starts: [Int], edit sums: [F32]) -> F3
     for at in 0..sums.size { sums[at] += row[at] }
   }
 
-  var tops = [F32(0); lanes]
-  for from in 0..sums.size by lanes {
-    row = sums[from..from + lanes]
-    for k in 0..lanes { tops[k] = larger(tops[k], row[k].abs()) }
-  }
-
-  top_of(tops)
+  largest(sums)
 }
 
 // Returns the best sum of a line that may slip to any other lag.

@@ -38,6 +38,17 @@ test "a rough guess leads to the speed, upside down or across a slip" (seed: Int
   expect found.origin == 999 or found.origin == 999 - slip
 }
 
+test "the notes' starts give the speed where an echo has spoiled the waveform" {
+  (track, parts) = (jingle(1, 20 * second), each(-23_456, 700))
+  clean = sped(track, parts)
+  air = List.filled_by(clean.size, n => clean[n] / 2 - (clean.get(n - 37) else 0) / 2)
+  real = Timing { origin: 0, pace: Pace { speed: speed_of(parts) } }
+  guess = Timing.through(50_200, real.place_at(50_000), speed_of(parts + 2000))
+  found = onsets.follow(opened("air", air), opened("track", track), guess, 50_000)
+    else panic("it's on air")
+  expect (found.timing.pace.speed - real.pace.speed).abs() <= found.doubt <= speed_of(400)
+}
+
 test "another tune has no timing at any speed" {
   (air, track) =
     (opened("air", jingle(each(2..6), 3 * second)), opened("track", jingle(1, 3 * second)))

@@ -66,10 +66,8 @@ pub fn from_leads<E>(
         same.map(each => each.start).min() else lead.start,
         same.map(each => each.end).max() else lead.end,
       )
-      speed = found.timing.pace.speed
-      if (found.is_lasting or found.share >= 0.6 or lead.votes >= choice.quorum)
-          and timing.is_in_range(speed, range, end - start)
-          and not timing.is_in_range(speed, Range { most: 0 }, end - start) {
+      is_likely = found.is_lasting or found.share >= 0.6 or lead.votes >= choice.quorum
+      if is_likely and found.is_within(range.most) and not found.is_within(0) {
         out.push(Version { track: number, pace: in_step_with_frames(found.timing), start, end })
       }
     }
