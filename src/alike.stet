@@ -5,6 +5,7 @@ import ./loops
 import ./plays { Play, vote_slack }
 import ./sounds
 import ./speeds
+import ./timing { Timing }
 import ./wav { Audio, sample_rate }
 import ./waveform { trusted_share }
 
@@ -13,7 +14,8 @@ const excerpt_size = 2 * sample_rate
 
 // Luck can give the votes to a track that didn't air, and leave too few for the one that did. This
 // returns the `runners_up` that fit the air better than one of the plays that they share music
-// with. `open` has to give a play's track, at its pace.
+// with, or that are its copy and nearer to their own speed. `open` has to give a play's track, at
+// its pace.
 pub fn overlooked<E>(
   runners_up: [Play],
   all: [Play],
@@ -30,8 +32,10 @@ pub fn overlooked<E>(
     (from, to) = beside(rival, all, longest)
     for play in all[from..to].filter(each => are_side_by_side(each, rival)) {
       is_fuller = rival.track != play.track and play.is_shortened() and not rival.is_shortened()
-      if compare(play, [rival], air, open) is :shared
-          and (is_fuller or compare(rival, [play], air, open) is :own) {
+      is_nearer = (off_speed(rival), rival.track) < (off_speed(play), play.track)
+      if (is_nearer and is_resampled(play, rival, open))
+          or (compare(play, [rival], air, open) is :shared
+            and (is_fuller or compare(rival, [play], air, open) is :own)) {
         out.push(rival)
         break
       }
@@ -39,6 +43,31 @@ pub fn overlooked<E>(
   }
 
   out
+}
+
+// How far from 0 a play's speed is in the log, unless that's only the recorder's drift.
+fn off_speed(play: Play) -> Int { speeds.in_hundredths(play.pace.speed).abs() }
+
+// Says whether the `other` play's track has all that aired of this one's, at another speed. The air
+// can't decide between those, since it only shows which was resampled better.
+fn is_resampled<E>(play: Play, other: Play, open: fn(Play) -> Audio fails E) -> Bool {
+  is_same_speed = (play.pace.speed - other.pace.speed).abs() <= speeds.from_hundredths(1)
+  if play.track == other.track or is_same_speed or not is_within(play, [other]) { return false }
+
+  (track, theirs) = (open(play), open(Play { ..other, pace: speeds.own_pace }))
+  (start, end) =
+    (max(play.start, other.start) - play.origin, min(play.end, other.end) - play.origin)
+  guess = Timing { origin: other.origin - play.origin, pace: other.pace }
+  found = timing.find(track, theirs, guess, (start + end) / 2, speeds.from_hundredths(10))
+    else return false
+  (origin, aired, size) = (found.timing.origin, theirs.at(found.timing.pace), sample_rate / 2)
+  for from in start..end - size by size {
+    (one, two) = (track.read(from, from + size), aired.read(from - origin, from - origin + size))
+    is_silent = one.all(wav.is_silent) and two.all(wav.is_silent)
+    if not is_silent and waveform.fit(one, two).share < 0.75 { return false }
+  }
+
+  true
 }
 
 // When a track airs, another with the same music can be left with enough votes to be a play, and
@@ -57,11 +86,13 @@ pub fn without_copies<E>(all: [Play], air: Audio, open: fn(Play) -> Audio fails 
   })
 
   // Of plays that explain each other, the last to be tried stays. That's the one that explains more
-  // of the air, or else aired whole, or else had more votes.
+  // of the air, or else aired whole, or else was nearer to its own speed, or else had more votes at
+  // that.
   in_turn = numbers.sorted_by(at => {
     play = all[at]
     is_outdone = neighbors[at].any(n => is_within(play, [all[n]]) and not is_within(all[n], [play]))
-    (not is_outdone, not play.is_shortened(), play.votes, -play.track)
+    votes = if play.pace == speeds.own_pace { play.votes } else { 0 }
+    (not is_outdone, not play.is_shortened(), -off_speed(play), votes, -play.track)
   })
 
   var is_kept = List.filled(all.size, true)
@@ -116,6 +147,10 @@ type Likeness = own | shared | unclear
 
 // Compares a play with the others and with the air, a second at a time.
 fn compare<E>(play: Play, others: [Play], air: Audio, open: fn(Play) -> Audio fails E) -> Likeness {
+  for other in others {
+    if is_resampled(play, other, open) { return :shared }
+  }
+
   var tracks = List<Audio>(), found = Likeness.unclear
   for other in others { tracks.push(open(other)) }
 

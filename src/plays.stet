@@ -85,7 +85,7 @@ pub fn Chosen.timed(self, air: Audio, track: Audio, range: Range) -> Chosen {
   Timing { origin: paced_origin, pace } = found.timing
 
   // In a few seconds, small slips can't be told from a small change of speed.
-  least = if track.size < 9 * sample_rate {
+  least = if track.size < 5 * sample_rate {
     max(found.doubt, speeds.from_hundredths(5))
   } else {
     found.doubt

@@ -658,3 +658,24 @@ test "the option changes no play at its own speed, however the recorder drifts a
   expect found.map(play => Play { ..play, speed: 0 }) == scanned([track], air, patient)
   expect found.all(play => speeds.in_hundredths(play.speed).abs() <= 2)
 }
+
+test "a play goes to the song or its sped-up copy, whichever is nearer to its own speed" (
+  seed: Int,
+) {
+  var rng = random.new(seed)
+  (song, faster, number) = (any_tune(edit rng, 4, 7), rng.between(5000, 30_000), rng.below(2))
+  var tracks: List<List<i16>> = [copy song, sped(song, faster)]
+  tracks.swap(0, number)
+  parts = [0, faster, faster / 2 - 300, faster / 2 + 300, rng.between(-9000, 0)][rng.below(5)]
+  var made = Recording { air: talk(rng.below(2 * second)), real: [] }
+  made.add(if 2 * parts < faster { number } else { 1 - number }, sped(song, parts))
+  expect_whole(scanned(tracks, made.air + talk(second), up_to("4")), made.real, ten_ms)
+}
+
+test "in a tie, it goes to the first by name" {
+  song = jingle(1, 10 * second)
+  var tracks: List<List<i16>> = [copy song, sped(song, 20_202)]
+  tracks.swap(0, each(0, 1))
+  [play] = scanned(tracks, sped(song, 10_000), up_to("2")) else panic("there should be one play")
+  expect play.track == 0 and speeds.in_hundredths(play.speed).abs() == 100
+}

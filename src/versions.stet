@@ -48,7 +48,7 @@ pub fn from_leads<E>(
   range: Range,
   open: fn(Size) -> Audio fails E,
 ) -> List<Version> {
-  var out = List<Version>()
+  var out = List<Version>(), own = List<Version>()
   for number, group in all.group_by(lead => lead.track) {
     track = open(number)
     var left = group.sorted_by(lead => lead.votes)
@@ -67,13 +67,20 @@ pub fn from_leads<E>(
         same.map(each => each.end).max() else lead.end,
       )
       is_likely = found.is_lasting or found.share >= 0.6 or lead.votes >= choice.quorum
-      if is_likely and found.is_within(range.most) and not found.is_within(0) {
-        out.push(Version { track: number, pace: in_step_with_frames(found.timing), start, end })
+      if is_likely and found.is_within(range.most) {
+        version = Version { track: number, pace: in_step_with_frames(found.timing), start, end }
+        if found.is_within(0) { own.push(version) } else { out.push(version) }
       }
     }
   }
 
-  out
+  // A track at its own speed needs no version, unless it has to keep up with that of its copy.
+  rivals = own.filter(a => out.any(b => a.has_middle_of(b) and b.has_middle_of(a)))
+  out + rivals
+}
+
+fn Version.has_middle_of(self, other: Version) -> Bool {
+  @start <= (other.start + other.end) / 2 < @end
 }
 
 fn overlap(a: Lead, b: Lead) -> Bool { b.start <= a.middle() < b.end }
