@@ -249,7 +249,7 @@ fn timed(
     run.timed(air, library.audio(run.clearest.candidate.track), range)
   })
 
-  all.sorted_by(run => (run.clearest.candidate, run.first))
+  versions.without_repeats(all.sorted_by(run => (run.clearest.candidate, run.first)))
 }
 
 // Returns the turn of each loop that has one of these runs.

@@ -679,3 +679,12 @@ test "in a tie, it goes to the first by name" {
   [play] = scanned(tracks, sped(song, 10_000), up_to("2")) else panic("there should be one play")
   expect play.track == 0 and speeds.in_hundredths(play.speed).abs() == 100
 }
+
+test "a play's votes are counted once, however many speeds it nearly fits" {
+  song = jingle(1, 6 * second)
+  air = talk(999) + sped(song, each(700, 1700))
+  [alone] = scanned([copy song], air, up_to("2")) else panic("there should be one play")
+  [play] = scanned([sped(song, each(10_000, -10_000)), song], air, up_to("2"))
+    else panic("there should be one play")
+  expect (play.track, play.votes) == (1, alone.votes)
+}

@@ -9,7 +9,7 @@ import ./sections { Section }
 import ./spectrum { hop }
 import ./speeds { Pace, Range, one }
 import ./timing { Timing }
-import ./votes { Sighting, Tally }
+import ./votes { Candidate, Sighting, Tally }
 import ./wav { Audio }
 
 // It had leads from sample `start` of the recording up to `end`. Its `pace` has the phase that
@@ -34,6 +34,37 @@ pub fn as_its_track(take run: Chosen, all: [Version], first: Size) -> Chosen {
   version = all.get(run.clearest.candidate.track - first) else return run
   run.clearest.candidate.track = version.track
   Chosen { ..run, speed: version.pace.speed, pace: Pace { speed: version.pace.speed } }
+}
+
+// An airing can get a run at each speed that it nearly fits. Of those, this keeps the winner with
+// the most votes, or else such a runner-up. The runs go by track and then by origin.
+pub fn without_repeats(all: [Chosen]) -> List<Chosen> {
+  claim every run in result { all.has(run) }
+
+  if all.all(run => run.pace == speeds.own_pace) { return all.list() }
+
+  numbers = List.filled_by(all.size, at => at)
+  kept = numbers.filter(at => {
+    Candidate { track, origin } = all[at].clearest.candidate
+    from =
+      all.partition_point(each => each.clearest.candidate < Candidate { track, origin: origin - 2 })
+    to = all.partition_point(
+      each => each.clearest.candidate <= Candidate { track, origin: origin + 2 }
+    )
+    not numbers[from..to].any(
+      n => mostly_coincide(all[at], all[n]) and rank(all, n) > rank(all, at)
+    )
+  })
+
+  kept.map(at => all[at])
+}
+
+fn rank(all: [Chosen], at: Size) -> (Bool, Int, Int) {
+  (not all[at].is_runner_up, all[at].votes, at)
+}
+
+fn mostly_coincide(run: Chosen, other: Chosen) -> Bool {
+  2 * (min(run.last, other.last) - max(run.first, other.first)) > run.last - run.first
 }
 
 fn in_step_with_frames(found: Timing) -> Pace {
