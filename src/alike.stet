@@ -4,7 +4,7 @@
 import ./loops
 import ./plays { Play, vote_slack }
 import ./sounds
-import ./speeds
+import ./speeds { Pace }
 import ./timing { Timing }
 import ./wav { Audio, sample_rate }
 import ./waveform { trusted_share }
@@ -235,9 +235,7 @@ pub fn with_loops_in_place<E>(
 
     last_end = last_ends.get(play.track) else 0
     var placed = copy play
-    if turns[play.track] is some(turn)
-        and play.pace == speeds.own_pace
-        and play.cut() <= longest_turn {
+    if turns[play.track] is some(turn) and play.cut() <= longest_turn {
       placed = moved(play, turn, last_end, air, open(play.track))
 
       // Plays that were too early left room for this one, but they've now taken all of its turns.
@@ -286,31 +284,42 @@ fn moved(play: Play, turn: Size, earliest: Size, air: Audio, track: Audio) -> Pl
   }
 
   claim if succeeds and result != play {
-    result.end - result.start == track.size and result.cut() == 0 and result.start >= earliest
+    result.end - result.start == play.pace.time_for(track.size)
+      and result.cut() == 0
+      and result.start >= earliest
   }
 
-  from = max(earliest, play.origin - longest_turn)
+  (size, from) = (play.pace.time_for(track.size), max(earliest, play.origin - longest_turn))
 
   // Any further, and it could take the next play's place.
-  reach = min(longest_turn, track.size / 2)
-  last = min(max(earliest, play.origin) + reach, air.size - track.size)
-  for origin in from + (play.origin - from).floor_mod(turn)..=last by turn {
-    if is_all_at(origin, air, track) {
-      end = origin + track.size
-      return Play { ..play, origin, full_end: end, start: origin, end }
+  reach = min(longest_turn, size / 2)
+  last = min(max(earliest, play.origin) + reach, air.size - size)
+
+  // At another pace, a turn doesn't take a whole number of samples.
+  (first_turn, last_turn) =
+    (play.pace.played_in(from - play.origin), play.pace.played_in(last - play.origin))
+  for turns in first_turn.floor_div(turn)..=last_turn.ceil_div(turn) {
+    place = play.pace.phase - i128(turns * turn) * speeds.one
+    Timing { origin, pace } = Timing.through(play.origin, place, play.pace.speed)
+    if from <= origin <= last and is_all_at(origin, pace, air, track) {
+      end = origin + size
+      return Play { ..play, origin, full_end: end, start: origin, end, pace }
     }
   }
 
   play
 }
 
-fn is_all_at(origin: Int, air: Audio, track: Audio) -> Bool {
+fn is_all_at(origin: Int, pace: Pace, air: Audio, track: Audio) -> Bool {
   // A short turn that's missing would pass in a longer excerpt.
-  size = min(sample_rate / 2, track.size)
-  for at in 0..track.size by size {
-    from = min(at, track.size - size)
+  length = pace.time_for(track.size)
+  size = min(sample_rate / 2, length)
+  for at in 0..length by size {
+    from = min(at, length - size)
     heard = air.read(origin + from, origin + from + size)
-    if waveform.fit(heard, track.read(from, from + size)).share < trusted_share { return false }
+    if waveform.fit(heard, track.read_at(pace, from, from + size)).share < trusted_share {
+      return false
+    }
   }
 
   true

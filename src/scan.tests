@@ -688,3 +688,10 @@ test "a play's votes are counted once, however many speeds it nearly fits" {
     else panic("there should be one play")
   expect (play.track, play.votes) == (1, alone.votes)
 }
+
+test "a short loop that airs whole, fast or slow, isn't shortened" {
+  track = jingle(1, each(5001, 6121)).repeat(7)
+  var made = Recording { air: talk(9999), real: [] }
+  made.add(0, sped(track, each(-28_460, 5330)))
+  expect_whole(scanned([track], made.air + talk(second), up_to("3")), made.real, ten_ms)
+}

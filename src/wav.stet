@@ -108,10 +108,15 @@ fn is_supported(format: [u8]) -> Bool {
 pub fn Audio.read(self, start: Int, end: Int) -> List<i16> {
   require start <= end
 
-  if @pace == speeds.own_pace {
+  @read_at(@pace, start, end)
+}
+
+// Does the same as `read` would at another pace.
+pub fn Audio.read_at(self, pace: Pace, start: Int, end: Int) -> List<i16> {
+  if pace == speeds.own_pace {
     @read_stored(start, end)
   } else {
-    sounds.quantize(@played(@pace, start, end))
+    sounds.quantize(@played(pace, start, end))
   }
 }
 
@@ -120,7 +125,7 @@ pub fn Audio.at(take self, pace: Pace) -> Audio {
   Audio { ..self, pace, size: pace.time_for(@stored) }
 }
 
-// Does the same as `read` would at another pace, but doesn't round the samples.
+// Does the same as `read_at`, but doesn't round the samples.
 pub fn Audio.played(self, pace: Pace, start: Int, end: Int) -> List<F32> {
   pace.play(start, end, (from, to) => @read_stored(from, to).map(sample => F32(sample)))
 }
