@@ -119,7 +119,7 @@ fn is_copy<E>(play: Play, others: [Play], air: Audio, open: fn(Play) -> Audio fa
 }
 
 // Returns which of the plays, in order of their starts, may overlap this one.
-fn beside(play: Play, all: [Play], longest: Int) -> (Size, Size) {
+pub fn beside(play: Play, all: [Play], longest: Int) -> (Size, Size) {
   from = all.partition_point(other => other.start + longest < play.start)
   (from, all.partition_point(other => other.start < play.end))
 }
@@ -180,7 +180,7 @@ fn compare<E>(play: Play, others: [Play], air: Audio, open: fn(Play) -> Audio fa
 const radius = 128
 
 // Returns the part of a play's track that aired from sample `start` on, and `radius` on each side.
-fn around(play: Play, track: Audio, start: Int, size: Size) -> List<i16> {
+pub fn around(play: Play, track: Audio, start: Int, size: Size) -> List<i16> {
   drift = play.full_end - play.origin - track.size
   from = start - play.origin - drift * (start - play.start) / (play.end - play.start)
   track.read(from - radius, from + size + radius)

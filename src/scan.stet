@@ -10,6 +10,7 @@ import ./chunks { Chunk }
 import ./index { Index, Print }
 import ./leads
 import ./loops
+import ./overlaps
 import ./peaks
 import ./plan
 import ./plays { Chosen, Play }
@@ -226,8 +227,9 @@ fn plays_among(
     alike.without_copies(all.sorted_by(play => play.start), air, play => library.as_aired(play))
   )
 
-  // Moving a loop's plays can change their order.
-  placed = plays.in_order(alike.with_loops_in_place(real, air, n => library.audio(n)))
+  // Moving a cut or a loop's plays can change their order.
+  trimmed = plays.in_order(overlaps.with_cuts_placed(real, air, play => library.as_aired(play)))
+  placed = plays.in_order(alike.with_loops_in_place(trimmed, air, n => library.audio(n)))
   plays.in_order(with_loops_laid(placed, turns, library, known, air, max_gap))
 }
 

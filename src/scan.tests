@@ -695,3 +695,23 @@ test "a short loop that airs whole, fast or slow, isn't shortened" {
   made.add(0, sped(track, each(-28_460, 5330)))
   expect_whole(scanned([track], made.air + talk(second), up_to("3")), made.real, ten_ms)
 }
+
+test "a fast song's cut is placed even if a jingle is on by then" {
+  tracks = [jingle(1, 12 * second), jingle(2, 4 * second)]
+  (song, overlap) = (sped(tracks[0], 27_500), each(0, second))
+  var made = Recording { air: talk(999), real: [] }
+  if each(true, false) {
+    made.add(0, song[..8 * second])
+    made.add(1, tracks[1], overlap)
+  } else {
+    made.add(1, tracks[1])
+    made.add(0, song[song.size - 8 * second..], overlap)
+  }
+
+  found = scanned(tracks, made.air + talk(second), up_to("3"))
+  expect found.size == 2
+  for at, (track, start, end) in made.real {
+    expect found[at].track == track and found[at].is_shortened() == (track == 0)
+    expect (found[at].start - start).abs() <= 400 and (found[at].end - end).abs() <= 400
+  }
+}

@@ -253,6 +253,31 @@ pub fn clean_extent(air: [i16], track: [i16], fitted: Fit) -> Size {
   size
 }
 
+// Finds a cut to a block, if the track was on the air with just one `other` until then. A block is
+// evidence for the track if that explains most of what the other leaves. Either may be fading.
+pub fn extent_beside(air: [i16], track: [i16], other: [i16]) -> Size {
+  require air.size == track.size, air.size == other.size
+  claim result <= air.size
+
+  var total = 0.0, best = 0.0, size: Size = 0
+  for from in 0..air.size by block_size {
+    to = min(from + block_size, air.size)
+    (heard, known, theirs) = (air[from..to], track[from..to], other[from..to])
+    explained =
+      dot_without(heard, known, theirs).powi(2) / (dot_without(known, known, theirs) + 1.0)
+    total += min(explained / (dot_without(heard, heard, theirs) + 1.0), 1.0) - 0.5
+    if total > best { (best, size) = (total, to) }
+  }
+
+  size
+}
+
+// Returns the product of what's left of two sounds, once each has lost its likeness to a third.
+fn dot_without(a: [i16], b: [i16], third: [i16]) -> F64 {
+  F64(exact_dot(a, b))
+    - F64(exact_dot(a, third)) * F64(exact_dot(b, third)) / (F64(energy(third)) + 1.0)
+}
+
 // Says whether so little of a track is left that its loss can't be told from a fade under the next
 // one: a quarter of a second's worth of sound in the last five seconds, or near silence.
 fn is_negligible<E>(

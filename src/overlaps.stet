@@ -1,0 +1,90 @@
+// A track's waveform only shows a cut where it was alone on the air. If another play is on by then,
+// this takes that one's sound away, and looks again.
+import ./alike
+import ./drift { End }
+import ./plays { Play }
+import ./speeds
+import ./wav { Audio, sample_rate }
+import ./waveform { rough_error }
+
+// The plays have to be in order of their starts. `open` has to give a play's track, at its pace.
+//
+// Two plays at their own speeds are left alone, so that they're logged as without `--varispeed`.
+pub fn with_cuts_placed<E>(all: [Play], air: Audio, open: fn(Play) -> Audio fails E) -> List<Play> {
+  proved require every play in all { play.end <= air.size and play.votes >= 12 }
+  claim if succeeds {
+    every play in result { play.end <= air.size and play.votes >= 12 }
+  }
+
+  longest = all.map(play => play.end - play.start).max() else 0
+  var out = List<Play>()
+  for at, each in all {
+    var play = copy each
+    (from, to) = alike.beside(Play { ..each, end: each.end + 1 }, all, longest)
+    for n in from..to {
+      other = all[n]
+      if n == at or (play.pace == speeds.own_pace and other.pace == speeds.own_pace) { continue }
+
+      if play.start > play.origin and other.start < play.start <= other.end {
+        play.start = cut_under(play, other, :head, air, open)
+      }
+
+      if play.end < play.full_end and other.start <= play.end < other.end {
+        play.end = cut_under(play, other, :tail, air, open)
+      }
+    }
+
+    out.push(play)
+  }
+
+  out
+}
+
+// Returns the sample at which one end of a play was cut.
+fn cut_under<E>(
+  play: Play,
+  other: Play,
+  end: End,
+  air: Audio,
+  open: fn(Play) -> Audio fails E,
+) -> Size {
+  claim if succeeds and end is :head { result < play.end }
+  claim if succeeds and end is :tail { play.start < result <= max(play.end, air.size) }
+
+  (track, reach) = (open(play), rough_error + sample_rate)
+  (edge, from, to, origin) = match end {
+    :head => (
+      play.start,
+      max(play.start - reach, play.origin),
+      min(play.start + rough_error, play.end - 1),
+      play.origin,
+    )
+    :tail => (
+      play.end,
+      max(play.end - rough_error, play.start + 1),
+      min(play.end + reach, play.full_end),
+      play.full_end - track.size,
+    )
+  }
+
+  (first, last) = (max(from, other.start), min(min(to, other.end), air.size))
+  if first >= last { return edge }
+
+  var heard = air.read(first, last), known = track.read(first - origin, last - origin)
+  near = alike.around(other, open(other), first, last - first)
+  var theirs = near[waveform.fit(near, heard).lag..].first_items(heard.size).list()
+  if end is :head {
+    heard.reverse()
+    known.reverse()
+    theirs.reverse()
+  }
+
+  aired = waveform.extent_beside(heard, known, theirs)
+  (cut, is_at_its_edge) = match end {
+    :head => (last - aired, last == other.end)
+    :tail => (first + aired, first == other.start)
+  }
+
+  // If the track is never heard there, something else is on too.
+  if aired > 0 or is_at_its_edge { cut } else { edge }
+}
