@@ -42,9 +42,19 @@ const helpful_share = 0.2
 // track needs this many votes in all, and twice as many if its waveform doesn't bear it out.
 pub const votes_for_a_part = choice.quorum
 
+// With its pick of speeds, an unknown song matches a known one better still, and gets more votes.
+const sure_share = 0.93
+
+fn times_the_votes(share: F64, is_fitted: Bool) -> Int {
+  claim result >= 1
+
+  1 + Int(not (share >= trusted_share)) + Int(is_fitted and not (share >= sure_share))
+}
+
 // What it takes to place a run that was chosen as a play. `first` and `last` are the frames of its
 // outermost votes. Those may be chance, so the searches for its edges set out from `early` and
 // `late`, which are inside strong sightings. A runner-up is only a play if it fits the air better.
+// A run `is_fitted` if its speed was picked to fit the air.
 pub data Chosen {
   clearest: Sighting,
   votes: Int,
@@ -53,6 +63,7 @@ pub data Chosen {
   early: Int,
   late: Int,
   is_runner_up: Bool = false,
+  is_fitted: Bool = false,
   speed: Speed = 0,
   pace: Pace = speeds.own_pace,
 }
@@ -93,12 +104,15 @@ pub fn Chosen.timed(self, air: Audio, track: Audio, range: Range) -> Chosen {
 
   is_own = pace.speed.abs() <= least or found.is_within(0)
   run = Chosen { ..self, speed: if pace.speed.abs() <= least { 0 } else { pace.speed } }
-  if if is_own { @pace == speeds.own_pace } else { not found.is_within(range.most) } { return run }
+  if (is_own and @pace == speeds.own_pace) or not (is_own or found.is_within(range.most)) {
+    return run
+  }
 
   origin = if is_own { at - found.timing.sample_at(at) } else { paced_origin }
   candidate = Candidate { ..@clearest.candidate, origin: origin.floor_div(hop) }
   Chosen {
     ..run,
+    is_fitted: true,
     clearest: Sighting { ..@clearest, candidate },
     pace: if is_own { speeds.own_pace } else { pace },
   }
@@ -158,8 +172,15 @@ pub fn measure(run: Chosen, next: Chosen?, air: Audio, track: Audio, patience: I
     end = at
   }
 
-  needed = if is_trusted { votes_for_a_part } else { 2 * votes_for_a_part }
-  if (start > origin or end < full_end) and run.votes < needed { return none }
+  // At a speed that was picked to fit, another tune can be followed like that too, so it takes more
+  // than a poor match to make a play whole.
+  is_stretched = run.is_fitted
+    and not is_trusted
+    and (run.first * hop - origin > vote_slack or full_end - run.last * hop > vote_slack + hop)
+  is_part = start > origin or end < full_end or is_stretched
+  if is_part and run.votes < votes_for_a_part * times_the_votes(span.share, run.is_fitted) {
+    return none
+  }
 
   // A play may run past either end of the recording.
   (start, end) = (max(start, 0), min(end, air.size))

@@ -164,17 +164,19 @@ pub fn find_plays(library: Library, air: Audio, settings: Settings) -> List<Play
     every play in result { play.end <= air.size and play.votes >= 12 }
   }
 
-  range = settings.range else Range { most: 0 }
-  known = Index(library.fingerprints(), is_keen: range.most > 0)
-  if range.most > 0 {
+  wide = if settings.range is some(range) and range.most > 0 { settings.range } else { none }
+  known = Index(library.fingerprints(), is_keen: wide is not none)
+  if wide is some(range) {
     others = find_versions(library, known, air, range, settings.max_gap())
     found = plays_among(library, known, others, air, settings)
-
-    // A version can take votes from a track and then come to nothing.
-    if others.is_empty() or found.any(play => play.pace != speeds.own_pace) { return found }
+    if found.any(play => play.pace != speeds.own_pace) { return found }
   }
 
-  plays_among(library, known, [], air, settings)
+  // Other speeds can take votes from a track and then come to nothing, so this starts afresh.
+  plays_among(library, known, [], air, Settings {
+    ..settings,
+    range: settings.range.map(_ => Range { most: 0 }),
+  })
 }
 
 // Finds the plays of a library's tracks and of some `others`, which are numbered after them.

@@ -715,3 +715,13 @@ test "a fast song's cut is placed even if a jingle is on by then" {
     expect (found[at].start - start).abs() <= 400 and (found[at].end - end).abs() <= 400
   }
 }
+
+test "a scrap at another speed is unknown if its waveform is only much like the track's" {
+  track = jingle(1, 10 * second)
+  scrap = sped(track[3 * second..5 * second], 20_000)
+  expect scanned([track], scrap, up_to("2")).map(play => play.votes < 100) == [true]
+
+  other = jingle(2, scrap.size)
+  alike = List.filled_by(scrap.size, n => scrap[n] + other[n] / 3)
+  expect scanned([track], alike, up_to("2")).is_empty()
+}

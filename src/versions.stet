@@ -33,7 +33,12 @@ pub fn as_its_track(take run: Chosen, all: [Version], first: Size) -> Chosen {
 
   version = all.get(run.clearest.candidate.track - first) else return run
   run.clearest.candidate.track = version.track
-  Chosen { ..run, speed: version.pace.speed, pace: Pace { speed: version.pace.speed } }
+  Chosen {
+    ..run,
+    is_fitted: true,
+    speed: version.pace.speed,
+    pace: Pace { speed: version.pace.speed },
+  }
 }
 
 // An airing can get a run at each speed that it nearly fits. Of those, this keeps the winner with
