@@ -210,20 +210,22 @@ fn plays_among(
     (edit so_far, take found) => so_far.add(found.0, found.1),
   )
 
-  var chosen = stitcher.finish()
-  if settings.range is some(range) { chosen = timed(chosen, library, others, air, range) }
-
-  patience = max_gap * hop
-  (winners, turns) = (chosen.filter(run => not run.is_runner_up), library.turns(chosen))
-  found = measure_all(winners, library, air, patience).sorted_by(play => play.start)
+  every_run = versions.given_to_tracks(stitcher.finish(), others, known.tracks.size)
+  (winners, turns) = (every_run.filter(run => not run.is_runner_up), library.turns(every_run))
 
   // Every turn of a loop's own plays starts a runner-up, and none of those fits any better.
-  runners_up = chosen.filter(run => {
-    run.is_runner_up
-      and not (turns.has(run.clearest.candidate.track) and is_beside_its_own(run, winners))
+  var chosen = every_run.filter(run => {
+    not (run.is_runner_up
+      and turns.has(run.clearest.candidate.track)
+      and is_beside_its_own(run, winners))
   })
 
-  rivals = measure_all(runners_up, library, air, patience)
+  if settings.range is some(range) { chosen = timed(chosen, library, air, range) }
+
+  patience = max_gap * hop
+  found = measure_all(chosen.filter(run => not run.is_runner_up), library, air, patience)
+    .sorted_by(play => play.start)
+  rivals = measure_all(chosen.filter(run => run.is_runner_up), library, air, patience)
   all = found + alike.overlooked(rivals, found, air, play => library.as_aired(play))
   real = plays.in_order(
     alike.without_copies(all.sorted_by(play => play.start), air, play => library.as_aired(play))
@@ -236,20 +238,13 @@ fn plays_among(
 }
 
 // Returns the runs with their speeds, by track and then by origin.
-fn timed(
-  chosen: [Chosen],
-  library: Library,
-  others: [Version],
-  air: Audio,
-  range: Range,
-) -> List<Chosen> {
+fn timed(chosen: [Chosen], library: Library, air: Audio, range: Range) -> List<Chosen> {
   proved require every run in chosen { run.votes >= 12 }
   claim if succeeds {
     every run in result { run.votes >= 12 }
   }
 
-  all = cores.map(chosen, each => {
-    run = versions.as_its_track(each, others, library.files.size)
+  all = cores.map(chosen, run => {
     run.timed(air, library.audio(run.clearest.candidate.track), range)
   })
 

@@ -27,18 +27,25 @@ pub fn Version.windows(self, gap: Size, total: Size) -> (Size, Size) {
   (max(first - 1, 0), min(last + 2, total))
 }
 
-// Gives a version's run to its track. The versions are numbered from `first`, after the tracks.
-pub fn as_its_track(take run: Chosen, all: [Version], first: Size) -> Chosen {
-  claim result.votes == old run.votes
+// Gives each version's runs to its track, and returns all the runs by track and then by origin. The
+// versions are numbered from `first`, after the tracks.
+pub fn given_to_tracks(chosen: [Chosen], all: [Version], first: Size) -> List<Chosen> {
+  claim every run in result { chosen.any(each => each.votes == run.votes) }
 
-  version = all.get(run.clearest.candidate.track - first) else return run
-  run.clearest.candidate.track = version.track
-  Chosen {
-    ..run,
-    is_fitted: true,
-    speed: version.pace.speed,
-    pace: Pace { speed: version.pace.speed },
-  }
+  given = chosen.map(run => {
+    version = all.get(run.clearest.candidate.track - first) else return run
+    (candidate, speed) =
+      (Candidate { ..run.clearest.candidate, track: version.track }, version.pace.speed)
+    Chosen {
+      ..run,
+      clearest: Sighting { ..run.clearest, candidate },
+      is_fitted: true,
+      speed,
+      pace: Pace { speed },
+    }
+  })
+
+  given.sorted_by(run => (run.clearest.candidate, run.first))
 }
 
 // An airing can get a run at each speed that it nearly fits. Of those, this keeps the winner with
