@@ -138,6 +138,15 @@ test "synth leaves a folder that's in use alone" with scenarios {
   })
 }
 
+test "a wrong speed is named" with scenarios {
+  arguments =
+    each("scan a b --varispeed 4.01", "scan a b --varispeed fast", "synth s --varispeed 5")
+  with_tool(() => {
+    result = run_command(arguments)
+    expect result.exit_code == 2 and result.stdout == "" and result.stderr.contains("varispeed")
+  })
+}
+
 test "a wrong option exits with 2" with scenarios {
   arguments = each(
     "",
@@ -146,9 +155,6 @@ test "a wrong option exits with 2" with scenarios {
     "synth s --songs 92233720368547758",
     "synth s --jingles 1000001",
     "synth s --length -1s",
-    "synth s --varispeed 5",
-    "scan a b --varispeed 4.01",
-    "scan a b --varispeed fast",
     "scan a b -j 0",
     "scan a b --chunk 0s",
   )

@@ -584,6 +584,7 @@ fn Recording.add_at_any_speed(edit self, edit rng: random.Rng, number: Size, tra
 }
 
 test "each whole play is one row with its own speed, at any chunk size" (seed: Int) {
+  set_time_limit(120s)
   var rng = random.new(seed)
   tracks = [
     jingle(1, rng.between(3 * second, 4 * second)),

@@ -73,6 +73,10 @@ for title, samples, slack in [
     for options in ["--threads 1 --chunk 1ms", "--threads 3 --chunk 5s", "--threads 8 --chunk 21s"]:
         assert scan(*options.split()) == printed, f"{title}: the log differs with {options}"
 
+    lines = [line.rsplit(",", 1) for line in scan("--varispeed", "4").splitlines()]
+    assert [line[0] for line in lines] == printed.splitlines(), f"{title}: --varispeed changes the log"
+    assert {line[1] for line in lines} <= {"speed", "", "0.00"}, f"{title}: {lines}"
+
     rows = [(r[0], r[1], int(r[2]), int(r[3])) for r in list(csv.reader(printed.splitlines()))[1:]]
     # An edge that's off may leave a short gap.
     rows = [row for row in rows if row[1] or row[3] - row[2] > slack]

@@ -1,5 +1,5 @@
 #!/bin/sh
-# Two small made-up stations, whose whole logs are known.
+# Small made-up stations, whose whole logs are known.
 set -eu
 
 "$PROGRAM" synth a --length 15m --songs 4 --jingles 3 --seed 40
@@ -46,3 +46,38 @@ unknown,,6611646,7200000,0:13:46.455,,0:01:13.544,,
 unrecorded,song-004,,,,0:15:00.000,,,
 END
 "$PROGRAM" scan b/library b/air.wav --plan mine.csv | diff b.log -
+
+# With --varispeed, a station at its own speed gains only a column, and another's tracks stay unknown.
+"$PROGRAM" synth s --length 15m --songs 4 --jingles 3 --seed 25
+cat > s.log <<'END'
+status,track,start_sample,end_sample,time,planned,length,cut,votes,speed
+ok,song-004,0,1299906,0:00:00.000,0:00:00.000,0:02:42.488,,5836,0.00
+shortened,song-004,1295558,2199254,0:02:41.944,0:02:42.000,0:01:52.962,0:00:49.526,3527,0.00
+shortened,song-003,2199242,3819911,0:04:34.905,0:04:35.000,0:03:22.583,0:00:28.377,4050,0.00
+missed,jingle-002,,,,0:04:35.000,,,,
+ok,jingle-003,3819911,3912872,0:07:57.488,0:07:57.000,0:00:11.620,,509,0.00
+ok,jingle-003,3912872,4005833,0:08:09.109,0:08:09.000,0:00:11.620,,572,0.00
+ok,song-003,4005833,5853522,0:08:20.729,0:08:21.000,0:03:50.961,,4262,0.00
+ok,jingle-002,5853522,5910595,0:12:11.690,0:12:11.000,0:00:07.134,,284,0.00
+unknown,,5910595,7200000,0:12:18.824,,0:02:41.175,,,
+END
+"$PROGRAM" scan s/library s/air.wav --plan s/plan.csv --varispeed 4 | diff s.log -
+cat > s.log <<'END'
+status,track,start_sample,end_sample,time,planned,length,cut,votes,speed
+ok,song-004,0,1299906,0:00:00.000,,0:02:42.488,,5836,0.00
+shortened,song-004,1295558,2199254,0:02:41.944,,0:01:52.962,0:00:49.526,3527,0.00
+shortened,song-003,2199242,3819911,0:04:34.905,,0:03:22.583,0:00:28.377,4050,0.00
+ok,jingle-003,3819911,3912872,0:07:57.488,,0:00:11.620,,509,0.00
+ok,jingle-003,3912872,4005833,0:08:09.109,,0:00:11.620,,572,0.00
+ok,song-003,4005833,5853522,0:08:20.729,,0:03:50.961,,4262,0.00
+ok,jingle-002,5853522,5910595,0:12:11.690,,0:00:07.134,,284,0.00
+unknown,,5910595,7200000,0:12:18.824,,0:02:41.175,,,
+END
+"$PROGRAM" scan s/library s/air.wav --varispeed 0 --threads 3 --chunk 21s | diff s.log -
+
+"$PROGRAM" synth t --length 15m --songs 4 --jingles 3 --seed 9 --varispeed 2.5
+cat > t.log <<'END'
+status,track,start_sample,end_sample,time,planned,length,cut,votes,speed
+unknown,,0,7200000,0:00:00.000,,0:15:00.000,,,
+END
+"$PROGRAM" scan s/library t/air.wav --varispeed 4 | diff t.log -

@@ -1,11 +1,13 @@
 #!/usr/bin/env python3
 """Scans a made-up station with the built program, and checks the log against what really aired.
 
-Any arguments are options for synth. Without them, it makes four hours.
+Any arguments are options for synth. Without them, it makes four hours. If they end with
+--varispeed PERCENT, the scan gets that too.
 """
 import csv, os, subprocess, sys, time
 
 RATE = 8000
+VARISPEED = sys.argv[-2:] if "--varispeed" in sys.argv else []
 
 
 def run(*arguments):
@@ -14,7 +16,7 @@ def run(*arguments):
 
 def scan(*options):
     began = time.monotonic()
-    log = run("scan", "s/library", "s/air.wav", "--plan", "s/plan.csv", *options)
+    log = run("scan", "s/library", "s/air.wav", "--plan", "s/plan.csv", *VARISPEED, *options)
     print(f"{time.monotonic() - began:.1f} s to scan", *options)
     return log
 
@@ -41,8 +43,14 @@ errors = []
 for got, real in zip(plays(found), plays(truth)):
     assert (got["status"], got["track"]) == (real["status"], real["track"]), (got, real)
     error = max(abs(int(got[edge]) - int(real[edge])) for edge in ["start_sample", "end_sample"])
-    # A whole play is exact. A cut can be blurred by a crossfade, or by music that's like the track.
-    assert error <= (3 * RATE if "shortened" in real["status"] else 0), (got, real)
+    # A whole play is exact, or at another speed is rounded either way. A cut can be blurred by a
+    # crossfade, or by music that's like the track.
+    speed = float(real.get("speed", 0))
+    assert error <= (3 * RATE if "shortened" in real["status"] else int(speed != 0)), (got, real)
+    if VARISPEED:
+        is_long = int(real["end_sample"]) - int(real["start_sample"]) >= 10 * RATE
+        assert abs(float(got["speed"]) - speed) <= (0.02 if is_long else 0.1), (got, real)
+        assert speed != 0 or got["speed"] == "0.00", (got, real)
     errors.append(error)
 
 assert len(plays(found)) == len(plays(truth)) > 0, "the number of plays is wrong"
@@ -52,5 +60,5 @@ assert close >= 0.99 * len(errors)
 
 # The same seed makes the same audio at any thread count.
 for threads in "1", "4":
-    run("synth", threads, "--length", "1h", "--songs", "10", "--threads", threads)
+    run("synth", threads, "--length", "1h", "--songs", "10", "--threads", threads, *VARISPEED)
 subprocess.check_call(["diff", "-r", "1", "4"])
