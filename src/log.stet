@@ -335,6 +335,9 @@ fn Row.line(self, names: [Text]) -> Line {
       and result.end_sample == stretch.end
   }
 
+  // Only a play has a speed.
+  claim (result.speed is none) == (@play() is none)
+
   var line = Line { status: @status().name }
   if self is :unknown(stretch) { line.set_span(stretch.start, stretch.end) }
   if @item() is some(item) {

@@ -79,7 +79,7 @@ fn cut_under<E>(
     theirs.reverse()
   }
 
-  aired = waveform.extent_beside(heard, known, theirs)
+  aired = waveform.extent_beside(heard[..last - first], known, theirs)
   (cut, is_at_its_edge) = match end {
     :head => (last - aired, last == other.end)
     :tail => (first + aired, first == other.start)

@@ -86,6 +86,11 @@ pub fn Chosen.timed(self, air: Audio, track: Audio, range: Range) -> Chosen {
     result.votes == @votes and result.clearest.candidate.track == @clearest.candidate.track
   }
 
+  // With a range of 0, a run at its own pace gains a speed and nothing else.
+  claim if succeeds and range.most == 0 and @pace == speeds.own_pace {
+    result == Chosen { ..self, speed: result.speed }
+  }
+
   // Votes stay with one origin for only so long at a speed that's off.
   (at, span) = (@clearest.middle(), (@last + 1 - @first) * hop)
   doubt = min(4 * hop * speeds.one / span, timing.greatest_doubt)
@@ -145,6 +150,8 @@ pub fn measure(run: Chosen, next: Chosen?, air: Audio, track: Audio, patience: I
   claim if succeeds and result is some(play) and play.votes < 50 {
     play.start == max(play.origin, 0) and play.end == min(play.full_end, air.size)
   }
+
+  claim if succeeds and result is some(play) { play.speed == run.speed and play.pace == run.pace }
 
   span = follow(run, air, track, patience)
   (origin, full_end) = (span.origin, span.full_end)

@@ -122,6 +122,10 @@ pub fn Audio.read_at(self, pace: Pace, start: Int, end: Int) -> List<i16> {
 
 // Returns the same audio as a station would play it.
 pub fn Audio.at(take self, pace: Pace) -> Audio {
+  // It lasts as long as the file would at that speed, to the nearest sample.
+  claim 2 * (result.size * (speeds.one + pace.speed) - old @stored * speeds.one).abs()
+    <= speeds.one + pace.speed
+
   Audio { ..self, pace, size: pace.time_for(@stored) }
 }
 
