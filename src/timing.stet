@@ -47,11 +47,14 @@ pub inline fn Timing.in_track(self, peak: Peak) -> Peak? {
 // Each span is this many times as long as the last.
 const growth = 4
 
+// In less than this, a slip could pass for nearly any speed.
+const shortest_span = sample_rate / 2
+
 // Returns ever longer spans of the recording around sample `at`, from one of `size` samples to all
 // that the track could be on for.
 pub fn Timing.spans(self, air: Audio, track: Audio, at: Int, size: Size) -> List<(Int, Int)> {
   (start, end) = (max(@origin, 0), min(@origin + @pace.time_for(track.size), air.size))
-  if end - start < 2 * block_size { return [] }
+  if end - start < shortest_span { return [] }
 
   var sizes: List<Int> = [min(size, end - start)]
   while sizes.last() is some(last) and last < end - start {
@@ -64,8 +67,9 @@ pub fn Timing.spans(self, air: Audio, track: Audio, at: Int, size: Size) -> List
   })
 }
 
-// The timing's speed may be off by `doubt`. The track explains this `share` of the air for a couple
-// of seconds. `is_lasting` says that it goes on beyond them, or that there's no more of it.
+// The timing was found over `span` samples, and its speed may be off by `doubt`. The track explains
+// this `share` of the air for a couple of seconds. `is_lasting` says that it goes on beyond them,
+// or that there's no more of it.
 pub data Found { timing: Timing, span: Int, doubt: Int, share: F64, is_lasting: Bool }
 
 // Says whether its speed may be no more than `most` either way, plus what a recorder can drift.
@@ -154,8 +158,8 @@ fn by_waveform(air: Audio, track: Audio, guess: Timing, at: Int, doubt: Speed) -
 const near_radius = 48
 
 // `blocks` has where each starts in the recording, in order, and `total` is what they score at the
-// `timing`. `sign` is negative if the recording is
-// upside down.
+// `timing`. `sign` is negative if the recording is upside down. `is_sure` says that the blocks
+// agree on the line.
 type Search {
   air: read Audio,
   track: read Audio,
