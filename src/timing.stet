@@ -149,7 +149,7 @@ fn by_waveform(air: Audio, track: Audio, guess: Timing, at: Int, doubt: Speed) -
     (size, is_lasting) = (to - from, true)
   }
 
-  search.adjust(near_radius, 1, 1, :allowed)
+  search.polish()
   error = if is_sure { sure_error } else { unsure_error }
   Found { timing: search.timing, span: size, doubt: error * one / size, share, is_lasting }
 }
@@ -213,14 +213,52 @@ fn Search.adjust(edit self, radius: Size, step: Size, most: Size, slips: Slips) 
     else panic("there are lags")
   if sums[peak] < 0.0 and slips is :never { @sign = -1.0 }
 
-  lag = (F64(peak - quarters * radius) + fraction_at(sums, peak)) / F64(quarters)
-  lag_parts = (lag * F64(one + @timing.pace.speed)).to_int() else panic("a lag is small")
-  speed = @timing.pace.speed - rise * (one + @timing.pace.speed) / (quarters * width)
-  center = middle + block_size / 2
-  @timing = Timing.through(center, @timing.place_at(center) - lag_parts, speed)
+  @move(middle, F64(peak - quarters * radius) + fraction_at(sums, peak), F64(rise) / F64(width))
   @total = F64(best.0)
   @is_sure = best.0 >= sure_share * scores.sum(row => largest(row))
 }
+
+// Moves the line by `lag` quarters at the block that starts `at` some sample, and tilts it by
+// `slope` quarters in each sample.
+fn Search.move(edit self, at: Int, lag: F64, slope: F64) {
+  quarter = F64(one + @timing.pace.speed) / F64(quarters)
+  later = (lag * quarter).to_int() else panic("a lag is small")
+  slower = (slope * quarter).to_int() else panic("a slope is small")
+  middle = at + block_size / 2
+  @timing = Timing.through(middle, @timing.place_at(middle) - later, @timing.pace.speed - slower)
+}
+
+// Even a quarter of a sample spoils the match of a high note. This fits the line to the tops of the
+// blocks that are near it, by least squares. Clear blocks with sharp tops count for most.
+fn Search.polish(edit self) {
+  var found = List<Top>()
+  for at in @blocks {
+    near = @scores_at(at, 1)[1..2 * quarters]
+    peak = near.find_max_by(score => score) else panic("there are lags")
+    if 0 < peak < near.size - 1 and near[peak] > 0.0 {
+      weight = F64(near[peak]).powi(2) * F64(2.0 * near[peak] - near[peak - 1] - near[peak + 1])
+      found.push(Top {
+        at: F64(at),
+        lag: F64(peak + 1 - quarters) + fraction_at(near, peak),
+        weight,
+      })
+    }
+  }
+
+  total = found.sum(top => top.weight)
+  if not (total > 0.0) { return }
+
+  (middle, lag) =
+    (found.sum(top => top.weight * top.at) / total, found.sum(top => top.weight * top.lag) / total)
+
+  // Tops that are bunched together say little about the slope.
+  width = F64(@blocks[@blocks.size - 1] - @blocks[0])
+  spread = found.sum(top => top.weight * (top.at - middle).powi(2)) + total * (width / 30.0).powi(2)
+  slope = found.sum(top => top.weight * (top.at - middle) * top.lag) / spread
+  @move(middle.to_int() else panic("it's among the blocks"), lag, slope)
+}
+
+data Top { at: F64, lag: F64, weight: F64 }
 
 simd fn largest(row: [F32]) -> F32 {
   var tops = [F32(0); lanes]

@@ -38,6 +38,17 @@ test "a rough guess leads to the speed, upside down or across a slip" (seed: Int
   expect found.origin == 999 or found.origin == 999 - slip
 }
 
+test "a clean play is timed to a small part of a sample, from one end to the other" {
+  (track, parts) = (opened("track", jingle(2, 13 * second)), each(-293, 17_777))
+  real = Timing { origin: 0, pace: Pace { speed: speed_of(parts), phase: one / 3 } }
+  air = opened("air", track.read_at(real.pace, 0, 12 * second))
+  guess = Timing.through(50_100, real.place_at(50_000), speed_of(parts + 1000))
+  found = find(air, track, guess, 50_000, one / 200) else panic("it's on air")
+  for at in [0, air.size] {
+    expect (found.timing.place_at(at) - real.place_at(at)).abs() <= one / 30
+  }
+}
+
 test "the notes' starts give the speed where an echo has spoiled the waveform" {
   (track, parts) = (jingle(1, 20 * second), each(-23_456, 700))
   clean = sped(track, parts)
