@@ -3,7 +3,7 @@ import ./choice
 import ./drift { View, search_radius }
 import ./runs { Run }
 import ./spectrum { hop }
-import ./speeds { Pace, Range, Speed }
+import ./speeds { Pace, Speed }
 import ./timing { Timing }
 import ./votes { Candidate, Sighting }
 import ./wav { Audio, sample_rate }
@@ -80,16 +80,14 @@ pub fn Chosen.of(run: Run) -> Chosen {
 // The sample at which the votes put the track's start.
 fn Chosen.origin(self) -> Int { @clearest.candidate.origin * hop + hop / 2 }
 
-// Gives a run the speed that its waveform shows, and the pace to go with it, if that's in `range`.
-pub fn Chosen.timed(self, air: Audio, track: Audio, range: Range) -> Chosen {
+// Gives a run the speed that its waveform shows, and the pace to go with it if it `may_move`.
+pub fn Chosen.timed(self, air: Audio, track: Audio, may_move: Bool) -> Chosen {
   claim if succeeds {
     result.votes == @votes and result.clearest.candidate.track == @clearest.candidate.track
   }
 
-  // With a range of 0, a run at its own pace gains a speed and nothing else.
-  claim if succeeds and range.most == 0 and @pace == speeds.own_pace {
-    result == Chosen { ..self, speed: result.speed }
-  }
+  // Otherwise, it gains a speed and nothing else.
+  claim if succeeds and not may_move { result == Chosen { ..self, speed: result.speed } }
 
   // Votes stay with one origin for only so long at a speed that's off.
   (at, span) = (@clearest.middle(), (@last + 1 - @first) * hop)
@@ -109,9 +107,7 @@ pub fn Chosen.timed(self, air: Audio, track: Audio, range: Range) -> Chosen {
 
   is_own = pace.speed.abs() <= least or found.is_within(0)
   run = Chosen { ..self, speed: if pace.speed.abs() <= least { 0 } else { pace.speed } }
-  if (is_own and @pace == speeds.own_pace) or not (is_own or found.is_within(range.most)) {
-    return run
-  }
+  if not may_move or (is_own and @pace == speeds.own_pace) { return run }
 
   origin = if is_own { at - found.timing.sample_at(at) } else { paced_origin }
   candidate = Candidate { ..@clearest.candidate, origin: origin.floor_div(hop) }

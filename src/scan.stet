@@ -245,7 +245,7 @@ fn timed(chosen: [Chosen], library: Library, air: Audio, range: Range) -> List<C
   }
 
   all = cores.map(chosen, run => {
-    run.timed(air, library.audio(run.clearest.candidate.track), range)
+    run.timed(air, library.audio(run.clearest.candidate.track), range.most > 0)
   })
 
   versions.without_repeats(all.sorted_by(run => (run.clearest.candidate, run.first)))

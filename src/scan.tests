@@ -726,3 +726,10 @@ test "a scrap at another speed is unknown if its waveform is only much like the 
   alike = List.filled_by(scrap.size, n => scrap[n] + other[n] / 3)
   expect scanned([track], alike, up_to("2")).is_empty()
 }
+
+test "a copy that would be just beyond the range doesn't take a song's play" {
+  song = jingle(each(1, 2), 5 * second)
+  var made = Recording { air: talk(999), real: [] }
+  made.add(1, sped(song, each(-22_000, -24_000)))
+  expect_whole(scanned([sped(song, 20_000), song], made.air, up_to("4")), made.real, ten_ms)
+}

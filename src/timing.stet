@@ -97,7 +97,11 @@ pub fn find(air: Audio, track: Audio, guess: Timing, at: Int, doubt: Speed) -> F
 
   Found {
     ..exact,
-    doubt: if exact.is_sure() { exact.doubt } else { rough.doubt },
+    doubt: if exact.is_sure() {
+      exact.doubt
+    } else {
+      min(rough.doubt, borne_out_error * one / exact.span)
+    },
     is_lasting: exact.is_lasting or rough.is_lasting,
   }
 }
@@ -118,8 +122,10 @@ const block_size = 512
 const first_span = 2 * sample_rate
 const blocks_per_span = 24
 
-// By how many samples a line may be off over its span, if it's sure and if it isn't.
+// By how many samples a line may be off over its span, if it's sure, if only the notes' starts bear
+// it out, and if nothing does.
 const sure_error = 6
+const borne_out_error = 24
 const unsure_error = 100
 
 fn by_waveform(air: Audio, track: Audio, guess: Timing, at: Int, doubt: Speed) -> Found? {
