@@ -1,7 +1,7 @@
 # Notes
 
 ## Open questions
-None.
+- The ticket's cut.wav has a fast song that's cut a second after a jingle starts, and wants the cut there. Without the option, such a cut is put where the overlap starts, and the ticket says not to change that. So it's placed exactly only if one of the two plays is at another speed. Should two at their own speeds get that too?
 
 ## Rules that always hold
 1. A play is logged once, wherever the chunks' boundaries fall, and even if someone briefly talks over it.
@@ -20,6 +20,9 @@ None.
 - Silence that pads a file isn't part of its track if there's half a second or more of it, 60 dB below full scale. The play then starts and ends with the sound, and padding that airs is marked unknown. A pause inside a track is part of it, however long.
 - If two tracks share their music, as promos on one bed do, the one that aired is the one that fits the air where they differ. If they don't differ, as with a song and its edit or its hook, it's the one that explains over two seconds more of the air, or else the one that aired whole. If back-to-back promos are on a looped bed, about one row in 200 is still some bars off, or never aired.
 - Of a song and its sped-up copy, a play goes to the one whose `speed`, as it's printed, would be nearer to 0, or the first by name in a tie.
+- Two tracks are copies if they're at different speeds, and match in every half second that aired. Otherwise the air decides, as for promos.
+- A speed that can't be told from 0 shows as 0.00. For a track of under five seconds, that's any up to 0.05.
+- A play that's a little beyond the range may still be logged, with its real speed.
 - If everything airs at its own speed, `--varispeed` adds its column and changes nothing else.
 - A play may be five minutes from its planned time either way, unless the user says otherwise.
 - Audio in any other format than README.md's is refused.
@@ -28,6 +31,7 @@ None.
 - A track that's lost for longer than a talk-over, not counting its own silences, and comes back, is two shortened plays. So is one that skips a part, unless it lands in step with a repeat.
 - A play needs 50 agreeing votes within about four seconds, all at one speed. A track with few notes needs half of those that it could get, and at least 12. One with about a note a second, or just a steady tone or noise, is never recognized. A jingle of under two seconds sometimes falls short, and is unknown.
 - A part of a track needs 50 votes in all, or 100 if its waveform doesn't match the air.
+- At another speed, a part needs 50 more unless its waveform matches almost perfectly, since an unknown song can be fitted to a known one there. A whole play counts as a part there if its waveform doesn't match and its votes stop over two seconds short of an end.
 - If the waveform doesn't match, as under heavy noise, a play's edges are only good to two or three seconds, and a smaller cut may not be marked. A talk-over at an edge is then now and again taken for a cut.
 - In a recording that drifts or slips, about one talk-over in 100 at a track's edge is taken for a cut, and a cut of under two seconds is now and again hidden by the music beside it.
 - A loss that amounts to less than a quarter second of the track's usual sound, such as the end of a fade, isn't a cut if it lasts five seconds or less. Under a voice, nor is one of less than a second.
