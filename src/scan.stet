@@ -319,5 +319,9 @@ fn measure_all(chosen: [Chosen], library: Library, air: Audio, patience: Int) ->
     plays.measure(run, chosen.get(at + 1), air, track, patience)
   })
 
+  prove every each in measured {
+    if each is some(play) { play.end <= air.size and play.votes >= 12 }
+  }
+
   measured.filter_map(play => play)
 }
