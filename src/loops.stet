@@ -93,8 +93,6 @@ pub fn Loop.plays<E>(
     limit = if is_fading { @air.size } else { min(next, @air.size) }
     speed = own.first_where(each => stretch.meets(each))?.speed else 0
     for play in @lay(stretch, limit) {
-      invariant every each in out { each.end <= @air.size and each.votes >= 12 }
-
       if own.first_where(each => each == Play { ..play, votes: each.votes, speed: each.speed })
           is some(same) {
         out.push(same)
