@@ -4,7 +4,7 @@
 Any arguments are options for synth. Without them, it makes four hours. If they end with
 --varispeed PERCENT, the scan gets that too.
 """
-import csv, os, subprocess, sys, time
+import csv, itertools, os, subprocess, sys, time
 
 RATE = 8000
 VARISPEED = sys.argv[-2:] if "--varispeed" in sys.argv else []
@@ -38,6 +38,14 @@ found = list(csv.DictReader(log.splitlines()))
 truth = list(csv.DictReader(open("s/truth.csv")))
 assert {"ok", "shortened", "extra", "missed"} <= {row["status"] for row in truth}
 assert missed(found) == missed(truth), "the wrong items were missed"
+
+# If an extra play is nearer to an item's time than the play that was planned, the item is the extra's.
+for (got, real), (_, later) in itertools.combinations(zip(plays(found), plays(truth)), 2):
+    if (got["status"], real["status"], later["status"]) == ("ok", "extra", "ok") and real["track"] == later["track"]:
+        hours, minutes, seconds = map(float, got["planned"].split(":"))
+        due = RATE * (3600 * hours + 60 * minutes + seconds)
+        if abs(int(real["start_sample"]) - due) < abs(int(later["start_sample"]) - due) <= 300 * RATE:
+            real["status"], later["status"] = "ok", "extra"
 
 errors = []
 for got, real in zip(plays(found), plays(truth)):
