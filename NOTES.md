@@ -1,7 +1,7 @@
 # Notes
 
 ## Open questions
-- The ticket's cut.wav has a fast song that's cut a second after a jingle starts, and wants the cut there. Without the option, such a cut is put where the overlap starts, and the ticket says not to change that. So it's placed exactly only if one of the two plays is at another speed. Should two at their own speeds get that too?
+None.
 
 ## Rules that always hold
 1. A play is logged once, wherever the chunks' boundaries fall, and even if someone briefly talks over it.
@@ -13,6 +13,8 @@
 7. A track that didn't air isn't logged beside one that did, just because they share music.
 8. Trying more speeds never invents a play: audio that isn't in the library stays unknown.
 9. One airing is one row, however many speeds it nearly fits, and it's marked shortened only if some of it didn't air.
+10. A starred item is only filled by a track whose name begins that way, within the tolerance.
+11. The plan never changes what was heard: the plays and their samples are the same with any plan.
 
 ## Other rules
 - A talk-over is brief if the track can't be heard for up to 15 seconds, unless the user says otherwise. A gap up to four seconds longer may be bridged too.
@@ -40,7 +42,10 @@
 - If only a repeated part of a track airs, any of its repeats may be the one that's reported.
 - A loop that's joined in the middle of a turn has a shortened first play, counted from that turn's start. Turns that another track starts or ends with are that track's. Where a loop breaks off and comes back in step, it's a talk-over, unless the turns on either side make whole plays by themselves.
 - Plays are paired with the plan so as to miss the fewest items, then to prefer whole plays, and then to be nearest in time. The order of different tracks isn't checked.
-- A plan that names a track that isn't in the library is refused, and so is a library with no tracks, with two of one name, or with a .wav file that can't be read. A link that leads out of the folder can't be read. Other files there, and hidden ones, are ignored.
+- A starred item competes for plays on those terms too. An item that names a track has no first call on it, and nor has a longer prefix.
+- If nothing else decides, items get their plays in order, and of two that want one play, the earlier gets it, or the first in the file.
+- Only an item's last star is special, so `a**` fits the tracks that begin with `a*`.
+- A plan that names a track that isn't in the library, or has a starred item that fits none, is refused, and so is a library with no tracks, with two of one name, or with a .wav file that can't be read. A link that leads out of the folder can't be read. Other files there, and hidden ones, are ignored.
 - A WAV file is refused if it has a second or more of audio past the size in its header, as when a recorder was killed. Tags after the audio are skipped.
 - PERCENT is digits with at most one point, which has a digit after it. It has no sign or exponent.
 - `synth --varispeed` draws its speeds in whole hundredths of a percent, for songs that aren't in its library too.
