@@ -1,0 +1,121 @@
+// Finds the best pairing of items with plays, whichever plays each item could take.
+//
+// This is the Hungarian method. Each play has a price, and each item holds the play whose gain is
+// furthest above its price, or none if that's no profit. A play that nobody holds costs nothing.
+// While that's so, no pairing gains more in all.
+
+// What a pair is worth, besides being one. The first field matters most.
+pub data Merit { whole: Int, closeness: i128 }
+
+// More pairs always gain more. `order` settles what the merits leave open.
+data Gain { pairs: Int = 0, whole: Int = 0, closeness: i128 = 0, order: i128 = 0 }
+Gain is Ordered
+
+fn Gain.plus(self, other: Gain) -> Gain {
+  Gain {
+    pairs: @pairs + other.pairs,
+    whole: @whole + other.whole,
+    closeness: @closeness + other.closeness,
+    order: @order + other.order,
+  }
+}
+
+fn Gain.minus(self, other: Gain) -> Gain {
+  Gain {
+    pairs: @pairs - other.pairs,
+    whole: @whole - other.whole,
+    closeness: @closeness - other.closeness,
+    order: @order - other.order,
+  }
+}
+
+// `item` could move to `play`, if the items that make way for the new one gave up `loss` in all.
+data Move { loss: Gain, item: Size, play: Size }
+
+type Market { play_of: List<Size?>, item_of: List<Size?>, prices: List<Gain> }
+
+// Returns the pairs, as (item, play). `choices` has the plays that each item could take, of
+// `count`. In a tie, pairs don't cross, and an earlier item or a later play is preferred.
+pub fn best(
+  choices: [List<Size>],
+  count: Size,
+  merit: fn(Size, Size) -> Merit,
+) -> List<(Size, Size)> {
+  var market = Market {
+    play_of: List.filled(choices.size, none),
+    item_of: List.filled(count, none),
+    prices: List.filled(count, Gain {}),
+  }
+
+  var moves = List<Move?>.filled(count, none)
+  for newcomer in 0..choices.size {
+    market.add(newcomer, choices, edit moves, (item, play) => {
+      Merit { whole, closeness } = merit(item, play)
+      apart = i128(item + count - play)
+      Gain { pairs: 1, whole, closeness, order: -apart * apart }
+    })
+  }
+
+  var pairs = List<(Size, Size)>()
+  for item, held in market.play_of {
+    if held is some(play) { pairs.push((item, play)) }
+  }
+
+  pairs
+}
+
+// Makes room for one more item, by the chain of moves that loses least. The chain ends at a play
+// that nobody holds, or with an item that goes without. `moves` is scratch space for the best move
+// to each play, and is left empty.
+fn Market.add(
+  edit self,
+  newcomer: Size,
+  choices: [List<Size>],
+  edit moves: [Move?],
+  gain: fn(Size, Size) -> Gain,
+) {
+  var queue = Heap<Move>(), reached = List<Size>()
+  var least = Gain {}, last = newcomer, free: Size? = none
+
+  // `item` has to make way, and the chain would lose `without` if it got no other play.
+  var item = newcomer, without = Gain {}
+  loop {
+    if without < least { (least, last, free) = (without, item, none) }
+    for play in choices[item] {
+      loss = without.plus(@prices[play]).minus(gain(item, play))
+      if loss >= least or (moves[play] is some(known) and loss >= known.loss) { continue }
+      if @item_of[play] is none {
+        (least, last, free) = (loss, item, play)
+      } else {
+        if moves[play] is none { reached.push(play) }
+        moves[play] = Move { loss, item, play }
+        queue.push(Move { loss, item, play }, (a, b) => a.loss < b.loss)
+      }
+    }
+
+    next = pop_current(edit queue, moves) else break
+    if next.loss >= least { break }
+    item = @item_of[next.play] else panic("only a play that's held is queued")
+    without = next.loss.plus(gain(item, next.play)).minus(@prices[next.play])
+  }
+
+  loop {
+    if free is some(play) { @item_of[play] = last }
+    left = replace(edit @play_of[last], free) else break
+    (last, free) = (moves[left]?.item else panic("the chain came by this play"), left)
+  }
+
+  for play in reached {
+    if moves[play].take() is some(move) and move.loss < least {
+      @prices[play] = @prices[play].plus(least).minus(move.loss)
+    }
+  }
+}
+
+// Skips the moves that have been bettered since they were queued.
+fn pop_current(edit queue: Heap<Move>, moves: [Move?]) -> Move? {
+  loop {
+    move = try queue.pop((a, b) => a.loss < b.loss)
+    if moves[move.play] == move { return move }
+  }
+}
