@@ -51,12 +51,15 @@ fn gaps(all: [Play], size: Size) -> List<Stretch> {
   out
 }
 
-// A play is either extra, or stands for an item of the same track at about the same time.
-spec fn is_checked(row: Row, tolerance: Int) -> Bool {
+// A play is either extra, or stands for an item that allows its track at about the same time.
+spec fn is_checked(row: Row, names: [Text], tolerance: Int) -> Bool {
   match row {
     :aired(_) => false
-    :planned(play, item) =>
-      play.track == item.track and item.time - tolerance <= play.start <= item.time + tolerance
+    :planned(play, item) => item.time - tolerance <= play.start <= item.time + tolerance
+      and match item.wanted {
+        :track(track) => play.track == track
+        :starred(prefix) => play.track < names.size and names[play.track].starts_with(prefix)
+      }
     else => true
   }
 }
@@ -72,11 +75,11 @@ spec fn is_judged(row: Row, size: Int) -> Bool {
 }
 
 // No item is reported absent while a play that fits it is reported extra.
-spec fn has_no_false_alarm(log: [Row], tolerance: Int) -> Bool {
+spec fn has_no_false_alarm(log: [Row], names: [Text], tolerance: Int) -> Bool {
   every one in log {
     every other in log {
       if one is :extra(play) and other is :missed(item) | :unrecorded(item) {
-        not pairing.fits(item, play, tolerance)
+        not pairing.fits(item, play, names, tolerance)
       }
     }
   }
@@ -88,6 +91,7 @@ fn against_plan(
   all: [Play],
   items: [Item],
   proposed: [Size?],
+  names: [Text],
   tolerance: Size,
   size: Size,
 ) -> List<Row> {
@@ -103,12 +107,12 @@ fn against_plan(
   }
 
   claim every row in result {
-    is_checked(row, tolerance) and is_judged(row, size) and row is not :unknown(_)
+    is_checked(row, names, tolerance) and is_judged(row, size) and row is not :unknown(_)
   }
 
   claim result.count(row => row is :planned(_, _)) == pairing.paired(proposed)
-  claim if pairing.leaves_no_pair(proposed, items, all, tolerance) {
-    has_no_false_alarm(result, tolerance)
+  claim if pairing.leaves_no_pair(proposed, items, all, names, tolerance) {
+    has_no_false_alarm(result, names, tolerance)
   }
 
   var out = List<Row>(), waiting = List<Item?>()
@@ -130,7 +134,7 @@ fn against_plan(
 
     if proposed[at] is some(number) {
       item = waiting[number].take() else panic("two plays were paired with one item")
-      if item.track != play.track or (item.time - play.start).abs() > tolerance {
+      if not item.wanted.allows(play.track, names) or (item.time - play.start).abs() > tolerance {
         panic("a play was paired with an item that it doesn't fit")
       }
 
@@ -169,8 +173,14 @@ fn unchecked(all: [Play]) -> List<Row> {
 }
 
 // Returns the log of a recording of `size` samples, in order of time. The plays and the plan's
-// items have to be in that order too.
-pub fn rows(all: [Play], planned: List<Item>?, tolerance: Size, size: Size) -> List<Row> {
+// items have to be in that order too. `names` has the name of each track.
+pub fn rows(
+  all: [Play],
+  planned: List<Item>?,
+  names: [Text],
+  tolerance: Size,
+  size: Size,
+) -> List<Row> {
   proved require all.is_sorted_by(play => play.start)
   proved require if planned is some(items) { items.is_sorted_by(item => item.time) }
 
@@ -186,19 +196,19 @@ pub fn rows(all: [Play], planned: List<Item>?, tolerance: Size, size: Size) -> L
   }
 
   claim if planned is not none {
-    every row in result { is_checked(row, tolerance) and is_judged(row, size) }
+    every row in result { is_checked(row, names, tolerance) and is_judged(row, size) }
   }
 
   // No other way of pairing the plays with the items would leave fewer without a partner.
   claim if planned is some(items) {
     every other: List<Size?> {
-      if pairing.is_assignment(other, items, all, tolerance) {
+      if pairing.is_assignment(other, items, all, names, tolerance) {
         pairing.paired(other) <= result.count(row => row is :planned(_, _))
       }
     }
   }
 
-  claim has_no_false_alarm(result, tolerance)
+  claim has_no_false_alarm(result, names, tolerance)
 
   // Without a plan, nothing is marked extra or missed.
   claim if planned is none {
@@ -220,7 +230,7 @@ pub fn rows(all: [Play], planned: List<Item>?, tolerance: Size, size: Size) -> L
   }
 
   var out = if planned is some(items) {
-    against_plan(all, items, pairing.best(items, all, tolerance), tolerance, size)
+    against_plan(all, items, pairing.best(items, all, names, tolerance), names, tolerance, size)
   } else {
     unchecked(all)
   }
@@ -327,7 +337,10 @@ fn Row.line(self, names: [Text]) -> Line {
       and result.start_sample == play.start
       and result.end_sample == play.end
   } else if @item() is some(item) {
-    result.track == names[item.track] and result.start_sample is none
+    result.start_sample is none and match item.wanted {
+      :track(track) => result.track == names[track]
+      :starred(prefix) => result.track == prefix + "*"
+    }
   } else {
     self is :unknown(stretch)
       and result.track is none
@@ -341,7 +354,7 @@ fn Row.line(self, names: [Text]) -> Line {
   var line = Line { status: @status().name }
   if self is :unknown(stretch) { line.set_span(stretch.start, stretch.end) }
   if @item() is some(item) {
-    (line.track, line.planned) = (names[item.track], timecode.format(item.time))
+    (line.track, line.planned) = (item.wanted.written(names), timecode.format(item.time))
   }
 
   if @play() is some(play) {

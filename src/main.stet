@@ -65,7 +65,7 @@ fn print_log(folder: Path, recording: Path, options: Scan) {
   }
 
   found = scan.find_plays(library, air, settings)
-  rows = log.rows(found, planned, timecode.samples_in(options.tolerance), air.size)
+  rows = log.rows(found, planned, names, timecode.samples_in(options.tolerance), air.size)
   io.write_stdout(log.to_csv(rows, names, options.varispeed is not none))
 }
 

@@ -91,6 +91,20 @@ test "by default, a play may be five minutes from its planned time" with scenari
   })
 }
 
+test "a plan may say any track, and doesn't change what was heard" with scenarios {
+  options = each("", "--varispeed 1")
+  with_station(() => {
+    write_file("plan.csv", "time,track\n0:00:00,t*\n0:00:01,*\n0:00:04,two*\n0:00:09,o*\n")
+    expect logged("scan library air.wav --plan plan.csv --tolerance 2s {options}") == [
+      "ok one 0 24000",
+      "missed t*  ",
+      "unknown  24000 32000",
+      "shortened two 32000 56000",
+      "unrecorded o*  ",
+    ]
+  })
+}
+
 test "scan says which input it can't use, and prints no log" with scenarios {
   with_station(() => {
     expect run_command("scan library x") == failure("x: no such file or folder")

@@ -5,7 +5,8 @@
 // pairing of all: the most pairs, then the most whole plays, and then the least distance in time.
 part pairing_proofs
 
-import ./plan { Item }
+import ./matching
+import ./plan { Item, Wanted }
 import ./plays { Play }
 
 data Score { pairs: Int = 0, whole: Int = 0, closeness: i128 = 0 }
@@ -16,124 +17,173 @@ data Link { item: Size, play: Size, previous: Size, score: Score }
 
 // Returns the position of each play's item, or none for an extra play. Both lists are in order of
 // time, and a play may start up to `tolerance` samples from its item's time.
-pub fn best(items: [Item], all: [Play], tolerance: Size) -> List<Size?> {
+pub fn best(items: [Item], all: [Play], names: [Text], tolerance: Size) -> List<Size?> {
   proved require items.is_sorted_by(item => item.time) and all.is_sorted_by(play => play.start)
 
-  claim is_assignment(result, items, all, tolerance)
+  claim is_assignment(result, items, all, names, tolerance)
 
   // No other way of pairing them has more pairs.
   claim every other: List<Size?> {
-    if is_assignment(other, items, all, tolerance) { paired(other) <= paired(result) }
+    if is_assignment(other, items, all, names, tolerance) { paired(other) <= paired(result) }
   }
 
-  claim leaves_no_pair(result, items, all, tolerance)
+  claim leaves_no_pair(result, items, all, names, tolerance)
 
   var item_of = List<Size?>.filled(all.size, none)
-  items_of = by_track(items.map(item => item.track))
-  plays_of = by_track(all.map(play => play.track))
-  spec var done = SpecSet<Size>()
-  for track, aired in plays_of {
-    invariant is_assignment(item_of, items, all, tolerance)
-    invariant every play in all { done.has(play.track) == not _rest.has(play.track) }
-    invariant every at, play in all { done.has(play.track) or item_of[at] is none }
+  stars = stars_in(items)
+  item_groups = items.map(item => widest(item.wanted, stars, names))
+  play_groups = all.map(play => widest(:track(play.track), stars, names))
+  (items_of, plays_of) = (by_group(item_groups), by_group(play_groups))
+  prove are_apart(item_groups, play_groups, items, all, names)
+  spec var done = SpecSet<Wanted>()
+  for group, aired in plays_of {
+    invariant is_assignment(item_of, items, all, names, tolerance)
+    invariant every each in play_groups { done.has(each) == not _rest.has(each) }
+    invariant every at, each in play_groups { done.has(each) or item_of[at] is none }
+    invariant every at, choice in item_of {
+      if choice is some(item) { item_groups[item] == play_groups[at] }
+    }
+
     invariant every other: List<Size?> {
-      if is_assignment(other, items, all, tolerance) {
-        paired_in(other, all, done) <= paired(item_of)
+      if is_assignment(other, items, all, names, tolerance) {
+        paired_in(other, play_groups, done) <= paired(item_of)
       }
     }
 
-    planned: List<Size> = items_of.get(track) else []
-    prove are_of_track(planned, aired, items, all, track)
-    prove not done.has(track) by { prove all[aired[0]].track == track }
-    pair_track(edit item_of, planned, aired, items, all, tolerance, proof_only(track))
-    prove every other: List<Size?> {
-      if is_assignment(other, items, all, tolerance) {
-        paired_in(other, all, done.with_key(track)) <= paired(item_of)
-      }
-    } by {
-      one_more_track(other, planned, aired, items, all, tolerance, track, done)
-    }
-
-    spec done = done.with_key(track)
+    planned: List<Size> = items_of.get(group) else []
+    prove is_group(planned, item_groups, group) and is_group(aired, play_groups, group)
+    prove not done.has(group) by { prove play_groups[aired[0]] == group }
+    pair_group(edit item_of, group, planned, aired, items, all, names, tolerance)
+    spec done = done.with_key(group)
   }
 
-  prove every other: List<Size?> {
-    if is_assignment(other, items, all, tolerance) { paired_in(other, all, done) == paired(other) }
-  } by {
-    all_tracks(other, all, done)
-  }
-
-  proof best_leaves_no_pair(item_of, items, all, tolerance)
+  proof best_leaves_no_pair(item_of, items, all, names, tolerance)
   item_of
 }
 
 // No play that's left over fits an item that's left over.
-pub spec fn leaves_no_pair(item_of: [Size?], items: [Item], all: [Play], tolerance: Int) -> Bool {
+pub spec fn leaves_no_pair(
+  item_of: [Size?],
+  items: [Item],
+  all: [Play],
+  names: [Text],
+  tolerance: Int,
+) -> Bool {
   item_of.size == all.size and every at, play in all {
     every n, item in items {
-      if item_of[at] is none and not item_of.has(n) { not fits(item, play, tolerance) }
+      if item_of[at] is none and not item_of.has(n) { not fits(item, play, names, tolerance) }
     }
   }
 }
 
 // Each play has no item, or one of its own that it fits.
-pub spec fn is_assignment(item_of: [Size?], items: [Item], all: [Play], tolerance: Int) -> Bool {
+pub spec fn is_assignment(
+  item_of: [Size?],
+  items: [Item],
+  all: [Play],
+  names: [Text],
+  tolerance: Int,
+) -> Bool {
   item_of.size == all.size
     and (every at, choice in item_of {
-      if choice is some(item) { item < items.size and fits(items[item], all[at], tolerance) }
+      if choice is some(item) {
+        item < items.size and fits(items[item], all[at], names, tolerance)
+      }
     })
     and every j in 0..item_of.size {
       every i in 0..j { item_of[i] is none or item_of[i] != item_of[j] }
     }
 }
 
-pub spec fn fits(item: Item, play: Play, tolerance: Int) -> Bool {
-  item.track == play.track and is_near(item.time, play, tolerance)
+pub spec fn fits(item: Item, play: Play, names: [Text], tolerance: Int) -> Bool {
+  is_allowed(play.track, item.wanted, names) and is_near(item.time, play, tolerance)
+}
+
+spec fn is_allowed(track: Size, wanted: Wanted, names: [Text]) -> Bool {
+  match wanted {
+    :track(named) => named == track
+    :starred(prefix) => track < names.size and names[track].starts_with(prefix)
+  }
 }
 
 pub spec fn paired(item_of: [Size?]) -> Int { item_of.count(choice => choice is not none) }
 
-// `planned` and `aired` are the positions of one track's items and plays.
-fn pair_track(
+// Returns the prefixes of the starred items, shortest first.
+fn stars_in(items: [Item]) -> List<Text> {
+  var stars = Set<Text>()
+  for item in items {
+    if item.wanted is :starred(prefix) { stars.add(prefix) }
+  }
+
+  stars.keys().sorted_by(prefix => prefix.size)
+}
+
+// Returns the widest of the plan's stars that covers `wanted`, or else just that. Items and plays
+// are grouped by this, since no item can take a play of another group.
+fn widest(wanted: Wanted, stars: [Text], names: [Text]) -> Wanted {
+  at = stars.find_where(star => match wanted {
+    :track(track) => names[track].starts_with(star)
+    :starred(prefix) => prefix.starts_with(star)
+  })
+
+  if at is some(found) { :starred(stars[found]) } else { copy wanted }
+}
+
+// Returns the positions at which each group comes.
+fn by_group(groups: [Wanted]) -> Map<Wanted, List<Size>> {
+  claim every group in groups { result.has(group) }
+  claim every group, members in result { members.size > 0 and is_group(members, groups, group) }
+
+  positions: List<Size> = List.filled_by(groups.size, at => at)
+  members = positions.group_by(at => groups[at])
+
+  members
+}
+
+// `planned` and `aired` are the positions of one group's items and plays.
+fn pair_group(
   edit item_of: [Size?],
+  group: Wanted,
   planned: [Size],
   aired: [Size],
   items: [Item],
   all: [Play],
+  names: [Text],
   tolerance: Size,
-  track: ProofOnly<Size>,
 ) {
-  proved require items.is_sorted_by(item => item.time) and all.is_sorted_by(play => play.start)
-  proved require are_of_track(planned, aired, items, all, track)
-  proved require is_assignment(item_of, items, all, tolerance)
-  proved require every at, play in all { play.track != track or item_of[at] is none }
-  claim is_assignment(item_of, items, all, tolerance)
-  claim every at, play in all { play.track == track or item_of[at] == (old item_of)[at] }
-  claim paired(item_of) >= paired(old item_of) + most_for(planned, aired, items, all, tolerance)
-
-  proof track_is_in_order(planned, aired, items, all, track)
-  pairs = best_for_track(planned.map(at => items[at].time), aired.map(at => all[at]), tolerance)
-  for n, (item, play) in pairs {
-    invariant is_assignment(item_of, items, all, tolerance)
-      and paired(item_of) == paired(old item_of) + n
-    invariant every at, each in all { each.track == track or item_of[at] == (old item_of)[at] }
-    invariant every pair in pairs[n..] {
-      item_of[aired[pair.1]] is none and not item_of.has(planned[pair.0])
-    }
-
-    item_of[aired[play]] = planned[item]
-  }
+  pairs =
+    best_for_group(group, planned.map(at => items[at]), aired.map(at => all[at]), names, tolerance)
+  for (item, play) in pairs { item_of[aired[play]] = planned[item] }
 }
 
-// Returns the positions at which each track comes.
-fn by_track(tracks: [Size]) -> Map<Size, List<Size>> {
-  claim every track in tracks { result.has(track) }
-  claim every track, group in result { group.size > 0 and is_group(group, tracks, track) }
+fn best_for_group(
+  group: Wanted,
+  items: [Item],
+  aired: [Play],
+  names: [Text],
+  tolerance: Size,
+) -> List<(Size, Size)> {
+  if items.all(item => item.wanted == group) {
+    return best_in_order(items.map(item => item.time), aired, tolerance)
+  }
 
-  positions: List<Size> = List.filled_by(tracks.size, at => at)
-  groups = positions.group_by(at => tracks[at])
+  choices = items.map(item => plays_for(item, aired, names, tolerance))
+  matching.best(choices, aired.size, (item, play) => {
+    score = Score {}.with_pair(items[item].time, aired[play])
+    matching.Merit { whole: score.whole, closeness: score.closeness }
+  })
+}
 
-  groups
+// Returns the positions of the plays that fit an item.
+fn plays_for(item: Item, aired: [Play], names: [Text], tolerance: Size) -> List<Size> {
+  low = aired.partition_point(play => play.start < item.time - tolerance)
+  high = aired.partition_point(play => play.start <= item.time + tolerance)
+  var found = List<Size>()
+  for at in low..high {
+    if item.wanted.allows(aired[at].track, names) { found.push(at) }
+  }
+
+  found
 }
 
 spec fn is_near(time: Int, play: Play, tolerance: Int) -> Bool {
@@ -150,9 +200,9 @@ spec fn is_pairing(pairs: [(Size, Size)], times: [Size], aired: [Play], toleranc
     }
 }
 
-// Pairs never need to cross, so this extends the best pairings one item at a time. `best_of[n]` is
-// the best so far that uses only the first n plays.
-fn best_for_track(times: [Size], aired: [Play], tolerance: Size) -> List<(Size, Size)> {
+// Where all the items want the same, pairs never need to cross. So this extends the best pairings
+// one item at a time. `best_of[n]` is the best so far that uses only the first n plays.
+fn best_in_order(times: [Size], aired: [Play], tolerance: Size) -> List<(Size, Size)> {
   proved require are_in_order(times, aired)
   claim is_pairing(result, times, aired, tolerance)
 

@@ -95,24 +95,28 @@ spec fn is_rising(best_of: [Size], links: [Link]) -> Bool {
   }
 }
 
-// `planned` and `aired` are the positions of all of a track's items and plays, in order.
-spec fn are_of_track(
-  planned: [Size],
-  aired: [Size],
+// No item allows a play of another group.
+spec fn are_apart(
+  item_groups: [Wanted],
+  play_groups: [Wanted],
   items: [Item],
   all: [Play],
-  track: Int,
+  names: [Text],
 ) -> Bool {
-  is_group(planned, items.map(item => item.track), track)
-    and is_group(aired, all.map(play => play.track), track)
+  item_groups.size == items.size and play_groups.size == all.size and every n, item in items {
+    every at, play in all {
+      if is_allowed(play.track, item.wanted, names) { item_groups[n] == play_groups[at] }
+    }
+  }
 }
 
-spec fn is_group(group: [Size], tracks: [Size], track: Int) -> Bool {
-  group.size <= 1 << 48
-    and is_increasing(group)
-    and (every at in group { at < tracks.size and tracks[at] == track })
-    and every at, each in tracks {
-      each != track or any member in group { member == at }
+// `members` has the positions of all that are in a group, in order.
+spec fn is_group(members: [Size], groups: [Wanted], group: Wanted) -> Bool {
+  members.size <= 1 << 48
+    and is_increasing(members)
+    and (every at in members { at < groups.size and groups[at] == group })
+    and every at, each in groups {
+      each != group or any member in members { member == at }
     }
 }
 
@@ -122,79 +126,10 @@ spec fn is_increasing(numbers: [Size]) -> Bool {
   }
 }
 
-spec fn most_for(
-  planned: [Size],
-  aired: [Size],
-  items: [Item],
-  all: [Play],
-  tolerance: Int,
-) -> Int {
-  if not (planned.all(at => at < items.size) and aired.all(at => at < all.size)) { return 0 }
-  most_pairs(
-    planned.map(at => items[at].time),
-    aired.map(at => all[at]),
-    tolerance,
-    planned.size,
-    aired.size,
-  )
-}
-
-proof fn track_is_in_order(planned: [Size], aired: [Size], items: [Item], all: [Play], track: Int) {
-  require items.is_sorted_by(item => item.time) and all.is_sorted_by(play => play.start)
-  require are_of_track(planned, aired, items, all, track)
-  claim are_in_order(planned.map(at => items[at].time), aired.map(at => all[at]))
-}
-
-// How many plays of these tracks have an item.
-spec fn paired_in(item_of: [Size?], all: [Play], tracks: SpecSet<Size>) -> Int {
-  range_list(0, min(all.size, item_of.size))
-    .count(at => tracks.has(all[at].track) and item_of[at] is not none)
-}
-
-proof fn all_tracks(item_of: [Size?], all: [Play], tracks: SpecSet<Size>) {
-  require item_of.size == all.size and every play in all { tracks.has(play.track) }
-  claim paired_in(item_of, all, tracks) == paired(item_of)
-}
-
-proof fn one_more_track(
-  item_of: [Size?],
-  planned: [Size],
-  aired: [Size],
-  items: [Item],
-  all: [Play],
-  tolerance: Int,
-  track: Size,
-  done: SpecSet<Size>,
-) {
-  require items.is_sorted_by(item => item.time) and all.is_sorted_by(play => play.start)
-  require are_of_track(planned, aired, items, all, track)
-    and is_assignment(item_of, items, all, tolerance)
-  claim paired_in(item_of, all, done.with_key(track))
-    <= paired_in(item_of, all, done) + most_for(planned, aired, items, all, tolerance)
-
-  chosen = range_list(0, all.size).filter(at => all[at].track == track and item_of[at] is not none)
-  prove paired_in(item_of, all, done.with_key(track)) <= paired_in(item_of, all, done) + chosen.size
-  prove every j in 0..chosen.size {
-    every i in 0..j { chosen[i] < chosen[j] }
-  }
-
-  pairs = chosen.map(at => (position_in(planned, item_of[at] else 0), position_in(aired, at)))
-  prove every n, pair in pairs {
-    pair.0 < planned.size
-      and pair.1 < aired.size
-      and aired[pair.1] == chosen[n]
-      and item_of[chosen[n]] == planned[pair.0]
-  }
-
-  track_is_in_order(planned, aired, items, all, track)
-  none_has_more(
-    pairs,
-    planned.map(at => items[at].time),
-    aired.map(at => all[at]),
-    tolerance,
-    planned.size,
-    aired.size,
-  )
+// How many plays of the groups in `done` have an item.
+spec fn paired_in(item_of: [Size?], groups: [Wanted], done: SpecSet<Wanted>) -> Int {
+  range_list(0, min(groups.size, item_of.size))
+    .count(at => done.has(groups[at]) and item_of[at] is not none)
 }
 
 spec fn position_in(numbers: [Size], wanted: Int) -> Size {
@@ -206,19 +141,25 @@ spec fn position_in(numbers: [Size], wanted: Int) -> Size {
 }
 
 // A pair that was left over would make a better assignment.
-proof fn best_leaves_no_pair(item_of: [Size?], items: [Item], all: [Play], tolerance: Int) {
-  require is_assignment(item_of, items, all, tolerance)
+proof fn best_leaves_no_pair(
+  item_of: [Size?],
+  items: [Item],
+  all: [Play],
+  names: [Text],
+  tolerance: Int,
+) {
+  require is_assignment(item_of, items, all, names, tolerance)
     and all.size <= 1 << 48
     and items.size <= 1 << 48
   require every other: List<Size?> {
-    if is_assignment(other, items, all, tolerance) { paired(other) <= paired(item_of) }
+    if is_assignment(other, items, all, names, tolerance) { paired(other) <= paired(item_of) }
   }
 
-  claim leaves_no_pair(item_of, items, all, tolerance)
+  claim leaves_no_pair(item_of, items, all, names, tolerance)
 
   prove every at, play in all {
     every n, item in items {
-      if item_of[at] is none and not item_of.has(n) { not fits(item, play, tolerance) }
+      if item_of[at] is none and not item_of.has(n) { not fits(item, play, names, tolerance) }
     }
   } by {
     more = item_of.with_item_at(at, n)

@@ -2,12 +2,31 @@
 import csv
 import ./timecode
 
-// A track is meant to start at sample `time`.
-pub data Item { track: Size, time: Size }
+// One track, or any whose name has this prefix.
+pub type Wanted = track(Size) | starred(Text)
+
+// `names` has the name of each track, here and below.
+pub fn Wanted.allows(self, track: Size, names: [Text]) -> Bool {
+  match self {
+    :track(named) => named == track
+    :starred(prefix) => names[track].starts_with(prefix)
+  }
+}
+
+// Returns it as the plan has it.
+pub fn Wanted.written(self, names: [Text]) -> Text {
+  match self {
+    :track(track) => names[track]
+    :starred(prefix) => "{prefix}*"
+  }
+}
+
+// A play is meant to start at sample `time`.
+pub data Item { wanted: Wanted, time: Size }
 
 pub data BadPlan { line: Size, message: Text }
 
-// Returns the items in order of time. `names` has the name of each track in the library.
+// Returns the items in order of time.
 pub fn parse(text: Str, names: [Text]) -> List<Item> {
   proved require are_distinct(names)
   claim if succeeds { result.is_sorted_by(item => item.time) }
@@ -38,11 +57,19 @@ fn read_items(text: Str, names: [Text]) -> List<Item> {
       else fail BadPlan { line, message: "\"{written}\" isn't a time such as 25:03:00" }
 
     // Such an item could never be found, so to call it missed would be a guess.
-    track = tracks.get(name) else fail BadPlan { line, message: "\"{name}\" isn't in the library" }
-    items.push(Item { track, time })
+    wanted = wanted_by(name, tracks, names)
+      else fail BadPlan { line, message: "\"{name}\" isn't in the library" }
+    items.push(Item { wanted, time })
   }
 
   items
+}
+
+// A track's own name means just that track, even if it ends in a star.
+fn wanted_by(name: Str, tracks: Map<Text, Size>, names: [Text]) -> Wanted? {
+  if tracks.get(name) is some(track) { return :track(track) }
+  prefix = try name.strip_suffix("*")
+  if names.any(each => each.starts_with(prefix)) { :starred(prefix) } else { none }
 }
 
 fn column(reader: csv.Reader, name: Str) -> Size {
