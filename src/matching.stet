@@ -3,6 +3,7 @@
 // This is the Hungarian method. Each play has a price, and each item holds the play whose gain is
 // furthest above its price, or none if that's no profit. A play that nobody holds costs nothing.
 // While that's so, no pairing gains more in all.
+import random
 
 // What a pair is worth, besides being one. The first field matters most.
 pub data Merit { whole: Int, closeness: i128 }
@@ -47,8 +48,13 @@ pub fn best(
     prices: List.filled(count, Gain {}),
   }
 
+  // In order of time, each item would shift a long chain of those before it, if they've many
+  // choices. Scattered, most find a free play nearby.
+  var newcomers: List<Size> = List.filled_by(choices.size, item => item), rng = random.new(0)
+  rng.shuffle(edit newcomers)
+
   var moves = List<Move?>.filled(count, none)
-  for newcomer in 0..choices.size {
+  for newcomer in newcomers {
     market.add(newcomer, choices, edit moves, (item, play) => {
       Merit { whole, closeness } = merit(item, play)
       apart = i128(item + count - play)
