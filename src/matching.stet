@@ -42,6 +42,11 @@ pub fn best(
   count: Size,
   merit: fn(Size, Size) -> Merit,
 ) -> List<(Size, Size)> {
+  claim is_matching(result, choices)
+  claim every other: List<(Size, Size)> {
+    if is_matching(other, choices) { other.size <= result.size }
+  }
+
   var market = Market {
     play_of: List.filled(choices.size, none),
     item_of: List.filled(count, none),
@@ -62,12 +67,110 @@ pub fn best(
     })
   }
 
+  // A play is scarce if it takes a whole pair to get it.
+  is_scarce = market.prices.map(price => price.pairs > 0)
+  checked_pairs(market.play_of, market.item_of, is_scarce, choices)
+    else panic("the search didn't find the most pairs")
+}
+
+// Each pair is an item and one of its choices, and no two share either.
+pub spec fn is_matching(pairs: [(Size, Size)], choices: [List<Size>]) -> Bool {
+  (every pair in pairs { pair.0 < choices.size and choices[pair.0].has(pair.1) })
+    and every j in 0..pairs.size {
+      every i in 0..j { pairs[i].0 != pairs[j].0 and pairs[i].1 != pairs[j].1 }
+    }
+}
+
+// Returns the pairs, if `is_scarce` shows that there can't be more. Every scarce play has to be
+// held, and an item that could take any other play has to hold such a one.
+fn checked_pairs(
+  play_of: [Size?],
+  item_of: [Size?],
+  is_scarce: [Bool],
+  choices: [List<Size>],
+) -> List<(Size, Size)>? {
+  claim if result is some(pairs) {
+    is_matching(pairs, choices) and every other: List<(Size, Size)> {
+      if is_matching(other, choices) { other.size <= pairs.size }
+    }
+  }
+
   var pairs = List<(Size, Size)>()
-  for item, held in market.play_of {
-    if held is some(play) { pairs.push((item, play)) }
+  for item, plays in choices {
+    invariant is_matching(pairs, choices)
+    invariant every pair in pairs {
+      pair.0 < item and pair.1 < item_of.size and item_of[pair.1] == pair.0
+    }
+
+    invariant every n in 0..item {
+      n < play_of.size and if play_of[n] is some(play) { pairs.has((n, play)) }
+    }
+
+    invariant every n in 0..item { is_served(play_of[n], choices[n], is_scarce) }
+
+    if play_of[item] is some(play) {
+      if item_of[play] != item or not plays.has(play) { return none }
+      pairs.push((item, play))
+      if not is_scarce[play] { continue }
+    }
+
+    if not plays.all(play => is_scarce[play]) { return none }
+  }
+
+  for play, scarce in is_scarce {
+    invariant every n in 0..play {
+      if is_scarce[n] {
+        any pair in pairs { pair.1 == n }
+      }
+    }
+
+    if scarce
+        and not (item_of[play] is some(item) and item < choices.size and play_of[item] == play) {
+      return none
+    }
+  }
+
+  prove every other: List<(Size, Size)> {
+    if is_matching(other, choices) { other.size <= pairs.size }
+  } by {
+    none_has_more(other, pairs, play_of, is_scarce, choices)
   }
 
   pairs
+}
+
+spec fn is_served(held: Size?, plays: [Size], is_scarce: [Bool]) -> Bool {
+  (held is some(play) and is_scarce.get(play) == false)
+    or every play in plays { is_scarce.get(play) == true }
+}
+
+// Each pair of `other` uses up a different one of `pairs`: that with its play if the play is
+// scarce, and otherwise that with its item.
+proof fn none_has_more(
+  other: [(Size, Size)],
+  pairs: [(Size, Size)],
+  play_of: [Size?],
+  is_scarce: [Bool],
+  choices: [List<Size>],
+) {
+  require is_matching(other, choices) and is_matching(pairs, choices)
+  require every n in 0..choices.size {
+    n < play_of.size
+      and is_served(play_of[n], choices[n], is_scarce)
+      and if play_of[n] is some(play) { pairs.has((n, play)) }
+  }
+
+  require every n in 0..is_scarce.size {
+    if is_scarce[n] {
+      any pair in pairs { pair.1 == n }
+    }
+  }
+
+  claim other.size <= pairs.size
+
+  used =
+    other.map(pair => if is_scarce.get(pair.1) == true { pair.1 } else { play_of[pair.0] else 0 })
+  pigeonhole(used, play => play, pairs.map(pair => pair.1))
 }
 
 // Makes room for one more item, by the chain of moves that loses least. The chain ends at a play

@@ -54,3 +54,12 @@ test "no pairing gains more" (rows: Rows) {
     cells.sum(cell => cell.merit().closeness),
   ) == plain_best(rows, [])
 }
+
+test "the check passes the most pairs, and refuses fewer, a shared play and one that's no choice" {
+  choices: List<List<Size>> = [[0, 1], [0]]
+  is_scarce = [each(false, true), each(false, true)]
+  expect checked_pairs([1, 0], [1, 0], [true, true], choices) == [(0, 1), (1, 0)]
+  expect checked_pairs([0, none], [0, none], is_scarce, choices) is none
+  expect checked_pairs([0, 0], [0, none], is_scarce, choices) is none
+  expect checked_pairs([0, 1], [0, 1], is_scarce, choices) is none
+}
