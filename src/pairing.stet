@@ -29,21 +29,20 @@ pub fn best(items: [Item], all: [Play], names: [Text], tolerance: Size) -> List<
 
   claim leaves_no_pair(result, items, all, names, tolerance)
 
+  // Without a star, none of that rests on the check that `matching` makes of its own answer.
+  claim if items.all(item => item.wanted is :track(_)) { matching.best never called }
+
   var item_of = List<Size?>.filled(all.size, none)
   stars = stars_in(items)
   item_groups = items.map(item => widest(item.wanted, stars, names))
   play_groups = all.map(play => widest(:track(play.track), stars, names))
   (items_of, plays_of) = (by_group(item_groups), by_group(play_groups))
-  prove are_apart(item_groups, play_groups, items, all, names)
+  proof groups_are_apart(item_groups, play_groups, stars, items, all, names)
   spec var done = SpecSet<Wanted>()
   for group, aired in plays_of {
     invariant is_assignment(item_of, items, all, names, tolerance)
     invariant every each in play_groups { done.has(each) == not _rest.has(each) }
     invariant every at, each in play_groups { done.has(each) or item_of[at] is none }
-    invariant every at, choice in item_of {
-      if choice is some(item) { item_groups[item] == play_groups[at] }
-    }
-
     invariant every other: List<Size?> {
       if is_assignment(other, items, all, names, tolerance) {
         paired_in(other, play_groups, done) <= paired(item_of)
@@ -52,9 +51,27 @@ pub fn best(items: [Item], all: [Play], names: [Text], tolerance: Size) -> List<
 
     planned: List<Size> = items_of.get(group) else []
     prove is_group(planned, item_groups, group) and is_group(aired, play_groups, group)
+    prove are_alone(planned, aired, items, all, names)
     prove not done.has(group) by { prove play_groups[aired[0]] == group }
+    prove every at in aired { is_allowed(all[at].track, group, names) }
     pair_group(edit item_of, group, planned, aired, items, all, names, tolerance)
+    prove every other: List<Size?> {
+      if is_assignment(other, items, all, names, tolerance) {
+        paired_in(other, play_groups, done.with_key(group)) <= paired(item_of)
+      }
+    } by {
+      one_more_group(other, aired, play_groups, group, done)
+    }
+
     spec done = done.with_key(group)
+  }
+
+  prove every other: List<Size?> {
+    if is_assignment(other, items, all, names, tolerance) {
+      paired_in(other, play_groups, done) == paired(other)
+    }
+  } by {
+    all_groups(other, play_groups, done)
   }
 
   proof best_leaves_no_pair(item_of, items, all, names, tolerance)
@@ -110,8 +127,21 @@ pub spec fn paired(item_of: [Size?]) -> Int { item_of.count(choice => choice is 
 
 // Returns the prefixes of the starred items, shortest first.
 fn stars_in(items: [Item]) -> List<Text> {
+  claim every item in items {
+    if item.wanted is :starred(prefix) { result.has(prefix) }
+  }
+
+  claim result.is_sorted_by(prefix => prefix.size)
+  claim if items.all(item => item.wanted is :track(_)) { result.size == 0 }
+
   var stars = Set<Text>()
-  for item in items {
+  for at, item in items {
+    invariant every each in items[..at] {
+      if each.wanted is :starred(prefix) { stars.has(prefix) }
+    }
+
+    invariant if items.all(each => each.wanted is :track(_)) { stars.size == 0 }
+
     if item.wanted is :starred(prefix) { stars.add(prefix) }
   }
 
@@ -121,6 +151,8 @@ fn stars_in(items: [Item]) -> List<Text> {
 // Returns the widest of the plan's stars that covers `wanted`, or else just that. Items and plays
 // are grouped by this, since no item can take a play of another group.
 fn widest(wanted: Wanted, stars: [Text], names: [Text]) -> Wanted {
+  claim is_widest(result, wanted, stars, names)
+
   at = stars.find_where(star => match wanted {
     :track(track) => names[track].starts_with(star)
     :starred(prefix) => prefix.starts_with(star)
@@ -151,9 +183,41 @@ fn pair_group(
   names: [Text],
   tolerance: Size,
 ) {
+  proved require items.is_sorted_by(item => item.time) and all.is_sorted_by(play => play.start)
+  proved require are_alone(planned, aired, items, all, names)
+  proved require is_assignment(item_of, items, all, names, tolerance)
+  proved require every at in aired {
+    item_of[at] is none and is_allowed(all[at].track, group, names)
+  }
+
+  claim is_assignment(item_of, items, all, names, tolerance)
+  claim every at in 0..all.size { aired.has(at) or item_of[at] == (old item_of)[at] }
+  claim every other: List<Size?> {
+    if is_assignment(other, items, all, names, tolerance) {
+      paired(old item_of) + paired_among(other, aired) <= paired(item_of)
+    }
+  }
+
   pairs =
     best_for_group(group, planned.map(at => items[at]), aired.map(at => all[at]), names, tolerance)
-  for (item, play) in pairs { item_of[aired[play]] = planned[item] }
+  prove every other: List<Size?> {
+    if is_assignment(other, items, all, names, tolerance) {
+      paired_among(other, aired) <= pairs.size
+    }
+  } by {
+    within_group(other, pairs.size, planned, aired, items, all, names, tolerance)
+  }
+
+  for n, (item, play) in pairs {
+    invariant is_assignment(item_of, items, all, names, tolerance)
+      and paired(item_of) == paired(old item_of) + n
+    invariant every at in 0..all.size { aired.has(at) or item_of[at] == (old item_of)[at] }
+    invariant every pair in pairs[n..] {
+      item_of[aired[pair.1]] is none and not item_of.has(planned[pair.0])
+    }
+
+    item_of[aired[play]] = planned[item]
+  }
 }
 
 fn best_for_group(
@@ -163,11 +227,28 @@ fn best_for_group(
   names: [Text],
   tolerance: Size,
 ) -> List<(Size, Size)> {
+  proved require items.is_sorted_by(item => item.time) and aired.is_sorted_by(play => play.start)
+  proved require every play in aired { is_allowed(play.track, group, names) }
+  claim all_fit(result, items, aired, names, tolerance)
+  claim is_most(result.size, items, aired, names, tolerance)
+
   if items.all(item => item.wanted == group) {
-    return best_in_order(items.map(item => item.time), aired, tolerance)
+    times = items.map(item => item.time)
+    pairs = best_in_order(times, aired, tolerance)
+    prove every other: List<(Size, Size)> {
+      if all_fit(other, items, aired, names, tolerance) { other.size <= pairs.size }
+    } by {
+      none_has_more(other, times, aired, tolerance, times.size, aired.size)
+    }
+
+    return pairs
   }
 
   choices = items.map(item => plays_for(item, aired, names, tolerance))
+  prove every pairs: List<(Size, Size)> {
+    matching.is_matching(pairs, choices) == all_fit(pairs, items, aired, names, tolerance)
+  }
+
   matching.best(choices, aired.size, (item, play) => {
     score = Score {}.with_pair(items[item].time, aired[play])
     matching.Merit { whole: score.whole, closeness: score.closeness }
@@ -176,6 +257,12 @@ fn best_for_group(
 
 // Returns the positions of the plays that fit an item.
 fn plays_for(item: Item, aired: [Play], names: [Text], tolerance: Size) -> List<Size> {
+  proved require aired.is_sorted_by(play => play.start)
+  claim every at in result { at < aired.size and fits(item, aired[at], names, tolerance) }
+  claim every at, play in aired {
+    if fits(item, play, names, tolerance) { result.has(at) }
+  }
+
   low = aired.partition_point(play => play.start < item.time - tolerance)
   high = aired.partition_point(play => play.start <= item.time + tolerance)
   var found = List<Size>()

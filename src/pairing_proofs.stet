@@ -110,6 +110,115 @@ spec fn are_apart(
   }
 }
 
+spec fn begins_with(wanted: Wanted, star: Text, names: [Text]) -> Bool {
+  match wanted {
+    :track(track) => track < names.size and names[track].starts_with(star)
+    :starred(prefix) => prefix.starts_with(star)
+  }
+}
+
+spec fn is_widest(group: Wanted, wanted: Wanted, stars: [Text], names: [Text]) -> Bool {
+  if stars.find_where(star => begins_with(wanted, star, names)) is some(at) {
+    group is :starred(prefix) and prefix == stars[at]
+  } else {
+    group == wanted
+  }
+}
+
+proof fn groups_are_apart(
+  item_groups: [Wanted],
+  play_groups: [Wanted],
+  stars: [Text],
+  items: [Item],
+  all: [Play],
+  names: [Text],
+) {
+  require item_groups.size == items.size and play_groups.size == all.size
+  require stars.is_sorted_by(prefix => prefix.size)
+  require every item in items {
+    if item.wanted is :starred(prefix) { stars.has(prefix) }
+  }
+
+  require every n, item in items { is_widest(item_groups[n], item.wanted, stars, names) }
+  require every at, play in all { is_widest(play_groups[at], :track(play.track), stars, names) }
+  claim are_apart(item_groups, play_groups, items, all, names)
+
+  prove every n, item in items {
+    every at, play in all {
+      if is_allowed(play.track, item.wanted, names) { item_groups[n] == play_groups[at] }
+    }
+  } by {
+    same_group(item_groups[n], play_groups[at], item.wanted, play.track, stars, names)
+  }
+}
+
+// The shortest star that a name begins with is also the start of any other that it begins with.
+proof fn same_group(
+  one: Wanted,
+  other: Wanted,
+  wanted: Wanted,
+  track: Size,
+  stars: [Text],
+  names: [Text],
+) {
+  require stars.is_sorted_by(prefix => prefix.size)
+  require if wanted is :starred(prefix) { stars.has(prefix) }
+  require is_widest(one, wanted, stars, names) and is_widest(other, :track(track), stars, names)
+  claim if is_allowed(track, wanted, names) { one == other }
+
+  if is_allowed(track, wanted, names) and wanted is :starred(prefix) {
+    prove every star in stars {
+      if star.size <= prefix.size { prefix.starts_with(star) == names[track].starts_with(star) }
+    }
+  }
+}
+
+// These are the positions of some items and plays, in order, and neither could pair with any
+// others.
+spec fn are_alone(
+  planned: [Size],
+  aired: [Size],
+  items: [Item],
+  all: [Play],
+  names: [Text],
+) -> Bool {
+  planned.size <= 1 << 48
+    and aired.size <= 1 << 48
+    and is_increasing(planned)
+    and is_increasing(aired)
+    and (every n in planned { n < items.size })
+    and (every at in aired { at < all.size })
+    and every n, item in items {
+      every at, play in all {
+        if is_allowed(play.track, item.wanted, names) { planned.has(n) == aired.has(at) }
+      }
+    }
+}
+
+// Each pair is the position of an item and of a play that fits it, and no two share either.
+spec fn all_fit(
+  pairs: [(Size, Size)],
+  items: [Item],
+  aired: [Play],
+  names: [Text],
+  tolerance: Int,
+) -> Bool {
+  (every pair in pairs {
+    pair.0 < items.size
+      and pair.1 < aired.size
+      and fits(items[pair.0], aired[pair.1], names, tolerance)
+  })
+    and every j in 0..pairs.size {
+      every i in 0..j { pairs[i].0 != pairs[j].0 and pairs[i].1 != pairs[j].1 }
+    }
+}
+
+spec fn is_most(count: Int, items: [Item], aired: [Play], names: [Text], tolerance: Int) -> Bool {
+  every pairs: List<(Size, Size)> {
+    if all_fit(pairs, items, aired, names, tolerance) { pairs.size <= count }
+  }
+}
+
 // `members` has the positions of all that are in a group, in order.
 spec fn is_group(members: [Size], groups: [Wanted], group: Wanted) -> Bool {
   members.size <= 1 << 48
@@ -130,6 +239,61 @@ spec fn is_increasing(numbers: [Size]) -> Bool {
 spec fn paired_in(item_of: [Size?], groups: [Wanted], done: SpecSet<Wanted>) -> Int {
   range_list(0, min(groups.size, item_of.size))
     .count(at => done.has(groups[at]) and item_of[at] is not none)
+}
+
+// How many of the plays at these positions have an item.
+spec fn paired_among(item_of: [Size?], aired: [Size]) -> Int {
+  range_list(0, item_of.size).count(at => aired.has(at) and item_of[at] is not none)
+}
+
+proof fn all_groups(item_of: [Size?], groups: [Wanted], done: SpecSet<Wanted>) {
+  require item_of.size == groups.size and every group in groups { done.has(group) }
+  claim paired_in(item_of, groups, done) == paired(item_of)
+}
+
+proof fn one_more_group(
+  item_of: [Size?],
+  aired: [Size],
+  groups: [Wanted],
+  group: Wanted,
+  done: SpecSet<Wanted>,
+) {
+  require item_of.size == groups.size and is_group(aired, groups, group)
+  claim paired_in(item_of, groups, done.with_key(group))
+    <= paired_in(item_of, groups, done) + paired_among(item_of, aired)
+}
+
+// What any assignment does with a group's plays is a pairing within that group.
+proof fn within_group(
+  item_of: [Size?],
+  most: Int,
+  planned: [Size],
+  aired: [Size],
+  items: [Item],
+  all: [Play],
+  names: [Text],
+  tolerance: Int,
+) {
+  require are_alone(planned, aired, items, all, names)
+    and all.size <= 1 << 48
+    and is_assignment(item_of, items, all, names, tolerance)
+  require is_most(most, planned.map(at => items[at]), aired.map(at => all[at]), names, tolerance)
+  claim paired_among(item_of, aired) <= most
+
+  chosen = range_list(0, item_of.size).filter(at => aired.has(at) and item_of[at] is not none)
+  prove every j in 0..chosen.size {
+    every i in 0..j { chosen[i] < chosen[j] }
+  }
+
+  pairs = chosen.map(at => (position_in(planned, item_of[at] else 0), position_in(aired, at)))
+  prove every n, pair in pairs {
+    pair.0 < planned.size
+      and pair.1 < aired.size
+      and aired[pair.1] == chosen[n]
+      and item_of[chosen[n]] == planned[pair.0]
+  }
+
+  prove all_fit(pairs, planned.map(at => items[at]), aired.map(at => all[at]), names, tolerance)
 }
 
 spec fn position_in(numbers: [Size], wanted: Int) -> Size {
