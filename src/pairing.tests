@@ -1,3 +1,5 @@
+import random
+
 // They're in the order of their files, so those that begin with "a." aren't all together.
 const names: List<Text> = ["a.b", "a", "a.x", "b"]
 
@@ -114,4 +116,24 @@ test "no pairing is better" (planned: Events, aired: Events, tolerance: Time) {
 
 test "no pairing is better with stars" (planned: Slots, aired: Events, tolerance: Time) {
   expect_best(planned, aired, tolerance)
+}
+
+// Every play fits both stars, so this compares the two searches, on more than can be tried in full.
+test "a long plan that mixes stars does as well as with one" (seed: Int, tolerance: u8) {
+  var rng = random.new(seed)
+  times = List.filled_by(50 + rng.below(50), _ => rng.below(600)).sorted()
+  all = List
+    .filled_by(75, _ => play_at(rng.below(600), rng.below(3), rng.below(4) == 0))
+    .sorted_by(play => play.start)
+  mixed = times.map(time => starred(if rng.below(2) == 0 { "a" } else { "" }, time))
+  scores = [mixed, times.map(time => starred("a", time))].map(items => {
+    var score = Score {}
+    for play, choice in best(items, all, names, tolerance) {
+      if choice is some(item) { score = score.with_pair(times[item], all[play]) }
+    }
+
+    score
+  })
+
+  expect scores[0] == scores[1]
 }

@@ -4,7 +4,7 @@
 Any arguments are options for synth. Without them, it makes four hours. If they end with
 --varispeed PERCENT, the scan gets that too.
 """
-import csv, itertools, os, subprocess, sys, time
+import csv, fnmatch, itertools, os, subprocess, sys, time
 
 RATE = 8000
 VARISPEED = sys.argv[-2:] if "--varispeed" in sys.argv else []
@@ -14,15 +14,25 @@ def run(*arguments):
     return subprocess.check_output([os.environ["PROGRAM"], *arguments], text=True)
 
 
-def scan(*options):
+def scan(*options, plan="s/plan.csv"):
     began = time.monotonic()
-    log = run("scan", "s/library", "s/air.wav", "--plan", "s/plan.csv", *VARISPEED, *options)
-    print(f"{time.monotonic() - began:.1f} s to scan", *options)
+    log = run("scan", "s/library", "s/air.wav", "--plan", plan, *VARISPEED, *options)
+    print(f"{time.monotonic() - began:.1f} s to scan", plan, *options)
     return log
 
 
 def plays(rows):
     return [row for row in rows if row["track"] and row["start_sample"]]
+
+
+def samples(time):
+    hours, minutes, seconds = map(float, time.split(":"))
+    return RATE * (3600 * hours + 60 * minutes + seconds)
+
+
+def heard(rows):
+    columns = ["track", "start_sample", "end_sample", "cut", "votes", "speed"]
+    return [[row.get(column) for column in columns] for row in rows if row["start_sample"]]
 
 
 def missed(rows):
@@ -42,8 +52,7 @@ assert missed(found) == missed(truth), "the wrong items were missed"
 # If an extra play is nearer to an item's time than the play that was planned, the item is the extra's.
 for (got, real), (_, later) in itertools.combinations(zip(plays(found), plays(truth)), 2):
     if (got["status"], real["status"], later["status"]) == ("ok", "extra", "ok") and real["track"] == later["track"]:
-        hours, minutes, seconds = map(float, got["planned"].split(":"))
-        due = RATE * (3600 * hours + 60 * minutes + seconds)
+        due = samples(got["planned"])
         if abs(int(real["start_sample"]) - due) < abs(int(later["start_sample"]) - due) <= 300 * RATE:
             real["status"], later["status"] = "ok", "extra"
 
@@ -65,6 +74,24 @@ assert len(plays(found)) == len(plays(truth)) > 0, "the number of plays is wrong
 close = sum(error <= RATE // 1000 for error in errors)
 print(f"{len(errors)} plays: {errors.count(0)} exact, {close} within 1 ms, at worst {max(errors)} samples")
 assert close >= 0.99 * len(errors)
+
+# Stars change nothing that was heard, and are only filled by what they allow. First every jingle has one,
+# and then stars of each width are mixed with names.
+plan = list(csv.reader(open("s/plan.csv")))[1:]
+for starred in [
+    [(due, "jingle-*" if name.startswith("jingle-") else name) for due, name in plan],
+    [(due, [name, "*", name[:-1] + "*", name[0] + "*", name][n % 5]) for n, (due, name) in enumerate(plan)],
+]:
+    with open("stars.csv", "w") as file:
+        csv.writer(file).writerows([("time", "track"), *starred])
+    rows = list(csv.DictReader(scan(plan="stars.csv").splitlines()))
+    assert heard(rows) == heard(found), "the plan changed what was heard"
+    assert len(missed(rows)) <= len(missed(found)), "a looser plan missed more"
+    assert sorted(row["planned"] for row in rows if row["planned"]) == sorted(due for due, _ in starred)
+    for row in plays(rows):
+        if row["planned"]:
+            assert any(due == row["planned"] and fnmatch.fnmatchcase(row["track"], name) for due, name in starred), row
+            assert abs(int(row["start_sample"]) - samples(row["planned"])) <= 300 * RATE, row
 
 # The same seed makes the same audio at any thread count.
 for threads in "1", "4":
