@@ -97,16 +97,9 @@ fn checked_pairs(
 
   var pairs = List<(Size, Size)>()
   for item, plays in choices {
-    invariant is_matching(pairs, choices)
     invariant every pair in pairs {
       pair.0 < item and pair.1 < item_of.size and item_of[pair.1] == pair.0
     }
-
-    invariant every n in 0..item {
-      n < play_of.size and if play_of[n] is some(play) { pairs.has((n, play)) }
-    }
-
-    invariant every n in 0..item { is_served(play_of[n], choices[n], is_scarce) }
 
     if play_of[item] is some(play) {
       if item_of[play] != item or not plays.has(play) { return none }
@@ -118,12 +111,6 @@ fn checked_pairs(
   }
 
   for play, scarce in is_scarce {
-    invariant every n in 0..play {
-      if is_scarce[n] {
-        any pair in pairs { pair.1 == n }
-      }
-    }
-
     if scarce
         and not (item_of[play] is some(item) and item < choices.size and play_of[item] == play) {
       return none

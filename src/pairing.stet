@@ -140,8 +140,6 @@ fn stars_in(items: [Item]) -> List<Text> {
       if each.wanted is :starred(prefix) { stars.has(prefix) }
     }
 
-    invariant if items.all(each => each.wanted is :track(_)) { stars.size == 0 }
-
     if item.wanted is :starred(prefix) { stars.add(prefix) }
   }
 

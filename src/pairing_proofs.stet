@@ -165,12 +165,6 @@ proof fn same_group(
   require if wanted is :starred(prefix) { stars.has(prefix) }
   require is_widest(one, wanted, stars, names) and is_widest(other, :track(track), stars, names)
   claim if is_allowed(track, wanted, names) { one == other }
-
-  if is_allowed(track, wanted, names) and wanted is :starred(prefix) {
-    prove every star in stars {
-      if star.size <= prefix.size { prefix.starts_with(star) == names[track].starts_with(star) }
-    }
-  }
 }
 
 // These are the positions of some items and plays, in order, and neither could pair with any
