@@ -50,6 +50,13 @@ test "a starred item that's nearer to the only play gets it" {
   expect best(items, [play_at(10)], names, 5) == [1]
 }
 
+test "of two items that are as near to one play, the earlier or the first gets it" {
+  (first, second) = (each("a", "a."), each("a", "a."))
+  apart = each(0, 2)
+  expect best([starred(first, 10 - apart), starred(second, 10 + apart)], [play_at(10)], names, 5)
+    == [0]
+}
+
 test "a station that runs late keeps its order, whatever the items want" {
   items = [starred("", 0), Item { wanted: :track(0), time: 1 }, starred("a", 2), starred("", 3)]
   expect best(items, [play_at(10), play_at(11), play_at(12), play_at(13)], names, 20)
