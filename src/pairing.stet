@@ -218,6 +218,8 @@ fn pair_group(
   }
 }
 
+// If the items all want the same, each could take any play that's near. Otherwise a star competes
+// with a name or a narrower star, which takes a slower search.
 fn best_for_group(
   group: Wanted,
   items: [Item],
