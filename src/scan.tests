@@ -733,3 +733,54 @@ test "a copy that would be just beyond the range doesn't take a song's play" {
   made.add(1, sped(song, each(-22_000, -24_000)))
   expect_whole(scanned([sped(song, 20_000), song], made.air, up_to("4")), made.real, ten_ms)
 }
+
+// Returns a tune in a track's key and tempo, which has two seconds of the track and now and again
+// another of its notes.
+fn stranger_like(edit rng: random.Rng, tune: Int, track: [i16]) -> List<i16> {
+  var out = jingle(tune, 3 * track.size)[2 * track.size..].list()
+  for at in 0..track.size - second by second {
+    from = at + rng.below(3 * second / 4)
+    out[from..from + second / 4].copy_from(track[from..from + second / 4])
+  }
+
+  at = rng.below(track.size - 2 * second)
+  out[at..at + 2 * second].copy_from(track[at..at + 2 * second])
+  out
+}
+
+test "a song with some of a track's notes isn't logged for long, at any speed" (seed: Int) {
+  set_time_limit(120s)
+  var rng = random.new(seed)
+  tune = rng.between(1, 2)
+  track = jingle(tune, rng.between(20 * second, 24 * second))
+  (air, is_sped) = (stranger_like(edit rng, tune, track), rng.chance(0.25))
+  found = if is_sped {
+    scanned([track], sped(air, rng.between(-20_000, 20_000)), Settings {
+      ..usual,
+      range: Range.read("2"),
+    })
+  } else {
+    scanned([track], air)
+  }
+
+  expect found.all(play => play.end - play.start <= 12 * second)
+}
+
+// Adds noise of up to this many times the sound's usual level, in percent.
+fn noisy(edit rng: random.Rng, samples: [i16], percent: Int) -> List<i16> {
+  most = (samples.sum(each => Int(each) * each) / samples.size).isqrt() * percent / 100
+  samples.map(each => each + i16(rng.between(-most, most)))
+}
+
+test "a real play that has few votes is still found under noise, a filter or a voice" (seed: Int) {
+  var rng = random.new(seed)
+  track = any_tune(edit rng, 5, 8)
+  air = match rng.below(4) {
+    0 => noisy(edit rng, track, 150)
+    1 => muffled(track, 85)
+    2 => reverberant(track)
+    else => talked_over(track, rng.below(2) * (track.size - 2 * second), 2 * second)
+  }
+
+  expect scanned([track], talk(rng.below(second)) + air).map(play => play.track) == [0]
+}
