@@ -10,6 +10,7 @@ import ./chunks { Chunk }
 import ./index { Index, Print }
 import ./leads
 import ./loops
+import ./notes
 import ./overlaps
 import ./peaks
 import ./plan
@@ -227,9 +228,9 @@ fn plays_among(
     .sorted_by(play => play.start)
   rivals = measure_all(chosen.filter(run => run.is_runner_up), library, air, patience)
   all = found + alike.overlooked(rivals, found, air, play => library.as_aired(play))
-  real = plays.in_order(
+  kept =
     alike.without_copies(all.sorted_by(play => play.start), air, play => library.as_aired(play))
-  )
+  real = plays.in_order(without_strangers(kept, library, air, patience))
 
   // Moving a cut or a loop's plays can change their order.
   trimmed = plays.in_order(overlaps.with_cuts_placed(real, air, play => library.as_aired(play)))
@@ -267,6 +268,19 @@ fn is_beside_its_own(run: Chosen, winners: [Chosen]) -> Bool {
       and each.first < run.last
       and run.first < each.last
   })
+}
+
+// Drops the plays that are just other songs with some of their tracks' notes.
+fn without_strangers(all: [Play], library: Library, air: Audio, patience: Int) -> List<Play> {
+  claim if succeeds {
+    every play in result { all.has(play) }
+  }
+
+  is_real = cores.map(all, play => {
+    not notes.is_in_doubt(play) or notes.are_there(play, air, library.as_aired(play), patience)
+  })
+
+  List.filled_by(all.size, at => at).filter(at => is_real[at]).map(at => all[at])
 }
 
 fn with_loops_laid(
