@@ -2,6 +2,7 @@ import random
 import system { FakeDisk }
 import ./helpers { default_gap, jingle, second, sped }
 import ./sounds
+import ./station { Station }
 
 with Fs, Disk, FileInfo, FileControl = FakeDisk.new()
 
@@ -783,4 +784,21 @@ test "a real play that has few votes is still found under noise, a filter or a v
   }
 
   expect scanned([track], talk(rng.below(second)) + air).map(play => play.track) == [0]
+}
+
+// Returns a track of the library that `synth --songs 40 --jingles 20 --seed 5` makes.
+fn made_up(name: Str) -> List<i16> {
+  library = Station(5, 40, 20, 0).library
+  (library.first_where(track => track.name == name) else panic("there's no such track")).samples()
+}
+
+test "a song that's under a voice for 35 seconds is one whole play" {
+  song = made_up("song-034")
+  var aired = copy song
+  for at, sample in Station(1, 40, 10, 50 * second).render_block(0)[..35 * second] {
+    aired[848_000 + at] = i16(3 * Int(song[848_000 + at]) / 10) + sample
+  }
+
+  found = scanned([song], silence(4000) + aired + silence(second), patient)
+  expect_whole(found, [(0, 4000, 1_965_410)])
 }
