@@ -802,3 +802,44 @@ test "a song that's under a voice for 35 seconds is one whole play" {
   found = scanned([song], silence(4000) + aired + silence(second), patient)
   expect_whole(found, [(0, 4000, 1_965_410)])
 }
+
+const bar = second
+
+// Returns a song whose backing is the same in each bar. It has an opening, then one verse four
+// times, and it fades out. So its parts match each other in many ways.
+fn repetitive_song(edit rng: random.Rng) -> List<i16> {
+  (opening, verse) = (rng.between(5, 7) * bar, rng.between(8, 9) * bar)
+  (backing, tune) = (jingle(2, bar), jingle(1, opening + verse))
+  melody = tune[..opening].list() + tune[opening..].list().repeat(4)
+  List.filled_by(melody.size, at => {
+    left = min(melody.size - at, 2 * second)
+    i16((Int(melody[at]) + backing[at % bar] / 2) * left / (2 * second))
+  })
+}
+
+const quarter_second = second / 4
+
+// Expects the plays to have all the air from one sample up to another, give or take their edges.
+fn expect_covered(found: [Play], start: Int, end: Int) {
+  var covered = start
+  for play in found {
+    if play.start <= covered + quarter_second { covered = max(covered, play.end) }
+  }
+
+  expect covered >= end - quarter_second
+}
+
+test "a long talk-over loses none of the song that aired clean" (seed: Int) {
+  set_time_limit(120s)
+  var rng = random.new(seed)
+  (song, before) = (repetitive_song(edit rng), talk(rng.below(2 * second)))
+  size = rng.between(8 * second, 14 * second)
+  at = rng.between(5 * second, song.size - size - 6 * second)
+  var aired = talked_over(song, at, size)
+  if rng.chance(0.5) { aired[at..at + size].copy_from(talk(size)) }
+
+  found = scanned([song], before + aired + talk(second))
+  expect_covered(found, before.size, before.size + at)
+  expect_covered(found, before.size + at + size, before.size + song.size)
+  expect found.map(play => play.is_shortened()) is [false] | [true, true]
+}
