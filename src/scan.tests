@@ -843,3 +843,25 @@ test "a long talk-over loses none of the song that aired clean" (seed: Int) {
   expect_covered(found, before.size + at + size, before.size + song.size)
   expect found.map(play => play.is_shortened()) is [false] | [true, true]
 }
+
+// Expects just these plays, all shortened, with each edge right to within a quarter second.
+fn expect_parts(found: [Play], real: [(Int, Int, Int)]) {
+  expect found.size == real.size
+  for at, (track, start, end) in real {
+    play = found[at]
+    expect play.track == track and play.is_shortened()
+    expect (play.start - start).abs() <= quarter_second and (play.end - end).abs() <= quarter_second
+  }
+}
+
+test "a song that's trimmed by five seconds on the beat keeps its airtime" {
+  song = made_up("song-027")
+  found = scanned([copy song], song[..904_000].list() + song[944_000..].list(), patient)
+  expect_parts(found, [(0, 0, 904_000), (0, 904_000, 1_714_557)])
+}
+
+test "one that's trimmed by a second doesn't pass as whole" {
+  song = made_up("song-027")
+  air = silence(72_000) + song[..592_000].list() + song[600_000..].list() + silence(40_000)
+  expect_parts(scanned([song], air, patient), [(0, 72_000, 664_000), (0, 664_000, 1_818_557)])
+}
