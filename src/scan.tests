@@ -865,3 +865,25 @@ test "one that's trimmed by a second doesn't pass as whole" {
   air = silence(72_000) + song[..592_000].list() + song[600_000..].list() + silence(40_000)
   expect_parts(scanned([song], air, patient), [(0, 72_000, 664_000), (0, 664_000, 1_818_557)])
 }
+
+test "a song that skips is a shortened play for each part, on the beat or off it" (seed: Int) {
+  set_time_limit(120s)
+  var rng = random.new(seed), made = Recording { air: talk(rng.below(2 * second)), real: [] }
+  song = repetitive_song(edit rng)
+
+  // No skip is as long as a verse, so none lands in step with a repeat.
+  var from = 0
+  for _ in 0..rng.between(1, 2) {
+    to = from + rng.between(6 * second, 9 * second)
+    made.add(0, song[from..to])
+    size = if rng.chance(0.8) { rng.between(1, 3) * bar } else { rng.between(bar / 4, 3 * bar) }
+    from = to + if rng.chance(0.8) { size } else { -size }
+  }
+
+  made.add(0, song[from..])
+  found = scanned([song], made.air + talk(second), patient)
+  expect_parts(found, made.real)
+  if rng.chance(0.2) {
+    expect scanned([song], made.air + talk(second), Settings { ..patient, chunk: 1 }) == found
+  }
+}
