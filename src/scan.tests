@@ -887,3 +887,11 @@ test "a song that skips is a shortened play for each part, on the beat or off it
     expect scanned([song], made.air + talk(second), Settings { ..patient, chunk: 1 }) == found
   }
 }
+
+test "three plays are three if the station skips six seconds of hiss at the file's end" {
+  sound = made_up("jingle-019")
+  hiss = List.filled_by(6 * second, n => i16(n * 7919 % 81 - 40))
+  found = scanned([sound + hiss], sound.repeat(3) + silence(10 * second), patient)
+  expect found.map(play => play.start) == [0, 42_244, 84_488]
+  expect found[..2].map(play => play.end) == [42_244, 84_488]
+}
