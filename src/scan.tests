@@ -895,3 +895,22 @@ test "three plays are three if the station skips six seconds of hiss at the file
   expect found.map(play => play.start) == [0, 42_244, 84_488]
   expect found[..2].map(play => play.end) == [42_244, 84_488]
 }
+
+test "back-to-back plays stay separate, whatever faint sound the station skips" (seed: Int) {
+  var rng = random.new(seed), made = Recording { air: talk(rng.below(2 * second)), real: [] }
+  (sound, loudest) = (any_tune(edit rng, 4, 6), rng.between(33, 50))
+  edges = [[0, 1], [1, 0], [1, 1]][rng.below(3)].map(times => {
+    List.filled_by(
+      times * rng.between(2 * second, 8 * second),
+      _ => i16(rng.between(-loudest, loudest)),
+    )
+  })
+
+  for _ in 0..rng.between(2, 3) { made.add(0, sound) }
+  found = scanned([edges[0] + sound + edges[1]], made.air + talk(second), patient)
+  expect found.size == made.real.size
+  for at in 1..found.size {
+    expect found[at - 1].end <= found[at].start
+    expect (found[at].start - made.real[at].1).abs() <= quarter_second
+  }
+}
