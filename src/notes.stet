@@ -84,10 +84,12 @@ fn heard(play: Play, air: Audio, track: Audio) -> List<Note> {
 }
 
 // A filter or an echo gives each pitch its own gain. So a note is compared with the louder of those
-// that are within a tenth of its pitch.
+// that are within a tenth of its pitch. An echo's notches are narrower than that, so a pitch that's
+// played often is held to no more than its own loudest.
 fn usual_gain(bin: Int, all: [Level]) -> F64 {
   near = all.filter(each => 10 * (each.bin - bin).abs() <= bin).sorted_by(each => each.gain)
-  near[5 * near.size / 6].gain
+  (usual, same) = (near[5 * near.size / 6].gain, near.filter(each => each.bin == bin))
+  if same.size >= 4 { min(usual, same[same.size - 1].gain) } else { usual }
 }
 
 const frame_size = 2 * hop

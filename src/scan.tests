@@ -195,6 +195,7 @@ test "at either edge, a talk-over is told from a cut, however the air is filtere
 }
 
 test "so it is if the waveform is lost just before the track's end" { check_filtered_edge(7) }
+test "so it is if an echo all but cancels some pitches" { check_filtered_edge(1_474_621_084) }
 
 fn check_filtered_edge(seed: Int) {
   var rng = random.new(seed)
