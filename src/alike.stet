@@ -129,7 +129,7 @@ fn are_side_by_side(a: Play, b: Play) -> Bool {
 }
 
 // Says whether other plays, in order of their starts, leave no long part of this one uncovered.
-fn is_within(play: Play, others: [Play]) -> Bool {
+pub fn is_within(play: Play, others: [Play]) -> Bool {
   var reach = play.start, covered = 0
   for other in others {
     if other.start - vote_slack > reach { break }

@@ -381,7 +381,7 @@ fn add(
   on_air.push(next)
 }
 
-fn combined(a: Play, b: Play) -> Play {
+pub fn combined(a: Play, b: Play) -> Play {
   (earlier, later) = if a.start <= b.start { (a, b) } else { (b, a) }
   if is_same_play(a, b) {
     Play { ..earlier, end: max(a.end, b.end), votes: a.votes + b.votes }
@@ -399,6 +399,6 @@ pub fn is_same_play(a: Play, b: Play) -> Bool {
   a.track == b.track and (a.origin - b.origin).abs() <= hop and shared(a, b) >= 0
 }
 
-fn mostly_coincide(a: Play, b: Play) -> Bool {
+pub fn mostly_coincide(a: Play, b: Play) -> Bool {
   a.track == b.track and 2 * shared(a, b) > min(a.end - a.start, b.end - b.start)
 }

@@ -12,6 +12,7 @@ import ./leads
 import ./loops
 import ./notes
 import ./overlaps
+import ./parts
 import ./peaks
 import ./plan
 import ./plays { Chosen, Play }
@@ -230,7 +231,8 @@ fn plays_among(
   all = found + alike.overlooked(rivals, found, air, play => library.as_aired(play))
   kept =
     alike.without_copies(all.sorted_by(play => play.start), air, play => library.as_aired(play))
-  real = plays.in_order(without_strangers(kept, library, air, patience))
+  settled = with_parts_settled(kept, turns, library, air)
+  real = plays.in_order(without_strangers(settled, library, air, patience))
 
   // Moving a cut or a loop's plays can change their order.
   trimmed = plays.in_order(overlaps.with_cuts_placed(real, air, play => library.as_aired(play)))
@@ -268,6 +270,33 @@ fn is_beside_its_own(run: Chosen, winners: [Chosen]) -> Bool {
       and each.first < run.last
       and run.first < each.last
   })
+}
+
+// Settles which play has the air where those of one track overlap. The plays have to be in order of
+// their starts. A loop's fit alike, and are left to the rule for loops.
+fn with_parts_settled(
+  all: [Play],
+  turns: Map<Size, Size>,
+  library: Library,
+  air: Audio,
+) -> List<Play> {
+  proved require every play in all { play.end <= air.size and play.votes >= 12 }
+  claim if succeeds {
+    every play in result { play.end <= air.size and play.votes >= 12 }
+  }
+
+  accounts = all.filter(play => not turns.has(play.track))
+  longest = all.map(play => play.end - play.start).max() else 0
+  by_group = cores.map(parts.groups(accounts), group => {
+    span = Play { ..group[0], end: group.map(each => each.end).max() else 0 }
+    (from, to) = alike.beside(span, all, longest)
+    others = all[from..to].filter(play => play.track != span.track)
+    parts.settled(group, others, air, play => library.as_aired(play))
+  })
+
+  var out = all.filter(play => turns.has(play.track))
+  for each in by_group { out.extend(each) }
+  out
 }
 
 // Drops the plays that are just other songs with some of their tracks' notes.
