@@ -172,7 +172,10 @@ fn hand_over<E>(
     if total > best { (cut, best) = (from + at + 1, total) }
   }
 
-  if may_fade(earlier, later) { none } else { cut }
+  is_fade = may_fade(earlier, later)
+    and not is_faint(earlier, going, later, coming, cut, last)
+    and not is_faint(later, coming, earlier, going, first, cut)
+  if is_fade { none } else { cut }
 }
 
 // Returns the energy that a play leaves unexplained in each sample from one up to another, once
@@ -194,4 +197,12 @@ fn may_fade(earlier: Play, later: Play) -> Bool {
     and ((later.start - later.origin <= vote_slack and shared <= longest_fade)
       or (earlier.start == earlier.origin and shared <= sample_rate))
     and not plays.mostly_coincide(earlier, later)
+}
+
+// Says whether a play would be 20 dB below another for a second or more, from one sample up to
+// another. That's hiss at its file's edge, which the station skipped, and no fade.
+fn is_faint(play: Play, track: Audio, other: Play, theirs: Audio, from: Int, to: Int) -> Bool {
+  to - from >= sample_rate
+    and 100 * waveform.energy(track.read(from - play.origin, to - play.origin))
+      < waveform.energy(theirs.read(from - other.origin, to - other.origin))
 }

@@ -76,7 +76,7 @@ simd fn energies(samples: [i16], size: Size) -> List<F64> {
 }
 
 fn square(sample: i16) -> Int { Int(sample) * Int(sample) }
-fn energy(samples: [i16]) -> Int { exact_dot(samples, samples) }
+pub fn energy(samples: [i16]) -> Int { exact_dot(samples, samples) }
 
 simd fn exact_dot(a: [i16], b: [i16]) -> Int {
   require a.size == b.size
