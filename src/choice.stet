@@ -133,8 +133,29 @@ pub fn plays(take all: List<Run>, tracks: [Track], max_gap: Int) -> List<Run> {
   claim if (old all).any(run => is_quorate(run, tracks)) { result.size > 0 }
 
   all.retain(run => has_quorum(run, tracks))
-  strongest_first(without_echoes(cut_at_restarts(all, tracks), tracks), tracks, max_gap)
-    .sorted_by(run => (run.candidate(), run.first()))
+  var left = cut_at_restarts(all, tracks), chosen = List<Run>()
+
+  // A run that's dropped as an echo of a longer one is still needed if that one isn't chosen there.
+  while not left.is_empty() {
+    found = strongest_first(without_echoes(left, tracks), tracks, max_gap)
+    left = outside(left, found, tracks, max_gap)
+    chosen.append(found)
+  }
+
+  chosen.sorted_by(run => (run.candidate(), run.first()))
+}
+
+// Returns the parts of some runs that have a quorum in windows that no play spans.
+fn outside(all: [Run], chosen: [Run], tracks: [Track], max_gap: Int) -> List<Run> {
+  claim every run in result { is_quorate(run, tracks) and is_from(run, all) }
+
+  var spanned = Set<Int>()
+  for run in chosen {
+    for window in run.first() / window_frames..=run.last() / window_frames { spanned.add(window) }
+  }
+
+  free = all.flat_map(run => run.sightings.filter(each => not spanned.has(each.window)))
+  runs.of(free, max_gap).filter(run => has_quorum(run, tracks))
 }
 
 // Returns the runs that lost their moments to a play, but had votes enough to be the same music.

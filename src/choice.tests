@@ -76,3 +76,13 @@ test "so it does at any luck that the same audio can have" {
   part = Seen { track: 1, origin: -3, from: 0, to: 10, votes: each(50..200) }
   expect chosen([play, part]) == [(0, 0, 0, 10)]
 }
+
+test "a part isn't lost as the echo of a run that's no play there" {
+  first = Seen { origin: 0, from: 0, to: 3, votes: 40 }
+  second = Seen { origin: -1, from: 4, to: 9, votes: 200 }
+
+  // This has a quorum only where the second part aired.
+  faint = Seen { origin: -2, from: 0, to: 4, votes: 10 }
+  strong = Seen { ..faint, from: 4, to: 8, votes: 60 }
+  expect chosen([first, second, faint, strong]) == [(0, -1, 4, 9), (0, 0, 0, 3)]
+}

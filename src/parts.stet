@@ -54,8 +54,7 @@ pub fn settled<E>(
 
   // Where no waveform fits, the votes stand.
   unheard = all.filter(each => {
-    not path.any(step => all[step.account] == each)
-      and not alike.is_within(each, out)
+    not path.any(step => all[step.account] == each) and not alike.is_within(each, out)
   })
 
   out + unheard
