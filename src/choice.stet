@@ -179,6 +179,80 @@ pub fn runners_up(all: [Run], chosen: [Run], tracks: [Track]) -> List<Run> {
   without_echoes(close, tracks)
 }
 
+// Only a winner is a play on its votes alone. The others have to fit the air better.
+pub type Role =
+  | winner
+  | runner_up
+  | other_part  // It's heard clearly where its track's winners aren't, as on one side of a skip.
+  | repeat      // It's heard wherever a part of its track is, so it may be what really aired.
+
+pub data Spare { run: Run, role: Role }
+
+// Returns the runs that lost to a play of their own track, but may have aired all the same. A
+// winner uses up all the frames that it spans, even if only like bars voted for it there. `chosen`
+// has to go by track and then by origin.
+pub fn spares(all: [Run], chosen: [Run], tracks: [Track]) -> List<Spare> {
+  claim every each in result { is_quorate(each.run, tracks) }
+
+  var strongest = List.filled_by(all.size, at => at).filter(at => has_quorum(all[at], tracks))
+  strongest.sort_by_int(at => -all[at].votes())
+
+  var known = chosen.list(), out = List<Spare>()
+  for role in [Role.other_part, :repeat] {
+    for at in strongest {
+      (run, (low, high)) = (all[at], of_its_track(all[at], known, tracks))
+      is_wanted = if role is :other_part {
+        is_other_part(run, known[low..high], tracks)
+      } else {
+        is_repeat(run, known[low..high], tracks)
+      }
+
+      if is_wanted {
+        known.insert(known.partition_point(each => each.candidate() < run.candidate()), copy run)
+        out.push(Spare { run: copy run, role })
+      }
+    }
+  }
+
+  out
+}
+
+fn is_other_part(run: Run, own: [Run], tracks: [Track]) -> Bool {
+  own.any(each => overlap(each, run))
+    and has_quorum_where(
+      run,
+      tracks,
+      (window, votes) => own.all(each => outvotes(votes, window, each)),
+    )
+}
+
+fn is_repeat(run: Run, own: [Run], tracks: [Track]) -> Bool {
+  own.any(each => {
+    not is_whole(each, tracks)
+      and not has_quorum_where(each, tracks, (window, votes) => outvotes(votes, window, run))
+  })
+    and not own.any(each => {
+      (each.candidate().origin - run.candidate().origin).abs() <= 1
+        and Outline.of(each).mostly_overlaps(Outline.of(run))
+    })
+}
+
+fn overlap(a: Run, b: Run) -> Bool { a.first() < b.last() and b.first() < a.last() }
+
+// Says whether a run has a quorum just after some window, whose votes there pass a test.
+fn has_quorum_where(run: Run, tracks: [Track], passes: fn(Int, Int) -> Bool) -> Bool {
+  needed = tracks[run.candidate().track].quorum()
+  run.sightings.any(each => {
+    votes = votes_after(each.window - 1, run)
+    votes >= needed and passes(each.window - 1, votes)
+  })
+}
+
+// Says whether some votes just after a window are beyond any luck that a run could have there.
+fn outvotes(votes: Int, window: Int, run: Run) -> Bool {
+  votes >= (luck + 1) * votes_after(window, run)
+}
+
 pub spec fn is_from(run: Run, sources: [Run]) -> Bool {
   every each in run.sightings { runs.is_in_any(each, sources) }
 }
@@ -282,7 +356,7 @@ fn Opening.drowns_out(self, run: Run) -> Bool {
     and @votes >= (luck + 1) * votes_after(@window, run)
 }
 
-fn votes_after(window: Size, run: Run) -> Int {
+fn votes_after(window: Int, run: Run) -> Int {
   rest = run.sightings[run.sightings.partition_point(each => each.window <= window)..]
   rest.first_items(opening_windows)
     .sum(each => if each.window <= window + opening_windows { each.votes } else { 0 })
@@ -302,16 +376,21 @@ fn without_echoes(all: [Run], tracks: [Track]) -> List<Run> {
     invariant kept.size > 0
       or every done in outlines[..at] { outlines.any(other => other.heard > done.heard) }
 
-    // Runs of a track can only overlap if their origins are less than its length apart.
-    Candidate { track, origin } = run.candidate()
-    (from, to) = (origin - tracks[track].frames, origin + tracks[track].frames)
-    low = all.partition_point(other => other.candidate() < Candidate { track, origin: from })
-    high = all.partition_point(other => other.candidate() <= Candidate { track, origin: to })
+    (low, high) = of_its_track(run, all, tracks)
     if not outlines[low..high].any(other => outlines[at].is_echo_of(other)) { kept.push(run) }
   }
 
   proof one_is_longest(outlines)
   kept
+}
+
+// Returns which of some runs, by track and then by origin, are of this one's track and may overlap
+// it. Their origins are less than the track's length apart.
+fn of_its_track(run: Run, all: [Run], tracks: [Track]) -> (Size, Size) {
+  Candidate { track, origin } = run.candidate()
+  (from, to) = (origin - tracks[track].frames, origin + tracks[track].frames)
+  low = all.partition_point(other => other.candidate() < Candidate { track, origin: from })
+  (low, all.partition_point(other => other.candidate() <= Candidate { track, origin: to }))
 }
 
 proof fn one_is_longest(outlines: [Outline]) {

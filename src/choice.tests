@@ -6,14 +6,18 @@ const max_gap = 5 * window_frames
 // ten windows long.
 data Seen { track: Size = 0, origin: Int, from: Size, to: Size, votes: Size, frames: u64 = beats }
 
-// Returns each play's track, and its origin, first window and end in windows.
-fn chosen(all: [Seen], pairs: Size = 1000) -> List<(Int, Int, Int, Int)> {
+fn runs_of(all: [Seen]) -> List<Run> {
   sightings = all.flat_map(seen => List.filled_by(seen.to - seen.from, i => {
     candidate = Candidate { track: seen.track, origin: seen.origin * window_frames }
     Sighting { candidate, window: seen.from + i, frames: seen.frames, votes: seen.votes }
   }))
 
-  plays(runs.of(sightings, max_gap), [Track { frames: 640, pairs }; 2], max_gap).map(run => {
+  runs.of(sightings, max_gap)
+}
+
+// Returns each play's track, and its origin, first window and end in windows.
+fn chosen(all: [Seen], pairs: Size = 1000) -> List<(Int, Int, Int, Int)> {
+  plays(runs_of(all), [Track { frames: 640, pairs }; 2], max_gap).map(run => {
     (run.candidate().track, run.candidate().origin / 64, run.first() / 64, run.last() / 64 + 1)
   })
 }
@@ -85,4 +89,27 @@ test "a part isn't lost as the echo of a run that's no play there" {
   faint = Seen { origin: -2, from: 0, to: 4, votes: 10 }
   strong = Seen { ..faint, from: 4, to: 8, votes: 60 }
   expect chosen([first, second, faint, strong]) == [(0, -1, 4, 9), (0, 0, 0, 3)]
+}
+
+// Returns each spare's role, and its origin in windows.
+fn spared(seen: [Seen]) -> List<(Role, Int)> {
+  (all, tracks) = (runs_of(seen), [Track { frames: 640, pairs: 1000 }; 2])
+  spares(all, plays(all, tracks, max_gap), tracks)
+    .map(each => (each.role, each.run.candidate().origin / 64))
+}
+
+test "a part that's heard where its track's winner is faint is a spare" {
+  (faint, strong) = (Seen { ..play, to: 3, votes: 10 }, Seen { ..play, from: 3 })
+  expect spared([faint, strong, Seen { origin: -1, from: 0, to: 3, votes: 40 }])
+    == [(:other_part, -1)]
+}
+
+test "so is a repeat that's heard wherever a part is, but no shorter one" {
+  part = Seen { ..play, from: 4, to: 8 }
+  repeat = Seen { origin: 2, from: 4, to: 8, votes: 60 }
+  expect spared([part, repeat, Seen { ..repeat, origin: 3, to: 6 }]) == [(:repeat, 2)]
+}
+
+test "a whole play's echoes aren't, whatever their luck" {
+  expect spared([play, Seen { origin: 1, from: 1, to: 10, votes: each(50, 200) }]).is_empty()
 }

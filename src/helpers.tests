@@ -29,12 +29,14 @@ pub fn pack(pitches: u16, gap: Size, frame_in_window: Size) -> u32 {
   u32((Int(pitches) << 15) + (gap << 6) + frame_in_window)
 }
 
-// Returns the plays and the runners-up of a whole recording's runs, in the stitcher's order.
+// Returns the plays, runners-up and spares of a whole recording's runs, in the stitcher's order.
 pub fn chosen_at_once(all: [Run], tracks: [choice.Track], max_gap: Size) -> List<Chosen> {
   winners = choice.plays(all.list(), tracks, max_gap)
   rivals = choice.runners_up(all, winners, tracks)
-  both = winners.map(Chosen.of) + rivals.map(run => Chosen { ..Chosen.of(run), is_runner_up: true })
-  both.sorted_by(run => (run.clearest.candidate, run.first))
+  chosen = winners.map(run => Chosen.of(run, :winner))
+    + rivals.map(run => Chosen.of(run, :runner_up))
+    + choice.spares(all, winners, tracks).map(each => Chosen.of(each.run, each.role))
+  chosen.sorted_by(run => (run.clearest.candidate, run.first))
 }
 
 // Plays a track so many parts in a million fast, by straight lines between its samples. That dulls

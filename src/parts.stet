@@ -7,21 +7,24 @@ import ./plays { Play, vote_slack }
 import ./wav { Audio, sample_rate }
 import ./waveform
 
+// A play as it was measured. A spare lost on votes, and only counts where it fits the air better.
+pub data Account { play: Play, is_spare: Bool }
+
 // An edge may be off by this much, so plays that share no more than this aren't at odds.
 const slack = sample_rate / 4
 
 // Returns the accounts in groups that have no bearing on each other. Each is of one track, and in
 // order of their starts.
-pub fn groups(all: [Play]) -> List<List<Play>> {
+pub fn groups(all: [Account]) -> List<List<Account>> {
   claim every group in result {
     every each in group { all.has(each) }
   }
 
-  var out = List<List<Play>>(), reach = (-1, 0)
-  for next in all.sorted_by(each => (each.track, each.start)) {
-    if (next.track, next.start + slack) >= reach { out.push([]) }
+  var out = List<List<Account>>(), reach = (-1, 0)
+  for next in all.sorted_by(each => (each.play.track, each.play.start)) {
+    if (next.play.track, next.play.start + slack) >= reach { out.push([]) }
     out[out.size - 1].push(next)
-    reach = max(reach, (next.track, next.end))
+    reach = max(reach, (next.play.track, next.play.end))
   }
 
   out
@@ -30,21 +33,21 @@ pub fn groups(all: [Play]) -> List<List<Play>> {
 // Returns the plays that a group of accounts comes to, beside the plays of `others`, which are
 // other tracks. `open` has to give a play's track, at its pace.
 pub fn settled<E>(
-  group: [Play],
+  group: [Account],
   others: [Play],
   air: Audio,
   open: fn(Play) -> Audio fails E,
 ) -> List<Play> {
-  proved require every each in group { each.end <= air.size and each.votes >= 12 }
+  proved require every each in group { each.play.end <= air.size and each.play.votes >= 12 }
   claim if succeeds {
     every play in result { play.end <= air.size and play.votes >= 12 }
   }
 
-  all = joined(group)
-  if all.size == 1 { return group.list() }
+  (all, chosen) = (joined(group), group.filter(each => not each.is_spare))
+  if all.size == 1 or chosen.is_empty() { return chosen.map(each => each.play) }
 
   path = best_path(all, others, air, open)
-  var out = path.map(step => all[step.account])
+  var out = path.map(step => all[step.account].play)
   for at in 1..out.size {
     if hand_over(out[at - 1], out[at], path[at].since, air, open) is some(cut) {
       out[at - 1] = Play { ..out[at - 1], end: cut }
@@ -54,18 +57,23 @@ pub fn settled<E>(
 
   // Where no waveform fits, the votes stand.
   unheard = all.filter(each => {
-    not path.any(step => all[step.account] == each) and not alike.is_within(each, out)
+    not each.is_spare
+      and not path.any(step => all[step.account] == each)
+      and not alike.is_within(each.play, out)
   })
 
-  out + unheard
+  out + unheard.map(each => each.play)
 }
 
-// Makes one account of the plays that are in step, with all their votes.
-fn joined(group: [Play]) -> List<Play> {
-  var out = List<Play>()
+// Makes one account of the chosen plays that are in step, with all their votes.
+fn joined(group: [Account]) -> List<Account> {
+  var out = List<Account>()
   for next in group {
-    if out.find_last_where(each => plays.is_same_play(each, next)) is some(at) {
-      out[at] = plays.combined(out[at], next)
+    if not next.is_spare
+        and out.find_last_where(
+          each => not each.is_spare and plays.is_same_play(each.play, next.play)
+        ) is some(at) {
+      out[at].play = plays.combined(out[at].play, next.play)
     } else {
       out.push(next)
     }
@@ -80,12 +88,14 @@ const block_size = sample_rate / 2
 // takes about a second of clear sound to pay for another row.
 fn score_of(share: F64) -> F64 { share * share }
 
-const price = 1.5
+fn Account.price(self) -> F64 {
+  if @is_spare { 1.75 } else { 1.5 }
+}
 
 // Where two accounts fit alike, the later takes over as late as it can, unless it has its track's
 // opening.
-fn delay_bonus(play: Play) -> F64 {
-  if play.start == play.origin { -0.001 } else { 0.001 }
+fn Account.delay_bonus(self) -> F64 {
+  if @play.start == @play.origin { -0.001 } else { 0.001 }
 }
 
 // A path takes up the `account` with this number at about sample `since`. The `previous` step goes
@@ -101,17 +111,17 @@ type Trial { account: Size, track: Audio, route: Route = Route { score: -F64.inf
 // Of all paths through the accounts, this returns the one that explains the air best, with a price
 // on each step. Air that one of the `others` has isn't scored, since they may share its music.
 fn best_path<E>(
-  all: [Play],
+  all: [Account],
   others: [Play],
   air: Audio,
   open: fn(Play) -> Audio fails E,
 ) -> List<Step> {
   var steps = List<Step>(), leader = Route {}, trials = List<Trial>(), opened = 0
-  end = all.map(each => each.end).max() else 0
-  for from in all[0].start..end by block_size {
-    trials.retain(trial => all[trial.account].end > from)
-    while opened < all.size and all[opened].start < from + block_size {
-      trials.push(Trial { account: opened, track: open(all[opened]) })
+  end = all.map(each => each.play.end).max() else 0
+  for from in all[0].play.start..end by block_size {
+    trials.retain(trial => all[trial.account].play.end > from)
+    while opened < all.size and all[opened].play.start < from + block_size {
+      trials.push(Trial { account: opened, track: open(all[opened].play) })
       opened += 1
     }
 
@@ -123,13 +133,13 @@ fn best_path<E>(
     (heard, before) = (air.read(from, from + block_size), copy leader)
     for edit trial in trials {
       account = all[trial.account]
-      branched = before.score - price
-      if trial.route.score < branched + delay_bonus(account) {
+      branched = before.score - account.price()
+      if trial.route.score < branched + account.delay_bonus() {
         trial.route = Route { last: steps.size, score: branched }
         steps.push(Step { account: trial.account, since: from, previous: before.last })
       }
 
-      known = alike.around(account, trial.track, from, block_size)
+      known = alike.around(account.play, trial.track, from, block_size)
       trial.route.score += score_of(waveform.fit(known, heard).share)
       if trial.route.score > leader.score { leader = trial.route }
     }

@@ -1,5 +1,5 @@
 // Turns a run into a play, with its start and end in samples.
-import ./choice
+import ./choice { Role }
 import ./drift { View, search_radius }
 import ./runs { Run }
 import ./spectrum { hop }
@@ -53,8 +53,8 @@ fn times_the_votes(share: F64, is_fitted: Bool) -> Int {
 
 // What it takes to place a run that was chosen as a play. `first` and `last` are the frames of its
 // outermost votes. Those may be chance, so the searches for its edges set out from `early` and
-// `late`, which are inside strong sightings. A runner-up is only a play if it fits the air better.
-// A run `is_fitted` if its speed was picked to fit the air.
+// `late`, which are inside strong sightings. A run `is_fitted` if its speed was picked to fit the
+// air.
 pub data Chosen {
   clearest: Sighting,
   votes: Int,
@@ -62,19 +62,19 @@ pub data Chosen {
   last: Int,
   early: Int,
   late: Int,
-  is_runner_up: Bool = false,
+  role: Role,
   is_fitted: Bool = false,
   speed: Speed = 0,
   pace: Pace = speeds.own_pace,
 }
 
-pub fn Chosen.of(run: Run) -> Chosen {
+pub fn Chosen.of(run: Run, role: Role) -> Chosen {
   claim result.clearest.candidate == run.candidate() and result.votes == runs.vote_total(run)
 
   clearest = run.sightings.max_by(each => each.votes) else panic("a run has a sighting")
   strong = run.sightings.filter(each => 2 * each.votes >= min(clearest.votes, choice.quorum))
   (early, late) = (strong[0].last(), strong[strong.size - 1].first())
-  Chosen { clearest, votes: run.votes(), first: run.first(), last: run.last(), early, late }
+  Chosen { clearest, votes: run.votes(), first: run.first(), last: run.last(), early, late, role }
 }
 
 // The sample at which the votes put the track's start.

@@ -12,7 +12,7 @@ import ./leads
 import ./loops
 import ./notes
 import ./overlaps
-import ./parts
+import ./parts { Account }
 import ./peaks
 import ./plan
 import ./plays { Chosen, Play }
@@ -23,6 +23,7 @@ import ./spectrum { hop }
 import ./speeds { Range }
 import ./stitching { Stitcher }
 import ./versions { Version }
+import ./votes { Candidate }
 import ./wav { Audio, sample_rate }
 
 // The lengths are in samples. A chunk is rounded up to whole windows. With no `range`, speeds
@@ -213,25 +214,30 @@ fn plays_among(
   )
 
   every_run = versions.given_to_tracks(stitcher.finish(), others, known.tracks.size)
-  (winners, turns) = (every_run.filter(run => not run.is_runner_up), library.turns(every_run))
+  (winners, turns) = (every_run.filter(run => run.role is :winner), library.turns(every_run))
 
   // Every turn of a loop's own plays starts a runner-up, and none of those fits any better.
   var chosen = every_run.filter(run => {
-    not (run.is_runner_up
-      and turns.has(run.clearest.candidate.track)
-      and is_beside_its_own(run, winners))
+    run.role is :winner
+      or (run.role is :runner_up
+        and not (turns.has(run.clearest.candidate.track) and is_beside_its_own(run, winners)))
   })
 
-  if settings.range is some(range) { chosen = timed(chosen, library, air, range) }
+  var spares =
+    spares_among(every_run, known.tracks).filter(run => not turns.has(run.clearest.candidate.track))
+  if settings.range is some(range) {
+    (chosen, spares) = (timed(chosen, library, air, range), timed(spares, library, air, range))
+  }
 
   patience = max_gap * hop
-  found = measure_all(chosen.filter(run => not run.is_runner_up), library, air, patience)
+  found = measure_all(chosen.filter(run => run.role is :winner), library, air, patience)
     .sorted_by(play => play.start)
-  rivals = measure_all(chosen.filter(run => run.is_runner_up), library, air, patience)
+  rivals = measure_all(chosen.filter(run => run.role is :runner_up), library, air, patience)
   all = found + alike.overlooked(rivals, found, air, play => library.as_aired(play))
   kept =
     alike.without_copies(all.sorted_by(play => play.start), air, play => library.as_aired(play))
-  settled = with_parts_settled(kept, turns, library, air)
+  settled =
+    with_parts_settled(kept, measure_all(spares, library, air, patience), turns, library, air)
   real = plays.in_order(without_strangers(settled, library, air, patience))
 
   // Moving a cut or a loop's plays can change their order.
@@ -272,23 +278,41 @@ fn is_beside_its_own(run: Chosen, winners: [Chosen]) -> Bool {
   })
 }
 
-// Settles which play has the air where those of one track overlap. The plays have to be in order of
-// their starts. A loop's fit alike, and are left to the rule for loops.
+// Returns the spares that are worth measuring. A repeat only is if its track aired in several
+// parts, since any repeat will do for one alone. The runs go by track and then by origin.
+fn spares_among(all: [Chosen], tracks: [Track]) -> List<Chosen> {
+  claim every run in result { all.has(run) }
+
+  aired = all.filter(run => run.role is :winner | :other_part).map(run => run.clearest.candidate)
+  all.filter(run => {
+    Candidate { track, origin } = run.clearest.candidate
+    (from, to) = (origin - tracks[track].frames, origin + tracks[track].frames)
+    nearby = aired.partition_point(each => each < Candidate { track, origin: to })
+      - aired.partition_point(each => each < Candidate { track, origin: from })
+    run.role is :other_part or (run.role is :repeat and nearby > 1)
+  })
+}
+
+// Settles which play has the air where those of one track overlap. `all` has to be in order of
+// their starts. A loop's plays fit alike, so they're left to the rule for loops.
 fn with_parts_settled(
   all: [Play],
+  spares: [Play],
   turns: Map<Size, Size>,
   library: Library,
   air: Audio,
 ) -> List<Play> {
-  proved require every play in all { play.end <= air.size and play.votes >= 12 }
+  proved require every play in all + spares { play.end <= air.size and play.votes >= 12 }
   claim if succeeds {
     every play in result { play.end <= air.size and play.votes >= 12 }
   }
 
-  accounts = all.filter(play => not turns.has(play.track))
+  chosen = all.filter(play => not turns.has(play.track))
+  accounts = chosen.map(play => Account { play, is_spare: false })
+    + spares.map(play => Account { play, is_spare: true })
   longest = all.map(play => play.end - play.start).max() else 0
   by_group = cores.map(parts.groups(accounts), group => {
-    span = Play { ..group[0], end: group.map(each => each.end).max() else 0 }
+    span = Play { ..group[0].play, end: group.map(each => each.play.end).max() else 0 }
     (from, to) = alike.beside(span, all, longest)
     others = all[from..to].filter(play => play.track != span.track)
     parts.settled(group, others, air, play => library.as_aired(play))

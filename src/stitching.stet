@@ -6,7 +6,7 @@ import ./runs { Run }
 
 // The chunks so far reach to frame `end`. `waiting` has the partial runs that may still affect each
 // other or a later one, and `kept` is how many the last look at them left. The rest are `settled`,
-// and their plays are `chosen`, along with the runners-up.
+// and their plays are `chosen`, along with the runners-up and the spares.
 pub type Stitcher {
   pub readonly tracks: List<Track>,
   max_gap: Size,
@@ -95,17 +95,20 @@ fn choose(take parts: List<Run>, tracks: [Track], max_gap: Size) -> List<Chosen>
   all = runs.join(parts, max_gap)
   whole = choice.plays(all, tracks, max_gap)
   rivals = choice.runners_up(all, whole, tracks)
-  prove every run in whole + rivals {
+  spares = choice.spares(all, whole, tracks)
+  prove every run in whole + rivals + spares.map(each => each.run) {
     tracks.get(run.candidate().track) is some(track)
       and runs.vote_total(run) >= choice.votes_needed(track)
   } by {
     choice.quorum_is_in_total(run, tracks)
   }
 
-  whole.map(Chosen.of) + rivals.map(run => Chosen { ..Chosen.of(run), is_runner_up: true })
+  whole.map(run => Chosen.of(run, :winner))
+    + rivals.map(run => Chosen.of(run, :runner_up))
+    + spares.map(each => Chosen.of(each.run, each.role))
 }
 
-// Returns the runs that are plays or runners-up, by track and then by origin.
+// Returns the runs that are plays, runners-up or spares, by track and then by origin.
 pub fn Stitcher.finish(take self) -> List<Chosen> {
   claim every each in result { has_its_votes(each, old @tracks) }
 

@@ -72,7 +72,7 @@ pub fn without_repeats(all: [Chosen]) -> List<Chosen> {
 }
 
 fn rank(all: [Chosen], at: Size) -> (Bool, Int, Int) {
-  (not all[at].is_runner_up, all[at].votes, at)
+  (all[at].role is :winner, all[at].votes, at)
 }
 
 fn mostly_coincide(run: Chosen, other: Chosen) -> Bool {
