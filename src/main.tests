@@ -174,3 +174,11 @@ test "a wrong option exits with 2" with scenarios {
   )
   with_tool(() => { expect run_command(arguments).exit_code == 2 })
 }
+
+test "a stray copy of a file doesn't take its plays" with scenarios {
+  name = each("one copy", "one (1)", "one-old")
+  with_station(() => {
+    write_file("library/{name}.wav", wav.file_of(jingle(1, 3 * second)))
+    expect logged("scan library air.wav")[0] == "ok one 0 24000"
+  })
+}
