@@ -50,6 +50,9 @@ pub data SameName { name: Text }
 pub fn Library.names(self) -> List<Text> {
   claim if succeeds { result.size == @files.size and plan.are_distinct(result) }
 
+  // Wherever the first track by name wins, that's the one with the lowest number.
+  claim if succeeds { result.is_sorted() }
+
   names = @files.map(file => copy file[..file.size - ".wav".size])
   var seen = Set<Text>()
   for at, name in names {
