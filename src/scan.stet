@@ -34,14 +34,16 @@ pub data Settings { chunk: Size, talk_over: Size, range: Range? = none } where c
 fn Settings.max_gap(self) -> Size { @talk_over.ceil_div(hop) + 2 * window_frames }
 
 // The tracks are the files NAME.wav in a folder, and are numbered in order of their names.
-pub type Library { folder: Path, files: List<Text> }
+pub type Library { folder: Path, files: List<TrackFile> }
+  claim every at in 1..@files.size { @files[at - 1].name <= @files[at].name }
+
+data TrackFile { name: Text, file_name: Text }
 
 pub fn Library.open(folder: Path) -> Library {
-  files = io.list_names(folder).filter(name => {
-    name.ends_with_no_case_ascii(".wav") and not name.starts_with(".")
-  })
-
-  Library { folder, files }
+  files = io.list_names(folder)
+    .filter(each => each.ends_with_no_case_ascii(".wav") and not each.starts_with("."))
+    .map(each => TrackFile { name: each[..each.size - ".wav".size], file_name: each })
+  Library { folder, files: files.sorted_by(file => file.name[..]) }
 }
 
 // Two files differ only in their extensions, as a.wav and a.WAV do.
@@ -53,7 +55,7 @@ pub fn Library.names(self) -> List<Text> {
   // Wherever the first track by name wins, that's the one with the lowest number.
   claim if succeeds { result.is_sorted() }
 
-  names = @files.map(file => copy file[..file.size - ".wav".size])
+  names = @files.map(file => file.name)
   var seen = Set<Text>()
   for at, name in names {
     invariant plan.are_distinct(names[..at]) and every each in names[..at] { seen.has(each) }
@@ -68,7 +70,7 @@ pub fn Library.names(self) -> List<Text> {
 // A station may skip the silence that pads a file, and air anything in its place. So padding of
 // half a second or more isn't part of the track.
 fn Library.audio(self, track: Size) -> Audio {
-  wav.open("{@folder}/{@files[track]}").trimmed(sample_rate / 2)
+  wav.open("{@folder}/{@files[track].file_name}").trimmed(sample_rate / 2)
 }
 
 fn Library.as_aired(self, play: Play) -> Audio { @audio(play.track).at(play.pace) }
