@@ -316,16 +316,32 @@ fn with_parts_settled(
   accounts = chosen.map(play => Account { play, is_spare: false })
     + spares.map(play => Account { play, is_spare: true })
   longest = all.map(play => play.end - play.start).max() else 0
-  by_group = cores.map(parts.groups(accounts), group => {
-    span = Play { ..group[0].play, end: group.map(each => each.play.end).max() else 0 }
-    (from, to) = alike.beside(span, all, longest)
-    others = all[from..to].filter(play => play.track != span.track)
-    parts.settled(group, others, air, play => library.as_aired(play))
-  })
+  groups = parts.groups(accounts)
+  prove every group in groups {
+    every each in group { each.play.end <= air.size and each.play.votes >= 12 }
+  }
+
+  by_group = cores.map(groups, group => settle(group, all, longest, library, air))
+  prove every each in by_group {
+    every play in each { play.end <= air.size and play.votes >= 12 }
+  }
 
   var out = all.filter(play => turns.has(play.track))
   for each in by_group { out.extend(each) }
   out
+}
+
+// Settles one group, beside the plays of other tracks among `all`.
+fn settle(group: [Account], all: [Play], longest: Int, library: Library, air: Audio) -> List<Play> {
+  proved require every each in group { each.play.end <= air.size and each.play.votes >= 12 }
+  claim if succeeds {
+    every play in result { play.end <= air.size and play.votes >= 12 }
+  }
+
+  span = Play { ..group[0].play, end: group.map(each => each.play.end).max() else 0 }
+  (from, to) = alike.beside(span, all, longest)
+  others = all[from..to].filter(play => play.track != span.track)
+  parts.settled(group, others, air, play => library.as_aired(play))
 }
 
 // Drops the plays that are just other songs with some of their tracks' notes.
