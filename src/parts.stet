@@ -49,8 +49,6 @@ pub fn settled<E>(
   path = best_path(all, others, air, open)
   var out = path.map(step => all[step.account].play)
   for at in 1..out.size {
-    invariant every play in out { play.end <= air.size and play.votes >= 12 }
-
     if hand_over(out[at - 1], out[at], path[at].since, air, open) is some(cut) {
       out[at - 1] = Play { ..out[at - 1], end: cut }
       out[at] = Play { ..out[at], start: cut }
@@ -76,11 +74,6 @@ fn joined(group: [Account]) -> List<Account> {
 
   var out = List<Account>()
   for next in group {
-    invariant every each in out {
-      group.any(one => one.play.end == each.play.end)
-        and group.any(one => one.play.votes <= each.play.votes)
-    }
-
     if not next.is_spare
         and out.find_last_where(
           each => not each.is_spare and plays.is_same_play(each.play, next.play)

@@ -317,6 +317,8 @@ fn with_parts_settled(
     + spares.map(play => Account { play, is_spare: true })
   longest = all.map(play => play.end - play.start).max() else 0
   groups = parts.groups(accounts)
+
+  // This is what `settle` needs of each group.
   prove every group in groups {
     every each in group { each.play.end <= air.size and each.play.votes >= 12 }
   }
