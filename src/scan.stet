@@ -290,8 +290,9 @@ fn spares_among(all: [Chosen], tracks: [Track]) -> List<Chosen> {
 
   aired = all.filter(run => run.role is :winner | :other_part).map(run => run.clearest.candidate)
   all.filter(run => {
-    Candidate { track, origin } = run.clearest.candidate
-    (from, to) = (origin - tracks[track].frames, origin + tracks[track].frames)
+    // A part counts if its track would be on for a window of this run.
+    track = run.clearest.candidate.track
+    (from, to) = (run.first + window_frames - tracks[track].frames, run.last - window_frames)
     nearby = aired.partition_point(each => each < Candidate { track, origin: to })
       - aired.partition_point(each => each < Candidate { track, origin: from })
     run.role is :other_part or (run.role is :repeat and nearby > 1)
