@@ -239,11 +239,13 @@ fn plays_among(
     .sorted_by(play => play.start)
   rivals = measure_all(chosen.filter(run => run.role is :runner_up), library, air, patience)
   all = found + alike.overlooked(rivals, found, air, play => library.as_aired(play))
-  kept =
-    alike.without_copies(all.sorted_by(play => play.start), air, play => library.as_aired(play))
+  kept = without_copies(all, library, air)
   settled =
     with_parts_settled(kept, measure_all(spares, library, air, patience), turns, library, air)
-  real = plays.in_order(without_strangers(settled, library, air, patience))
+
+  // A spare can show that another track's play was only a copy.
+  real =
+    plays.in_order(without_copies(without_strangers(settled, library, air, patience), library, air))
 
   // Moving a cut or a loop's plays can change their order.
   trimmed = plays.in_order(overlaps.with_cuts_placed(real, air, play => library.as_aired(play)))
@@ -281,6 +283,15 @@ fn is_beside_its_own(run: Chosen, winners: [Chosen]) -> Bool {
       and each.first < run.last
       and run.first < each.last
   })
+}
+
+// Returns the plays that aren't copies of others, in order of their starts.
+fn without_copies(all: [Play], library: Library, air: Audio) -> List<Play> {
+  claim if succeeds {
+    every play in result { all.has(play) }
+  }
+
+  alike.without_copies(all.sorted_by(play => play.start), air, play => library.as_aired(play))
 }
 
 // Returns the spares that are worth measuring. A repeat only is if its track aired in several
