@@ -4,15 +4,13 @@
 It takes about five minutes, and 14 GB in a temporary folder. PROGRAM is the full path of the built
 program. The argument is a seed.
 """
-import csv, glob, os, shutil, struct, subprocess, sys, tempfile
+import glob, os, pathlib, shutil, struct, sys, tempfile
 
-RATE = 8000
+sys.path.insert(0, str(pathlib.Path(__file__).resolve().parents[1] / "test"))
+from helpers import RATE, plays, rows_of, run
+
 WEEK = 168 * 3600 * RATE
 SEED = int(sys.argv[1]) if sys.argv[1:] else 1
-
-
-def run(*arguments):
-    return subprocess.check_output([os.environ["PROGRAM"], *arguments], text=True)
 
 
 def header(size):
@@ -37,7 +35,7 @@ with tempfile.TemporaryDirectory() as folder:
 
     for options in [], ["--varispeed", "4"]:
         log = run("scan", "known/library", "air.wav", *options)
-        rows = [row for row in csv.DictReader(log.splitlines()) if row["track"]]
+        rows = plays(rows_of(log))
         seconds = [(int(row["end_sample"]) - int(row["start_sample"])) / RATE for row in rows]
         print(len(rows), "false rows with", options, "of", seconds, "seconds")
         assert len(rows) <= 10 and all(each < 10 for each in seconds), rows

@@ -1,24 +1,9 @@
 #!/usr/bin/env python3
 """Scans ten-minute tracks in recordings that drift and slip as far as they may."""
-import array, csv, os, subprocess, wave
+import array, os
+from helpers import RATE, plays, read, rows_of, run, write
 
-RATE = 8000
 LONGEST = 600 * RATE
-
-
-def run(*arguments):
-    return subprocess.check_output([os.environ["PROGRAM"], *arguments], text=True)
-
-
-def read(path):
-    with wave.open(path) as file:
-        return array.array("h", file.readframes(file.getnframes()))
-
-
-def write(path, samples):
-    with wave.open(path, "wb") as file:
-        file.setparams((1, 2, RATE, 0, "NONE", ""))
-        file.writeframes(samples.tobytes())
 
 
 def recorded(samples, sign, slip_at):
@@ -49,7 +34,7 @@ for sign in 1, -1:
         write("air.wav", air + stranger)
         log = run("scan", "library", "air.wav")
         assert run("scan", "library", "air.wav", "--threads", "3", "--chunk", "21s") == log
-        rows = [row for row in csv.DictReader(log.splitlines()) if row["track"]]
+        rows = plays(rows_of(log))
         assert len(rows) == len(expected), (sign, slip_at, log)
         for row, (status, start, end) in zip(rows, expected):
             error = max(abs(int(row["start_sample"]) - start), abs(int(row["end_sample"]) - end))

@@ -1,8 +1,8 @@
 #!/usr/bin/env python3
 """Scans audio that the program didn't make: flat sine tones, written by Python's wave module."""
-import array, csv, math, os, random, subprocess, wave
+import csv, math, os, random
+from helpers import RATE, run, write
 
-RATE = 8000
 rng = random.Random(1)
 
 
@@ -12,12 +12,6 @@ def tune(seconds, note_seconds=0.25):
         step = 2 * math.pi * 220 * 2 ** (rng.randrange(40) / 12) / RATE
         out += [8000 * math.sin(step * i) for i in range(int(note_seconds * RATE))]
     return out[: int(seconds * RATE)]
-
-
-def write(path, samples):
-    with wave.open(path, "wb") as file:
-        file.setparams((1, 2, RATE, 0, "NONE", ""))
-        file.writeframes(array.array("h", map(round, samples)).tobytes())
 
 
 def noisy(samples, level):
@@ -32,8 +26,7 @@ def muffled(samples):
 
 
 def scan(*options):
-    command = [os.environ["PROGRAM"], "scan", "library", "air.wav", *options]
-    return subprocess.check_output(command, text=True)
+    return run("scan", "library", "air.wav", *options)
 
 
 tracks = {

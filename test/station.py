@@ -4,14 +4,10 @@
 Any arguments are options for synth. Without them, it makes four hours. If they end with
 --varispeed PERCENT, the scan gets that too.
 """
-import csv, fnmatch, itertools, os, subprocess, sys, time
+import csv, fnmatch, itertools, subprocess, sys, time
+from helpers import RATE, plays, rows_of, run
 
-RATE = 8000
 VARISPEED = sys.argv[-2:] if "--varispeed" in sys.argv else []
-
-
-def run(*arguments):
-    return subprocess.check_output([os.environ["PROGRAM"], *arguments], text=True)
 
 
 def scan(*options, plan="s/plan.csv"):
@@ -19,10 +15,6 @@ def scan(*options, plan="s/plan.csv"):
     log = run("scan", "s/library", "s/air.wav", "--plan", plan, *VARISPEED, *options)
     print(f"{time.monotonic() - began:.1f} s to scan", plan, *options)
     return log
-
-
-def plays(rows):
-    return [row for row in rows if row["track"] and row["start_sample"]]
 
 
 def samples(time):
@@ -44,7 +36,7 @@ log = scan()
 for options in ["--threads 1", "--threads 3", "--threads 2 --chunk 7s"]:
     assert scan(*options.split()) == log, f"the log differs with {options}"
 
-found = list(csv.DictReader(log.splitlines()))
+found = rows_of(log)
 truth = list(csv.DictReader(open("s/truth.csv")))
 assert {"ok", "shortened", "extra", "missed"} <= {row["status"] for row in truth}
 assert missed(found) == missed(truth), "the wrong items were missed"
@@ -84,7 +76,7 @@ for starred in [
 ]:
     with open("stars.csv", "w") as file:
         csv.writer(file).writerows([("time", "track"), *starred])
-    rows = list(csv.DictReader(scan(plan="stars.csv").splitlines()))
+    rows = rows_of(scan(plan="stars.csv"))
     assert heard(rows) == heard(found), "the plan changed what was heard"
     assert len(missed(rows)) <= len(missed(found)), "a looser plan missed more"
     assert sorted(row["planned"] for row in rows if row["planned"]) == sorted(due for due, _ in starred)

@@ -3,24 +3,8 @@
 
 The tracks are sped up here, by straight lines between their samples, and not by the program.
 """
-import array, csv, os, subprocess, wave
-
-RATE = 8000
-
-
-def run(*arguments):
-    return subprocess.check_output([os.environ["PROGRAM"], *arguments], text=True)
-
-
-def read(path):
-    with wave.open(path) as file:
-        return array.array("h", file.readframes(file.getnframes()))
-
-
-def write(path, samples):
-    with wave.open(path, "wb") as file:
-        file.setparams((1, 2, RATE, 0, "NONE", ""))
-        file.writeframes(samples.tobytes())
+import array, os
+from helpers import RATE, plays, read, rows_of, run, write
 
 
 def sped(samples, percent):
@@ -63,7 +47,7 @@ for name, speed, cut, logged_name, logged_speed in [
 write("air.wav", air + array.array("h", bytes(2 * RATE)))
 log = run("scan", "library", "air.wav", "--varispeed", "4")
 assert run("scan", "library", "air.wav", "--varispeed", "4", "-j", "3", "--chunk", "21s") == log
-rows = [row for row in csv.DictReader(log.splitlines()) if row["track"]]
+rows = plays(rows_of(log))
 assert len(rows) == len(expected), log
 for row, (name, start, end, cut, speed) in zip(rows, expected):
     assert (row["status"], row["track"]) == ("shortened" if cut else "ok", name), row
