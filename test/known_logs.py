@@ -3,7 +3,7 @@
 
 The owner's files of cases change between tickets, so no test reads them. Each case is here once.
 """
-import subprocess
+import os, subprocess
 from helpers import PROGRAM, run
 
 SMALL = "--length 15m --songs 4 --jingles 3"
@@ -102,6 +102,43 @@ synth(f"other {SMALL} --seed 9 --varispeed 2.5")
 expect_log("steady/library other/air.wav --varispeed 4", """\
 unknown,,0,7200000,0:00:00.000,,0:15:00.000,,,
 """)
+
+# Plays at other speeds.
+synth(f"varied {SMALL} --seed 25 --varispeed 3")
+expect_log("varied/library varied/air.wav --plan varied/plan.csv --varispeed 3", """\
+ok,song-004,0,1299906,0:00:00.000,0:00:00.000,0:02:42.488,,5836,0.00
+shortened,song-004,1295558,2199242,0:02:41.944,0:02:42.000,0:01:52.960,0:00:49.527,3527,0.00
+shortened,song-003,2199242,3792964,0:04:34.905,0:04:35.000,0:03:19.215,0:00:28.797,4107,1.48
+missed,jingle-002,,,,0:04:35.000,,,,
+ok,jingle-003,3792964,3886665,0:07:54.120,0:07:54.000,0:00:11.712,,652,-0.79
+ok,jingle-003,3886665,3979626,0:08:05.833,0:08:05.000,0:00:11.620,,577,0.00
+ok,song-003,3979626,5827315,0:08:17.453,0:08:17.000,0:03:50.961,,4184,0.00
+ok,jingle-002,5827315,5885245,0:12:08.414,0:12:08.000,0:00:07.241,,333,-1.48
+unknown,,5885245,7200000,0:12:15.655,,0:02:44.344,,,
+""")
+
+# A spreadsheet's plan, with an item at the tolerance's edge, and then a plan with it just beyond.
+one_jingle = "varied/library varied/library/jingle-003.wav --plan mine.csv --tolerance 2s"
+write_plan('\ufefftrack,note,time\r\nsong-001,"late, if at all",25:03:00\r\njingle-003,top of the hour,0:00:02\r\n')
+expect_log(one_jingle, """\
+ok,jingle-003,0,92961,0:00:00.000,0:00:02.000,0:00:11.620,,738
+unrecorded,song-001,,,,25:03:00.000,,,
+""")
+write_plan("time,track\n0:00:02.001,jingle-003\n")
+expect_log(one_jingle, """\
+extra,jingle-003,0,92961,0:00:00.000,,0:00:11.620,,738
+missed,jingle-003,,,,0:00:02.001,,,
+""")
+
+# A plan, a recording, a library and a folder that can't be used.
+write_plan("time,track\n0:00:00,jingle-003\n0:60:00,song-001\n")
+expect_refusal(f"scan {one_jingle}", "0:60:00")
+expect_refusal("scan varied/library varied/plan.csv", "WAV")
+os.mkdir("bare")
+with open("bare/notes.txt", "w") as notes:
+    notes.write("not a track\n")
+expect_refusal("scan bare varied/air.wav", "library")
+expect_refusal("synth varied --length 1s --songs 1 --jingles 1", "empty")
 
 # Plans with stars.
 synth(f"stars {SMALL} --seed 31")
