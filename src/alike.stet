@@ -3,7 +3,6 @@
 // the votes got wrong.
 import ./loops
 import ./plays { Play, vote_slack }
-import ./sounds
 import ./speeds { Pace }
 import ./timing { Timing }
 import ./wav { Audio, sample_rate }
@@ -199,8 +198,7 @@ fn likeness(heard: [i16], track: [i16], other: [i16]) -> Likeness {
   if in_common >= trusted_share { return :shared }
 
   level = if fitted.share > 0.0 { fitted.share / fitted.gain } else { 0.0 }
-  rest =
-    sounds.quantize(List.filled_by(heard.size, n => F32(F64(heard[n]) - level * F64(theirs[n]))))
+  rest = wav.quantize(List.filled_by(heard.size, n => F32(F64(heard[n]) - level * F64(theirs[n]))))
   if waveform.fit(track, rest).share > in_common + 0.2 {
     :own
   } else if in_common >= 0.25 {

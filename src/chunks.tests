@@ -3,6 +3,7 @@ import ./helpers { chosen_at_once, default_gap, jingle, peaks_of }
 import ./plain { Print }
 import ./sounds
 import ./stitching { Stitcher }
+import ./wav
 
 test "the last chunk has what's left" {
   expect divide(5, 2, 0).map(chunk => (chunk.first, chunk.end)) == [(0, 2), (2, 4), (4, 5)]
@@ -158,7 +159,7 @@ fn print_of(samples: [i16], partners: Size) -> Print {
 
 test "so they do for audio that repeats, and is talked over" {
   tracks = [jingle(1, 70_001).repeat(3), jingle(2, 30_000)]
-  voice = sounds.quantize(sounds.talk(1, 80_000))
+  voice = wav.quantize(sounds.talk(1, 80_000))
   var air = tracks[1] + tracks[0]
   for at, sample in voice { air[100_000 + at] = air[100_000 + at] / 4 + sample }
   expect compare_with_plain(tracks.map(track => print_of(track, 3)), print_of(air, 6), 3, 200) > 5

@@ -4,7 +4,6 @@
 // A *lag* is how much further along than expected a part of the track aired.
 import math { pi }
 import cpu/simd512
-import ./sounds
 import ./spectrum { hop }
 import ./wav { Audio, sample_rate }
 import ./waveform { Fit, rough_error, trusted_share }
@@ -449,7 +448,7 @@ fn Course.straightened(self, view: View, near: Int, far: Int) -> List<i16> {
     lag = step.lag.floor_div(quarters)
     around = view.heard(from + lag - taps / 2, to + lag + taps / 2)
     samples = between(around, step.lag.floor_mod(quarters))
-    out[from - near..to - near].copy_from(sounds.quantize(samples))
+    out[from - near..to - near].copy_from(wav.quantize(samples))
     if to == far { break }
   }
 

@@ -11,7 +11,7 @@ pub const second = 8000
 // The `max_gap` that the default talk-over gives.
 pub const default_gap = 597
 
-pub fn jingle(seed: Int, size: Size) -> List<i16> { sounds.quantize(sounds.jingle(seed, size)) }
+pub fn jingle(seed: Int, size: Size) -> List<i16> { wav.quantize(sounds.jingle(seed, size)) }
 
 // Returns the samples from `start` up to `end`, with silence before and after the audio.
 pub fn padded(samples: [i16], start: Int, end: Int) -> List<i16> {

@@ -40,7 +40,7 @@ test "by default, a voice may drown a track for 15 seconds, wherever the chunks 
     with scenarios {
   track = jingle(1, 29 * second)
   (hidden, options) = (each(15, 21) * second, each("", "--chunk 2s", "--chunk 12s -j 3"))
-  voice = sounds.quantize(sounds.talk(1, hidden))
+  voice = wav.quantize(sounds.talk(1, hidden))
   with_tool(() => {
     write_file("library/one.wav", wav.file_of(track))
     write_file(

@@ -7,7 +7,7 @@ test "the streams find what a plain search does" {
   samples = if each(true, false) {
     jingle(each(1..3), 2 * second)
   } else {
-    sounds.quantize(sounds.talk(1, 2 * second))
+    wav.quantize(sounds.talk(1, 2 * second))
   }
 
   found = peaks_of(samples, 0, 70)

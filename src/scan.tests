@@ -10,7 +10,7 @@ const usual = Settings { chunk: 60 * second, talk_over: 3 * second }
 
 expect Settings { ..usual, talk_over: 15 * second }.max_gap() == default_gap
 
-fn talk(size: Size) -> List<i16> { sounds.quantize(sounds.talk(1, size)) }
+fn talk(size: Size) -> List<i16> { wav.quantize(sounds.talk(1, size)) }
 
 fn scanned(tracks: [List<i16>], air: [i16], settings: Settings = usual) -> List<Play> {
   for n, track in tracks { Fs.files["library/{n}.wav"] = wav.file_of(track) }
@@ -336,7 +336,7 @@ fn Recording.slipped(self, at: Int, count: Int) -> Recording {
 const ten_ms = second / 100
 
 test "a whole song is whole if the recorder is 50 parts in a million fast, or loses five samples" {
-  song = sounds.quantize(sounds.song(1, 30 * second))
+  song = wav.quantize(sounds.song(1, 30 * second))
   perfect = Recording { air: talk(20_847) + song + talk(20_847), real: [(0, 20_847, 260_847)] }
   made = if each(true, false) { perfect.drifted(50) } else { perfect.slipped(140_847, -5) }
   expect_whole(scanned([song], made.air, patient), made.real, ten_ms)
@@ -400,7 +400,7 @@ test "allowing for drift doesn't let the next tune hide a cut" (seed: Int) {
 // Returns some music with one of many voices over a part of it.
 fn promo(music: [i16], voice: Int, start: Size, size: Size, divisor: Int = 4) -> List<i16> {
   var out = music.list()
-  for at, sample in sounds.quantize(sounds.talk(voice, size)) {
+  for at, sample in wav.quantize(sounds.talk(voice, size)) {
     out[start + at] = i16(out[start + at] / divisor) + sample
   }
 

@@ -186,8 +186,3 @@ pub fn talk(seed: Int, size: Size) -> List<F32> {
 
   out
 }
-
-// Converts sound to 16 bits. What's too loud is clipped, as it would be on air.
-pub simd fn quantize(sound: [F32]) -> List<i16> {
-  sound.map(sample => i16(sample.round_half_even().to_int_clamped(-32768, 32767)))
-}

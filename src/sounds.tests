@@ -34,5 +34,3 @@ test "a partial is a fading sine wave" {
     expect F64(out[i]).is_near(1000.0 * (-seconds / 0.5).exp() * (tau * 440.0 * seconds).sin(), 0.1)
   }
 }
-
-expect quantize([0.4, -1.6, 40_000.0, -40_000.0]) == [0, -2, 32767, -32768]

@@ -61,7 +61,7 @@ fn Airing.render(self) -> List<F32> {
   })
 }
 
-pub fn Track.samples(self) -> List<i16> { sounds.quantize(@sound.render()) }
+pub fn Track.samples(self) -> List<i16> { wav.quantize(@sound.render()) }
 
 fn random_sound(edit rng: random.Rng, kind: Kind, shortest: Size, longest: Size) -> Sound {
   Sound { kind, seed: rng.below(1 << 62), size: rng.between(shortest, longest) }
@@ -231,5 +231,5 @@ pub fn mix(airings: [Airing], start: Size, end: Size) -> List<i16> {
     }
   }
 
-  sounds.quantize(out)
+  wav.quantize(out)
 }

@@ -10,7 +10,6 @@ import cpu/simd512
 import ./drift { quarters, search_radius }
 import ./onsets
 import ./peaks { Peak, bends_per_bin, larger, samples_per_tick, ticks_per_frame }
-import ./sounds
 import ./spectrum { bins, hop }
 import ./speeds { Pace, Speed, one }
 import ./wav { Audio, sample_rate }
@@ -344,7 +343,7 @@ fn Search.scores_at(self, at: Int, reach: Size) -> List<F32> {
   known = @track.played(@timing.pace, at - @timing.origin, at - @timing.origin + block_size)
   wide = reach + drift.taps / 2
   heard = @air.read(at - wide, at + wide + block_size + lanes).map(sample => F32(sample))
-  drift.in_quarters(sounds.quantize(matches(known, heard)))
+  drift.in_quarters(wav.quantize(matches(known, heard)))
     .map(each => { @sign * each * each.abs() / (perfect * perfect) })
 }
 

@@ -1,7 +1,6 @@
 // Reads and writes the program's audio: WAV files of 16-bit mono samples, 8,000 to the second.
 // A file that's too long for WAV's 32-bit sizes uses RF64, the broadcasters' extension of it.
 import io
-import ./sounds
 import ./speeds { Pace }
 
 pub const sample_rate = 8000
@@ -116,7 +115,7 @@ pub fn Audio.read_at(self, pace: Pace, start: Int, end: Int) -> List<i16> {
   if pace == speeds.own_pace {
     @read_stored(start, end)
   } else {
-    sounds.quantize(@played(pace, start, end))
+    quantize(@played(pace, start, end))
   }
 }
 
@@ -239,3 +238,8 @@ pub fn encode(samples: [i16]) -> List<u8> {
 
 // Returns a whole file.
 pub fn file_of(samples: [i16]) -> List<u8> { header(samples.size) + encode(samples) }
+
+// Converts sound to 16 bits. What's too loud is clipped, as it would be on air.
+pub simd fn quantize(sound: [F32]) -> List<i16> {
+  sound.map(sample => i16(sample.round_half_even().to_int_clamped(-32768, 32767)))
+}

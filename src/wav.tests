@@ -96,3 +96,5 @@ test "nor is audio that starts like a part of the file taken for one" {
   expect open_bytes(header(0) + encode(samples)) fails BadAudio { problem: :understated, .. }
   expect open_bytes(header(0) + encode([i16(9504), 9504, 0, 0].repeat(2000))) fails BadAudio { .. }
 }
+
+expect quantize([0.4, -1.6, 40_000.0, -40_000.0]) == [0, -2, 32767, -32768]

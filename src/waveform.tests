@@ -89,14 +89,14 @@ test "a cut is found to a millisecond, whatever follows it" {
 
 test "a track lasts to its end under a voice, and doesn't if the voice replaces it" {
   track = jingle(1, 4 * second)
-  voice = sounds.quantize(sounds.talk(1, 3 * second))
+  voice = wav.quantize(sounds.talk(1, 3 * second))
   ducked = List.filled_by(voice.size, i => voice[i] + track[second + i] / 4)
   expect extent_of(track[..second].list() + ducked, track, full_level, second) == track.size
   expect (extent_of(track[..second].list() + voice, track, full_level, second) - second).abs() <= 8
 }
 
 test "a cut under a voice is found roughly" {
-  (track, voice) = (jingle(1, 8 * second), sounds.quantize(sounds.talk(each(1..4), 8 * second)))
+  (track, voice) = (jingle(1, 8 * second), wav.quantize(sounds.talk(each(1..4), 8 * second)))
   air = List.filled_by(track.size, i => {
     if i < second {
       track[i]
