@@ -8,11 +8,14 @@ import ./spectrum { hop }
 import ./wav { Audio, sample_rate }
 import ./waveform { Fit, rough_error, trusted_share }
 
-// A recording may run 100 parts in a million fast or slow, and lose or double 40 samples in a play.
+// A recording may run 100 parts in a million fast or slow. Returns that share of an amount.
+pub fn most_drifted(amount: Int) -> Int { amount / 10_000 }
+
+// It may also lose or double this many samples in a play.
 pub const most_slipped = 40
 
 // The greatest lag that can build up over so many samples, with a few to spare for rounding.
-pub fn allowance(distance: Size) -> Size { distance / 10_000 + most_slipped + 2 }
+pub fn allowance(distance: Size) -> Size { most_drifted(distance) + most_slipped + 2 }
 
 // The air beside a track whose first sample is expected at `origin`. Both are counted from the
 // track's sample `start`, toward one of its ends. If it has a `turn`, that goes on without end.

@@ -225,7 +225,7 @@ fn Loop.is_in_step(self, play: Play, stretch: Stretch) -> Bool {
 // are only in step by chance.
 fn Loop.comes_back(self, earlier: Stretch, later: Stretch) -> Bool {
   gap = later.start() - earlier.end()
-  @is_whole_turns(gap - later.from + earlier.to, gap.abs() / 10_000 + 2)
+  @is_whole_turns(gap - later.from + earlier.to, drift.most_drifted(gap.abs()) + 2)
 }
 
 fn Loop.is_whole_turns(self, size: Int, error: Int) -> Bool {

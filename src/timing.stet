@@ -73,7 +73,7 @@ pub data Found { timing: Timing, span: Int, doubt: Int, share: F64, is_lasting: 
 
 // Says whether its speed may be no more than `most` either way, plus what a recorder can drift.
 pub fn Found.is_within(self, most: Speed) -> Bool {
-  @timing.pace.speed.abs() <= most + (one + most) / 10_000 + @doubt
+  @timing.pace.speed.abs() <= most + drift.most_drifted(one + most) + @doubt
 }
 
 // Votes don't agree at a speed that's much further off than this.
