@@ -190,16 +190,16 @@ pub fn around(play: Play, track: Audio, start: Int, size: Size) -> List<i16> {
 fn likeness(heard: [i16], track: [i16], other: [i16]) -> Likeness {
   if track == other { return :shared }
 
-  fitted = waveform.fit(other, heard)
-  if waveform.fit(track, heard).share > fitted.share + 0.05 { return :own }
+  found = waveform.locate(heard, other)
+  if waveform.locate(heard, track).share > found.share + 0.05 { return :own }
 
-  theirs = other[fitted.lag..fitted.lag + heard.size]
-  in_common = waveform.fit(track, theirs).share
+  theirs = other[found.offset..found.offset + heard.size]
+  in_common = waveform.locate(theirs, track).share
   if in_common >= trusted_share { return :shared }
 
-  level = if fitted.share > 0.0 { fitted.share / fitted.gain } else { 0.0 }
-  rest = wav.quantize(List.filled_by(heard.size, n => F32(F64(heard[n]) - level * F64(theirs[n]))))
-  if waveform.fit(track, rest).share > in_common + 0.2 {
+  rest =
+    wav.quantize(List.filled_by(heard.size, n => F32(F64(heard[n]) - found.gain * F64(theirs[n]))))
+  if waveform.locate(rest, track).share > in_common + 0.2 {
     :own
   } else if in_common >= 0.25 {
     :shared

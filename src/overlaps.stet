@@ -72,7 +72,7 @@ fn cut_under<E>(
 
   var heard = air.read(first, last), known = track.read(first - origin, last - origin)
   near = alike.around(other, open(other), first, last - first)
-  var theirs = near[waveform.fit(near, heard).lag..].first_items(heard.size).list()
+  var theirs = near[waveform.locate(heard, near).offset..].first_items(heard.size).list()
   if end is :head {
     heard.reverse()
     known.reverse()

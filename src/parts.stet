@@ -145,7 +145,7 @@ fn best_path<E>(
       }
 
       known = alike.around(account.play, trial.track, from, block_size)
-      trial.route.score += score_of(waveform.fit(known, heard).share)
+      trial.route.score += score_of(waveform.locate(heard, known).share)
       if trial.route.score > leader.score { leader = trial.route }
     }
   }
@@ -195,10 +195,12 @@ fn hand_over<E>(
 // Returns the energy that a play leaves unexplained in each sample from one up to another, once
 // it's been fitted to the block that starts `at` some sample.
 fn misfit(play: Play, track: Audio, at: Int, from: Int, to: Int, air: Audio) -> List<F64> {
-  fitted = waveform.fit(alike.around(play, track, at, block_size), air.read(at, at + block_size))
-  level = if fitted.share > 0.0 { fitted.share / fitted.gain } else { 0.0 }
+  found = waveform.locate(air.read(at, at + block_size), alike.around(play, track, at, block_size))
   (heard, known) = (air.read(from, to), alike.around(play, track, from, to - from))
-  List.filled_by(to - from, n => (F64(heard[n]) - level * F64(known[fitted.lag + n])).powi(2))
+  List.filled_by(
+    to - from,
+    n => (F64(heard[n]) - found.gain * F64(known[found.offset + n])).powi(2),
+  )
 }
 
 // A track's ending may fade into its opening for this long. A whole play may also fade into any

@@ -113,6 +113,18 @@ simd fn dot(a: [F32], b: [F32]) -> F32 {
   total
 }
 
+// Where some air is in a longer part of a track: it begins `offset` samples in, and is `gain` times
+// as loud, as in a Fit. The track explains this `share` of it.
+pub data Location { offset: Size, gain: F64, share: F64 }
+
+// This is `fit` the other way around. Its share is the same either way, and is the product of the
+// two ways' gains.
+pub fn locate(air: [i16], track: [i16]) -> Location {
+  reversed = fit(track, air)
+  gain = if reversed.share > 0.0 { reversed.share / reversed.gain } else { 0.0 }
+  Location { offset: reversed.lag, gain, share: reversed.share }
+}
+
 // A track that's turned down to this share of its level is taken to be off the air.
 pub const faintest_gain = 0.125
 

@@ -13,6 +13,14 @@ test "a fit gives the lag and the gain" {
   expect found.gain.is_near(1.0 / F64(divisor), 0.001)
 }
 
+test "locating the air in a track gives its offset, and the same gain as a fit" {
+  (track, divisor) = (jingle(1, 4100), each(2, -2))
+  found = locate(track[37..4037].map(sample => i16(sample / divisor)), track)
+  expect found.offset == 37 and found.share > 0.999
+  expect found.gain.is_near(1.0 / F64(divisor), 0.001)
+  expect locate(List.filled(4000, i16(0)), track).gain == 0.0
+}
+
 // Tries every lag in full.
 fn plain_fit(air: [i16], excerpt: [i16]) -> Fit {
   (heard, known) = (air.map(each => F32(each)), excerpt.map(each => F32(each)))
