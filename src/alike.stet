@@ -124,7 +124,7 @@ pub fn beside(play: Play, all: [Play], longest: Int) -> (Size, Size) {
 }
 
 fn are_side_by_side(a: Play, b: Play) -> Bool {
-  a.start < b.end and b.start < a.end and not plays.is_same_play(a, b)
+  a.span().meets(b.span()) and not plays.is_same_play(a, b)
 }
 
 // Says whether other plays, in order of their starts, leave no long part of this one uncovered.

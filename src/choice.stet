@@ -5,6 +5,7 @@
 // overlap, as in a crossfade, if each has votes of its own.
 import ./pairs { reach, window_frames }
 import ./runs { Run }
+import ./spans { Span }
 import ./votes { Candidate, Sighting }
 
 // A play needs this many votes within two windows. A total wouldn't do, since a long stretch of
@@ -164,13 +165,14 @@ fn outside(all: [Run], chosen: [Run], tracks: [Track], max_gap: Int) -> List<Run
 pub fn runners_up(all: [Run], chosen: [Run], tracks: [Track]) -> List<Run> {
   claim every run in result { is_quorate(run, tracks) }
 
-  winners = chosen.map(run => (run.candidate(), Outline.of(run))).sorted_by(each => each.1.first)
-  longest = winners.map(each => each.1.last - each.1.first).max() else 0
+  winners =
+    chosen.map(run => (run.candidate(), Outline.of(run))).sorted_by(each => each.1.frames.start)
+  longest = winners.map(each => each.1.frames.size()).max() else 0
   close = all.filter(run => has_quorum(run, tracks)).filter(run => {
     (Candidate { track, origin }, outline) = (run.candidate(), Outline.of(run))
-    from = winners.partition_point(each => each.1.first + longest < outline.first)
-    to = winners.partition_point(each => each.1.first <= outline.last)
-    beside = winners[from..to].filter(each => each.1.mostly_overlaps(outline))
+    from = winners.partition_point(each => each.1.frames.start + longest < outline.frames.start)
+    to = winners.partition_point(each => each.1.frames.start <= outline.frames.end)
+    beside = winners[from..to].filter(each => spans.mostly_coincide(each.1.frames, outline.frames))
     beside.any(each => (luck + 1) * outline.votes >= each.1.votes) and beside.all(each => {
       each.0.track != track or (is_whole(run, tracks) and (each.0.origin - origin).abs() > 2)
     })
@@ -218,7 +220,7 @@ pub fn spares(all: [Run], chosen: [Run], tracks: [Track]) -> List<Spare> {
 }
 
 fn is_other_part(run: Run, own: [Run], tracks: [Track]) -> Bool {
-  own.any(each => overlap(each, run))
+  own.any(each => each.frames().meets(run.frames()))
     and has_quorum_where(
       run,
       tracks,
@@ -233,11 +235,9 @@ fn is_repeat(run: Run, own: [Run], tracks: [Track]) -> Bool {
   })
     and not own.any(each => {
       (each.candidate().origin - run.candidate().origin).abs() <= 1
-        and Outline.of(each).mostly_overlaps(Outline.of(run))
+        and spans.mostly_coincide(each.frames(), run.frames())
     })
 }
-
-fn overlap(a: Run, b: Run) -> Bool { a.first() < b.last() and b.first() < a.last() }
 
 // Says whether a run has a quorum just after some window, whose votes there pass a test.
 fn has_quorum_where(run: Run, tracks: [Track], passes: fn(Int, Int) -> Bool) -> Bool {
@@ -402,21 +402,16 @@ proof fn one_is_longest(outlines: [Outline]) {
 }
 
 // `heard` counts the half seconds that have a vote.
-data Outline { first: Int, last: Int, heard: Int, votes: Int }
+data Outline { frames: Span, heard: Int, votes: Int }
 
 fn Outline.of(run: Run) -> Outline {
   heard = run.sightings.sum(each => [0, 16, 32, 48].count(at => u16.wrap(each.frames >> at) != 0))
-  Outline { first: run.first(), last: run.last(), heard, votes: run.votes() }
-}
-
-fn Outline.mostly_overlaps(self, other: Outline) -> Bool {
-  2 * (min(@last, other.last) - max(@first, other.first))
-    > min(@last - @first, other.last - other.first)
+  Outline { frames: run.frames(), heard, votes: run.votes() }
 }
 
 fn Outline.is_echo_of(self, other: Outline) -> Bool {
-  other.first - window_frames <= @first
-    and @last <= other.last + window_frames
+  other.frames.start - window_frames <= @frames.start
+    and @frames.end <= other.frames.end + window_frames
     and @heard + 2 < other.heard
     and luck * other.votes * @heard >= @votes * other.heard
 }

@@ -5,6 +5,7 @@
 import ./index { Counter, Index }
 import ./pairs { window_frames }
 import ./peaks { Peak }
+import ./spans { Span }
 import ./spectrum { hop }
 import ./speeds { Pace, Range, one }
 import ./timing { Timing }
@@ -19,7 +20,8 @@ pub const doubt = 5 * rung / 2
 // A track has `votes` from sample `start` of the recording up to `end`, at about this `timing`.
 pub data Lead { track: Size, timing: Timing, start: Int, end: Int, votes: Size }
 
-pub fn Lead.middle(self) -> Int { (@start + @end) / 2 }
+pub fn Lead.span(self) -> Span { Span { start: @start, end: @end } }
+pub fn Lead.middle(self) -> Int { @span().middle() }
 
 // How many frames of peaks it takes after the last that's searched.
 pub const reach = 9 * (window_frames + pairs.reach) / 8

@@ -7,6 +7,7 @@ import ./drift { View }
 import ./pairs { window_frames }
 import ./plays { Play }
 import ./runs
+import ./spans { Span }
 import ./spectrum { hop }
 import ./speeds
 import ./votes { Sighting }
@@ -81,7 +82,7 @@ pub fn Loop.plays<E>(
 
   // Only clean turns can be counted. A play that goes on under a voice stays as it was measured.
   talked_over = own.filter(play => @goes_on(play, found))
-  clean = found.filter(each => not talked_over.any(play => each.meets(play)))
+  clean = found.filter(each => not talked_over.any(play => each.reaches_into(play)))
   var out =
     all.filter(play => play.track == @number and not (@is_own(play) and is_replaced(play, clean)))
   for at, stretch in clean {
@@ -91,7 +92,7 @@ pub fn Loop.plays<E>(
     next = clean.get(at + 1)?.start() else @air.size
     is_fading = @is_whole(stretch) and stretch.end() - next >= sample_rate / 10
     limit = if is_fading { @air.size } else { min(next, @air.size) }
-    speed = own.first_where(each => stretch.meets(each))?.speed else 0
+    speed = own.first_where(each => stretch.reaches_into(each))?.speed else 0
     for play in @lay(stretch, limit) {
       if own.first_where(each => each == Play { ..play, votes: each.votes, speed: each.speed })
           is some(same) {
@@ -119,17 +120,17 @@ fn Stretch.lag_at(self, place: Int) -> Int {
 fn Stretch.aired_at(self, place: Int) -> Int { @zero + place + @lag_at(place) }
 fn Stretch.start(self) -> Int { @aired_at(@from) }
 fn Stretch.end(self) -> Int { @aired_at(@to) }
-fn Stretch.shared(self, start: Int, end: Int) -> Int { min(@end(), end) - max(@start(), start) }
+fn Stretch.span(self) -> Span { Span { start: @start(), end: @end() } }
 
 // An edge may be off by this much.
 const slack = sample_rate / 4
 
-fn Stretch.meets(self, play: Play) -> Bool { @shared(play.start, play.end) > slack }
+fn Stretch.reaches_into(self, play: Play) -> Bool { @span().overlap(play.span()) > slack }
 
 // Says whether a measured play is just another account of the turns in some stretches.
 fn is_replaced(play: Play, all: [Stretch]) -> Bool {
-  met = all.filter(each => each.meets(play))
-  met.size > 1 or met.any(each => 2 * each.shared(play.start, play.end) >= play.end - play.start)
+  met = all.filter(each => each.reaches_into(play))
+  met.size > 1 or met.any(each => 2 * each.span().overlap(play.span()) >= play.span().size())
 }
 
 // Plays are a whole number of turns apart, even if padding was left off the track's last one.
@@ -204,7 +205,7 @@ fn Loop.bridged(self, all: [Stretch]) -> List<Stretch> {
 // Says whether a play goes on past a stretch's edge, under a voice. It doesn't if it just strays
 // into other turns, or if the stretch makes whole plays by itself.
 fn Loop.goes_on(self, play: Play, all: [Stretch]) -> Bool {
-  [only] = all.filter(each => each.meets(play)) else return false
+  [only] = all.filter(each => each.reaches_into(play)) else return false
   not @is_whole(only)
     and @is_in_step(play, only)
     and (@is_heard(play.origin, play.start, only.start(), only.gain)

@@ -4,6 +4,7 @@
 // stretch to the account that fits it best.
 import ./alike
 import ./plays { Play, vote_slack }
+import ./spans
 import ./wav { Audio, sample_rate }
 import ./waveform
 
@@ -212,7 +213,7 @@ fn may_fade(earlier: Play, later: Play) -> Bool {
   earlier.end == earlier.full_end
     and ((later.start - later.origin <= vote_slack and shared <= longest_fade)
       or (earlier.start == earlier.origin and shared <= sample_rate))
-    and not plays.mostly_coincide(earlier, later)
+    and not spans.mostly_coincide(earlier.span(), later.span())
 }
 
 // Says whether a play would be 20 dB below another for a second or more, from one sample up to

@@ -2,6 +2,7 @@
 import ./choice { Role }
 import ./drift { View, search_radius }
 import ./runs { Run }
+import ./spans { Span }
 import ./spectrum { hop }
 import ./speeds { Pace, Speed }
 import ./timing { Timing }
@@ -24,6 +25,8 @@ pub data Play {
   speed: Speed = 0,
   pace: Pace = speeds.own_pace,
 } where start < end
+
+pub fn Play.span(self) -> Span { Span { start: @start, end: @end } }
 
 // For how many more samples of the recording it would have aired, if it had been whole.
 pub fn Play.cut(self) -> Int { (@start - @origin) + (@full_end - @end) }
@@ -76,6 +79,8 @@ pub fn Chosen.of(run: Run, role: Role) -> Chosen {
   (early, late) = (strong[0].last(), strong[strong.size - 1].first())
   Chosen { clearest, votes: run.votes(), first: run.first(), last: run.last(), early, late, role }
 }
+
+pub fn Chosen.frames(self) -> Span { Span { start: @first, end: @last } }
 
 // The sample at which the votes put the track's start.
 fn Chosen.origin(self) -> Int { @clearest.candidate.origin * hop + hop / 2 }
@@ -149,18 +154,18 @@ pub fn measure(run: Chosen, next: Chosen?, air: Audio, track: Audio, patience: I
 
   claim if succeeds and result is some(play) { play.speed == run.speed and play.pace == run.pace }
 
-  span = follow(run, air, track, patience)
-  (origin, full_end) = (span.origin, span.full_end)
+  followed = follow(run, air, track, patience)
+  (origin, full_end) = (followed.origin, followed.full_end)
 
   var start = run.first * hop, end = (run.last + 1) * hop
-  is_trusted = span.share >= trusted_share
+  is_trusted = followed.share >= trusted_share
   if is_trusted {
-    (start, end) = (span.start, span.end)
+    (start, end) = (followed.start, followed.end)
   } else {
     // A voice can hide a track's votes for long, while even a poor match follows it there.
-    if span.share >= helpful_share {
-      if span.start == origin or start - span.start > vote_slack { start = span.start }
-      if span.end == full_end or span.end - end > vote_slack { end = span.end }
+    if followed.share >= helpful_share {
+      if followed.start == origin or start - followed.start > vote_slack { start = followed.start }
+      if followed.end == full_end or followed.end - end > vote_slack { end = followed.end }
     }
 
     if start - origin <= vote_slack { start = origin }
@@ -181,7 +186,7 @@ pub fn measure(run: Chosen, next: Chosen?, air: Audio, track: Audio, patience: I
     and not is_trusted
     and (run.first * hop - origin > vote_slack or full_end - run.last * hop > vote_slack + hop)
   is_part = start > origin or end < full_end or is_stretched
-  if is_part and run.votes < votes_for_a_part * times_the_votes(span.share, run.is_fitted) {
+  if is_part and run.votes < votes_for_a_part * times_the_votes(followed.share, run.is_fitted) {
     return none
   }
 
@@ -203,18 +208,18 @@ pub fn measure(run: Chosen, next: Chosen?, air: Audio, track: Audio, patience: I
 
 // Where the waveform puts a play, and the `share` of the air that its track explains at its
 // clearest. If that's no help, `start` and `end` are just the track's.
-data Span { origin: Int, full_end: Int, start: Int, end: Int, share: F64 }
+data Followed { origin: Int, full_end: Int, start: Int, end: Int, share: F64 }
 
 // Fits the waveform at a run's clearest, and follows it out from the run's strong sightings. Each
 // end has its own lag, since the recording may have drifted by then.
-fn follow(run: Chosen, air: Audio, track: Audio, patience: Int) -> Span {
+fn follow(run: Chosen, air: Audio, track: Audio, patience: Int) -> Followed {
   guess = run.origin()
   (from, to) = ((run.clearest.first() - 1) * hop - guess, (run.clearest.last() + 2) * hop - guess)
   placed = drift.place(View { air, track, origin: guess, start: from, toward: :tail }, to - from)
   (origin, share) = (guess + placed.lag, placed.fitted.share)
   full_end = origin + track.size
   if not (share >= helpful_share) {
-    return Span { origin, full_end, start: origin, end: full_end, share }
+    return Followed { origin, full_end, start: origin, end: full_end, share }
   }
 
   middle = ((from + to) / 2).clamp(0, track.size)
@@ -224,7 +229,7 @@ fn follow(run: Chosen, air: Audio, track: Audio, patience: Int) -> Span {
   head = drift.extent(back, early, middle - early, placed, patience)
   on = View { air, track, origin, start: late, toward: :tail }
   tail = drift.extent(on, track.size - late, late - middle, placed, patience)
-  Span {
+  Followed {
     origin: origin - head.lag,
     full_end: full_end + tail.lag,
     start: origin - head.lag + min(early - head.aired, late),
@@ -271,7 +276,7 @@ pub fn in_order(take all: List<Play>) -> List<Play> {
   kept.sorted_by(play => play.start)
 }
 
-// Two plays of a track are doubles if they're in step and they meet, or if most of one is in the
+// Two plays of a track are doubles if they're in step and they touch, or if most of one is in the
 // other.
 spec fn are_doubles(a: Play, b: Play) -> Bool {
   a.track == b.track
@@ -359,8 +364,7 @@ fn add(
   }
 
   var next = copy play
-  while on_air.find_last_where(other => is_same_play(other, next) or mostly_coincide(other, next))
-      is some(at) {
+  while on_air.find_last_where(other => next.is_double_of(other)) is some(at) {
     invariant has_no_double(on_air) and have_no_double(over, on_air)
     invariant every each in over { not are_doubles(each, next) }
     invariant every each in on_air { each.is_on_at(play) and is_made_from(each, all) }
@@ -392,13 +396,11 @@ pub fn combined(a: Play, b: Play) -> Play {
   }
 }
 
-// How many samples both plays have. It's negative if there's a gap between them.
-fn shared(a: Play, b: Play) -> Int { min(a.end, b.end) - max(a.start, b.start) }
-
 pub fn is_same_play(a: Play, b: Play) -> Bool {
-  a.track == b.track and (a.origin - b.origin).abs() <= hop and shared(a, b) >= 0
+  a.track == b.track and (a.origin - b.origin).abs() <= hop and a.span().overlap(b.span()) >= 0
 }
 
-pub fn mostly_coincide(a: Play, b: Play) -> Bool {
-  a.track == b.track and 2 * shared(a, b) > min(a.end - a.start, b.end - b.start)
+fn Play.is_double_of(self, other: Play) -> Bool {
+  is_same_play(self, other)
+    or (@track == other.track and spans.mostly_coincide(@span(), other.span()))
 }

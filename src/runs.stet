@@ -1,5 +1,6 @@
 // A run is the sightings of one candidate, with no long gap between them. Each chunk of the
 // recording gives partial runs, and one rule joins them, both inside a chunk and across chunks.
+import ./spans { Span }
 import ./votes { Candidate, Sighting }
 
 pub type Run { pub readonly sightings: List<Sighting> } where sightings.size > 0
@@ -44,6 +45,7 @@ pub fn Run.votes(self) -> Int { @sightings.sum(each => each.votes) }
 // The frames of its first and last votes.
 pub fn Run.first(self) -> Int { @sightings[0].first() }
 pub fn Run.last(self) -> Int { @sightings[@sightings.size - 1].last() }
+pub fn Run.frames(self) -> Span { Span { start: @first(), end: @last() } }
 
 fn Run.is_before(self, later: Run) -> Bool {
   @sightings[@sightings.size - 1].window < later.sightings[0].window

@@ -280,8 +280,7 @@ fn is_beside_its_own(run: Chosen, winners: [Chosen]) -> Bool {
   at = winners.partition_point(each => each.clearest.candidate < run.clearest.candidate)
   winners[max(at - 1, 0)..].first_items(2).any(each => {
     each.clearest.candidate.track == run.clearest.candidate.track
-      and each.first < run.last
-      and run.first < each.last
+      and each.frames().meets(run.frames())
   })
 }
 

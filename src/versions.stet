@@ -6,6 +6,7 @@ import ./pairs { Pair, window_frames }
 import ./plays { Chosen }
 import ./runs { Run }
 import ./sections { Section }
+import ./spans { Span }
 import ./spectrum { hop }
 import ./speeds { Pace, Range, one }
 import ./timing { Timing }
@@ -64,7 +65,7 @@ pub fn without_repeats(all: [Chosen]) -> List<Chosen> {
       each => each.clearest.candidate <= Candidate { track, origin: origin + 2 }
     )
     not numbers[from..to].any(
-      n => mostly_coincide(all[at], all[n]) and rank(all, n) > rank(all, at)
+      n => all[at].frames().is_mostly_in(all[n].frames()) and rank(all, n) > rank(all, at)
     )
   })
 
@@ -73,10 +74,6 @@ pub fn without_repeats(all: [Chosen]) -> List<Chosen> {
 
 fn rank(all: [Chosen], at: Size) -> (Bool, Int, Int) {
   (all[at].role is :winner, all[at].votes, at)
-}
-
-fn mostly_coincide(run: Chosen, other: Chosen) -> Bool {
-  2 * (min(run.last, other.last) - max(run.first, other.first)) > run.last - run.first
 }
 
 fn in_step_with_frames(found: Timing) -> Pace {
@@ -97,13 +94,15 @@ pub fn from_leads<E>(
     var left = group.sorted_by(lead => lead.votes)
     while left.pop() is some(lead) {
       found = timing.find(air, track, lead.timing, lead.middle(), leads.doubt) else {
-        left.retain(each => not (overlap(each, lead) and is_on(each, lead.timing)))
+        left.retain(
+          each => not (lead.span().has_middle_of(each.span()) and is_on(each, lead.timing))
+        )
         continue
       }
 
       // A lead for the same moments as one of these is just an echo.
       same = left.filter(each => is_on(each, found.timing)) + [lead]
-      left.retain(each => not same.any(other => overlap(each, other)))
+      left.retain(each => not same.any(other => other.span().has_middle_of(each.span())))
 
       (start, end) = (
         same.map(each => each.start).min() else lead.start,
@@ -118,15 +117,13 @@ pub fn from_leads<E>(
   }
 
   // A track at its own speed needs no version, unless it has to keep up with that of its copy.
-  rivals = own.filter(a => out.any(b => a.has_middle_of(b) and b.has_middle_of(a)))
+  rivals = own.filter(
+    a => out.any(b => a.span().has_middle_of(b.span()) and b.span().has_middle_of(a.span()))
+  )
   out + rivals
 }
 
-fn Version.has_middle_of(self, other: Version) -> Bool {
-  @start <= (other.start + other.end) / 2 < @end
-}
-
-fn overlap(a: Lead, b: Lead) -> Bool { b.start <= a.middle() < b.end }
+fn Version.span(self) -> Span { Span { start: @start, end: @end } }
 
 fn is_on(lead: Lead, line: Timing) -> Bool {
   (lead.timing.place_at(lead.middle()) - line.place_at(lead.middle())).abs() <= 2 * hop * one
