@@ -4,9 +4,10 @@ import cores
 import io
 import parallel
 import system
+import ./libraries { Library }
 import ./log
 import ./plan
-import ./scan { Library }
+import ./scan
 import ./speeds { Range }
 import ./station { Station }
 import ./timecode
@@ -109,7 +110,7 @@ fn main() -> u8 {
       io.Error(error) => error.unquoted()
       wav.BadAudio(bad) => "{bad.path}: {bad.problem.message}"
       plan.BadPlan(bad) => "line {bad.line} of the plan: {bad.message}"
-      scan.SameName(same) => "the library has two tracks named \"{same.name}\""
+      libraries.SameName(same) => "the library has two tracks named \"{same.name}\""
       NoTracks(_) => "the library has no .wav files"
     }
 

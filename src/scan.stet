@@ -3,20 +3,19 @@
 // Threads only share out the tracks, the chunks and the plays. Each of those is worked out from the
 // audio alone and the results are put together in order, so the thread count can't change them.
 import cores
-import io
 import ./alike
 import ./choice { Track }
 import ./chunks { Chunk }
 import ./index { Index, Print }
 import ./leads
+import ./libraries { Library }
 import ./loops
 import ./notes
 import ./overlaps
+import ./pairs { Pair, reach, window_frames }
 import ./parts { Account }
 import ./peaks
-import ./plan
 import ./plays { Chosen, Play }
-import ./pairs { Pair, reach, window_frames }
 import ./runs { Run }
 import ./sections
 import ./spectrum { hop }
@@ -24,7 +23,7 @@ import ./speeds { Range }
 import ./stitching { Stitcher }
 import ./versions { Version }
 import ./votes { Candidate }
-import ./wav { Audio, sample_rate }
+import ./wav { Audio }
 
 // The lengths are in samples. A chunk is rounded up to whole windows. With no `range`, speeds
 // aren't measured.
@@ -32,48 +31,6 @@ pub data Settings { chunk: Size, talk_over: Size, range: Range? = none } where c
 
 // A talk-over can spoil the votes of a whole window on each side of it.
 fn Settings.max_gap(self) -> Size { @talk_over.ceil_div(hop) + 2 * window_frames }
-
-// The tracks are the files NAME.wav in a folder, and are numbered in order of their names.
-pub type Library { folder: Path, files: List<TrackFile> }
-  claim every at in 1..@files.size { @files[at - 1].name <= @files[at].name }
-
-data TrackFile { name: Text, file_name: Text }
-
-pub fn Library.open(folder: Path) -> Library {
-  files = io.list_names(folder)
-    .filter(each => each.ends_with_no_case_ascii(".wav") and not each.starts_with("."))
-    .map(each => TrackFile { name: each[..each.size - ".wav".size], file_name: each })
-  Library { folder, files: files.sorted_by(file => file.name[..]) }
-}
-
-// Two files differ only in their extensions, as a.wav and a.WAV do.
-pub data SameName { name: Text }
-
-pub fn Library.names(self) -> List<Text> {
-  claim if succeeds { result.size == @files.size and plan.are_distinct(result) }
-
-  // Wherever the first track by name wins, that's the one with the lowest number.
-  claim if succeeds { result.is_sorted() }
-
-  names = @files.map(file => file.name)
-  var seen = Set<Text>()
-  for at, name in names {
-    invariant plan.are_distinct(names[..at]) and every each in names[..at] { seen.has(each) }
-
-    if seen.has(name) { fail SameName { name } }
-    seen.add(name)
-  }
-
-  names
-}
-
-// A station may skip the silence that pads a file, and air anything in its place. So padding of
-// half a second or more isn't part of the track.
-fn Library.audio(self, track: Size) -> Audio {
-  wav.open("{@folder}/{@files[track].file_name}").trimmed(sample_rate / 2)
-}
-
-fn Library.as_aired(self, play: Play) -> Audio { @audio(play.track).at(play.pace) }
 
 fn frames_in(audio: Audio) -> Size { audio.size.ceil_div(hop) }
 
@@ -93,13 +50,13 @@ fn fingerprint(number: Size, track: Audio) -> Print {
 }
 
 // Of identical files, the first by name gets the plays, so the others have no fingerprints.
-fn Library.fingerprints(self) -> List<Print> {
-  numbers = List.filled_by(@files.size, n => n)
-  var prints = cores.map(numbers, n => fingerprint(n, @audio(n)))
+fn fingerprints(library: Library) -> List<Print> {
+  numbers = List.filled_by(library.size(), n => n)
+  var prints = cores.map(numbers, n => fingerprint(n, library.audio(n)))
   var by_size = Map<(Size, Size), List<Size>>()
   for n, edit print in prints {
     edit similar = by_size.get_or_insert((print.track.frames, print.track.pairs), [])
-    if similar.any(earlier => @samples(earlier) == @samples(n)) {
+    if similar.any(earlier => library.samples(earlier) == library.samples(n)) {
       print = Print(n, 0, [])
     } else {
       similar.push(n)
@@ -107,11 +64,6 @@ fn Library.fingerprints(self) -> List<Print> {
   }
 
   prints
-}
-
-fn Library.samples(self, track: Size) -> List<i16> {
-  audio = @audio(track)
-  audio.read(0, audio.size)
 }
 
 fn scan_chunk(known: Index, air: Audio, chunk: Chunk) -> List<Run> {
@@ -173,7 +125,7 @@ pub fn find_plays(library: Library, air: Audio, settings: Settings) -> List<Play
   }
 
   wide = if settings.range is some(range) and range.most > 0 { settings.range } else { none }
-  known = Index(library.fingerprints(), is_keen: wide is not none)
+  known = Index(fingerprints(library), is_keen: wide is not none)
   if wide is some(range) {
     others = find_versions(library, known, air, range, settings.max_gap())
     found = plays_among(library, known, others, air, settings)
@@ -219,7 +171,7 @@ fn plays_among(
   )
 
   every_run = versions.given_to_tracks(stitcher.finish(), others, known.tracks.size)
-  (winners, turns) = (every_run.filter(run => run.role is :winner), library.turns(every_run))
+  (winners, turns) = (every_run.filter(run => run.role is :winner), turns_of(every_run, library))
 
   // Every turn of a loop's own plays starts a runner-up, and none of those fits any better.
   var chosen = every_run.filter(run => {
@@ -268,9 +220,9 @@ fn timed(chosen: [Chosen], library: Library, air: Audio, range: Range) -> List<C
 }
 
 // Returns the turn of each loop that has one of these runs.
-fn Library.turns(self, chosen: [Chosen]) -> Map<Size, Size> {
+fn turns_of(chosen: [Chosen], library: Library) -> Map<Size, Size> {
   numbers = Set.of(chosen.map(run => run.clearest.candidate.track)).keys()
-  found = cores.map(numbers, n => loops.turn_of(@audio(n)).map(turn => (n, turn)))
+  found = cores.map(numbers, n => loops.turn_of(library.audio(n)).map(turn => (n, turn)))
   Map.of_pairs(found.filter_map(each => each))
 }
 
