@@ -5,22 +5,17 @@
 import cores
 import ./alike
 import ./choice { Track }
-import ./chunks { Chunk }
-import ./index { Index, Print }
-import ./leads
+import ./counting
+import ./index { Index }
 import ./libraries { Library }
 import ./loops
 import ./notes
 import ./overlaps
-import ./pairs { Pair, reach, window_frames }
+import ./pairs { window_frames }
 import ./parts { Account }
-import ./peaks
 import ./plays { Chosen, Play }
-import ./runs { Run }
-import ./sections
 import ./spectrum { hop }
 import ./speeds { Range }
-import ./stitching { Stitcher }
 import ./versions { Version }
 import ./votes { Candidate }
 import ./wav { Audio }
@@ -31,87 +26,6 @@ pub data Settings { chunk: Size, talk_over: Size, range: Range? = none } where c
 
 // A talk-over can spoil the votes of a whole window on each side of it.
 fn Settings.max_gap(self) -> Size { @talk_over.ceil_div(hop) + 2 * window_frames }
-
-fn frames_in(audio: Audio) -> Size { audio.size.ceil_div(hop) }
-
-fn track_pairs(track: Audio) -> List<List<Pair>> {
-  frames = frames_in(track)
-  pairs.by_window(peaks.of(track, 0, frames), 0, frames, :track)
-}
-
-// Returns the pairs of a recording's windows, from one up to another.
-fn air_pairs(air: Audio, from: Size, to: Size) -> List<List<Pair>> {
-  (first, end) = (from * window_frames, min(to * window_frames, frames_in(air)))
-  pairs.by_window(peaks.of(air, first, end + reach), first, end, :recording)
-}
-
-fn fingerprint(number: Size, track: Audio) -> Print {
-  Print(number, frames_in(track), track_pairs(track))
-}
-
-// Of identical files, the first by name gets the plays, so the others have no fingerprints.
-fn fingerprints(library: Library) -> List<Print> {
-  numbers = List.filled_by(library.size(), n => n)
-  var prints = cores.map(numbers, n => fingerprint(n, library.audio(n)))
-  var by_size = Map<(Size, Size), List<Size>>()
-  for n, edit print in prints {
-    edit similar = by_size.get_or_insert((print.track.frames, print.track.pairs), [])
-    if similar.any(earlier => library.samples(earlier) == library.samples(n)) {
-      print = Print(n, 0, [])
-    } else {
-      similar.push(n)
-    }
-  }
-
-  prints
-}
-
-fn scan_chunk(known: Index, air: Audio, chunk: Chunk) -> List<Run> {
-  chunks.partial_runs(known, chunk, (from, to) => air_pairs(air, from, to))
-}
-
-// Leads are looked for in pieces of this many frames, whatever the size of a chunk.
-const piece_frames = 256 * window_frames
-
-// Returns the versions that may have aired, in order of their starts.
-fn find_versions(
-  library: Library,
-  known: Index,
-  air: Audio,
-  range: Range,
-  max_gap: Size,
-) -> List<Version> {
-  found = cores.map(List.filled_by(frames_in(air).ceil_div(piece_frames), n => n), n => {
-    (first, end) = (n * piece_frames, min((n + 1) * piece_frames, frames_in(air)))
-    all = leads.find(known, peaks.of(air, first, end + leads.reach), first, end, range)
-    versions.from_leads(all, air, range, track => library.audio(track))
-  })
-
-  versions.merged(found.flatten(), known.tracks, max_gap * hop)
-}
-
-// Returns the runs of the versions whose first windows are in a chunk. `tracks` ends with those of
-// all the versions.
-fn scan_versions(
-  library: Library,
-  all: [Version],
-  tracks: [Track],
-  air: Audio,
-  chunk: Chunk,
-) -> List<Run> {
-  var out = List<Run>()
-  for at, version in all {
-    number = tracks.size - all.size + at
-    (first, end) = version.windows(min(chunk.max_gap, tracks[number].frames), chunk.total)
-    if not (chunk.first <= first < chunk.end) { continue }
-
-    known = sections.of(number, track_pairs(library.audio(version.track).at(version.pace)))
-    found = versions.runs_in(air_pairs(air, first, end), first, known, chunk.max_gap)
-    out.append(found.filter(run => choice.has_quorum(run, tracks)))
-  }
-
-  out
-}
 
 // Returns the plays in order of their starts. They can't depend on the time or on chance.
 pub fn find_plays(library: Library, air: Audio, settings: Settings) -> List<Play>
@@ -125,9 +39,9 @@ pub fn find_plays(library: Library, air: Audio, settings: Settings) -> List<Play
   }
 
   wide = if settings.range is some(range) and range.most > 0 { settings.range } else { none }
-  known = Index(fingerprints(library), is_keen: wide is not none)
+  known = Index(counting.fingerprints(library), is_keen: wide is not none)
   if wide is some(range) {
-    others = find_versions(library, known, air, range, settings.max_gap())
+    others = counting.find_versions(library, known, air, range, settings.max_gap())
     found = plays_among(library, known, others, air, settings)
     if found.any(play => play.pace != speeds.own_pace) { return found }
   }
@@ -156,21 +70,7 @@ fn plays_among(
   }
 
   max_gap = settings.max_gap()
-  tracks = known.tracks + others.map(each => each.as_track(known.tracks))
-  (total, step) =
-    (frames_in(air).ceil_div(window_frames), settings.chunk.ceil_div(hop * window_frames))
-  stitcher = cores.fold(
-    chunks.divide(total, step, max_gap),
-    :in_order,
-    Stitcher(tracks, max_gap),
-    chunk => {
-      found = scan_chunk(known, air, chunk) + scan_versions(library, others, tracks, air, chunk)
-      (found, chunk.end * window_frames)
-    },
-    (edit so_far, take found) => so_far.add(found.0, found.1),
-  )
-
-  every_run = versions.given_to_tracks(stitcher.finish(), others, known.tracks.size)
+  every_run = counting.chosen_runs(library, known, others, air, settings.chunk, max_gap)
   (winners, turns) = (every_run.filter(run => run.role is :winner), turns_of(every_run, library))
 
   // Every turn of a loop's own plays starts a runner-up, and none of those fits any better.
@@ -335,7 +235,6 @@ fn with_loops_laid(
     every play in result { play.end <= air.size and play.votes >= 12 }
   }
 
-  total = frames_in(air).ceil_div(window_frames)
   by_loop = cores.map(turns.keys(), number => {
     track = library.audio(number)
     loops.Loop {
@@ -345,10 +244,7 @@ fn with_loops_laid(
       turn: turns[number],
       air,
       patience: max_gap * hop,
-    }.plays(all, (first, end) => {
-      found = scan_chunk(known, air, Chunk { first, end, total, max_gap })
-      found.flat_map(run => run.sightings).filter(each => first <= each.window < end)
-    })
+    }.plays(all, (first, end) => counting.sightings(known, air, first, end, max_gap))
   })
 
   prove every each in by_loop {
