@@ -109,9 +109,7 @@ pub fn chosen_runs(
   chunk_size: Size,
   max_gap: Size,
 ) -> List<Chosen> {
-  claim if succeeds {
-    every run in result { run.votes >= 12 }
-  }
+  claim if succeeds { plays.have_votes(result) }
 
   tracks = known.tracks + others.map(each => each.as_track(known.tracks))
   (total, step) = (windows_in(air), chunk_size.ceil_div(hop * window_frames))

@@ -5,7 +5,7 @@
 import ./choice { Track }
 import ./drift { View }
 import ./pairs { window_frames }
-import ./plays { Play }
+import ./plays { Play, are_loggable }
 import ./runs
 import ./spans { Span }
 import ./spectrum { hop }
@@ -71,10 +71,8 @@ pub fn Loop.plays<E>(
   all: [Play],
   count: fn(Size, Size) -> List<Sighting> fails E,
 ) -> List<Play> {
-  proved require every play in all { play.end <= @air.size and play.votes >= 12 }
-  claim if succeeds {
-    every play in result { play.end <= @air.size and play.votes >= 12 }
-  }
+  proved require are_loggable(all, @air.size)
+  claim if succeeds { are_loggable(result, @air.size) }
 
   // Plays at another pace stay as they were measured.
   own = all.filter(play => @is_own(play))
@@ -86,7 +84,7 @@ pub fn Loop.plays<E>(
   var out =
     all.filter(play => play.track == @number and not (@is_own(play) and is_replaced(play, clean)))
   for at, stretch in clean {
-    invariant every each in out { each.end <= @air.size and each.votes >= 12 }
+    invariant are_loggable(out, @air.size)
 
     // A cut's edge can stray into the turns after it, but a whole play may fade into them.
     next = clean.get(at + 1)?.start() else @air.size

@@ -2,7 +2,7 @@
 // this takes that one's sound away, and looks again.
 import ./alike
 import ./drift { End }
-import ./plays { Play }
+import ./plays { Play, are_loggable }
 import ./speeds
 import ./wav { Audio, sample_rate }
 import ./waveform { rough_error }
@@ -11,10 +11,8 @@ import ./waveform { rough_error }
 //
 // Two plays at their own speeds are left alone, so that they're logged as without `--varispeed`.
 pub fn with_cuts_placed<E>(all: [Play], air: Audio, open: fn(Play) -> Audio fails E) -> List<Play> {
-  proved require every play in all { play.end <= air.size and play.votes >= 12 }
-  claim if succeeds {
-    every play in result { play.end <= air.size and play.votes >= 12 }
-  }
+  proved require are_loggable(all, air.size)
+  claim if succeeds { are_loggable(result, air.size) }
 
   longest = all.map(play => play.end - play.start).max() else 0
   var out = List<Play>()

@@ -3,7 +3,7 @@
 // one part on through the next. That leaves several *accounts* of the same air. This gives each
 // stretch to the account that fits it best.
 import ./alike
-import ./plays { Play, vote_slack }
+import ./plays { Play, vote_slack, are_loggable }
 import ./spans
 import ./wav { Audio, sample_rate }
 import ./waveform
@@ -39,10 +39,8 @@ pub fn settled<E>(
   air: Audio,
   open: fn(Play) -> Audio fails E,
 ) -> List<Play> {
-  proved require every each in group { each.play.end <= air.size and each.play.votes >= 12 }
-  claim if succeeds {
-    every play in result { play.end <= air.size and play.votes >= 12 }
-  }
+  proved require every each in group { each.play.is_loggable(air.size) }
+  claim if succeeds { are_loggable(result, air.size) }
 
   (all, chosen) = (joined(group), group.filter(each => not each.is_spare))
   if all.size == 1 or chosen.is_empty() { return chosen.map(each => each.play) }

@@ -34,6 +34,14 @@ pub fn Play.cut(self) -> Int { (@start - @origin) + (@full_end - @end) }
 // A loss of under a tenth of a second doesn't count.
 pub fn Play.is_shortened(self) -> Bool { @cut() >= sample_rate / 10 }
 
+// Every step of a scan keeps this true of its plays. Each ends within the recording's `size`, and
+// has the votes that even a track with few notes needs.
+pub spec fn Play.is_loggable(self, size: Int) -> Bool { @end <= size and @votes >= 12 }
+
+pub spec fn are_loggable(all: [Play], size: Int) -> Bool {
+  every play in all { play.is_loggable(size) }
+}
+
 // If a track's waveform isn't trusted, its edges come from the votes, and this near to the track's
 // own, they're those.
 pub const vote_slack = 2 * sample_rate
@@ -69,6 +77,11 @@ pub data Chosen {
   is_fitted: Bool = false,
   speed: Speed = 0,
   pace: Pace = speeds.own_pace,
+}
+
+// Each run has the votes that a loggable play needs.
+pub spec fn have_votes(all: [Chosen]) -> Bool {
+  every run in all { run.votes >= 12 }
 }
 
 pub fn Chosen.of(run: Run, role: Role) -> Chosen {

@@ -13,7 +13,7 @@ import ./notes
 import ./overlaps
 import ./pairs { window_frames }
 import ./parts { Account }
-import ./plays { Chosen, Play }
+import ./plays { Chosen, Play, are_loggable }
 import ./spectrum { hop }
 import ./speeds { Range }
 import ./versions { Version }
@@ -34,9 +34,7 @@ pub fn find_plays(library: Library, air: Audio, settings: Settings) -> List<Play
     result.is_sorted_by(play => play.start) and plays.has_no_double(result)
   }
 
-  claim if succeeds {
-    every play in result { play.end <= air.size and play.votes >= 12 }
-  }
+  claim if succeeds { are_loggable(result, air.size) }
 
   wide = if settings.range is some(range) and range.most > 0 { settings.range } else { none }
   known = Index(counting.fingerprints(library), is_keen: wide is not none)
@@ -65,9 +63,7 @@ fn plays_among(
     result.is_sorted_by(play => play.start) and plays.has_no_double(result)
   }
 
-  claim if succeeds {
-    every play in result { play.end <= air.size and play.votes >= 12 }
-  }
+  claim if succeeds { are_loggable(result, air.size) }
 
   max_gap = settings.max_gap()
   every_run = counting.chosen_runs(library, known, others, air, settings.chunk, max_gap)
@@ -107,10 +103,8 @@ fn plays_among(
 
 // Returns the runs with their speeds, by track and then by origin.
 fn timed(chosen: [Chosen], library: Library, air: Audio, range: Range) -> List<Chosen> {
-  proved require every run in chosen { run.votes >= 12 }
-  claim if succeeds {
-    every run in result { run.votes >= 12 }
-  }
+  proved require plays.have_votes(chosen)
+  claim if succeeds { plays.have_votes(result) }
 
   all = cores.map(chosen, run => {
     run.timed(air, library.audio(run.clearest.candidate.track), range.most > 0)
@@ -170,10 +164,8 @@ fn with_parts_settled(
   library: Library,
   air: Audio,
 ) -> List<Play> {
-  proved require every play in all + spares { play.end <= air.size and play.votes >= 12 }
-  claim if succeeds {
-    every play in result { play.end <= air.size and play.votes >= 12 }
-  }
+  proved require are_loggable(all + spares, air.size)
+  claim if succeeds { are_loggable(result, air.size) }
 
   chosen = all.filter(play => not turns.has(play.track))
   accounts = chosen.map(play => Account { play, is_spare: false })
@@ -183,13 +175,11 @@ fn with_parts_settled(
 
   // This is what `settle` needs of each group.
   prove every group in groups {
-    every each in group { each.play.end <= air.size and each.play.votes >= 12 }
+    every each in group { each.play.is_loggable(air.size) }
   }
 
   by_group = cores.map(groups, group => settle(group, all, longest, library, air))
-  prove every each in by_group {
-    every play in each { play.end <= air.size and play.votes >= 12 }
-  }
+  prove every each in by_group { are_loggable(each, air.size) }
 
   var out = all.filter(play => turns.has(play.track))
   for each in by_group { out.extend(each) }
@@ -198,10 +188,8 @@ fn with_parts_settled(
 
 // Settles one group, beside the plays of other tracks among `all`.
 fn settle(group: [Account], all: [Play], longest: Int, library: Library, air: Audio) -> List<Play> {
-  proved require every each in group { each.play.end <= air.size and each.play.votes >= 12 }
-  claim if succeeds {
-    every play in result { play.end <= air.size and play.votes >= 12 }
-  }
+  proved require every each in group { each.play.is_loggable(air.size) }
+  claim if succeeds { are_loggable(result, air.size) }
 
   span = Play { ..group[0].play, end: group.map(each => each.play.end).max() else 0 }
   (from, to) = alike.beside(span, all, longest)
@@ -230,10 +218,8 @@ fn with_loops_laid(
   air: Audio,
   max_gap: Size,
 ) -> List<Play> {
-  proved require every play in all { play.end <= air.size and play.votes >= 12 }
-  claim if succeeds {
-    every play in result { play.end <= air.size and play.votes >= 12 }
-  }
+  proved require are_loggable(all, air.size)
+  claim if succeeds { are_loggable(result, air.size) }
 
   by_loop = cores.map(turns.keys(), number => {
     track = library.audio(number)
@@ -247,9 +233,7 @@ fn with_loops_laid(
     }.plays(all, (first, end) => counting.sightings(known, air, first, end, max_gap))
   })
 
-  prove every each in by_loop {
-    every play in each { play.end <= air.size and play.votes >= 12 }
-  }
+  prove every each in by_loop { are_loggable(each, air.size) }
 
   var out = all.filter(play => not turns.has(play.track))
   for each in by_loop { out.extend(each) }
@@ -257,10 +241,8 @@ fn with_loops_laid(
 }
 
 fn measure_all(chosen: [Chosen], library: Library, air: Audio, patience: Int) -> List<Play> {
-  proved require every run in chosen { run.votes >= 12 }
-  claim if succeeds {
-    every play in result { play.end <= air.size and play.votes >= 12 }
-  }
+  proved require plays.have_votes(chosen)
+  claim if succeeds { are_loggable(result, air.size) }
 
   measured = cores.map(List.filled_by(chosen.size, at => at), at => {
     run = chosen[at]
@@ -269,7 +251,7 @@ fn measure_all(chosen: [Chosen], library: Library, air: Audio, patience: Int) ->
   })
 
   prove every each in measured {
-    if each is some(play) { play.end <= air.size and play.votes >= 12 }
+    if each is some(play) { play.is_loggable(air.size) }
   }
 
   measured.filter_map(play => play)
