@@ -2,7 +2,8 @@
 // or the turns of a loop. Once the plays are placed to the sample, their waveforms can settle what
 // the votes got wrong.
 import ./loops
-import ./plays { Play, vote_slack }
+import ./plays { Play, margin }
+import ./spans { Timeline }
 import ./speeds { Pace }
 import ./timing { Timing }
 import ./wav { Audio, sample_rate }
@@ -21,14 +22,15 @@ pub fn overlooked<E>(
   air: Audio,
   open: fn(Play) -> Audio fails E,
 ) -> List<Play> {
+  proved require all.is_sorted_by(play => play.start)
   claim if succeeds {
     every play in result { runners_up.has(play) }
   }
 
-  longest = all.map(play => play.end - play.start).max() else 0
+  timeline = Timeline(all.map(Play.span))
   var out = List<Play>()
   for rival in runners_up {
-    (from, to) = beside(rival, all, longest)
+    (from, to) = timeline.near(rival.span())
     for play in all[from..to].filter(each => are_side_by_side(each, rival)) {
       is_fuller = rival.track != play.track and play.is_shortened() and not rival.is_shortened()
       is_nearer = (off_speed(rival), rival.track) < (off_speed(play), play.track)
@@ -51,7 +53,7 @@ fn off_speed(play: Play) -> Int { speeds.in_hundredths(play.pace.speed).abs() }
 // can't decide between those, since it only shows which was resampled better.
 fn is_resampled<E>(play: Play, other: Play, open: fn(Play) -> Audio fails E) -> Bool {
   is_same_speed = (play.pace.speed - other.pace.speed).abs() <= speeds.from_hundredths(1)
-  if play.track == other.track or is_same_speed or not is_within(play, [other]) { return false }
+  if play.track == other.track or is_same_speed or not play.is_covered_by([other]) { return false }
 
   (track, theirs) = (open(play), open(Play { ..other, pace: speeds.own_pace }))
   (start, end) =
@@ -77,10 +79,10 @@ pub fn without_copies<E>(all: [Play], air: Audio, open: fn(Play) -> Audio fails 
     every play in result { all.has(play) }
   }
 
-  longest = all.map(play => play.end - play.start).max() else 0
+  timeline = Timeline(all.map(Play.span))
   numbers = List.filled_by(all.size, at => at)
   neighbors = all.map(play => {
-    (from, to) = beside(play, all, longest)
+    (from, to) = timeline.near(play.span())
     numbers[from..to].filter(at => are_side_by_side(play, all[at]))
   })
 
@@ -89,7 +91,8 @@ pub fn without_copies<E>(all: [Play], air: Audio, open: fn(Play) -> Audio fails 
   // that.
   in_turn = numbers.sorted_by(at => {
     play = all[at]
-    is_outdone = neighbors[at].any(n => is_within(play, [all[n]]) and not is_within(all[n], [play]))
+    is_outdone =
+      neighbors[at].any(n => play.is_covered_by([all[n]]) and not all[n].is_covered_by([play]))
     votes = if play.pace == speeds.own_pace { play.votes } else { 0 }
     (not is_outdone, not play.is_shortened(), -off_speed(play), votes, -play.track)
   })
@@ -106,7 +109,7 @@ pub fn without_copies<E>(all: [Play], air: Audio, open: fn(Play) -> Audio fails 
 // Plays of one track have the same music if they're some bars apart on a looped bed. Unless one has
 // a voice to go by, that's left to the rule for loops.
 fn is_copy<E>(play: Play, others: [Play], air: Audio, open: fn(Play) -> Audio fails E) -> Bool {
-  if not is_within(play, others) { return false }
+  if not play.is_covered_by(others) { return false }
 
   for other in others {
     if other.track != play.track or compare(other, [play], air, open) is :own {
@@ -117,27 +120,8 @@ fn is_copy<E>(play: Play, others: [Play], air: Audio, open: fn(Play) -> Audio fa
   false
 }
 
-// Returns which of the plays, in order of their starts, may overlap this one.
-pub fn beside(play: Play, all: [Play], longest: Int) -> (Size, Size) {
-  from = all.partition_point(other => other.start + longest < play.start)
-  (from, all.partition_point(other => other.start < play.end))
-}
-
 fn are_side_by_side(a: Play, b: Play) -> Bool {
   a.span().meets(b.span()) and not plays.is_same_play(a, b)
-}
-
-// Says whether other plays, in order of their starts, leave no long part of this one uncovered.
-pub fn is_within(play: Play, others: [Play]) -> Bool {
-  var reach = play.start, covered = 0
-  for other in others {
-    if other.start - vote_slack > reach { break }
-
-    covered += max(min(other.end, play.end) - max(other.start, reach), 0)
-    reach = max(reach, other.end)
-  }
-
-  play.end <= reach + vote_slack and 2 * covered > play.end - play.start
 }
 
 // Beside some others, a play may be heard with sound of its `own`, as a promo's voice or a jingle
@@ -156,15 +140,15 @@ fn compare<E>(play: Play, others: [Play], air: Audio, open: fn(Play) -> Audio fa
   (track, size) = (open(play), min(sample_rate, (play.end - play.start).ceil_div(2)))
   for from in play.start..play.end by size {
     start = min(from, play.end - size)
-    if not others.any(each => each.start - radius <= start and start + size <= each.end + radius) {
+    if not others.any(each => each.start - margin <= start and start + size <= each.end + margin) {
       continue
     }
 
-    (heard, known) = (air.read(start, start + size), around(play, track, start, size))
+    (heard, known) = (air.read(start, start + size), play.excerpt(track, start, size))
     var verdicts = List<Likeness>()
     for at, other in others {
       if other.start < start + size and start < other.end {
-        verdicts.push(likeness(heard, known, around(other, tracks[at], start, size)))
+        verdicts.push(likeness(heard, known, other.excerpt(tracks[at], start, size)))
       }
     }
 
@@ -173,16 +157,6 @@ fn compare<E>(play: Play, others: [Play], air: Audio, open: fn(Play) -> Audio fa
   }
 
   found
-}
-
-// How far from its place a part of a play is looked for, which is well over any slip.
-const radius = 128
-
-// Returns the part of a play's track that aired from sample `start` on, and `radius` on each side.
-pub fn around(play: Play, track: Audio, start: Int, size: Size) -> List<i16> {
-  drift = play.full_end - play.origin - track.size
-  from = start - play.origin - drift * (start - play.start) / (play.end - play.start)
-  track.read(from - radius, from + size + radius)
 }
 
 // A track has sound of its own if it fits the air better than the `other` does, or if it fits what

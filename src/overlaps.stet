@@ -1,8 +1,8 @@
 // A track's waveform only shows a cut where it was alone on the air. If another play is on by then,
 // this takes that one's sound away, and looks again.
-import ./alike
 import ./drift { End }
 import ./plays { Play, are_loggable }
+import ./spans { Span, Timeline }
 import ./speeds
 import ./wav { Audio, sample_rate }
 import ./waveform { rough_error }
@@ -11,14 +11,17 @@ import ./waveform { rough_error }
 //
 // Two plays at their own speeds are left alone, so that they're logged as without `--varispeed`.
 pub fn with_cuts_placed<E>(all: [Play], air: Audio, open: fn(Play) -> Audio fails E) -> List<Play> {
+  proved require all.is_sorted_by(play => play.start)
   proved require are_loggable(all, air.size)
   claim if succeeds { are_loggable(result, air.size) }
 
-  longest = all.map(play => play.end - play.start).max() else 0
+  timeline = Timeline(all.map(Play.span))
   var out = List<Play>()
   for at, each in all {
     var play = copy each
-    (from, to) = alike.beside(Play { ..each, end: each.end + 1 }, all, longest)
+
+    // One that starts just as this ends counts too.
+    (from, to) = timeline.near(Span { start: each.start, end: each.end + 1 })
     for n in from..to {
       other = all[n]
       if n == at or (play.pace == speeds.own_pace and other.pace == speeds.own_pace) { continue }
@@ -69,7 +72,7 @@ fn cut_under<E>(
   if first >= last { return edge }
 
   var heard = air.read(first, last), known = track.read(first - origin, last - origin)
-  near = alike.around(other, open(other), first, last - first)
+  near = other.excerpt(open(other), first, last - first)
   var theirs = near[waveform.locate(heard, near).offset..].first_items(heard.size).list()
   if end is :head {
     heard.reverse()

@@ -2,7 +2,6 @@
 // it into parts, votes can give a part to the wrong place in the song, and the waveform can follow
 // one part on through the next. That leaves several *accounts* of the same air. This gives each
 // stretch to the account that fits it best.
-import ./alike
 import ./plays { Play, vote_slack, are_loggable }
 import ./spans
 import ./wav { Audio, sample_rate }
@@ -58,7 +57,7 @@ pub fn settled<E>(
   unheard = all.filter(each => {
     not each.is_spare
       and not path.any(step => all[step.account] == each)
-      and not alike.is_within(each.play, out)
+      and not each.play.is_covered_by(out)
   })
 
   out + unheard.map(each => each.play)
@@ -143,7 +142,7 @@ fn best_path<E>(
         steps.push(Step { account: trial.account, since: from, previous: before.last })
       }
 
-      known = alike.around(account.play, trial.track, from, block_size)
+      known = account.play.excerpt(trial.track, from, block_size)
       trial.route.score += score_of(waveform.locate(heard, known).share)
       if trial.route.score > leader.score { leader = trial.route }
     }
@@ -194,8 +193,8 @@ fn hand_over<E>(
 // Returns the energy that a play leaves unexplained in each sample from one up to another, once
 // it's been fitted to the block that starts `at` some sample.
 fn misfit(play: Play, track: Audio, at: Int, from: Int, to: Int, air: Audio) -> List<F64> {
-  found = waveform.locate(air.read(at, at + block_size), alike.around(play, track, at, block_size))
-  (heard, known) = (air.read(from, to), alike.around(play, track, from, to - from))
+  found = waveform.locate(air.read(at, at + block_size), play.excerpt(track, at, block_size))
+  (heard, known) = (air.read(from, to), play.excerpt(track, from, to - from))
   List.filled_by(
     to - from,
     n => (F64(heard[n]) - found.gain * F64(known[found.offset + n])).powi(2),

@@ -46,6 +46,29 @@ pub spec fn are_loggable(all: [Play], size: Int) -> Bool {
 // own, they're those.
 pub const vote_slack = 2 * sample_rate
 
+// Says whether other plays, in order of their starts, leave no long part of this one uncovered.
+pub fn Play.is_covered_by(self, others: [Play]) -> Bool {
+  var reach = @start, covered = 0
+  for other in others {
+    if other.start - vote_slack > reach { break }
+
+    covered += max(min(other.end, @end) - max(other.start, reach), 0)
+    reach = max(reach, other.end)
+  }
+
+  @end <= reach + vote_slack and 2 * covered > @end - @start
+}
+
+// How far from its place a part of a play is looked for, which is well over any slip.
+pub const margin = 128
+
+// Returns the part of its track that aired from sample `start` on, and `margin` on each side.
+pub fn Play.excerpt(self, track: Audio, start: Int, size: Size) -> List<i16> {
+  drift = @full_end - @origin - track.size
+  from = start - @origin - drift * (start - @start) / (@end - @start)
+  track.read(from - margin, from + size + margin)
+}
+
 // Below this, the waveform is no guide at all.
 const helpful_share = 0.2
 

@@ -14,6 +14,7 @@ import ./overlaps
 import ./pairs { window_frames }
 import ./parts { Account }
 import ./plays { Chosen, Play, are_loggable }
+import ./spans { Span, Timeline }
 import ./spectrum { hop }
 import ./speeds { Range }
 import ./versions { Version }
@@ -170,7 +171,7 @@ fn with_parts_settled(
   chosen = all.filter(play => not turns.has(play.track))
   accounts = chosen.map(play => Account { play, is_spare: false })
     + spares.map(play => Account { play, is_spare: true })
-  longest = all.map(play => play.end - play.start).max() else 0
+  timeline = Timeline(all.map(Play.span))
   groups = parts.groups(accounts)
 
   // This is what `settle` needs of each group.
@@ -178,7 +179,7 @@ fn with_parts_settled(
     every each in group { each.play.is_loggable(air.size) }
   }
 
-  by_group = cores.map(groups, group => settle(group, all, longest, library, air))
+  by_group = cores.map(groups, group => settle(group, all, timeline, library, air))
   prove every each in by_group { are_loggable(each, air.size) }
 
   var out = all.filter(play => turns.has(play.track))
@@ -187,13 +188,19 @@ fn with_parts_settled(
 }
 
 // Settles one group, beside the plays of other tracks among `all`.
-fn settle(group: [Account], all: [Play], longest: Int, library: Library, air: Audio) -> List<Play> {
+fn settle(
+  group: [Account],
+  all: [Play],
+  timeline: Timeline,
+  library: Library,
+  air: Audio,
+) -> List<Play> {
   proved require every each in group { each.play.is_loggable(air.size) }
   claim if succeeds { are_loggable(result, air.size) }
 
-  span = Play { ..group[0].play, end: group.map(each => each.play.end).max() else 0 }
-  (from, to) = alike.beside(span, all, longest)
-  others = all[from..to].filter(play => play.track != span.track)
+  span = Span { start: group[0].play.start, end: group.map(each => each.play.end).max() else 0 }
+  (from, to) = timeline.near(span)
+  others = all[from..to].filter(play => play.track != group[0].play.track)
   parts.settled(group, others, air, play => library.as_aired(play))
 }
 

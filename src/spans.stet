@@ -18,3 +18,19 @@ pub fn Span.is_mostly_in(self, other: Span) -> Bool { 2 * @overlap(other) > @siz
 
 // Says whether most of the shorter is in the longer.
 pub fn mostly_coincide(a: Span, b: Span) -> Bool { a.is_mostly_in(b) or b.is_mostly_in(a) }
+
+// Many spans in order of their starts, among which it's quick to look up those near another.
+pub type Timeline { starts: List<Int>, longest: Int }
+
+pub fn Timeline.new(all: [Span]) -> Timeline {
+  proved require all.is_sorted_by(span => span.start)
+
+  Timeline { starts: all.map(span => span.start), longest: all.map(Span.size).max() else 0 }
+}
+
+// Returns the positions, from one up to another, of the spans that may meet this one or end at its
+// start.
+pub fn Timeline.near(self, span: Span) -> (Size, Size) {
+  from = @starts.partition_point(start => start + @longest < span.start)
+  (from, @starts.partition_point(start => start < span.end))
+}

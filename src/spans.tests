@@ -15,3 +15,16 @@ test "spans mostly coincide if over half of the shorter is in the longer, in eit
 test "a span has a middle that's at its start, but not one that's at its end" {
   expect span(5, 6).has_middle_of(span(0, 10)) and not span(0, 5).has_middle_of(span(0, 10))
 }
+
+test "a timeline leaves out no span that meets another or ends at its start" (
+  drawn: List<(u8, u8)>,
+  start: u8,
+  size: u8,
+) {
+  all = drawn.sorted().map(each => span(each.0, Int(each.0) + each.1))
+  wanted = span(start, Int(start) + size + 1)
+  (from, to) = Timeline(all).near(wanted)
+  for at, other in all {
+    if other.meets(wanted) or other.end == start { expect from <= at < to }
+  }
+}
