@@ -1,16 +1,11 @@
-// Votes can't tell apart audio that's the same, as a song and its edit are, or two promos' music,
-// or the turns of a loop. Once the plays are placed to the sample, their waveforms can settle what
-// the votes got wrong.
-import ./loops
+// Votes can't tell apart tracks that share their music, as a song and its edit do, or two promos on
+// one bed. Once the plays are placed to the sample, their waveforms can settle which aired.
 import ./plays { Play, margin }
 import ./spans { Timeline }
 import ./speeds { Pace }
 import ./timing { Timing }
 import ./wav { Audio, sample_rate }
 import ./waveform { trusted_share }
-
-// How many samples are compared at a time.
-const excerpt_size = 2 * sample_rate
 
 // Luck can give the votes to a track that didn't air, and leave too few for the one that did. This
 // returns the `runners_up` that fit the air better than one of the plays that they share music
@@ -180,119 +175,4 @@ fn likeness(heard: [i16], track: [i16], other: [i16]) -> Likeness {
   } else {
     :unclear
   }
-}
-
-// Votes can put a loop a few turns early or late, if its turns are no longer than this.
-const longest_turn = 4 * sample_rate
-
-// Moves each play of a short loop to the first place nearby where all of its track aired, and
-// that's after its previous play. The plays have to be in order of their starts.
-pub fn with_loops_in_place<E>(
-  all: [Play],
-  air: Audio,
-  open: fn(Size) -> Audio fails E,
-) -> List<Play> {
-  proved require every play in all { play.end <= air.size }
-  claim if succeeds {
-    every play in result { play.end <= air.size and has_votes_from(play, all) }
-  }
-
-  var moves = List<Move>(), turns = Map<Size, Size?>(), last_ends = Map<Size, Size>()
-  for play in all {
-    invariant every move in moves {
-      all.has(move.from) and move.to.end <= air.size and has_votes_from(move.to, all)
-    }
-
-    if not turns.has(play.track) { turns[play.track] = turn_of(open(play.track)) }
-
-    last_end = last_ends.get(play.track) else 0
-    var placed = copy play
-    if turns[play.track] is some(turn) and play.cut() <= longest_turn {
-      placed = moved(play, turn, last_end, air, open(play.track))
-
-      // Plays that were too early left room for this one, but they've now taken all of its turns.
-      if placed.end < last_end + turn / 2 and placed.start < last_end { continue }
-    }
-
-    last_ends[play.track] = placed.end
-    moves.push(Move { from: play, to: placed })
-  }
-
-  // If the next play couldn't make way, there weren't enough turns for both to be whole.
-  var out = List<Play>(), next_starts = Map<Size, Size>()
-  for move in reverse moves {
-    is_blocked =
-      next_starts.get(move.to.track) is some(next) and move.to.end > max(next, move.from.end)
-    play = if is_blocked { move.from } else { move.to }
-    next_starts[play.track] = play.start
-    out.push(play)
-  }
-
-  out.reversed()
-}
-
-spec fn has_votes_from(play: Play, all: [Play]) -> Bool {
-  all.any(each => each.track == play.track and each.votes == play.votes)
-}
-
-data Move { from: Play, to: Play }
-
-// Returns after how many samples a track's opening comes again, if that's soon.
-fn turn_of(track: Audio) -> Size? {
-  size = min(excerpt_size, track.size / 2)
-  samples = track.read(0, min(longest_turn + size, track.size))
-  for turn in loops.shortest_turn..=samples.size - size {
-    if samples[turn..turn + size] == samples[..size] { return turn }
-  }
-
-  none
-}
-
-fn moved(play: Play, turn: Size, earliest: Size, air: Audio, track: Audio) -> Play {
-  claim if succeeds {
-    result.track == play.track
-      and result.votes == play.votes
-      and result.end <= max(play.end, air.size)
-  }
-
-  claim if succeeds and result != play {
-    result.end - result.start == play.pace.time_for(track.size)
-      and result.cut() == 0
-      and result.start >= earliest
-  }
-
-  (size, from) = (play.pace.time_for(track.size), max(earliest, play.origin - longest_turn))
-
-  // Any further, and it could take the next play's place.
-  reach = min(longest_turn, size / 2)
-  last = min(max(earliest, play.origin) + reach, air.size - size)
-
-  // At another pace, a turn doesn't take a whole number of samples.
-  (first_turn, last_turn) =
-    (play.pace.played_in(from - play.origin), play.pace.played_in(last - play.origin))
-  for turns in first_turn.floor_div(turn)..=last_turn.ceil_div(turn) {
-    place = play.pace.phase - i128(turns * turn) * speeds.one
-    Timing { origin, pace } = Timing.through(play.origin, place, play.pace.speed)
-    if from <= origin <= last and is_all_at(origin, pace, air, track) {
-      end = origin + size
-      return Play { ..play, origin, full_end: end, start: origin, end, pace }
-    }
-  }
-
-  play
-}
-
-fn is_all_at(origin: Int, pace: Pace, air: Audio, track: Audio) -> Bool {
-  // A short turn that's missing would pass in a longer excerpt.
-  length = pace.time_for(track.size)
-  size = min(sample_rate / 2, length)
-  for at in 0..length by size {
-    from = min(at, length - size)
-    heard = air.read(origin + from, origin + from + size)
-    if waveform.fit(heard, track.read_at(pace, from, from + size)).share < trusted_share {
-      return false
-    }
-  }
-
-  true
 }

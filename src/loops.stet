@@ -1,7 +1,7 @@
 // A loop is a track that's one turn over and over, to the sample. If its turns go on for longer
 // than it does, neither votes nor waveform can show where one play ends and the next starts. So
 // while they go on in step with no break, its plays are laid end to end from where the first
-// starts.
+// starts. `riffs` does less for more kinds of track, and says why both are needed.
 import ./choice { Track }
 import ./drift { View }
 import ./pairs { window_frames }

@@ -14,6 +14,7 @@ import ./overlaps
 import ./pairs { window_frames }
 import ./parts { Account }
 import ./plays { Chosen, Play, are_loggable }
+import ./riffs
 import ./spans { Span, Timeline }
 import ./spectrum { hop }
 import ./speeds { Range }
@@ -98,7 +99,7 @@ fn plays_among(
 
   // Moving a cut or a loop's plays can change their order.
   trimmed = plays.in_order(overlaps.with_cuts_placed(real, air, play => library.as_aired(play)))
-  placed = plays.in_order(alike.with_loops_in_place(trimmed, air, n => library.audio(n)))
+  placed = plays.in_order(riffs.with_plays_moved(trimmed, air, n => library.audio(n)))
   plays.in_order(with_loops_laid(placed, turns, library, known, air, max_gap))
 }
 
