@@ -4,54 +4,10 @@
 // Runs are taken strongest first, and each uses up the moments that voted for it. So two tracks may
 // overlap, as in a crossfade, if each has votes of its own.
 import ./pairs { reach, window_frames }
+import ./quorums
 import ./runs { Run }
 import ./spans { Span }
 import ./votes { Candidate, Sighting }
-
-// A play needs this many votes within two windows. A total wouldn't do, since a long stretch of
-// similar music can collect any number by chance.
-pub const quorum = 50
-
-// A track with few notes can't get that many, and needs half of what it could get, down to this.
-const lowest_quorum = 12
-
-// How many frames and fingerprints a track has.
-pub data Track { frames: Size, pairs: Size }
-
-pub fn Track.quorum(self) -> Int {
-  claim result == votes_needed(self)
-
-  possible = @pairs * 2 * window_frames / max(@frames, 2 * window_frames)
-  (possible / 2).clamp(lowest_quorum, quorum)
-}
-
-// A long track has many chances to get its votes, and a short one may have just one.
-pub fn Track.is_short(self) -> Bool { @frames <= 4 * window_frames }
-
-// Two windows are 128 frames, so a track could get twice this many votes in them.
-pub spec fn votes_needed(track: Track) -> Int {
-  claim 12 <= result <= 50
-
-  max(12, min(50, 64 * track.pairs / max(track.frames, 128)))
-}
-
-// One window has the votes that the run's track needs, or two in a row have them between them.
-pub spec fn is_quorate(run: Run, tracks: [Track]) -> Bool {
-  opaque
-
-  track = tracks.get(run.candidate().track) else return false
-  any one in run.sightings {
-    one.votes >= votes_needed(track) or any next in run.sightings {
-      next.window == one.window + 1 and one.votes + next.votes >= votes_needed(track)
-    }
-  }
-}
-
-pub proof fn quorum_is_in_total(run: Run, tracks: [Track]) {
-  require is_quorate(run, tracks)
-  claim tracks.get(run.candidate().track) is some(track)
-    and runs.vote_total(run) >= votes_needed(track)
-}
 
 // A run is whole if its votes come this near to both ends of its track. A vote is dated by its
 // pair's first peak, so the votes stop well before the end.
@@ -61,7 +17,7 @@ const tail_frames = reach
 // Runs with more than this between them have no bearing on each other, even as echoes or in a loop.
 pub const independent_frames = max(window_frames, head_frames + tail_frames)
 
-pub proof fn far_runs_are_independent(earlier: Run, later: Run, tracks: [Track]) {
+pub proof fn far_runs_are_independent(earlier: Run, later: Run, tracks: [quorums.Track]) {
   require later.first() - earlier.last() > independent_frames
   require earlier.candidate().track < tracks.size and later.candidate().track < tracks.size
 
@@ -83,7 +39,7 @@ const luck = 2
 data Contender { run: Run, votes: Int, priority: Int }
 
 // A whole run gets the benefit of any luck, so that a jingle beats the song that it was taken from.
-fn Contender.new(take run: Run, tracks: [Track]) -> Contender {
+fn Contender.new(take run: Run, tracks: [quorums.Track]) -> Contender {
   claim result.run == old run
 
   votes = run.votes()
@@ -109,31 +65,15 @@ fn Used.add(edit self, run: Run) {
   }
 }
 
-pub fn has_quorum(run: Run, tracks: [Track]) -> Bool {
-  claim result == is_quorate(run, tracks)
-
-  needed = tracks[run.candidate().track].quorum()
-  for at, sighting in run.sightings {
-    var votes = Int(sighting.votes)
-    if run.sightings.get(at + 1) is some(next) and next.window == sighting.window + 1 {
-      votes += next.votes
-    }
-
-    if votes >= needed { return true }
-  }
-
-  false
-}
-
 // Returns the runs that are plays, by track and then by origin. `all` has to be in that order too.
-pub fn plays(take all: List<Run>, tracks: [Track], max_gap: Int) -> List<Run> {
+pub fn plays(take all: List<Run>, tracks: [quorums.Track], max_gap: Int) -> List<Run> {
   // A play has its quorum, from sightings that were really there.
-  claim every play in result { is_quorate(play, tracks) and is_from(play, old all) }
+  claim every play in result { quorums.is_quorate(play, tracks) and is_from(play, old all) }
 
   // And votes that reach a quorum never come to nothing.
-  claim if (old all).any(run => is_quorate(run, tracks)) { result.size > 0 }
+  claim if (old all).any(run => quorums.is_quorate(run, tracks)) { result.size > 0 }
 
-  all.retain(run => has_quorum(run, tracks))
+  all.retain(run => quorums.has_quorum(run, tracks))
   var left = cut_at_restarts(all, tracks), chosen = List<Run>()
 
   // A run that's dropped as an echo of a longer one is still needed if that one isn't chosen there.
@@ -147,8 +87,8 @@ pub fn plays(take all: List<Run>, tracks: [Track], max_gap: Int) -> List<Run> {
 }
 
 // Returns the parts of some runs that have a quorum in windows that no play spans.
-fn outside(all: [Run], chosen: [Run], tracks: [Track], max_gap: Int) -> List<Run> {
-  claim every run in result { is_quorate(run, tracks) and is_from(run, all) }
+fn outside(all: [Run], chosen: [Run], tracks: [quorums.Track], max_gap: Int) -> List<Run> {
+  claim every run in result { quorums.is_quorate(run, tracks) and is_from(run, all) }
 
   var spanned = Set<Int>()
   for run in chosen {
@@ -156,19 +96,19 @@ fn outside(all: [Run], chosen: [Run], tracks: [Track], max_gap: Int) -> List<Run
   }
 
   free = all.flat_map(run => run.sightings.filter(each => not spanned.has(each.window)))
-  runs.of(free, max_gap).filter(run => has_quorum(run, tracks))
+  runs.of(free, max_gap).filter(run => quorums.has_quorum(run, tracks))
 }
 
 // Returns the runs that lost their moments to a play, but had votes enough to be the same music.
 // Only the waveform can tell which aired. A play's own track only counts if it's whole there, since
 // any chorus has echoes.
-pub fn runners_up(all: [Run], chosen: [Run], tracks: [Track]) -> List<Run> {
-  claim every run in result { is_quorate(run, tracks) }
+pub fn runners_up(all: [Run], chosen: [Run], tracks: [quorums.Track]) -> List<Run> {
+  claim every run in result { quorums.is_quorate(run, tracks) }
 
   winners =
     chosen.map(run => (run.candidate(), Outline.of(run))).sorted_by(each => each.1.frames.start)
   longest = winners.map(each => each.1.frames.size()).max() else 0
-  close = all.filter(run => has_quorum(run, tracks)).filter(run => {
+  close = all.filter(run => quorums.has_quorum(run, tracks)).filter(run => {
     (Candidate { track, origin }, outline) = (run.candidate(), Outline.of(run))
     from = winners.partition_point(each => each.1.frames.start + longest < outline.frames.start)
     to = winners.partition_point(each => each.1.frames.start <= outline.frames.end)
@@ -193,10 +133,11 @@ pub data Spare { run: Run, role: Role }
 // Returns the runs that lost to a play of their own track, but may have aired all the same. A
 // winner uses up all the frames that it spans, even if only like bars voted for it there. `chosen`
 // has to go by track and then by origin.
-pub fn spares(all: [Run], chosen: [Run], tracks: [Track]) -> List<Spare> {
-  claim every each in result { is_quorate(each.run, tracks) }
+pub fn spares(all: [Run], chosen: [Run], tracks: [quorums.Track]) -> List<Spare> {
+  claim every each in result { quorums.is_quorate(each.run, tracks) }
 
-  var strongest = List.filled_by(all.size, at => at).filter(at => has_quorum(all[at], tracks))
+  var strongest =
+    List.filled_by(all.size, at => at).filter(at => quorums.has_quorum(all[at], tracks))
   strongest.sort_by_int(at => -all[at].votes())
 
   var known = chosen.list(), out = List<Spare>()
@@ -219,7 +160,7 @@ pub fn spares(all: [Run], chosen: [Run], tracks: [Track]) -> List<Spare> {
   out
 }
 
-fn is_other_part(run: Run, own: [Run], tracks: [Track]) -> Bool {
+fn is_other_part(run: Run, own: [Run], tracks: [quorums.Track]) -> Bool {
   own.any(each => each.frames().meets(run.frames()))
     and has_quorum_where(
       run,
@@ -228,7 +169,7 @@ fn is_other_part(run: Run, own: [Run], tracks: [Track]) -> Bool {
     )
 }
 
-fn is_repeat(run: Run, own: [Run], tracks: [Track]) -> Bool {
+fn is_repeat(run: Run, own: [Run], tracks: [quorums.Track]) -> Bool {
   own.any(each => {
     not is_whole(each, tracks)
       and not has_quorum_where(each, tracks, (window, votes) => outvotes(votes, window, run))
@@ -240,7 +181,7 @@ fn is_repeat(run: Run, own: [Run], tracks: [Track]) -> Bool {
 }
 
 // Says whether a run has a quorum just after some window, whose votes there pass a test.
-fn has_quorum_where(run: Run, tracks: [Track], passes: fn(Int, Int) -> Bool) -> Bool {
+fn has_quorum_where(run: Run, tracks: [quorums.Track], passes: fn(Int, Int) -> Bool) -> Bool {
   needed = tracks[run.candidate().track].quorum()
   run.sightings.any(each => {
     votes = votes_after(each.window - 1, run)
@@ -257,9 +198,9 @@ pub spec fn is_from(run: Run, sources: [Run]) -> Bool {
   every each in run.sightings { runs.is_in_any(each, sources) }
 }
 
-fn strongest_first(all: [Run], tracks: [Track], max_gap: Int) -> List<Run> {
-  proved require every run in all { is_quorate(run, tracks) }
-  claim every play in result { is_quorate(play, tracks) and is_from(play, all) }
+fn strongest_first(all: [Run], tracks: [quorums.Track], max_gap: Int) -> List<Run> {
+  proved require every run in all { quorums.is_quorate(run, tracks) }
+  claim every play in result { quorums.is_quorate(play, tracks) and is_from(play, all) }
   claim if all.size > 0 { result.size > 0 }
 
   var contenders = all.map(run => Contender(run, tracks))
@@ -268,7 +209,7 @@ fn strongest_first(all: [Run], tracks: [Track], max_gap: Int) -> List<Run> {
   var queue = Heap.of(contenders, goes_before), used = Used {}, chosen = List<Run>()
   while queue.pop(goes_before) is some(next) {
     invariant every each in queue.items() {
-      is_quorate(each.run, tracks) and is_from(each.run, all)
+      quorums.is_quorate(each.run, tracks) and is_from(each.run, all)
     }
 
     invariant chosen.size > 0
@@ -281,7 +222,7 @@ fn strongest_first(all: [Run], tracks: [Track], max_gap: Int) -> List<Run> {
     } else {
       for rest in contenders_in(unused, tracks, max_gap) {
         invariant every each in queue.items() {
-          is_quorate(each.run, tracks) and is_from(each.run, all)
+          quorums.is_quorate(each.run, tracks) and is_from(each.run, all)
         }
 
         queue.push(rest, goes_before)
@@ -292,22 +233,22 @@ fn strongest_first(all: [Run], tracks: [Track], max_gap: Int) -> List<Run> {
   chosen
 }
 
-fn contenders_in(sightings: [Sighting], tracks: [Track], max_gap: Int) -> List<Contender> {
-  claim every each in result { is_quorate(each.run, tracks) }
+fn contenders_in(sightings: [Sighting], tracks: [quorums.Track], max_gap: Int) -> List<Contender> {
+  claim every each in result { quorums.is_quorate(each.run, tracks) }
   claim every each in result {
     every one in each.run.sightings { sightings.has(one) }
   }
 
   runs.of(sightings, max_gap)
-    .filter(run => has_quorum(run, tracks))
+    .filter(run => quorums.has_quorum(run, tracks))
     .map(run => Contender(run, tracks))
 }
 
 // If a song is started again on the beat, its first run can go on into the replay, on the votes of
 // like bars or a repeated verse. So a run is cut in two where its track's opening drowns it out.
-fn cut_at_restarts(all: [Run], tracks: [Track]) -> List<Run> {
-  proved require every run in all { is_quorate(run, tracks) }
-  claim every run in result { is_quorate(run, tracks) and is_from(run, all) }
+fn cut_at_restarts(all: [Run], tracks: [quorums.Track]) -> List<Run> {
+  proved require every run in all { quorums.is_quorate(run, tracks) }
+  claim every run in result { quorums.is_quorate(run, tracks) and is_from(run, all) }
   claim result.size >= all.size
 
   openings = all.map(Opening.of)
@@ -321,9 +262,9 @@ fn cut_at_restarts(all: [Run], tracks: [Track]) -> List<Run> {
 
       cut = rest.sightings.partition_point(each => each.window < opening.window)
       (before, after) = (Run(rest.sightings[..cut].list()), Run(rest.sightings[cut..].list()))
-      if not has_quorum(before, tracks) { continue }
+      if not quorums.has_quorum(before, tracks) { continue }
 
-      if has_quorum(after, tracks) {
+      if quorums.has_quorum(after, tracks) {
         out.push(before)
         rest = after
       } else {
@@ -350,7 +291,7 @@ fn Opening.of(run: Run) -> Opening {
 
 // In a loop, the run that's already on has about as many votes there.
 fn Opening.drowns_out(self, run: Run) -> Bool {
-  @votes >= quorum
+  @votes >= quorums.quorum
     and run.sightings[0].window < @window
     and @window + opening_windows < run.last() / window_frames
     and @votes >= (luck + 1) * votes_after(@window, run)
@@ -365,7 +306,7 @@ fn votes_after(window: Int, run: Run) -> Int {
 // With luck, an echo has more votes than the real play. But the real one is heard wherever the echo
 // is, and for longer. So a run is dropped if it's inside a longer one of its track, whose votes are
 // comparably dense.
-fn without_echoes(all: [Run], tracks: [Track]) -> List<Run> {
+fn without_echoes(all: [Run], tracks: [quorums.Track]) -> List<Run> {
   claim every run in result { all.has(run) }
   claim if all.size > 0 { result.size > 0 }
 
@@ -386,7 +327,7 @@ fn without_echoes(all: [Run], tracks: [Track]) -> List<Run> {
 
 // Returns which of some runs, by track and then by origin, are of this one's track and may overlap
 // it. Their origins are less than the track's length apart.
-fn of_its_track(run: Run, all: [Run], tracks: [Track]) -> (Size, Size) {
+fn of_its_track(run: Run, all: [Run], tracks: [quorums.Track]) -> (Size, Size) {
   Candidate { track, origin } = run.candidate()
   (from, to) = (origin - tracks[track].frames, origin + tracks[track].frames)
   low = all.partition_point(other => other.candidate() < Candidate { track, origin: from })
@@ -424,7 +365,7 @@ fn goes_before(a: Contender, b: Contender) -> Bool {
 // If a jingle is one phrase twice, and airs twice in a row, the middle two phrases look just like a
 // third play. To take that first would leave two halves. So where whole runs of one track overlap,
 // and have comparable votes, the earlier goes first.
-fn favor_first_of_a_loop(edit contenders: [Contender], tracks: [Track]) {
+fn favor_first_of_a_loop(edit contenders: [Contender], tracks: [quorums.Track]) {
   claim contenders.size == old contenders.size
   claim every at, each in contenders { each.run == (old contenders)[at].run }
 
@@ -444,7 +385,7 @@ fn favor_first_of_a_loop(edit contenders: [Contender], tracks: [Track]) {
   }
 }
 
-fn is_whole(run: Run, tracks: [Track]) -> Bool {
+fn is_whole(run: Run, tracks: [quorums.Track]) -> Bool {
   candidate = run.candidate()
   run.first() - candidate.origin <= head_frames
     and candidate.origin + tracks[candidate.track].frames - run.last() <= tail_frames

@@ -1,6 +1,6 @@
 // Fingerprints a library and counts a recording's votes, on all cores.
 import cores
-import ./choice { Track }
+import ./choice
 import ./chunks { Chunk }
 import ./index { Index, Print }
 import ./leads
@@ -8,6 +8,7 @@ import ./libraries { Library }
 import ./pairs { Pair, reach, window_frames }
 import ./peaks
 import ./plays { Chosen }
+import ./quorums
 import ./runs { Run }
 import ./sections
 import ./spectrum { hop }
@@ -81,7 +82,7 @@ pub fn find_versions(
 fn scan_versions(
   library: Library,
   all: [Version],
-  tracks: [Track],
+  tracks: [quorums.Track],
   air: Audio,
   chunk: Chunk,
 ) -> List<Run> {
@@ -93,7 +94,7 @@ fn scan_versions(
 
     known = sections.of(number, track_pairs(library.audio(version.track).at(version.pace)))
     found = versions.runs_in(air_pairs(air, first, end), first, known, chunk.max_gap)
-    out.append(found.filter(run => choice.has_quorum(run, tracks)))
+    out.append(found.filter(run => quorums.has_quorum(run, tracks)))
   }
 
   out

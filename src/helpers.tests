@@ -2,6 +2,7 @@
 import ./choice
 import ./peaks { Peak }
 import ./plays { Chosen }
+import ./quorums
 import ./runs { Run }
 import ./sounds
 import ./wav
@@ -30,7 +31,7 @@ pub fn pack(pitches: u16, gap: Size, frame_in_window: Size) -> u32 {
 }
 
 // Returns the plays, runners-up and spares of a whole recording's runs, in the stitcher's order.
-pub fn chosen_at_once(all: [Run], tracks: [choice.Track], max_gap: Size) -> List<Chosen> {
+pub fn chosen_at_once(all: [Run], tracks: [quorums.Track], max_gap: Size) -> List<Chosen> {
   winners = choice.plays(all.list(), tracks, max_gap)
   rivals = choice.runners_up(all, winners, tracks)
   chosen = winners.map(run => Chosen.of(run, :winner))

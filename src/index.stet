@@ -5,20 +5,21 @@
 // so one of them has half of it, and that sighting is a *seed*. The sieve finds the sections with
 // winners and seeds at once. Any other section is only counted if a run is followed into the
 // window.
-import ./choice { Track }
+import ./choice
 import ./folding { Folded }
 import ./pairs { Pair, window_frames }
+import ./quorums
 import ./runs { Run }
 import ./sections { Section }
 import ./sieve { Sieve }
 import ./votes { Candidate, Sighting, Tally }
 
 // The fingerprints of a track.
-pub type Print { pub readonly track: Track, sections: List<Section>, folded: List<Folded> }
+pub type Print { pub readonly track: quorums.Track, sections: List<Section>, folded: List<Folded> }
 
 // `windows` has the pairs of each window of the track that has this `number`.
 pub fn Print.new(number: Size, frames: Size, take windows: List<List<Pair>>) -> Print {
-  track = Track { frames, pairs: windows.sum(window => window.size) }
+  track = quorums.Track { frames, pairs: windows.sum(window => window.size) }
   parts = sections.of(number, windows)
   Print { track, folded: parts.map(folding.fold), sections: parts }
 }
@@ -26,14 +27,14 @@ pub fn Print.new(number: Size, frames: Size, take windows: List<List<Pair>>) -> 
 // `first_sections` says where each track's sections begin, and `seed_votes` how many votes its
 // seeds have.
 pub type Index {
-  pub readonly tracks: List<Track>,
+  pub readonly tracks: List<quorums.Track>,
   seed_votes: List<Int>,
   first_sections: List<Size>,
   sections: List<Section>,
   sieve: Sieve,
 }
   claim @seed_votes.size == @tracks.size
-  claim every n, track in @tracks { 2 * @seed_votes[n] <= choice.votes_needed(track) + 1 }
+  claim every n, track in @tracks { 2 * @seed_votes[n] <= quorums.votes_needed(track) + 1 }
 
 // If `is_keen`, a short track's seeds need fewer votes. That changes no play, but gives more leads.
 pub fn Index.new(take prints: List<Print>, is_keen: Bool = false) -> Index {
@@ -58,7 +59,7 @@ fn threshold(seed_votes: Int) -> sieve.Threshold {
 
 // So to follow only the seeds leaves out no run that could be a play.
 pub proof fn a_quorum_has_a_seed(run: Run, index: Index) {
-  require choice.is_quorate(run, index.tracks)
+  require quorums.is_quorate(run, index.tracks)
   claim run.sightings.any(each => index.is_seed(each))
 }
 

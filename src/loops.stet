@@ -2,10 +2,11 @@
 // than it does, neither votes nor waveform can show where one play ends and the next starts. So
 // while they go on in step with no break, its plays are laid end to end from where the first
 // starts. `riffs` does less for more kinds of track, and says why both are needed.
-import ./choice { Track }
+import ./choice
 import ./drift { View }
 import ./pairs { window_frames }
 import ./plays { Play, are_loggable }
+import ./quorums
 import ./runs
 import ./spans { Span }
 import ./spectrum { hop }
@@ -55,7 +56,7 @@ fn is_turn(turn: Size, track: Audio) -> Bool {
 // be lost under a voice for `patience` samples.
 pub data Loop {
   number: Size,
-  tracks: [Track],
+  tracks: [quorums.Track],
   track: read Audio,
   turn: Size,
   air: read Audio,
@@ -170,9 +171,9 @@ fn Loop.votes_for<E>(self, play: Play, count: fn(Size, Size) -> List<Sighting> f
     each.candidate.track == @number and play.start <= each.middle() < play.end
   })
 
-  quorate = runs.of(sightings, play.end / hop).filter(run => choice.has_quorum(run, @tracks))
+  quorate = runs.of(sightings, play.end / hop).filter(run => quorums.has_quorum(run, @tracks))
   best = try quorate.max_by(run => run.votes())
-  proof choice.quorum_is_in_total(best, @tracks)
+  proof quorums.quorum_is_in_total(best, @tracks)
   is_whole = play.start == play.origin and play.end == play.full_end
   if is_whole or best.votes() >= plays.votes_for_a_part { best.votes() } else { none }
 }

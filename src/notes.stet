@@ -5,6 +5,7 @@ import math { tau }
 import ./choice
 import ./peaks
 import ./plays { Play }
+import ./quorums
 import ./spectrum { hop }
 import ./wav { Audio, sample_rate }
 import ./waveform { faintest_gain }
@@ -12,7 +13,7 @@ import ./waveform { faintest_gain }
 // Chance doesn't give three quorums and six more votes for each second, so a play that has those
 // needs no closer look.
 pub fn is_in_doubt(play: Play) -> Bool {
-  play.votes < 3 * choice.quorum + 6 * (play.end - play.start) / sample_rate
+  play.votes < 3 * quorums.quorum + 6 * (play.end - play.start) / sample_rate
 }
 
 // Says whether a play has its track's notes. It may have a gap of up to `patience` samples. `track`

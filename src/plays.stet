@@ -1,6 +1,7 @@
 // Turns a run into a play, with its start and end in samples.
 import ./choice { Role }
 import ./drift { View, search_radius }
+import ./quorums
 import ./runs { Run }
 import ./spans { Span }
 import ./spectrum { hop }
@@ -74,7 +75,7 @@ const helpful_share = 0.2
 
 // In a week, some unknown song shares a couple of seconds of notes with a known one. So a part of a
 // track needs this many votes in all, and twice as many if its waveform doesn't bear it out.
-pub const votes_for_a_part = choice.quorum
+pub const votes_for_a_part = quorums.quorum
 
 // With its pick of speeds, an unknown song matches a known one better still, and gets more votes.
 const sure_share = 0.93
@@ -111,7 +112,7 @@ pub fn Chosen.of(run: Run, role: Role) -> Chosen {
   claim result.clearest.candidate == run.candidate() and result.votes == runs.vote_total(run)
 
   clearest = run.sightings.max_by(each => each.votes) else panic("a run has a sighting")
-  strong = run.sightings.filter(each => 2 * each.votes >= min(clearest.votes, choice.quorum))
+  strong = run.sightings.filter(each => 2 * each.votes >= min(clearest.votes, quorums.quorum))
   (early, late) = (strong[0].last(), strong[strong.size - 1].first())
   Chosen { clearest, votes: run.votes(), first: run.first(), last: run.last(), early, late, role }
 }

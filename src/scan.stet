@@ -4,7 +4,7 @@
 // audio alone and the results are put together in order, so the thread count can't change them.
 import cores
 import ./alike
-import ./choice { Track }
+import ./choice
 import ./counting
 import ./index { Index }
 import ./libraries { Library }
@@ -14,6 +14,7 @@ import ./overlaps
 import ./pairs { window_frames }
 import ./parts { Account }
 import ./plays { Chosen, Play, are_loggable }
+import ./quorums
 import ./riffs
 import ./spans { Span, Timeline }
 import ./spectrum { hop }
@@ -143,7 +144,7 @@ fn without_copies(all: [Play], library: Library, air: Audio) -> List<Play> {
 
 // Returns the spares that are worth measuring. A repeat only is if its track aired in several
 // parts, since any repeat will do for one alone. The runs go by track and then by origin.
-fn spares_among(all: [Chosen], tracks: [Track]) -> List<Chosen> {
+fn spares_among(all: [Chosen], tracks: [quorums.Track]) -> List<Chosen> {
   claim every run in result { all.has(run) }
 
   aired = all.filter(run => run.role is :winner | :other_part).map(run => run.clearest.candidate)

@@ -1,8 +1,12 @@
 import random
 import ./helpers { chosen_at_once, default_gap }
+import ./quorums
 import ./votes { Candidate, Sighting }
 
-const tracks: List<Track> = [Track { frames: 640, pairs: 1000 }, Track { frames: 192, pairs: 90 }]
+const tracks: List<quorums.Track> = [
+  quorums.Track { frames: 640, pairs: 1000 },
+  quorums.Track { frames: 192, pairs: 90 },
+]
 
 // Returns a run, and a window of it that stands for its seed's.
 fn any_run(edit rng: random.Rng, number: Int) -> (Run, Int) {
@@ -39,7 +43,7 @@ test "runs that are long past aren't kept" {
 // in two. Returns each with a window that stands for its seed's.
 fn any_parts(
   edit rng: random.Rng,
-  library: [Track],
+  library: [quorums.Track],
   start: Int,
   number: Int,
   max_gap: Size,
@@ -69,8 +73,11 @@ fn any_parts(
 test "so it is for runs that come in parts, at any talk-over" (seed: Int) {
   var rng = random.new(seed)
   max_gap = [128, default_gap, default_gap, 2003][rng.below(4)]
-  library =
-    [Track { frames: 3200, pairs: 5000 }, Track { frames: 1280, pairs: 2000 }, tracks[1]].list()
+  library = [
+    quorums.Track { frames: 3200, pairs: 5000 },
+    quorums.Track { frames: 1280, pairs: 2000 },
+    tracks[1],
+  ].list()
   var all = List<(Run, Int)>(), start = 0
   for number in 0..20 {
     all.append(any_parts(edit rng, library, start, number, max_gap))

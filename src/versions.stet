@@ -1,9 +1,10 @@
 // A *version* is a track as it sounds at one speed. It's listened for only around where a lead
 // showed it, and there its votes are counted and compete just as another track's do.
-import ./choice { Track }
+import ./choice
 import ./leads { Lead }
 import ./pairs { Pair, window_frames }
 import ./plays { Chosen }
+import ./quorums
 import ./runs { Run }
 import ./sections { Section }
 import ./spans { Span }
@@ -17,8 +18,8 @@ import ./wav { Audio }
 // lines its frames up with the recording's, so that it loses no votes to luck.
 pub data Version { track: Size, pace: Pace, start: Int, end: Int }
 
-pub fn Version.as_track(self, tracks: [Track]) -> Track {
-  Track { ..tracks[@track], frames: @pace.time_for(tracks[@track].frames) }
+pub fn Version.as_track(self, tracks: [quorums.Track]) -> quorums.Track {
+  quorums.Track { ..tracks[@track], frames: @pace.time_for(tracks[@track].frames) }
 }
 
 // Returns the windows in which it's listened for, from one up to another, in a recording that has
@@ -108,7 +109,7 @@ pub fn from_leads<E>(
         same.map(each => each.start).min() else lead.start,
         same.map(each => each.end).max() else lead.end,
       )
-      is_likely = found.is_lasting or found.share >= 0.6 or lead.votes >= choice.quorum
+      is_likely = found.is_lasting or found.share >= 0.6 or lead.votes >= quorums.quorum
       if is_likely and found.is_within(range.most) {
         version = Version { track: number, pace: in_step_with_frames(found.timing), start, end }
         if found.is_within(0) { own.push(version) } else { out.push(version) }
@@ -132,7 +133,7 @@ fn is_on(lead: Lead, line: Timing) -> Bool {
 // Makes one of the versions of a track that are within `gap` samples of each other, and whose
 // speeds are too alike for votes to tell. Each play of a short track keeps its own, for the sake of
 // its phase. Returns them in order of their starts.
-pub fn merged(take all: List<Version>, tracks: [Track], gap: Int) -> List<Version> {
+pub fn merged(take all: List<Version>, tracks: [quorums.Track], gap: Int) -> List<Version> {
   all.sort_by(each => each.start)
   var out = List<Version>(), recent = Map<Size, List<Size>>()
   for next in all {
