@@ -1,20 +1,21 @@
-// Decides which runs are plays. Most aren't: a chorus also votes for the times at which the song
+// Decides which runs may be plays. Most aren't: a chorus also votes for the times at which the song
 // would have started if it were one of the other choruses, and like tunes vote for each other.
 //
-// Runs are taken strongest first, and each uses up the moments that voted for it. So two tracks may
-// overlap, as in a crossfade, if each has votes of its own.
+// Of the runs with a quorum, `winners` picks the plays, after cutting runs at restarts and dropping
+// echoes. `runners_up` and `spares` then pick the losers that the waveform may yet prefer. This
+// file has what those parts share.
 part choice/winners, choice/restarts, choice/echoes, choice/runners_up, choice/spares
 
 import ./pairs { reach, window_frames }
-import ./quorums
+import ./quorums { Track, has_quorum, is_quorate, quorum, quorum_windows }
 import ./runs { Run }
-import ./spans { Span }
+import ./spans { Span, Timeline }
 import ./votes { Candidate, Sighting }
 
 // Only a winner is a play on its votes alone. The others have to fit the air better.
 pub type Role =
   | winner
-  | runner_up
+  | runner_up   // It lost its moments to a winner that may have the same music.
   | other_part  // It's heard clearly where its track's winners aren't, as on one side of a skip.
   | repeat      // It's heard wherever a part of its track is, so it may be what really aired.
 
@@ -23,16 +24,17 @@ pub type Role =
 const head_frames = 32
 const tail_frames = reach
 
-fn is_whole(run: Run, tracks: [quorums.Track]) -> Bool {
+fn is_whole(run: Run, tracks: [Track]) -> Bool {
   candidate = run.candidate()
   run.first() - candidate.origin <= head_frames
     and candidate.origin + tracks[candidate.track].frames - run.last() <= tail_frames
 }
 
+// Returns a run's votes just after a window, in as many windows as a quorum is counted over.
 fn votes_after(window: Int, run: Run) -> Int {
   rest = run.sightings[run.sightings.partition_point(each => each.window <= window)..]
-  rest.first_items(opening_windows)
-    .sum(each => if each.window <= window + opening_windows { each.votes } else { 0 })
+  rest.first_items(quorum_windows)
+    .sum(each => if each.window <= window + quorum_windows { each.votes } else { 0 })
 }
 
 // The same audio gets up to this many times the votes if its frames line up with the track's.
@@ -49,7 +51,7 @@ pub spec fn is_from(run: Run, sources: [Run]) -> Bool {
 
 // Returns which of some runs, by track and then by origin, are of this one's track and may overlap
 // it. Their origins are less than the track's length apart.
-fn of_its_track(run: Run, all: [Run], tracks: [quorums.Track]) -> (Size, Size) {
+fn of_its_track(run: Run, all: [Run], tracks: [Track]) -> (Size, Size) {
   Candidate { track, origin } = run.candidate()
   (from, to) = (origin - tracks[track].frames, origin + tracks[track].frames)
   low = all.partition_point(other => other.candidate() < Candidate { track, origin: from })
@@ -59,7 +61,7 @@ fn of_its_track(run: Run, all: [Run], tracks: [quorums.Track]) -> (Size, Size) {
 // Runs with more than this between them have no bearing on each other, even as echoes or in a loop.
 pub const independent_frames = max(window_frames, head_frames + tail_frames)
 
-pub proof fn far_runs_are_independent(earlier: Run, later: Run, tracks: [quorums.Track]) {
+pub proof fn far_runs_are_independent(earlier: Run, later: Run, tracks: [Track]) {
   require later.first() - earlier.last() > independent_frames
   require earlier.candidate().track < tracks.size and later.candidate().track < tracks.size
 

@@ -19,7 +19,7 @@ fn runs_of(all: [Seen]) -> List<Run> {
 
 // Returns each play's track, and its origin, first window and end in windows.
 fn chosen(all: [Seen], pairs: Size = 1000) -> List<(Int, Int, Int, Int)> {
-  plays(runs_of(all), [quorums.Track { frames: 640, pairs }; 2], max_gap).map(run => {
+  winners(runs_of(all), [Track { frames: 640, pairs }; 2], max_gap).map(run => {
     (run.candidate().track, run.candidate().origin / 64, run.first() / 64, run.last() / 64 + 1)
   })
 }
@@ -27,8 +27,8 @@ fn chosen(all: [Seen], pairs: Size = 1000) -> List<(Int, Int, Int, Int)> {
 const play = Seen { origin: 0, from: 0, to: 10, votes: 100 }
 
 test "too few votes aren't a play, however long they go on" {
-  expect chosen([Seen { ..play, votes: quorums.quorum / 2 - 1 }]).is_empty()
-  expect chosen([Seen { ..play, votes: quorums.quorum / 2 }]) == [(0, 0, 0, 10)]
+  expect chosen([Seen { ..play, votes: quorum / 2 - 1 }]).is_empty()
+  expect chosen([Seen { ..play, votes: quorum / 2 }]) == [(0, 0, 0, 10)]
 }
 
 test "a track with few notes needs half of its votes" {
@@ -95,8 +95,8 @@ test "a part isn't lost as the echo of a run that's no play there" {
 
 // Returns each spare's role, and its origin in windows.
 fn spared(seen: [Seen]) -> List<(Role, Int)> {
-  (all, tracks) = (runs_of(seen), [quorums.Track { frames: 640, pairs: 1000 }; 2])
-  spares(all, plays(all, tracks, max_gap), tracks)
+  (all, tracks) = (runs_of(seen), [Track { frames: 640, pairs: 1000 }; 2])
+  spares(all, winners(all, tracks, max_gap), tracks)
     .map(each => (each.role, each.run.candidate().origin / 64))
 }
 

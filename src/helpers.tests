@@ -30,9 +30,9 @@ pub fn pack(pitches: u16, gap: Size, frame_in_window: Size) -> u32 {
   u32((Int(pitches) << 15) + (gap << 6) + frame_in_window)
 }
 
-// Returns the plays, runners-up and spares of a whole recording's runs, in the stitcher's order.
+// Returns the winners, runners-up and spares of a whole recording's runs, in the stitcher's order.
 pub fn chosen_at_once(all: [Run], tracks: [quorums.Track], max_gap: Size) -> List<Chosen> {
-  winners = choice.plays(all.list(), tracks, max_gap)
+  winners = choice.winners(all.list(), tracks, max_gap)
   rivals = choice.runners_up(all, winners, tracks)
   chosen = winners.map(run => Chosen.of(run, :winner))
     + rivals.map(run => Chosen.of(run, :runner_up))

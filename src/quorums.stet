@@ -1,10 +1,11 @@
 // How many agreeing votes it takes for a run to count. With fewer, its audio stays unknown.
-import ./pairs
-import ./runs
+import ./pairs { window_frames }
+import ./runs { Run }
 
 // A play needs this many votes within two windows. A total wouldn't do, since a long stretch of
 // similar music can collect any number by chance.
 pub const quorum = 50
+pub const quorum_windows = 2
 
 // A track with few notes can't get that many, and needs half of what it could get, down to this.
 const lowest_quorum = 12
@@ -15,12 +16,12 @@ pub data Track { frames: Size, pairs: Size }
 pub fn Track.quorum(self) -> Int {
   claim result == votes_needed(self)
 
-  possible = @pairs * 2 * pairs.window_frames / max(@frames, 2 * pairs.window_frames)
+  possible = @pairs * quorum_windows * window_frames / max(@frames, quorum_windows * window_frames)
   (possible / 2).clamp(lowest_quorum, quorum)
 }
 
 // A long track has many chances to get its votes, and a short one may have just one.
-pub fn Track.is_short(self) -> Bool { @frames <= 4 * pairs.window_frames }
+pub fn Track.is_short(self) -> Bool { @frames <= 4 * window_frames }
 
 // Two windows are 128 frames, so a track could get twice this many votes in them.
 pub spec fn votes_needed(track: Track) -> Int {
@@ -30,7 +31,7 @@ pub spec fn votes_needed(track: Track) -> Int {
 }
 
 // One window has the votes that the run's track needs, or two in a row have them between them.
-pub spec fn is_quorate(run: runs.Run, tracks: [Track]) -> Bool {
+pub spec fn is_quorate(run: Run, tracks: [Track]) -> Bool {
   opaque
 
   track = tracks.get(run.candidate().track) else return false
@@ -41,13 +42,13 @@ pub spec fn is_quorate(run: runs.Run, tracks: [Track]) -> Bool {
   }
 }
 
-pub proof fn quorum_is_in_total(run: runs.Run, tracks: [Track]) {
+pub proof fn quorum_is_in_total(run: Run, tracks: [Track]) {
   require is_quorate(run, tracks)
   claim tracks.get(run.candidate().track) is some(track)
     and runs.vote_total(run) >= votes_needed(track)
 }
 
-pub fn has_quorum(run: runs.Run, tracks: [Track]) -> Bool {
+pub fn has_quorum(run: Run, tracks: [Track]) -> Bool {
   claim result == is_quorate(run, tracks)
 
   needed = tracks[run.candidate().track].quorum()

@@ -1,4 +1,4 @@
-// Joins the chunks' partial runs as they come, and chooses the plays as soon as later chunks can't
+// Joins the chunks' partial runs as they come, and chooses among them as soon as later chunks can't
 // change them. So it only holds the sightings since the last long break in the music.
 import ./choice
 import ./plays { Chosen }
@@ -7,7 +7,7 @@ import ./runs { Run }
 
 // The chunks so far reach to frame `end`. `waiting` has the partial runs that may still affect each
 // other or a later one, and `kept` is how many the last look at them left. The rest are `settled`,
-// and their plays are `chosen`, along with the runners-up and the spares.
+// and their winners are `chosen`, along with the runners-up and the spares.
 pub type Stitcher {
   pub readonly tracks: List<quorums.Track>,
   max_gap: Size,
@@ -94,22 +94,22 @@ fn choose(take parts: List<Run>, tracks: [quorums.Track], max_gap: Size) -> List
   claim every each in result { has_its_votes(each, tracks) }
 
   all = runs.join(parts, max_gap)
-  whole = choice.plays(all, tracks, max_gap)
-  rivals = choice.runners_up(all, whole, tracks)
-  spares = choice.spares(all, whole, tracks)
-  prove every run in whole + rivals + spares.map(each => each.run) {
+  winners = choice.winners(all, tracks, max_gap)
+  runners_up = choice.runners_up(all, winners, tracks)
+  spares = choice.spares(all, winners, tracks)
+  prove every run in winners + runners_up + spares.map(each => each.run) {
     tracks.get(run.candidate().track) is some(track)
       and runs.vote_total(run) >= quorums.votes_needed(track)
   } by {
     quorums.quorum_is_in_total(run, tracks)
   }
 
-  whole.map(run => Chosen.of(run, :winner))
-    + rivals.map(run => Chosen.of(run, :runner_up))
+  winners.map(run => Chosen.of(run, :winner))
+    + runners_up.map(run => Chosen.of(run, :runner_up))
     + spares.map(each => Chosen.of(each.run, each.role))
 }
 
-// Returns the runs that are plays, runners-up or spares, by track and then by origin.
+// Returns the runs that are winners, runners-up or spares, by track and then by origin.
 pub fn Stitcher.finish(take self) -> List<Chosen> {
   claim every each in result { has_its_votes(each, old @tracks) }
 

@@ -3,7 +3,7 @@ part of choice
 // With luck, an echo has more votes than the real play. But the real one is heard wherever the echo
 // is, and for longer. So a run is dropped if it's inside a longer one of its track, whose votes are
 // comparably dense.
-fn without_echoes(all: [Run], tracks: [quorums.Track]) -> List<Run> {
+fn without_echoes(all: [Run], tracks: [Track]) -> List<Run> {
   claim every run in result { all.has(run) }
   claim if all.size > 0 { result.size > 0 }
 

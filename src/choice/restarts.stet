@@ -2,9 +2,9 @@ part of choice
 
 // If a song is started again on the beat, its first run can go on into the replay, on the votes of
 // like bars or a repeated verse. So a run is cut in two where its track's opening drowns it out.
-fn cut_at_restarts(all: [Run], tracks: [quorums.Track]) -> List<Run> {
-  proved require every run in all { quorums.is_quorate(run, tracks) }
-  claim every run in result { quorums.is_quorate(run, tracks) and is_from(run, all) }
+fn cut_at_restarts(all: [Run], tracks: [Track]) -> List<Run> {
+  proved require every run in all { is_quorate(run, tracks) }
+  claim every run in result { is_quorate(run, tracks) and is_from(run, all) }
   claim result.size >= all.size
 
   openings = all.map(Opening.of)
@@ -18,9 +18,9 @@ fn cut_at_restarts(all: [Run], tracks: [quorums.Track]) -> List<Run> {
 
       cut = rest.sightings.partition_point(each => each.window < opening.window)
       (before, after) = (Run(rest.sightings[..cut].list()), Run(rest.sightings[cut..].list()))
-      if not quorums.has_quorum(before, tracks) { continue }
+      if not has_quorum(before, tracks) { continue }
 
-      if quorums.has_quorum(after, tracks) {
+      if has_quorum(after, tracks) {
         out.push(before)
         rest = after
       } else {
@@ -37,7 +37,6 @@ fn cut_at_restarts(all: [Run], tracks: [quorums.Track]) -> List<Run> {
 // A run's first window, which it may share with the play before it, and its votes just after that.
 // Those only count if its track starts there.
 data Opening { candidate: Candidate, window: Size, votes: Int }
-const opening_windows = 2
 
 fn Opening.of(run: Run) -> Opening {
   (candidate, window) = (run.candidate(), run.sightings[0].window)
@@ -47,8 +46,8 @@ fn Opening.of(run: Run) -> Opening {
 
 // In a loop, the run that's already on has about as many votes there.
 fn Opening.drowns_out(self, run: Run) -> Bool {
-  @votes >= quorums.quorum
+  @votes >= quorum
     and run.sightings[0].window < @window
-    and @window + opening_windows < run.last() / window_frames
-    and @votes >= (luck + 1) * votes_after(@window, run)
+    and @window + quorum_windows < run.last() / window_frames
+    and outvotes(@votes, @window, run)
 }

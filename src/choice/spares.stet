@@ -5,11 +5,10 @@ pub data Spare { run: Run, role: Role }
 // Returns the runs that lost to a play of their own track, but may have aired all the same. A
 // winner uses up all the frames that it spans, even if only like bars voted for it there. `chosen`
 // has to go by track and then by origin.
-pub fn spares(all: [Run], chosen: [Run], tracks: [quorums.Track]) -> List<Spare> {
-  claim every each in result { quorums.is_quorate(each.run, tracks) }
+pub fn spares(all: [Run], chosen: [Run], tracks: [Track]) -> List<Spare> {
+  claim every each in result { is_quorate(each.run, tracks) }
 
-  var strongest =
-    List.filled_by(all.size, at => at).filter(at => quorums.has_quorum(all[at], tracks))
+  var strongest = List.filled_by(all.size, at => at).filter(at => has_quorum(all[at], tracks))
   strongest.sort_by_int(at => -all[at].votes())
 
   var known = chosen.list(), out = List<Spare>()
@@ -32,7 +31,7 @@ pub fn spares(all: [Run], chosen: [Run], tracks: [quorums.Track]) -> List<Spare>
   out
 }
 
-fn is_other_part(run: Run, own: [Run], tracks: [quorums.Track]) -> Bool {
+fn is_other_part(run: Run, own: [Run], tracks: [Track]) -> Bool {
   own.any(each => each.frames().meets(run.frames()))
     and has_quorum_where(
       run,
@@ -41,7 +40,7 @@ fn is_other_part(run: Run, own: [Run], tracks: [quorums.Track]) -> Bool {
     )
 }
 
-fn is_repeat(run: Run, own: [Run], tracks: [quorums.Track]) -> Bool {
+fn is_repeat(run: Run, own: [Run], tracks: [Track]) -> Bool {
   own.any(each => {
     not is_whole(each, tracks)
       and not has_quorum_where(each, tracks, (window, votes) => outvotes(votes, window, run))
@@ -53,7 +52,7 @@ fn is_repeat(run: Run, own: [Run], tracks: [quorums.Track]) -> Bool {
 }
 
 // Says whether a run has a quorum just after some window, whose votes there pass a test.
-fn has_quorum_where(run: Run, tracks: [quorums.Track], passes: fn(Int, Int) -> Bool) -> Bool {
+fn has_quorum_where(run: Run, tracks: [Track], passes: fn(Int, Int) -> Bool) -> Bool {
   needed = tracks[run.candidate().track].quorum()
   run.sightings.any(each => {
     votes = votes_after(each.window - 1, run)

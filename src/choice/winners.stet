@@ -1,14 +1,18 @@
 part of choice
 
-// Returns the runs that are plays, by track and then by origin. `all` has to be in that order too.
-pub fn plays(take all: List<Run>, tracks: [quorums.Track], max_gap: Int) -> List<Run> {
-  // A play has its quorum, from sightings that were really there.
-  claim every play in result { quorums.is_quorate(play, tracks) and is_from(play, old all) }
+// Returns the runs that win on their votes, by track and then by origin. `all` has to be in that
+// order too.
+//
+// Runs are taken strongest first, and each uses up the moments that voted for it. So two tracks may
+// overlap, as in a crossfade, if each has votes of its own.
+pub fn winners(take all: List<Run>, tracks: [Track], max_gap: Int) -> List<Run> {
+  // A winner has its quorum, from sightings that were really there.
+  claim every run in result { is_quorate(run, tracks) and is_from(run, old all) }
 
   // And votes that reach a quorum never come to nothing.
-  claim if (old all).any(run => quorums.is_quorate(run, tracks)) { result.size > 0 }
+  claim if (old all).any(run => is_quorate(run, tracks)) { result.size > 0 }
 
-  all.retain(run => quorums.has_quorum(run, tracks))
+  all.retain(run => has_quorum(run, tracks))
   var left = cut_at_restarts(all, tracks), chosen = List<Run>()
 
   // A run that's dropped as an echo of a longer one is still needed if that one isn't chosen there.
@@ -21,9 +25,9 @@ pub fn plays(take all: List<Run>, tracks: [quorums.Track], max_gap: Int) -> List
   chosen.sorted_by(run => (run.candidate(), run.first()))
 }
 
-// Returns the parts of some runs that have a quorum in windows that no play spans.
-fn outside(all: [Run], chosen: [Run], tracks: [quorums.Track], max_gap: Int) -> List<Run> {
-  claim every run in result { quorums.is_quorate(run, tracks) and is_from(run, all) }
+// Returns the parts of some runs that have a quorum in windows that no winner spans.
+fn outside(all: [Run], chosen: [Run], tracks: [Track], max_gap: Int) -> List<Run> {
+  claim every run in result { is_quorate(run, tracks) and is_from(run, all) }
 
   var spanned = Set<Int>()
   for run in chosen {
@@ -31,21 +35,21 @@ fn outside(all: [Run], chosen: [Run], tracks: [quorums.Track], max_gap: Int) -> 
   }
 
   free = all.flat_map(run => run.sightings.filter(each => not spanned.has(each.window)))
-  runs.of(free, max_gap).filter(run => quorums.has_quorum(run, tracks))
+  runs.of(free, max_gap).filter(run => has_quorum(run, tracks))
 }
 
 data Contender { run: Run, votes: Int, priority: Int }
 
 // A whole run gets the benefit of any luck, so that a jingle beats the song that it was taken from.
-fn Contender.new(take run: Run, tracks: [quorums.Track]) -> Contender {
+fn Contender.new(take run: Run, tracks: [Track]) -> Contender {
   claim result.run == old run
 
   votes = run.votes()
   Contender { priority: votes * if is_whole(run, tracks) { luck } else { 1 }, votes, run }
 }
 
-// What the plays so far have used up, as a bit for each frame of a window. A play uses the frames
-// of its votes. It also uses all the frames between them, but only for its own track.
+// What the winners so far have used up, as a bit for each frame of a window. A winner uses the
+// frames of its votes. It also uses all the frames between them, but only for its own track.
 type Used { voted: Map<Int, u64> = Map(), spanned: Map<(Int, Int), u64> = Map() }
 
 fn Used.has(self, sighting: Sighting) -> Bool {
@@ -63,9 +67,9 @@ fn Used.add(edit self, run: Run) {
   }
 }
 
-fn strongest_first(all: [Run], tracks: [quorums.Track], max_gap: Int) -> List<Run> {
-  proved require every run in all { quorums.is_quorate(run, tracks) }
-  claim every play in result { quorums.is_quorate(play, tracks) and is_from(play, all) }
+fn strongest_first(all: [Run], tracks: [Track], max_gap: Int) -> List<Run> {
+  proved require every run in all { is_quorate(run, tracks) }
+  claim every run in result { is_quorate(run, tracks) and is_from(run, all) }
   claim if all.size > 0 { result.size > 0 }
 
   var contenders = all.map(run => Contender(run, tracks))
@@ -74,7 +78,7 @@ fn strongest_first(all: [Run], tracks: [quorums.Track], max_gap: Int) -> List<Ru
   var queue = Heap.of(contenders, goes_before), used = Used {}, chosen = List<Run>()
   while queue.pop(goes_before) is some(next) {
     invariant every each in queue.items() {
-      quorums.is_quorate(each.run, tracks) and is_from(each.run, all)
+      is_quorate(each.run, tracks) and is_from(each.run, all)
     }
 
     invariant chosen.size > 0
@@ -87,7 +91,7 @@ fn strongest_first(all: [Run], tracks: [quorums.Track], max_gap: Int) -> List<Ru
     } else {
       for rest in contenders_in(unused, tracks, max_gap) {
         invariant every each in queue.items() {
-          quorums.is_quorate(each.run, tracks) and is_from(each.run, all)
+          is_quorate(each.run, tracks) and is_from(each.run, all)
         }
 
         queue.push(rest, goes_before)
@@ -98,14 +102,14 @@ fn strongest_first(all: [Run], tracks: [quorums.Track], max_gap: Int) -> List<Ru
   chosen
 }
 
-fn contenders_in(sightings: [Sighting], tracks: [quorums.Track], max_gap: Int) -> List<Contender> {
-  claim every each in result { quorums.is_quorate(each.run, tracks) }
+fn contenders_in(sightings: [Sighting], tracks: [Track], max_gap: Int) -> List<Contender> {
+  claim every each in result { is_quorate(each.run, tracks) }
   claim every each in result {
     every one in each.run.sightings { sightings.has(one) }
   }
 
   runs.of(sightings, max_gap)
-    .filter(run => quorums.has_quorum(run, tracks))
+    .filter(run => has_quorum(run, tracks))
     .map(run => Contender(run, tracks))
 }
 
@@ -117,7 +121,7 @@ fn goes_before(a: Contender, b: Contender) -> Bool {
 // If a jingle is one phrase twice, and airs twice in a row, the middle two phrases look just like a
 // third play. To take that first would leave two halves. So where whole runs of one track overlap,
 // and have comparable votes, the earlier goes first.
-fn favor_first_of_a_loop(edit contenders: [Contender], tracks: [quorums.Track]) {
+fn favor_first_of_a_loop(edit contenders: [Contender], tracks: [Track]) {
   claim contenders.size == old contenders.size
   claim every at, each in contenders { each.run == (old contenders)[at].run }
 
