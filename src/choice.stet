@@ -19,6 +19,9 @@ pub type Role =
   | other_part  // It's heard clearly where its track's winners aren't, as on one side of a skip.
   | repeat      // It's heard wherever a part of its track is, so it may be what really aired.
 
+// A *spare* lost to a winner of its own track.
+pub fn Role.is_spare(self) -> Bool { self is :other_part | :repeat }
+
 // A run is whole if its votes come this near to both ends of its track. A vote is dated by its
 // pair's first peak, so the votes stop well before the end.
 const head_frames = 32

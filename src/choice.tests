@@ -96,8 +96,9 @@ test "a part isn't lost as the echo of a run that's no play there" {
 // Returns each spare's role, and its origin in windows.
 fn spared(seen: [Seen]) -> List<(Role, Int)> {
   (all, tracks) = (runs_of(seen), [Track { frames: 640, pairs: 1000 }; 2])
-  spares(all, winners(all, tracks, max_gap), tracks)
-    .map(each => (each.role, each.run.candidate().origin / 64))
+  (other_parts, repeats) = spares(all, winners(all, tracks, max_gap), tracks)
+  other_parts.map(run => (Role.other_part, run.candidate().origin / 64))
+    + repeats.map(run => (Role.repeat, run.candidate().origin / 64))
 }
 
 test "a part that's heard where its track's winner is faint is a spare" {

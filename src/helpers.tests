@@ -34,9 +34,11 @@ pub fn pack(pitches: u16, gap: Size, frame_in_window: Size) -> u32 {
 pub fn chosen_at_once(all: [Run], tracks: [quorums.Track], max_gap: Size) -> List<Chosen> {
   winners = choice.winners(all.list(), tracks, max_gap)
   rivals = choice.runners_up(all, winners, tracks)
+  (other_parts, repeats) = choice.spares(all, winners, tracks)
   chosen = winners.map(run => Chosen.of(run, :winner))
     + rivals.map(run => Chosen.of(run, :runner_up))
-    + choice.spares(all, winners, tracks).map(each => Chosen.of(each.run, each.role))
+    + other_parts.map(run => Chosen.of(run, :other_part))
+    + repeats.map(run => Chosen.of(run, :repeat))
   chosen.sorted_by(run => (run.clearest.candidate, run.first))
 }
 

@@ -93,8 +93,7 @@ pub fn Loop.plays<E>(
     limit = if is_fading { @air.size } else { min(next, @air.size) }
     speed = own.first_where(each => stretch.reaches_into(each))?.speed else 0
     for play in @lay(stretch, limit) {
-      if own.first_where(each => each == Play { ..play, votes: each.votes, speed: each.speed })
-          is some(same) {
+      if own.first_where(each => has_same_place(each, play)) is some(same) {
         out.push(same)
       } else if @votes_for(play, count) is some(votes) {
         out.push(Play { ..play, votes, speed })
@@ -106,6 +105,10 @@ pub fn Loop.plays<E>(
 }
 
 fn Loop.is_own(self, play: Play) -> Bool { play.track == @number and play.pace == speeds.own_pace }
+
+fn has_same_place(a: Play, b: Play) -> Bool {
+  a.span() == b.span() and a.origin == b.origin and a.full_end == b.full_end
+}
 
 // Turns that air clean and in step, at this `gain`. Places along them count from a turn that starts
 // at sample `zero` of the recording. They go `from` one place `to` another, and the first play's

@@ -1,30 +1,28 @@
 // A song's bars are alike, and its verses may be the same. So if a skip or a long talk-over breaks
 // it into parts, votes can give a part to the wrong place in the song, and the waveform can follow
-// one part on through the next. That leaves several *accounts* of the same air. This gives each
-// stretch to the account that fits it best.
+// one part on through the next. That leaves several measured plays as *accounts* of the same
+// air. This gives each stretch to the account that fits it best. A spare lost on votes, so it only
+// counts where it fits better.
 import ./plays { Play, vote_slack, are_loggable }
 import ./spans
 import ./wav { Audio, sample_rate }
 import ./waveform
-
-// A play as it was measured. A spare lost on votes, and only counts where it fits the air better.
-pub data Account { play: Play, is_spare: Bool }
 
 // An edge may be off by this much, so plays that share no more than this aren't at odds.
 const slack = sample_rate / 4
 
 // Returns the accounts in groups that have no bearing on each other. Each is of one track, and in
 // order of their starts.
-pub fn groups(all: [Account]) -> List<List<Account>> {
+pub fn groups(all: [Play]) -> List<List<Play>> {
   claim every group in result {
     every each in group { all.has(each) }
   }
 
-  var out = List<List<Account>>(), reach = (-1, 0)
-  for next in all.sorted_by(each => (each.play.track, each.play.start)) {
-    if (next.play.track, next.play.start + slack) >= reach { out.push([]) }
+  var out = List<List<Play>>(), reach = (-1, 0)
+  for next in all.sorted_by(each => (each.track, each.start)) {
+    if (next.track, next.start + slack) >= reach { out.push([]) }
     out[out.size - 1].push(next)
-    reach = max(reach, (next.play.track, next.play.end))
+    reach = max(reach, (next.track, next.end))
   }
 
   out
@@ -33,19 +31,19 @@ pub fn groups(all: [Account]) -> List<List<Account>> {
 // Returns the plays that a group of accounts comes to, beside the plays of `others`, which are
 // other tracks. `open` has to give a play's track, at its pace.
 pub fn settled<E>(
-  group: [Account],
+  group: [Play],
   others: [Play],
   air: Audio,
   open: fn(Play) -> Audio fails E,
 ) -> List<Play> {
-  proved require every each in group { each.play.is_loggable(air.size) }
+  proved require are_loggable(group, air.size)
   claim if succeeds { are_loggable(result, air.size) }
 
-  (all, chosen) = (joined(group), group.filter(each => not each.is_spare))
-  if all.size == 1 or chosen.is_empty() { return chosen.map(each => each.play) }
+  (all, chosen) = (joined(group), group.filter(each => not each.role.is_spare()))
+  if all.size == 1 or chosen.is_empty() { return chosen }
 
   path = best_path(all, others, air, open)
-  var out = path.map(step => all[step.account].play)
+  var out = path.map(step => all[step.account])
   for at in 1..out.size {
     if hand_over(out[at - 1], out[at], path[at].since, air, open) is some(cut) {
       out[at - 1] = Play { ..out[at - 1], end: cut }
@@ -55,28 +53,26 @@ pub fn settled<E>(
 
   // Where no waveform fits, the votes stand.
   unheard = all.filter(each => {
-    not each.is_spare
+    not each.role.is_spare()
       and not path.any(step => all[step.account] == each)
-      and not each.play.is_covered_by(out)
+      and not each.is_covered_by(out)
   })
 
-  out + unheard.map(each => each.play)
+  out + unheard
 }
 
 // Makes one account of the chosen plays that are in step, with all their votes.
-fn joined(group: [Account]) -> List<Account> {
+fn joined(group: [Play]) -> List<Play> {
   claim every each in result {
-    group.any(one => one.play.end == each.play.end)
-      and group.any(one => one.play.votes <= each.play.votes)
+    group.any(one => one.end == each.end) and group.any(one => one.votes <= each.votes)
   }
 
-  var out = List<Account>()
+  var out = List<Play>()
   for next in group {
-    if not next.is_spare
-        and out.find_last_where(
-          each => not each.is_spare and plays.is_same_play(each.play, next.play)
-        ) is some(at) {
-      out[at].play = plays.combined(out[at].play, next.play)
+    if not next.role.is_spare()
+        and out.find_last_where(each => not each.role.is_spare() and plays.is_same_play(each, next))
+          is some(at) {
+      out[at] = plays.combined(out[at], next)
     } else {
       out.push(next)
     }
@@ -91,14 +87,14 @@ const block_size = sample_rate / 2
 // takes about a second of clear sound to pay for another row.
 fn score_of(share: F64) -> F64 { share * share }
 
-fn Account.price(self) -> F64 {
-  if @is_spare { 1.75 } else { 1.5 }
+fn price_of(account: Play) -> F64 {
+  if account.role.is_spare() { 1.75 } else { 1.5 }
 }
 
 // Where two accounts fit alike, the later takes over as late as it can, unless it has its track's
 // opening.
-fn Account.delay_bonus(self) -> F64 {
-  if @play.start == @play.origin { -0.001 } else { 0.001 }
+fn delay_bonus(account: Play) -> F64 {
+  if account.start == account.origin { -0.001 } else { 0.001 }
 }
 
 // A path takes up the `account` with this number at about sample `since`. The `previous` step goes
@@ -114,17 +110,17 @@ type Trial { account: Size, track: Audio, route: Route = Route { score: -F64.inf
 // Of all paths through the accounts, this returns the one that explains the air best, with a price
 // on each step. Air that one of the `others` has isn't scored, since they may share its music.
 fn best_path<E>(
-  all: [Account],
+  all: [Play],
   others: [Play],
   air: Audio,
   open: fn(Play) -> Audio fails E,
 ) -> List<Step> {
   var steps = List<Step>(), leader = Route {}, trials = List<Trial>(), opened = 0
-  end = all.map(each => each.play.end).max() else 0
-  for from in all[0].play.start..end by block_size {
-    trials.retain(trial => all[trial.account].play.end > from)
-    while opened < all.size and all[opened].play.start < from + block_size {
-      trials.push(Trial { account: opened, track: open(all[opened].play) })
+  end = all.map(each => each.end).max() else 0
+  for from in all[0].start..end by block_size {
+    trials.retain(trial => all[trial.account].end > from)
+    while opened < all.size and all[opened].start < from + block_size {
+      trials.push(Trial { account: opened, track: open(all[opened]) })
       opened += 1
     }
 
@@ -136,13 +132,13 @@ fn best_path<E>(
     (heard, before) = (air.read(from, from + block_size), copy leader)
     for edit trial in trials {
       account = all[trial.account]
-      branched = before.score - account.price()
-      if trial.route.score < branched + account.delay_bonus() {
+      branched = before.score - price_of(account)
+      if trial.route.score < branched + delay_bonus(account) {
         trial.route = Route { last: steps.size, score: branched }
         steps.push(Step { account: trial.account, since: from, previous: before.last })
       }
 
-      known = account.play.excerpt(trial.track, from, block_size)
+      known = account.excerpt(trial.track, from, block_size)
       trial.route.score += score_of(waveform.locate(heard, known).share)
       if trial.route.score > leader.score { leader = trial.route }
     }

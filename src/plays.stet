@@ -15,7 +15,8 @@ import ./waveform { trusted_share }
 // `origin`, or would have, and its last would end at `full_end`.
 //
 // It ran at this `speed`, if that was measured. Its track is compared with the air at `pace`, which
-// is the track's own unless that's too far off to be the recorder's drift.
+// is the track's own unless that's too far off to be the recorder's drift. It has the `role` of the
+// run that it was measured from.
 pub data Play {
   track: Size,
   origin: Int,
@@ -25,6 +26,7 @@ pub data Play {
   votes: Size,
   speed: Speed = 0,
   pace: Pace = speeds.own_pace,
+  role: Role = :winner,
 } where start < end
 
 pub fn Play.span(self) -> Span { Span { start: @start, end: @end } }
@@ -86,10 +88,10 @@ fn times_the_votes(share: F64, is_fitted: Bool) -> Int {
   1 + Int(not (share >= trusted_share)) + Int(is_fitted and not (share >= sure_share))
 }
 
-// What it takes to place a run that was chosen as a play. `first` and `last` are the frames of its
-// outermost votes. Those may be chance, so the searches for its edges set out from `early` and
-// `late`, which are inside strong sightings. A run `is_fitted` if its speed was picked to fit the
-// air.
+// What it takes to place a run that was chosen as a winner, a runner-up or a spare. `first` and
+// `last` are the frames of its outermost votes. Those may be chance, so the searches for its edges
+// set out from `early` and `late`, which are inside strong sightings. A run `is_fitted` if its
+// speed was picked to fit the air.
 pub data Chosen {
   clearest: Sighting,
   votes: Int,
@@ -240,6 +242,7 @@ pub fn measure(run: Chosen, next: Chosen?, air: Audio, track: Audio, patience: I
     votes: run.votes,
     speed: run.speed,
     pace: run.pace,
+    role: run.role,
   }
 }
 

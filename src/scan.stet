@@ -12,7 +12,7 @@ import ./loops
 import ./notes
 import ./overlaps
 import ./pairs { window_frames }
-import ./parts { Account }
+import ./parts
 import ./plays { Chosen, Play, are_loggable }
 import ./quorums
 import ./riffs
@@ -113,7 +113,7 @@ fn timed(chosen: [Chosen], library: Library, air: Audio, range: Range) -> List<C
     run.timed(air, library.audio(run.clearest.candidate.track), range.most > 0)
   })
 
-  versions.without_repeats(all.sorted_by(run => (run.clearest.candidate, run.first)))
+  versions.one_for_each_airing(all.sorted_by(run => (run.clearest.candidate, run.first)))
 }
 
 // Returns the turn of each loop that has one of these runs.
@@ -171,15 +171,11 @@ fn with_parts_settled(
   claim if succeeds { are_loggable(result, air.size) }
 
   chosen = all.filter(play => not turns.has(play.track))
-  accounts = chosen.map(play => Account { play, is_spare: false })
-    + spares.map(play => Account { play, is_spare: true })
   timeline = Timeline(all.map(Play.span))
-  groups = parts.groups(accounts)
+  groups = parts.groups(chosen + spares)
 
   // This is what `settle` needs of each group.
-  prove every group in groups {
-    every each in group { each.play.is_loggable(air.size) }
-  }
+  prove every group in groups { are_loggable(group, air.size) }
 
   by_group = cores.map(groups, group => settle(group, all, timeline, library, air))
   prove every each in by_group { are_loggable(each, air.size) }
@@ -191,18 +187,18 @@ fn with_parts_settled(
 
 // Settles one group, beside the plays of other tracks among `all`.
 fn settle(
-  group: [Account],
+  group: [Play],
   all: [Play],
   timeline: Timeline,
   library: Library,
   air: Audio,
 ) -> List<Play> {
-  proved require every each in group { each.play.is_loggable(air.size) }
+  proved require are_loggable(group, air.size)
   claim if succeeds { are_loggable(result, air.size) }
 
-  span = Span { start: group[0].play.start, end: group.map(each => each.play.end).max() else 0 }
+  span = Span { start: group[0].start, end: group.map(each => each.end).max() else 0 }
   (from, to) = timeline.near(span)
-  others = all[from..to].filter(play => play.track != group[0].play.track)
+  others = all[from..to].filter(play => play.track != group[0].track)
   parts.settled(group, others, air, play => library.as_aired(play))
 }
 

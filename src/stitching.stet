@@ -96,8 +96,8 @@ fn choose(take parts: List<Run>, tracks: [quorums.Track], max_gap: Size) -> List
   all = runs.join(parts, max_gap)
   winners = choice.winners(all, tracks, max_gap)
   runners_up = choice.runners_up(all, winners, tracks)
-  spares = choice.spares(all, winners, tracks)
-  prove every run in winners + runners_up + spares.map(each => each.run) {
+  (other_parts, repeats) = choice.spares(all, winners, tracks)
+  prove every run in winners + runners_up + other_parts + repeats {
     tracks.get(run.candidate().track) is some(track)
       and runs.vote_total(run) >= quorums.votes_needed(track)
   } by {
@@ -106,7 +106,8 @@ fn choose(take parts: List<Run>, tracks: [quorums.Track], max_gap: Size) -> List
 
   winners.map(run => Chosen.of(run, :winner))
     + runners_up.map(run => Chosen.of(run, :runner_up))
-    + spares.map(each => Chosen.of(each.run, each.role))
+    + other_parts.map(run => Chosen.of(run, :other_part))
+    + repeats.map(run => Chosen.of(run, :repeat))
 }
 
 // Returns the runs that are winners, runners-up or spares, by track and then by origin.

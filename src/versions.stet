@@ -50,9 +50,10 @@ pub fn given_to_tracks(chosen: [Chosen], all: [Version], first: Size) -> List<Ch
   given.sorted_by(run => (run.clearest.candidate, run.first))
 }
 
-// An airing can get a run at each speed that it nearly fits. Of those, this keeps the winner with
-// the most votes, or else such a runner-up. The runs go by track and then by origin.
-pub fn without_repeats(all: [Chosen]) -> List<Chosen> {
+// An airing can get a run at each speed that it nearly fits. Of those, this keeps the one with
+// the most votes, except that a winner beats any other. Spares are sifted by a call of their own,
+// so they only compete with each other. The runs go by track and then by origin.
+pub fn one_for_each_airing(all: [Chosen]) -> List<Chosen> {
   claim every run in result { all.has(run) }
 
   if all.all(run => run.pace == speeds.own_pace) { return all.list() }

@@ -1,30 +1,38 @@
 part of choice
 
-pub data Spare { run: Run, role: Role }
-
-// Returns the runs that lost to a play of their own track, but may have aired all the same. A
-// winner uses up all the frames that it spans, even if only like bars voted for it there. `chosen`
-// has to go by track and then by origin.
-pub fn spares(all: [Run], chosen: [Run], tracks: [Track]) -> List<Spare> {
-  claim every each in result { is_quorate(each.run, tracks) }
+// Returns the runs that lost to a winner of their own track, but may have aired all the same: first
+// the other parts, and then the repeats. A winner uses up all the frames that it spans, even if
+// only like bars voted for it there. `chosen` has the winners, by track and then by origin.
+pub fn spares(all: [Run], chosen: [Run], tracks: [Track]) -> (List<Run>, List<Run>) {
+  claim every run in result.0 + result.1 { is_quorate(run, tracks) }
 
   var strongest = List.filled_by(all.size, at => at).filter(at => has_quorum(all[at], tracks))
   strongest.sort_by_int(at => -all[at].votes())
 
-  var known = chosen.list(), out = List<Spare>()
-  for role in [Role.other_part, :repeat] {
-    for at in strongest {
-      (run, (low, high)) = (all[at], of_its_track(all[at], known, tracks))
-      is_wanted = if role is :other_part {
-        is_other_part(run, known[low..high], tracks)
-      } else {
-        is_repeat(run, known[low..high], tracks)
-      }
+  var known = chosen.list()
+  other_parts = pick(all, strongest, edit known, tracks, is_other_part)
+  repeats = pick(all, strongest, edit known, tracks, is_repeat)
+  (other_parts, repeats)
+}
 
-      if is_wanted {
-        known.insert(known.partition_point(each => each.candidate() < run.candidate()), copy run)
-        out.push(Spare { run: copy run, role })
-      }
+// Tries the runs at some positions in turn, and returns those that are wanted beside the `known`
+// runs of their tracks. Each of those is then known too.
+fn pick(
+  all: [Run],
+  positions: [Int],
+  edit known: List<Run>,
+  tracks: [Track],
+  is_wanted: fn(Run, [Run], [Track]) -> Bool,
+) -> List<Run> {
+  claim every run in result { positions.any(at => all.get(at) == run) }
+
+  var out = List<Run>()
+  for at in positions {
+    run = all[at]
+    (low, high) = of_its_track(run, known, tracks)
+    if is_wanted(run, known[low..high], tracks) {
+      known.insert(known.partition_point(each => each.candidate() < run.candidate()), copy run)
+      out.push(run)
     }
   }
 
