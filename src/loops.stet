@@ -2,10 +2,12 @@
 // than it does, neither votes nor waveform can show where one play ends and the next starts. So
 // while they go on in step with no break, its plays are laid end to end from where the first
 // starts. `riffs` does less for more kinds of track, and says why both are needed.
+import cores
 import ./choice
 import ./drift { View }
+import ./libraries { Library }
 import ./pairs { window_frames }
-import ./plays { Play, are_loggable }
+import ./plays { Chosen, Play, are_loggable }
 import ./quorums
 import ./runs
 import ./spans { Span }
@@ -18,9 +20,19 @@ import ./waveform
 // A shorter repeat than this is just a tone's.
 pub const shortest_turn = sample_rate / 8
 
+// The size of each loop's turn, by its track's number.
+pub type Turns = Map<Size, Size>
+
+// Returns the turn of each loop that has one of these runs.
+pub fn turns_among(chosen: [Chosen], library: Library) -> Turns {
+  numbers = Set.of(chosen.map(run => run.clearest.candidate.track)).keys()
+  found = cores.map(numbers, n => turn_of(library.audio(n)).map(turn => (n, turn)))
+  Map.of_pairs(found.filter_map(each => each))
+}
+
 // Returns the size of a track's turn, if it has two or more. The second may lack only the silence
 // that was left off as padding.
-pub fn turn_of(track: Audio) -> Size? {
+fn turn_of(track: Audio) -> Size? {
   // Few tracks' openings ever come again, so it's quickest to look for that, a piece at a time.
   (opening, longest) = (track.read(0, min(sample_rate, track.size / 4)), 3 * track.size / 4)
   for from in shortest_turn..longest by piece_size {

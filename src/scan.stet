@@ -8,7 +8,7 @@ import ./choice
 import ./counting
 import ./index { Index }
 import ./libraries { Library }
-import ./loops
+import ./loops { Turns }
 import ./notes
 import ./overlaps
 import ./pairs { window_frames }
@@ -16,11 +16,11 @@ import ./parts
 import ./plays { Chosen, Play, are_loggable }
 import ./quorums
 import ./riffs
+import ./shortlist
 import ./spans { Span, Timeline }
 import ./spectrum { hop }
 import ./speeds { Range }
 import ./versions { Version }
-import ./votes { Candidate }
 import ./wav { Audio }
 
 // The lengths are in samples. A chunk is rounded up to whole windows. With no `range`, speeds
@@ -70,17 +70,9 @@ fn plays_among(
 
   max_gap = settings.max_gap()
   every_run = counting.chosen_runs(library, known, others, air, settings.chunk, max_gap)
-  (winners, turns) = (every_run.filter(run => run.role is :winner), turns_of(every_run, library))
-
-  // Every turn of a loop's own plays starts a runner-up, and none of those fits any better.
-  var chosen = every_run.filter(run => {
-    run.role is :winner
-      or (run.role is :runner_up
-        and not (turns.has(run.clearest.candidate.track) and is_beside_its_own(run, winners)))
-  })
-
-  var spares =
-    spares_among(every_run, known.tracks).filter(run => not turns.has(run.clearest.candidate.track))
+  turns = loops.turns_among(every_run, library)
+  var chosen = shortlist.winners_and_runners_up(every_run, turns)
+  var spares = shortlist.spares(every_run, known.tracks, turns)
   if settings.range is some(range) {
     (chosen, spares) = (timed(chosen, library, air, range), timed(spares, library, air, range))
   }
@@ -116,23 +108,6 @@ fn timed(chosen: [Chosen], library: Library, air: Audio, range: Range) -> List<C
   versions.one_for_each_airing(all.sorted_by(run => (run.clearest.candidate, run.first)))
 }
 
-// Returns the turn of each loop that has one of these runs.
-fn turns_of(chosen: [Chosen], library: Library) -> Map<Size, Size> {
-  numbers = Set.of(chosen.map(run => run.clearest.candidate.track)).keys()
-  found = cores.map(numbers, n => loops.turn_of(library.audio(n)).map(turn => (n, turn)))
-  Map.of_pairs(found.filter_map(each => each))
-}
-
-// Says whether a run overlaps a winner of its own track. The winners go by track and then by
-// origin.
-fn is_beside_its_own(run: Chosen, winners: [Chosen]) -> Bool {
-  at = winners.partition_point(each => each.clearest.candidate < run.clearest.candidate)
-  winners[max(at - 1, 0)..].first_items(2).any(each => {
-    each.clearest.candidate.track == run.clearest.candidate.track
-      and each.frames().meets(run.frames())
-  })
-}
-
 // Returns the plays that aren't copies of others, in order of their starts.
 fn without_copies(all: [Play], library: Library, air: Audio) -> List<Play> {
   claim if succeeds {
@@ -142,28 +117,12 @@ fn without_copies(all: [Play], library: Library, air: Audio) -> List<Play> {
   alike.without_copies(all.sorted_by(play => play.start), air, play => library.as_aired(play))
 }
 
-// Returns the spares that are worth measuring. A repeat only is if its track aired in several
-// parts, since any repeat will do for one alone. The runs go by track and then by origin.
-fn spares_among(all: [Chosen], tracks: [quorums.Track]) -> List<Chosen> {
-  claim every run in result { all.has(run) }
-
-  aired = all.filter(run => run.role is :winner | :other_part).map(run => run.clearest.candidate)
-  all.filter(run => {
-    // A part counts if its track would be on for a window of this run.
-    track = run.clearest.candidate.track
-    (from, to) = (run.first + window_frames - tracks[track].frames, run.last - window_frames)
-    nearby = aired.partition_point(each => each < Candidate { track, origin: to })
-      - aired.partition_point(each => each < Candidate { track, origin: from })
-    run.role is :other_part or (run.role is :repeat and nearby > 1)
-  })
-}
-
 // Settles which play has the air where those of one track overlap. `all` has to be in order of
 // their starts. A loop's plays fit alike, so they're left to the rule for loops.
 fn with_parts_settled(
   all: [Play],
   spares: [Play],
-  turns: Map<Size, Size>,
+  turns: Turns,
   library: Library,
   air: Audio,
 ) -> List<Play> {
@@ -217,7 +176,7 @@ fn without_strangers(all: [Play], library: Library, air: Audio, patience: Int) -
 
 fn with_loops_laid(
   all: [Play],
-  turns: Map<Size, Size>,
+  turns: Turns,
   library: Library,
   known: Index,
   air: Audio,
