@@ -1,5 +1,6 @@
 // Votes can't tell apart tracks that share their music, as a song and its edit do, or two promos on
 // one bed. Once the plays are placed to the sample, their waveforms can settle which aired.
+import ./libraries { Library }
 import ./plays { Play, margin }
 import ./spans { Timeline }
 import ./speeds { Pace }
@@ -9,14 +10,8 @@ import ./waveform { trusted_share }
 
 // Luck can give the votes to a track that didn't air, and leave too few for the one that did. This
 // returns the `runners_up` that fit the air better than one of the plays that they share music
-// with, or that are its copy and nearer to their own speed. `open` has to give a play's track, at
-// its pace.
-pub fn overlooked<E>(
-  runners_up: [Play],
-  all: [Play],
-  air: Audio,
-  open: fn(Play) -> Audio fails E,
-) -> List<Play> {
+// with, or that are its copy and nearer to their own speed.
+pub fn overlooked(runners_up: [Play], all: [Play], air: Audio, library: Library) -> List<Play> {
   proved require all.is_sorted_by(play => play.start)
   claim if succeeds {
     every play in result { runners_up.has(play) }
@@ -29,9 +24,9 @@ pub fn overlooked<E>(
     for play in all[from..to].filter(each => are_side_by_side(each, rival)) {
       is_fuller = rival.track != play.track and play.is_shortened() and not rival.is_shortened()
       is_nearer = (off_speed(rival), rival.track) < (off_speed(play), play.track)
-      if (is_nearer and is_resampled(play, rival, open))
-          or (compare(play, [rival], air, open) is :shared
-            and (is_fuller or compare(rival, [play], air, open) is :own)) {
+      if (is_nearer and is_resampled(play, rival, library))
+          or (compare(play, [rival], air, library) is :shared
+            and (is_fuller or compare(rival, [play], air, library) is :own)) {
         out.push(rival)
         break
       }
@@ -46,11 +41,12 @@ fn off_speed(play: Play) -> Int { speeds.in_hundredths(play.pace.speed).abs() }
 
 // Says whether the `other` play's track has all that aired of this one's, at another speed. The air
 // can't decide between those, since it only shows which was resampled better.
-fn is_resampled<E>(play: Play, other: Play, open: fn(Play) -> Audio fails E) -> Bool {
+fn is_resampled(play: Play, other: Play, library: Library) -> Bool {
   is_same_speed = (play.pace.speed - other.pace.speed).abs() <= speeds.from_hundredths(1)
   if play.track == other.track or is_same_speed or not play.is_covered_by([other]) { return false }
 
-  (track, theirs) = (open(play), open(Play { ..other, pace: speeds.own_pace }))
+  (track, theirs) =
+    (library.as_aired(play), library.as_aired(Play { ..other, pace: speeds.own_pace }))
   (start, end) =
     (max(play.start, other.start) - play.origin, min(play.end, other.end) - play.origin)
   guess = Timing { origin: other.origin - play.origin, pace: other.pace }
@@ -68,12 +64,14 @@ fn is_resampled<E>(play: Play, other: Play, open: fn(Play) -> Audio fails E) -> 
 
 // When a track airs, another with the same music can be left with enough votes to be a play, and
 // its waveform then matches too. This drops a play if the others explain all that it does.
-pub fn without_copies<E>(all: [Play], air: Audio, open: fn(Play) -> Audio fails E) -> List<Play> {
-  proved require all.is_sorted_by(play => play.start)
+// It returns the rest in order of their starts.
+pub fn without_copies(found: [Play], air: Audio, library: Library) -> List<Play> {
+  claim if succeeds { result.is_sorted_by(play => play.start) }
   claim if succeeds {
-    every play in result { all.has(play) }
+    every play in result { found.has(play) }
   }
 
+  all = found.sorted_by(play => play.start)
   timeline = Timeline(all.map(Play.span))
   numbers = List.filled_by(all.size, at => at)
   neighbors = all.map(play => {
@@ -95,7 +93,7 @@ pub fn without_copies<E>(all: [Play], air: Audio, open: fn(Play) -> Audio fails 
   var is_kept = List.filled(all.size, true)
   for at in in_turn {
     others = neighbors[at].filter(n => is_kept[n]).map(n => all[n])
-    is_kept[at] = not is_copy(all[at], others, air, open)
+    is_kept[at] = not is_copy(all[at], others, air, library)
   }
 
   numbers.filter(at => is_kept[at]).map(at => all[at])
@@ -103,12 +101,12 @@ pub fn without_copies<E>(all: [Play], air: Audio, open: fn(Play) -> Audio fails 
 
 // Plays of one track have the same music if they're some bars apart on a looped bed. Unless one has
 // a voice to go by, that's left to the rule for loops.
-fn is_copy<E>(play: Play, others: [Play], air: Audio, open: fn(Play) -> Audio fails E) -> Bool {
+fn is_copy(play: Play, others: [Play], air: Audio, library: Library) -> Bool {
   if not play.is_covered_by(others) { return false }
 
   for other in others {
-    if other.track != play.track or compare(other, [play], air, open) is :own {
-      return compare(play, others, air, open) is :shared
+    if other.track != play.track or compare(other, [play], air, library) is :own {
+      return compare(play, others, air, library) is :shared
     }
   }
 
@@ -124,15 +122,15 @@ fn are_side_by_side(a: Play, b: Play) -> Bool {
 type Likeness = own | shared | unclear
 
 // Compares a play with the others and with the air, a second at a time.
-fn compare<E>(play: Play, others: [Play], air: Audio, open: fn(Play) -> Audio fails E) -> Likeness {
+fn compare(play: Play, others: [Play], air: Audio, library: Library) -> Likeness {
   for other in others {
-    if is_resampled(play, other, open) { return :shared }
+    if is_resampled(play, other, library) { return :shared }
   }
 
   var tracks = List<Audio>(), found = Likeness.unclear
-  for other in others { tracks.push(open(other)) }
+  for other in others { tracks.push(library.as_aired(other)) }
 
-  (track, size) = (open(play), min(sample_rate, (play.end - play.start).ceil_div(2)))
+  (track, size) = (library.as_aired(play), min(sample_rate, (play.end - play.start).ceil_div(2)))
   for from in play.start..play.end by size {
     start = min(from, play.end - size)
     if not others.any(each => each.start - margin <= start and start + size <= each.end + margin) {

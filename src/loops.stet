@@ -4,7 +4,9 @@
 // starts. `riffs` does less for more kinds of track, and says why both are needed.
 import cores
 import ./choice
+import ./counting
 import ./drift { View }
+import ./index { Index }
 import ./libraries { Library }
 import ./pairs { window_frames }
 import ./plays { Chosen, Play, are_loggable }
@@ -64,9 +66,37 @@ fn is_turn(turn: Size, track: Audio) -> Bool {
   track.read(min(rest, turn), turn).all(wav.is_silent)
 }
 
+// Lays the plays of each loop that has `turns`, and keeps the other plays as they are.
+pub fn with_plays_laid(
+  all: [Play],
+  turns: Turns,
+  air: Audio,
+  library: Library,
+  known: Index,
+  max_gap: Size,
+) -> List<Play> {
+  proved require all.is_sorted_by(play => play.start)
+  proved require are_loggable(all, air.size)
+  claim if succeeds { are_loggable(result, air.size) }
+
+  by_loop = cores.map(turns.keys(), number => {
+    (track, turn) = (library.audio(number), turns[number])
+    Loop { number, tracks: known.tracks, track, turn, air, patience: max_gap * hop }.plays(
+      all,
+      (first, end) => counting.sightings(known, air, first, end, max_gap),
+    )
+  })
+
+  prove every each in by_loop { are_loggable(each, air.size) }
+
+  var out = all.filter(play => not turns.has(play.track))
+  for each in by_loop { out.extend(each) }
+  out
+}
+
 // The track with this `number` in a library of `tracks`, and the recording that it aired in. It may
 // be lost under a voice for `patience` samples.
-pub data Loop {
+data Loop {
   number: Size,
   tracks: [quorums.Track],
   track: read Audio,
@@ -79,11 +109,7 @@ const window_size = hop * window_frames
 
 // Returns a loop's plays as they should be, given `all` the plays in order of their starts. `count`
 // has to give the sightings in the windows from one up to another.
-pub fn Loop.plays<E>(
-  self,
-  all: [Play],
-  count: fn(Size, Size) -> List<Sighting> fails E,
-) -> List<Play> {
+fn Loop.plays<E>(self, all: [Play], count: fn(Size, Size) -> List<Sighting> fails E) -> List<Play> {
   proved require are_loggable(all, @air.size)
   claim if succeeds { are_loggable(result, @air.size) }
 

@@ -1,8 +1,10 @@
 // A song in a track's key and tempo plays some of its notes at the right times by chance. Those win
 // votes, and match the waveform too. But it lacks the other notes, and a real play has them all,
 // since noise or a voice only adds sound. So this listens for each of the track's notes.
+import cores
 import math { tau }
 import ./choice
+import ./libraries { Library }
 import ./peaks
 import ./plays { Play }
 import ./quorums
@@ -10,15 +12,28 @@ import ./spectrum { hop }
 import ./wav { Audio, sample_rate }
 import ./waveform { faintest_gain }
 
+// Drops the plays that are just other songs with some of their tracks' notes.
+pub fn without_strangers(all: [Play], air: Audio, library: Library, patience: Int) -> List<Play> {
+  claim if succeeds {
+    every play in result { all.has(play) }
+  }
+
+  is_real = cores.map(all, play => {
+    not is_in_doubt(play) or are_there(play, air, library.as_aired(play), patience)
+  })
+
+  List.filled_by(all.size, at => at).filter(at => is_real[at]).map(at => all[at])
+}
+
 // Chance doesn't give three quorums and six more votes for each second, so a play that has those
 // needs no closer look.
-pub fn is_in_doubt(play: Play) -> Bool {
+fn is_in_doubt(play: Play) -> Bool {
   play.votes < 3 * quorums.quorum + 6 * (play.end - play.start) / sample_rate
 }
 
 // Says whether a play has its track's notes. It may have a gap of up to `patience` samples. `track`
 // has to be at the play's pace.
-pub fn are_there(play: Play, air: Audio, track: Audio, patience: Int) -> Bool {
+fn are_there(play: Play, air: Audio, track: Audio, patience: Int) -> Bool {
   are_enough(heard(play, air, track), patience)
 }
 

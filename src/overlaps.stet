@@ -1,16 +1,15 @@
 // A track's waveform only shows a cut where it was alone on the air. If another play is on by then,
 // this takes that one's sound away, and looks again.
 import ./drift { End }
+import ./libraries { Library }
 import ./plays { Play, are_loggable }
 import ./spans { Span, Timeline }
 import ./speeds
 import ./wav { Audio, sample_rate }
 import ./waveform { rough_error }
 
-// The plays have to be in order of their starts. `open` has to give a play's track, at its pace.
-//
 // Two plays at their own speeds are left alone, so that they're logged as without `--varispeed`.
-pub fn with_cuts_placed<E>(all: [Play], air: Audio, open: fn(Play) -> Audio fails E) -> List<Play> {
+pub fn with_cuts_placed(all: [Play], air: Audio, library: Library) -> List<Play> {
   proved require all.is_sorted_by(play => play.start)
   proved require are_loggable(all, air.size)
   claim if succeeds { are_loggable(result, air.size) }
@@ -27,11 +26,11 @@ pub fn with_cuts_placed<E>(all: [Play], air: Audio, open: fn(Play) -> Audio fail
       if n == at or (play.pace == speeds.own_pace and other.pace == speeds.own_pace) { continue }
 
       if play.start > play.origin and other.start < play.start <= other.end {
-        play.start = cut_under(play, other, :head, air, open)
+        play.start = cut_under(play, other, :head, air, library)
       }
 
       if play.end < play.full_end and other.start <= play.end < other.end {
-        play.end = cut_under(play, other, :tail, air, open)
+        play.end = cut_under(play, other, :tail, air, library)
       }
     }
 
@@ -42,17 +41,11 @@ pub fn with_cuts_placed<E>(all: [Play], air: Audio, open: fn(Play) -> Audio fail
 }
 
 // Returns the sample at which one end of a play was cut.
-fn cut_under<E>(
-  play: Play,
-  other: Play,
-  end: End,
-  air: Audio,
-  open: fn(Play) -> Audio fails E,
-) -> Size {
+fn cut_under(play: Play, other: Play, end: End, air: Audio, library: Library) -> Size {
   claim if succeeds and end is :head { result < play.end }
   claim if succeeds and end is :tail { play.start < result <= max(play.end, air.size) }
 
-  (track, reach) = (open(play), rough_error + sample_rate)
+  (track, reach) = (library.as_aired(play), rough_error + sample_rate)
   (edge, from, to, origin) = match end {
     :head => (
       play.start,
@@ -72,7 +65,7 @@ fn cut_under<E>(
   if first >= last { return edge }
 
   var heard = air.read(first, last), known = track.read(first - origin, last - origin)
-  near = other.excerpt(open(other), first, last - first)
+  near = other.excerpt(library.as_aired(other), first, last - first)
   var theirs = near[waveform.locate(heard, near).offset..].first_items(heard.size).list()
   if end is :head {
     heard.reverse()

@@ -3,17 +3,55 @@
 // one part on through the next. That leaves several measured plays as *accounts* of the same
 // air. This gives each stretch to the account that fits it best. A spare lost on votes, so it only
 // counts where it fits better.
+import cores
+import ./libraries { Library }
+import ./loops { Turns }
 import ./plays { Play, vote_slack, are_loggable }
-import ./spans
+import ./spans { Span, Timeline }
 import ./wav { Audio, sample_rate }
 import ./waveform
 
 // An edge may be off by this much, so plays that share no more than this aren't at odds.
 const slack = sample_rate / 4
 
+// Settles which play or spare has the air where those of one track overlap. A loop's plays fit
+// alike, so they're left to the rule for loops.
+pub fn with_parts_settled(
+  all: [Play],
+  spares: [Play],
+  turns: Turns,
+  air: Audio,
+  library: Library,
+) -> List<Play> {
+  proved require all.is_sorted_by(play => play.start)
+  proved require are_loggable(all + spares, air.size)
+  claim if succeeds { are_loggable(result, air.size) }
+
+  timeline = Timeline(all.map(Play.span))
+  groups = grouped(all.filter(play => not turns.has(play.track)) + spares)
+
+  // This is what `settled` needs of each group.
+  prove every group in groups { are_loggable(group, air.size) }
+
+  by_group =
+    cores.map(groups, group => settled(group, others_beside(group, all, timeline), air, library))
+  prove every each in by_group { are_loggable(each, air.size) }
+
+  var out = all.filter(play => turns.has(play.track))
+  for each in by_group { out.extend(each) }
+  out
+}
+
+// Returns the plays of other tracks that may meet a group.
+fn others_beside(group: [Play], all: [Play], timeline: Timeline) -> List<Play> {
+  (from, to) =
+    timeline.near(Span { start: group[0].start, end: group.map(each => each.end).max() else 0 })
+  all[from..to].filter(play => play.track != group[0].track)
+}
+
 // Returns the accounts in groups that have no bearing on each other. Each is of one track, and in
 // order of their starts.
-pub fn groups(all: [Play]) -> List<List<Play>> {
+fn grouped(all: [Play]) -> List<List<Play>> {
   claim every group in result {
     every each in group { all.has(each) }
   }
@@ -29,23 +67,18 @@ pub fn groups(all: [Play]) -> List<List<Play>> {
 }
 
 // Returns the plays that a group of accounts comes to, beside the plays of `others`, which are
-// other tracks. `open` has to give a play's track, at its pace.
-pub fn settled<E>(
-  group: [Play],
-  others: [Play],
-  air: Audio,
-  open: fn(Play) -> Audio fails E,
-) -> List<Play> {
+// other tracks.
+fn settled(group: [Play], others: [Play], air: Audio, library: Library) -> List<Play> {
   proved require are_loggable(group, air.size)
   claim if succeeds { are_loggable(result, air.size) }
 
   (all, chosen) = (joined(group), group.filter(each => not each.role.is_spare()))
   if all.size == 1 or chosen.is_empty() { return chosen }
 
-  path = best_path(all, others, air, open)
+  path = best_path(all, others, air, library)
   var out = path.map(step => all[step.account])
   for at in 1..out.size {
-    if hand_over(out[at - 1], out[at], path[at].since, air, open) is some(cut) {
+    if hand_over(out[at - 1], out[at], path[at].since, air, library) is some(cut) {
       out[at - 1] = Play { ..out[at - 1], end: cut }
       out[at] = Play { ..out[at], start: cut }
     }
@@ -109,18 +142,13 @@ type Trial { account: Size, track: Audio, route: Route = Route { score: -F64.inf
 
 // Of all paths through the accounts, this returns the one that explains the air best, with a price
 // on each step. Air that one of the `others` has isn't scored, since they may share its music.
-fn best_path<E>(
-  all: [Play],
-  others: [Play],
-  air: Audio,
-  open: fn(Play) -> Audio fails E,
-) -> List<Step> {
+fn best_path(all: [Play], others: [Play], air: Audio, library: Library) -> List<Step> {
   var steps = List<Step>(), leader = Route {}, trials = List<Trial>(), opened = 0
   end = all.map(each => each.end).max() else 0
   for from in all[0].start..end by block_size {
     trials.retain(trial => all[trial.account].end > from)
     while opened < all.size and all[opened].start < from + block_size {
-      trials.push(Trial { account: opened, track: open(all[opened]) })
+      trials.push(Trial { account: opened, track: library.as_aired(all[opened]) })
       opened += 1
     }
 
@@ -155,13 +183,7 @@ fn best_path<E>(
 
 // Returns the sample at which one play gives way to the next, which is within a block of `near`.
 // It's none if both keep their edges.
-fn hand_over<E>(
-  earlier: Play,
-  later: Play,
-  near: Int,
-  air: Audio,
-  open: fn(Play) -> Audio fails E,
-) -> Size? {
+fn hand_over(earlier: Play, later: Play, near: Int, air: Audio, library: Library) -> Size? {
   claim if succeeds and result is some(cut) {
     earlier.start < cut <= earlier.end and cut < later.end
   }
@@ -171,7 +193,7 @@ fn hand_over<E>(
 
   middle = near.clamp(first, last)
   (from, to) = (max(middle - block_size, first), min(middle + block_size, last))
-  (going, coming) = (open(earlier), open(later))
+  (going, coming) = (library.as_aired(earlier), library.as_aired(later))
   before = misfit(earlier, going, from - block_size, from, to, air)
   after = misfit(later, coming, to, from, to, air)
   var cut = from, best = 0.0, total = 0.0

@@ -5,6 +5,7 @@
 // nothing of the rest of the track and works at any pace, so it also serves a promo on a looped
 // bed, and a loop that airs fast. But it only moves the plays that were found. `loops` counts them
 // afresh, and takes turns of any length, but only for a track that's all turns, at its own pace.
+import ./libraries { Library }
 import ./loops
 import ./plays { Play }
 import ./speeds { Pace }
@@ -15,8 +16,9 @@ import ./waveform { trusted_share }
 const longest_riff = 4 * sample_rate
 
 // Moves each play of a track with a riff to the first place nearby where all of the track aired,
-// and that's after its previous play. The plays have to be in order of their starts.
-pub fn with_plays_moved<E>(all: [Play], air: Audio, open: fn(Size) -> Audio fails E) -> List<Play> {
+// and that's after its previous play.
+pub fn with_plays_moved(all: [Play], air: Audio, library: Library) -> List<Play> {
+  proved require all.is_sorted_by(play => play.start)
   proved require every play in all { play.end <= air.size }
   claim if succeeds {
     every play in result { play.end <= air.size and has_votes_from(play, all) }
@@ -28,12 +30,12 @@ pub fn with_plays_moved<E>(all: [Play], air: Audio, open: fn(Size) -> Audio fail
       all.has(move.from) and move.to.end <= air.size and has_votes_from(move.to, all)
     }
 
-    if not riffs.has(play.track) { riffs[play.track] = riff_of(open(play.track)) }
+    if not riffs.has(play.track) { riffs[play.track] = riff_of(library.audio(play.track)) }
 
     last_end = last_ends.get(play.track) else 0
     var placed = copy play
     if riffs[play.track] is some(riff) and play.cut() <= longest_riff {
-      placed = moved(play, riff, last_end, air, open(play.track))
+      placed = moved(play, riff, last_end, air, library.audio(play.track))
 
       // Plays that were too early left room for this one, but they've now taken all of its riffs.
       if placed.end < last_end + riff / 2 and placed.start < last_end { continue }

@@ -17,7 +17,6 @@ import ./plays { Chosen, Play, are_loggable }
 import ./quorums
 import ./riffs
 import ./shortlist
-import ./spans { Span, Timeline }
 import ./spectrum { hop }
 import ./speeds { Range }
 import ./versions { Version }
@@ -81,19 +80,20 @@ fn plays_among(
   found = measure_all(chosen.filter(run => run.role is :winner), library, air, patience)
     .sorted_by(play => play.start)
   rivals = measure_all(chosen.filter(run => run.role is :runner_up), library, air, patience)
-  all = found + alike.overlooked(rivals, found, air, play => library.as_aired(play))
-  kept = without_copies(all, library, air)
+  all = found + alike.overlooked(rivals, found, air, library)
+  kept = alike.without_copies(all, air, library)
   settled =
-    with_parts_settled(kept, measure_all(spares, library, air, patience), turns, library, air)
+    parts.with_parts_settled(kept, measure_all(spares, library, air, patience), turns, air, library)
 
   // A spare can show that another track's play was only a copy.
-  real =
-    plays.in_order(without_copies(without_strangers(settled, library, air, patience), library, air))
+  real = plays.in_order(
+    alike.without_copies(notes.without_strangers(settled, air, library, patience), air, library)
+  )
 
   // Moving a cut or a loop's plays can change their order.
-  trimmed = plays.in_order(overlaps.with_cuts_placed(real, air, play => library.as_aired(play)))
-  placed = plays.in_order(riffs.with_plays_moved(trimmed, air, n => library.audio(n)))
-  plays.in_order(with_loops_laid(placed, turns, library, known, air, max_gap))
+  trimmed = plays.in_order(overlaps.with_cuts_placed(real, air, library))
+  placed = plays.in_order(riffs.with_plays_moved(trimmed, air, library))
+  plays.in_order(loops.with_plays_laid(placed, turns, air, library, known, max_gap))
 }
 
 // Returns the runs with their speeds, by track and then by origin.
@@ -106,102 +106,6 @@ fn timed(chosen: [Chosen], library: Library, air: Audio, range: Range) -> List<C
   })
 
   versions.one_for_each_airing(all.sorted_by(run => (run.clearest.candidate, run.first)))
-}
-
-// Returns the plays that aren't copies of others, in order of their starts.
-fn without_copies(all: [Play], library: Library, air: Audio) -> List<Play> {
-  claim if succeeds {
-    every play in result { all.has(play) }
-  }
-
-  alike.without_copies(all.sorted_by(play => play.start), air, play => library.as_aired(play))
-}
-
-// Settles which play has the air where those of one track overlap. `all` has to be in order of
-// their starts. A loop's plays fit alike, so they're left to the rule for loops.
-fn with_parts_settled(
-  all: [Play],
-  spares: [Play],
-  turns: Turns,
-  library: Library,
-  air: Audio,
-) -> List<Play> {
-  proved require are_loggable(all + spares, air.size)
-  claim if succeeds { are_loggable(result, air.size) }
-
-  chosen = all.filter(play => not turns.has(play.track))
-  timeline = Timeline(all.map(Play.span))
-  groups = parts.groups(chosen + spares)
-
-  // This is what `settle` needs of each group.
-  prove every group in groups { are_loggable(group, air.size) }
-
-  by_group = cores.map(groups, group => settle(group, all, timeline, library, air))
-  prove every each in by_group { are_loggable(each, air.size) }
-
-  var out = all.filter(play => turns.has(play.track))
-  for each in by_group { out.extend(each) }
-  out
-}
-
-// Settles one group, beside the plays of other tracks among `all`.
-fn settle(
-  group: [Play],
-  all: [Play],
-  timeline: Timeline,
-  library: Library,
-  air: Audio,
-) -> List<Play> {
-  proved require are_loggable(group, air.size)
-  claim if succeeds { are_loggable(result, air.size) }
-
-  span = Span { start: group[0].start, end: group.map(each => each.end).max() else 0 }
-  (from, to) = timeline.near(span)
-  others = all[from..to].filter(play => play.track != group[0].track)
-  parts.settled(group, others, air, play => library.as_aired(play))
-}
-
-// Drops the plays that are just other songs with some of their tracks' notes.
-fn without_strangers(all: [Play], library: Library, air: Audio, patience: Int) -> List<Play> {
-  claim if succeeds {
-    every play in result { all.has(play) }
-  }
-
-  is_real = cores.map(all, play => {
-    not notes.is_in_doubt(play) or notes.are_there(play, air, library.as_aired(play), patience)
-  })
-
-  List.filled_by(all.size, at => at).filter(at => is_real[at]).map(at => all[at])
-}
-
-fn with_loops_laid(
-  all: [Play],
-  turns: Turns,
-  library: Library,
-  known: Index,
-  air: Audio,
-  max_gap: Size,
-) -> List<Play> {
-  proved require are_loggable(all, air.size)
-  claim if succeeds { are_loggable(result, air.size) }
-
-  by_loop = cores.map(turns.keys(), number => {
-    track = library.audio(number)
-    loops.Loop {
-      number,
-      tracks: known.tracks,
-      track,
-      turn: turns[number],
-      air,
-      patience: max_gap * hop,
-    }.plays(all, (first, end) => counting.sightings(known, air, first, end, max_gap))
-  })
-
-  prove every each in by_loop { are_loggable(each, air.size) }
-
-  var out = all.filter(play => not turns.has(play.track))
-  for each in by_loop { out.extend(each) }
-  out
 }
 
 fn measure_all(chosen: [Chosen], library: Library, air: Audio, patience: Int) -> List<Play> {
