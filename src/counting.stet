@@ -8,7 +8,7 @@ import ./libraries { Library }
 import ./pairs { Pair, reach, window_frames }
 import ./peaks
 import ./plays { Chosen }
-import ./quorums
+import ./quorums { Track }
 import ./runs { Run }
 import ./sections
 import ./spectrum { hop }
@@ -82,7 +82,7 @@ pub fn find_versions(
 fn scan_versions(
   library: Library,
   all: [Version],
-  tracks: [quorums.Track],
+  tracks: [Track],
   air: Audio,
   chunk: Chunk,
 ) -> List<Run> {

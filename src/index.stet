@@ -8,18 +8,18 @@
 import ./choice
 import ./folding { Folded }
 import ./pairs { Pair, window_frames }
-import ./quorums
+import ./quorums { Track }
 import ./runs { Run }
 import ./sections { Section }
 import ./sieve { Sieve }
 import ./votes { Candidate, Sighting, Tally }
 
 // The fingerprints of a track.
-pub type Print { pub readonly track: quorums.Track, sections: List<Section>, folded: List<Folded> }
+pub type Print { pub readonly track: Track, sections: List<Section>, folded: List<Folded> }
 
 // `windows` has the pairs of each window of the track that has this `number`.
 pub fn Print.new(number: Size, frames: Size, take windows: List<List<Pair>>) -> Print {
-  track = quorums.Track { frames, pairs: windows.sum(window => window.size) }
+  track = Track { frames, pairs: windows.sum(window => window.size) }
   parts = sections.of(number, windows)
   Print { track, folded: parts.map(folding.fold), sections: parts }
 }
@@ -27,7 +27,7 @@ pub fn Print.new(number: Size, frames: Size, take windows: List<List<Pair>>) -> 
 // `first_sections` says where each track's sections begin, and `seed_votes` how many votes its
 // seeds have.
 pub type Index {
-  pub readonly tracks: List<quorums.Track>,
+  pub readonly tracks: List<Track>,
   seed_votes: List<Int>,
   first_sections: List<Size>,
   sections: List<Section>,

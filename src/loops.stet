@@ -10,7 +10,7 @@ import ./index { Index }
 import ./libraries { Library }
 import ./pairs { window_frames }
 import ./plays { Chosen, Play, are_loggable }
-import ./quorums
+import ./quorums { Track }
 import ./runs
 import ./spans { Span }
 import ./spectrum { hop }
@@ -98,7 +98,7 @@ pub fn with_plays_laid(
 // be lost under a voice for `patience` samples.
 data Loop {
   number: Size,
-  tracks: [quorums.Track],
+  tracks: [Track],
   track: read Audio,
   turn: Size,
   air: read Audio,

@@ -278,10 +278,12 @@ fn follow(run: Chosen, air: Audio, track: Audio, patience: Int) -> Followed {
   }
 }
 
-// Returns the plays in order of their starts. Two runs can turn out to be one play, when a voice
+// Merges or drops the doubles, and returns the plays in order of their starts.
+//
+// Two runs can turn out to be one play, when a voice
 // hid the track's pitches for long but not its waveform. Those become one. And in a loop, a scrap
 // of an echo can grow to cover the real play, so of two plays that mostly coincide, one is dropped.
-pub fn in_order(take all: List<Play>) -> List<Play> {
+pub fn without_doubles(take all: List<Play>) -> List<Play> {
   claim result.is_sorted_by(play => play.start)
   claim has_no_double(result)
 

@@ -1,4 +1,5 @@
-// Finds a library's tracks in a recording, on all cores.
+// Finds a library's tracks in a recording, on all cores. This has the order of the steps, and each
+// step's rule is in its own module.
 //
 // Threads only share out the tracks, the chunks and the plays. Each of those is worked out from the
 // audio alone and the results are put together in order, so the thread count can't change them.
@@ -14,7 +15,7 @@ import ./overlaps
 import ./pairs { window_frames }
 import ./parts
 import ./plays { Chosen, Play, are_loggable }
-import ./quorums
+import ./quorums { Track }
 import ./riffs
 import ./shortlist
 import ./spectrum { hop }
@@ -28,6 +29,9 @@ pub data Settings { chunk: Size, talk_over: Size, range: Range? = none } where c
 
 // A talk-over can spoil the votes of a whole window on each side of it.
 fn Settings.max_gap(self) -> Size { @talk_over.ceil_div(hop) + 2 * window_frames }
+
+// For how many samples a track may be lost under a voice.
+fn Settings.patience(self) -> Int { @max_gap() * hop }
 
 // Returns the plays in order of their starts. They can't depend on the time or on chance.
 pub fn find_plays(library: Library, air: Audio, settings: Settings) -> List<Play>
@@ -68,47 +72,108 @@ fn plays_among(
   claim if succeeds { are_loggable(result, air.size) }
 
   max_gap = settings.max_gap()
-  every_run = counting.chosen_runs(library, known, others, air, settings.chunk, max_gap)
-  turns = loops.turns_among(every_run, library)
-  var chosen = shortlist.winners_and_runners_up(every_run, turns)
-  var spares = shortlist.spares(every_run, known.tracks, turns)
-  if settings.range is some(range) {
-    (chosen, spares) = (timed(chosen, library, air, range), timed(spares, library, air, range))
-  }
-
-  patience = max_gap * hop
-  found = measure_all(chosen.filter(run => run.role is :winner), library, air, patience)
-    .sorted_by(play => play.start)
-  rivals = measure_all(chosen.filter(run => run.role is :runner_up), library, air, patience)
-  all = found + alike.overlooked(rivals, found, air, library)
-  kept = alike.without_copies(all, air, library)
-  settled =
-    parts.with_parts_settled(kept, measure_all(spares, library, air, patience), turns, air, library)
-
-  // A spare can show that another track's play was only a copy.
-  real = plays.in_order(
-    alike.without_copies(notes.without_strangers(settled, air, library, patience), air, library)
-  )
-
-  // Moving a cut or a loop's plays can change their order.
-  trimmed = plays.in_order(overlaps.with_cuts_placed(real, air, library))
-  placed = plays.in_order(riffs.with_plays_moved(trimmed, air, library))
-  plays.in_order(loops.with_plays_laid(placed, turns, air, library, known, max_gap))
+  chosen = counting.chosen_runs(library, known, others, air, settings.chunk, max_gap)
+  turns = loops.turns_among(chosen, library)
+  measured = measure(chosen, known.tracks, turns, air, library, settings)
+  aired = what_aired(measured, turns, air, library, settings.patience())
+  with_edges_placed(aired, turns, air, library, known, max_gap)
 }
 
-// Returns the runs with their speeds, by track and then by origin.
-fn timed(chosen: [Chosen], library: Library, air: Audio, range: Range) -> List<Chosen> {
+// The plays that the shortlisted runs would be, if each had aired.
+data Measured { winners: List<Play>, runners_up: List<Play>, spares: List<Play> }
+
+spec fn Measured.is_loggable(self, size: Int) -> Bool {
+  are_loggable(@winners, size) and are_loggable(@runners_up, size) and are_loggable(@spares, size)
+}
+
+fn measure(
+  chosen: [Chosen],
+  tracks: [Track],
+  turns: Turns,
+  air: Audio,
+  library: Library,
+  settings: Settings,
+) -> Measured {
+  proved require plays.have_votes(chosen)
+  claim if succeeds { result.is_loggable(air.size) }
+
+  // A runner-up may be a winner's own airing at another speed, so those two are timed together.
+  rivals = timed(shortlist.winners_and_runners_up(chosen, turns), air, library, settings.range)
+  spares = timed(shortlist.spares(chosen, tracks, turns), air, library, settings.range)
+  patience = settings.patience()
+  Measured {
+    winners: as_plays(rivals.filter(run => run.role is :winner), air, library, patience),
+    runners_up: as_plays(rivals.filter(run => run.role is :runner_up), air, library, patience),
+    spares: as_plays(spares, air, library, patience),
+  }
+}
+
+// Decides which plays really aired, and returns them in any order.
+fn what_aired(
+  measured: Measured,
+  turns: Turns,
+  air: Audio,
+  library: Library,
+  patience: Int,
+) -> List<Play> {
+  proved require measured.is_loggable(air.size)
+  claim if succeeds { are_loggable(result, air.size) }
+
+  // A runner-up has to be among the plays before the winner that it beats can go as its copy.
+  var found = measured.winners.sorted_by(play => play.start)
+  found.append(alike.overlooked(measured.runners_up, found, air, library))
+
+  // Parts aren't compared where another track is on, so copies have to go before they're settled.
+  found = alike.without_copies(found, air, library)
+  found = parts.with_parts_settled(found, measured.spares, turns, air, library)
+
+  // Only now does each part have its own edges, between which its notes have to be.
+  found = notes.without_strangers(found, air, library, patience)
+
+  // A spare that became a play can show that another track's play was only a copy.
+  alike.without_copies(found, air, library)
+}
+
+// Places the edges that depend on the plays around them. Each step needs those in order and logged
+// once, and by moving them it can undo both. So doubles are removed before each, and at the end.
+fn with_edges_placed(
+  aired: [Play],
+  turns: Turns,
+  air: Audio,
+  library: Library,
+  known: Index,
+  max_gap: Size,
+) -> List<Play> {
+  proved require are_loggable(aired, air.size)
+  claim if succeeds {
+    result.is_sorted_by(play => play.start) and plays.has_no_double(result)
+  }
+
+  claim if succeeds { are_loggable(result, air.size) }
+
+  var found = plays.without_doubles(aired.list())
+  found = plays.without_doubles(overlaps.with_cuts_placed(found, air, library))
+  found = plays.without_doubles(riffs.with_plays_moved(found, air, library))
+
+  // A loop's turns stop at the edges of other tracks' plays, so it comes after those have moved.
+  plays.without_doubles(loops.with_plays_laid(found, turns, air, library, known, max_gap))
+}
+
+// Gives the runs their speeds, if those are measured. They go by track and then by origin.
+fn timed(chosen: [Chosen], air: Audio, library: Library, range: Range?) -> List<Chosen> {
   proved require plays.have_votes(chosen)
   claim if succeeds { plays.have_votes(result) }
 
+  most = range?.most else return chosen.list()
   all = cores.map(chosen, run => {
-    run.timed(air, library.audio(run.clearest.candidate.track), range.most > 0)
+    run.timed(air, library.audio(run.clearest.candidate.track), most > 0)
   })
 
   versions.one_for_each_airing(all.sorted_by(run => (run.clearest.candidate, run.first)))
 }
 
-fn measure_all(chosen: [Chosen], library: Library, air: Audio, patience: Int) -> List<Play> {
+// Places each run to the sample, and leaves out those that are too doubtful.
+fn as_plays(chosen: [Chosen], air: Audio, library: Library, patience: Int) -> List<Play> {
   proved require plays.have_votes(chosen)
   claim if succeeds { are_loggable(result, air.size) }
 

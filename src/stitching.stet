@@ -2,14 +2,14 @@
 // change them. So it only holds the sightings since the last long break in the music.
 import ./choice
 import ./plays { Chosen }
-import ./quorums
+import ./quorums { Track }
 import ./runs { Run }
 
 // The chunks so far reach to frame `end`. `waiting` has the partial runs that may still affect each
 // other or a later one, and `kept` is how many the last look at them left. The rest are `settled`,
 // and their winners are `chosen`, along with the runners-up and the spares.
 pub type Stitcher {
-  pub readonly tracks: List<quorums.Track>,
+  pub readonly tracks: List<Track>,
   max_gap: Size,
   longest: Size,
   end: Size = 0,
@@ -26,7 +26,7 @@ pub type Stitcher {
   }
   claim every each in @chosen { has_its_votes(each, @tracks) }
 
-pub fn Stitcher.new(take tracks: List<quorums.Track>, max_gap: Size) -> Stitcher {
+pub fn Stitcher.new(take tracks: List<Track>, max_gap: Size) -> Stitcher {
   Stitcher { longest: tracks.max_by(track => track.frames)?.frames else 0, tracks, max_gap }
 }
 
@@ -37,7 +37,7 @@ spec fn is_clear_of(run: Run, frame: Int, max_gap: Int) -> Bool {
   frame - run.last() > max_gap and frame - run.last() > choice.independent_frames
 }
 
-pub spec fn has_its_votes(run: Chosen, tracks: [quorums.Track]) -> Bool {
+pub spec fn has_its_votes(run: Chosen, tracks: [Track]) -> Bool {
   tracks.get(run.clearest.candidate.track) is some(track)
     and run.votes >= quorums.votes_needed(track)
 }
@@ -90,7 +90,7 @@ fn take_settled(edit waiting: List<Run>, limit: Int, max_gap: Size) -> List<Run>
   replace(edit waiting, rest)
 }
 
-fn choose(take parts: List<Run>, tracks: [quorums.Track], max_gap: Size) -> List<Chosen> {
+fn choose(take parts: List<Run>, tracks: [Track], max_gap: Size) -> List<Chosen> {
   claim every each in result { has_its_votes(each, tracks) }
 
   all = runs.join(parts, max_gap)

@@ -4,7 +4,7 @@ import ./choice
 import ./leads { Lead }
 import ./pairs { Pair, window_frames }
 import ./plays { Chosen }
-import ./quorums
+import ./quorums { Track }
 import ./runs { Run }
 import ./sections { Section }
 import ./spans { Span }
@@ -18,8 +18,8 @@ import ./wav { Audio }
 // lines its frames up with the recording's, so that it loses no votes to luck.
 pub data Version { track: Size, pace: Pace, start: Int, end: Int }
 
-pub fn Version.as_track(self, tracks: [quorums.Track]) -> quorums.Track {
-  quorums.Track { ..tracks[@track], frames: @pace.time_for(tracks[@track].frames) }
+pub fn Version.as_track(self, tracks: [Track]) -> Track {
+  Track { ..tracks[@track], frames: @pace.time_for(tracks[@track].frames) }
 }
 
 // Returns the windows in which it's listened for, from one up to another, in a recording that has
@@ -134,7 +134,7 @@ fn is_on(lead: Lead, line: Timing) -> Bool {
 // Makes one of the versions of a track that are within `gap` samples of each other, and whose
 // speeds are too alike for votes to tell. Each play of a short track keeps its own, for the sake of
 // its phase. Returns them in order of their starts.
-pub fn merged(take all: List<Version>, tracks: [quorums.Track], gap: Int) -> List<Version> {
+pub fn merged(take all: List<Version>, tracks: [Track], gap: Int) -> List<Version> {
   all.sort_by(each => each.start)
   var out = List<Version>(), recent = Map<Size, List<Size>>()
   for next in all {
