@@ -10,7 +10,7 @@ const usual = Settings { chunk: 60 * second, talk_over: 3 * second }
 
 expect Settings { ..usual, talk_over: 15 * second }.max_gap() == default_gap
 
-fn talk(size: Size) -> List<i16> { wav.quantize(sounds.talk(1, size)) }
+fn talk(size: Size, voice: Int = 1) -> List<i16> { wav.quantize(sounds.talk(voice, size)) }
 
 fn scanned(tracks: [List<i16>], air: [i16], settings: Settings = usual) -> List<Play> {
   for n, track in tracks { Fs.files["library/{n}.wav"] = wav.file_of(track) }
@@ -19,7 +19,7 @@ fn scanned(tracks: [List<i16>], air: [i16], settings: Settings = usual) -> List<
 }
 
 // Returns each play's track, start and end.
-fn spans(found: [Play]) -> List<(Int, Int, Int)> {
+fn places(found: [Play]) -> List<(Int, Int, Int)> {
   found.map(play => (play.track, play.start, play.end))
 }
 
@@ -27,26 +27,26 @@ test "a play across chunk boundaries is logged once, and the same at any chunk s
   tracks = [jingle(1, 3 * second), jingle(2, 7 * second)]
   air = talk(10_001) + tracks[1] + talk(second)
   found = scanned(tracks, air, Settings { ..usual, chunk: each(1, 4 * second) })
-  expect spans(found) == [(1, 10_001, 66_001)]
+  expect places(found) == [(1, 10_001, 66_001)]
   expect found == scanned(tracks, air)
 }
 
 test "back-to-back plays stay separate" {
   track = jingle(1, 20_001)
-  expect spans(scanned([track], track.repeat(3)))
+  expect places(scanned([track], track.repeat(3)))
     == [(0, 0, 20_001), (0, 20_001, 40_002), (0, 40_002, 60_003)]
 }
 
 test "so do those of a jingle that's one phrase twice" {
   track = jingle(each(1, 2), 20_100).repeat(2)
-  expect spans(scanned([track], talk(100) + track.repeat(2)))
+  expect places(scanned([track], talk(100) + track.repeat(2)))
     == [(0, 100, 40_300), (0, 40_300, 80_500)]
 }
 
 test "a talk-over is bridged if it's brief, even if it drowns the track" {
   track = jingle(1, 16 * second)
   air = track[..4 * second].list() + talk(8 * second) + track[12 * second..].list()
-  expect spans(scanned([track], air, Settings { ..usual, talk_over: 8 * second }))
+  expect places(scanned([track], air, Settings { ..usual, talk_over: 8 * second }))
     == [(0, 0, 16 * second)]
 
   [before, after] = scanned([track], air) else panic("a long talk-over should split the play")
@@ -68,7 +68,7 @@ test "a play that the recording cuts into says how much is missing" {
 test "a jingle over a song is logged as well as the song" {
   tracks = [jingle(1, 10 * second), jingle(2, 4 * second)]
   air = List.filled_by(10 * second, i => tracks[0][i] + (tracks[1].get(i - 25_000) else 0))
-  expect spans(scanned(tracks, air)) == [(0, 0, 80_000), (1, 25_000, 57_000)]
+  expect places(scanned(tracks, air)) == [(0, 0, 80_000), (1, 25_000, 57_000)]
 }
 
 // Adds an echo, which leaves the pitches alone but changes the waveform.
@@ -83,7 +83,7 @@ test "without a waveform to go by, a whole play is found, and a scrap is unknown
   expect (play.start - second).abs() < hop and play.cut() == 0
 
   scrap = track[3 * second..6 * second]
-  expect spans(scanned([track], scrap)) == [(0, 0, 3 * second)]
+  expect places(scanned([track], scrap)) == [(0, 0, 3 * second)]
   expect scanned([track], reverberant(scrap)).is_empty()
 }
 
@@ -96,14 +96,19 @@ test "back-to-back plays stay separate when the station skips a file's closing s
   expect scanned([sound + silence(5 * second)], sound.repeat(2) + talk(6 * second)).size == 2
 }
 
-// Expects just these plays, none of them shortened, with each edge right to within `slack` samples.
-fn expect_whole(found: [Play], real: [(Int, Int, Int)], slack: Int = 0) {
+// Expects just these plays, with each edge right to within `slack` samples.
+fn expect_plays(found: [Play], real: [(Int, Int, Int)], slack: Int) {
   expect found.size == real.size
   for at, (track, start, end) in real {
     play = found[at]
-    expect play.track == track and not play.is_shortened()
+    expect play.track == track
     expect (play.start - start).abs() <= slack and (play.end - end).abs() <= slack
   }
+}
+
+fn expect_whole(found: [Play], real: [(Int, Int, Int)], slack: Int = 0) {
+  expect_plays(found, real, slack)
+  expect not found.any(Play.is_shortened)
 }
 
 // Any tune would do, except that some have too few notes to be recognized in a few seconds.
@@ -168,11 +173,17 @@ test "a track with a pause is one play, which ends there only if it was cut ther
   expect play.start == before.size and (play.end - before.size - opening.size).abs() <= second
 }
 
-// Turns a track down to a quarter, and talks over it.
-fn talked_over(track: [i16], start: Size, size: Size) -> List<i16> {
-  var air = track.list()
-  for at, sample in talk(size) { air[start + at] = air[start + at] / 4 + sample }
-  air
+// Turns a part of a track down, and puts one of many voices over it. A promo is made this way too.
+fn talked_over(
+  track: [i16],
+  start: Size,
+  size: Size,
+  voice: Int = 1,
+  divisor: Int = 4,
+) -> List<i16> {
+  var out = track.list()
+  for at, sample in talk(size, voice) { out[start + at] = i16(out[start + at] / divisor) + sample }
+  out
 }
 
 // Takes off the treble, as a cheap receiver would.
@@ -223,7 +234,7 @@ test "a jingle that's taken from a song isn't logged when the song airs" {
   }
 
   found = scanned([song, song[..10 * second].list()], song[..14 * second])
-  expect spans(found) == [(0, 0, 14 * second)]
+  expect places(found) == [(0, 0, 14 * second)]
 }
 
 test "of two tracks that share their audio, only the one that aired is logged" (seed: Int) {
@@ -238,7 +249,7 @@ test "of two tracks that share their audio, only the one that aired is logged" (
     else => (1 - number, copy short)
   }
 
-  expect spans(scanned(tracks, before + aired)) == [(track, before.size, before.size + aired.size)]
+  expect places(scanned(tracks, before + aired)) == [(track, before.size, before.size + aired.size)]
 }
 
 test "a short loop that airs whole isn't shortened" {
@@ -298,8 +309,7 @@ fn check_any_restart(seed: Int) {
 
 test "a track is heard under a voice at a fifth of its level, and not at a twelfth" {
   (track, divisor) = (jingle(each(1, 2), 16 * second), each(5, 12))
-  var air = copy track
-  for at, sample in talk(8 * second) { air[at] = i16(air[at] / divisor) + sample }
+  air = talked_over(track, 0, 8 * second, divisor: divisor)
   expect scanned([track], air, patient).map(play => play.is_shortened()) == [divisor == 12]
 }
 
@@ -309,19 +319,15 @@ test "a loop's play that's talked over isn't moved onto the next one" {
   expect found.size == 2 and found[0].end == track.size
 }
 
-// A recording by a clock that gains so many parts in a million, and the places of the plays in it.
+// Some audio, and the track, start and end of each play in it.
 data Recording { air: List<i16>, real: List<(Int, Int, Int)> }
 
+// Returns it as it would be recorded by a clock that gains so many parts in a million.
 fn Recording.drifted(self, parts: Int) -> Recording {
   step = 1_000_000 + parts
-  air = List.filled_by(@air.size * 1_000_000 / step, n => {
-    (at, past) = (n * step / 1_000_000, n * step % 1_000_000)
-    i16((@air[at] * (1_000_000 - past) + (@air.get(at + 1) else 0) * past) / 1_000_000)
-  })
-
   real =
     @real.map(((track, start, end)) => (track, start * 1_000_000 / step, end * 1_000_000 / step))
-  Recording { air, real }
+  Recording { air: sped(@air, parts), real }
 }
 
 // Doubles some samples, or loses them if `count` is negative.
@@ -397,16 +403,6 @@ test "allowing for drift doesn't let the next tune hide a cut" (seed: Int) {
   expect scanned([track], made.air, patient).map(play => play.is_shortened()) == [true]
 }
 
-// Returns some music with one of many voices over a part of it.
-fn promo(music: [i16], voice: Int, start: Size, size: Size, divisor: Int = 4) -> List<i16> {
-  var out = music.list()
-  for at, sample in wav.quantize(sounds.talk(voice, size)) {
-    out[start + at] = i16(out[start + at] / divisor) + sample
-  }
-
-  out
-}
-
 // Airs a whole track, which fades in over so many samples of what's before it.
 fn Recording.add(edit self, number: Size, track: [i16], overlap: Size = 0) {
   start = @air.size - overlap
@@ -419,7 +415,7 @@ fn Recording.add(edit self, number: Size, track: [i16], overlap: Size = 0) {
 }
 
 test "a promo that never aired isn't logged on top of one with the same music" {
-  tracks = [2, 3].map(voice => promo(jingle(2, 20 * second), voice, 3 * second, 9 * second))
+  tracks = [2, 3].map(voice => talked_over(jingle(2, 20 * second), 3 * second, 9 * second, voice))
   (next, overlap) = each((0, 0), (1, second / 2))
   var made = Recording { air: talk(25_190), real: [] }
   made.add(0, tracks[0])
@@ -432,7 +428,7 @@ test "of promos on one bed, just those that aired are logged" (seed: Int) {
   music = any_tune(edit rng, 8, 12)
   size = rng.between(second, music.size - 3 * second)
   (at, divisor) = (rng.below(music.size - size), [4, 2, 1][rng.below(3)])
-  var tracks = [2, 3].map(voice => promo(music, voice, at, size, divisor))
+  var tracks = [2, 3].map(voice => talked_over(music, at, size, voice, divisor))
   if rng.chance(0.3) { tracks.insert(rng.below(3), music) }
 
   var made = Recording { air: talk(rng.between(second, 3 * second)), real: [] }
@@ -445,7 +441,7 @@ test "of promos on one bed, just those that aired are logged" (seed: Int) {
 }
 
 test "a jingle over one of those promos is still logged beside it" {
-  promos = [2, 3].map(voice => promo(jingle(1, 14 * second), voice, second, 4 * second))
+  promos = [2, 3].map(voice => talked_over(jingle(1, 14 * second), second, 4 * second, voice))
   (tracks, number) = (promos + [jingle(2, 4 * second)], each(0, 1))
   air = List.filled_by(14 * second, i => tracks[number][i] + (tracks[2].get(i - 57_000) else 0))
   expect_whole(scanned(tracks, air, patient), [(number, 0, 14 * second), (2, 57_000, 89_000)])
@@ -479,11 +475,10 @@ fn Recording.add_turns(edit self, track: [i16], size: Size) {
 // Expects just these plays of a track, each from its start, with no overlap and edges within 10 ms.
 fn expect_laid(track: [i16], made: Recording) {
   found = scanned([track.list()], made.air, patient)
-  expect found.size == made.real.size
+  expect_plays(found, made.real, ten_ms)
   for at, (_, start, end) in made.real {
     play = found[at]
     expect play.is_shortened() == (end - start < track.size) and play.origin == play.start
-    expect (play.start - start).abs() <= ten_ms and (play.end - end).abs() <= ten_ms
     expect at == 0 or found[at - 1].end <= play.start
   }
 }
@@ -535,7 +530,7 @@ test "a loop that's drowned for a while and comes back in step is still one play
 
 test "a loop's plays don't take the turns that a promo on that loop starts or ends with" {
   bed = jingle(1, 2 * second).repeat(6)
-  tracks = [copy bed, promo(bed, 2, 4 * second, 4 * second)]
+  tracks = [copy bed, talked_over(bed, 4 * second, 4 * second, voice: 2)]
   var made = Recording { air: talk(999), real: [] }
   for number in [1, 0, 1] { made.add(number, tracks[number]) }
   expect_whole(scanned(tracks, made.air, patient), made.real)
@@ -623,7 +618,7 @@ test "a jingle over a fast song is logged at its own speed" {
 }
 
 test "of promos on one bed, just the one that aired fast is logged" {
-  tracks = [2, 3].map(voice => promo(jingle(1, 10 * second), voice, 3 * second, 3 * second))
+  tracks = [2, 3].map(voice => talked_over(jingle(1, 10 * second), 3 * second, 3 * second, voice))
   number = each(0, 1)
   var made = Recording { air: talk(9999), real: [] }
   made.add(number, sped(tracks[number], each(2000, 20_000)))
@@ -712,11 +707,8 @@ test "a fast song's cut is placed even if a jingle is on by then" {
   }
 
   found = scanned(tracks, made.air + talk(second), up_to("3"))
-  expect found.size == 2
-  for at, (track, start, end) in made.real {
-    expect found[at].track == track and found[at].is_shortened() == (track == 0)
-    expect (found[at].start - start).abs() <= 400 and (found[at].end - end).abs() <= 400
-  }
+  expect_plays(found, made.real, 400)
+  expect found.all(play => play.is_shortened() == (play.track == 0))
 }
 
 test "a scrap at another speed is unknown if its waveform is only much like the track's" {
@@ -847,12 +839,8 @@ test "a long talk-over loses none of the song that aired clean" (seed: Int) {
 
 // Expects just these plays, all shortened, with each edge right to within a quarter second.
 fn expect_parts(found: [Play], real: [(Int, Int, Int)]) {
-  expect found.size == real.size
-  for at, (track, start, end) in real {
-    play = found[at]
-    expect play.track == track and play.is_shortened()
-    expect (play.start - start).abs() <= quarter_second and (play.end - end).abs() <= quarter_second
-  }
+  expect_plays(found, real, quarter_second)
+  expect found.all(Play.is_shortened)
 }
 
 test "a song that's trimmed by five seconds on the beat keeps its airtime" {
