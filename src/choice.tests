@@ -78,7 +78,7 @@ test "an edit that airs whole beats its song, even if the song's frames line up 
   expect chosen([play, song]) == [(0, 0, 0, 10)]
 }
 
-test "so it does at any luck that the same audio can have" {
+test "a whole track beats a part of another at any luck that the same audio can have" {
   part = Seen { track: 1, origin: -3, from: 0, to: 10, votes: each(50..200) }
   expect chosen([play, part]) == [(0, 0, 0, 10)]
 }
@@ -107,12 +107,12 @@ test "a part that's heard where its track's winner is faint is a spare" {
     == [(:other_part, -1)]
 }
 
-test "so is a repeat that's heard wherever a part is, but no shorter one" {
+test "a repeat that's heard wherever a part is makes a spare, and a shorter one doesn't" {
   part = Seen { ..play, from: 4, to: 8 }
   repeat = Seen { origin: 2, from: 4, to: 8, votes: 60 }
   expect spared([part, repeat, Seen { ..repeat, origin: 3, to: 6 }]) == [(:repeat, 2)]
 }
 
-test "a whole play's echoes aren't, whatever their luck" {
+test "a whole play's echoes aren't spares, whatever their luck" {
   expect spared([play, Seen { origin: 1, from: 1, to: 10, votes: each(50, 200) }]).is_empty()
 }

@@ -111,7 +111,9 @@ fn air_with_holes(edit rng: random.Rng, tracks: [Print], max_gap: Size) -> Print
   air
 }
 
-test "so they do with a talk-over of the default length, or twice that" (seed: Int) {
+test "chunks give the plays that a plain count does, with a talk-over of the default length, or twice that" (
+  seed: Int,
+) {
   var rng = random.new(seed)
   max_gap = [default_gap, default_gap, 1066][rng.below(3)]
   tracks = List.filled_by(2, _ => any_track(edit rng, max_gap + 900))
@@ -123,7 +125,7 @@ test "so they do with a talk-over of the default length, or twice that" (seed: I
   )
 }
 
-test "so they do for every mix of seeds and faint sightings, at gaps on the limit" {
+test "chunks give the plays that a plain count does, for every mix of seeds and faint sightings, at gaps on the limit" {
   // A burst has a pair in 20 frames in a row, all in one window. The last gap is a frame too long.
   var starts: List<Int> = [2, 88]
   for gap in [default_gap, default_gap, default_gap + 1] {
@@ -157,7 +159,7 @@ fn print_of(samples: [i16], partners: Size) -> Print {
   Print { frames, pairs: plain.find_pairs(peaks_of(samples, 0, frames), frames, partners) }
 }
 
-test "so they do for audio that repeats, and is talked over" {
+test "chunks give the plays that a plain count does, for audio that repeats, and is talked over" {
   tracks = [jingle(1, 70_001).repeat(3), jingle(2, 30_000)]
   voice = wav.quantize(sounds.talk(1, 80_000))
   var air = tracks[1] + tracks[0]

@@ -19,7 +19,7 @@ test "one gap doesn't count, even if what fills it has some of the pitches" {
   expect not is_real(there(30) + gap(10) + there(30) + gap(10) + there(30))
 }
 
-test "but it does if it's longer than a talk-over, or leaves under two seconds" {
+test "a gap counts against a play if it's longer than a talk-over, or leaves under two seconds" {
   expect not is_real(there(20) + gap(80) + there(20), 7 * second)
   expect not is_real(there(8) + gap(20) + there(8))
 }

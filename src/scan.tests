@@ -37,7 +37,7 @@ test "back-to-back plays stay separate" {
     == [(0, 0, 20_001), (0, 20_001, 40_002), (0, 40_002, 60_003)]
 }
 
-test "so do those of a jingle that's one phrase twice" {
+test "back-to-back plays of a jingle that's one phrase twice stay separate" {
   track = jingle(each(1, 2), 20_100).repeat(2)
   expect places(scanned([track], talk(100) + track.repeat(2)))
     == [(0, 100, 40_300), (0, 40_300, 80_500)]
@@ -205,8 +205,13 @@ test "at either edge, a talk-over is told from a cut, however the air is filtere
   check_filtered_edge(seed)
 }
 
-test "so it is if the waveform is lost just before the track's end" { check_filtered_edge(7) }
-test "so it is if an echo all but cancels some pitches" { check_filtered_edge(1_474_621_084) }
+test "a talk-over is told from a cut if the waveform is lost just before the track's end" {
+  check_filtered_edge(7)
+}
+
+test "a talk-over is told from a cut if an echo all but cancels some pitches" {
+  check_filtered_edge(1_474_621_084)
+}
 
 fn check_filtered_edge(seed: Int) {
   var rng = random.new(seed)
@@ -257,14 +262,17 @@ test "a short loop that airs whole isn't shortened" {
   expect_whole(scanned([track], talk(100) + track + talk(second)), [(0, 100, 60_120)])
 }
 
-test "nor is one that airs three times, just after the recording starts" {
+test "a short loop that airs three times, just after the recording starts, isn't shortened" {
   track = jingle(each(1, 2), 7030).repeat(7)
   found = scanned([track], talk(1752) + track.repeat(3) + talk(second))
   expect_whole(found, [(0, 1752, 50_962), (0, 50_962, 100_172), (0, 100_172, 149_382)])
 }
 
 test "each play of a loop is placed to the sample" (seed: Int) { check_loop(seed) }
-test "so it is if the votes make four plays of three" { check_loop(each(24_001, 2_621_447_999)) }
+
+test "a loop's plays are placed to the sample if the votes make four plays of three" {
+  check_loop(each(24_001, 2_621_447_999))
+}
 
 fn check_loop(seed: Int) {
   var rng = random.new(seed)
@@ -295,7 +303,9 @@ test "a song that's started again is two plays, wherever it was cut" (seed: Int)
   check_any_restart(seed)
 }
 
-test "so it is if the replay starts late in a window" { check_any_restart(1_099_511_627_782) }
+test "a song that's started again is two plays if the replay starts late in a window" {
+  check_any_restart(1_099_511_627_782)
+}
 
 fn check_any_restart(seed: Int) {
   var rng = random.new(seed)
@@ -377,7 +387,9 @@ test "whole plays are whole and separate, however the recorder drifts and slips"
   expect scanned([track], made.air, Settings { ..patient, chunk: 1 }) == found
 }
 
-test "in such a recording, a talk-over is still bridged and a cut is still marked" (seed: Int) {
+test "in a recording that drifts and slips, a talk-over is still bridged and a cut is still marked" (
+  seed: Int,
+) {
   var rng = random.new(seed)
   (track, size) = (any_tune(edit rng, 14, 16), rng.between(3 * second, 6 * second))
   (before, kept) = (talk(rng.below(2 * second)), track.size - size)
@@ -440,7 +452,7 @@ test "of promos on one bed, just those that aired are logged" (seed: Int) {
   expect_whole(scanned(tracks, made.air + talk(second), patient), made.real)
 }
 
-test "a jingle over one of those promos is still logged beside it" {
+test "a jingle over one of two promos on a bed is still logged beside it" {
   promos = [2, 3].map(voice => talked_over(jingle(1, 14 * second), second, 4 * second, voice))
   (tracks, number) = (promos + [jingle(2, 4 * second)], each(0, 1))
   air = List.filled_by(14 * second, i => tracks[number][i] + (tracks[2].get(i - 57_000) else 0))
@@ -454,8 +466,15 @@ test "of two identical files, the first gets every play" {
   expect_whole(scanned([copy track, copy track], made.air), made.real)
 }
 
-test "so it does if it's a loop, or fades into itself" (seed: Int) { check_twins(seed) }
-test "so it does if the second is left with more votes" { check_twins(65) }
+test "the first of two identical files gets every play, even of a loop or in a crossfade" (
+  seed: Int,
+) {
+  check_twins(seed)
+}
+
+test "the first of two identical files gets every play, even if the second is left with more votes" {
+  check_twins(65)
+}
 
 fn check_twins(seed: Int) {
   var rng = random.new(seed)
@@ -645,7 +664,7 @@ test "an echo doesn't hide a play's speed, or give it one" {
   expect (found[0].speed == 0) == (parts == 0)
 }
 
-test "the option changes no play at its own speed, however the recorder drifts and slips" (
+test "--varispeed changes no play at its own speed, however the recorder drifts and slips" (
   seed: Int,
 ) {
   var rng = random.new(seed), made = Recording { air: talk(rng.below(2 * second)), real: [] }
@@ -670,7 +689,7 @@ test "a play goes to the song or its sped-up copy, whichever is nearer to its ow
   expect_whole(scanned(tracks, made.air + talk(second), up_to("4")), made.real, ten_ms)
 }
 
-test "in a tie, it goes to the first by name" {
+test "in a tie between a song and its sped-up copy, a play goes to the first by name" {
   song = jingle(1, 10 * second)
   var tracks: List<List<i16>> = [copy song, sped(song, 20_202)]
   tracks.swap(0, each(0, 1))
@@ -849,7 +868,7 @@ test "a song that's trimmed by five seconds on the beat keeps its airtime" {
   expect_parts(found, [(0, 0, 904_000), (0, 904_000, 1_714_557)])
 }
 
-test "one that's trimmed by a second doesn't pass as whole" {
+test "a song that's trimmed by a second doesn't pass as whole" {
   song = made_up("song-027")
   air = silence(72_000) + song[..592_000].list() + song[600_000..].list() + silence(40_000)
   expect_parts(scanned([song], air, patient), [(0, 72_000, 664_000), (0, 664_000, 1_818_557)])

@@ -27,7 +27,7 @@ fn noise(seed: Int) -> List<i16> {
   List.filled_by(2 * hop, _ => i16(rng.between(-32768, 32767)))
 }
 
-test "it agrees with the definition" {
+test "the spectrum agrees with its definition" {
   frame = noise(each(1..4))
   for bin, magnitude in spectrum_in_stream(frame, 1) {
     // The magnitudes are around 400,000.

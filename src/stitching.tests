@@ -70,7 +70,9 @@ fn any_parts(
   )
 }
 
-test "so it is for runs that come in parts, at any talk-over" (seed: Int) {
+test "runs that come in parts are chosen as they would be at the end, at any talk-over" (
+  seed: Int,
+) {
   var rng = random.new(seed)
   max_gap = [128, default_gap, default_gap, 2003][rng.below(4)]
   library = [

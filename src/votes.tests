@@ -66,7 +66,7 @@ test "more votes than a byte can count are still counted" {
   expect count([scale(0)], List.filled(256, pair(7, 7))).map(each => each.votes) == [256, 256]
 }
 
-test "so are more matches than a vector holds" {
+test "more matches than a vector holds are all counted" {
   prints = [
     Print { frames: 300, pairs: List.filled_by(each(31, 32, 33, 64, 100), n => pair(3 * n, 1)) },
   ]

@@ -91,7 +91,7 @@ test "tags and a little padding after the audio aren't taken for more of it" {
   }
 }
 
-test "nor is audio that starts like a part of the file taken for one" {
+test "audio that starts like a part of the file isn't taken for one" {
   samples = List.filled_by(sample_rate, at => [i16(9504), 9504, 0, 0][at % 4] + i16(at / 4))
   expect open_bytes(header(0) + encode(samples)) fails BadAudio { problem: :understated, .. }
   expect open_bytes(header(0) + encode([i16(9504), 9504, 0, 0].repeat(2000))) fails BadAudio { .. }

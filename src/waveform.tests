@@ -56,7 +56,7 @@ test "ruling lags out never changes the fit" (seed: Int) {
   expect fit(air, part) == plain_fit(air, part)
 }
 
-test "nor does it on any samples" (excerpt: List<i16>, more: List<i16>) {
+test "ruling lags out doesn't change the fit of any samples" (excerpt: List<i16>, more: List<i16>) {
   air = more + excerpt.reversed()
   if not excerpt.is_empty() { expect fit(air, excerpt) == plain_fit(air, excerpt) }
 }
