@@ -111,7 +111,7 @@ fn air_with_holes(edit rng: random.Rng, tracks: [Print], max_gap: Size) -> Print
   air
 }
 
-test "chunks give the plays that a plain count does, with a talk-over of the default length, or twice that" (
+test "chunks give a plain count's runs with a talk-over of the default length, or twice that" (
   seed: Int,
 ) {
   var rng = random.new(seed)
@@ -125,7 +125,7 @@ test "chunks give the plays that a plain count does, with a talk-over of the def
   )
 }
 
-test "chunks give the plays that a plain count does, for every mix of seeds and faint sightings, at gaps on the limit" {
+test "chunks give a plain count's runs for every mix of seeds and faint sightings, at gaps on the limit" {
   // A burst has a pair in 20 frames in a row, all in one window. The last gap is a frame too long.
   var starts: List<Int> = [2, 88]
   for gap in [default_gap, default_gap, default_gap + 1] {
@@ -159,7 +159,7 @@ fn print_of(samples: [i16], partners: Size) -> Print {
   Print { frames, pairs: plain.find_pairs(peaks_of(samples, 0, frames), frames, partners) }
 }
 
-test "chunks give the plays that a plain count does, for audio that repeats, and is talked over" {
+test "chunks give a plain count's runs for audio that repeats, and is talked over" {
   tracks = [jingle(1, 70_001).repeat(3), jingle(2, 30_000)]
   voice = wav.quantize(sounds.talk(1, 80_000))
   var air = tracks[1] + tracks[0]

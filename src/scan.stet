@@ -1,6 +1,24 @@
 // Finds a library's tracks in a recording, on all cores. This has the order of the steps, and each
 // step's rule is in its own module.
 //
+// 1. Fingerprints. `spectrum` and `peaks` find where pitches start, `pairs` pairs those peaks, and
+//    `sections` indexes each track's pairs.
+// 2. Votes. `counting` gives the recording's chunks to threads. In each two-second *window*,
+//    matches vote for a *candidate*, which is a track and a starting time. Nearly all votes are
+//    chance, so `sieve` and `folding` first name the tracks that may have enough, and `votes`
+//    counts just those. `index` says why that leaves out nothing that matters.
+// 3. Runs. A candidate's votes in one window are a *sighting*, and a *seed* if they're half of what
+//    `quorums` asks of a play. `chunks` follows each seed through the windows around it, and `runs`
+//    joins those partial runs across chunks and talk-overs. `choice` picks the winners, runners-up
+//    and spares. `stitching` does both as the chunks come.
+// 4. Plays. For each run that `shortlist` keeps, `plays` and `waveform` compare samples to place it
+//    exactly, and `drift` follows the recorder's clock out to its ends. `what_aired` and
+//    `with_edges_placed`, below, then settle what votes can't.
+//
+// With a range of speeds, `leads` first looks for tracks at each of a ladder of them. `timing` or
+// `onsets` finds a lead's exact speed, and `versions` lets the track compete for votes as it sounds
+// at that speed. Each chosen run is then timed again, and compared with its track as it aired.
+//
 // Threads only share out the tracks, the chunks and the plays. Each of those is worked out from the
 // audio alone and the results are put together in order, so the thread count can't change them.
 import cores
@@ -33,7 +51,8 @@ fn Settings.max_gap(self) -> Size { @talk_over.ceil_div(hop) + 2 * window_frames
 // For how many samples a track may be lost under a voice.
 fn Settings.patience(self) -> Int { @max_gap() * hop }
 
-// Returns the plays in order of their starts. They can't depend on the time or on chance.
+// Returns the plays in order of their starts, for `log` and `pairing` to check against the plan.
+// They can't depend on the time or on chance.
 pub fn find_plays(library: Library, air: Audio, settings: Settings) -> List<Play>
     uses files, tasks {
   claim if succeeds {
