@@ -3,7 +3,7 @@
 import ./libraries { Library }
 import ./plays { Play, margin }
 import ./spans { Timeline }
-import ./speeds { Pace }
+import ./speeds
 import ./timing { Timing }
 import ./wav { Audio, sample_rate }
 import ./waveform { trusted_share }

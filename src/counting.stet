@@ -1,6 +1,5 @@
 // Fingerprints a library and counts a recording's votes, on all cores.
 import cores
-import ./choice
 import ./chunks { Chunk }
 import ./index { Index, Print }
 import ./leads

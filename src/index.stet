@@ -5,7 +5,6 @@
 // so one of them has half of it, and that sighting is a *seed*. The sieve finds the sections with
 // winners and seeds at once. Any other section is only counted if a run is followed into the
 // window.
-import ./choice
 import ./folding { Folded }
 import ./pairs { Pair, window_frames }
 import ./quorums { Track }

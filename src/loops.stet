@@ -3,7 +3,6 @@
 // while they go on in step with no break, its plays are laid end to end from where the first
 // starts. `riffs` does less for more kinds of track, and says why both are needed.
 import cores
-import ./choice
 import ./counting
 import ./drift { View }
 import ./index { Index }

@@ -3,7 +3,6 @@
 // since noise or a voice only adds sound. So this listens for each of the track's notes.
 import cores
 import math { tau }
-import ./choice
 import ./libraries { Library }
 import ./peaks
 import ./plays { Play }

@@ -6,7 +6,7 @@
 import cores
 import ./libraries { Library }
 import ./loops { Turns }
-import ./plays { Play, vote_slack, are_loggable }
+import ./plays { Play, are_loggable, vote_slack }
 import ./spans { Span, Timeline }
 import ./wav { Audio, sample_rate }
 import ./waveform

@@ -23,7 +23,6 @@
 // audio alone and the results are put together in order, so the thread count can't change them.
 import cores
 import ./alike
-import ./choice
 import ./counting
 import ./index { Index }
 import ./libraries { Library }

@@ -1,6 +1,5 @@
 // A *version* is a track as it sounds at one speed. It's listened for only around where a lead
 // showed it, and there its votes are counted and compete just as another track's do.
-import ./choice
 import ./leads { Lead }
 import ./pairs { Pair, window_frames }
 import ./plays { Chosen }
