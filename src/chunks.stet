@@ -2,7 +2,9 @@
 //
 // A run may go on faintly into a chunk that has no seed for it, so it's followed past the chunk's
 // edges. Each sighting still ends up in just one partial run: that of the last seed before it, or
-// else that of its run's first seed.
+// else that of its run's first seed. The proof of that assumes two things that are only tested:
+// that following a run skips no sighting, and that a chunk follows it once, from its first seed
+// there.
 part chunks_proofs
 
 import ./index { Counter, Index, Window }
